@@ -1,0 +1,18 @@
+import server/scenarios { anonymous, kill, start }
+import ./scenes { add_pay_point, officer, supervisor, with_server, with_token }
+
+with scenarios
+
+test "only a supervisor adds a pay point" {
+  with_server(() => {
+    body = `{"name":"Qunu"}`
+    point = add_pay_point("Mvezo")
+    kill()
+    start([])
+    expect anonymous().post("/pay-points", body).status() == 401
+    expect with_token("thief", "a-made-up-token-0123").post("/pay-points", body).status() == 401
+    expect point.client.post("/pay-points", body).status() == 403
+    expect officer().post("/pay-points", body).status() == 403
+    expect supervisor().post("/pay-points", `{"name":" "}`).status() == 400
+  })
+}

@@ -1,0 +1,28 @@
+// What the scenario tests share. A scene begins on 1 March 2027.
+import server/scenarios { TestClient, as_user }
+import ./main
+
+pub fn with_server(scene: fn()) {
+  scenarios.run(
+    main.main,
+    settings: [
+      "OFFICER_TOKENS=olga:olga-token-0123456789", "SUPERVISOR_TOKENS=sipho:sipho-token-0123456789",
+    ],
+    scene,
+  )
+}
+
+pub fn with_token(name: Str, token: Str) -> TestClient {
+  as_user(name).with_header("authorization", "Bearer {token}")
+}
+
+pub fn officer() -> TestClient { with_token("olga", "olga-token-0123456789") }
+pub fn supervisor() -> TestClient { with_token("sipho", "sipho-token-0123456789") }
+
+pub data Point { id: Text, client: TestClient }
+
+pub fn add_pay_point(name: Str) -> Point {
+  reply = supervisor().post("/pay-points", "\{\"name\":\"{name}\"}")
+  expect reply.status() == 201
+  Point { id: reply.text_at("id"), client: with_token(name, reply.text_at("token")) }
+}

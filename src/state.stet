@@ -1,0 +1,45 @@
+// The stored data, and the rules that every change to it has to follow.
+import error
+import server/saved_state { Tx }
+import server/store
+import ./access
+
+pub type Name = Text where not it.is_blank() and it.size <= 200, "must be 1 to 200 bytes of text"
+
+pub data PayPoint { name: Name, token_hash: Text }
+
+pub data PayPointIndexes { token: store.Index<Text> }
+
+pub PayPointIndexes is store.Indexes<Text, PayPoint> {
+  fn add_keys(edit self, _id: Text, point: PayPoint) { @token.add_unique(point.token_hash) }
+}
+
+pub type State {
+  pub pay_points: store.Table<Text, PayPoint, store.InMemory, PayPointIndexes> = store.Table(),
+}
+
+pub State is store.Tables
+
+pub const database = saved_state.Database<State>.new()
+
+pub State is saved_state.Stored {
+  // A pay point's token may be replaced while one of its requests is running.
+  fn check_caller(self, user: saved_state.AppUser, _now: Moment) {
+    hash = user.key_hash else return
+    if @pay_points.get(user.id)?.token_hash != hash { fail error.new(401, code: "token_replaced") }
+  }
+
+  fn rules(before: State, after: State, edit tx: Tx) {
+    // A new table won't compile until it's listed here. Give it a rule, or write `name: _`.
+    State { pay_points } = after
+    is_supervisor = tx.role == access.supervisor_role
+
+    tx.guard_rule(
+      "only a supervisor adds or changes a pay point, and none is removed",
+      pay_points.all_changes(
+        before.pay_points,
+        (_, _, point) => is_supervisor and point is not none,
+      ),
+    )
+  }
+}
