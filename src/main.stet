@@ -7,11 +7,13 @@ import server/config
 import server/http
 import server/saved_state
 import ./access
+import ./beneficiaries
 import ./pay_points
 import ./state { database }
 
 fn add_routes(edit router: http.Router<Text>) {
   pay_points.add_routes(edit router)
+  beneficiaries.add_routes(edit router)
   router.health("/healthz", () => true)
 }
 

@@ -16,3 +16,14 @@ test "only a supervisor adds a pay point" {
     expect supervisor().post("/pay-points", `{"name":" "}`).status() == 400
   })
 }
+
+test "a replaced token no longer signs in" {
+  with_server(() => {
+    qunu = add_pay_point("Qunu")
+    expect officer().get("/pay-points").text_at("items.0.id") == qunu.id
+    expect officer().post("/pay-points/{qunu.id}/token", "").status() == 403
+    token = supervisor().post("/pay-points/{qunu.id}/token", "").text_at("token")
+    expect qunu.client.get("/pay-points").status() == 401
+    expect with_token("Qunu", token).get("/pay-points").status() == 403
+  })
+}

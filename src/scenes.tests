@@ -1,4 +1,5 @@
 // What the scenario tests share. A scene begins on 1 March 2027.
+import json
 import server/scenarios { TestClient, as_user }
 import ./main
 
@@ -25,4 +26,19 @@ pub fn add_pay_point(name: Str) -> Point {
   reply = supervisor().post("/pay-points", "\{\"name\":\"{name}\"}")
   expect reply.status() == 201
   Point { id: reply.text_at("id"), client: with_token(name, reply.text_at("token")) }
+}
+
+pub fn details(id_number: Str, pay_points: [Text]) -> Text {
+  json.object()
+    .put("name", "Nomsa Dlamini")
+    .put("id_number", id_number)
+    .put("pay_points", pay_points)
+    .finish()
+}
+
+// Returns their id.
+pub fn add_beneficiary(id_number: Str, points: [Point]) -> Text {
+  reply = officer().post("/beneficiaries", details(id_number, points.map(point => point.id)))
+  expect reply.status() == 201
+  reply.text_at("id")
 }

@@ -6,6 +6,10 @@ import ./access
 
 pub type Name = Text where not it.is_blank() and it.size <= 200, "must be 1 to 200 bytes of text"
 
+// The numbers are made up, so a real one's date of birth and check digit aren't tested.
+pub type IdNumber = Text
+  where it.size == 13 and it.bytes.all(b => b.is_digit()), "must be 13 digits"
+
 pub data PayPoint { name: Name, token_hash: Text }
 
 pub data PayPointIndexes { token: store.Index<Text> }
@@ -14,8 +18,21 @@ pub PayPointIndexes is store.Indexes<Text, PayPoint> {
   fn add_keys(edit self, _id: Text, point: PayPoint) { @token.add_unique(point.token_hash) }
 }
 
+pub data Beneficiary { name: Name, id_number: IdNumber, pay_points: List<Text> }
+
+pub data BeneficiaryIndexes { id_number: store.Index<Text>, pay_point: store.Index<Text> }
+
+pub BeneficiaryIndexes is store.Indexes<Text, Beneficiary> {
+  fn add_keys(edit self, _id: Text, person: Beneficiary) {
+    @id_number.add_unique(person.id_number)
+    for point in person.pay_points { @pay_point.add(point) }
+  }
+}
+
 pub type State {
   pub pay_points: store.Table<Text, PayPoint, store.InMemory, PayPointIndexes> = store.Table(),
+  pub beneficiaries: store.Table<Text, Beneficiary, store.InMemory, BeneficiaryIndexes> =
+    store.Table(),
 }
 
 pub State is store.Tables
@@ -31,7 +48,8 @@ pub State is saved_state.Stored {
 
   fn rules(before: State, after: State, edit tx: Tx) {
     // A new table won't compile until it's listed here. Give it a rule, or write `name: _`.
-    State { pay_points } = after
+    State { pay_points, beneficiaries } = after
+    is_staff = tx.role >= access.officer_role
     is_supervisor = tx.role == access.supervisor_role
 
     tx.guard_rule(
@@ -39,6 +57,14 @@ pub State is saved_state.Stored {
       pay_points.all_changes(
         before.pay_points,
         (_, _, point) => is_supervisor and point is not none,
+      ),
+    )
+
+    tx.guard_rule(
+      "only staff add or change a beneficiary, and none is removed",
+      beneficiaries.all_changes(
+        before.beneficiaries,
+        (_, _, person) => is_staff and person is not none,
       ),
     )
   }
