@@ -4,6 +4,8 @@ import json { Json }
 import server/http { Created, Reply, Request, Response }
 import server/verbs { Verbs }
 import ./access { Officer }
+import ./calendar
+import ./ledger { Account }
 import ./paging { Paged }
 import ./state { Beneficiary, database, IdNumber, Name, State }
 
@@ -42,6 +44,7 @@ fn create(by: Officer, request: Request, details: Details) -> Response {
     }
 
     save(edit state, id, person)
+    state.accounts.insert(id, Account.new(calendar.this_month(tx.now)))
     Created(reply(id, person)).respond()
   })
 }

@@ -7,6 +7,8 @@ import server/config
 import server/http
 import server/saved_state
 import ./access
+import ./statements
+import ./awards
 import ./beneficiaries
 import ./pay_points
 import ./state { database }
@@ -14,6 +16,8 @@ import ./state { database }
 fn add_routes(edit router: http.Router<Text>) {
   pay_points.add_routes(edit router)
   beneficiaries.add_routes(edit router)
+  awards.add_routes(edit router)
+  statements.add_routes(edit router)
   router.health("/healthz", () => true)
 }
 

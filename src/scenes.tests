@@ -1,6 +1,6 @@
 // What the scenario tests share. A scene begins on 1 March 2027.
 import json
-import server/scenarios { TestClient, as_user }
+import server/scenarios { Reply, TestClient, as_user, day, move_clock }
 import ./main
 
 pub fn with_server(scene: fn()) {
@@ -42,3 +42,15 @@ pub fn add_beneficiary(id_number: Str, points: [Point]) -> Text {
   expect reply.status() == 201
   reply.text_at("id")
 }
+
+pub fn award(beneficiary: Str, from: Str, amount: Int) -> Reply {
+  body = json.object().put("from", from).put("amount", amount).finish()
+  officer().post("/beneficiaries/{beneficiary}/awards", body)
+}
+
+pub fn statement(beneficiary: Str) -> Reply {
+  officer().get("/beneficiaries/{beneficiary}/statement")
+}
+
+// A scene begins on the 1st, so each 31 days is one month for the first three years.
+pub fn pass_months(count: Int) { move_clock(day * 31 * count) }

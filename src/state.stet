@@ -3,6 +3,8 @@ import error
 import server/saved_state { Tx }
 import server/store
 import ./access
+import ./calendar
+import ./ledger { Account }
 
 pub type Name = Text where not it.is_blank() and it.size <= 200, "must be 1 to 200 bytes of text"
 
@@ -33,11 +35,20 @@ pub type State {
   pub pay_points: store.Table<Text, PayPoint, store.InMemory, PayPointIndexes> = store.Table(),
   pub beneficiaries: store.Table<Text, Beneficiary, store.InMemory, BeneficiaryIndexes> =
     store.Table(),
+  pub accounts: store.Table<Text, Account> = store.Table(),  // by beneficiary
 }
 
 pub State is store.Tables
 
 pub const database = saved_state.Database<State>.new()
+
+// A beneficiary's account as it stands now. The saved row is as it was at its last change, so read
+// accounts through this. That way no job has to run for a month to begin.
+pub fn State.account(self, beneficiary: Str, now: Moment) -> Account? {
+  var account = try @accounts.get(beneficiary)
+  account.advance_to(calendar.this_month(now))
+  account
+}
 
 pub State is saved_state.Stored {
   // A pay point's token may be replaced while one of its requests is running.
@@ -48,7 +59,7 @@ pub State is saved_state.Stored {
 
   fn rules(before: State, after: State, edit tx: Tx) {
     // A new table won't compile until it's listed here. Give it a rule, or write `name: _`.
-    State { pay_points, beneficiaries } = after
+    State { pay_points, beneficiaries, accounts } = after
     is_staff = tx.role >= access.officer_role
     is_supervisor = tx.role == access.supervisor_role
 
@@ -66,6 +77,16 @@ pub State is saved_state.Stored {
         before.beneficiaries,
         (_, _, person) => is_staff and person is not none,
       ),
+    )
+
+    tx.guard_rule(
+      "only staff add an award, and none is changed or removed",
+      accounts.all_changes(before.accounts, (_, old_account, new_account) => {
+        account = new_account else return false
+        earlier = old_account else return is_staff
+        account.awards.first_items(earlier.awards.size) == earlier.awards
+          and (is_staff or account.awards.size == earlier.awards.size)
+      }),
     )
   }
 }

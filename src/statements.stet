@@ -1,0 +1,51 @@
+// The route that shows staff a beneficiary's account.
+import error
+import json { Json }
+import time
+import server/http { Request }
+import server/verbs { Verbs }
+import ./access { Officer }
+import ./ledger { Award, Line }
+import ./state { database }
+
+pub fn add_routes(edit router: http.Router<Text>) {
+  router.read("GET /beneficiaries/:id/statement", show)
+}
+
+data Statement is Json { owed: Int, months: List<MonthReply>, awards: List<AwardReply> }
+
+data MonthReply { month: time.YearMonth, entitled: Int, owed: Int }
+
+data AwardReply {
+  from: time.YearMonth,
+  through: time.YearMonth?,
+  amount: Int,
+  entered_by: Text,
+  entered_at: Moment,
+}
+
+fn show(_: Officer, request: Request, id: Str) -> Statement {
+  now = Clock.now()
+  database.read(request, state => {
+    account = error.found(state.account(id, now))
+    Statement {
+      owed: account.owed(),
+      months: account.lines.map(month_reply),
+      awards: account.awards.map(award_reply),
+    }
+  })
+}
+
+fn month_reply(line: Line) -> MonthReply {
+  MonthReply { month: line.month.written(), entitled: line.entitled, owed: line.owed() }
+}
+
+fn award_reply(award: Award) -> AwardReply {
+  AwardReply {
+    from: award.from.written(),
+    through: award.through.map(month => month.written()),
+    amount: award.amount,
+    entered_by: award.entered_by,
+    entered_at: award.entered_at,
+  }
+}
