@@ -7,6 +7,7 @@ import ./access { Officer }
 import ./calendar
 import ./ledger { Account }
 import ./paging { Paged }
+import ./stand_ins { StandInReply }
 import ./state { Beneficiary, database, IdNumber, Name, State }
 
 // A pay point's list is made in one change, which other writers wait for.
@@ -23,7 +24,13 @@ type PayPointIds = List<Text> where 1 <= it.size <= 10, "must name 1 to 10 pay p
 
 data Details is Json { name: Name, id_number: IdNumber, pay_points: PayPointIds }
 
-data BeneficiaryReply is Json { id: Text, name: Text, id_number: Text, pay_points: List<Text> }
+data BeneficiaryReply is Json {
+  id: Text,
+  name: Text,
+  id_number: Text,
+  pay_points: List<Text>,
+  stand_ins: List<StandInReply>,
+}
 
 fn reply(id: Str, person: Beneficiary) -> BeneficiaryReply {
   BeneficiaryReply {
@@ -31,6 +38,7 @@ fn reply(id: Str, person: Beneficiary) -> BeneficiaryReply {
     name: person.name,
     id_number: person.id_number,
     pay_points: person.pay_points,
+    stand_ins: person.stand_ins.map(stand_ins.reply),
   }
 }
 

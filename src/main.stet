@@ -7,6 +7,7 @@ import server/config
 import server/http
 import server/saved_state
 import ./access
+import ./stand_ins
 import ./statements
 import ./awards
 import ./beneficiaries
@@ -18,6 +19,7 @@ fn add_routes(edit router: http.Router<Text>) {
   beneficiaries.add_routes(edit router)
   awards.add_routes(edit router)
   statements.add_routes(edit router)
+  stand_ins.add_routes(edit router)
   router.health("/healthz", () => true)
 }
 

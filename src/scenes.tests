@@ -54,3 +54,14 @@ pub fn statement(beneficiary: Str) -> Reply {
 
 // A scene begins on the 1st, so each 31 days is one month for the first three years.
 pub fn pass_months(count: Int) { move_clock(day * 31 * count) }
+
+// Returns the stand-in's id.
+pub fn add_stand_in(beneficiary: Str, id_number: Str, from: Str) -> Text {
+  body = json.object().put("name", "Thabo Dlamini").put("id_number", id_number).put("from", from)
+  officer().post("/beneficiaries/{beneficiary}/stand-ins", body.finish()).text_at("id")
+}
+
+pub fn end_stand_in(beneficiary: Str, stand_in: Str, through: Str) -> Reply {
+  body = json.object().put("through", through).finish()
+  officer().post("/beneficiaries/{beneficiary}/stand-ins/{stand_in}/end", body)
+}

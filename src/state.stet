@@ -1,5 +1,6 @@
 // The stored data, and the rules that every change to it has to follow.
 import error
+import time
 import server/saved_state { Tx }
 import server/store
 import ./access
@@ -20,7 +21,22 @@ pub PayPointIndexes is store.Indexes<Text, PayPoint> {
   fn add_keys(edit self, _id: Text, point: PayPoint) { @token.add_unique(point.token_hash) }
 }
 
-pub data Beneficiary { name: Name, id_number: IdNumber, pay_points: List<Text> }
+// Someone who may collect for a beneficiary, from one day through another, or with no end.
+pub data StandIn { id: Text, name: Name, id_number: IdNumber, from: time.Date, through: time.Date? }
+
+pub data Beneficiary {
+  name: Name,
+  id_number: IdNumber,
+  pay_points: List<Text>,
+  stand_ins: List<StandIn> = [],
+}
+
+// Whether the person with this ID number may collect their grant on that day.
+pub fn Beneficiary.lets_collect(self, collector: Str, day: time.Date) -> Bool {
+  collector == @id_number or @stand_ins.any(stand_in => {
+    stand_in.id_number == collector and stand_in.from <= day and day <= (stand_in.through else day)
+  })
+}
 
 pub data BeneficiaryIndexes { id_number: store.Index<Text>, pay_point: store.Index<Text> }
 
