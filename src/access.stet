@@ -1,5 +1,6 @@
 // Who is calling. Staff send tokens from the settings, and a pay point sends the one it was issued.
 import codec
+import error
 import server/auth
 import server/config
 import server/http
@@ -13,6 +14,17 @@ pub const supervisor_role = 2
 // A supervisor may also do all that an officer may.
 pub type Officer = verbs.HasRole<Text, officer_role>
 pub type Supervisor = verbs.HasRole<Text, supervisor_role>
+
+// A pay point, whose id is `caller.id`. Staff can't act as one.
+pub check AtPayPoint { pub caller: http.SignedIn<Text> }
+
+pub AtPayPoint is verbs.Caller<Text> {
+  checks = ["pay point"]
+  fn admit(take by: http.SignedIn<Text>, _given: (), edit _tx: verbs.NoDatabase) -> AtPayPoint {
+    if by.role != pay_point_role { fail error.forbidden("only a pay point may do this") }
+    AtPayPoint { caller: by }
+  }
+}
 
 pub type StaffTokens { officers: config.Tokens, supervisors: config.Tokens }
 

@@ -28,6 +28,8 @@ pub data Line { month: Month, entitled: Amount }
 
 pub fn Line.owed(self) -> Int { @entitled }
 
+fn Line.is_on_list(self, list_month: Month) -> Bool { @month <= list_month }
+
 // `lines` has every month from the first that matters to the current one.
 pub type Account { pub readonly awards: List<Award> = [], pub readonly lines: List<Line> }
 
@@ -39,6 +41,20 @@ pub fn Account.new(month: Month) -> Account { Account { lines: [Line { month, en
 pub fn Account.current_month(self) -> Month { @lines[@lines.size - 1].month }
 
 pub fn Account.owed(self) -> Int { @lines.sum(line => line.owed()) }
+
+// What a list of that month may pay.
+pub fn Account.due(self, list_month: Month) -> Int {
+  @lines.sum(line => if line.is_on_list(list_month) { line.owed() } else { 0 })
+}
+
+// The part of `due` that's for months before the list's own.
+pub fn Account.arrears(self, list_month: Month) -> Int {
+  @lines.sum(line => if line.is_on_list(list_month) and line.month < list_month {
+    line.owed()
+  } else {
+    0
+  })
+}
 
 // Opens each month up to this one.
 pub fn Account.advance_to(edit self, now: Month) {

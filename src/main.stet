@@ -7,6 +7,7 @@ import server/config
 import server/http
 import server/saved_state
 import ./access
+import ./lists
 import ./stand_ins
 import ./statements
 import ./awards
@@ -20,6 +21,7 @@ fn add_routes(edit router: http.Router<Text>) {
   awards.add_routes(edit router)
   statements.add_routes(edit router)
   stand_ins.add_routes(edit router)
+  lists.add_routes(edit router)
   router.health("/healthz", () => true)
 }
 

@@ -4,7 +4,7 @@ import time
 import server/saved_state { Tx }
 import server/store
 import ./access
-import ./calendar
+import ./calendar { Month }
 import ./ledger { Account }
 
 pub type Name = Text where not it.is_blank() and it.size <= 200, "must be 1 to 200 bytes of text"
@@ -23,6 +23,12 @@ pub PayPointIndexes is store.Indexes<Text, PayPoint> {
 
 // Someone who may collect for a beneficiary, from one day through another, or with no end.
 pub data StandIn { id: Text, name: Name, id_number: IdNumber, from: time.Date, through: time.Date? }
+
+// Whether they may collect on that day or any later one.
+pub fn StandIn.has_days_from(self, day: time.Date) -> Bool {
+  last_day = @through else return true
+  @from <= last_day and day <= last_day
+}
 
 pub data Beneficiary {
   name: Name,
@@ -47,11 +53,37 @@ pub BeneficiaryIndexes is store.Indexes<Text, Beneficiary> {
   }
 }
 
+// One download of amounts due.
+pub data PayList { pay_point: Text, issued_at: Moment, reported_at: Moment? = none }
+
+pub fn PayList.month(self) -> Month { calendar.this_month(@issued_at) }
+
+pub data PayListIndexes { unreported: store.Index<Text> }
+
+pub PayListIndexes is store.Indexes<Text, PayList> {
+  fn add_keys(edit self, _id: Text, list: PayList) {
+    if list.reported_at is none { @unreported.add_unique(list.pay_point) }
+  }
+}
+
+// A beneficiary's place on a list, which is kept until the list is reported on.
+pub data Listing { month: Month }
+
+pub data ListingIndexes { list: store.Index<Text> }
+
+pub ListingIndexes is store.Indexes<(Text, Text), Listing> {
+  fn add_keys(edit self, key: (Text, Text), _listing: Listing) { @list.add(key.1) }
+}
+
 pub type State {
   pub pay_points: store.Table<Text, PayPoint, store.InMemory, PayPointIndexes> = store.Table(),
   pub beneficiaries: store.Table<Text, Beneficiary, store.InMemory, BeneficiaryIndexes> =
     store.Table(),
   pub accounts: store.Table<Text, Account> = store.Table(),  // by beneficiary
+  pub lists: store.Table<Text, PayList, store.InMemory, PayListIndexes> = store.Table(),
+
+  // by beneficiary and list
+  pub listings: store.Table<(Text, Text), Listing, store.InMemory, ListingIndexes> = store.Table(),
 }
 
 pub State is store.Tables
@@ -66,6 +98,17 @@ pub fn State.account(self, beneficiary: Str, now: Moment) -> Account? {
   account
 }
 
+pub fn State.unreported_list(self, pay_point: Str) -> (Text, PayList)? {
+  @lists.find(it => it.unreported, pay_point)
+}
+
+// Another pay point's list gets 404, as if it didn't exist.
+pub fn State.own_list(self, pay_point: Str, id: Str) -> PayList {
+  list = error.found(@lists.get(id))
+  if list.pay_point != pay_point { fail error.not_found() }
+  list
+}
+
 pub State is saved_state.Stored {
   // A pay point's token may be replaced while one of its requests is running.
   fn check_caller(self, user: saved_state.AppUser, _now: Moment) {
@@ -75,7 +118,7 @@ pub State is saved_state.Stored {
 
   fn rules(before: State, after: State, edit tx: Tx) {
     // A new table won't compile until it's listed here. Give it a rule, or write `name: _`.
-    State { pay_points, beneficiaries, accounts } = after
+    State { pay_points, beneficiaries, accounts, lists, listings } = after
     is_staff = tx.role >= access.officer_role
     is_supervisor = tx.role == access.supervisor_role
 
@@ -102,6 +145,21 @@ pub State is saved_state.Stored {
         earlier = old_account else return is_staff
         account.awards.first_items(earlier.awards.size) == earlier.awards
           and (is_staff or account.awards.size == earlier.awards.size)
+      }),
+    )
+
+    tx.guard_rule(
+      "only its pay point downloads or reports on a list",
+      lists.all_changes(before.lists, (_, old_list, list) => {
+        list?.pay_point == tx.user_id and (old_list?.pay_point else tx.user_id) == tx.user_id
+      }),
+    )
+
+    tx.guard_rule(
+      "a beneficiary stays on a list until it's reported on",
+      listings.all_changes(before.listings, ((_, id), old_listing, listing) => {
+        old_listing is none
+          or (listing is none and lists.get(id) is some(list) and list.reported_at is not none)
       }),
     )
   }

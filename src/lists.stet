@@ -1,0 +1,102 @@
+// The routes with which a pay point downloads its list of amounts due, and reports on it.
+//
+// A pay point has one list at a time, so a new list never shows what that pay point has paid and
+// not yet uploaded.
+import error
+import json { Json }
+import time
+import server/http { Created, Reply, Request, Response }
+import server/verbs { Verbs }
+import ./access { AtPayPoint }
+import ./calendar
+import ./stand_ins { StandInReply }
+import ./state { database, Listing, PayList, State }
+
+pub fn add_routes(edit router: http.Router<Text>) {
+  router.write("POST /lists", issue)
+  router.read("GET /lists/current", show_current)
+  router.write("POST /lists/:id/report", report)
+}
+
+data ListReply is Json {
+  id: Text,
+  month: time.YearMonth,
+  issued_at: Moment,
+  total: Int,
+  entries: List<Entry>,
+}
+
+// `arrears` is the part of `due` that's for earlier months.
+data Entry {
+  beneficiary: Text,
+  name: Text,
+  id_number: Text,
+  due: Int,
+  arrears: Int,
+  stand_ins: List<StandInReply>,
+}
+
+fn issue(point: AtPayPoint, request: Request) -> Response {
+  database.write(request, point.caller, (state, tx) => {
+    if state.unreported_list(tx.user_id) is not none {
+      fail error.conflict("report on the current list first", code: "unreported_list")
+    }
+
+    id = tx.new_id()
+    list = PayList { pay_point: tx.user_id, issued_at: tx.now }
+    state.lists.insert(id, list)
+    for beneficiary in state.beneficiaries.all_with_key(it => it.pay_point, tx.user_id).keys() {
+      account = state.account(beneficiary, tx.now) else panic("a beneficiary has an account")
+      if account.due(list.month()) == 0 { continue }
+      state.listings.insert((beneficiary, id), Listing { month: list.month() })
+    }
+
+    Created(reply(state, id, list, tx.now)).respond()
+  })
+}
+
+fn show_current(point: AtPayPoint, request: Request) -> ListReply {
+  now = Clock.now()
+  database.read(request, state => {
+    (id, list) = error.found(state.unreported_list(point.caller.id))
+    reply(state, id, list, now)
+  })
+}
+
+// The amounts and stand-ins are as they stand now, so a list that's fetched again doesn't offer
+// what has since been collected.
+fn reply(state: State, id: Str, list: PayList, now: Moment) -> ListReply {
+  issued_on = calendar.today(list.issued_at)
+  entries = state.listings.all_with_key(it => it.list, id).keys().map(((beneficiary, _)) => {
+    person = state.beneficiaries.get(beneficiary) else panic("a listed beneficiary is stored")
+    account = state.account(beneficiary, now) else panic("a beneficiary has an account")
+    Entry {
+      beneficiary,
+      name: person.name,
+      id_number: person.id_number,
+      due: account.due(list.month()),
+      arrears: account.arrears(list.month()),
+      stand_ins: person.stand_ins
+        .filter(each => each.has_days_from(issued_on))
+        .map(stand_ins.reply),
+    }
+  })
+
+  ListReply {
+    id,
+    month: list.month().written(),
+    issued_at: list.issued_at,
+    total: entries.sum(entry => entry.due),
+    entries,
+  }
+}
+
+// The pay point says that it has finished with this list. That's safe to repeat.
+fn report(point: AtPayPoint, request: Request, id: Str) -> Response {
+  database.write(request, point.caller, (state, tx) => {
+    list = state.own_list(tx.user_id, id)
+    state.lists.put(id, PayList { ..list, reported_at: list.reported_at else tx.now })
+    for key in state.listings.all_with_key(it => it.list, id).keys() { state.listings.remove(key) }
+    http.empty(204)
+  })
+}
