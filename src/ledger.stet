@@ -24,14 +24,28 @@ fn awarded(awards: [Award], month: Month) -> Amount {
 }
 
 // One month of an account.
-pub data Line { month: Month, entitled: Amount }
+pub data Line {
+  month: Month,
+  entitled: Amount,
+  paid: Cents = 0,       // The money that's assigned to this month, from any list.
+  collected: Cents = 0,  // The money that was handed over from this month's lists, for any month.
+} where paid <= entitled
 
-pub fn Line.owed(self) -> Int { @entitled }
+pub fn Line.owed(self) -> Int { @entitled - @paid }
+
+// What was paid over a lowered amount is no longer assigned to this month.
+fn Line.with_entitlement(self, entitled: Amount) -> Line {
+  Line { ..self, entitled, paid: min(@paid, entitled) }
+}
 
 fn Line.is_on_list(self, list_month: Month) -> Bool { @month <= list_month }
 
 // `lines` has every month from the first that matters to the current one.
-pub type Account { pub readonly awards: List<Award> = [], pub readonly lines: List<Line> }
+pub type Account {
+  pub readonly awards: List<Award> = [],
+  pub readonly lines: List<Line>,
+  pub readonly undecided: Cents = 0,  // What was overpaid, and waits for a supervisor.
+}
 
 pub Account is store.Row
 pub Account is Equal
@@ -41,6 +55,8 @@ pub fn Account.new(month: Month) -> Account { Account { lines: [Line { month, en
 pub fn Account.current_month(self) -> Month { @lines[@lines.size - 1].month }
 
 pub fn Account.owed(self) -> Int { @lines.sum(line => line.owed()) }
+
+pub fn Account.collected(self) -> Int { @lines.sum(line => line.collected) }
 
 // What a list of that month may pay.
 pub fn Account.due(self, list_month: Month) -> Int {
@@ -85,9 +101,52 @@ pub fn Account.add_award(edit self, award: Award) -> Int {
   })
 
   @awards.push(award)
+  paid_before = @lines.sum(line => line.paid)
   for edit line in @lines {
-    if award.covers(line.month) { line.entitled = award.amount }
+    if award.covers(line.month) { line = line.with_entitlement(award.amount) }
   }
 
+  overpaid = @undecided + paid_before - @lines.sum(line => line.paid)
+  @undecided = overpaid - total(assign(edit @lines, overpaid))
   back_pay
+}
+
+// The part of a payment that went to one month.
+pub data Share { month: Month, amount: Cents }
+
+pub fn total(shares: [Share]) -> Int { shares.sum(share => share.amount) }
+
+// Records a payment from a list of that month. What its shares leave over is an overpayment.
+pub fn Account.pay(edit self, list_month: Month, amount: Amount) -> List<Share> {
+  @reach_back_to(list_month)
+  @advance_to(list_month)
+  @lines[Int(list_month - @lines[0].month)].collected += amount
+  shares = assign(edit @lines, amount)
+  @undecided += amount - total(shares)
+  shares
+}
+
+// Assigns up to `limit` of the money that no month has yet, to the oldest months that are owed.
+//
+// Money from a list can only pay that list's month and earlier ones, so a double collection never
+// eats into a later month. That's applied to the totals and not to each payment, so the order in
+// which pay points upload doesn't matter. If February's list has paid January when January's own
+// payment arrives, the two have paid both months between them.
+fn assign(edit lines: List<Line>, limit: Cents) -> List<Share> {
+  var shares = List<Share>(), left: Int = limit
+
+  // What the lists from this line's month on have collected, over what those months were paid.
+  var spare = lines.sum(line => line.collected - line.paid)
+  for edit line in lines {
+    left = min(left, spare)
+    spare -= line.collected - line.paid
+    amount = min(left, line.owed())
+    if amount > 0 {
+      line.paid += amount
+      left -= amount
+      shares.push(Share { month: line.month, amount })
+    }
+  }
+
+  shares
 }

@@ -1,5 +1,7 @@
 // Months are small numbers here, and the account is opened in month 10.
 
+import random
+
 fn award(from: Int, through: Int?, amount: Amount) -> Award {
   Award {
     from: Month(from),
@@ -35,4 +37,58 @@ test "an award that's entered twice gives no more back pay" {
   var account = account_in(12)
   expect account.add_award(award(10, none, 1100)) == 200
   expect account.add_award(award(10, none, 1100)) == 0
+}
+
+test "a payment goes to the oldest months" {
+  var account = account_in(12)
+  shares = account.pay(12, 1500)
+  expect shares == [Share { month: 10, amount: 1000 }, Share { month: 11, amount: 500 }]
+  expect account.owed_by_month() == [0, 500, 1000]
+}
+
+test "a double collection that's uploaded late doesn't touch the next month" {
+  var account = account_in(11)
+  _ = account.pay(10, 1000)
+  expect account.pay(10, 1000).is_empty()
+  expect account.owed_by_month() == [0, 1000] and account.undecided == 1000
+}
+
+test "a payment that's uploaded after the next month's is no overpayment" {
+  var account = account_in(12)
+  _ = account.pay(11, 1000)
+  _ = account.pay(10, 1000)
+  expect account.owed_by_month() == [0, 0, 1000] and account.undecided == 0
+}
+
+test "an award that's lowered after it was paid is an overpayment, until it's put back" {
+  var account = account_in(11)
+  _ = account.pay(10, 1000)
+  _ = account.add_award(award(10, none, 600))
+  expect account.owed_by_month() == [0, 600] and account.undecided == 400
+  _ = account.add_award(award(10, none, 1000))
+  expect account.owed_by_month() == [0, 1000] and account.undecided == 0
+}
+
+test "what a lowered award frees goes to the other months on the same list" {
+  var account = account_in(12)
+  _ = account.pay(11, 1000)
+  _ = account.add_award(award(10, 10, 0))
+  expect account.owed_by_month() == [0, 0, 1000] and account.undecided == 0
+}
+
+test "a payment from before the account's first month is an overpayment" {
+  var account = account_in(10)
+  expect account.pay(8, 300).is_empty()
+  expect account.owed_by_month() == [0, 0, 1000] and account.undecided == 300
+}
+
+type Small = Int where 0 <= it <= 5
+
+test "the order of uploads doesn't change an account" (payments: List<(Small, Small)>, seed: u64) {
+  var shuffled = payments, rng = random.new(seed)
+  rng.shuffle(edit shuffled)
+  var one = account_in(15), other = account_in(15)
+  for (month, size) in payments { _ = one.pay(Month(10 + month), size * 400) }
+  for (month, size) in shuffled { _ = other.pay(Month(10 + month), size * 400) }
+  expect one == other
 }

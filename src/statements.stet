@@ -12,9 +12,17 @@ pub fn add_routes(edit router: http.Router<Text>) {
   router.read("GET /beneficiaries/:id/statement", show)
 }
 
-data Statement is Json { owed: Int, months: List<MonthReply>, awards: List<AwardReply> }
+data Statement is Json {
+  owed: Int,
+  collected: Int,
+  overpaid: Overpaid,
+  months: List<MonthReply>,
+  awards: List<AwardReply>,
+}
 
-data MonthReply { month: time.YearMonth, entitled: Int, owed: Int }
+data Overpaid { undecided: Int }
+
+data MonthReply { month: time.YearMonth, entitled: Int, paid: Int, owed: Int }
 
 data AwardReply {
   from: time.YearMonth,
@@ -30,6 +38,8 @@ fn show(_: Officer, request: Request, id: Str) -> Statement {
     account = error.found(state.account(id, now))
     Statement {
       owed: account.owed(),
+      collected: account.collected(),
+      overpaid: Overpaid { undecided: account.undecided },
       months: account.lines.map(month_reply),
       awards: account.awards.map(award_reply),
     }
@@ -37,7 +47,12 @@ fn show(_: Officer, request: Request, id: Str) -> Statement {
 }
 
 fn month_reply(line: Line) -> MonthReply {
-  MonthReply { month: line.month.written(), entitled: line.entitled, owed: line.owed() }
+  MonthReply {
+    month: line.month.written(),
+    entitled: line.entitled,
+    paid: line.paid,
+    owed: line.owed(),
+  }
 }
 
 fn award_reply(award: Award) -> AwardReply {
