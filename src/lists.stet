@@ -91,10 +91,17 @@ fn reply(state: State, id: Str, list: PayList, now: Moment) -> ListReply {
   }
 }
 
+// How many payments the pay point made from the list. It's how a lost upload gets noticed.
+data Report is Json { payment_count: Size }
+
 // The pay point says that it has finished with this list. That's safe to repeat.
-fn report(point: AtPayPoint, request: Request, id: Str) -> Response {
+fn report(point: AtPayPoint, request: Request, id: Str, sent: Report) -> Response {
   database.write(request, point.caller, (state, tx) => {
     list = state.own_list(tx.user_id, id)
+    if state.payments.count_by(it => it.list, id) < sent.payment_count {
+      fail error.conflict("upload the rest of this list's payments first", code: "payments_missing")
+    }
+
     state.lists.put(id, PayList { ..list, reported_at: list.reported_at else tx.now })
     for key in state.listings.all_with_key(it => it.list, id).keys() { state.listings.remove(key) }
     http.empty(204)

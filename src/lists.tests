@@ -38,9 +38,9 @@ test "a pay point has to report on its list before it gets another" {
     id = qunu.client.post("/lists", "").text_at("id")
     expect qunu.client.post("/lists", "").text_at("error") == "unreported_list"
     expect officer().get("/pay-points").contains(id)
-    expect mvezo.client.post("/lists/{id}/report", "").status() == 404
+    expect mvezo.client.post("/lists/{id}/report", `{"payment_count":0}`).status() == 404
     for _ in 0..2 {
-      expect qunu.client.post("/lists/{id}/report", "").status() == 204
+      expect qunu.client.post("/lists/{id}/report", `{"payment_count":0}`).status() == 204
     }
 
     expect not officer().get("/pay-points").contains(id)

@@ -7,6 +7,7 @@ import server/config
 import server/http
 import server/saved_state
 import ./access
+import ./payments
 import ./lists
 import ./stand_ins
 import ./statements
@@ -22,6 +23,7 @@ fn add_routes(edit router: http.Router<Text>) {
   statements.add_routes(edit router)
   stand_ins.add_routes(edit router)
   lists.add_routes(edit router)
+  payments.add_routes(edit router)
   router.health("/healthz", () => true)
 }
 

@@ -65,3 +65,42 @@ pub fn end_stand_in(beneficiary: Str, stand_in: Str, through: Str) -> Reply {
   body = json.object().put("through", through).finish()
   officer().post("/beneficiaries/{beneficiary}/stand-ins/{stand_in}/end", body)
 }
+
+pub const nomsa = "5001010000001"
+
+// Adds Nomsa, with R2,000 a month from that month, and returns her id.
+pub fn pensioner(points: [Point], from: Str) -> Text {
+  id = add_beneficiary(nomsa, points)
+  expect award(id, from, 200_000).status() == 201
+  id
+}
+
+// A list that a pay point has downloaded.
+pub data Download { client: TestClient, id: Text, issued_on: Text, total: Int }
+
+pub fn Point.download(self) -> Download {
+  reply = @client.post("/lists", "")
+  expect reply.status() == 201
+  issued_on = reply.text_at("issued_at").first_bytes(10)
+  Download { client: @client, id: reply.text_at("id"), issued_on, total: reply.int_at("total") }
+}
+
+// A payment. Unless it says otherwise, Nomsa collected it on the day of the download.
+pub data Cash {
+  receipt: Text,
+  beneficiary: Text,
+  amount: Int,
+  collector: Text = nomsa,
+  paid_on: Text? = none,
+}
+
+data Upload is json.Json { payments: List<Cash> }
+
+pub fn Download.upload(self, paid: [Cash]) -> Reply {
+  payments = paid.map(cash => Cash { ..cash, paid_on: cash.paid_on else @issued_on })
+  @client.post("/lists/{@id}/payments", json.encode(Upload { payments }))
+}
+
+pub fn Download.report(self, payment_count: Int) -> Reply {
+  @client.post("/lists/{@id}/report", json.object().put("payment_count", payment_count).finish())
+}

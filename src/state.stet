@@ -5,7 +5,7 @@ import server/saved_state { Tx }
 import server/store
 import ./access
 import ./calendar { Month }
-import ./ledger { Account }
+import ./ledger { Account, Amount, Share }
 
 pub type Name = Text where not it.is_blank() and it.size <= 200, "must be 1 to 200 bytes of text"
 
@@ -75,6 +75,41 @@ pub ListingIndexes is store.Indexes<(Text, Text), Listing> {
   fn add_keys(edit self, key: (Text, Text), _listing: Listing) { @list.add(key.1) }
 }
 
+// What a pay point says that it paid. Two uploads are the same payment only if all of this matches,
+// so a device that uses a receipt number again can't hide a real payment.
+pub data Slip {
+  pay_point: Text,
+  receipt: Text,
+  beneficiary: Text,
+  collector: Text,  // their ID number
+  paid_on: time.Date,
+  amount: Amount,
+}
+
+pub Slip is Ordered
+
+pub data Payment {
+  slip: Slip,
+  list: Text,
+  uploaded_at: Moment,
+  is_charged: Bool = false,  // It's false if there's no such beneficiary.
+  shares: List<Share> = [],  // The months that it paid when it arrived.
+}
+
+pub data PaymentIndexes {
+  slip: store.Index<Slip>,
+  list: store.Index<Text>,
+  beneficiary: store.Index<(Text, time.Date)>,
+}
+
+pub PaymentIndexes is store.Indexes<Text, Payment> {
+  fn add_keys(edit self, _id: Text, payment: Payment) {
+    @slip.add_unique(payment.slip)
+    @list.add(payment.list)
+    @beneficiary.add((payment.slip.beneficiary, payment.slip.paid_on))
+  }
+}
+
 pub type State {
   pub pay_points: store.Table<Text, PayPoint, store.InMemory, PayPointIndexes> = store.Table(),
   pub beneficiaries: store.Table<Text, Beneficiary, store.InMemory, BeneficiaryIndexes> =
@@ -84,6 +119,7 @@ pub type State {
 
   // by beneficiary and list
   pub listings: store.Table<(Text, Text), Listing, store.InMemory, ListingIndexes> = store.Table(),
+  pub payments: store.Table<Text, Payment, store.InMemory, PaymentIndexes> = store.Table(),
 }
 
 pub State is store.Tables
@@ -118,7 +154,7 @@ pub State is saved_state.Stored {
 
   fn rules(before: State, after: State, edit tx: Tx) {
     // A new table won't compile until it's listed here. Give it a rule, or write `name: _`.
-    State { pay_points, beneficiaries, accounts, lists, listings } = after
+    State { pay_points, beneficiaries, accounts, lists, listings, payments } = after
     is_staff = tx.role >= access.officer_role
     is_supervisor = tx.role == access.supervisor_role
 
@@ -161,6 +197,26 @@ pub State is saved_state.Stored {
         old_listing is none
           or (listing is none and lists.get(id) is some(list) and list.reported_at is not none)
       }),
+    )
+
+    tx.guard_rule(
+      "only its pay point adds a payment, and none is changed or removed",
+      payments.all_changes(before.payments, (_, old_payment, payment) => {
+        payment?.slip == old_payment?.slip
+          or (old_payment is none and payment?.slip.pay_point == tx.user_id)
+      }),
+    )
+
+    tx.guard_rule(
+      "an account has collected just what its payments add up to",
+      payments.totals_match(
+        before.payments,
+        key: payment => payment.slip.beneficiary,
+        amount: payment => if payment.is_charged { payment.slip.amount } else { 0 },
+        totals: accounts,
+        totals_before: before.accounts,
+        total: account => account.collected(),
+      ),
     )
   }
 }

@@ -1,0 +1,127 @@
+// The routes with which a pay point uploads what it paid, and staff look at that.
+//
+// The cash has already been handed over, so a payment that can be read is never refused.
+import error
+import json { Json }
+import time
+import server/http { Request, Response }
+import server/saved_state { Tx }
+import server/verbs { Verbs }
+import ./access { AtPayPoint, Officer }
+import ./ledger { Amount }
+import ./paging { Paged }
+import ./state { database, PayList, Payment, Slip, State }
+
+pub fn add_routes(edit router: http.Router<Text>) {
+  router.with(http.Options { max_body: 1 << 20 }, group => {
+    group.write("POST /lists/:id/payments", upload)
+  })
+
+  router.read("GET /beneficiaries/:id/payments", list_for_beneficiary)
+}
+
+type Reference = Text where 1 <= it.size <= 64, "must be 1 to 64 bytes of text"
+type Cash = Amount where it > 0, "must be more than 0"
+
+data Paid {
+  receipt: Reference,
+  beneficiary: Reference,
+  collector: Reference,
+  paid_on: time.Date,
+  amount: Cash,
+}
+
+type Batch = List<Paid> where it.size <= 500, "must have at most 500 payments"
+data Upload is Json { payments: Batch }
+
+type Outcome = recorded | duplicate
+data Acknowledgement { receipt: Text, payment: Text, outcome: Outcome }
+data UploadReply is Json { payments: List<Acknowledgement> }
+
+fn upload(point: AtPayPoint, request: Request, id: Str, sent: Upload) -> Response {
+  database.write(request, point.caller, (state, tx) => {
+    list = state.own_list(tx.user_id, id)
+    var payments = List<Acknowledgement>()
+    for Paid { receipt, beneficiary, collector, paid_on, amount } in sent.payments {
+      slip = Slip { pay_point: tx.user_id, receipt, beneficiary, collector, paid_on, amount }
+      (payment, outcome) = record(edit state, edit tx, id, list, slip)
+      payments.push(Acknowledgement { receipt, payment, outcome })
+    }
+
+    http.json_of(200, UploadReply { payments })
+  })
+}
+
+// Returns the payment's id, which for a duplicate is the one that it was first given.
+fn record(
+  edit state: State,
+  edit tx: Tx,
+  list_id: Str,
+  list: PayList,
+  slip: Slip,
+) -> (Text, Outcome) {
+  if state.payments.find(it => it.slip, slip) is some((id, _)) { return (id, :duplicate) }
+
+  id = tx.new_id()
+  var payment = Payment { slip, list: list_id, uploaded_at: tx.now }
+  if state.account(slip.beneficiary, tx.now) is some(found) {
+    var account = found
+    payment.shares = account.pay(list.month(), slip.amount)
+    payment.is_charged = true
+    state.accounts.put(slip.beneficiary, account)
+  }
+
+  state.payments.insert(id, payment)
+  (id, :recorded)
+}
+
+pub data PaymentReply {
+  id: Text,
+  pay_point: Text,
+  list: Text,
+  receipt: Text,
+  beneficiary: Text,
+  collector: Text,
+  paid_on: time.Date,
+  amount: Int,
+  uploaded_at: Moment,
+  months: List<ShareReply>,
+  overpaid: Int,
+}
+
+pub PaymentReply is Json
+
+pub data ShareReply { month: time.YearMonth, amount: Int }
+
+pub fn reply(id: Str, payment: Payment) -> PaymentReply {
+  Slip { pay_point, receipt, beneficiary, collector, paid_on, amount } = payment.slip
+  PaymentReply {
+    id,
+    pay_point,
+    list: payment.list,
+    receipt,
+    beneficiary,
+    collector,
+    paid_on,
+    amount,
+    uploaded_at: payment.uploaded_at,
+    months: payment.shares.map(share => ShareReply {
+      month: share.month.written(),
+      amount: share.amount,
+    }),
+    overpaid: amount - ledger.total(payment.shares),
+  }
+}
+
+fn list_for_beneficiary(
+  _: Officer,
+  request: Request,
+  id: Str,
+  wanted: paging.Wanted,
+) -> Paged<PaymentReply> {
+  database.read(request, state => {
+    if not state.beneficiaries.has(id) { fail error.not_found() }
+    rows = state.payments.all_by(it => it.beneficiary).under(id)
+    paging.reply(rows.page(wanted.from, wanted.limit, (key, payment) => reply(key, payment)))
+  })
+}

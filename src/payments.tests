@@ -1,0 +1,89 @@
+import tasks
+import server/scenarios { kill, start }
+import ./scenes { Cash, add_pay_point, officer, pensioner, statement, with_server }
+
+with scenarios
+
+test "a payment that's uploaded twice counts once, even under another list" {
+  with_server(() => {
+    qunu = add_pay_point("Qunu")
+    id = pensioner([qunu], "2027-02")
+    list = qunu.download()
+    paid = Cash { receipt: "1", beneficiary: id, amount: 250_000 }
+    first = list.upload([paid, paid])
+    expect first.text_at("payments.0.outcome") == "recorded"
+    expect first.text_at("payments.1.outcome") == "duplicate"
+    expect qunu.client.get("/lists/current").int_at("entries.0.due") == 150_000
+    expect list.report(1).status() == 204
+
+    kill()
+    start([])
+    again = qunu.download().upload([paid])
+    expect again.text_at("payments.0.outcome") == "duplicate"
+    expect again.text_at("payments.0.payment") == first.text_at("payments.0.payment")
+    expect statement(id).int_at("collected") == 250_000
+    expect officer().get("/beneficiaries/{id}/payments").json_at("items.0.months")
+      == `[{"month":"2027-02","amount":200000},{"month":"2027-03","amount":50000}]`
+  })
+}
+
+test "two real payments are both kept, however alike they are" {
+  with_server(() => {
+    (qunu, mvezo) = (add_pay_point("Qunu"), add_pay_point("Mvezo"))
+    id = pensioner([qunu, mvezo], "2027-03")
+    (here, there) = (qunu.download(), mvezo.download())
+    paid = Cash { receipt: "1", beneficiary: id, amount: 100 }
+    _ = here.upload([paid, Cash { ..paid, receipt: "2" }, Cash { ..paid, amount: 101 }])
+    _ = there.upload([paid])
+    expect statement(id).int_at("collected") == 401
+    expect officer().get("/beneficiaries/{id}/payments").int_at("items.size") == 4
+  })
+}
+
+test "a list can't be reported on until all of its payments have arrived" {
+  with_server(() => {
+    qunu = add_pay_point("Qunu")
+    id = pensioner([qunu], "2027-03")
+    list = qunu.download()
+    _ = list.upload([Cash { receipt: "1", beneficiary: id, amount: 100 }])
+    expect list.report(2).text_at("error") == "payments_missing"
+    _ = list.upload([Cash { receipt: "2", beneficiary: "mistyped", amount: 100 }])
+    expect list.report(2).status() == 204
+  })
+}
+
+test "an upload to another's list, or with an amount that can't be, saves nothing" {
+  with_server(() => {
+    (qunu, mvezo) = (add_pay_point("Qunu"), add_pay_point("Mvezo"))
+    id = pensioner([qunu], "2027-03")
+    list = qunu.download()
+    paid = Cash { receipt: "1", beneficiary: id, amount: 100 }
+    expect scenes.Download { ..list, client: mvezo.client }.upload([paid]).status() == 404
+    for amount in [0, -1, 100_000_001] {
+      expect list.upload([paid, Cash { ..paid, amount }]).status() == 400
+    }
+
+    expect statement(id).int_at("collected") == 0
+  })
+}
+
+test "whatever fails while pay points upload at once, each payment counts once" {
+  set_time_limit(120s)
+  with_server(() => {
+    (qunu, mvezo) = (add_pay_point("Qunu"), add_pay_point("Mvezo"))
+    id = pensioner([qunu, mvezo], "2027-03")
+    lists = [qunu.download(), mvezo.download()]
+    paid = Cash { receipt: "1", beneficiary: id, amount: 200_000 }
+
+    // Qunu sends its payment twice.
+    replies = simulate(() => tasks.map_index(3, i => lists[i % 2].upload([paid])))
+    saved = officer().get("/beneficiaries/{id}/payments")
+    for reply in replies {
+      if reply.end is :status(200) { expect saved.contains(reply.text_at("payments.0.payment")) }
+    }
+
+    for list in lists { expect list.upload([paid]).status() == 200 }
+    expect statement(id).int_at("collected") == 400_000
+    expect statement(id).int_at("overpaid.undecided") == 200_000
+  })
+}
