@@ -5,7 +5,8 @@ import ./calendar { Month }
 pub type Cents = Int where it >= 0
 
 // The most that one award or payment can be, which is a million rand.
-pub type Amount = Int where 0 <= it <= 100_000_000
+pub const max_amount = 100_000_000
+pub type Amount = Int where 0 <= it <= max_amount
 
 // A monthly amount, from one month through another, or with no end.
 pub data Award {
@@ -27,15 +28,21 @@ fn awarded(awards: [Award], month: Month) -> Amount {
 pub data Line {
   month: Month,
   entitled: Amount,
+  minimum: Amount = 0,   // The protected minimum when the month began.
+  withheld: Cents = 0,   // What's kept back to recover an overpayment.
   paid: Cents = 0,       // The money that's assigned to this month, from any list.
   collected: Cents = 0,  // The money that was handed over from this month's lists, for any month.
-} where paid <= entitled
+} where withheld <= recoverable(entitled, minimum) and paid <= entitled - withheld
 
-pub fn Line.owed(self) -> Int { @entitled - @paid }
+// The most that recovery may take from one month's grant.
+fn recoverable(entitled: Amount, minimum: Amount) -> Cents { max(entitled - minimum, 0) }
 
-// What was paid over a lowered amount is no longer assigned to this month.
+pub fn Line.owed(self) -> Int { @entitled - @withheld - @paid }
+
+// A lowered amount may no longer have room for all that was withheld from it, or paid to it.
 fn Line.with_entitlement(self, entitled: Amount) -> Line {
-  Line { ..self, entitled, paid: min(@paid, entitled) }
+  withheld = min(@withheld, recoverable(entitled, @minimum))
+  Line { ..self, entitled, withheld, paid: min(@paid, entitled - withheld) }
 }
 
 fn Line.is_on_list(self, list_month: Month) -> Bool { @month <= list_month }
@@ -44,7 +51,13 @@ fn Line.is_on_list(self, list_month: Month) -> Bool { @month <= list_month }
 pub type Account {
   pub readonly awards: List<Award> = [],
   pub readonly lines: List<Line>,
-  pub readonly undecided: Cents = 0,  // What was overpaid, and waits for a supervisor.
+
+  // What was overpaid is in one of these three, until it's withheld from a month.
+  pub readonly undecided: Cents = 0,
+  pub readonly to_recover: Cents = 0,
+  pub readonly written_off: Cents = 0,
+
+  pub readonly instalment: Cents = 0,  // The most of `to_recover` that one month takes.
 }
 
 pub Account is store.Row
@@ -57,6 +70,8 @@ pub fn Account.current_month(self) -> Month { @lines[@lines.size - 1].month }
 pub fn Account.owed(self) -> Int { @lines.sum(line => line.owed()) }
 
 pub fn Account.collected(self) -> Int { @lines.sum(line => line.collected) }
+
+pub fn Account.recovered(self) -> Int { @lines.sum(line => line.withheld) }
 
 // What a list of that month may pay.
 pub fn Account.due(self, list_month: Month) -> Int {
@@ -72,11 +87,14 @@ pub fn Account.arrears(self, list_month: Month) -> Int {
   })
 }
 
-// Opens each month up to this one.
-pub fn Account.advance_to(edit self, now: Month) {
+// Opens each month up to this one, and withholds an instalment from each that has room for it.
+pub fn Account.advance_to(edit self, now: Month, minimum: Amount) {
   while @current_month() < now {
     month = @current_month() + 1
-    @lines.push(Line { month, entitled: awarded(@awards, month) })
+    entitled = awarded(@awards, month)
+    withheld = min(min(@instalment, @to_recover), recoverable(entitled, minimum))
+    @lines.push(Line { month, entitled, minimum, withheld })
+    @to_recover -= withheld
   }
 }
 
@@ -101,14 +119,39 @@ pub fn Account.add_award(edit self, award: Award) -> Int {
   })
 
   @awards.push(award)
-  paid_before = @lines.sum(line => line.paid)
+  (paid_before, recovered_before) = (@lines.sum(line => line.paid), @recovered())
   for edit line in @lines {
     if award.covers(line.month) { line = line.with_entitlement(award.amount) }
   }
 
-  overpaid = @undecided + paid_before - @lines.sum(line => line.paid)
-  @undecided = overpaid - total(assign(edit @lines, overpaid))
+  @undecided += paid_before - @lines.sum(line => line.paid)
+  @to_recover += recovered_before - @recovered()
+  @reassign_overpayment()
   back_pay
+}
+
+// Money that was overpaid may turn out to have been due after all. What has been recovered or
+// written off stays that way.
+fn Account.reassign_overpayment(edit self) {
+  assigned = total(assign(edit @lines, @undecided + @to_recover))
+  from_undecided = min(assigned, @undecided)
+  @undecided -= from_undecided
+  @to_recover -= assigned - from_undecided
+}
+
+pub type Spread = Int where 1 <= it <= 120
+
+// Recovers the undecided overpayment, and any that's still being recovered, in equal instalments
+// from next month on. It takes more months than that if the protected minimum cuts one short.
+pub fn Account.recover_over(edit self, months: Spread) {
+  @to_recover += @undecided
+  @undecided = 0
+  @instalment = @to_recover.ceil_div(months)
+}
+
+pub fn Account.write_off(edit self) {
+  @written_off += @undecided
+  @undecided = 0
 }
 
 // The part of a payment that went to one month.
@@ -118,8 +161,9 @@ pub fn total(shares: [Share]) -> Int { shares.sum(share => share.amount) }
 
 // Records a payment from a list of that month. What its shares leave over is an overpayment.
 pub fn Account.pay(edit self, list_month: Month, amount: Amount) -> List<Share> {
+  require list_month <= @current_month()
+
   @reach_back_to(list_month)
-  @advance_to(list_month)
   @lines[Int(list_month - @lines[0].month)].collected += amount
   shares = assign(edit @lines, amount)
   @undecided += amount - total(shares)

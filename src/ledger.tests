@@ -2,6 +2,8 @@
 
 import random
 
+const minimum = 600
+
 fn award(from: Int, through: Int?, amount: Amount) -> Award {
   Award {
     from: Month(from),
@@ -16,7 +18,7 @@ fn award(from: Int, through: Int?, amount: Amount) -> Award {
 fn account_in(now: Int) -> Account {
   var account = Account.new(10)
   _ = account.add_award(award(10, none, 1000))
-  account.advance_to(Month(now))
+  account.advance_to(Month(now), minimum)
   account
 }
 
@@ -29,7 +31,7 @@ test "a later award replaces an earlier one, in just the months that it covers" 
   expect account.add_award(award(9, 10, 1200)) == 1200 + 200
   expect account.add_award(award(12, 13, 700)) == 0
   expect account.add_award(award(15, none, 0)) == 0
-  account.advance_to(16)
+  account.advance_to(16, minimum)
   expect account.owed_by_month() == [1200, 1200, 1000, 700, 700, 1000, 0, 0]
 }
 
@@ -80,6 +82,55 @@ test "a payment from before the account's first month is an overpayment" {
   var account = account_in(10)
   expect account.pay(8, 300).is_empty()
   expect account.owed_by_month() == [0, 0, 1000] and account.undecided == 300
+}
+
+// An account in month 10, which has been collected twice.
+fn overpaid_account() -> Account {
+  var account = account_in(10)
+  for _ in 0..2 { _ = account.pay(10, 1000) }
+  account
+}
+
+test "nothing is withheld until a supervisor says so, or after a write-off" {
+  var account = overpaid_account()
+  account.advance_to(11, minimum)
+  account.write_off()
+  account.advance_to(12, minimum)
+  expect account.owed_by_month() == [0, 1000, 1000] and account.written_off == 1000
+}
+
+test "recovery is spread over later months, and the last takes just what's left" {
+  var account = overpaid_account()
+  account.recover_over(3)
+  account.advance_to(14, minimum)
+  expect account.owed_by_month() == [0, 666, 666, 668, 1000] and account.to_recover == 0
+}
+
+test "recovery takes longer instead of going under the minimum" {
+  var account = overpaid_account()
+  _ = account.add_award(award(12, 12, 500))
+  account.recover_over(1)
+  account.advance_to(15, minimum)
+  expect account.owed_by_month() == [0, 600, 500, 600, 800, 1000]
+}
+
+test "lowering a month's award gives back what it can no longer spare" {
+  var account = overpaid_account()
+  account.recover_over(1)
+  account.advance_to(11, minimum)
+  _ = account.add_award(award(11, none, 700))
+  expect account.owed_by_month() == [0, 600] and account.to_recover == 900
+}
+
+test "putting back a lowered award stops its recovery, and repays what was withheld" {
+  var account = account_in(10)
+  _ = account.pay(10, 1000)
+  _ = account.add_award(award(10, 10, 0))
+  account.recover_over(4)
+  account.advance_to(11, minimum)
+  _ = account.add_award(award(10, 10, 1000))
+  account.advance_to(12, minimum)
+  expect account.owed_by_month() == [250, 750, 1000] and account.to_recover == 0
 }
 
 type Small = Int where 0 <= it <= 5

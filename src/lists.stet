@@ -47,6 +47,9 @@ fn issue(point: AtPayPoint, request: Request) -> Response {
     state.lists.insert(id, list)
     for beneficiary in state.beneficiaries.all_with_key(it => it.pay_point, tx.user_id).keys() {
       account = state.account(beneficiary, tx.now) else panic("a beneficiary has an account")
+
+      // What a list has shown mustn't change with the clock or the protected minimum.
+      if state.accounts.get(beneficiary) != account { state.accounts.put(beneficiary, account) }
       if account.due(list.month()) == 0 { continue }
       state.listings.insert((beneficiary, id), Listing { month: list.month() })
     }

@@ -7,6 +7,7 @@ import server/config
 import server/http
 import server/saved_state
 import ./access
+import ./ledger
 import ./payments
 import ./lists
 import ./stand_ins
@@ -14,7 +15,9 @@ import ./statements
 import ./awards
 import ./beneficiaries
 import ./pay_points
-import ./state { database }
+import ./state { database, Policy }
+
+const default_protected_minimum = 50_000
 
 fn add_routes(edit router: http.Router<Text>) {
   pay_points.add_routes(edit router)
@@ -32,11 +35,13 @@ fn main() {
   host = settings.host("HOST") else "127.0.0.1"
   port = settings.port("PORT") else 8080
   staff = access.StaffTokens.from_settings()
+  minimum = settings.int("PROTECTED_MINIMUM", 0, ledger.max_amount) else default_protected_minimum
+  policy = Policy { protected_minimum: minimum }
   http_config = http.Config { max_body: 65_536, logged_params: ["id"] }
 
   // Check the settings first, since opening the data may upgrade it, and that can't be undone.
   http_config.validate(host)
-  with saved_state.Store = database.open() {
+  with saved_state.Store = database.open(), settings.Given = settings.give(policy) {
     cores.each(config.core_count(port), _ => {
       http.serve(
         host,

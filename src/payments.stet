@@ -64,7 +64,9 @@ fn record(
 
   id = tx.new_id()
   var payment = Payment { slip, list: list_id, uploaded_at: tx.now }
-  if state.account(slip.beneficiary, tx.now) is some(found) {
+
+  // The clock may have been set back since the list was issued.
+  if state.account(slip.beneficiary, max(tx.now, list.issued_at)) is some(found) {
     var account = found
     payment.shares = account.pay(list.month(), slip.amount)
     payment.is_charged = true

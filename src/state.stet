@@ -1,5 +1,6 @@
 // The stored data, and the rules that every change to it has to follow.
 import error
+import settings
 import time
 import server/saved_state { Tx }
 import server/store
@@ -126,11 +127,14 @@ pub State is store.Tables
 
 pub const database = saved_state.Database<State>.new()
 
+// What main reads from the settings.
+pub data Policy { protected_minimum: Amount }
+
 // A beneficiary's account as it stands now. The saved row is as it was at its last change, so read
 // accounts through this. That way no job has to run for a month to begin.
 pub fn State.account(self, beneficiary: Str, now: Moment) -> Account? {
   var account = try @accounts.get(beneficiary)
-  account.advance_to(calendar.this_month(now))
+  account.advance_to(calendar.this_month(now), settings.Given<Policy>.get().protected_minimum)
   account
 }
 

@@ -20,9 +20,9 @@ data Statement is Json {
   awards: List<AwardReply>,
 }
 
-data Overpaid { undecided: Int }
+data Overpaid { undecided: Int, to_recover: Int, instalment: Int, recovered: Int, written_off: Int }
 
-data MonthReply { month: time.YearMonth, entitled: Int, paid: Int, owed: Int }
+data MonthReply { month: time.YearMonth, entitled: Int, withheld: Int, paid: Int, owed: Int }
 
 data AwardReply {
   from: time.YearMonth,
@@ -39,7 +39,13 @@ fn show(_: Officer, request: Request, id: Str) -> Statement {
     Statement {
       owed: account.owed(),
       collected: account.collected(),
-      overpaid: Overpaid { undecided: account.undecided },
+      overpaid: Overpaid {
+        undecided: account.undecided,
+        to_recover: account.to_recover,
+        instalment: min(account.instalment, account.to_recover),
+        recovered: account.recovered(),
+        written_off: account.written_off,
+      },
       months: account.lines.map(month_reply),
       awards: account.awards.map(award_reply),
     }
@@ -50,6 +56,7 @@ fn month_reply(line: Line) -> MonthReply {
   MonthReply {
     month: line.month.written(),
     entitled: line.entitled,
+    withheld: line.withheld,
     paid: line.paid,
     owed: line.owed(),
   }
