@@ -6,6 +6,7 @@ import server/http { Created, Reply, Request, Response }
 import server/verbs { Verbs }
 import ./access { Officer }
 import ./calendar
+import ./conflicts
 import ./ledger { Amount, Award }
 import ./state { database }
 
@@ -44,7 +45,7 @@ fn create(by: Officer, request: Request, id: Str, new: NewAward) -> Response {
     }
 
     back_pay = account.add_award(award)
-    state.accounts.put(id, account)
+    conflicts.save_account(edit state, edit tx, id, account, :award_lowered)
     Created(AwardReply { back_pay, owed: account.owed() }).respond()
   })
 }

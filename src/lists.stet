@@ -51,7 +51,10 @@ fn issue(point: AtPayPoint, request: Request) -> Response {
       // What a list has shown mustn't change with the clock or the protected minimum.
       if state.accounts.get(beneficiary) != account { state.accounts.put(beneficiary, account) }
       if account.due(list.month()) == 0 { continue }
-      state.listings.insert((beneficiary, id), Listing { month: list.month() })
+      state.listings.insert((beneficiary, id), Listing {
+        month: list.month(),
+        collected: account.collected(),
+      })
     }
 
     Created(reply(state, id, list, tx.now)).respond()

@@ -7,6 +7,7 @@ import server/config
 import server/http
 import server/saved_state
 import ./access
+import ./conflicts
 import ./ledger
 import ./payments
 import ./lists
@@ -27,6 +28,7 @@ fn add_routes(edit router: http.Router<Text>) {
   stand_ins.add_routes(edit router)
   lists.add_routes(edit router)
   payments.add_routes(edit router)
+  conflicts.add_routes(edit router)
   router.health("/healthz", () => true)
 }
 

@@ -8,9 +8,10 @@ import server/http { Request, Response }
 import server/saved_state { Tx }
 import server/verbs { Verbs }
 import ./access { AtPayPoint, Officer }
-import ./ledger { Amount }
+import ./conflicts
+import ./ledger { Account, Amount }
 import ./paging { Paged }
-import ./state { database, PayList, Payment, Slip, State }
+import ./state { database, Listing, PayList, Payment, Reason, Slip, State }
 
 pub fn add_routes(edit router: http.Router<Text>) {
   router.with(http.Options { max_body: 1 << 20 }, group => {
@@ -68,13 +69,24 @@ fn record(
   // The clock may have been set back since the list was issued.
   if state.account(slip.beneficiary, max(tx.now, list.issued_at)) is some(found) {
     var account = found
+    reason = reason_for_excess(account, state.listings.get((slip.beneficiary, list_id)))
     payment.shares = account.pay(list.month(), slip.amount)
     payment.is_charged = true
-    state.accounts.put(slip.beneficiary, account)
+    conflicts.save_account(edit state, edit tx, slip.beneficiary, account, reason)
   }
 
   state.payments.insert(id, payment)
   (id, :recorded)
+}
+
+// Why a payment to this account would be too much. It's a double collection if another has come in
+// since the list was issued.
+fn reason_for_excess(account: Account, listing: Listing?) -> Reason {
+  if listing is some(listed) and account.collected() > listed.collected {
+    :double_collection
+  } else {
+    :more_than_due
+  }
 }
 
 pub data PaymentReply {

@@ -104,3 +104,9 @@ pub fn Download.upload(self, paid: [Cash]) -> Reply {
 pub fn Download.report(self, payment_count: Int) -> Reply {
   @client.post("/lists/{@id}/report", json.object().put("payment_count", payment_count).finish())
 }
+
+pub fn open_conflicts() -> Reply { supervisor().get("/conflicts") }
+
+pub fn send_decision(conflict: Str, body: Str) -> Reply {
+  supervisor().post("/conflicts/{conflict}/decision", body)
+}

@@ -6,7 +6,7 @@ import server/saved_state { Tx }
 import server/store
 import ./access
 import ./calendar { Month }
-import ./ledger { Account, Amount, Share }
+import ./ledger { Account, Amount, Cents, Share }
 
 pub type Name = Text where not it.is_blank() and it.size <= 200, "must be 1 to 200 bytes of text"
 
@@ -68,7 +68,10 @@ pub PayListIndexes is store.Indexes<Text, PayList> {
 }
 
 // A beneficiary's place on a list, which is kept until the list is reported on.
-pub data Listing { month: Month }
+pub data Listing {
+  month: Month,
+  collected: Int,  // All that they had collected when the list was issued.
+}
 
 pub data ListingIndexes { list: store.Index<Text> }
 
@@ -111,6 +114,33 @@ pub PaymentIndexes is store.Indexes<Text, Payment> {
   }
 }
 
+pub type Reason = double_collection | more_than_due | award_lowered
+
+// A conflict is `cleared` if a later change leaves nothing to decide.
+pub type Outcome = recover | write_off | cleared
+
+pub data Closing { outcome: Outcome, amount: Cents, by: Text, at: Moment }
+
+// Something for a supervisor to decide.
+pub data Conflict {
+  beneficiary: Text,
+  reasons: List<Reason> = [],
+  opened_at: Moment,
+  closing: Closing? = none,
+}
+
+pub data ConflictIndexes {
+  queue: store.Index<(Bool, Moment)>,   // by whether it's closed, and when it was opened
+  open_overpayment: store.Index<Text>,  // by beneficiary
+}
+
+pub ConflictIndexes is store.Indexes<Text, Conflict> {
+  fn add_keys(edit self, _id: Text, conflict: Conflict) {
+    @queue.add((conflict.closing is not none, conflict.opened_at))
+    if conflict.closing is none { @open_overpayment.add_unique(conflict.beneficiary) }
+  }
+}
+
 pub type State {
   pub pay_points: store.Table<Text, PayPoint, store.InMemory, PayPointIndexes> = store.Table(),
   pub beneficiaries: store.Table<Text, Beneficiary, store.InMemory, BeneficiaryIndexes> =
@@ -121,6 +151,7 @@ pub type State {
   // by beneficiary and list
   pub listings: store.Table<(Text, Text), Listing, store.InMemory, ListingIndexes> = store.Table(),
   pub payments: store.Table<Text, Payment, store.InMemory, PaymentIndexes> = store.Table(),
+  pub conflicts: store.Table<Text, Conflict, store.InMemory, ConflictIndexes> = store.Table(),
 }
 
 pub State is store.Tables
@@ -149,6 +180,10 @@ pub fn State.own_list(self, pay_point: Str, id: Str) -> PayList {
   list
 }
 
+pub fn State.open_overpayment(self, beneficiary: Str) -> (Text, Conflict)? {
+  @conflicts.find(it => it.open_overpayment, beneficiary)
+}
+
 pub State is saved_state.Stored {
   // A pay point's token may be replaced while one of its requests is running.
   fn check_caller(self, user: saved_state.AppUser, _now: Moment) {
@@ -158,7 +193,7 @@ pub State is saved_state.Stored {
 
   fn rules(before: State, after: State, edit tx: Tx) {
     // A new table won't compile until it's listed here. Give it a rule, or write `name: _`.
-    State { pay_points, beneficiaries, accounts, lists, listings, payments } = after
+    State { pay_points, beneficiaries, accounts, lists, listings, payments, conflicts } = after
     is_staff = tx.role >= access.officer_role
     is_supervisor = tx.role == access.supervisor_role
 
@@ -221,6 +256,22 @@ pub State is saved_state.Stored {
         totals_before: before.accounts,
         total: account => account.collected(),
       ),
+    )
+
+    tx.guard_rule(
+      "an undecided overpayment is always before a supervisor",
+      accounts.all_changes(before.accounts, (id, _, account) => {
+        account?.undecided == 0 or after.open_overpayment(id) is not none
+      }),
+    )
+
+    tx.guard_rule(
+      "only a supervisor decides a conflict, and a closed one stays as it is",
+      conflicts.all_changes(before.conflicts, (_, old_conflict, new_conflict) => {
+        conflict = new_conflict else return false
+        is_decided = conflict.closing is some(closing) and closing.outcome is not :cleared
+        old_conflict?.closing is none and (is_supervisor or not is_decided)
+      }),
     )
   }
 }

@@ -1,0 +1,107 @@
+import tasks
+import server/scenarios { Reply, kill, start }
+import ./scenes {
+  Cash, Point, add_pay_point, award, send_decision, officer, open_conflicts, pass_months, pensioner,
+  statement, supervisor, with_server,
+}
+
+with scenarios
+
+// Nomsa collects March at two pay points. Returns her id and one of them.
+fn collect_twice() -> (Text, Point) {
+  (qunu, mvezo) = (add_pay_point("Qunu"), add_pay_point("Mvezo"))
+  id = pensioner([qunu, mvezo], "2027-03")
+  for list in [qunu.download(), mvezo.download()] {
+    _ = list.upload([Cash { receipt: "1", beneficiary: id, amount: list.total }])
+    _ = list.report(1)
+  }
+
+  (id, qunu)
+}
+
+test "a double collection goes to a supervisor, who spreads its recovery" {
+  with_server(() => {
+    (id, qunu) = collect_twice()
+    open = open_conflicts()
+    expect open.int_at("items.size") == 1 and open.int_at("items.0.amount") == 200_000
+    expect open.json_at("items.0.reasons") == `["double_collection"]`
+    conflict = open.text_at("items.0.id")
+    body = `{"action":"recover","amount":200000,"months":4}`
+    expect officer().post("/conflicts/{conflict}/decision", body).status() == 403
+    expect send_decision(conflict, body).text_at("closed.by") == "supervisor:sipho"
+    expect send_decision(conflict, body).text_at("error") == "closed"
+    expect open_conflicts().int_at("items.size") == 0
+    expect supervisor().get("/conflicts?status=closed").text_at("items.0.id") == conflict
+
+    for due in [150_000, 150_000, 150_000, 150_000, 200_000] {
+      pass_months(1)
+      list = qunu.download()
+      expect list.total == due
+      _ = list.upload([Cash { receipt: list.id, beneficiary: id, amount: due }])
+      _ = list.report(1)
+    }
+
+    expect statement(id).int_at("overpaid.recovered") == 200_000
+  })
+}
+
+test "recovery leaves the protected minimum that applied when the month began" {
+  with_server(() => {
+    (id, qunu) = collect_twice()
+    conflict = open_conflicts().text_at("items.0.id")
+    _ = send_decision(conflict, `{"action":"recover","amount":200000,"months":1}`)
+    pass_months(1)
+    expect qunu.download().total == 50_000
+
+    kill()
+    start(["PROTECTED_MINIMUM=180000"])
+    pass_months(1)
+    expect statement(id).int_at("months.1.owed") == 50_000
+    expect statement(id).int_at("months.2.owed") == 180_000
+  })
+}
+
+test "a decision is refused if the overpayment has grown since the supervisor looked" {
+  with_server(() => {
+    (id, _) = collect_twice()
+    conflict = open_conflicts().text_at("items.0.id")
+    _ = award(id, "2027-03", 190_000)
+    expect send_decision(conflict, `{"action":"write_off","amount":200000}`).text_at("error")
+      == "amount_changed"
+    decided = send_decision(conflict, `{"action":"write_off","amount":210000}`)
+    expect decided.json_at("reasons") == `["double_collection","award_lowered"]`
+    pass_months(1)
+    expect statement(id).int_at("owed") == 190_000
+  })
+}
+
+test "a conflict clears when a corrected award covers the overpayment" {
+  with_server(() => {
+    qunu = add_pay_point("Qunu")
+    id = pensioner([qunu], "2027-03")
+    _ = qunu.download().upload([Cash { receipt: "1", beneficiary: id, amount: 210_000 }])
+    conflict = open_conflicts().text_at("items.0.id")
+    _ = award(id, "2027-03", 210_000)
+    shown = supervisor().get("/conflicts/{conflict}")
+    expect shown.json_at("reasons") == `["more_than_due"]`
+      and shown.text_at("closed.outcome") == "cleared"
+    expect statement(id).int_at("owed") == 0
+  })
+}
+
+test "of two decisions at once, only one takes effect" {
+  with_server(() => {
+    (id, _) = collect_twice()
+    conflict = open_conflicts().text_at("items.0.id")
+    bodies = [
+      `{"action":"write_off","amount":200000}`,
+      `{"action":"recover","amount":200000,"months":2}`,
+    ]
+    statuses =
+      simulate(only: [], () => tasks.map_index(2, i => send_decision(conflict, bodies[i]).status()))
+    expect statuses.sorted() == [200, 409]
+    expect statement(id)
+        .int_at(if statuses[0] == 200 { "overpaid.written_off" } else { "overpaid.to_recover" })
+      == 200_000
+  })
+}
