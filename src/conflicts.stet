@@ -7,7 +7,8 @@ import server/verbs { Verbs }
 import ./access { Supervisor }
 import ./ledger { Account, Cents, Spread }
 import ./paging { Paged }
-import ./state { Closing, Conflict, database, Outcome, Reason, State }
+import ./payments { PaymentReply }
+import ./state { Closing, Conflict, database, Outcome, Payment, Reason, State }
 
 pub fn add_routes(edit router: http.Router<Text>) {
   router.read("GET /conflicts", list)
@@ -37,6 +38,20 @@ pub fn save_account(
   state.accounts.put(beneficiary, account)
 }
 
+// Sends a payment to a supervisor, or adds these doubts if it's already there.
+pub fn query_payment(
+  edit state: State,
+  edit tx: Tx,
+  payment: Str,
+  beneficiary: Str,
+  doubts: [Reason],
+) {
+  open = state.conflicts.find(it => it.open_query, (beneficiary, payment))
+  var (id, conflict) = open else (tx.new_id(), Conflict { beneficiary, payment, opened_at: tx.now })
+  for doubt in doubts { conflict.reasons.push_unique(doubt) }
+  state.conflicts.put(id, conflict)
+}
+
 fn close(edit state: State, tx: Tx, id: Str, conflict: Conflict, outcome: Outcome, amount: Cents) {
   closing = Closing { outcome, amount, by: tx.user_id, at: tx.now }
   state.conflicts.put(id, Conflict { ..conflict, closing })
@@ -44,7 +59,7 @@ fn close(edit state: State, tx: Tx, id: Str, conflict: Conflict, outcome: Outcom
 
 // A decision on an overpayment repeats the amount that the supervisor saw, since an upload may have
 // added to it.
-type Decision = recover(Recovery) | write_off(WriteOff)
+type Decision = recover(Recovery) | write_off(WriteOff) | accept | reject
 Decision is Json { tag = :member("action") }
 
 data Recovery { amount: Cents, months: Spread }
@@ -54,12 +69,21 @@ fn decide(by: Supervisor, request: Request, id: Str, decision: Decision) -> Resp
   database.write(request, by.caller, (state, tx) => {
     conflict = error.found(state.conflicts.get(id))
     if conflict.closing is not none { fail error.conflict("it's already closed", code: "closed") }
-    decide_overpayment(edit state, tx, id, conflict, decision)
+    match conflict.payment {
+      some(payment) => decide_payment(edit state, edit tx, id, conflict, payment, decision)
+      none => decide_overpayment(edit state, tx, id, conflict, decision)
+    }
+
     http.json_of(200, reply(state, id, error.found(state.conflicts.get(id))))
   })
 }
 
 fn decide_overpayment(edit state: State, tx: Tx, id: Str, conflict: Conflict, decision: Decision) {
+  // Rejecting one of those may show that the beneficiary wasn't overpaid at all.
+  if state.conflicts.all_by(it => it.open_query).under(conflict.beneficiary).count() > 0 {
+    fail error.conflict("decide their queried payments first", code: "payments_undecided")
+  }
+
   var account = state.account(conflict.beneficiary, tx.now) else panic("it was overpaid")
   overpaid = account.undecided
   match decision {
@@ -73,9 +97,42 @@ fn decide_overpayment(edit state: State, tx: Tx, id: Str, conflict: Conflict, de
       account.write_off()
       close(edit state, tx, id, conflict, :write_off, amount)
     }
+    :accept | :reject => fail wrong_action()
   }
 
   state.accounts.put(conflict.beneficiary, account)
+}
+
+fn decide_payment(
+  edit state: State,
+  edit tx: Tx,
+  id: Str,
+  conflict: Conflict,
+  payment_id: Str,
+  decision: Decision,
+) {
+  payment = state.payments.get(payment_id) else panic("a queried payment is stored")
+  amount = payment.slip.amount
+  match decision {
+    :accept if payment.is_charged => close(edit state, tx, id, conflict, :accept, amount)
+    :reject => {
+      state.payments.put(payment_id, Payment { ..payment, is_rejected: true })
+      if payment.is_charged { credit(edit state, edit tx, payment) }
+      close(edit state, tx, id, conflict, :reject, amount)
+    }
+    :accept | :recover(_) | :write_off(_) => fail wrong_action()
+  }
+}
+
+fn credit(edit state: State, edit tx: Tx, payment: Payment) {
+  list = state.lists.get(payment.list) else panic("a payment's list is stored")
+  var account = state.account(payment.slip.beneficiary, tx.now) else panic("it was charged")
+  account.credit(list.month(), payment.slip.amount)
+  save_account(edit state, edit tx, payment.slip.beneficiary, account, reason: none)
+}
+
+fn wrong_action() -> error.Error {
+  error.bad_request("that action doesn't suit this conflict", code: "wrong_action")
 }
 
 fn check_amount(seen: Cents, overpaid: Cents) {
@@ -89,6 +146,7 @@ data ConflictReply is Json {
   beneficiary: Text,
   reasons: List<Reason>,
   amount: Int,
+  payment: PaymentReply?,
   opened_at: Moment,
   closed: ClosingReply?,
 }
@@ -96,13 +154,18 @@ data ConflictReply is Json {
 data ClosingReply { outcome: Outcome, by: Text, at: Moment }
 
 fn reply(state: State, id: Str, conflict: Conflict) -> ConflictReply {
+  payment = conflict.payment.map(
+    key => payments.reply(key, state.payments.get(key) else panic("a queried payment is stored"))
+  )
   ConflictReply {
     id,
     beneficiary: conflict.beneficiary,
     reasons: conflict.reasons,
     amount: conflict.closing?.amount
+      else payment?.amount
       else state.accounts.get(conflict.beneficiary)?.undecided
       else panic("it was overpaid"),
+    payment,
     opened_at: conflict.opened_at,
     closed: conflict.closing.map(it => ClosingReply { outcome: it.outcome, by: it.by, at: it.at }),
   }

@@ -30,19 +30,20 @@ pub data Line {
   entitled: Amount,
   minimum: Amount = 0,   // The protected minimum when the month began.
   withheld: Cents = 0,   // What's kept back to recover an overpayment.
+  credited: Cents = 0,   // Payments from this month's lists that a supervisor has rejected.
   paid: Cents = 0,       // The money that's assigned to this month, from any list.
   collected: Cents = 0,  // The money that was handed over from this month's lists, for any month.
-} where withheld <= recoverable(entitled, minimum) and paid <= entitled - withheld
+} where withheld <= recoverable(entitled, minimum) and paid <= entitled - withheld + credited
 
 // The most that recovery may take from one month's grant.
 fn recoverable(entitled: Amount, minimum: Amount) -> Cents { max(entitled - minimum, 0) }
 
-pub fn Line.owed(self) -> Int { @entitled - @withheld - @paid }
+pub fn Line.owed(self) -> Int { @entitled - @withheld + @credited - @paid }
 
 // A lowered amount may no longer have room for all that was withheld from it, or paid to it.
 fn Line.with_entitlement(self, entitled: Amount) -> Line {
   withheld = min(@withheld, recoverable(entitled, @minimum))
-  Line { ..self, entitled, withheld, paid: min(@paid, entitled - withheld) }
+  Line { ..self, entitled, withheld, paid: min(@paid, entitled - withheld + @credited) }
 }
 
 fn Line.is_on_list(self, list_month: Month) -> Bool { @month <= list_month }
@@ -66,6 +67,8 @@ pub Account is Equal
 pub fn Account.new(month: Month) -> Account { Account { lines: [Line { month, entitled: 0 }] } }
 
 pub fn Account.current_month(self) -> Month { @lines[@lines.size - 1].month }
+
+fn Account.position_of(self, month: Month) -> Int { Int(month - @lines[0].month) }
 
 pub fn Account.owed(self) -> Int { @lines.sum(line => line.owed()) }
 
@@ -164,10 +167,19 @@ pub fn Account.pay(edit self, list_month: Month, amount: Amount) -> List<Share> 
   require list_month <= @current_month()
 
   @reach_back_to(list_month)
-  @lines[Int(list_month - @lines[0].month)].collected += amount
+  @lines[@position_of(list_month)].collected += amount
   shares = assign(edit @lines, amount)
   @undecided += amount - total(shares)
   shares
+}
+
+// Makes up for a payment from a list of that month that didn't reach the beneficiary. It's owed
+// again, apart from what it cancels of an overpayment.
+pub fn Account.credit(edit self, list_month: Month, amount: Amount) {
+  require @lines[0].month <= list_month <= @current_month()
+
+  @lines[@position_of(list_month)].credited += amount
+  @reassign_overpayment()
 }
 
 // Assigns up to `limit` of the money that no month has yet, to the oldest months that are owed.

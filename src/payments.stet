@@ -9,6 +9,7 @@ import server/saved_state { Tx }
 import server/verbs { Verbs }
 import ./access { AtPayPoint, Officer }
 import ./conflicts
+import ./doubts
 import ./ledger { Account, Amount }
 import ./paging { Paged }
 import ./state { database, Listing, PayList, Payment, Reason, Slip, State }
@@ -64,6 +65,11 @@ fn record(
   if state.payments.find(it => it.slip, slip) is some((id, _)) { return (id, :duplicate) }
 
   id = tx.new_id()
+  reasons = doubts.on_arrival(state, slip, list_id, list, tx.now)
+  if not reasons.is_empty() {
+    conflicts.query_payment(edit state, edit tx, id, slip.beneficiary, reasons)
+  }
+
   var payment = Payment { slip, list: list_id, uploaded_at: tx.now }
 
   // The clock may have been set back since the list was issued.
@@ -101,6 +107,7 @@ pub data PaymentReply {
   uploaded_at: Moment,
   months: List<ShareReply>,
   overpaid: Int,
+  is_rejected: Bool,
 }
 
 pub PaymentReply is Json
@@ -124,6 +131,7 @@ pub fn reply(id: Str, payment: Payment) -> PaymentReply {
       amount: share.amount,
     }),
     overpaid: amount - ledger.total(payment.shares),
+    is_rejected: payment.is_rejected,
   }
 }
 

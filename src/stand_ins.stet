@@ -5,6 +5,7 @@ import time
 import server/http { Created, Reply, Request, Response }
 import server/verbs { Verbs }
 import ./access { Officer }
+import ./doubts
 import ./state { database, IdNumber, Name, StandIn }
 
 const max_stand_ins = 50
@@ -51,8 +52,9 @@ data Ending is Json { through: time.Date }
 
 // A date before the stand-in's first day withdraws them altogether.
 fn end(by: Officer, request: Request, id: Str, stand_in_id: Str, ending: Ending) -> Response {
-  database.write(request, by.caller, (state, _) => {
-    var person = error.found(state.beneficiaries.get(id))
+  database.write(request, by.caller, (state, tx) => {
+    before = error.found(state.beneficiaries.get(id))
+    var person = before
     at = error.found(person.stand_ins.find_where(each => each.id == stand_in_id))
     if person.stand_ins[at].through is some(last_day) and last_day < ending.through {
       fail error.conflict("it already ends before that day", code: "already_ended")
@@ -60,6 +62,7 @@ fn end(by: Officer, request: Request, id: Str, stand_in_id: Str, ending: Ending)
 
     person.stand_ins[at].through = ending.through
     state.beneficiaries.put(id, person)
+    doubts.query_former_collectors(edit state, edit tx, id, before, person)
     http.json_of(200, reply(person.stand_ins[at]))
   })
 }

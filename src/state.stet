@@ -97,11 +97,13 @@ pub data Payment {
   list: Text,
   uploaded_at: Moment,
   is_charged: Bool = false,  // It's false if there's no such beneficiary.
+  is_rejected: Bool = false,
   shares: List<Share> = [],  // The months that it paid when it arrived.
 }
 
 pub data PaymentIndexes {
   slip: store.Index<Slip>,
+  receipt: store.Index<(Text, Text)>,
   list: store.Index<Text>,
   beneficiary: store.Index<(Text, time.Date)>,
 }
@@ -109,35 +111,53 @@ pub data PaymentIndexes {
 pub PaymentIndexes is store.Indexes<Text, Payment> {
   fn add_keys(edit self, _id: Text, payment: Payment) {
     @slip.add_unique(payment.slip)
+    @receipt.add((payment.slip.pay_point, payment.slip.receipt))
     @list.add(payment.list)
     @beneficiary.add((payment.slip.beneficiary, payment.slip.paid_on))
   }
 }
 
-pub type Reason = double_collection | more_than_due | award_lowered
+// The first three are for an overpayment, and the rest for a queried payment.
+pub type Reason =
+  | double_collection
+  | more_than_due
+  | award_lowered
+  | collector_not_allowed
+  | not_on_list
+  | after_report
+  | receipt_reused
+  | impossible_date
+  | unknown_beneficiary
 
 // A conflict is `cleared` if a later change leaves nothing to decide.
-pub type Outcome = recover | write_off | cleared
+pub type Outcome = recover | write_off | accept | reject | cleared
 
 pub data Closing { outcome: Outcome, amount: Cents, by: Text, at: Moment }
 
-// Something for a supervisor to decide.
+// Something for a supervisor to decide. It's about one payment, or else about all of the
+// beneficiary's undecided overpayment.
 pub data Conflict {
   beneficiary: Text,
+  payment: Text? = none,
   reasons: List<Reason> = [],
   opened_at: Moment,
   closing: Closing? = none,
 }
 
 pub data ConflictIndexes {
-  queue: store.Index<(Bool, Moment)>,   // by whether it's closed, and when it was opened
-  open_overpayment: store.Index<Text>,  // by beneficiary
+  queue: store.Index<(Bool, Moment)>,     // by whether it's closed, and when it was opened
+  open_overpayment: store.Index<Text>,    // by beneficiary
+  open_query: store.Index<(Text, Text)>,  // by beneficiary and payment
 }
 
 pub ConflictIndexes is store.Indexes<Text, Conflict> {
   fn add_keys(edit self, _id: Text, conflict: Conflict) {
     @queue.add((conflict.closing is not none, conflict.opened_at))
-    if conflict.closing is none { @open_overpayment.add_unique(conflict.beneficiary) }
+    if conflict.closing is not none { return }
+    match conflict.payment {
+      some(payment) => @open_query.add_unique((conflict.beneficiary, payment))
+      none => @open_overpayment.add_unique(conflict.beneficiary)
+    }
   }
 }
 

@@ -22,7 +22,14 @@ data Statement is Json {
 
 data Overpaid { undecided: Int, to_recover: Int, instalment: Int, recovered: Int, written_off: Int }
 
-data MonthReply { month: time.YearMonth, entitled: Int, withheld: Int, paid: Int, owed: Int }
+data MonthReply {
+  month: time.YearMonth,
+  entitled: Int,
+  withheld: Int,
+  credited: Int,
+  paid: Int,
+  owed: Int,
+}
 
 data AwardReply {
   from: time.YearMonth,
@@ -57,6 +64,7 @@ fn month_reply(line: Line) -> MonthReply {
     month: line.month.written(),
     entitled: line.entitled,
     withheld: line.withheld,
+    credited: line.credited,
     paid: line.paid,
     owed: line.owed(),
   }
