@@ -24,29 +24,47 @@ fn awarded(awards: [Award], month: Month) -> Amount {
   awards.last_where(award => award.covers(month))?.amount else 0
 }
 
+// How many more months an amount can be collected in, after the one in which it became due.
+const months_to_collect = 3
+
 // One month of an account.
 pub data Line {
   month: Month,
+  collect_by: Month,  // The last month whose lists have this one.
   entitled: Amount,
-  minimum: Amount = 0,   // The protected minimum when the month began.
-  withheld: Cents = 0,   // What's kept back to recover an overpayment.
-  credited: Cents = 0,   // Payments from this month's lists that a supervisor has rejected.
-  paid: Cents = 0,       // The money that's assigned to this month, from any list.
+  minimum: Amount = 0,  // The protected minimum when the month began.
+  withheld: Cents = 0,  // What's kept back to recover an overpayment.
+  credited: Cents = 0,  // Payments from this month's lists that a supervisor has rejected.
+  paid: Cents = 0,      // The money that's assigned to this month, from any list.
+  lapsed: Cents = 0,
   collected: Cents = 0,  // The money that was handed over from this month's lists, for any month.
-} where withheld <= recoverable(entitled, minimum) and paid <= entitled - withheld + credited
+}
+  where withheld <= recoverable(entitled, minimum)
+    and paid + lapsed <= entitled - withheld + credited
 
 // The most that recovery may take from one month's grant.
 fn recoverable(entitled: Amount, minimum: Amount) -> Cents { max(entitled - minimum, 0) }
 
-pub fn Line.owed(self) -> Int { @entitled - @withheld + @credited - @paid }
-
-// A lowered amount may no longer have room for all that was withheld from it, or paid to it.
-fn Line.with_entitlement(self, entitled: Amount) -> Line {
-  withheld = min(@withheld, recoverable(entitled, @minimum))
-  Line { ..self, entitled, withheld, paid: min(@paid, entitled - withheld + @credited) }
+fn Line.new(month: Month, entitled: Amount) -> Line {
+  Line { month, collect_by: month + months_to_collect, entitled }
 }
 
-fn Line.is_on_list(self, list_month: Month) -> Bool { @month <= list_month }
+pub fn Line.owed(self) -> Int { @entitled - @withheld + @credited - @paid - @lapsed }
+
+// What's too old for a new list, and waits for a pay point to report before it lapses.
+pub fn Line.held(self, now: Month) -> Int {
+  if @collect_by < now { @owed() } else { 0 }
+}
+
+// A lowered amount may no longer have room for all that was withheld from it, lapsed or paid.
+fn Line.with_entitlement(self, entitled: Amount) -> Line {
+  withheld = min(@withheld, recoverable(entitled, @minimum))
+  payable = entitled - withheld + @credited
+  paid = min(@paid, payable)
+  Line { ..self, entitled, withheld, paid, lapsed: min(@lapsed, payable - paid) }
+}
+
+fn Line.is_on_list(self, list_month: Month) -> Bool { @month <= list_month <= @collect_by }
 
 // `lines` has every month from the first that matters to the current one.
 pub type Account {
@@ -64,7 +82,7 @@ pub type Account {
 pub Account is store.Row
 pub Account is Equal
 
-pub fn Account.new(month: Month) -> Account { Account { lines: [Line { month, entitled: 0 }] } }
+pub fn Account.new(month: Month) -> Account { Account { lines: [Line(month, 0)] } }
 
 pub fn Account.current_month(self) -> Month { @lines[@lines.size - 1].month }
 
@@ -96,16 +114,40 @@ pub fn Account.advance_to(edit self, now: Month, minimum: Amount) {
     month = @current_month() + 1
     entitled = awarded(@awards, month)
     withheld = min(min(@instalment, @to_recover), recoverable(entitled, minimum))
-    @lines.push(Line { month, entitled, minimum, withheld })
+    @lines.push(Line { ..Line(month, entitled), minimum, withheld })
     @to_recover -= withheld
   }
+}
+
+// Lapses what's too old to collect. `unreported` has the month of each list that has this
+// beneficiary and hasn't been reported on. Such a list holds the months after its own too, since
+// a payment from it would free later money to pay them.
+pub fn Account.lapse(edit self, unreported: [Month]) {
+  now = @current_month()
+  for edit line in @lines {
+    if unreported.all(list_month => line.collect_by < list_month) { line.lapsed += line.held(now) }
+  }
+}
+
+// Whether anything that a list of that month might have paid has lapsed since `earlier`.
+pub fn Account.has_lapsed_since(self, earlier: Account, list_month: Month) -> Bool {
+  earlier.lines.any(line => {
+    line.is_on_list(list_month) and @lines[@position_of(line.month)].lapsed > line.lapsed
+  })
+}
+
+// Starts the time to collect again, for this line and those after it. Payments go to the oldest
+// month, so if a later one kept its date, it could lapse because its money had gone to this one.
+fn Account.reopen_from(edit self, position: Int) {
+  collect_by = @current_month() + months_to_collect
+  for edit line in @lines[position..] { line.collect_by = collect_by }
 }
 
 // Adds the months from this one to the account's first.
 fn Account.reach_back_to(edit self, earliest: Month) {
   while @lines[0].month > earliest {
     month = @lines[0].month - 1
-    @lines.insert(0, Line { month, entitled: awarded(@awards, month) })
+    @lines.insert(0, Line(month, awarded(@awards, month)))
   }
 }
 
@@ -120,6 +162,9 @@ pub fn Account.add_award(edit self, award: Award) -> Int {
       0
     }
   })
+
+  raised = @lines.find_where(line => award.covers(line.month) and award.amount > line.entitled)
+  if raised is some(position) { @reopen_from(position) }
 
   @awards.push(award)
   (paid_before, recovered_before) = (@lines.sum(line => line.paid), @recovered())
@@ -136,7 +181,7 @@ pub fn Account.add_award(edit self, award: Award) -> Int {
 // Money that was overpaid may turn out to have been due after all. What has been recovered or
 // written off stays that way.
 fn Account.reassign_overpayment(edit self) {
-  assigned = total(assign(edit @lines, @undecided + @to_recover))
+  assigned = total(assign(edit @lines, @undecided + @to_recover, @current_month()))
   from_undecided = min(assigned, @undecided)
   @undecided -= from_undecided
   @to_recover -= assigned - from_undecided
@@ -168,7 +213,7 @@ pub fn Account.pay(edit self, list_month: Month, amount: Amount) -> List<Share> 
 
   @reach_back_to(list_month)
   @lines[@position_of(list_month)].collected += amount
-  shares = assign(edit @lines, amount)
+  shares = assign(edit @lines, amount, list_month)
   @undecided += amount - total(shares)
   shares
 }
@@ -179,16 +224,18 @@ pub fn Account.credit(edit self, list_month: Month, amount: Amount) {
   require @lines[0].month <= list_month <= @current_month()
 
   @lines[@position_of(list_month)].credited += amount
+  @reopen_from(@position_of(list_month))
   @reassign_overpayment()
 }
 
-// Assigns up to `limit` of the money that no month has yet, to the oldest months that are owed.
+// Assigns up to `limit` of the money that no month has yet, to the oldest months that are owed
+// and could still be collected in the month `as_of`.
 //
 // Money from a list can only pay that list's month and earlier ones, so a double collection never
 // eats into a later month. That's applied to the totals and not to each payment, so the order in
 // which pay points upload doesn't matter. If February's list has paid January when January's own
 // payment arrives, the two have paid both months between them.
-fn assign(edit lines: List<Line>, limit: Cents) -> List<Share> {
+fn assign(edit lines: List<Line>, limit: Cents, as_of: Month) -> List<Share> {
   var shares = List<Share>(), left: Int = limit
 
   // What the lists from this line's month on have collected, over what those months were paid.
@@ -197,7 +244,7 @@ fn assign(edit lines: List<Line>, limit: Cents) -> List<Share> {
     left = min(left, spare)
     spare -= line.collected - line.paid
     amount = min(left, line.owed())
-    if amount > 0 {
+    if amount > 0 and as_of <= line.collect_by {
       line.paid += amount
       left -= amount
       shares.push(Share { month: line.month, amount })

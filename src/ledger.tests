@@ -133,6 +133,29 @@ test "putting back a lowered award stops its recovery, and repays what was withh
   expect account.owed_by_month() == [250, 750, 1000] and account.to_recover == 0
 }
 
+test "a new list's payment doesn't go to a month that's held" {
+  var account = account_in(14)
+  account.lapse([Month(13)])
+  _ = account.pay(14, 1000)
+  expect account.owed_by_month() == [1000, 0, 1000, 1000, 1000]
+}
+
+test "lowering an award takes back what lapsed before it makes an overpayment" {
+  var account = account_in(14)
+  _ = account.pay(10, 600)
+  account.lapse([])
+  _ = account.add_award(award(10, 10, 700))
+  expect account.lines[0].lapsed == 100 and account.undecided == 0
+}
+
+test "a month doesn't lapse because its late payment went to older back pay" {
+  var account = account_in(14)
+  _ = account.add_award(award(9, 9, 1000))
+  _ = account.pay(10, 1000)
+  account.lapse([])
+  expect account.due(14) == 5000
+}
+
 type Small = Int where 0 <= it <= 5
 
 test "the order of uploads doesn't change an account" (payments: List<(Small, Small)>, seed: u64) {

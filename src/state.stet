@@ -182,10 +182,11 @@ pub const database = saved_state.Database<State>.new()
 pub data Policy { protected_minimum: Amount }
 
 // A beneficiary's account as it stands now. The saved row is as it was at its last change, so read
-// accounts through this. That way no job has to run for a month to begin.
+// accounts through this. That way no job has to run for a month to begin or to lapse.
 pub fn State.account(self, beneficiary: Str, now: Moment) -> Account? {
   var account = try @accounts.get(beneficiary)
   account.advance_to(calendar.this_month(now), settings.Given<Policy>.get().protected_minimum)
+  account.lapse(@listings.all().under(beneficiary).values().map(listing => listing.month))
   account
 }
 
@@ -276,6 +277,17 @@ pub State is saved_state.Stored {
         totals_before: before.accounts,
         total: account => account.collected(),
       ),
+    )
+
+    tx.guard_rule(
+      "a month never lapses while a pay point that might have paid it has yet to report",
+      accounts.all_changes(before.accounts, (id, old_account, new_account) => {
+        (some(earlier), some(account)) = (old_account, new_account) else return true
+        before.listings.all()
+          .under(id)
+          .values()
+          .all(listing => not account.has_lapsed_since(earlier, listing.month))
+      }),
     )
 
     tx.guard_rule(

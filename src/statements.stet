@@ -5,6 +5,7 @@ import time
 import server/http { Request }
 import server/verbs { Verbs }
 import ./access { Officer }
+import ./calendar { Month }
 import ./ledger { Award, Line }
 import ./state { database }
 
@@ -12,8 +13,12 @@ pub fn add_routes(edit router: http.Router<Text>) {
   router.read("GET /beneficiaries/:id/statement", show)
 }
 
+// `held` is part of `owed`. `awaiting` has the pay points that have yet to report on this person.
 data Statement is Json {
   owed: Int,
+  held: Int,
+  lapsed: Int,
+  awaiting: List<Text>,
   collected: Int,
   overpaid: Overpaid,
   months: List<MonthReply>,
@@ -28,7 +33,10 @@ data MonthReply {
   withheld: Int,
   credited: Int,
   paid: Int,
+  lapsed: Int,
   owed: Int,
+  held: Int,
+  collect_by: time.YearMonth,
 }
 
 data AwardReply {
@@ -43,8 +51,17 @@ fn show(_: Officer, request: Request, id: Str) -> Statement {
   now = Clock.now()
   database.read(request, state => {
     account = error.found(state.account(id, now))
+    months = account.lines.map(line => month_reply(line, account.current_month()))
     Statement {
       owed: account.owed(),
+      held: months.sum(month => month.held),
+      lapsed: months.sum(month => month.lapsed),
+      awaiting: state.listings.all()
+        .under(id)
+        .keys()
+        .map(
+          ((_, list)) => state.lists.get(list)?.pay_point else panic("a listing's list is stored")
+        ),
       collected: account.collected(),
       overpaid: Overpaid {
         undecided: account.undecided,
@@ -53,20 +70,23 @@ fn show(_: Officer, request: Request, id: Str) -> Statement {
         recovered: account.recovered(),
         written_off: account.written_off,
       },
-      months: account.lines.map(month_reply),
+      months,
       awards: account.awards.map(award_reply),
     }
   })
 }
 
-fn month_reply(line: Line) -> MonthReply {
+fn month_reply(line: Line, now: Month) -> MonthReply {
   MonthReply {
     month: line.month.written(),
     entitled: line.entitled,
     withheld: line.withheld,
     credited: line.credited,
     paid: line.paid,
+    lapsed: line.lapsed,
     owed: line.owed(),
+    held: line.held(now),
+    collect_by: line.collect_by.written(),
   }
 }
 
