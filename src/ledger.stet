@@ -21,6 +21,18 @@ fn Award.covers(self, month: Month) -> Bool { @from <= month and month <= (@thro
 
 // Where awards overlap, the one that was entered last applies.
 fn awarded(awards: [Award], month: Month) -> Amount {
+  claim every award in awards {
+    award.covers(month)
+      == (award.from <= month and not (award.through is some(last) and last < month))
+  }
+
+  claim if awards.all(award => not award.covers(month)) { result == 0 }
+  claim every at, award in awards {
+    if award.covers(month) and awards[at + 1..].all(later => not later.covers(month)) {
+      result == award.amount
+    }
+  }
+
   awards.last_where(award => award.covers(month))?.amount else 0
 }
 
@@ -28,19 +40,23 @@ fn awarded(awards: [Award], month: Month) -> Amount {
 const months_to_collect = 3
 
 // One month of an account.
-pub data Line {
-  month: Month,
-  collect_by: Month,  // The last month whose lists have this one.
-  entitled: Amount,
-  minimum: Amount = 0,  // The protected minimum when the month began.
-  withheld: Cents = 0,  // What's kept back to recover an overpayment.
-  credited: Cents = 0,  // Payments from this month's lists that a supervisor has rejected.
-  paid: Cents = 0,      // The money that's assigned to this month, from any list.
-  lapsed: Cents = 0,
-  collected: Cents = 0,  // The money that was handed over from this month's lists, for any month.
+pub type Line {
+  pub readonly month: Month,
+  pub readonly collect_by: Month,  // The last month whose lists have this one.
+  pub readonly entitled: Amount,
+  pub readonly minimum: Amount = 0,  // The protected minimum when the month began.
+  pub readonly withheld: Cents = 0,  // What's kept back to recover an overpayment.
+  pub readonly credited: Cents = 0,  // Rejected payments from this month's lists.
+  pub readonly paid: Cents = 0,      // Money that's assigned to this month, from any list.
+  pub readonly lapsed: Cents = 0,
+  pub readonly collected: Cents = 0,  // Money handed over from this month's lists, for any month.
 }
-  where withheld <= recoverable(entitled, minimum)
-    and paid + lapsed <= entitled - withheld + credited
+  // Recovery never cuts a grant below the protected minimum, or at all if it's under that already.
+  claim @entitled - @withheld >= min(@entitled, @minimum)
+  claim @paid + @lapsed <= @entitled - @withheld + @credited
+
+pub Line is store.Row
+pub Line is Equal
 
 // The most that recovery may take from one month's grant.
 fn recoverable(entitled: Amount, minimum: Amount) -> Cents { max(entitled - minimum, 0) }
@@ -78,6 +94,25 @@ pub type Account {
 
   pub readonly instalment: Cents = 0,  // The most of `to_recover` that one month takes.
 }
+  claim @lines.size > 0
+  claim every at, line in @lines { Int(line.month) == Int(@lines[0].month) + at }
+
+  // Each month is entitled to what its awards say.
+  // allow(slow-guard): an account has a few hundred months and awards at most
+  claim every line in @lines { line.entitled == awarded(@awards, line.month) }
+
+  // A month is only ever paid by lists of that month or a later one.
+  // allow(slow-guard): an account has a few hundred months at most
+  claim every at in 0..@lines.size { @lines[at..].sum(line => line.collected - line.paid) >= 0 }
+
+  // Every cent that was handed over has paid a month, or is an overpayment in exactly one state.
+  // So no more is ever recovered than was overpaid.
+  claim @lines.sum(line => line.collected)
+    == @lines.sum(line => line.paid)
+      + @lines.sum(line => line.withheld)
+      + @undecided
+      + @to_recover
+      + @written_off
 
 pub Account is store.Row
 pub Account is Equal
@@ -110,6 +145,21 @@ pub fn Account.arrears(self, list_month: Month) -> Int {
 
 // Opens each month up to this one, and withholds an instalment from each that has room for it.
 pub fn Account.advance_to(edit self, now: Month, minimum: Amount) {
+  claim @current_month() == max(now, (old self).current_month())
+  claim @lines.size >= (old @lines).size and @lines[..(old @lines).size] == old @lines
+  claim every line in @lines[(old @lines).size..] {
+    line.entitled == awarded(@awards, line.month)
+      and line.minimum == minimum
+      and line.withheld <= @instalment
+      and line.owed() >= min(line.entitled, minimum)
+  }
+
+  // Nothing is withheld that a supervisor hasn't decided to recover.
+  claim @undecided == old @undecided and @written_off == old @written_off
+  claim if old @to_recover == 0 {
+    every line in @lines[(old @lines).size..] { line.owed() == line.entitled }
+  }
+
   while @current_month() < now {
     month = @current_month() + 1
     entitled = awarded(@awards, month)
@@ -123,6 +173,16 @@ pub fn Account.advance_to(edit self, now: Month, minimum: Amount) {
 // beneficiary and hasn't been reported on. Such a list holds the months after its own too, since
 // a payment from it would free later money to pay them.
 pub fn Account.lapse(edit self, unreported: [Month]) {
+  claim @lines.size == (old @lines).size
+  claim every at, line in old @lines {
+    if @current_month() <= line.collect_by
+        or any list_month in unreported { list_month <= line.collect_by } {
+      @lines[at] == line
+    } else {
+      @lines[at].owed() == 0 and @lines[at].lapsed == line.lapsed + line.owed()
+    }
+  }
+
   now = @current_month()
   for edit line in @lines {
     if unreported.all(list_month => line.collect_by < list_month) { line.lapsed += line.held(now) }
@@ -139,12 +199,23 @@ pub fn Account.has_lapsed_since(self, earlier: Account, list_month: Month) -> Bo
 // Starts the time to collect again, for this line and those after it. Payments go to the oldest
 // month, so if a later one kept its date, it could lapse because its money had gone to this one.
 fn Account.reopen_from(edit self, position: Int) {
+  require 0 <= position < @lines.size
+  claim @lines.sum(line => line.collected) == (old @lines).sum(line => line.collected)
+  claim @lines.size == (old @lines).size
+  claim every at, line in old @lines {
+    @lines[at]
+      == if at < position { line } else { Line { ..line, collect_by: @current_month() + 3 } }
+  }
+
   collect_by = @current_month() + months_to_collect
   for edit line in @lines[position..] { line.collect_by = collect_by }
 }
 
 // Adds the months from this one to the account's first.
 fn Account.reach_back_to(edit self, earliest: Month) {
+  claim @lines.sum(line => line.collected) == (old @lines).sum(line => line.collected)
+  claim @lines[0].month <= earliest and @current_month() == (old self).current_month()
+
   while @lines[0].month > earliest {
     month = @lines[0].month - 1
     @lines.insert(0, Line(month, awarded(@awards, month)))
@@ -153,6 +224,21 @@ fn Account.reach_back_to(edit self, earliest: Month) {
 
 // Returns the back pay, which is what the award adds to the months before the current one.
 pub fn Account.add_award(edit self, award: Award) -> Int {
+  claim @awards == old @awards + [award] and @current_month() == (old self).current_month()
+  claim @lines[0].month <= award.from
+  claim @lines.sum(line => line.collected) == (old @lines).sum(line => line.collected)
+
+  claim result == @lines.sum(line => if line.month < @current_month() {
+    max(line.entitled - awarded(old @awards, line.month), 0)
+  } else {
+    0
+  })
+
+  // Whatever the award adds to a month can be collected for three more months.
+  claim every line in @lines {
+    if line.entitled > awarded(old @awards, line.month) { line.collect_by == @current_month() + 3 }
+  }
+
   @reach_back_to(award.from)
   now = @current_month()
   back_pay = @lines.sum(line => {
@@ -166,16 +252,28 @@ pub fn Account.add_award(edit self, award: Award) -> Int {
   raised = @lines.find_where(line => award.covers(line.month) and award.amount > line.entitled)
   if raised is some(position) { @reopen_from(position) }
 
-  @awards.push(award)
-  (paid_before, recovered_before) = (@lines.sum(line => line.paid), @recovered())
-  for edit line in @lines {
-    if award.covers(line.month) { line = line.with_entitlement(award.amount) }
-  }
-
-  @undecided += paid_before - @lines.sum(line => line.paid)
-  @to_recover += recovered_before - @recovered()
+  @apply(award)
   @reassign_overpayment()
   back_pay
+}
+
+// What a lowered month can't keep of its payments is overpaid, and what it can't spare of its
+// instalment is left to recover from other months.
+fn Account.apply(edit self, award: Award) {
+  claim @lines.sum(line => line.collected) == (old @lines).sum(line => line.collected)
+  claim @lines.size == (old @lines).size
+  claim every at, line in old @lines {
+    @lines[at] == if award.covers(line.month) { line.with_entitlement(award.amount) } else { line }
+  }
+
+  @awards.push(award)
+  for edit line in @lines {
+    if not award.covers(line.month) { continue }
+    changed = line.with_entitlement(award.amount)
+    @undecided += line.paid - changed.paid
+    @to_recover += line.withheld - changed.withheld
+    line = changed
+  }
 }
 
 // Money that was overpaid may turn out to have been due after all. What has been recovered or
@@ -192,6 +290,9 @@ pub type Spread = Int where 1 <= it <= 120
 // Recovers the undecided overpayment, and any that's still being recovered, in equal instalments
 // from next month on. It takes more months than that if the protected minimum cuts one short.
 pub fn Account.recover_over(edit self, months: Spread) {
+  claim @to_recover == old @to_recover + old @undecided and @lines == old @lines
+  claim @instalment * months >= @to_recover > (@instalment - 1) * months
+
   @to_recover += @undecided
   @undecided = 0
   @instalment = @to_recover.ceil_div(months)
@@ -210,9 +311,27 @@ pub fn total(shares: [Share]) -> Int { shares.sum(share => share.amount) }
 // Records a payment from a list of that month. What its shares leave over is an overpayment.
 pub fn Account.pay(edit self, list_month: Month, amount: Amount) -> List<Share> {
   require list_month <= @current_month()
+  claim @lines.sum(line => line.collected) == (old @lines).sum(line => line.collected) + amount
+  claim @undecided == old @undecided + amount - total(result)
+  claim @to_recover == old @to_recover and @written_off == old @written_off
+
+  // Nothing is called an overpayment while a month on that list is still owed.
+  claim if @undecided > old @undecided {
+    every line in @lines { line.owed() == 0 or not line.is_on_list(list_month) }
+  }
+
+  // No month gets a share while an older one that the list could pay is still owed.
+  claim every share in result {
+    every line in @lines {
+      line.month >= share.month or line.owed() == 0 or line.collect_by < list_month
+    }
+  }
 
   @reach_back_to(list_month)
-  @lines[@position_of(list_month)].collected += amount
+  at = @position_of(list_month)
+  spec before = @lines
+  @lines[at].collected += amount
+  proof one_line_changes_spare(before, @lines, at)
   shares = assign(edit @lines, amount, list_month)
   @undecided += amount - total(shares)
   shares
@@ -222,6 +341,10 @@ pub fn Account.pay(edit self, list_month: Month, amount: Amount) -> List<Share> 
 // again, apart from what it cancels of an overpayment.
 pub fn Account.credit(edit self, list_month: Month, amount: Amount) {
   require @lines[0].month <= list_month <= @current_month()
+  claim @lines.sum(line => line.collected) == (old @lines).sum(line => line.collected)
+  claim every line in @lines {
+    line.month != list_month or line.collect_by == @current_month() + 3
+  }
 
   @lines[@position_of(list_month)].credited += amount
   @reopen_from(@position_of(list_month))
@@ -236,20 +359,125 @@ pub fn Account.credit(edit self, list_month: Month, amount: Amount) {
 // which pay points upload doesn't matter. If February's list has paid January when January's own
 // payment arrives, the two have paid both months between them.
 fn assign(edit lines: List<Line>, limit: Cents, as_of: Month) -> List<Share> {
+  proved require every at in 0..lines.size {
+    lines[at..].sum(line => line.collected - line.paid) >= 0
+  }
+
+  claim every at in 0..lines.size { lines[at..].sum(line => line.collected - line.paid) >= 0 }
+  claim every later, line in lines {
+    if line.paid > (old lines)[later].paid {
+      as_of <= line.collect_by
+        and every older in lines[..later] { older.owed() == 0 or older.collect_by < as_of }
+    }
+  }
+
+  claim every share in result {
+    any at in 0..lines.size {
+      lines[at].month == share.month
+        and lines[at].paid == (old lines)[at].paid + share.amount
+        and share.amount > 0
+    }
+  }
+
+  // It assigns as much as it can.
+  claim every at in 0..lines.size {
+    if every i in 0..=at {
+      (old lines)[i..].sum(line => line.collected - line.paid) >= limit
+    } {
+      result.sum(share => share.amount) == limit
+        or lines[at].owed() == 0
+        or lines[at].collect_by < as_of
+    }
+  }
+
+  claim lines.size == (old lines).size
+  claim every at, line in lines {
+    line.paid >= (old lines)[at].paid and line == Line { ..(old lines)[at], paid: line.paid }
+  }
+
+  claim lines.sum(line => line.collected) == (old lines).sum(line => line.collected)
+  claim 0 <= result.sum(share => share.amount) <= limit
+  claim lines.sum(line => line.paid)
+    == (old lines).sum(line => line.paid) + result.sum(share => share.amount)
+
   var shares = List<Share>(), left: Int = limit
 
   // What the lists from this line's month on have collected, over what those months were paid.
   var spare = lines.sum(line => line.collected - line.paid)
-  for edit line in lines {
+  for at in 0..lines.size {
+    invariant lines.size == (old lines).size and lines[at..] == (old lines)[at..]
+    invariant every i in 0..at {
+      lines[i].paid >= (old lines)[i].paid
+        and lines[i] == Line { ..(old lines)[i], paid: lines[i].paid }
+    }
+
+    invariant spare == lines[at..].sum(line => line.collected - line.paid)
+    invariant 0 <= left <= limit - shares.sum(share => share.amount)
+    invariant lines.sum(line => line.paid)
+      == (old lines).sum(line => line.paid) + shares.sum(share => share.amount)
+    invariant every i in 0..lines.size {
+      lines[i..].sum(line => line.collected - line.paid) >= if i < at { left } else { 0 }
+    }
+
+    invariant every share in shares {
+      any i in 0..at {
+        lines[i].month == share.month
+          and lines[i].paid == (old lines)[i].paid + share.amount
+          and share.amount > 0
+      }
+    }
+
+    invariant if every i in 0..at {
+      (old lines)[i..].sum(line => line.collected - line.paid) >= limit
+    } {
+      left == limit - shares.sum(share => share.amount)
+    }
+
+    invariant every done in 0..at {
+      if every i in 0..=done {
+        (old lines)[i..].sum(line => line.collected - line.paid) >= limit
+      } {
+        shares.sum(share => share.amount) == limit
+          or lines[done].owed() == 0
+          or lines[done].collect_by < as_of
+      }
+    }
+
+    invariant left == 0 or every i in 0..at { lines[i].owed() == 0 or lines[i].collect_by < as_of }
+    invariant every later in 0..at {
+      if lines[later].paid > (old lines)[later].paid {
+        as_of <= lines[later].collect_by
+          and every i in 0..later { lines[i].owed() == 0 or lines[i].collect_by < as_of }
+      }
+    }
+
+    line = lines[at]
     left = min(left, spare)
     spare -= line.collected - line.paid
     amount = min(left, line.owed())
     if amount > 0 and as_of <= line.collect_by {
-      line.paid += amount
+      spec before = lines
+      lines[at].paid += amount
       left -= amount
       shares.push(Share { month: line.month, amount })
+      proof one_line_changes_spare(before, lines, at)
     }
   }
 
   shares
+}
+
+// Editing one line moves the spare money of that month and each earlier one by the same amount.
+proof fn one_line_changes_spare(before: [Line], after: [Line], at: Int) {
+  require 0 <= at < before.size and after.size == before.size
+  require every i in 0..before.size { i == at or after[i] == before[i] }
+  claim every i in 0..=before.size {
+    after[i..].sum(line => line.collected - line.paid)
+      == before[i..].sum(line => line.collected - line.paid)
+        + if i <= at {
+          after[at].collected - after[at].paid - before[at].collected + before[at].paid
+        } else {
+          0
+        }
+  }
 }

@@ -184,6 +184,17 @@ pub data Policy { protected_minimum: Amount }
 // A beneficiary's account as it stands now. The saved row is as it was at its last change, so read
 // accounts through this. That way no job has to run for a month to begin or to lapse.
 pub fn State.account(self, beneficiary: Str, now: Moment) -> Account? {
+  // Nothing lapses that a list might have paid, unless it has been reported on.
+  claim if result is some(account) and @accounts.row(beneficiary) is some(saved) {
+    every list: Text {
+      if @listings.row((beneficiary, list)) is some(listing) {
+        every at, line in saved.lines {
+          line.collect_by < listing.month or account.lines[at].lapsed == line.lapsed
+        }
+      }
+    }
+  }
+
   var account = try @accounts.get(beneficiary)
   account.advance_to(calendar.this_month(now), settings.Given<Policy>.get().protected_minimum)
   account.lapse(@listings.all().under(beneficiary).values().map(listing => listing.month))
