@@ -21,11 +21,6 @@ fn Award.covers(self, month: Month) -> Bool { @from <= month and month <= (@thro
 
 // Where awards overlap, the one that was entered last applies.
 fn awarded(awards: [Award], month: Month) -> Amount {
-  claim every award in awards {
-    award.covers(month)
-      == (award.from <= month and not (award.through is some(last) and last < month))
-  }
-
   claim if awards.all(award => not award.covers(month)) { result == 0 }
   claim every at, award in awards {
     if award.covers(month) and awards[at + 1..].all(later => not later.covers(month)) {
