@@ -1,4 +1,5 @@
 import time
+import ./ledger { Award }
 
 fn march(day: Int) -> time.Date { time.Date.of(2027, 3, day) else panic("that's a date") }
 
@@ -22,4 +23,136 @@ test "a stand-in may collect from their first day through their last" {
   expect person.lets_collect("8001010000001", march(day)) == (5 <= day <= 7)
   expect person.lets_collect("5001010000001", march(day))
   expect not person.lets_collect("9001010000001", march(day))
+}
+
+// The rest break each of `State.rules` on purpose. The routes never do, so nothing else would
+// notice if one were weakened.
+
+const start = Moment.epoch()
+
+fn slip(receipt: Str) -> Slip {
+  Slip {
+    pay_point: "qunu",
+    receipt,
+    beneficiary: "nomsa",
+    collector: "x",
+    paid_on: march(1),
+    amount: 100,
+  }
+}
+
+fn award(amount: Amount) -> Award {
+  Award {
+    from: calendar.this_month(start),
+    through: none,
+    amount,
+    entered_by: "olga",
+    entered_at: start,
+  }
+}
+
+fn edit_account(edit state: State, change: fn(edit Account)) {
+  expect state.accounts.update("nomsa", change)
+}
+
+fn add_payment(edit state: State, receipt: Str) {
+  state.payments.insert(receipt, Payment {
+    slip: slip(receipt),
+    list: "list",
+    uploaded_at: start,
+    is_charged: true,
+  })
+
+  edit_account(edit state, account => { _ = account.pay(calendar.this_month(start), 100) })
+}
+
+// Nomsa is awarded 300 a month, and is on Qunu's list, from which she has had one payment of 100.
+fn sample() -> State {
+  var state = State {}
+  month = calendar.this_month(start)
+  state.pay_points.insert("qunu", PayPoint { name: "Qunu", token_hash: "hash" })
+  state.beneficiaries.insert("nomsa", Beneficiary {
+    name: "Nomsa",
+    id_number: "5001010000001",
+    pay_points: ["qunu"],
+  })
+
+  state.accounts.insert("nomsa", Account.new(month))
+  edit_account(edit state, account => { _ = account.add_award(award(300)) })
+  state.lists.insert("list", PayList { pay_point: "qunu", issued_at: start })
+  state.listings.insert(("nomsa", "list"), Listing { month, collected: 0 })
+  add_payment(edit state, "1")
+  state.conflicts.insert("open", Conflict { beneficiary: "nomsa", payment: "1", opened_at: start })
+  state
+}
+
+// Returns the name of the rule that this edit breaks, or "" if it's allowed.
+fn broken_by(caller: Str, make_edit: fn(edit State)) -> Text {
+  role = match caller {
+    "sipho" => access.supervisor_role
+    "olga" => access.officer_role
+    else => access.pay_point_role
+  }
+
+  before = sample()
+  var after = copy before, tx = saved_state.fake_tx(caller, start, role)
+  make_edit(edit after)
+  saved_state.run_rules(before, after, edit tx)
+  if tx.broken_rule is some(rule) { "{rule}" } else { "" }
+}
+
+test "a payment can't be lost, forged, left out of its account or counted twice" {
+  expect broken_by("qunu", state => add_payment(edit state, "2")) == ""
+  expect broken_by("mvezo", state => add_payment(edit state, "2")).contains("adds a payment")
+  expect broken_by("qunu", state => state.payments.remove("1")).contains("adds a payment")
+  expect broken_by("qunu", state => {
+    _ = state.payments.update("1", payment => { payment.is_charged = false })
+  }).contains("add up")
+
+  expect broken_by("qunu", state => {
+    edit_account(edit state, account => { _ = account.pay(calendar.this_month(start), 100) })
+  }).contains("add up")
+}
+
+test "a month can't lapse, or leave its list, before the list is reported on" {
+  expect broken_by("olga", state => {
+    edit_account(edit state, account => {
+      account.advance_to(account.current_month() + 4, 0)
+      account.lapse([])
+    })
+  }).contains("never lapses")
+
+  expect broken_by("qunu", state => state.listings.remove(("nomsa", "list")))
+    .contains("stays on a list")
+  expect broken_by("mvezo", state => {
+    _ = state.lists.update("list", list => { list.reported_at = start })
+  }).contains("reports on a list")
+}
+
+test "an overpayment can't be hidden from the supervisors, or decided without one" {
+  expect broken_by("olga", state => {
+    edit_account(edit state, account => { _ = account.add_award(award(0)) })
+  }).contains("always before a supervisor")
+
+  caller = each("olga", "sipho")
+  broken = broken_by(caller, state => {
+    closing = Closing { outcome: :reject, amount: 100, by: caller, at: start }
+    _ = state.conflicts.update("open", conflict => { conflict.closing = closing })
+  })
+
+  expect broken.contains("decides a conflict") == (caller == "olga")
+}
+
+test "a pay point can't edit what staff enter, and an officer can't issue a token" {
+  expect broken_by("qunu", state => {
+    edit_account(edit state, account => { _ = account.add_award(award(900)) })
+  }).contains("add an award")
+
+  expect broken_by("qunu", state => {
+    _ = state.beneficiaries.update("nomsa", person => { person.name = "Thabo" })
+  }).contains("change a beneficiary")
+
+  expect broken_by("olga", state => {
+    _ = state.pay_points.update("qunu", point => { point.token_hash = "mine" })
+  }).contains("changes a pay point")
 }
