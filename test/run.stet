@@ -1,0 +1,123 @@
+// Runs the built service at its largest sizes: a full pay point whose people all have ten years of
+// back pay, and uploads of the most payments allowed. It starts in an empty folder, with the
+// program's path in PROGRAM and its address in URL.
+import exec
+import json { Json }
+import settings
+import tasks
+import time
+import web
+
+const people = 2_000
+const batch_size = 500
+const months = 121
+const grant = 200_000
+const supervisor_token = "sipho-token-0123456789"
+
+data Made is Json { id: Text }
+data Point is Json { id: Text, token: Text }
+data Details is Json { name: Text, id_number: Text, pay_points: List<Text> }
+data Award is Json { from: time.YearMonth, amount: Int }
+data Awarded is Json { back_pay: Int }
+data Entry { beneficiary: Text, id_number: Text, due: Int }
+data PayList is Json { id: Text, total: Int, entries: List<Entry> }
+data Paid { receipt: Text, beneficiary: Text, collector: Text, paid_on: time.Date, amount: Int }
+data Upload is Json { payments: List<Paid> }
+data Acknowledgement { outcome: Text }
+data Uploaded is Json { payments: List<Acknowledgement> }
+data Conflict { amount: Int }
+data Conflicts is Json { items: List<Conflict> }
+
+fn check(holds: Bool, what: Str) {
+  if not holds { panic("this isn't so: {what}") }
+}
+
+// Starts the service, and waits until it says that it's ready.
+fn start() -> exec.Child {
+  program = settings.program("PROGRAM") else panic("PROGRAM isn't set")
+  options = exec.Start {
+    output: :pipe,
+    overrides: exec.any_environment(),
+    env: [
+      exec.Variable { name: "OFFICER_TOKENS", value: "olga:olga-token-0123456789" },
+      exec.Variable { name: "SUPERVISOR_TOKENS", value: "sipho:{supervisor_token}" },
+    ],
+  }
+
+  :started(server) = exec.start(program, options) else panic("the service didn't start")
+  if Exec.stream(server, :output)?.next() is none { panic("the service didn't start") }
+  server
+}
+
+fn client(token: Str) -> web.Client {
+  url = settings.url("URL") else panic("URL isn't set")
+  web.Client { site: web.site(url), auth: web.bearer_from_secret(copy token, url) }
+}
+
+fn today() -> time.Date { time.date(Clock.now() + 2h) }
+
+fn enroll(staff: web.Client, number: Int, pay_points: [Text]) {
+  details = Details { name: "N".repeat(200), id_number: number.zero_pad(13), pay_points }
+  id = staff.post_json<Made>("/beneficiaries", json.encode(details)).id
+  from = today().year_month().plus_months(1 - months) else panic("that's a month")
+  awarded = staff.post_json<Awarded>("/beneficiaries/{id}/awards", json.encode(Award {
+    from,
+    amount: grant,
+  }))
+
+  check(awarded.back_pay == (months - 1) * grant, "all but this month is back pay")
+}
+
+// Pays all that the list shows, and expects this outcome for each payment.
+fn upload(point: web.Client, list: PayList, paid_on: time.Date, outcome: Str) {
+  for entries in list.entries.chunks(batch_size) {
+    payments = entries.map(entry => Paid {
+      receipt: entry.id_number,
+      beneficiary: entry.beneficiary,
+      collector: entry.id_number,
+      paid_on,
+      amount: entry.due,
+    })
+
+    reply = point.post_json<Uploaded>("/lists/{list.id}/payments", json.encode(Upload { payments }))
+    check(
+      reply.payments.count(each => each.outcome == outcome) == entries.size,
+      "each is {outcome}",
+    )
+  }
+}
+
+fn main() {
+  var server = start()
+  staff = client(supervisor_token)
+  qunu = staff.post_json<Point>("/pay-points", `{"name":"Qunu"}`)
+  mvezo = staff.post_json<Point>("/pay-points", `{"name":"Mvezo"}`)
+  _ = tasks.map_index(20, clerk => {
+    for number in clerk..people by 20 { enroll(staff, number, [qunu.id, mvezo.id]) }
+  })
+
+  one_more = Details { name: "N", id_number: people.zero_pad(13), pay_points: [qunu.id] }
+  sent =
+    staff.send("/beneficiaries", web.Request { method: "POST", body: :json(json.encode(one_more)) })
+  check(sent.status() == some(409), "a full pay point takes nobody else")
+
+  (here, there) = (client(qunu.token), client(mvezo.token))
+  (first, second) =
+    (here.post_json<PayList>("/lists", "\{}"), there.post_json<PayList>("/lists", "\{}"))
+  check(first.total == people * months * grant, "the list has all that's owed")
+  paid_on = today()
+  upload(here, first, paid_on, "recorded")
+
+  // The payments are really on the disk.
+  _ = exec.stop(server, :kill, 0s)
+  server = start()
+  upload(here, first, paid_on, "duplicate")
+  report = json.object().put("payment_count", people).finish()
+  _ = here.request("/lists/{first.id}/report", web.Request { method: "POST", body: :json(report) })
+  check(here.post_json<PayList>("/lists", "\{}").entries.is_empty(), "nothing more is due")
+
+  upload(there, second, paid_on, "recorded")
+  conflicts = staff.get_json<Conflicts>("/conflicts?limit=200").items
+  check(conflicts.count(each => each.amount == months * grant) == 200, "they were collected twice")
+  check(exec.stop(server, :term, 10s) is :exited(0), "the service stops cleanly")
+}
