@@ -69,6 +69,9 @@ pub fn Line.held(self, now: Month) -> Int {
 
 // A lowered amount may no longer have room for all that was withheld from it, lapsed or paid.
 fn Line.with_entitlement(self, entitled: Amount) -> Line {
+  claim result.minimum == @minimum and result.withheld <= @withheld and result.lapsed <= @lapsed
+  claim if entitled >= @entitled { result.owed() == @owed() + entitled - @entitled }
+
   withheld = min(@withheld, recoverable(entitled, @minimum))
   payable = entitled - withheld + @credited
   paid = min(@paid, payable)

@@ -62,6 +62,19 @@ fn record(
   list: PayList,
   slip: Slip,
 ) -> (Text, Outcome) {
+  // A payment that's stored stays as it is, and a duplicate changes nothing at all.
+  claim every other: Text {
+    if (old state).payments.row(other) is some(stored) { state.payments.row(other) == stored }
+  }
+
+  claim if succeeds and result.1 is :duplicate { identical(state, old state) }
+
+  // Either way this very payment is stored, and it's only new if it wasn't stored before.
+  claim if succeeds { state.payments.row(result.0)?.slip == slip }
+  claim if succeeds and result.1 is :recorded {
+    every other: Text { (old state).payments.row(other)?.slip != slip }
+  }
+
   if state.payments.find(it => it.slip, slip) is some((id, _)) { return (id, :duplicate) }
 
   id = tx.new_id()

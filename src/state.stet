@@ -262,20 +262,30 @@ pub State is saved_state.Stored {
       }),
     )
 
-    tx.guard_rule(
+    kept_listed = tx.keeps_rule(
       "a beneficiary stays on a list until it's reported on",
       listings.all_changes(before.listings, ((_, id), old_listing, listing) => {
         old_listing is none
           or (listing is none and lists.get(id) is some(list) and list.reported_at is not none)
       }),
     )
+    proved require kept_listed
+
+    kept_payments = tx.keeps_rule(
+      "no payment is changed or removed",
+      payments.all_changes(before.payments, (_, old_payment, payment) => {
+        old_payment is none or payment?.slip == old_payment?.slip
+      }),
+    )
+    proved require kept_payments
 
     tx.guard_rule(
-      "only its pay point adds a payment, and none is changed or removed",
-      payments.all_changes(before.payments, (_, old_payment, payment) => {
-        payment?.slip == old_payment?.slip
-          or (old_payment is none and payment?.slip.pay_point == tx.user_id)
-      }),
+      "only its pay point adds a payment",
+      payments.all_new_values(
+        before.payments,
+        payment => payment.slip.pay_point,
+        id => id == tx.user_id,
+      ),
     )
 
     tx.guard_rule(

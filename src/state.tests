@@ -104,7 +104,7 @@ fn broken_by(caller: Str, make_edit: fn(edit State)) -> Text {
 test "a payment can't be lost, forged, left out of its account or counted twice" {
   expect broken_by("qunu", state => add_payment(edit state, "2")) == ""
   expect broken_by("mvezo", state => add_payment(edit state, "2")).contains("adds a payment")
-  expect broken_by("qunu", state => state.payments.remove("1")).contains("adds a payment")
+  expect broken_by("qunu", state => state.payments.remove("1")).contains("changed or removed")
   expect broken_by("qunu", state => {
     _ = state.payments.update("1", payment => { payment.is_charged = false })
   }).contains("add up")
