@@ -24,3 +24,46 @@ SPEC.md leaves these open. Each has the answer that the service uses until you s
 6. An overpayment is never taken from a later month unless a supervisor says so, and never more
    than was overpaid.
 7. Back pay is exactly what the changed award adds, and there's always time to collect it.
+
+## Other rules
+
+**Awards**
+- Months and days are South Africa's. A grant is for whole months, and is due from the 1st.
+- Awards are never edited. A later one replaces earlier ones for the months that it covers, so one
+  with no end replaces all that follow. An award of 0 stops or suspends a grant.
+- Whatever an award adds to a month is owed, even if an earlier award had taken it away after it
+  lapsed or was written off. Otherwise what has lapsed stays lapsed.
+- A lowered award takes first from what's owed, then from what lapsed. The rest is an overpayment.
+
+**Lists and payments**
+- A list has those who were owed something when it was issued, and stays a list of that month however
+  long the pay point is offline. Fetched again, it shows the amounts and stand-ins as they are now.
+- Two uploads are one payment if the pay point, receipt, beneficiary, collector, day and amount all
+  match. So a pay point has to give each payment its own receipt.
+- An upload with a field that can't be read gets 400, and none of its payments are saved.
+- A payment shows the months that it settled when it arrived. If a later list had already paid its
+  month, that's the later month which it freed the money for. The statement has the current picture.
+- Whether a stand-in was allowed goes by the day of the payment, and not by the list. Ending one in
+  the past queries what they collected after that day.
+
+**Lapsing**
+- A month that's past its date is off new lists. It's shown as `held` until every list issued by
+  that date with the beneficiary on it has been reported on, and then it lapses.
+- Back pay or a rejected payment gives its month, and the unpaid months after it, a new date.
+- A payment that arrives after its list's report can't pay a month that lapsed in between. It's an
+  overpayment, which a supervisor can write off.
+
+**Conflicts**
+- A beneficiary has one open overpayment conflict at a time, and more overpayments add to it. It
+  can't be decided until their queried payments are.
+- Back pay or a rejected payment first cancels any overpayment from lists of that month or later
+  that hasn't yet been recovered or written off. A conflict with nothing left closes as `cleared`.
+- Recovery starts the month after the decision, and takes longer than asked if the minimum cuts an
+  instalment short. It waits while there's no award. A new decision spreads all that's left afresh.
+- A payment to an unknown beneficiary is kept, is charged to nobody, and can only be rejected.
+
+**Sizes**
+- A pay point has up to 2,000 beneficiaries, and an upload up to 500 payments.
+- A beneficiary has up to 10 pay points, 50 stand-ins and 200 awards.
+- An award goes back ten years at most, and a recovery is spread over 120 months at most. An award
+  or a payment is R1,000,000 at most.

@@ -1,4 +1,103 @@
 # Offline grant collections
 
-An HTTP service that tracks monthly grants across pay points that lose their connection.
-SPEC.md says what it's for, and NOTES.md has its rules.
+An HTTP service that tracks monthly grants across pay points that lose their connection. Officers
+enter beneficiaries, awards and stand-in collectors. Each pay point downloads a list of amounts
+due, uploads what it paid, and reports that it's done. The service assigns payments to the oldest
+months, works out back pay, and sends double collections and other conflicts to a supervisor.
+NOTES.md has the rules, and the questions that SPEC.md leaves open.
+
+## Running it
+
+    stet build
+    OFFICER_TOKENS=olga:olga-token-0123456789 SUPERVISOR_TOKENS=sipho:sipho-token-0123456789 tmp/main
+
+| Setting | Meaning |
+|-|-|
+| `OFFICER_TOKENS`, `SUPERVISOR_TOKENS` | Required. `name:token` pairs with commas between them. Use long random tokens |
+| `PROTECTED_MINIMUM` | What recovery leaves of a month's grant, in cents. The default is 50000 |
+| `HOST`, `PORT`, `HOSTS` | Where it listens, 127.0.0.1:8080 by default, and the names that it answers to |
+| `DATA` | The folder for its data, `data` by default. All of the data is also kept in memory |
+
+This enters a pensioner, and pays her month from a list:
+
+```sh
+send() { curl -sS "127.0.0.1:8080$2" -H "Authorization: Bearer $1" ${3:+--json "$3"}; echo; }
+field() { python3 -c "import json, sys; print(json.load(sys.stdin)['$1'])"; }
+staff=sipho-token-0123456789
+today=$(TZ=SAST-2 date +%F)
+
+qunu=$(send $staff /pay-points '{"name": "Qunu"}')
+device=$(echo "$qunu" | field token)
+nomsa=$(send $staff /beneficiaries '{"name": "Nomsa Dlamini", "id_number": "5001010000001",
+  "pay_points": ["'$(echo "$qunu" | field id)'"]}' | field id)
+send $staff /beneficiaries/$nomsa/awards '{"from": "'${today%-*}'", "amount": 231500}'
+
+list=$(send $device /lists '{}' | field id)
+send $device /lists/$list/payments '{"payments": [{"receipt": "1", "beneficiary": "'$nomsa'",
+  "collector": "5001010000001", "paid_on": "'$today'", "amount": 231500}]}'
+send $device /lists/$list/report '{"payment_count": 1}'
+send $staff /beneficiaries/$nomsa/statement
+```
+
+## Routes
+
+Amounts are in cents, months are written `2027-03`, and days `2027-03-01`. A field marked `?` may be
+left out. A refusal looks like `{"error": "code", "message": "…"}`. A long list comes in pages of
+`items`: pass its `next` as `?from=`, and up to 200 as `?limit=`. A staff member who may have to
+send a write again should give it an `Idempotency-Key` header.
+
+| Officers and supervisors | Body or result |
+|-|-|
+| `POST /beneficiaries`, `PUT /beneficiaries/:id` | `name`, `id_number`, `pay_points` |
+| `GET /beneficiaries`, `GET /beneficiaries/:id` | Search with `?id_number=` |
+| `POST /beneficiaries/:id/awards` | `from`, `through?`, `amount`. Returns the `back_pay` |
+| `POST /beneficiaries/:id/stand-ins` | `name`, `id_number`, `from`, `through?` |
+| `POST /beneficiaries/:id/stand-ins/:stand_in_id/end` | `through`, their last day |
+| `GET /beneficiaries/:id/statement` | Each month's amounts, the awards, and any overpayment |
+| `GET /beneficiaries/:id/payments` | Each payment, and the months that it paid |
+| `GET /pay-points` | Each one, with its `unreported_list` if it has one |
+
+| Pay points | Body or result |
+|-|-|
+| `POST /lists` | Returns a new list, or 409 until the last one is reported on |
+| `GET /lists/current` | The unreported list again, as after a lost download |
+| `POST /lists/:id/payments` | `payments`, each with `receipt`, `beneficiary`, `collector` (an ID number), `paid_on` and `amount`. Each comes back `recorded` or `duplicate` |
+| `POST /lists/:id/report` | `payment_count`. It gets 409 if fewer have arrived |
+
+| Supervisors | Body or result |
+|-|-|
+| `POST /pay-points` | `name`. Returns the pay point's `token`, once |
+| `POST /pay-points/:id/token` | Returns a new token, and ends the old one |
+| `GET /conflicts`, `GET /conflicts/:id` | The open ones, oldest first, or `?status=closed` |
+| `POST /conflicts/:id/decision` | One of the decisions below |
+
+| A conflict about | Its `reasons` | Decisions |
+|-|-|-|
+| An overpayment | `double_collection`, `more_than_due`, `award_lowered` | `{"action": "recover", "amount": 231500, "months": 6}` or `{"action": "write_off", "amount": 231500}`, with the conflict's whole amount |
+| One `payment` | `collector_not_allowed`, `not_on_list`, `after_report`, `receipt_reused`, `impossible_date`, `unknown_beneficiary` | `{"action": "accept"}`, or `{"action": "reject"}`, which makes it owed again |
+
+## What's proved, and what's tested
+
+Proved, taking the store's word for how it keeps rows:
+
+- Recording a payment leaves that very payment stored. If it was there already, nothing changes. No
+  route removes a payment, or alters what the pay point said of it.
+- Recovery never takes a month below the protected minimum that applied when the month began, even
+  if its award is lowered afterward.
+- When an account is brought up to date, nothing lapses that an unreported list might have paid, and
+  no route takes a person off a list before it's reported on.
+- In every account, the money collected equals what paid a month plus what was overpaid, so no more
+  is recovered than was overpaid. A month is paid only by lists of that month or later.
+- A payment goes to the oldest months that can be collected, and none of it is an overpayment while
+  a month on its list is still owed.
+- Each month is entitled to the last award entered that covers it. Back pay is exactly what a new
+  award adds to earlier months, and can be collected for three more months.
+
+Checked on every change, which is refused if it fails: an account's total matches its payments,
+nothing saved lapses a month on an unreported list, every undecided overpayment has an open
+conflict, and only the right kind of caller changed each table.
+
+Only tested: reading requests and writing replies, who may call each route, the calendar and which
+months an award covers, who and what goes on a list, which payments are queried and why, what each
+decision does, and crashes, retries and uploads at the same time. Generated histories of two pay
+points check the rules from outside, and test/run.stet runs the built program with a full pay point.
