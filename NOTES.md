@@ -5,7 +5,8 @@
 SPEC.md leaves these open. Each has the answer that the service uses until you say otherwise.
 
 1. **What is the protected minimum?** R500 a month for everyone, unless `PROTECTED_MINIMUM` says
-   otherwise. Nothing is recovered from a grant that is already at or under it.
+   otherwise. A change applies from the month after the restart that brings it. Nothing is
+   recovered from a grant that is already at or under it.
 2. **When does a month lapse?** It can be collected in that month and the three after it. Back pay
    gets its three months from when it's awarded.
 3. **Does a doubtful payment count while it waits for a supervisor?** Yes, so that it isn't paid
@@ -17,7 +18,7 @@ SPEC.md leaves these open. Each has the answer that the service uses until you s
 
 1. A payment that is uploaded twice counts once.
 2. Two real payments are both kept, however alike they are, and whatever is wrong with them.
-3. Recovery never cuts a month's grant below the protected minimum.
+3. Recovery never cuts a month's grant below the protected minimum that applied when it began.
 4. A month never lapses while a pay point that might have paid it has yet to report.
 5. Every cent that was handed over is accounted for: it pays the oldest month that it could have
    paid, or it's an overpayment.

@@ -14,7 +14,7 @@ NOTES.md has the rules, and the questions that SPEC.md leaves open.
 | Setting | Meaning |
 |-|-|
 | `OFFICER_TOKENS`, `SUPERVISOR_TOKENS` | Required. `name:token` pairs with commas between them. Use long random tokens |
-| `PROTECTED_MINIMUM` | What recovery leaves of a month's grant, in cents. The default is 50000 |
+| `PROTECTED_MINIMUM` | What recovery leaves of a month's grant, in cents. The default is 50000. A change applies from next month |
 | `HOST`, `PORT`, `HOSTS` | Where it listens, 127.0.0.1:8080 by default, and the names that it answers to |
 | `DATA` | The folder for its data, `data` by default. All of the data is also kept in memory |
 

@@ -1,5 +1,5 @@
 import tasks
-import server/scenarios { Reply, kill, start }
+import server/scenarios { Reply, kill, set_disk_fault, start }
 import ./scenes {
   Cash, Point, add_pay_point, award, send_decision, officer, open_conflicts, pass_months, pensioner,
   statement, supervisor, with_server,
@@ -58,6 +58,37 @@ test "recovery leaves the protected minimum that applied when the month began" {
     pass_months(1)
     expect statement(id).int_at("months.1.owed") == 50_000
     expect statement(id).int_at("months.2.owed") == 180_000
+  })
+}
+
+test "a month keeps its minimum across restarts, even if nothing was saved in it" {
+  with_server(() => {
+    kill()
+    start(["PROTECTED_MINIMUM=180000"])
+    (id, _) = collect_twice()
+    conflict = open_conflicts().text_at("items.0.id")
+    _ = send_decision(conflict, `{"action":"recover","amount":200000,"months":1}`)
+    pass_months(1)
+    expect statement(id).int_at("months.1.withheld") == 20_000
+
+    // May has begun too, so the lower minimum is for June on.
+    pass_months(1)
+    kill()
+    start(["PROTECTED_MINIMUM=50000"])
+    pass_months(1)
+    shown = statement(id)
+    expect [1, 2, 3].map(at => shown.int_at("months.{at}.withheld")) == [20_000, 20_000, 150_000]
+  })
+}
+
+test "the service starts on a full disk, if the minimum is as it was" {
+  with_server(() => {
+    (id, _) = collect_twice()
+    pass_months(1)
+    kill()
+    set_disk_fault(:full)
+    start([])
+    expect statement(id).int_at("owed") == 200_000
   })
 }
 

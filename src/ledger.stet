@@ -1,6 +1,7 @@
 // One beneficiary's account, month by month. Nothing here uses a port, and amounts are in cents.
 import server/store
 import ./calendar { Month }
+import ./minimums { Minimums }
 
 pub type Cents = Int where it >= 0
 
@@ -121,6 +122,8 @@ pub fn Account.current_month(self) -> Month { @lines[@lines.size - 1].month }
 
 fn Account.position_of(self, month: Month) -> Int { Int(month - @lines[0].month) }
 
+pub fn Account.line_for(self, month: Month) -> Line? { @lines.get(@position_of(month)) }
+
 pub fn Account.owed(self) -> Int { @lines.sum(line => line.owed()) }
 
 pub fn Account.collected(self) -> Int { @lines.sum(line => line.collected) }
@@ -142,14 +145,14 @@ pub fn Account.arrears(self, list_month: Month) -> Int {
 }
 
 // Opens each month up to this one, and withholds an instalment from each that has room for it.
-pub fn Account.advance_to(edit self, now: Month, minimum: Amount) {
+pub fn Account.advance_to(edit self, now: Month, minimums: Minimums) {
   claim @current_month() == max(now, (old self).current_month())
   claim @lines.size >= (old @lines).size and @lines[..(old @lines).size] == old @lines
   claim every line in @lines[(old @lines).size..] {
     line.entitled == awarded(@awards, line.month)
-      and line.minimum == minimum
+      and line.minimum == minimums.at_start_of(line.month)
       and line.withheld <= @instalment
-      and line.owed() >= min(line.entitled, minimum)
+      and line.owed() >= min(line.entitled, minimums.at_start_of(line.month))
   }
 
   // Nothing is withheld that a supervisor hasn't decided to recover.
@@ -160,7 +163,7 @@ pub fn Account.advance_to(edit self, now: Month, minimum: Amount) {
 
   while @current_month() < now {
     month = @current_month() + 1
-    entitled = awarded(@awards, month)
+    (entitled, minimum) = (awarded(@awards, month), minimums.at_start_of(month))
     withheld = min(min(@instalment, @to_recover), recoverable(entitled, minimum))
     @lines.push(Line { ..Line(month, entitled), minimum, withheld })
     @to_recover -= withheld

@@ -1,8 +1,15 @@
 // Months are small numbers here, and the account is opened in month 10.
 
 import random
+import ./minimums { Minimums }
 
-const minimum = 600
+const minimum = always_at(600)
+
+fn always_at(amount: Amount) -> Minimums {
+  var all_months = Minimums()
+  all_months.set(amount, 0)
+  all_months
+}
 
 fn award(from: Int, through: Int?, amount: Amount) -> Award {
   Award {

@@ -5,8 +5,10 @@ import settings
 import system
 import server/config
 import server/http
+import server/rules
 import server/saved_state
 import ./access
+import ./calendar
 import ./conflicts
 import ./ledger
 import ./payments
@@ -16,7 +18,7 @@ import ./statements
 import ./awards
 import ./beneficiaries
 import ./pay_points
-import ./state { database, Policy }
+import ./state { database }
 
 const default_protected_minimum = 50_000
 
@@ -38,12 +40,15 @@ fn main() {
   port = settings.port("PORT") else 8080
   staff = access.StaffTokens.from_settings()
   minimum = settings.int("PROTECTED_MINIMUM", 0, ledger.max_amount) else default_protected_minimum
-  policy = Policy { protected_minimum: minimum }
   http_config = http.Config { max_body: 65_536, logged_params: ["id"] }
 
   // Check the settings first, since opening the data may upgrade it, and that can't be undone.
   http_config.validate(host)
-  with saved_state.Store = database.open(), settings.Given = settings.give(policy) {
+  with saved_state.Store = database.open() {
+    database.change(rules.no_caller(), (state, tx) => {
+      state.minimums.set(minimum, calendar.this_month(tx.now))
+    })
+
     cores.each(config.core_count(port), _ => {
       http.serve(
         host,

@@ -1,12 +1,12 @@
 // The stored data, and the rules that every change to it has to follow.
 import error
-import settings
 import time
 import server/saved_state { Tx }
 import server/store
 import ./access
 import ./calendar { Month }
 import ./ledger { Account, Amount, Cents, Share }
+import ./minimums { Minimums }
 
 pub type Name = Text where not it.is_blank() and it.size <= 200, "must be 1 to 200 bytes of text"
 
@@ -172,14 +172,12 @@ pub type State {
   pub listings: store.Table<(Text, Text), Listing, store.InMemory, ListingIndexes> = store.Table(),
   pub payments: store.Table<Text, Payment, store.InMemory, PaymentIndexes> = store.Table(),
   pub conflicts: store.Table<Text, Conflict, store.InMemory, ConflictIndexes> = store.Table(),
+  pub minimums: Minimums = Minimums(),
 }
 
 pub State is store.Tables
 
 pub const database = saved_state.Database<State>.new()
-
-// What main reads from the settings.
-pub data Policy { protected_minimum: Amount }
 
 // A beneficiary's account as it stands now. The saved row is as it was at its last change, so read
 // accounts through this. That way no job has to run for a month to begin or to lapse.
@@ -195,8 +193,15 @@ pub fn State.account(self, beneficiary: Str, now: Moment) -> Account? {
     }
   }
 
+  // A month that has begun since it was saved leaves the minimum that applied when it began.
+  claim if result is some(account) and @accounts.row(beneficiary) is some(saved) {
+    every line in account.lines[saved.lines.size..] {
+      line.minimum == @minimums.at_start_of(line.month)
+    }
+  }
+
   var account = try @accounts.get(beneficiary)
-  account.advance_to(calendar.this_month(now), settings.Given<Policy>.get().protected_minimum)
+  account.advance_to(calendar.this_month(now), @minimums)
   account.lapse(@listings.all().under(beneficiary).values().map(listing => listing.month))
   account
 }
@@ -225,7 +230,8 @@ pub State is saved_state.Stored {
 
   fn rules(before: State, after: State, edit tx: Tx) {
     // A new table won't compile until it's listed here. Give it a rule, or write `name: _`.
-    State { pay_points, beneficiaries, accounts, lists, listings, payments, conflicts } = after
+    State { pay_points, beneficiaries, accounts, lists, listings, payments, conflicts, minimums } =
+      after
     is_staff = tx.role >= access.officer_role
     is_supervisor = tx.role == access.supervisor_role
 
@@ -308,6 +314,28 @@ pub State is saved_state.Stored {
           .under(id)
           .values()
           .all(listing => not account.has_lapsed_since(earlier, listing.month))
+      }),
+    )
+
+    kept_minimums = tx.keeps_rule(
+      "no caller changes the protected minimum, and it never changes for a month that has begun",
+      minimums == before.minimums
+        or (tx.user_id == ""
+          and minimums.keeps_past_of(before.minimums, calendar.this_month(tx.now))),
+    )
+    proved require kept_minimums
+
+    tx.guard_rule(
+      "recovery leaves the protected minimum that applied when the month began",
+      accounts.all_changes(before.accounts, (_, earlier, new_account) => {
+        account = new_account else return true
+        account.lines.all(line => {
+          if line.withheld == 0 or line.minimum == minimums.at_start_of(line.month) { return true }
+
+          // It may have been saved before minimums were recorded.
+          saved = earlier?.line_for(line.month) else return false
+          line.minimum == saved.minimum and line.withheld <= saved.withheld
+        })
       }),
     )
 

@@ -1,5 +1,6 @@
 import time
 import ./ledger { Award }
+import ./minimums { Minimums }
 
 fn march(day: Int) -> time.Date { time.Date.of(2027, 3, day) else panic("that's a date") }
 
@@ -70,6 +71,7 @@ fn add_payment(edit state: State, receipt: Str) {
 fn sample() -> State {
   var state = State {}
   month = calendar.this_month(start)
+  state.minimums.set(250, month)
   state.pay_points.insert("qunu", PayPoint { name: "Qunu", token_hash: "hash" })
   state.beneficiaries.insert("nomsa", Beneficiary {
     name: "Nomsa",
@@ -88,13 +90,16 @@ fn sample() -> State {
 
 // Returns the name of the rule that this edit breaks, or "" if it's allowed.
 fn broken_by(caller: Str, make_edit: fn(edit State)) -> Text {
+  broken_from(sample(), caller, make_edit)
+}
+
+fn broken_from(before: State, caller: Str, make_edit: fn(edit State)) -> Text {
   role = match caller {
     "sipho" => access.supervisor_role
     "olga" => access.officer_role
     else => access.pay_point_role
   }
 
-  before = sample()
   var after = copy before, tx = saved_state.fake_tx(caller, start, role)
   make_edit(edit after)
   saved_state.run_rules(before, after, edit tx)
@@ -117,7 +122,7 @@ test "a payment can't be lost, forged, left out of its account or counted twice"
 test "a month can't lapse, or leave its list, before the list is reported on" {
   expect broken_by("olga", state => {
     edit_account(edit state, account => {
-      account.advance_to(account.current_month() + 4, 0)
+      account.advance_to(account.current_month() + 4, Minimums())
       account.lapse([])
     })
   }).contains("never lapses")
@@ -155,4 +160,27 @@ test "a pay point can't edit what staff enter, and an officer can't issue a toke
   expect broken_by("olga", state => {
     _ = state.pay_points.update("qunu", point => { point.token_hash = "mine" })
   }).contains("changes a pay point")
+}
+
+test "the minimum can only be changed at startup, and only for months that have yet to begin" {
+  month = calendar.this_month(start)
+  expect broken_by("", state => state.minimums.set(0, month)) == ""
+  expect broken_by("", state => state.minimums.set(0, month - 1)).contains("has begun")
+  expect broken_by("", state => state.minimums = Minimums()).contains("has begun")
+  expect broken_by("sipho", state => state.minimums.set(0, month)).contains("no caller changes")
+}
+
+test "a month can't be opened with a minimum other than the recorded one" {
+  var before = sample()
+  for receipt in ["2", "3", "4"] { add_payment(edit before, receipt) }
+  edit_account(edit before, account => account.recover_over(1))
+
+  var used = Minimums()
+  amount = each(249, 250)
+  used.set(amount, 0)
+  broken = broken_from(before, "qunu", state => {
+    edit_account(edit state, account => account.advance_to(account.current_month() + 1, used))
+  })
+
+  expect if amount == 250 { broken == "" } else { broken.contains("leaves the protected minimum") }
 }
