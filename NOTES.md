@@ -58,7 +58,10 @@ SPEC.md leaves these open. Each has the answer that the service uses until you s
 - A beneficiary has one open overpayment conflict at a time, and more overpayments add to it. It
   can't be decided until their queried payments are.
 - Back pay or a rejected payment first cancels any overpayment from lists of that month or later
-  that hasn't yet been recovered or written off. A conflict with nothing left closes as `cleared`.
+  that hasn't yet been recovered or written off, and what's undecided goes first. A conflict with
+  nothing left closes as `cleared`.
+- Months are paid by the oldest lists' money, so an overpayment counts as from the latest list that
+  can spare it. No later upload makes it pay a month. The oldest lists' are recovered first.
 - Recovery starts the month after the decision, and takes longer than asked if the minimum cuts an
   instalment short. It waits while there's no award. A new decision spreads all that's left afresh.
 - A payment to an unknown beneficiary is kept, is charged to nobody, and can only be rejected.

@@ -106,6 +106,28 @@ test "a decision is refused if the overpayment has grown since the supervisor lo
   })
 }
 
+test "a late double collection all goes to a supervisor, even after a write-off and a raise" {
+  with_server(() => {
+    (qunu, mvezo) = (add_pay_point("Qunu"), add_pay_point("Mvezo"))
+    id = pensioner([qunu, mvezo], "2027-03")
+    (march, offline) = (qunu.download(), mvezo.download())
+    paid = Cash { receipt: "1", beneficiary: id, amount: 200_000 }
+    _ = march.upload([paid])
+    _ = march.report(1)
+    pass_months(1)
+    april = qunu.download()
+    _ = april.upload([Cash { ..paid, receipt: "2", amount: 400_000 }])
+    _ = april.report(1)
+    conflict = open_conflicts().text_at("items.0.id")
+    expect send_decision(conflict, `{"action":"write_off","amount":200000}`).status() == 200
+    expect award(id, "2027-04", 250_000).int_at("owed") == 50_000
+
+    _ = offline.upload([paid])
+    expect open_conflicts().int_at("items.0.amount") == 200_000
+    expect statement(id).int_at("months.1.owed") == 50_000
+  })
+}
+
 test "a conflict clears when a corrected award covers the overpayment" {
   with_server(() => {
     qunu = add_pay_point("Qunu")

@@ -1,4 +1,6 @@
 // One beneficiary's account, month by month. Nothing here uses a port, and amounts are in cents.
+part old_accounts, overpayments
+
 import server/store
 import ./calendar { Month }
 import ./minimums { Minimums }
@@ -46,10 +48,13 @@ pub type Line {
   pub readonly paid: Cents = 0,      // Money that's assigned to this month, from any list.
   pub readonly lapsed: Cents = 0,
   pub readonly collected: Cents = 0,  // Money handed over from this month's lists, for any month.
+  pub readonly overpaid: Overpaid = Overpaid {},  // The part of `collected` that paid no month.
 }
   // Recovery never cuts a grant below the protected minimum, or at all if it's under that already.
   claim @entitled - @withheld >= min(@entitled, @minimum)
   claim @paid + @lapsed <= @entitled - @withheld + @credited
+  claim @overpaid.undecided + @overpaid.to_recover + @overpaid.recovered + @overpaid.written_off
+    <= @collected
 
 pub Line is store.Row
 pub Line is Equal
@@ -100,9 +105,10 @@ pub type Account {
   // allow(slow-guard): an account has a few hundred months and awards at most
   claim every line in @lines { line.entitled == awarded(@awards, line.month) }
 
-  // A month is only ever paid by lists of that month or a later one.
+  // A month is only ever paid by lists of that month or a later one, and never by money that's
+  // an overpayment, whether or not it has been decided.
   // allow(slow-guard): an account has a few hundred months at most
-  claim every at in 0..@lines.size { @lines[at..].sum(line => line.collected - line.paid) >= 0 }
+  claim every at in 0..@lines.size { @lines[at..].sum(line => line.spare()) >= 0 }
 
   // Every cent that was handed over has paid a month, or is an overpayment in exactly one state.
   // So no more is ever recovered than was overpaid.
@@ -113,7 +119,16 @@ pub type Account {
       + @to_recover
       + @written_off
 
-pub Account is store.Row
+  claim @undecided == @lines.sum(line => line.overpaid.undecided)
+  claim @to_recover == @lines.sum(line => line.overpaid.to_recover)
+  claim @written_off == @lines.sum(line => line.overpaid.written_off)
+  claim @lines.sum(line => line.withheld) == @lines.sum(line => line.overpaid.recovered)
+
+pub Account is store.Row {
+  version = 2
+  fn upgrade(take old: AccountV1) -> Account { upgraded(old) }
+}
+
 pub Account is Equal
 
 pub fn Account.new(month: Month) -> Account { Account { lines: [Line(month, 0)] } }
@@ -147,7 +162,8 @@ pub fn Account.arrears(self, list_month: Month) -> Int {
 // Opens each month up to this one, and withholds an instalment from each that has room for it.
 pub fn Account.advance_to(edit self, now: Month, minimums: Minimums) {
   claim @current_month() == max(now, (old self).current_month())
-  claim @lines.size >= (old @lines).size and @lines[..(old @lines).size] == old @lines
+  claim @lines.size >= (old @lines).size
+    and has_same_grants(@lines[..(old @lines).size], old @lines)
   claim every line in @lines[(old @lines).size..] {
     line.entitled == awarded(@awards, line.month)
       and line.minimum == minimums.at_start_of(line.month)
@@ -166,6 +182,7 @@ pub fn Account.advance_to(edit self, now: Month, minimums: Minimums) {
     (entitled, minimum) = (awarded(@awards, month), minimums.at_start_of(month))
     withheld = min(min(@instalment, @to_recover), recoverable(entitled, minimum))
     @lines.push(Line { ..Line(month, entitled), minimum, withheld })
+    move_overpaid(edit @lines, withheld, from: :to_recover, to: :recovered)
     @to_recover -= withheld
   }
 }
@@ -264,26 +281,42 @@ fn Account.apply(edit self, award: Award) {
   claim @lines.sum(line => line.collected) == (old @lines).sum(line => line.collected)
   claim @lines.size == (old @lines).size
   claim every at, line in old @lines {
-    @lines[at] == if award.covers(line.month) { line.with_entitlement(award.amount) } else { line }
+    @lines[at].has_grant_of(
+      if award.covers(line.month) { line.with_entitlement(award.amount) } else { line }
+    )
   }
 
   @awards.push(award)
+  var given_back = 0
   for edit line in @lines {
     if not award.covers(line.month) { continue }
     changed = line.with_entitlement(award.amount)
     @undecided += line.paid - changed.paid
-    @to_recover += line.withheld - changed.withheld
+    given_back += line.withheld - changed.withheld
     line = changed
   }
+
+  mark_overpaid(edit @lines, :undecided)
+  move_overpaid(edit @lines, given_back, from: :recovered, to: :to_recover)
+  @to_recover += given_back
 }
 
 // Money that was overpaid may turn out to have been due after all. What has been recovered or
 // written off stays that way.
 fn Account.reassign_overpayment(edit self) {
-  assigned = total(assign(edit @lines, @undecided + @to_recover, @current_month()))
-  from_undecided = min(assigned, @undecided)
-  @undecided -= from_undecided
-  @to_recover -= assigned - from_undecided
+  now = @current_month()
+  @undecided -= reassign(edit @lines, :undecided, @undecided, now)
+  @to_recover -= reassign(edit @lines, :to_recover, @to_recover, now)
+}
+
+// Pays what it can from the overpayments at that stage, which add up to `amount`, and returns how
+// much that was.
+fn reassign(edit lines: List<Line>, stage: Stage, amount: Cents, now: Month) -> Int {
+  if amount == 0 { return 0 }
+  release_overpaid(edit lines, stage)
+  shares = assign(edit lines, amount, now)
+  mark_overpaid(edit lines, stage)
+  total(shares)
 }
 
 pub type Spread = Int where 1 <= it <= 120
@@ -291,15 +324,17 @@ pub type Spread = Int where 1 <= it <= 120
 // Recovers the undecided overpayment, and any that's still being recovered, in equal instalments
 // from next month on. It takes more months than that if the protected minimum cuts one short.
 pub fn Account.recover_over(edit self, months: Spread) {
-  claim @to_recover == old @to_recover + old @undecided and @lines == old @lines
+  claim @to_recover == old @to_recover + old @undecided and has_same_grants(@lines, old @lines)
   claim @instalment * months >= @to_recover > (@instalment - 1) * months
 
+  move_overpaid(edit @lines, @undecided, from: :undecided, to: :to_recover)
   @to_recover += @undecided
   @undecided = 0
   @instalment = @to_recover.ceil_div(months)
 }
 
 pub fn Account.write_off(edit self) {
+  move_overpaid(edit @lines, @undecided, from: :undecided, to: :written_off)
   @written_off += @undecided
   @undecided = 0
 }
@@ -334,6 +369,7 @@ pub fn Account.pay(edit self, list_month: Month, amount: Amount) -> List<Share> 
   @lines[at].collected += amount
   proof one_line_changes_spare(before, @lines, at)
   shares = assign(edit @lines, amount, list_month)
+  mark_overpaid(edit @lines, :undecided)
   @undecided += amount - total(shares)
   shares
 }
@@ -360,11 +396,9 @@ pub fn Account.credit(edit self, list_month: Month, amount: Amount) {
 // which pay points upload doesn't matter. If February's list has paid January when January's own
 // payment arrives, the two have paid both months between them.
 fn assign(edit lines: List<Line>, limit: Cents, as_of: Month) -> List<Share> {
-  proved require every at in 0..lines.size {
-    lines[at..].sum(line => line.collected - line.paid) >= 0
-  }
+  proved require every at in 0..lines.size { lines[at..].sum(line => line.spare()) >= 0 }
 
-  claim every at in 0..lines.size { lines[at..].sum(line => line.collected - line.paid) >= 0 }
+  claim every at in 0..lines.size { lines[at..].sum(line => line.spare()) >= 0 }
   claim every later, line in lines {
     if line.paid > (old lines)[later].paid {
       as_of <= line.collect_by
@@ -382,9 +416,7 @@ fn assign(edit lines: List<Line>, limit: Cents, as_of: Month) -> List<Share> {
 
   // It assigns as much as it can.
   claim every at in 0..lines.size {
-    if every i in 0..=at {
-      (old lines)[i..].sum(line => line.collected - line.paid) >= limit
-    } {
+    if every i in 0..=at { (old lines)[i..].sum(line => line.spare()) >= limit } {
       result.sum(share => share.amount) == limit
         or lines[at].owed() == 0
         or lines[at].collect_by < as_of
@@ -404,7 +436,7 @@ fn assign(edit lines: List<Line>, limit: Cents, as_of: Month) -> List<Share> {
   var shares = List<Share>(), left: Int = limit
 
   // What the lists from this line's month on have collected, over what those months were paid.
-  var spare = lines.sum(line => line.collected - line.paid)
+  var spare = lines.sum(line => line.spare())
   for at in 0..lines.size {
     invariant lines.size == (old lines).size and lines[at..] == (old lines)[at..]
     invariant every i in 0..at {
@@ -412,12 +444,12 @@ fn assign(edit lines: List<Line>, limit: Cents, as_of: Month) -> List<Share> {
         and lines[i] == Line { ..(old lines)[i], paid: lines[i].paid }
     }
 
-    invariant spare == lines[at..].sum(line => line.collected - line.paid)
+    invariant spare == lines[at..].sum(line => line.spare())
     invariant 0 <= left <= limit - shares.sum(share => share.amount)
     invariant lines.sum(line => line.paid)
       == (old lines).sum(line => line.paid) + shares.sum(share => share.amount)
     invariant every i in 0..lines.size {
-      lines[i..].sum(line => line.collected - line.paid) >= if i < at { left } else { 0 }
+      lines[i..].sum(line => line.spare()) >= if i < at { left } else { 0 }
     }
 
     invariant every share in shares {
@@ -428,16 +460,12 @@ fn assign(edit lines: List<Line>, limit: Cents, as_of: Month) -> List<Share> {
       }
     }
 
-    invariant if every i in 0..at {
-      (old lines)[i..].sum(line => line.collected - line.paid) >= limit
-    } {
+    invariant if every i in 0..at { (old lines)[i..].sum(line => line.spare()) >= limit } {
       left == limit - shares.sum(share => share.amount)
     }
 
     invariant every done in 0..at {
-      if every i in 0..=done {
-        (old lines)[i..].sum(line => line.collected - line.paid) >= limit
-      } {
+      if every i in 0..=done { (old lines)[i..].sum(line => line.spare()) >= limit } {
         shares.sum(share => share.amount) == limit
           or lines[done].owed() == 0
           or lines[done].collect_by < as_of
@@ -454,7 +482,7 @@ fn assign(edit lines: List<Line>, limit: Cents, as_of: Month) -> List<Share> {
 
     line = lines[at]
     left = min(left, spare)
-    spare -= line.collected - line.paid
+    spare -= line.spare()
     amount = min(left, line.owed())
     if amount > 0 and as_of <= line.collect_by {
       spec before = lines
@@ -473,12 +501,8 @@ proof fn one_line_changes_spare(before: [Line], after: [Line], at: Int) {
   require 0 <= at < before.size and after.size == before.size
   require every i in 0..before.size { i == at or after[i] == before[i] }
   claim every i in 0..=before.size {
-    after[i..].sum(line => line.collected - line.paid)
-      == before[i..].sum(line => line.collected - line.paid)
-        + if i <= at {
-          after[at].collected - after[at].paid - before[at].collected + before[at].paid
-        } else {
-          0
-        }
+    after[i..].sum(line => line.spare())
+      == before[i..].sum(line => line.spare())
+        + if i <= at { after[at].spare() - before[at].spare() } else { 0 }
   }
 }

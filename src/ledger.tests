@@ -140,6 +140,59 @@ test "putting back a lowered award stops its recovery, and repays what was withh
   expect account.owed_by_month() == [250, 750, 1000] and account.to_recover == 0
 }
 
+// Month 11's list paid twice what was due.
+fn overpaid_in_11() -> Account {
+  var account = account_in(11)
+  _ = account.pay(10, 1000)
+  _ = account.pay(11, 2000)
+  account
+}
+
+test "a double collection doesn't pay a later month whose own overpayment was decided" {
+  var account = overpaid_in_11()
+  if each(true, false) { account.write_off() } else { account.recover_over(1) }
+  account.advance_to(14, minimum)
+  _ = account.add_award(award(11, 11, 1250))
+  _ = account.pay(10, 1000)
+  expect account.lines[1].owed() == 250 and account.undecided == 1000
+}
+
+test "back pay isn't paid by an older double collection, when a later one was written off" {
+  var account = overpaid_in_11()
+  account.write_off()
+  _ = account.pay(10, 1000)
+  _ = account.add_award(award(11, 11, 1250))
+  expect account.owed_by_month() == [0, 250] and account.undecided == 1000
+}
+
+test "back pay cancels its own month's recovery, and not an older list's undecided overpayment" {
+  var account = overpaid_in_11()
+  account.recover_over(1)
+  _ = account.pay(10, 1000)
+  _ = account.add_award(award(11, 11, 1250))
+  expect account.owed() == 0 and account.to_recover == 750 and account.undecided == 1000
+}
+
+test "two overpayments don't pay a held month that neither list had" {
+  var account = account_in(15)
+  _ = account.pay(15, 5000)
+  _ = account.pay(10, 2000)
+  expect account.owed_by_month() == [0, 1000, 0, 0, 0, 0] and account.undecided == 2000
+}
+
+test "an account from before overpayments were kept with their lists is read as it stood" {
+  var account = overpaid_in_11()
+  account.write_off()
+  _ = account.pay(11, 700)
+  account.recover_over(2)
+  account.advance_to(12, minimum)
+  _ = account.pay(10, 1000)
+  Account { awards, lines, undecided, to_recover, written_off, instalment } = copy account
+  old_lines = lines.map(line => Line { ..line, overpaid: Overpaid {} })
+  saved = AccountV1 { awards, lines: old_lines, undecided, to_recover, written_off, instalment }
+  expect upgraded(saved) == account
+}
+
 test "a new list's payment doesn't go to a month that's held" {
   var account = account_in(14)
   account.lapse([Month(13)])

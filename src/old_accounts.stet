@@ -1,0 +1,81 @@
+// Reads the accounts that were saved before each overpayment was kept with its lists.
+part of ledger
+
+type AccountV1 {
+  awards: List<Award> = [],
+  lines: List<Line>,
+  undecided: Cents = 0,
+  to_recover: Cents = 0,
+  written_off: Cents = 0,
+  instalment: Cents = 0,
+}
+  // A rule on the stored data added this up whenever an account was saved.
+  where lines.sum(line => line.collected) <= Int.max_value()
+  claim @lines.size > 0
+  claim every at, line in @lines { Int(line.month) == Int(@lines[0].month) + at }
+
+  // allow(slow-guard): an account has a few hundred months and awards at most
+  claim every line in @lines { line.entitled == awarded(@awards, line.month) }
+
+  // allow(slow-guard): an account has a few hundred months at most
+  claim every at in 0..@lines.size { @lines[at..].sum(line => line.collected - line.paid) >= 0 }
+  claim @lines.sum(line => line.collected)
+    == @lines.sum(line => line.paid)
+      + @lines.sum(line => line.withheld)
+      + @undecided
+      + @to_recover
+      + @written_off
+
+pub AccountV1 is store.Row
+
+// An old account doesn't say which of its overpayments were decided. The latest are taken to be,
+// so that back pay cancels as little as it can without a supervisor. This doesn't call the ledger's
+// helpers, since a change to those mustn't change how an old row is read.
+fn upgraded(take saved: AccountV1) -> Account {
+  var lines = List<Line>(), later = saved.lines.sum(line => line.collected - line.paid)
+  var left = Overpaid {
+    undecided: saved.undecided,
+    to_recover: saved.to_recover,
+    recovered: saved.lines.sum(line => line.withheld),
+    written_off: saved.written_off,
+  }
+
+  for at, line in saved.lines {
+    invariant has_same_grants(lines, saved.lines[..at])
+    invariant later == saved.lines[at..].sum(each => each.collected - each.paid)
+    invariant lines.sum(each => each.overpaid.undecided) + left.undecided == saved.undecided
+    invariant lines.sum(each => each.overpaid.to_recover) + left.to_recover == saved.to_recover
+    invariant lines.sum(each => each.overpaid.written_off) + left.written_off == saved.written_off
+    invariant lines.sum(each => each.overpaid.recovered) + left.recovered
+      == saved.lines.sum(each => each.withheld)
+    invariant every i in 0..=at {
+      lines[i..].sum(each => each.spare()) + later
+        >= left.undecided + left.to_recover + left.recovered + left.written_off
+    }
+
+    later -= line.collected - line.paid
+    excess = max(left.undecided + left.to_recover + left.recovered + left.written_off - later, 0)
+    undecided = min(excess, left.undecided)
+    to_recover = min(excess - undecided, left.to_recover)
+    recovered = min(excess - undecided - to_recover, left.recovered)
+    written_off = excess - undecided - to_recover - recovered
+    lines.push(Line {
+      ..line,
+      overpaid: Overpaid { undecided, to_recover, recovered, written_off },
+    })
+
+    left.undecided -= undecided
+    left.to_recover -= to_recover
+    left.recovered -= recovered
+    left.written_off -= written_off
+  }
+
+  Account {
+    awards: saved.awards,
+    lines,
+    undecided: saved.undecided,
+    to_recover: saved.to_recover,
+    written_off: saved.written_off,
+    instalment: saved.instalment,
+  }
+}
