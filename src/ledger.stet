@@ -270,14 +270,25 @@ pub fn Account.add_award(edit self, award: Award) -> Int {
   raised = @lines.find_where(line => award.covers(line.month) and award.amount > line.entitled)
   if raised is some(position) { @reopen_from(position) }
 
+  spec reopened = @lines
+  prove @awards == old @awards and @current_month() == now and now == (old self).current_month()
   @apply(award)
+  spec applied = @lines
   @reassign_overpayment()
+  prove every at, line in @lines {
+    line.month == applied[at].month
+      and line.collect_by == applied[at].collect_by
+      and line.entitled == applied[at].entitled
+  }
+
+  prove @current_month() == now
   back_pay
 }
 
 // What a lowered month can't keep of its payments is overpaid, and what it can't spare of its
 // instalment is left to recover from other months.
 fn Account.apply(edit self, award: Award) {
+  claim @awards == old @awards + [award]
   claim @lines.sum(line => line.collected) == (old @lines).sum(line => line.collected)
   claim @lines.size == (old @lines).size
   claim every at, line in old @lines {
@@ -286,9 +297,21 @@ fn Account.apply(edit self, award: Award) {
     )
   }
 
+  claim every at, line in @lines {
+    line.month == (old @lines)[at].month
+      and line.collect_by == (old @lines)[at].collect_by
+      and line.entitled
+        == if award.covers(line.month) { award.amount } else { (old @lines)[at].entitled }
+  }
+
   @awards.push(award)
   var given_back = 0
   for edit line in @lines {
+    invariant @undecided + @lines.sum(each => each.paid)
+      == old @undecided + (old @lines).sum(each => each.paid)
+    invariant given_back + @lines.sum(each => each.withheld)
+      == (old @lines).sum(each => each.withheld)
+
     if not award.covers(line.month) { continue }
     changed = line.with_entitlement(award.amount)
     @undecided += line.paid - changed.paid
@@ -296,6 +319,9 @@ fn Account.apply(edit self, award: Award) {
     line = changed
   }
 
+  prove @lines.sum(line => line.collected) == (old @lines).sum(line => line.collected)
+  prove every stage: Stage { total_at(@lines, stage) == total_at(old @lines, stage) }
+  proof spare_adds_up(@lines)
   mark_overpaid(edit @lines, :undecided)
   move_overpaid(edit @lines, given_back, from: :recovered, to: :to_recover)
   @to_recover += given_back
@@ -304,6 +330,15 @@ fn Account.apply(edit self, award: Award) {
 // Money that was overpaid may turn out to have been due after all. What has been recovered or
 // written off stays that way.
 fn Account.reassign_overpayment(edit self) {
+  claim @awards == old @awards
+    and @written_off == old @written_off
+    and @instalment == old @instalment
+  claim @undecided <= old @undecided and @to_recover <= old @to_recover
+  claim @lines.size == (old @lines).size
+  claim every at, line in @lines {
+    line.has_terms_of((old @lines)[at]) and line.paid >= (old @lines)[at].paid
+  }
+
   now = @current_month()
   @undecided -= reassign(edit @lines, :undecided, @undecided, now)
   @to_recover -= reassign(edit @lines, :to_recover, @to_recover, now)
@@ -312,6 +347,21 @@ fn Account.reassign_overpayment(edit self) {
 // Pays what it can from the overpayments at that stage, which add up to `amount`, and returns how
 // much that was.
 fn reassign(edit lines: List<Line>, stage: Stage, amount: Cents, now: Month) -> Int {
+  proved require every at in 0..lines.size { lines[at..].sum(line => line.spare()) >= 0 }
+  proved require lines.sum(line => line.spare()) == 0
+  proved require amount == total_at(lines, stage)
+
+  claim every at in 0..lines.size { lines[at..].sum(line => line.spare()) >= 0 }
+  claim lines.sum(line => line.spare()) == 0 and 0 <= result <= amount
+  claim total_at(lines, stage) == amount - result
+  claim lines.sum(line => line.paid) == (old lines).sum(line => line.paid) + result
+  claim lines.size == (old lines).size
+  claim every at, line in lines {
+    line.paid >= (old lines)[at].paid
+      and line.has_terms_of((old lines)[at])
+      and line.overpaid == (old lines)[at].overpaid.with_amount(stage, line.overpaid.at(stage))
+  }
+
   if amount == 0 { return 0 }
   release_overpaid(edit lines, stage)
   shares = assign(edit lines, amount, now)
@@ -368,9 +418,13 @@ pub fn Account.pay(edit self, list_month: Month, amount: Amount) -> List<Share> 
   spec before = @lines
   @lines[at].collected += amount
   proof one_line_changes_spare(before, @lines, at)
+  proof spare_adds_up(before)
+  prove @lines.sum(line => line.spare()) == amount
+  prove total_at(@lines, :undecided) == @undecided
   shares = assign(edit @lines, amount, list_month)
   mark_overpaid(edit @lines, :undecided)
   @undecided += amount - total(shares)
+  proof spare_adds_up(@lines)
   shares
 }
 
@@ -430,6 +484,9 @@ fn assign(edit lines: List<Line>, limit: Cents, as_of: Month) -> List<Share> {
 
   claim lines.sum(line => line.collected) == (old lines).sum(line => line.collected)
   claim 0 <= result.sum(share => share.amount) <= limit
+  claim every stage: Stage { total_at(lines, stage) == total_at(old lines, stage) }
+  claim lines.sum(line => line.spare())
+    == (old lines).sum(line => line.spare()) - result.sum(share => share.amount)
   claim lines.sum(line => line.paid)
     == (old lines).sum(line => line.paid) + result.sum(share => share.amount)
 

@@ -32,6 +32,7 @@ pub AccountV1 is store.Row
 // so that back pay cancels as little as it can without a supervisor. This doesn't call the ledger's
 // helpers, since a change to those mustn't change how an old row is read.
 fn upgraded(take saved: AccountV1) -> Account {
+  proof sums_fit(saved.lines)
   var lines = List<Line>(), later = saved.lines.sum(line => line.collected - line.paid)
   var left = Overpaid {
     undecided: saved.undecided,
@@ -53,6 +54,8 @@ fn upgraded(take saved: AccountV1) -> Account {
         >= left.undecided + left.to_recover + left.recovered + left.written_off
     }
 
+    prove later - (line.collected - line.paid)
+      == saved.lines[at + 1..].sum(each => each.collected - each.paid)
     later -= line.collected - line.paid
     excess = max(left.undecided + left.to_recover + left.recovered + left.written_off - later, 0)
     undecided = min(excess, left.undecided)
@@ -78,4 +81,22 @@ fn upgraded(take saved: AccountV1) -> Account {
     written_off: saved.written_off,
     instalment: saved.instalment,
   }
+}
+
+proof fn sums_fit(lines: [Line]) {
+  claim every at in 0..=lines.size {
+    0 <= lines[..at].sum(line => line.withheld) <= lines.sum(line => line.withheld)
+  }
+
+  claim every at in 0..=lines.size {
+    -lines.sum(line => line.paid)
+      <= lines[..at].sum(line => line.collected - line.paid)
+      <= lines.sum(line => line.collected)
+  }
+
+  claim every at in 0..=lines.size {
+    lines[at..].sum(line => line.collected - line.paid) <= lines.sum(line => line.collected)
+  }
+
+  claim lines.sum(line => line.paid) >= 0
 }

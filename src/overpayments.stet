@@ -42,15 +42,46 @@ spec fn has_same_grants(lines: [Line], earlier: [Line]) -> Bool {
 }
 
 spec fn Line.has_grant_of(self, other: Line) -> Bool {
+  @has_terms_of(other) and @paid == other.paid
+}
+
+// Whether they differ only in what was paid and overpaid.
+spec fn Line.has_terms_of(self, other: Line) -> Bool {
   @month == other.month
     and @collect_by == other.collect_by
     and @entitled == other.entitled
     and @minimum == other.minimum
     and @withheld == other.withheld
     and @credited == other.credited
-    and @paid == other.paid
     and @lapsed == other.lapsed
     and @collected == other.collected
+}
+
+spec fn total_at(lines: [Line], stage: Stage) -> Int {
+  claim result == lines.sum(line => line.overpaid.at(stage))
+
+  match stage {
+    :undecided => lines.sum(line => line.overpaid.undecided)
+    :to_recover => lines.sum(line => line.overpaid.to_recover)
+    :recovered => lines.sum(line => line.overpaid.recovered)
+    :written_off => lines.sum(line => line.overpaid.written_off)
+  }
+}
+
+spec fn has_same_totals(lines: [Line], earlier: [Line]) -> Bool {
+  lines.sum(line => line.collected) == earlier.sum(line => line.collected)
+    and lines.sum(line => line.paid) == earlier.sum(line => line.paid)
+    and lines.sum(line => line.withheld) == earlier.sum(line => line.withheld)
+}
+
+proof fn spare_adds_up(lines: [Line]) {
+  claim lines.sum(line => line.spare())
+    == lines.sum(line => line.collected)
+      - lines.sum(line => line.paid)
+      - total_at(lines, :undecided)
+      - total_at(lines, :to_recover)
+      - total_at(lines, :recovered)
+      - total_at(lines, :written_off)
 }
 
 // Calls all the money that no month has an overpayment. Months are paid by the oldest money, so
@@ -58,9 +89,14 @@ spec fn Line.has_grant_of(self, other: Line) -> Bool {
 fn mark_overpaid(edit lines: List<Line>, stage: Stage) {
   proved require every at in 0..lines.size { lines[at..].sum(line => line.spare()) >= 0 }
 
-  claim has_same_grants(lines, old lines)
+  claim has_same_grants(lines, old lines) and has_same_totals(lines, old lines)
   claim every at in 0..lines.size { lines[at..].sum(line => line.spare()) >= 0 }
   claim lines.sum(line => line.spare()) == 0
+  claim total_at(lines, stage) == total_at(old lines, stage) + (old lines).sum(line => line.spare())
+  claim every other: Stage {
+    other == stage or total_at(lines, other) == total_at(old lines, other)
+  }
+
   claim every at, line in lines {
     line.overpaid.at(stage) >= (old lines)[at].overpaid.at(stage)
       and line.overpaid == (old lines)[at].overpaid.with_amount(stage, line.overpaid.at(stage))
@@ -73,29 +109,53 @@ fn mark_overpaid(edit lines: List<Line>, stage: Stage) {
 
   var left = lines.sum(line => line.spare()), later = left
   for at in 0..lines.size {
+    invariant lines.size == (old lines).size and lines[at..] == (old lines)[at..]
+    invariant later == lines[at..].sum(line => line.spare())
+    invariant left == lines.sum(line => line.spare()) and left >= 0
+    invariant lines.sum(line => line.overpaid.at(stage)) + left
+      == (old lines).sum(line => line.overpaid.at(stage)) + (old lines).sum(line => line.spare())
+    invariant every i in 0..=at { lines[i..].sum(line => line.spare()) >= left }
+    invariant every i in 0..at {
+      lines[i].has_grant_of((old lines)[i])
+        and lines[i].overpaid.at(stage) >= (old lines)[i].overpaid.at(stage)
+        and lines[i].overpaid
+          == (old lines)[i].overpaid.with_amount(stage, lines[i].overpaid.at(stage))
+    }
+
+    invariant every i in 0..at {
+      lines[i] == (old lines)[i] or lines[i + 1..].sum(line => line.spare()) == left
+    }
+
     later -= lines[at].spare()
+    prove later == (old lines)[at + 1..].sum(line => line.spare()) and later >= 0
     if left <= later { continue }
+    spec before = lines
     overpaid = lines[at].overpaid
     lines[at].overpaid = overpaid.with_amount(stage, overpaid.at(stage) + (left - later))
     left = later
+    proof one_line_changes_spare(before, lines, at)
   }
 }
 
 // Frees the overpayments at that stage to pay months.
 fn release_overpaid(edit lines: List<Line>, stage: Stage) {
-  claim has_same_grants(lines, old lines)
+  claim has_same_grants(lines, old lines) and has_same_totals(lines, old lines)
   claim every at, line in lines {
     line.overpaid == (old lines)[at].overpaid.with_amount(stage, 0)
   }
+
+  claim total_at(lines, stage) == 0
+  claim lines.sum(line => line.spare())
+    == (old lines).sum(line => line.spare()) + total_at(old lines, stage)
 
   for edit line in lines { line.overpaid = line.overpaid.with_amount(stage, 0) }
 }
 
 // Moves that much from one stage to another, beginning with the oldest lists.
 fn move_overpaid(edit lines: List<Line>, amount: Cents, from: Stage, to: Stage) {
-  proved require from != to and amount <= lines.sum(line => line.overpaid.at(from))
+  proved require from != to and amount <= total_at(lines, from)
 
-  claim has_same_grants(lines, old lines)
+  claim has_same_grants(lines, old lines) and has_same_totals(lines, old lines)
   claim every at, line in lines {
     line.spare() == (old lines)[at].spare()
       and line.overpaid.at(from) <= (old lines)[at].overpaid.at(from)
@@ -105,13 +165,24 @@ fn move_overpaid(edit lines: List<Line>, amount: Cents, from: Stage, to: Stage) 
           .with_amount(to, line.overpaid.at(to))
   }
 
-  claim lines.sum(line => line.overpaid.at(from))
-    == (old lines).sum(line => line.overpaid.at(from)) - amount
-  claim lines.sum(line => line.overpaid.at(to))
-    == (old lines).sum(line => line.overpaid.at(to)) + amount
+  claim every at in 0..=lines.size {
+    lines[at..].sum(line => line.spare()) == (old lines)[at..].sum(line => line.spare())
+  }
+
+  claim total_at(lines, from) == total_at(old lines, from) - amount
+  claim total_at(lines, to) == total_at(old lines, to) + amount
+  claim every other: Stage {
+    other == from or other == to or total_at(lines, other) == total_at(old lines, other)
+  }
 
   var left: Int = amount
-  for edit line in lines {
+  for at, edit line in lines {
+    invariant 0 <= left <= (old lines)[at..].sum(each => each.overpaid.at(from))
+    invariant lines.sum(each => each.overpaid.at(from))
+      == (old lines).sum(each => each.overpaid.at(from)) - amount + left
+    invariant lines.sum(each => each.overpaid.at(to))
+      == (old lines).sum(each => each.overpaid.at(to)) + amount - left
+
     if left == 0 { break }
     overpaid = line.overpaid
     moved = min(left, overpaid.at(from))
