@@ -145,6 +145,19 @@ pub fn Account.collected(self) -> Int { @lines.sum(line => line.collected) }
 
 pub fn Account.recovered(self) -> Int { @lines.sum(line => line.withheld) }
 
+// What the beneficiary is owed, less what they may still have to repay.
+spec fn Account.net_owed(self) -> Int {
+  @lines.sum(line => line.entitled - line.withheld + line.credited - line.paid - line.lapsed)
+    - @undecided
+    - @to_recover
+}
+
+// Whether no month is left to collect while money from its own or a later list may be recovered.
+spec fn Account.has_nothing_to_cancel(self) -> Bool {
+  is_used_up(@lines, :undecided, @current_month())
+    and is_used_up(@lines, :to_recover, @current_month())
+}
+
 // What a list of that month may pay.
 pub fn Account.due(self, list_month: Month) -> Int {
   @lines.sum(line => if line.is_on_list(list_month) { line.owed() } else { 0 })
@@ -334,6 +347,7 @@ fn Account.reassign_overpayment(edit self) {
     and @written_off == old @written_off
     and @instalment == old @instalment
   claim @undecided <= old @undecided and @to_recover <= old @to_recover
+  claim @net_owed() == (old self).net_owed() and @has_nothing_to_cancel()
   claim @lines.size == (old @lines).size
   claim every at, line in @lines {
     line.has_terms_of((old @lines)[at]) and line.paid >= (old @lines)[at].paid
@@ -353,7 +367,7 @@ fn reassign(edit lines: List<Line>, stage: Stage, amount: Cents, now: Month) -> 
 
   claim every at in 0..lines.size { lines[at..].sum(line => line.spare()) >= 0 }
   claim lines.sum(line => line.spare()) == 0 and 0 <= result <= amount
-  claim total_at(lines, stage) == amount - result
+  claim total_at(lines, stage) == amount - result and is_used_up(lines, stage, now)
   claim lines.sum(line => line.paid) == (old lines).sum(line => line.paid) + result
   claim lines.size == (old lines).size
   claim every at, line in lines {
@@ -375,6 +389,7 @@ pub type Spread = Int where 1 <= it <= 120
 // from next month on. It takes more months than that if the protected minimum cuts one short.
 pub fn Account.recover_over(edit self, months: Spread) {
   claim @to_recover == old @to_recover + old @undecided and has_same_grants(@lines, old @lines)
+  claim @undecided == 0 and @written_off == old @written_off
   claim @instalment * months >= @to_recover > (@instalment - 1) * months
 
   move_overpaid(edit @lines, @undecided, from: :undecided, to: :to_recover)
@@ -384,6 +399,15 @@ pub fn Account.recover_over(edit self, months: Spread) {
 }
 
 pub fn Account.write_off(edit self) {
+  // No month is owed any more or any less, and nothing more will be recovered.
+  claim has_same_grants(@lines, old @lines) and @awards == old @awards
+  claim @to_recover == old @to_recover and @instalment == old @instalment
+  claim @undecided == 0 and @written_off == old @written_off + old @undecided
+  claim every at, line in @lines {
+    line.overpaid.written_off
+      == (old @lines)[at].overpaid.written_off + (old @lines)[at].overpaid.undecided
+  }
+
   move_overpaid(edit @lines, @undecided, from: :undecided, to: :written_off)
   @written_off += @undecided
   @undecided = 0
@@ -437,6 +461,20 @@ pub fn Account.credit(edit self, list_month: Month, amount: Amount) {
     line.month != list_month or line.collect_by == @current_month() + 3
   }
 
+  // The beneficiary is better off by just that amount, and has no more to repay than before.
+  claim @net_owed() == (old self).net_owed() + amount
+  claim @undecided <= old @undecided and @to_recover <= old @to_recover
+  claim @written_off == old @written_off and @has_nothing_to_cancel()
+
+  // Only the list's month gets it. Any month may be paid by what's cancelled.
+  claim @lines.size == (old @lines).size
+  claim every at, line in old @lines {
+    @lines[at].owed() + (@lines[at].paid - line.paid)
+        == line.owed() + if line.month == list_month { amount } else { 0 }
+      and @lines[at].paid >= line.paid
+      and @lines[at].withheld == line.withheld
+  }
+
   @lines[@position_of(list_month)].credited += amount
   @reopen_from(@position_of(list_month))
   @reassign_overpayment()
@@ -477,6 +515,13 @@ fn assign(edit lines: List<Line>, limit: Cents, as_of: Month) -> List<Share> {
     }
   }
 
+  claim if limit == (old lines).sum(line => line.spare()) {
+    any from in 0..=lines.size {
+      lines[from..].sum(line => line.spare()) == 0
+        and every at in 0..from { lines[at].owed() == 0 or lines[at].collect_by < as_of }
+    }
+  }
+
   claim lines.size == (old lines).size
   claim every at, line in lines {
     line.paid >= (old lines)[at].paid and line == Line { ..(old lines)[at], paid: line.paid }
@@ -494,6 +539,7 @@ fn assign(edit lines: List<Line>, limit: Cents, as_of: Month) -> List<Share> {
 
   // What the lists from this line's month on have collected, over what those months were paid.
   var spare = lines.sum(line => line.spare())
+  spec var tightest = 0  // `left` is what the lists from this line on can spare.
   for at in 0..lines.size {
     invariant lines.size == (old lines).size and lines[at..] == (old lines)[at..]
     invariant every i in 0..at {
@@ -537,7 +583,14 @@ fn assign(edit lines: List<Line>, limit: Cents, as_of: Month) -> List<Share> {
       }
     }
 
+    invariant 0 <= tightest <= at
+    invariant every i in 0..tightest { lines[i].owed() == 0 or lines[i].collect_by < as_of }
+    invariant if limit == (old lines).sum(line => line.spare()) {
+      lines[tightest..].sum(line => line.spare()) == left
+    }
+
     line = lines[at]
+    spec tightest = if spare < left { at } else { tightest }
     left = min(left, spare)
     spare -= line.spare()
     amount = min(left, line.owed())

@@ -74,6 +74,15 @@ spec fn has_same_totals(lines: [Line], earlier: [Line]) -> Bool {
     and lines.sum(line => line.withheld) == earlier.sum(line => line.withheld)
 }
 
+// Whether no overpayment at that stage could pay a month that can still be collected.
+spec fn is_used_up(lines: [Line], stage: Stage, now: Month) -> Bool {
+  every at, line in lines {
+    line.owed() == 0
+      or line.collect_by < now
+      or every later in at..lines.size { lines[later].overpaid.at(stage) == 0 }
+  }
+}
+
 proof fn spare_adds_up(lines: [Line]) {
   claim lines.sum(line => line.spare())
     == lines.sum(line => line.collected)
@@ -107,6 +116,13 @@ fn mark_overpaid(edit lines: List<Line>, stage: Stage) {
     line == (old lines)[at] or lines[at + 1..].sum(each => each.spare()) == 0
   }
 
+  // Lists that have nothing to spare weren't overpaid.
+  claim every from in 0..lines.size {
+    if (old lines)[from..].sum(line => line.spare()) == 0 {
+      every at in from..lines.size { lines[at] == (old lines)[at] }
+    }
+  }
+
   var left = lines.sum(line => line.spare()), later = left
   for at in 0..lines.size {
     invariant lines.size == (old lines).size and lines[at..] == (old lines)[at..]
@@ -124,6 +140,12 @@ fn mark_overpaid(edit lines: List<Line>, stage: Stage) {
 
     invariant every i in 0..at {
       lines[i] == (old lines)[i] or lines[i + 1..].sum(line => line.spare()) == left
+    }
+
+    invariant every from in 0..=at {
+      if (old lines)[from..].sum(line => line.spare()) == 0 {
+        left == 0 and every i in from..at { lines[i] == (old lines)[i] }
+      }
     }
 
     later -= lines[at].spare()
