@@ -84,6 +84,11 @@ fn Line.with_entitlement(self, entitled: Amount) -> Line {
   Line { ..self, entitled, withheld, paid, lapsed: min(@lapsed, payable - paid) }
 }
 
+// Whether nothing has happened in this month yet, apart from its award.
+spec fn Line.is_blank(self) -> Bool {
+  @withheld == 0 and @credited == 0 and @paid == 0 and @lapsed == 0 and @collected == 0
+}
+
 fn Line.is_on_list(self, list_month: Month) -> Bool { @month <= list_month <= @collect_by }
 
 // `lines` has every month from the first that matters to the current one.
@@ -144,6 +149,18 @@ pub fn Account.owed(self) -> Int { @lines.sum(line => line.owed()) }
 pub fn Account.collected(self) -> Int { @lines.sum(line => line.collected) }
 
 pub fn Account.recovered(self) -> Int { @lines.sum(line => line.withheld) }
+
+// An account can gain months at its start, so these split it where an earlier version began.
+spec fn Account.lines_before(self, earlier: Account) -> [Line] {
+  @lines[..max(@lines.size - earlier.lines.size, 0)]
+}
+
+spec fn Account.lines_from(self, earlier: Account) -> [Line] {
+  @lines[max(@lines.size - earlier.lines.size, 0)..]
+}
+
+// All that supervisors have decided to recover, and that hasn't been cancelled since.
+pub spec fn Account.approved(self) -> Int { @to_recover + @lines.sum(line => line.withheld) }
 
 // What the beneficiary is owed, less what they may still have to repay.
 spec fn Account.net_owed(self) -> Int {
@@ -231,6 +248,7 @@ pub fn Account.has_lapsed_since(self, earlier: Account, list_month: Month) -> Bo
 // month, so if a later one kept its date, it could lapse because its money had gone to this one.
 fn Account.reopen_from(edit self, position: Int) {
   require 0 <= position < @lines.size
+  claim @approved() == (old self).approved()
   claim @lines.sum(line => line.collected) == (old @lines).sum(line => line.collected)
   claim @lines.size == (old @lines).size
   claim every at, line in old @lines {
@@ -245,7 +263,10 @@ fn Account.reopen_from(edit self, position: Int) {
 // Adds the months from this one to the account's first.
 fn Account.reach_back_to(edit self, earliest: Month) {
   claim @lines.sum(line => line.collected) == (old @lines).sum(line => line.collected)
+  claim @approved() == (old self).approved()
   claim @lines[0].month <= earliest and @current_month() == (old self).current_month()
+  claim @lines.size >= (old @lines).size and @lines_from(old self) == old @lines
+  claim every line in @lines_before(old self) { line.is_blank() }
 
   while @lines[0].month > earliest {
     month = @lines[0].month - 1
@@ -269,6 +290,24 @@ pub fn Account.add_award(edit self, award: Award) -> Int {
   claim every line in @lines {
     if line.entitled > awarded(old @awards, line.month) { line.collect_by == @current_month() + 3 }
   }
+
+  // All of that is owed, unless it cancels an overpayment. None of it is withheld or lapses.
+  claim @lines.size >= (old @lines).size and @has_nothing_to_cancel()
+  claim every line in @lines_before(old self) { line.owed() + line.paid == line.entitled }
+  claim every at, earlier in old @lines {
+    line = @lines_from(old self)[at]
+    if line.entitled >= earlier.entitled {
+      line.owed() + line.paid == earlier.owed() + earlier.paid + line.entitled - earlier.entitled
+    }
+  }
+
+  // No award takes more from a month, or adds to what a supervisor has decided on.
+  claim every at, earlier in old @lines {
+    @lines_from(old self)[at].withheld <= earlier.withheld
+      and @lines_from(old self)[at].lapsed <= earlier.lapsed
+  }
+
+  claim @approved() <= (old self).approved() and @written_off == old @written_off
 
   @reach_back_to(award.from)
   now = @current_month()
@@ -302,6 +341,7 @@ pub fn Account.add_award(edit self, award: Award) -> Int {
 // instalment is left to recover from other months.
 fn Account.apply(edit self, award: Award) {
   claim @awards == old @awards + [award]
+  claim @approved() == (old self).approved() and @written_off == old @written_off
   claim @lines.sum(line => line.collected) == (old @lines).sum(line => line.collected)
   claim @lines.size == (old @lines).size
   claim every at, line in old @lines {
@@ -315,6 +355,16 @@ fn Account.apply(edit self, award: Award) {
       and line.collect_by == (old @lines)[at].collect_by
       and line.entitled
         == if award.covers(line.month) { award.amount } else { (old @lines)[at].entitled }
+  }
+
+  claim every at, earlier in old @lines {
+    line = @lines[at]
+    line.withheld <= earlier.withheld
+      and line.lapsed <= earlier.lapsed
+      and line.credited == earlier.credited
+      and line.minimum == earlier.minimum
+      and (line.entitled < earlier.entitled
+        or (line.withheld == earlier.withheld and line.lapsed == earlier.lapsed))
   }
 
   @awards.push(award)
@@ -347,6 +397,7 @@ fn Account.reassign_overpayment(edit self) {
     and @written_off == old @written_off
     and @instalment == old @instalment
   claim @undecided <= old @undecided and @to_recover <= old @to_recover
+  claim @approved() <= (old self).approved()
   claim @net_owed() == (old self).net_owed() and @has_nothing_to_cancel()
   claim @lines.size == (old @lines).size
   claim every at, line in @lines {
@@ -430,6 +481,24 @@ pub fn Account.pay(edit self, list_month: Month, amount: Amount) -> List<Share> 
     every line in @lines { line.owed() == 0 or not line.is_on_list(list_month) }
   }
 
+  // It pays a later month only with money that it frees, where a later list had paid its month or
+  // an older one. So a double collection never eats into a later month.
+  claim @lines.size >= (old @lines).size
+  claim every from, line in old @lines {
+    if line.month > list_month and (old @lines)[from..].sum(each => each.spare()) == 0 {
+      every at in from..(old @lines).size {
+        @lines_from(old self)[at].paid == (old @lines)[at].paid
+      }
+    }
+  }
+
+  // An overpayment is put down to the latest lists that can spare it, so no later list's money is
+  // left looking as if it had paid that month.
+  claim every at, earlier in old @lines {
+    @lines_from(old self)[at].overpaid == earlier.overpaid
+      or @lines_from(old self)[at + 1..].sum(line => line.spare()) == 0
+  }
+
   // No month gets a share while an older one that the list could pay is still owed.
   claim every share in result {
     every line in @lines {
@@ -445,8 +514,25 @@ pub fn Account.pay(edit self, list_month: Month, amount: Amount) -> List<Share> 
   proof spare_adds_up(before)
   prove @lines.sum(line => line.spare()) == amount
   prove total_at(@lines, :undecided) == @undecided
+  prove every stage: Stage { total_at(@lines, stage) == total_at(before, stage) }
   shares = assign(edit @lines, amount, list_month)
+  prove @lines.sum(line => line.withheld) == before.sum(line => line.withheld)
   mark_overpaid(edit @lines, :undecided)
+  prove total_at(@lines, :recovered) == total_at(before, :recovered)
+  prove total_at(@lines, :to_recover) == total_at(before, :to_recover)
+  prove total_at(@lines, :written_off) == total_at(before, :written_off)
+  prove every i in 0..before.size {
+    @lines[i].overpaid == before[i].overpaid or @lines[i + 1..].sum(line => line.spare()) == 0
+  }
+
+  prove every from in at + 1..before.size {
+    if before[from..].sum(line => line.spare()) == 0 {
+      every i in from..before.size { @lines[i].paid == before[i].paid }
+    }
+  }
+
+  spec added = before.size - (old @lines).size
+  prove every from in 0..(old @lines).size { before[added + from..] == (old @lines)[from..] }
   @undecided += amount - total(shares)
   proof spare_adds_up(@lines)
   shares
@@ -515,6 +601,12 @@ fn assign(edit lines: List<Line>, limit: Cents, as_of: Month) -> List<Share> {
     }
   }
 
+  claim every from in 0..lines.size {
+    if (old lines)[from..].sum(line => line.spare()) == 0 {
+      every at in from..lines.size { lines[at] == (old lines)[at] }
+    }
+  }
+
   claim if limit == (old lines).sum(line => line.spare()) {
     any from in 0..=lines.size {
       lines[from..].sum(line => line.spare()) == 0
@@ -580,6 +672,12 @@ fn assign(edit lines: List<Line>, limit: Cents, as_of: Month) -> List<Share> {
       if lines[later].paid > (old lines)[later].paid {
         as_of <= lines[later].collect_by
           and every i in 0..later { lines[i].owed() == 0 or lines[i].collect_by < as_of }
+      }
+    }
+
+    invariant every from in 0..at {
+      if (old lines)[from..].sum(line => line.spare()) == 0 {
+        left == 0 and every i in from..at { lines[i] == (old lines)[i] }
       }
     }
 
