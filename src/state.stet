@@ -1,4 +1,6 @@
 // The stored data, and the rules that every change to it has to follow.
+part decisions
+
 import error
 import time
 import server/saved_state { Tx }
@@ -354,5 +356,7 @@ pub State is saved_state.Stored {
         old_conflict?.closing is none and (is_supervisor or not is_decided)
       }),
     )
+
+    guard_decisions(before, after, edit tx)
   }
 }

@@ -171,8 +171,7 @@ test "the minimum can only be changed at startup, and only for months that have 
 }
 
 test "a month can't be opened with a minimum other than the recorded one" {
-  var before = sample()
-  for receipt in ["2", "3", "4"] { add_payment(edit before, receipt) }
+  var before = overpaid_sample()
   edit_account(edit before, account => account.recover_over(1))
 
   var used = Minimums()
@@ -183,4 +182,74 @@ test "a month can't be opened with a minimum other than the recorded one" {
   })
 
   expect if amount == 250 { broken == "" } else { broken.contains("leaves the protected minimum") }
+}
+
+// Nomsa has had 400 of her 300, and the conflict "overpaid" is open.
+fn overpaid_sample() -> State {
+  var state = sample()
+  for receipt in ["2", "3", "4"] { add_payment(edit state, receipt) }
+  state.conflicts.insert("overpaid", Conflict { beneficiary: "nomsa", opened_at: start })
+  state
+}
+
+fn close(edit state: State, conflict: Str, outcome: Outcome, amount: Cents, by: Str) {
+  closing = Closing { outcome, amount, by, at: start }
+  expect state.conflicts.update(conflict, row => { row.closing = closing })
+}
+
+type Action = recover | write_off | nothing
+
+test "an overpayment is only recovered or written off as a supervisor closed its conflict" {
+  (caller, action) = (each("qunu", "olga", "sipho"), each(Action.all))
+  (outcome, amount) = (each(none, some(each(Outcome.all))), each(99, 100))
+  broken = broken_from(overpaid_sample(), caller, state => {
+    edit_account(edit state, account => match action {
+      :recover => account.recover_over(1)
+      :write_off => account.write_off()
+      :nothing => {}
+    })
+
+    if outcome is some(said) { close(edit state, "overpaid", said, amount, caller) }
+  })
+
+  is_allowed = match outcome {
+    some(said) => caller == "sipho" and amount == 100 and said.name == action.name
+    none => action is :nothing
+  }
+
+  expect (broken == "") == is_allowed
+}
+
+test "a recovery can't be sped up without a decision" {
+  var before = overpaid_sample()
+  edit_account(edit before, account => account.recover_over(4))
+  close(edit before, "overpaid", :recover, 100, "sipho")
+  expect broken_from(before, each("qunu", "sipho"), state => {
+    edit_account(edit state, account => account.recover_over(1))
+  }).contains("recovers or writes off")
+}
+
+test "a conflict can't be moved to someone else, or closed in another's name" {
+  expect broken_from(overpaid_sample(), "sipho", state => {
+    _ = state.conflicts.update("overpaid", conflict => { conflict.beneficiary = "thabo" })
+  }).contains("only closed by")
+
+  expect broken_by("sipho", state => close(edit state, "open", :accept, 100, "sipho")) == ""
+  expect broken_by("sipho", state => close(edit state, "open", :accept, 100, "zola"))
+    .contains("only closed by")
+  expect broken_by("qunu", state => close(edit state, "open", :cleared, 100, "qunu"))
+    .contains("only closed by")
+}
+
+test "a rejection closes its conflict, marks its payment and credits its amount, or does nothing" {
+  (caller, credit) = (each("qunu", "olga", "sipho"), each(0, 99, 100))
+  (is_closed, is_marked) = (each(true, false), each(true, false))
+  broken = broken_by(caller, state => {
+    if is_closed { close(edit state, "open", :reject, 100, caller) }
+    _ = state.payments.update("1", payment => { payment.is_rejected = is_marked })
+    edit_account(edit state, account => account.credit(account.current_month(), credit))
+  })
+
+  is_whole = caller == "sipho" and is_closed and is_marked and credit == 100
+  expect (broken == "") == (is_whole or (not is_closed and not is_marked and credit == 0))
 }

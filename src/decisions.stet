@@ -1,0 +1,94 @@
+// The rules on stored data that tie each supervisor's decision to what it does to an account.
+part of state
+
+// All that supervisors have decided to recover, and that back pay hasn't cancelled.
+fn approved(account: Account) -> Int { account.to_recover + account.recovered() }
+
+fn needs_no_decision(earlier: Account, account: Account) -> Bool {
+  approved(account) <= approved(earlier)
+    and account.written_off == earlier.written_off
+    and account.instalment == earlier.instalment
+}
+
+// Whether all that was undecided went where the decision says, and nothing else did.
+fn carries_out(closing: Closing, earlier: Account, account: Account) -> Bool {
+  closing.amount == earlier.undecided and account.undecided == 0 and match closing.outcome {
+    :recover => approved(account) - approved(earlier) == closing.amount
+      and account.written_off == earlier.written_off
+    :write_off => account.written_off - earlier.written_off == closing.amount
+      and approved(account) == approved(earlier)
+      and account.instalment == earlier.instalment
+    :accept | :reject | :cleared => false
+  }
+}
+
+fn guard_decisions(before: State, after: State, edit tx: Tx) {
+  is_supervisor = tx.role == access.supervisor_role
+
+  tx.guard_rule(
+    "only a supervisor's decision on its conflict recovers or writes off an overpayment",
+    after.accounts.all_changes(before.accounts, (id, old_account, new_account) => {
+      account = new_account else return true
+      earlier = old_account else return approved(account) == 0 and account.written_off == 0
+      if needs_no_decision(earlier, account) { return true }
+      (conflict, _) = before.open_overpayment(id) else return false
+      closing = after.conflicts.get(conflict)?.closing else return false
+      is_supervisor and carries_out(closing, earlier, account)
+    }),
+  )
+
+  tx.guard_rule(
+    "a conflict is only closed by doing what its outcome says",
+    after.conflicts.all_changes(before.conflicts, (_, old_conflict, new_conflict) => {
+      conflict = new_conflict else return true
+      if old_conflict is some(earlier)
+          and (earlier.beneficiary != conflict.beneficiary or earlier.payment != conflict.payment) {
+        return false
+      }
+
+      closing = conflict.closing else return true
+      if closing.by != tx.user_id { return false }
+      if conflict.payment is some(id) {
+        payment = after.payments.get(id) else return false
+        return closing.outcome == if payment.is_rejected { :reject } else { :accept }
+      }
+
+      earlier = before.accounts.get(conflict.beneficiary) else return false
+      account = after.accounts.get(conflict.beneficiary) else return false
+      if closing.outcome is :cleared {
+        account.undecided == 0
+      } else {
+        carries_out(closing, earlier, account)
+      }
+    }),
+  )
+
+  tx.guard_rule(
+    "only a supervisor's decision on its conflict rejects a payment, and that's for good",
+    after.payments.all_changes(before.payments, (id, old_payment, new_payment) => {
+      payment = new_payment else return true
+      if payment.is_rejected == (old_payment?.is_rejected else false) { return true }
+      (conflict, _) =
+        before.conflicts.find(it => it.open_query, (payment.slip.beneficiary, id)) else return false
+      is_supervisor
+        and payment.is_rejected
+        and after.conflicts.get(conflict)?.closing?.outcome == :reject
+    }),
+  )
+
+  tx.guard_rule(
+    "an account is credited with just what its rejected payments add up to",
+    after.payments.totals_match(
+      before.payments,
+      key: payment => payment.slip.beneficiary,
+      amount: payment => if payment.is_charged and payment.is_rejected {
+        payment.slip.amount
+      } else {
+        0
+      },
+      totals: after.accounts,
+      totals_before: before.accounts,
+      total: account => account.lines.sum(line => line.credited),
+    ),
+  )
+}
