@@ -67,6 +67,8 @@ data WriteOff { amount: Cents }
 
 fn decide(by: Supervisor, request: Request, id: Str, decision: Decision) -> Response {
   database.write(request, by.caller, (state, tx) => {
+    // The route has tested this, but a proof of the rules only sees what the change does.
+    if tx.role != access.supervisor_role { fail error.forbidden() }
     conflict = error.found(state.conflicts.get(id))
     if conflict.closing is not none { fail error.conflict("it's already closed", code: "closed") }
     match conflict.payment {

@@ -22,10 +22,22 @@ fn carries_out(closing: Closing, earlier: Account, account: Account) -> Bool {
   }
 }
 
+// Whether the same accounts exist, with nothing decided in any of them.
+pub spec fn State.has_decided_nothing_since(self, earlier: State) -> Bool {
+  every id: Text {
+    match (earlier.accounts.row(id), @accounts.row(id)) {
+      (some(saved), some(account)) => account.approved() == saved.approved()
+        and account.written_off == saved.written_off
+        and account.instalment == saved.instalment
+      (saved, account) => saved is none and account is none
+    }
+  }
+}
+
 fn guard_decisions(before: State, after: State, edit tx: Tx) {
   is_supervisor = tx.role == access.supervisor_role
 
-  tx.guard_rule(
+  kept_overpayments = tx.keeps_rule(
     "only a supervisor's decision on its conflict recovers or writes off an overpayment",
     after.accounts.all_changes(before.accounts, (id, old_account, new_account) => {
       account = new_account else return true
@@ -36,6 +48,7 @@ fn guard_decisions(before: State, after: State, edit tx: Tx) {
       is_supervisor and carries_out(closing, earlier, account)
     }),
   )
+  proved require kept_overpayments
 
   tx.guard_rule(
     "a conflict is only closed by doing what its outcome says",

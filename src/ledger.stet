@@ -203,6 +203,7 @@ pub fn Account.advance_to(edit self, now: Month, minimums: Minimums) {
 
   // Nothing is withheld that a supervisor hasn't decided to recover.
   claim @undecided == old @undecided and @written_off == old @written_off
+  claim @approved() == (old self).approved() and @instalment == old @instalment
   claim if old @to_recover == 0 {
     every line in @lines[(old @lines).size..] { line.owed() == line.entitled }
   }
@@ -221,6 +222,7 @@ pub fn Account.advance_to(edit self, now: Month, minimums: Minimums) {
 // beneficiary and hasn't been reported on. Such a list holds the months after its own too, since
 // a payment from it would free later money to pay them.
 pub fn Account.lapse(edit self, unreported: [Month]) {
+  claim @approved() == (old self).approved()
   claim @lines.size == (old @lines).size
   claim every at, line in old @lines {
     if @current_month() <= line.collect_by
@@ -441,6 +443,7 @@ pub type Spread = Int where 1 <= it <= 120
 pub fn Account.recover_over(edit self, months: Spread) {
   claim @to_recover == old @to_recover + old @undecided and has_same_grants(@lines, old @lines)
   claim @undecided == 0 and @written_off == old @written_off
+  claim @approved() == (old self).approved() + old @undecided
   claim @instalment * months >= @to_recover > (@instalment - 1) * months
 
   move_overpaid(edit @lines, @undecided, from: :undecided, to: :to_recover)
@@ -453,6 +456,7 @@ pub fn Account.write_off(edit self) {
   // No month is owed any more or any less, and nothing more will be recovered.
   claim has_same_grants(@lines, old @lines) and @awards == old @awards
   claim @to_recover == old @to_recover and @instalment == old @instalment
+  claim @approved() == (old self).approved()
   claim @undecided == 0 and @written_off == old @written_off + old @undecided
   claim every at, line in @lines {
     line.overpaid.written_off
@@ -475,6 +479,7 @@ pub fn Account.pay(edit self, list_month: Month, amount: Amount) -> List<Share> 
   claim @lines.sum(line => line.collected) == (old @lines).sum(line => line.collected) + amount
   claim @undecided == old @undecided + amount - total(result)
   claim @to_recover == old @to_recover and @written_off == old @written_off
+  claim @approved() == (old self).approved()
 
   // Nothing is called an overpayment while a month on that list is still owed.
   claim if @undecided > old @undecided {
@@ -550,7 +555,8 @@ pub fn Account.credit(edit self, list_month: Month, amount: Amount) {
   // The beneficiary is better off by just that amount, and has no more to repay than before.
   claim @net_owed() == (old self).net_owed() + amount
   claim @undecided <= old @undecided and @to_recover <= old @to_recover
-  claim @written_off == old @written_off and @has_nothing_to_cancel()
+  claim @approved() <= (old self).approved() and @written_off == old @written_off
+  claim @has_nothing_to_cancel()
 
   // Only the list's month gets it. Any month may be paid by what's cancelled.
   claim @lines.size == (old @lines).size

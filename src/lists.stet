@@ -45,7 +45,10 @@ fn issue(point: AtPayPoint, request: Request) -> Response {
     id = tx.new_id()
     list = PayList { pay_point: tx.user_id, issued_at: tx.now }
     state.lists.insert(id, list)
+    spec before = state
     for beneficiary in state.beneficiaries.all_with_key(it => it.pay_point, tx.user_id).keys() {
+      invariant state.has_decided_nothing_since(before)
+
       account = state.account(beneficiary, tx.now) else panic("a beneficiary has an account")
 
       // What a list has shown mustn't change with the clock or the protected minimum.

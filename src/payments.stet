@@ -44,7 +44,10 @@ fn upload(point: AtPayPoint, request: Request, id: Str, sent: Upload) -> Respons
   database.write(request, point.caller, (state, tx) => {
     list = state.own_list(tx.user_id, id)
     var payments = List<Acknowledgement>()
+    spec before = state
     for Paid { receipt, beneficiary, collector, paid_on, amount } in sent.payments {
+      invariant state.has_decided_nothing_since(before)
+
       slip = Slip { pay_point: tx.user_id, receipt, beneficiary, collector, paid_on, amount }
       (payment, outcome) = record(edit state, edit tx, id, list, slip)
       payments.push(Acknowledgement { receipt, payment, outcome })
@@ -74,6 +77,8 @@ fn record(
   claim if succeeds and result.1 is :recorded {
     every other: Text { (old state).payments.row(other)?.slip != slip }
   }
+
+  claim if succeeds { state.has_decided_nothing_since(old state) }
 
   if state.payments.find(it => it.slip, slip) is some((id, _)) { return (id, :duplicate) }
 

@@ -202,6 +202,15 @@ pub fn State.account(self, beneficiary: Str, now: Moment) -> Account? {
     }
   }
 
+  // The passing of time decides nothing.
+  claim (result is none) == (@accounts.row(beneficiary) is none)
+  claim if result is some(account) and @accounts.row(beneficiary) is some(saved) {
+    account.approved() == saved.approved()
+      and account.undecided == saved.undecided
+      and account.written_off == saved.written_off
+      and account.instalment == saved.instalment
+  }
+
   var account = try @accounts.get(beneficiary)
   account.advance_to(calendar.this_month(now), @minimums)
   account.lapse(@listings.all().under(beneficiary).values().map(listing => listing.month))
