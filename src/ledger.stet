@@ -129,6 +129,18 @@ pub type Account {
   claim @written_off == @lines.sum(line => line.overpaid.written_off)
   claim @lines.sum(line => line.withheld) == @lines.sum(line => line.overpaid.recovered)
 
+  // Once a month has begun, it keeps its minimum and no more is withheld from it. And what was
+  // written off stays that way.
+  claim every method {
+    every earlier in (old self).lines {
+      at = Int(earlier.month) - Int(@lines[0].month)
+      0 <= at < @lines.size
+        and @lines[at].minimum == earlier.minimum
+        and @lines[at].withheld <= earlier.withheld
+        and @lines[at].overpaid.written_off >= earlier.overpaid.written_off
+    }
+  }
+
 pub Account is store.Row {
   version = 2
   fn upgrade(take old: AccountV1) -> Account { upgraded(old) }
