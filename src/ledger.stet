@@ -210,6 +210,8 @@ pub fn Account.advance_to(edit self, now: Month, minimums: Minimums) {
     line.entitled == awarded(@awards, line.month)
       and line.minimum == minimums.at_start_of(line.month)
       and line.withheld <= @instalment
+      and line.lapsed == 0
+      and line.collect_by == line.month + 3
       and line.owed() >= min(line.entitled, minimums.at_start_of(line.month))
   }
 
@@ -251,10 +253,12 @@ pub fn Account.lapse(edit self, unreported: [Month]) {
   }
 }
 
-// Whether anything that a list of that month might have paid has lapsed since `earlier`.
-pub fn Account.has_lapsed_since(self, earlier: Account, list_month: Month) -> Bool {
-  earlier.lines.any(line => {
-    line.is_on_list(list_month) and @lines[@position_of(line.month)].lapsed > line.lapsed
+// Whether anything has lapsed since `earlier` that could still be collected in that month. Back pay
+// may have given it a new date since then, so this goes by the old one.
+pub fn Account.has_lapsed_since(self, earlier: Account, month: Month) -> Bool {
+  @lines.any(line => {
+    saved = earlier.line_for(line.month) else Line(line.month, 0)
+    line.lapsed > saved.lapsed and month <= saved.collect_by
   })
 }
 

@@ -191,6 +191,9 @@ pub fn State.account(self, beneficiary: Str, now: Moment) -> Account? {
         every at, line in saved.lines {
           line.collect_by < listing.month or account.lines[at].lapsed == line.lapsed
         }
+          and every line in account.lines[saved.lines.size..] {
+            line.month + 3 < listing.month or line.lapsed == 0
+          }
       }
     }
   }
@@ -287,6 +290,25 @@ pub State is saved_state.Stored {
       }),
     )
     proved require kept_listed
+
+    kept_list_dates = tx.keeps_rule(
+      "a list keeps its date, and a report is final",
+      lists.all_changes(before.lists, (_, old_list, new_list) => {
+        earlier = old_list else return true
+        list = new_list else return false
+        list.issued_at == earlier.issued_at and earlier.reported_at is none
+      }),
+    )
+    proved require kept_list_dates
+
+    kept_listing_months = tx.keeps_rule(
+      "a place on a list holds that list's month",
+      listings.all_changes(before.listings, ((_, id), _, new_listing) => {
+        listing = new_listing else return true
+        lists.get(id) is some(list) and list.month() == listing.month
+      }),
+    )
+    proved require kept_listing_months
 
     kept_payments = tx.keeps_rule(
       "no payment is changed or removed",

@@ -134,6 +134,37 @@ test "a month can't lapse, or leave its list, before the list is reported on" {
   }).contains("reports on a list")
 }
 
+test "a month that began since the list was issued can't lapse either" {
+  var before = sample()
+  for receipt in ["2", "3"] { add_payment(edit before, receipt) }
+  months = each(4, 5)
+  broken = broken_from(before, "olga", state => {
+    edit_account(edit state, account => {
+      account.advance_to(account.current_month() + Month(months), Minimums())
+      account.lapse([])
+    })
+  })
+
+  expect if months == 4 { broken == "" } else { broken.contains("never lapses") }
+}
+
+test "a list can't be redated or reopened, or hold the wrong month" {
+  expect broken_by("qunu", state => {
+    _ = state.lists.update("list", list => { list.issued_at = start + 24h * 40 })
+  }).contains("keeps its date")
+
+  var reported = sample()
+  _ = reported.lists.update("list", list => { list.reported_at = start })
+  expect broken_from(reported, "qunu", state => {
+    _ = state.lists.update("list", list => { list.reported_at = none })
+  }).contains("report is final")
+
+  months = each(0, 4)
+  listing = Listing { month: calendar.this_month(start) + Month(months), collected: 0 }
+  broken = broken_by("qunu", state => state.listings.insert(("thabo", "list"), listing))
+  expect if months == 0 { broken == "" } else { broken.contains("that list's month") }
+}
+
 test "an overpayment can't be hidden from the supervisors, or decided without one" {
   expect broken_by("olga", state => {
     edit_account(edit state, account => { _ = account.add_award(award(0)) })
