@@ -218,6 +218,7 @@ pub fn Account.advance_to(edit self, now: Month, minimums: Minimums) {
   // Nothing is withheld that a supervisor hasn't decided to recover.
   claim @undecided == old @undecided and @written_off == old @written_off
   claim @approved() == (old self).approved() and @instalment == old @instalment
+  claim @lines.sum(line => line.collected) == (old @lines).sum(line => line.collected)
   claim if old @to_recover == 0 {
     every line in @lines[(old @lines).size..] { line.owed() == line.entitled }
   }
@@ -236,6 +237,7 @@ pub fn Account.advance_to(edit self, now: Month, minimums: Minimums) {
 // beneficiary and hasn't been reported on. Such a list holds the months after its own too, since
 // a payment from it would free later money to pay them.
 pub fn Account.lapse(edit self, unreported: [Month]) {
+  claim @lines.sum(line => line.collected) == (old @lines).sum(line => line.collected)
   claim @approved() == (old self).approved()
   claim @lines.size == (old @lines).size
   claim every at, line in old @lines {

@@ -65,6 +65,9 @@ fn record(
   list: PayList,
   slip: Slip,
 ) -> (Text, Outcome) {
+  // It's never refused, whatever is wrong with it.
+  claim succeeds
+
   // A payment that's stored stays as it is, and a duplicate changes nothing at all.
   claim every other: Text {
     if (old state).payments.row(other) is some(stored) { state.payments.row(other) == stored }
@@ -76,6 +79,15 @@ fn record(
   claim if succeeds { state.payments.row(result.0)?.slip == slip }
   claim if succeeds and result.1 is :recorded {
     every other: Text { (old state).payments.row(other)?.slip != slip }
+  }
+
+  // A new one adds just its amount to its beneficiary's account.
+  claim if succeeds
+      and result.1 is :recorded
+      and (old state).accounts.row(slip.beneficiary) is some(saved) {
+    state.accounts.row(slip.beneficiary) is some(account)
+      and account.lines.sum(line => line.collected)
+        == saved.lines.sum(line => line.collected) + slip.amount
   }
 
   claim if succeeds { state.has_decided_nothing_since(old state) }

@@ -209,6 +209,7 @@ pub fn State.account(self, beneficiary: Str, now: Moment) -> Account? {
   claim (result is none) == (@accounts.row(beneficiary) is none)
   claim if result is some(account) and @accounts.row(beneficiary) is some(saved) {
     account.approved() == saved.approved()
+      and account.lines.sum(line => line.collected) == saved.lines.sum(line => line.collected)
       and account.undecided == saved.undecided
       and account.written_off == saved.written_off
       and account.instalment == saved.instalment
@@ -311,9 +312,11 @@ pub State is saved_state.Stored {
     proved require kept_listing_months
 
     kept_payments = tx.keeps_rule(
-      "no payment is changed or removed",
-      payments.all_changes(before.payments, (_, old_payment, payment) => {
-        old_payment is none or payment?.slip == old_payment?.slip
+      "no payment is changed or removed, though it may be rejected",
+      payments.all_changes(before.payments, (_, old_payment, new_payment) => {
+        earlier = old_payment else return true
+        payment = new_payment else return false
+        payment == Payment { ..earlier, is_rejected: payment.is_rejected }
       }),
     )
     proved require kept_payments
@@ -325,6 +328,16 @@ pub State is saved_state.Stored {
         payment => payment.slip.pay_point,
         id => id == tx.user_id,
       ),
+    )
+
+    tx.guard_rule(
+      "a new payment is charged to its beneficiary, or else is before a supervisor",
+      payments.all_changes(before.payments, (id, old_payment, new_payment) => {
+        (none, some(payment)) = (old_payment, new_payment) else return true
+        beneficiary = payment.slip.beneficiary
+        if accounts.has(beneficiary) { return payment.is_charged }
+        conflicts.find(it => it.open_query, (beneficiary, id)) is not none
+      }),
     )
 
     tx.guard_rule(

@@ -112,7 +112,23 @@ test "a payment can't be lost, forged, left out of its account or counted twice"
   expect broken_by("qunu", state => state.payments.remove("1")).contains("changed or removed")
   expect broken_by("qunu", state => {
     _ = state.payments.update("1", payment => { payment.is_charged = false })
+  }).contains("changed or removed")
+
+  expect broken_by("qunu", state => {
+    _ = state.payments.update("1", payment => { payment.list = "another" })
+  }).contains("changed or removed")
+
+  unposted = Payment { slip: slip("2"), list: "list", uploaded_at: start }
+  expect broken_by("qunu", state => {
+    state.payments.insert("2", Payment { ..unposted, is_charged: true })
   }).contains("add up")
+
+  expect broken_by("qunu", state => {
+    state.payments.insert("2", Payment {
+      ..unposted,
+      slip: Slip { ..slip("2"), beneficiary: each("nomsa", "nobody") },
+    })
+  }).contains("is charged to its beneficiary")
 
   expect broken_by("qunu", state => {
     edit_account(edit state, account => { _ = account.pay(calendar.this_month(start), 100) })
