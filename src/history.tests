@@ -2,7 +2,7 @@
 // step. What it expects comes from its own notes of what happened, and not from the ledger's code.
 import json { Json }
 import time
-import server/scenarios
+import server/scenarios { kill }
 import ./scenes {
   Cash, Download, Point, add_pay_point, officer, open_conflicts, pass_months, pensioner,
   send_decision, statement, with_server,
@@ -18,14 +18,16 @@ type Step =
   | wait(months: Few)
   | change_award(months_back: Few, months_on: Few, size: Few)
   | decide(is_lenient: Bool, months: Few)
+  | restart(minimum_size: Few)
 
 type Steps = List<Step> where it.size <= 30
 
-const minimum = 50_000
+const default_minimum = 50_000
+const minimum_sizes = [0, 30_000, 50_000, 180_000, 250_000]
 const award_sizes = [0, 30_000, 60_000, 200_000, 250_000]
 
 // The fields of a statement that the rules are about.
-data Shown is Json { collected: Int, overpaid: Overpaid, months: List<ShownMonth> }
+data Shown is Json { owed: Int, collected: Int, overpaid: Overpaid, months: List<ShownMonth> }
 data Overpaid { undecided: Int, to_recover: Int, recovered: Int, written_off: Int }
 
 data ShownMonth {
@@ -38,6 +40,8 @@ data ShownMonth {
   owed: Int,
   held: Int,
 }
+
+fn Shown.net_owed(self) -> Int { @owed - @overpaid.undecided - @overpaid.to_recover }
 
 // A pay point's device. `months` are those that its list offered.
 data Device {
@@ -54,6 +58,9 @@ data World {
   awards: List<(time.YearMonth, time.YearMonth, Int)>,
   uploaded: Map<Text, Int> = Map(),  // by receipt
   approved: Int = 0,                 // All that supervisors have decided to recover.
+  written_off: Int = 0,
+  rejected: Int = 0,
+  restarts: List<(time.YearMonth, Int)> = [],  // The month of each, and its protected minimum.
   receipts: Int = 0,
 }
 
@@ -80,7 +87,18 @@ fn World.take_step(edit self, step: Step) {
     :change_award(back, on, size) =>
       @change_award(shifted(@now, -2 * back), 3 * on, award_sizes[size])
     :decide(is_lenient, months) => @decide(is_lenient, months + 1)
+    :restart(size) => {
+      before = statement(@id).body
+      kill()
+      scenarios.start(["PROTECTED_MINIMUM={minimum_sizes[size]}"])
+      @restarts.push((@now, minimum_sizes[size]))
+      expect statement(@id).body == before
+    }
   }
+}
+
+fn World.minimum(self, month: time.YearMonth) -> Int {
+  @restarts.last_where(restart => restart.0 < month)?.1 else default_minimum
 }
 
 fn World.visit(edit self, place: Place, quarters: Few, is_stranger: Bool) {
@@ -135,14 +153,20 @@ fn World.decide(edit self, is_lenient: Bool, months: Int) {
   for conflict in json.parse(open.body).at("items").items() {
     if conflict.at("payment").at("id").opt_text() is none { continue }
     body = if is_lenient { `{"action":"reject"}` } else { `{"action":"accept"}` }
+    rejected = if is_lenient { conflict.at("amount").int() } else { 0 }
+    net_before = @shown().net_owed()
     expect send_decision(conflict.at("id").text(), body).status() == 200
+    expect @shown().net_owed() == net_before + rejected
+    @rejected += rejected
   }
 
-  amount = @shown().overpaid.undecided
+  before = @shown()
+  amount = before.overpaid.undecided
   left = open_conflicts()
   expect left.int_at("items.size") == min(amount, 1)
   if amount == 0 { return }
   body = if is_lenient {
+    @written_off += amount
     json.object().put("action", "write_off").put("amount", amount)
   } else {
     @approved += amount
@@ -150,6 +174,7 @@ fn World.decide(edit self, is_lenient: Bool, months: Int) {
   }
 
   expect send_decision(left.text_at("items.0.id"), body.finish()).status() == 200
+  expect @shown().months == before.months
 }
 
 fn World.check_rules(self, before: Shown, after: Shown) {
@@ -159,17 +184,19 @@ fn World.check_rules(self, before: Shown, after: Shown) {
     == after.months.sum(month => month.paid) + undecided + to_recover + recovered + written_off
   expect recovered == after.months.sum(month => month.withheld)
     and recovered + to_recover <= @approved
+  expect written_off == @written_off and after.months.sum(month => month.credited) == @rejected
 
   is_any_list_out = @devices.any(device => not device.months.is_empty())
   for month in after.months {
     expect month.entitled == @entitled(month.month)
     expect month.paid + month.lapsed + month.owed
       == month.entitled - month.withheld + month.credited
-    expect month.paid + month.lapsed + month.owed >= min(month.entitled, minimum)
+    expect month.paid + month.lapsed + month.owed >= min(month.entitled, @minimum(month.month))
     if not is_any_list_out { expect month.held == 0 }
 
-    lapsed_before = before.months.first_where(each => each.month == month.month)?.lapsed else 0
-    if month.lapsed > lapsed_before {
+    earlier = before.months.first_where(each => each.month == month.month)
+    expect month.withheld <= (earlier?.withheld else month.withheld)
+    if month.lapsed > (earlier?.lapsed else 0) {
       expect shifted(month.month, 3) < @now
       expect @devices.all(device => not device.months.has(month.month))
     }

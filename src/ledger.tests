@@ -226,3 +226,23 @@ test "the order of uploads doesn't change an account" (payments: List<(Small, Sm
   for (month, size) in shuffled { _ = other.pay(Month(10 + month), size * 400) }
   expect one == other
 }
+
+// Generated payments seldom overpay a recent list while an old one is out, so this tries them all.
+test "the order of three uploads doesn't matter, even if a month is too old for some of the lists" {
+  var choices = List<(Month, Amount)>()
+  for month in 10..=15 {
+    for amount in [1000, 2000, 5000] { choices.push((Month(month), amount)) }
+  }
+
+  start = account_in(15)
+  for first in choices {
+    for second in choices {
+      for third in choices {
+        var one = copy start, other = copy start
+        for (month, amount) in [first, second, third] { _ = one.pay(month, amount) }
+        for (month, amount) in [third, first, second] { _ = other.pay(month, amount) }
+        expect one == other
+      }
+    }
+  }
+}

@@ -1,6 +1,9 @@
 import tasks
 import server/scenarios { kill, start }
-import ./scenes { Cash, add_pay_point, officer, pensioner, statement, with_server }
+import ./scenes {
+  Cash, add_pay_point, officer, open_conflicts, pass_months, pensioner, send_decision, statement,
+  with_server,
+}
 
 with scenarios
 
@@ -64,6 +67,27 @@ test "an upload to another's list, or with an amount that can't be, saves nothin
     }
 
     expect statement(id).int_at("collected") == 0
+  })
+}
+
+test "a payment is kept after the clock is set back, in the middle of a recovery" {
+  with_server(() => {
+    qunu = add_pay_point("Qunu")
+    id = pensioner([qunu], "2027-03")
+    march = qunu.download()
+    _ = march.upload([Cash { receipt: "1", beneficiary: id, amount: 400_000 }])
+    _ = march.report(1)
+    conflict = open_conflicts().text_at("items.0.id")
+    _ = send_decision(conflict, `{"action":"recover","amount":200000,"months":4}`)
+    pass_months(2)
+    may = qunu.download()
+
+    pass_months(-2)
+    kill()
+    start(["PROTECTED_MINIMUM=180000"])
+    expect may.total == 300_000
+    expect may.upload([Cash { receipt: "2", beneficiary: id, amount: may.total }]).status() == 200
+    expect statement(id).int_at("owed") == 0 and statement(id).int_at("overpaid.undecided") == 0
   })
 }
 
