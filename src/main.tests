@@ -2,6 +2,7 @@
 import server/access_test { Customer }
 import server/request_search
 import server/scenarios { anonymous }
+import server/two_worlds
 import ./scenes {
   Cash, Download, Point, add_pay_point, add_stand_in, award, end_stand_in, officer, open_conflicts,
   pass_months, pensioner, send_decision, statement, supervisor, with_server,
@@ -53,6 +54,23 @@ fn expect_refused(client: scenarios.TestClient, routes: [Str], status: Int) {
     (method, path) = route.cut(' ')
     expect client.call(method, path else panic("a route has a path"), "").status() == status
   }
+}
+
+test "a pay point can't learn the grant of someone who isn't on its list" {
+  set_time_limit(120s)
+  two_worlds.run(with_server, worlds => {
+    (qunu, mvezo) = (add_pay_point("Qunu"), add_pay_point("Mvezo"))
+    id = scenes.add_beneficiary(scenes.nomsa, [qunu])
+    _ = worlds.secretly(
+      owner: officer(),
+      outsiders: [mvezo.client, anonymous()],
+      () => award(id, "2027-03", 200_000),
+    )
+
+    // This is an overpayment in just one of the worlds.
+    list = mvezo.download()
+    _ = list.upload([Cash { receipt: "1", beneficiary: id, amount: 100 }])
+  })
 }
 
 // This passes through each kind of conflict, so that the search has requests to vary.
