@@ -259,6 +259,7 @@ pub fn Account.lapse(edit self, unreported: [Month]) {
 // may have given it a new date since then, so this goes by the old one.
 pub fn Account.has_lapsed_since(self, earlier: Account, month: Month) -> Bool {
   @lines.any(line => {
+    if line.lapsed == 0 { return false }
     saved = earlier.line_for(line.month) else Line(line.month, 0)
     line.lapsed > saved.lapsed and month <= saved.collect_by
   })
