@@ -224,6 +224,8 @@ pub fn Account.advance_to(edit self, now: Month, minimums: Minimums) {
   }
 
   while @current_month() < now {
+    invariant @to_recover + @lines.sum(line => line.withheld) == (old self).approved()
+
     month = @current_month() + 1
     (entitled, minimum) = (awarded(@awards, month), minimums.at_start_of(month))
     withheld = min(min(@instalment, @to_recover), recoverable(entitled, minimum))
@@ -343,7 +345,6 @@ pub fn Account.add_award(edit self, award: Award) -> Int {
   raised = @lines.find_where(line => award.covers(line.month) and award.amount > line.entitled)
   if raised is some(position) { @reopen_from(position) }
 
-  spec reopened = @lines
   prove @awards == old @awards and @current_month() == now and now == (old self).current_month()
   @apply(award)
   spec applied = @lines

@@ -32,6 +32,12 @@ pub AccountV1 is store.Row
 // so that back pay cancels as little as it can without a supervisor. This doesn't call the ledger's
 // helpers, since a change to those mustn't change how an old row is read.
 fn upgraded(take saved: AccountV1) -> Account {
+  // Nothing that a statement shows is changed.
+  claim has_same_grants(result.lines, (old saved).lines) and result.awards == (old saved).awards
+  claim result.undecided == (old saved).undecided and result.to_recover == (old saved).to_recover
+  claim result.written_off == (old saved).written_off
+    and result.instalment == (old saved).instalment
+
   proof sums_fit(saved.lines)
   var lines = List<Line>(), later = saved.lines.sum(line => line.collected - line.paid)
   var left = Overpaid {
@@ -83,6 +89,7 @@ fn upgraded(take saved: AccountV1) -> Account {
   }
 }
 
+// Why the upgrade can't overflow.
 proof fn sums_fit(lines: [Line]) {
   claim every at in 0..=lines.size {
     0 <= lines[..at].sum(line => line.withheld) <= lines.sum(line => line.withheld)

@@ -132,13 +132,6 @@ fn mark_overpaid(edit lines: List<Line>, stage: Stage) {
       == (old lines).sum(line => line.overpaid.at(stage)) + (old lines).sum(line => line.spare())
     invariant every i in 0..=at { lines[i..].sum(line => line.spare()) >= left }
     invariant every i in 0..at {
-      lines[i].has_grant_of((old lines)[i])
-        and lines[i].overpaid.at(stage) >= (old lines)[i].overpaid.at(stage)
-        and lines[i].overpaid
-          == (old lines)[i].overpaid.with_amount(stage, lines[i].overpaid.at(stage))
-    }
-
-    invariant every i in 0..at {
       lines[i] == (old lines)[i] or lines[i + 1..].sum(line => line.spare()) == left
     }
 
