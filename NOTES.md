@@ -13,6 +13,9 @@ SPEC.md leaves these open. Each has the answer that the service uses until you s
    again. If the wrong person took it, the beneficiary is short until the supervisor rejects it.
 4. **What if a pay point never reports?** The months that it might have paid are held for good.
    Nobody can overrule that, but a supervisor can issue a new token to report from paper records.
+5. **Does rejecting a payment undo a write-off that it caused?** No. If a stand-in's double
+   collection is written off, and is only queried and rejected later, its amount is owed again in
+   full, though the beneficiary collected that month too. A supervisor can accept it instead.
 
 ## Rules that must always hold
 

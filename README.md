@@ -18,6 +18,10 @@ NOTES.md has the rules, and the questions that SPEC.md leaves open.
 | `HOST`, `PORT`, `HOSTS` | Where it listens, 127.0.0.1:8080 by default, and the names that it answers to |
 | `DATA` | The folder for its data, `data` by default. All of the data is also kept in memory |
 
+If your data is from a build that didn't record the protected minimum, take a backup, and keep
+`PROTECTED_MINIMUM` as it was for the first start. That value is used for all the months so far that
+weren't saved. The older build can't read the data afterward.
+
 This enters a pensioner, and pays her month from a list:
 
 ```sh
@@ -78,26 +82,58 @@ send a write again should give it an `Idempotency-Key` header.
 
 ## What's proved, and what's tested
 
-Proved, taking the store's word for how it keeps rows:
+### Proved
 
-- Recording a payment leaves that very payment stored. If it was there already, nothing changes. No
-  route removes a payment, or alters what the pay point said of it.
-- Recovery never takes a month below the protected minimum that applied when the month began, even
-  if its award is lowered afterward.
-- When an account is brought up to date, nothing lapses that an unreported list might have paid, and
-  no route takes a person off a list before it's reported on.
-- In every account, the money collected equals what paid a month plus what was overpaid, so no more
-  is recovered than was overpaid. A month is paid only by lists of that month or later.
-- A payment goes to the oldest months that can be collected, and none of it is an overpayment while
-  a month on its list is still owed.
-- Each month is entitled to the last award entered that covers it. Back pay is exactly what a new
-  award adds to earlier months, and can be collected for three more months.
+These hold for every call that returns, taking the store's word for how it keeps rows. The numbers
+are those of the rules in NOTES.md.
 
-Checked on every change, which is refused if it fails: an account's total matches its payments,
-nothing saved lapses a month on an unreported list, every undecided overpayment has an open
-conflict, and only the right kind of caller changed each table.
+- **Payments (1, 2).** Recording a payment never refuses it, leaves that very payment stored, and adds
+  just its amount to the beneficiary's account. If it was there already, nothing changes. No route
+  removes a payment, or alters anything but whether it's rejected. Reading it from the upload is
+  only tested.
+- **The minimum (3).** When an account is brought up to date, each new month gets the minimum that's
+  recorded for its start. It keeps that minimum, and recovery never takes it lower, even if its award
+  is lowered afterward. Once a minimum is recorded, nothing changes it for a month that has begun by
+  the machine's clock. That a start records `PROTECTED_MINIMUM` is only tested.
+- **Lapsing (4).** When an account is brought up to date, nothing lapses that an unreported list with
+  that person on it might have paid. No route takes a person off a list before it's reported on,
+  redates a list or undoes a report. Who goes on a list is only tested.
+- **Every cent (5).** In every account, the money collected equals what paid a month plus what was
+  overpaid, so no more is recovered than was overpaid. A payment goes to the oldest months that can
+  be collected, and none of it is an overpayment while a month on its list is still owed.
+- **Later months (6).** A month is paid only by lists of that month or later, leaving out all that
+  they overpaid, whether it's undecided, being recovered, recovered or written off. A payment reaches
+  a later month only if a later list had paid its own month or an older one. That the ledger is given
+  the right list's month is only tested.
+- **Decisions (6).** No route writes off an overpayment, adds to a recovery or changes its instalment,
+  unless in the same change a supervisor closes that person's conflict with that outcome, for all that
+  was undecided. That the outcome and the number of months are the ones asked for is only tested.
+- **What they do.** A write-off changes nothing that's owed or being recovered. Crediting a rejected
+  payment leaves the beneficiary better off by just that amount, as money owed or as less to repay.
+- **Back pay (7).** Each month is entitled to the last award entered that covers it. Back pay is
+  exactly what a new award adds to earlier months. All of it is owed, unless it cancels an
+  overpayment, and it can be collected for three more months. After an award or a rejection, no month
+  is left to collect while money from its own or a later list is undecided or still to be recovered.
+  Which months an award covers is only tested.
+- **Upgrading** an older account never panics, and changes none of its months' amounts or its totals.
 
-Only tested: reading requests and writing replies, who may call each route, the calendar and which
-months an award covers, who and what goes on a list, which payments are queried and why, what each
-decision does, and crashes, retries and uploads at the same time. Generated histories of two pay
-points check the rules from outside, and test/run.stet runs the built program with a full pay point.
+### Checked on every change
+
+A change that fails one of these is refused. They aren't proved.
+
+- An account's total matches its payments, and its credits match its rejected payments.
+- A new payment is charged to its beneficiary, or is queried if there's none.
+- Nothing that's saved withholds from a month under another minimum than the recorded one, or lapses
+  a month that an unreported list holds.
+- An account that's saved with an undecided overpayment has an open conflict.
+- A conflict is only closed by doing what its outcome says, and only a supervisor's decision on its
+  conflict rejects a payment.
+- Only the right kind of caller changed each table.
+
+### Only tested
+
+Reading requests and writing replies, who may call each route, the calendar, what a list shows, which
+payments are queried and why, that the order of uploads doesn't matter, that a pay point learns
+nothing of a grant that isn't on its list, and crashes, retries and uploads at the same time.
+Generated histories of two pay points, with restarts that change the minimum, check the rules from
+outside. test/run.stet runs the built program with a full pay point.

@@ -173,6 +173,14 @@ test "back pay cancels its own month's recovery, and not an older list's undecid
   expect account.owed() == 0 and account.to_recover == 750 and account.undecided == 1000
 }
 
+test "a rejected payment cancels its overpayment, unless that was written off" {
+  var account = overpaid_account()
+  is_written_off = each(true, false)
+  if is_written_off { account.write_off() }
+  account.credit(10, 1000)
+  expect account.undecided == 0 and account.owed() == if is_written_off { 1000 } else { 0 }
+}
+
 test "two overpayments don't pay a held month that neither list had" {
   var account = account_in(15)
   _ = account.pay(15, 5000)
