@@ -225,6 +225,7 @@ pub fn Account.advance_to(edit self, now: Month, minimums: Minimums) {
 
   while @current_month() < now {
     invariant @to_recover + @lines.sum(line => line.withheld) == (old self).approved()
+    invariant @lines.sum(line => line.collected) == (old @lines).sum(line => line.collected)
 
     month = @current_month() + 1
     (entitled, minimum) = (awarded(@awards, month), minimums.at_start_of(month))
