@@ -73,3 +73,39 @@ test "a payment that's rejected long afterward can still be collected" {
     expect qunu.download().total == 5 * 200_000
   })
 }
+
+test "someone who collected no more than their corrected award has nothing to repay" {
+  is_held = each(true, false)
+  with_server(() => {
+    (qunu, mvezo) = (add_pay_point("Qunu"), add_pay_point("Mvezo"))
+    id = pensioner([qunu, mvezo], "2027-02")
+    if is_held { _ = mvezo.download() }
+
+    // Qunu has cash for just one of her two months, and she doesn't come back in time.
+    list = qunu.download()
+    _ = list.upload([Cash { receipt: "1", beneficiary: id, amount: 200_000 }])
+    _ = list.report(1)
+    pass_months(4)
+
+    _ = award(id, "2027-02", 100_000)
+    shown = statement(id)
+    expect shown.int_at("overpaid.undecided") == 0 and open_conflicts().int_at("items.size") == 0
+    expect [0, 1].map(at => shown.int_at("months.{at}.paid")) == [100_000, 100_000]
+    expect shown.int_at("owed") == 4 * 100_000
+  })
+}
+
+test "someone whose only payment was rejected has nothing to repay when their grant is stopped" {
+  with_server(() => {
+    qunu = add_pay_point("Qunu")
+    id = pensioner([qunu], "2027-02")
+    list = qunu.download()
+    _ = list.upload([Cash { receipt: "1", beneficiary: id, amount: 400_000, collector: "unknown" }])
+    _ = list.report(1)
+    _ = send_decision(open_conflicts().text_at("items.0.id"), `{"action":"reject"}`)
+    pass_months(4)
+
+    expect award(id, "2027-02", 0).int_at("owed") == 0
+    expect statement(id).int_at("overpaid.undecided") == 0 and statement(id).int_at("lapsed") == 0
+  })
+}
