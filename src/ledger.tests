@@ -254,3 +254,36 @@ test "the order of three uploads doesn't matter, even if a month is too old for 
     }
   }
 }
+
+// What's collected from a month's list, in units of 500, and whether that payment is rejected.
+data Visit { size: Small, is_rejected: Bool }
+type Visits = List<Visit> where it.size <= 8
+
+// Goes through a month for each visit, and then some more in which nobody comes.
+fn Account.live_through(edit self, visits: [Visit], quiet_months: Int, unreported: [Month]) {
+  for at in 0..visits.size + quiet_months {
+    month = Month(10 + at)
+    @advance_to(month, minimum)
+    @lapse(unreported)
+    visit = visits.get(at) else continue
+    _ = @pay(month, visit.size * 500)
+    if visit.is_rejected { @credit(month, visit.size * 500) }
+  }
+}
+
+test "an award that's lowered late leaves the account as if it had been right from the start" (
+  visits: Visits,
+  quiet_months: Small,
+  offline_since: Small?,
+  from: Small,
+  months: Small,
+) {
+  lowered = award(10 + from, 10 + from + months, each(0, 300, 800))
+  unreported: List<Month> = if offline_since is some(at) { [Month(10 + at)] } else { [] }
+  var early = account_in(10), late = account_in(10)
+  _ = early.add_award(lowered)
+  early.live_through(visits, quiet_months, unreported)
+  late.live_through(visits, quiet_months, unreported)
+  _ = late.add_award(lowered)
+  expect late == early
+}
