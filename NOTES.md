@@ -37,7 +37,9 @@ SPEC.md leaves these open. Each has the answer that the service uses until you s
   with no end replaces all that follow. An award of 0 stops or suspends a grant.
 - Whatever an award adds to a month is owed, even if an earlier award had taken it away after it
   lapsed or was written off. Otherwise what has lapsed stays lapsed.
-- A lowered award takes first from what's owed, then from what lapsed. The rest is an overpayment.
+- A lowered award takes first from what the month is owed, then from what lapsed. The money that it
+  frees pays the other months on its lists, even later ones that are held or have lapsed since, and
+  the rest is an overpayment. It doesn't pay what lapsed in a month that's back on the lists.
 
 **Lists and payments**
 - A list has those who were owed something when it was issued, and stays a list of that month however

@@ -66,6 +66,9 @@ fn Line.new(month: Month, entitled: Amount) -> Line {
   Line { month, collect_by: month + months_to_collect, entitled }
 }
 
+// All that's paid, owed or lapsed.
+spec fn Line.payable(self) -> Int { @entitled - @withheld + @credited }
+
 pub fn Line.owed(self) -> Int { @entitled - @withheld + @credited - @paid - @lapsed }
 
 // What's too old for a new list, and waits for a pay point to report before it lapses.
@@ -321,8 +324,20 @@ pub fn Account.add_award(edit self, award: Award) -> Int {
   claim every at, earlier in old @lines {
     line = @lines_from(old self)[at]
     if line.entitled >= earlier.entitled {
-      line.owed() + line.paid == earlier.owed() + earlier.paid + line.entitled - earlier.entitled
+      line.payable() == earlier.payable() + line.entitled - earlier.entitled
     }
+  }
+
+  // What has lapsed is never owed again, though the money from a lowered month may pay it.
+  claim every at, earlier in old @lines {
+    line = @lines_from(old self)[at]
+    if line.entitled >= earlier.entitled {
+      line.paid + line.lapsed >= earlier.paid + earlier.lapsed
+    }
+  }
+
+  claim if every line in @lines { line.entitled >= awarded(old @awards, line.month) } {
+    every at, earlier in old @lines { @lines_from(old self)[at].lapsed == earlier.lapsed }
   }
 
   // No award takes more from a month, or adds to what a supervisor has decided on.
@@ -360,15 +375,15 @@ pub fn Account.add_award(edit self, award: Award) -> Int {
   back_pay
 }
 
-// What a lowered month can't keep of its payments is overpaid, and what it can't spare of its
-// instalment is left to recover from other months.
+// What a lowered month can't keep of its payments is overpaid, unless it pays a month that's past
+// its date. What it can't spare of its instalment is left to recover from other months.
 fn Account.apply(edit self, award: Award) {
   claim @awards == old @awards + [award]
   claim @approved() == (old self).approved() and @written_off == old @written_off
   claim @lines.sum(line => line.collected) == (old @lines).sum(line => line.collected)
   claim @lines.size == (old @lines).size
   claim every at, line in old @lines {
-    @lines[at].has_grant_of(
+    @lines[at].has_caught_up_from(
       if award.covers(line.month) { line.with_entitlement(award.amount) } else { line }
     )
   }
@@ -387,9 +402,15 @@ fn Account.apply(edit self, award: Award) {
       and line.credited == earlier.credited
       and line.minimum == earlier.minimum
       and (line.entitled < earlier.entitled
-        or (line.withheld == earlier.withheld and line.lapsed == earlier.lapsed))
+        or (line.withheld == earlier.withheld
+          and line.paid + line.lapsed >= earlier.paid + earlier.lapsed))
   }
 
+  claim if every at, line in old @lines { @lines[at].entitled >= line.entitled } {
+    every at, line in old @lines { @lines[at].lapsed == line.lapsed }
+  }
+
+  (earlier, now) = (copy @lines, @current_month())
   @awards.push(award)
   var given_back = 0
   for edit line in @lines {
@@ -405,12 +426,85 @@ fn Account.apply(edit self, award: Award) {
     line = changed
   }
 
+  prove every at, line in @lines {
+    line.entitled < earlier[at].entitled
+      or (line.spare() == earlier[at].spare() and line.lapsed == earlier[at].lapsed)
+  }
+
+  @undecided -= pay_past_months(edit @lines, earlier, now)
   prove @lines.sum(line => line.collected) == (old @lines).sum(line => line.collected)
   prove every stage: Stage { total_at(@lines, stage) == total_at(old @lines, stage) }
   proof spare_adds_up(@lines)
   mark_overpaid(edit @lines, :undecided)
   move_overpaid(edit @lines, given_back, from: :recovered, to: :to_recover)
   @to_recover += given_back
+}
+
+// Whether the lines differ only in that more has been paid, perhaps of what had lapsed.
+spec fn Line.has_caught_up_from(self, other: Line) -> Bool {
+  @month == other.month
+    and @collect_by == other.collect_by
+    and @entitled == other.entitled
+    and @minimum == other.minimum
+    and @withheld == other.withheld
+    and @credited == other.credited
+    and @collected == other.collected
+    and @lapsed <= other.lapsed
+    and @paid + @lapsed >= other.paid + other.lapsed
+}
+
+// Passes the money that months have given up since `earlier` on to later months that are past their
+// date, whether they've lapsed or are held, and returns how much that was. Its lists would have
+// paid those if the award had been right at the time.
+fn pay_past_months(edit lines: List<Line>, earlier: [Line], now: Month) -> Int {
+  proved require lines.size == earlier.size
+  proved require every at in 0..earlier.size { earlier[at..].sum(line => line.spare()) >= 0 }
+  proved require every at, line in lines { line.spare() >= earlier[at].spare() }
+
+  claim lines.size == (old lines).size
+  claim every at, line in lines {
+    line.has_caught_up_from((old lines)[at]) and line.overpaid == (old lines)[at].overpaid
+  }
+
+  claim every at in 0..lines.size { lines[at..].sum(line => line.spare()) >= 0 }
+  claim lines.sum(line => line.paid) == (old lines).sum(line => line.paid) + result
+  claim 0 <= result <= (old lines).sum(line => line.spare()) - earlier.sum(line => line.spare())
+  claim if every at, line in old lines { line.spare() == earlier[at].spare() } {
+    lines == old lines
+  }
+
+  var freed = 0, passed_on = 0
+
+  // What the lists from this line's month on had paid to older months.
+  var from_later_lists = earlier.sum(line => line.spare())
+  for at in 0..lines.size {
+    invariant lines.size == (old lines).size and lines[at..] == (old lines)[at..]
+    invariant from_later_lists == earlier[at..].sum(line => line.spare())
+    invariant lines.sum(line => line.paid) == (old lines).sum(line => line.paid) + passed_on
+    invariant passed_on >= 0 and freed >= 0
+    invariant if every i, line in old lines { line.spare() == earlier[i].spare() } {
+      freed == 0 and lines == old lines
+    }
+
+    invariant passed_on + freed
+      <= (old lines)[..at].sum(line => line.spare()) - earlier[..at].sum(line => line.spare())
+    invariant every i in 0..at {
+      lines[i..].sum(line => line.spare())
+        >= freed + (old lines)[at..].sum(line => line.spare()) - from_later_lists
+    }
+
+    line = lines[at]
+    freed = min(freed, from_later_lists) + (line.spare() - earlier[at].spare())
+    from_later_lists -= earlier[at].spare()
+    amount = if line.collect_by < now { min(freed, line.lapsed + line.owed()) } else { 0 }
+    spec before = lines
+    lines[at] = Line { ..line, paid: line.paid + amount, lapsed: max(line.lapsed - amount, 0) }
+    freed -= amount
+    passed_on += amount
+    proof one_line_changes_spare(before, lines, at)
+  }
+
+  passed_on
 }
 
 // Money that was overpaid may turn out to have been due after all. What has been recovered or

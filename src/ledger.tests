@@ -216,6 +216,16 @@ test "lowering an award takes back what lapsed before it makes an overpayment" {
   expect account.lines[0].lapsed == 100 and account.undecided == 0
 }
 
+test "a mistaken raise that's taken back doesn't pay a month that had lapsed before it" {
+  var account = account_in(15)
+  _ = account.pay(10, 1000)
+  account.lapse([])
+  _ = account.add_award(award(10, 10, 1500))
+  _ = account.pay(15, 4500)
+  _ = account.add_award(award(10, 10, 1000))
+  expect account.lines[1].lapsed == 1000 and account.undecided == 500
+}
+
 test "a month doesn't lapse because its late payment went to older back pay" {
   var account = account_in(14)
   _ = account.add_award(award(9, 9, 1000))
