@@ -67,6 +67,26 @@ test "a beneficiary isn't made to repay what a stranger collected" {
   })
 }
 
+test "a month isn't paid again when a double collection is written off, and rejected later" {
+  amount = each(200_000, 20_000_000)
+  with_server(() => {
+    (qunu, mvezo) = (add_pay_point("Qunu"), add_pay_point("Mvezo"))
+    id = pensioner([qunu, mvezo], "2027-03")
+    stand_in = add_stand_in(id, thabo, "2027-01-01")
+    (here, there) = (qunu.download(), mvezo.download())
+    hers = Cash { receipt: "1", beneficiary: id, amount: 200_000 }
+    _ = here.upload([hers])
+    _ = there.upload([Cash { ..hers, amount, collector: thabo }])
+    write_off = "\{\"action\":\"write_off\",\"amount\":{amount}}"
+    expect send_decision(only_conflict(`["double_collection"]`), write_off).status() == 200
+
+    _ = end_stand_in(id, stand_in, "2027-02-28")
+    expect send_decision(only_conflict(`["collector_not_allowed"]`), reject).status() == 200
+    expect statement(id).int_at("owed") == 0
+    expect statement(id).int_at("overpaid.written_off") == 0
+  })
+}
+
 test "each odd payment is kept, counted and sent to a supervisor" {
   with_server(() => {
     qunu = add_pay_point("Qunu")
