@@ -673,6 +673,15 @@ pub fn Account.credit(edit self, list_month: Month, amount: Amount) {
   claim @approved() <= (old self).approved() and @written_off == old @written_off
   claim @has_nothing_to_cancel()
 
+  // No more is owed while the lists that had this month are still forgiven an overpayment.
+  claim every at, earlier in old @lines {
+    if earlier.month == list_month and @lines[at].owed() > earlier.owed() {
+      every later in @lines {
+        later.overpaid.written_off == 0 or not (list_month <= later.month <= list_month + 3)
+      }
+    }
+  }
+
   // Only the list's month gets it. Any month may be paid by what's cancelled.
   claim @lines.size == (old @lines).size
   claim every at, line in old @lines {

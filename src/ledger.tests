@@ -297,3 +297,20 @@ test "an award that's lowered late leaves the account as if it had been right fr
   _ = late.add_award(lowered)
   expect late == early
 }
+
+type Recent = Int where 10 <= it <= 13
+
+test "a rejection and a write-off come to the same in either order" (
+  rejected: (Recent, Small),
+  others: List<(Recent, Small)>,
+) {
+  var start = account_in(13)
+  for (month, size) in [rejected] + others { _ = start.pay(Month(month), size * 500) }
+
+  var rejected_first = copy start, written_off_first = copy start
+  rejected_first.credit(Month(rejected.0), rejected.1 * 500)
+  rejected_first.write_off()
+  written_off_first.write_off()
+  written_off_first.credit(Month(rejected.0), rejected.1 * 500)
+  expect written_off_first == rejected_first
+}
