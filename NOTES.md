@@ -13,9 +13,9 @@ SPEC.md leaves these open. Each has the answer that the service uses until you s
    again. If the wrong person took it, the beneficiary is short until the supervisor rejects it.
 4. **What if a pay point never reports?** The months that it might have paid are held for good.
    Nobody can overrule that, but a supervisor can issue a new token to report from paper records.
-5. **Does rejecting a payment undo a write-off that it caused?** No. If a stand-in's double
-   collection is written off, and is only queried and rejected later, its amount is owed again in
-   full, though the beneficiary collected that month too. A supervisor can accept it instead.
+5. **Does rejecting a payment undo a write-off?** Yes, as if it had been rejected first, so that the
+   month isn't paid twice. That's for what was written off of the lists of its month and the three
+   after it, even if another payment caused that. A later list's write-off stands.
 
 ## Rules that must always hold
 

@@ -78,7 +78,7 @@ send a write again should give it an `Idempotency-Key` header.
 | A conflict about | Its `reasons` | Decisions |
 |-|-|-|
 | An overpayment | `double_collection`, `more_than_due`, `award_lowered` | `{"action": "recover", "amount": 231500, "months": 6}` or `{"action": "write_off", "amount": 231500}`, with the conflict's whole amount |
-| One `payment` | `collector_not_allowed`, `not_on_list`, `after_report`, `receipt_reused`, `impossible_date`, `unknown_beneficiary` | `{"action": "accept"}`, or `{"action": "reject"}`, which makes it owed again |
+| One `payment` | `collector_not_allowed`, `not_on_list`, `after_report`, `receipt_reused`, `impossible_date`, `unknown_beneficiary` | `{"action": "accept"}`, or `{"action": "reject"}`, which makes it owed again unless it was an overpayment |
 
 ## What's proved, and what's tested
 
@@ -109,7 +109,10 @@ are those of the rules in NOTES.md.
   unless in the same change a supervisor closes that person's conflict with that outcome, for all that
   was undecided. That the outcome and the number of months are the ones asked for is only tested.
 - **What they do.** A write-off changes nothing that's owed or being recovered. Crediting a rejected
-  payment leaves the beneficiary better off by just that amount, as money owed or as less to repay.
+  payment adds just that amount to what's owed, or takes it off what's to repay or was written off.
+  Its month is owed no more than before while that month's lists, or the next three months', have a
+  write-off left. No route undoes a write-off, except by a supervisor and for no more than they
+  credit to that account.
 - **Back pay (7).** Each month is entitled to the last award entered that covers it. Back pay is
   exactly what a new award adds to earlier months. All of it is owed, unless it cancels an
   overpayment, and it can be collected for three more months. After an award or a rejection, no month

@@ -6,7 +6,7 @@ fn approved(account: Account) -> Int { account.to_recover + account.recovered() 
 
 fn needs_no_decision(earlier: Account, account: Account) -> Bool {
   approved(account) <= approved(earlier)
-    and account.written_off == earlier.written_off
+    and account.written_off <= earlier.written_off
     and account.instalment == earlier.instalment
 }
 
@@ -49,6 +49,16 @@ fn guard_decisions(before: State, after: State, edit tx: Tx) {
     }),
   )
   proved require kept_overpayments
+
+  kept_write_offs = tx.keeps_rule(
+    "a write-off is only undone by a supervisor, and by no more than they reject",
+    after.accounts.all_changes(before.accounts, (_, old_account, new_account) => {
+      (some(earlier), some(account)) = (old_account, new_account) else return true
+      undone = earlier.written_off - account.written_off
+      undone <= 0 or (is_supervisor and undone <= account.credited() - earlier.credited())
+    }),
+  )
+  proved require kept_write_offs
 
   tx.guard_rule(
     "a conflict is only closed by doing what its outcome says",
@@ -101,7 +111,7 @@ fn guard_decisions(before: State, after: State, edit tx: Tx) {
       },
       totals: after.accounts,
       totals_before: before.accounts,
-      total: account => account.lines.sum(line => line.credited),
+      total: account => account.credited(),
     ),
   )
 }

@@ -154,9 +154,13 @@ fn World.decide(edit self, is_lenient: Bool, months: Int) {
     if conflict.at("payment").at("id").opt_text() is none { continue }
     body = if is_lenient { `{"action":"reject"}` } else { `{"action":"accept"}` }
     rejected = if is_lenient { conflict.at("amount").int() } else { 0 }
-    net_before = @shown().net_owed()
+    earlier = @shown()
     expect send_decision(conflict.at("id").text(), body).status() == 200
-    expect @shown().net_owed() == net_before + rejected
+    shown = @shown()
+    no_longer_forgiven = earlier.overpaid.written_off - shown.overpaid.written_off
+    expect 0 <= no_longer_forgiven <= rejected
+    expect shown.net_owed() == earlier.net_owed() + rejected - no_longer_forgiven
+    @written_off -= no_longer_forgiven
     @rejected += rejected
   }
 

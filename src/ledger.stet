@@ -133,14 +133,15 @@ pub type Account {
   claim @lines.sum(line => line.withheld) == @lines.sum(line => line.overpaid.recovered)
 
   // Once a month has begun, it keeps its minimum and no more is withheld from it. And what was
-  // written off stays that way.
+  // written off stays that way, unless a payment is rejected.
   claim every method {
     every earlier in (old self).lines {
       at = Int(earlier.month) - Int(@lines[0].month)
       0 <= at < @lines.size
         and @lines[at].minimum == earlier.minimum
         and @lines[at].withheld <= earlier.withheld
-        and @lines[at].overpaid.written_off >= earlier.overpaid.written_off
+        and (@lines[at].overpaid.written_off >= earlier.overpaid.written_off
+          or @lines.sum(line => line.credited) > (old @lines).sum(line => line.credited))
     }
   }
 
@@ -162,6 +163,8 @@ pub fn Account.line_for(self, month: Month) -> Line? { @lines.get(@position_of(m
 pub fn Account.owed(self) -> Int { @lines.sum(line => line.owed()) }
 
 pub fn Account.collected(self) -> Int { @lines.sum(line => line.collected) }
+
+pub fn Account.credited(self) -> Int { @lines.sum(line => line.credited) }
 
 pub fn Account.recovered(self) -> Int { @lines.sum(line => line.withheld) }
 
@@ -222,6 +225,7 @@ pub fn Account.advance_to(edit self, now: Month, minimums: Minimums) {
   claim @undecided == old @undecided and @written_off == old @written_off
   claim @approved() == (old self).approved() and @instalment == old @instalment
   claim @lines.sum(line => line.collected) == (old @lines).sum(line => line.collected)
+  claim @lines.sum(line => line.credited) == (old @lines).sum(line => line.credited)
   claim if old @to_recover == 0 {
     every line in @lines[(old @lines).size..] { line.owed() == line.entitled }
   }
@@ -229,6 +233,7 @@ pub fn Account.advance_to(edit self, now: Month, minimums: Minimums) {
   while @current_month() < now {
     invariant @to_recover + @lines.sum(line => line.withheld) == (old self).approved()
     invariant @lines.sum(line => line.collected) == (old @lines).sum(line => line.collected)
+    invariant @lines.sum(line => line.credited) == (old @lines).sum(line => line.credited)
 
     month = @current_month() + 1
     (entitled, minimum) = (awarded(@awards, month), minimums.at_start_of(month))
@@ -243,6 +248,7 @@ pub fn Account.advance_to(edit self, now: Month, minimums: Minimums) {
 // beneficiary and hasn't been reported on. Such a list holds the months after its own too, since
 // a payment from it would free later money to pay them.
 pub fn Account.lapse(edit self, unreported: [Month]) {
+  claim @lines.sum(line => line.credited) == (old @lines).sum(line => line.credited)
   claim @lines.sum(line => line.collected) == (old @lines).sum(line => line.collected)
   claim @approved() == (old self).approved()
   claim @lines.size == (old @lines).size
@@ -275,6 +281,7 @@ pub fn Account.has_lapsed_since(self, earlier: Account, month: Month) -> Bool {
 // month, so if a later one kept its date, it could lapse because its money had gone to this one.
 fn Account.reopen_from(edit self, position: Int) {
   require 0 <= position < @lines.size
+  claim @lines.sum(line => line.credited) == (old @lines).sum(line => line.credited)
   claim @approved() == (old self).approved()
   claim @lines.sum(line => line.collected) == (old @lines).sum(line => line.collected)
   claim @lines.size == (old @lines).size
@@ -516,9 +523,12 @@ fn Account.reassign_overpayment(edit self) {
   claim @undecided <= old @undecided and @to_recover <= old @to_recover
   claim @approved() <= (old self).approved()
   claim @net_owed() == (old self).net_owed() and @has_nothing_to_cancel()
+  claim @lines.sum(line => line.credited) == (old @lines).sum(line => line.credited)
   claim @lines.size == (old @lines).size
   claim every at, line in @lines {
-    line.has_terms_of((old @lines)[at]) and line.paid >= (old @lines)[at].paid
+    line.has_terms_of((old @lines)[at])
+      and line.paid >= (old @lines)[at].paid
+      and line.overpaid.written_off == (old @lines)[at].overpaid.written_off
   }
 
   now = @current_month()
@@ -667,10 +677,13 @@ pub fn Account.credit(edit self, list_month: Month, amount: Amount) {
     line.month != list_month or line.collect_by == @current_month() + 3
   }
 
-  // The beneficiary is better off by just that amount, and has no more to repay than before.
-  claim @net_owed() == (old self).net_owed() + amount
+  // The beneficiary is better off by just that amount, counting what they no longer need to be
+  // forgiven, and has no more to repay than before.
+  claim @net_owed() - @written_off == (old self).net_owed() - old @written_off + amount
+  claim @lines.sum(line => line.credited) == (old @lines).sum(line => line.credited) + amount
   claim @undecided <= old @undecided and @to_recover <= old @to_recover
-  claim @approved() <= (old self).approved() and @written_off == old @written_off
+  claim @approved() <= (old self).approved()
+  claim old @written_off - amount <= @written_off <= old @written_off
   claim @has_nothing_to_cancel()
 
   // No more is owed while the lists that had this month are still forgiven an overpayment.
@@ -682,6 +695,12 @@ pub fn Account.credit(edit self, list_month: Month, amount: Amount) {
     }
   }
 
+  // Any other write-off stands.
+  claim every at, earlier in old @lines {
+    list_month <= earlier.month <= list_month + 3
+      or @lines[at].overpaid.written_off == earlier.overpaid.written_off
+  }
+
   // Only the list's month gets it. Any month may be paid by what's cancelled.
   claim @lines.size == (old @lines).size
   claim every at, line in old @lines {
@@ -691,9 +710,68 @@ pub fn Account.credit(edit self, list_month: Month, amount: Amount) {
       and @lines[at].withheld == line.withheld
   }
 
-  @lines[@position_of(list_month)].credited += amount
-  @reopen_from(@position_of(list_month))
+  at = @position_of(list_month)
+  owed = @lines[at].owed()
+  @lines[at].credited += amount
+  @reopen_from(at)
   @reassign_overpayment()
+  owed_again = max(@lines[at].owed() - owed, 0)
+  @written_off -= cancel_write_offs(edit @lines, at, owed_again)
+}
+
+// Pays up to `limit` of one month from what was written off of the lists that had it, and returns
+// how much that was.
+fn cancel_write_offs(edit lines: List<Line>, at: Int, limit: Cents) -> Int {
+  proved require 0 <= at < lines.size and limit <= lines[at].owed()
+  proved require every i in 0..lines.size { lines[i..].sum(line => line.spare()) >= 0 }
+
+  claim every i in 0..lines.size { lines[i..].sum(line => line.spare()) >= 0 }
+  claim 0 <= result <= limit and lines.size == (old lines).size
+  claim lines.sum(line => line.credited) == (old lines).sum(line => line.credited)
+  claim total_at(lines, :written_off) == total_at(old lines, :written_off) - result
+  claim lines.sum(line => line.paid) == (old lines).sum(line => line.paid) + result
+  claim every i, line in old lines {
+    written_off = lines[i].overpaid.written_off
+    lines[i].has_terms_of(line)
+      and lines[i].paid == line.paid + (if i == at { result } else { 0 })
+      and lines[i].overpaid == Overpaid { ..line.overpaid, written_off }
+      and if at <= i <= at + 3 {
+        written_off <= line.overpaid.written_off and (written_off == 0 or result == limit)
+      } else {
+        written_off == line.overpaid.written_off
+      }
+  }
+
+  var left: Int = limit
+  for list in at..min(at + months_to_collect + 1, lines.size) {
+    invariant 0 <= left <= limit and lines.size == (old lines).size
+    invariant every i in 0..lines.size { lines[i..].sum(line => line.spare()) >= 0 }
+    invariant lines.sum(line => line.overpaid.written_off)
+      == (old lines).sum(line => line.overpaid.written_off) - (limit - left)
+    invariant lines.sum(line => line.paid) == (old lines).sum(line => line.paid) + (limit - left)
+    invariant every i, line in old lines {
+      written_off = lines[i].overpaid.written_off
+      lines[i].has_terms_of(line)
+        and lines[i].paid == line.paid + (if i == at { limit - left } else { 0 })
+        and lines[i].overpaid == Overpaid { ..line.overpaid, written_off }
+        and if at <= i < list {
+          written_off <= line.overpaid.written_off and (written_off == 0 or left == 0)
+        } else {
+          written_off == line.overpaid.written_off
+        }
+    }
+
+    amount = min(left, lines[list].overpaid.written_off)
+    spec before = lines
+    lines[list].overpaid.written_off -= amount
+    proof one_line_changes_spare(before, lines, list)
+    spec between = lines
+    lines[at].paid += amount
+    proof one_line_changes_spare(between, lines, at)
+    left -= amount
+  }
+
+  limit - left
 }
 
 // Assigns up to `limit` of the money that no month has yet, to the oldest months that are owed

@@ -173,12 +173,31 @@ test "back pay cancels its own month's recovery, and not an older list's undecid
   expect account.owed() == 0 and account.to_recover == 750 and account.undecided == 1000
 }
 
-test "a rejected payment cancels its overpayment, unless that was written off" {
+test "a rejected payment cancels its overpayment, even if that was written off" {
   var account = overpaid_account()
-  is_written_off = each(true, false)
-  if is_written_off { account.write_off() }
+  if each(true, false) { account.write_off() }
   account.credit(10, 1000)
-  expect account.undecided == 0 and account.owed() == if is_written_off { 1000 } else { 0 }
+  expect account.undecided == 0 and account.written_off == 0 and account.owed() == 0
+}
+
+test "a rejected payment leaves the write-off of a list that didn't have its month" {
+  var account = account_in(10)
+  _ = account.pay(10, 1000)
+  list_month = Month(each(13, 14))
+  account.advance_to(list_month, minimum)
+  _ = account.pay(list_month, account.due(list_month) + 700)
+  account.write_off()
+  account.credit(10, 1000)
+  expect (account.owed(), account.written_off)
+    == if list_month == 13 { (300, 0) } else { (1000, 700) }
+}
+
+test "a rejected payment doesn't let a write-off pay back pay" {
+  var account = overpaid_account()
+  account.write_off()
+  _ = account.add_award(award(10, 10, 1250))
+  account.credit(10, 100)
+  expect account.owed() == 250 and account.written_off == 900
 }
 
 test "two overpayments don't pay a held month that neither list had" {

@@ -70,6 +70,7 @@ spec fn total_at(lines: [Line], stage: Stage) -> Int {
 
 spec fn has_same_totals(lines: [Line], earlier: [Line]) -> Bool {
   lines.sum(line => line.collected) == earlier.sum(line => line.collected)
+    and lines.sum(line => line.credited) == earlier.sum(line => line.credited)
     and lines.sum(line => line.paid) == earlier.sum(line => line.paid)
     and lines.sum(line => line.withheld) == earlier.sum(line => line.withheld)
 }

@@ -210,6 +210,7 @@ pub fn State.account(self, beneficiary: Str, now: Moment) -> Account? {
   claim if result is some(account) and @accounts.row(beneficiary) is some(saved) {
     account.approved() == saved.approved()
       and account.lines.sum(line => line.collected) == saved.lines.sum(line => line.collected)
+      and account.lines.sum(line => line.credited) == saved.lines.sum(line => line.credited)
       and account.undecided == saved.undecided
       and account.written_off == saved.written_off
       and account.instalment == saved.instalment

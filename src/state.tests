@@ -267,6 +267,17 @@ test "an overpayment is only recovered or written off as a supervisor closed its
   expect (broken == "") == is_allowed
 }
 
+test "a write-off can't be undone without a supervisor's rejection" {
+  var before = overpaid_sample()
+  unforgiven = before.accounts.get("nomsa") else panic("she has an account")
+  edit_account(edit before, account => account.write_off())
+  expect broken_from(
+    before,
+    each("qunu", "sipho"),
+    state => state.accounts.put("nomsa", unforgiven),
+  ).contains("only undone by")
+}
+
 test "a recovery can't be sped up without a decision" {
   var before = overpaid_sample()
   edit_account(edit before, account => account.recover_over(4))
