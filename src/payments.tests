@@ -111,3 +111,20 @@ test "whatever fails while pay points upload at once, each payment counts once" 
     expect statement(id).int_at("overpaid.undecided") == 200_000
   })
 }
+
+test "ten years of back pay can be collected as the lists show it" {
+  with_server(() => {
+    qunu = add_pay_point("Qunu")
+    id = scenes.add_beneficiary(scenes.nomsa, [qunu])
+    _ = scenes.award(id, "2017-03", 1_000_000)
+    for receipt in ["1", "2"] {
+      list = qunu.download()
+      if list.total == 0 { break }
+      expect list.upload([Cash { receipt, beneficiary: id, amount: list.total }]).status() == 200
+      expect list.report(1).status() == 204
+    }
+
+    expect statement(id).int_at("collected") == 121 * 1_000_000
+    expect statement(id).int_at("owed") == 0 and open_conflicts().int_at("items.size") == 0
+  })
+}
