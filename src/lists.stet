@@ -9,6 +9,7 @@ import server/http { Created, Reply, Request, Response }
 import server/verbs { Verbs }
 import ./access { AtPayPoint }
 import ./calendar
+import ./ledger { Amount }
 import ./stand_ins { StandInReply }
 import ./state { database, Listing, PayList, State }
 
@@ -31,7 +32,7 @@ data Entry {
   beneficiary: Text,
   name: Text,
   id_number: Text,
-  due: Int,
+  due: Amount,  // This is a payment's type, so that whatever a list offers can be uploaded.
   arrears: Int,
   stand_ins: List<StandInReply>,
 }
