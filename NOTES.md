@@ -75,4 +75,4 @@ SPEC.md leaves these open. Each has the answer that the service uses until you s
 - A pay point has up to 2,000 beneficiaries, and an upload up to 500 payments.
 - A beneficiary has up to 10 pay points, 50 stand-ins and 200 awards.
 - An award goes back ten years at most, and a recovery is spread over 120 months at most. An award
-  or a payment is R1,000,000 at most.
+  or a payment is R1,000,000 at most, so a list offers a person no more. The rest stays owed.

@@ -195,6 +195,8 @@ spec fn Account.has_nothing_to_cancel(self) -> Bool {
 
 // What a list of that month may pay.
 pub fn Account.due(self, list_month: Month) -> Int {
+  claim result >= 0
+
   @lines.sum(line => if line.is_on_list(list_month) { line.owed() } else { 0 })
 }
 

@@ -9,7 +9,7 @@ import server/http { Created, Reply, Request, Response }
 import server/verbs { Verbs }
 import ./access { AtPayPoint }
 import ./calendar
-import ./ledger { Amount }
+import ./ledger { Amount, max_amount }
 import ./stand_ins { StandInReply }
 import ./state { database, Listing, PayList, State }
 
@@ -80,12 +80,13 @@ fn reply(state: State, id: Str, list: PayList, now: Moment) -> ListReply {
   entries = state.listings.all_with_key(it => it.list, id).keys().map(((beneficiary, _)) => {
     person = state.beneficiaries.get(beneficiary) else panic("a listed beneficiary is stored")
     account = state.account(beneficiary, now) else panic("a beneficiary has an account")
+    due = min(account.due(list.month()), max_amount)  // The rest stays owed, for another list.
     Entry {
       beneficiary,
       name: person.name,
       id_number: person.id_number,
-      due: account.due(list.month()),
-      arrears: account.arrears(list.month()),
+      due,
+      arrears: min(account.arrears(list.month()), due),
       stand_ins: person.stand_ins
         .filter(each => each.has_days_from(issued_on))
         .map(stand_ins.reply),

@@ -117,9 +117,13 @@ test "ten years of back pay can be collected as the lists show it" {
     qunu = add_pay_point("Qunu")
     id = scenes.add_beneficiary(scenes.nomsa, [qunu])
     _ = scenes.award(id, "2017-03", 1_000_000)
-    for receipt in ["1", "2"] {
+    for (receipt, due, arrears) in [
+      ("1", 100_000_000, 100_000_000),
+      ("2", 21_000_000, 20_000_000),
+    ] {
       list = qunu.download()
-      if list.total == 0 { break }
+      expect list.total == due
+      expect qunu.client.get("/lists/current").int_at("entries.0.arrears") == arrears
       expect list.upload([Cash { receipt, beneficiary: id, amount: list.total }]).status() == 200
       expect list.report(1).status() == 204
     }
