@@ -96,18 +96,20 @@ are those of the rules in NOTES.md.
   is lowered afterward. Once a minimum is recorded, nothing changes it for a month that has begun by
   the machine's clock. That a start records `PROTECTED_MINIMUM` is only tested.
 - **Lapsing (4).** When an account is brought up to date, nothing lapses that an unreported list with
-  that person on it might have paid. No route takes a person off a list before it's reported on,
-  redates a list or undoes a report. Who goes on a list is only tested.
+  that person on it might have paid, or that isn't past its date. No route takes a person off a list
+  before it's reported on, redates a list or undoes a report. Who goes on a list is only tested.
 - **Every cent (5).** In every account, the money collected equals what paid a month plus what was
-  overpaid, so no more is recovered than was overpaid. A payment goes to the oldest months that can
-  be collected, and none of it is an overpayment while a month on its list is still owed.
+  overpaid, so no more is recovered than was overpaid. As a payment arrives, it goes to the oldest
+  months that can be collected, and none of it is an overpayment while a month on its list is still
+  owed. Where its money goes when an award is lowered afterward is only tested.
 - **Later months (6).** A month is paid only by lists of that month or later, leaving out all that
   they overpaid, whether it's undecided, being recovered, recovered or written off. A payment reaches
-  a later month only if a later list had paid its own month or an older one. That the ledger is given
-  the right list's month is only tested.
+  a later month only if a later list had paid its own month or an older one. It's charged, and if
+  it's rejected credited, to its list's month. Finding the list that an upload names is only tested.
 - **Decisions (6).** No route writes off an overpayment, adds to a recovery or changes its instalment,
   unless in the same change a supervisor closes that person's conflict with that outcome, for all that
-  was undecided. That the outcome and the number of months are the ones asked for is only tested.
+  was undecided. The outcome and the number of months are the ones asked for. Reading those from the
+  request is only tested.
 - **What they do.** A write-off changes nothing that's owed or being recovered. Crediting a rejected
   payment adds just that amount to what's owed, or takes it off what's to repay or was written off.
   Its month is owed no more than before while that month's lists, or the next three months', have a

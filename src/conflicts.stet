@@ -65,6 +65,15 @@ Decision is Json { tag = :member("action") }
 data Recovery { amount: Cents, months: Spread }
 data WriteOff { amount: Cents }
 
+spec fn Decision.outcome(self) -> Outcome {
+  match self {
+    :recover(_) => :recover
+    :write_off(_) => :write_off
+    :accept => :accept
+    :reject => :reject
+  }
+}
+
 fn decide(by: Supervisor, request: Request, id: Str, decision: Decision) -> Response {
   database.write(request, by.caller, (state, tx) => {
     // The route has tested this, but a proof of the rules only sees what the change does.
@@ -81,6 +90,17 @@ fn decide(by: Supervisor, request: Request, id: Str, decision: Decision) -> Resp
 }
 
 fn decide_overpayment(edit state: State, tx: Tx, id: Str, conflict: Conflict, decision: Decision) {
+  claim if succeeds {
+    state.conflicts.row(id)?.closing?.outcome == decision.outcome()
+  }
+
+  // A recovery is spread over as many months as were asked for.
+  claim if succeeds and decision is :recover(asked) {
+    state.accounts.row(conflict.beneficiary) is some(account)
+      and account.instalment * asked.months >= account.to_recover
+      and account.to_recover > (account.instalment - 1) * asked.months
+  }
+
   // Rejecting one of those may show that the beneficiary wasn't overpaid at all.
   if state.conflicts.all_by(it => it.open_query).under(conflict.beneficiary).count() > 0 {
     fail error.conflict("decide their queried payments first", code: "payments_undecided")
@@ -113,6 +133,10 @@ fn decide_payment(
   payment_id: Str,
   decision: Decision,
 ) {
+  claim if succeeds {
+    state.conflicts.row(id)?.closing?.outcome == decision.outcome()
+  }
+
   payment = state.payments.get(payment_id) else panic("a queried payment is stored")
   amount = payment.slip.amount
   match decision {
@@ -127,6 +151,12 @@ fn decide_payment(
 }
 
 fn credit(edit state: State, edit tx: Tx, payment: Payment) {
+  claim before Account.credit(_, month, amount) {
+    amount == payment.slip.amount
+      and (old state).lists.row(payment.list) is some(its_list)
+      and month == its_list.month()
+  }
+
   list = state.lists.get(payment.list) else panic("a payment's list is stored")
   var account = state.account(payment.slip.beneficiary, tx.now) else panic("it was charged")
   account.credit(list.month(), payment.slip.amount)

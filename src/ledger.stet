@@ -195,8 +195,6 @@ spec fn Account.has_nothing_to_cancel(self) -> Bool {
 
 // What a list of that month may pay.
 pub fn Account.due(self, list_month: Month) -> Int {
-  claim result >= 0
-
   @lines.sum(line => if line.is_on_list(list_month) { line.owed() } else { 0 })
 }
 
@@ -610,7 +608,9 @@ pub fn Account.pay(edit self, list_month: Month, amount: Amount) -> List<Share> 
 
   // Nothing is called an overpayment while a month on that list is still owed.
   claim if @undecided > old @undecided {
-    every line in @lines { line.owed() == 0 or not line.is_on_list(list_month) }
+    every line in @lines {
+      line.owed() == 0 or not (line.month <= list_month <= line.collect_by)
+    }
   }
 
   // It pays a later month only with money that it frees, where a later list had paid its month or

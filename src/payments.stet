@@ -90,6 +90,9 @@ fn record(
         == saved.lines.sum(line => line.collected) + slip.amount
   }
 
+  // The ledger is told the month of the list that it was paid from.
+  claim before Account.pay(_, month, _) { month == list.month() }
+
   claim if succeeds { state.has_decided_nothing_since(old state) }
 
   if state.payments.find(it => it.slip, slip) is some((id, _)) { return (id, :duplicate) }

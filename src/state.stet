@@ -198,6 +198,15 @@ pub fn State.account(self, beneficiary: Str, now: Moment) -> Account? {
     }
   }
 
+  // It's brought up to this month and no further, and nothing lapses before its date.
+  claim if result is some(account) and @accounts.row(beneficiary) is some(saved) {
+    account.current_month() == max(calendar.this_month(now), saved.current_month())
+      and every at, line in account.lines {
+        line.collect_by < account.current_month()
+          or line.lapsed == (saved.lines.get(at)?.lapsed else 0)
+      }
+  }
+
   // A month that has begun since it was saved leaves the minimum that applied when it began.
   claim if result is some(account) and @accounts.row(beneficiary) is some(saved) {
     every line in account.lines[saved.lines.size..] {
