@@ -61,6 +61,19 @@ test "recovery leaves the protected minimum that applied when the month began" {
   })
 }
 
+test "the minimum is whatever it's set to, from nothing to more than the grant" {
+  minimum = each(0, 1, 199_999, 100_000_000)
+  with_server(() => {
+    kill()
+    start(["PROTECTED_MINIMUM={minimum}"])
+    (id, _) = collect_twice()
+    conflict = open_conflicts().text_at("items.0.id")
+    _ = send_decision(conflict, `{"action":"recover","amount":200000,"months":1}`)
+    pass_months(1)
+    expect statement(id).int_at("months.1.owed") == min(minimum, 200_000)
+  })
+}
+
 test "a month keeps its minimum across restarts, even if nothing was saved in it" {
   with_server(() => {
     kill()

@@ -56,3 +56,14 @@ test "two downloads at once make one list" {
     expect statuses.sorted() == [201, 409]
   })
 }
+
+test "someone whose grant has stopped is listed for their arrears, and the list holds those" {
+  with_server(() => {
+    qunu = add_pay_point("Qunu")
+    id = scenes.pensioner([qunu], "2027-02")
+    _ = award(id, "2027-03", 0)
+    expect qunu.download().total == 200_000
+    pass_months(4)
+    expect scenes.statement(id).int_at("held") == 200_000
+  })
+}

@@ -132,3 +132,44 @@ test "ten years of back pay can be collected as the lists show it" {
     expect statement(id).int_at("owed") == 0 and open_conflicts().int_at("items.size") == 0
   })
 }
+
+test "receipts that differ at all are different payments" {
+  with_server(() => {
+    qunu = add_pay_point("Qunu")
+    id = pensioner([qunu], "2027-03")
+    receipts = [
+      "a1",
+      "A1",
+      "a1 ",
+      "a-1",
+      "a01",
+      "1",
+      "01",
+      "{"x".repeat(63)}1",
+      "{"x".repeat(63)}2",
+    ]
+    _ = qunu.download()
+      .upload(receipts.map(receipt => Cash { receipt, beneficiary: id, amount: 100 }))
+    expect statement(id).int_at("collected") == 100 * receipts.size
+    expect open_conflicts().int_at("items.size") == 0
+  })
+}
+
+test "nothing is saved with a pay point's old token once it has been replaced" {
+  with_server(() => {
+    qunu = add_pay_point("Qunu")
+    id = pensioner([qunu], "2027-03")
+    list = qunu.download()
+    seen = simulate(only: [], () => tasks.map_index(3, i => {
+      if i > 0 {
+        return list.upload([Cash { receipt: "{i}", beneficiary: id, amount: 100 }]).status()
+      }
+
+      expect scenes.supervisor().post("/pay-points/{qunu.id}/token", "").status() == 200
+      statement(id).int_at("collected")
+    }))
+
+    expect statement(id).int_at("collected") == seen[0]
+    expect seen[1..].count(status => status == 401) == 2 - seen[0] / 100
+  })
+}
