@@ -16,6 +16,19 @@ SPEC.md leaves these open. Each has the answer that the service uses until you s
 5. **Does rejecting a payment undo a write-off?** Yes, as if it had been rejected first, so that the
    month isn't paid twice. That's for what was written off of the lists of its month and the three
    after it, even if another payment caused that. A later list's write-off stands.
+6. **Is an award that's put back owed again?** Yes, whatever an award adds to a month is owed. So if
+   a grant is stopped by mistake, the overpayment is written off and the grant is restored, the month
+   is paid twice. Stopping and restoring one revives what had lapsed, too. The alternative is to
+   owe only what goes beyond the month's highest earlier award.
+7. **Can a supervisor reject a payment that nothing queried?** No. So a mistyped amount, or what a
+   stolen device made up, stays charged. Changing a beneficiary's ID number doesn't query what was
+   already uploaded under the old one either. The alternative is a route that queries any payment.
+8. **How much may one pay point upload?** There's no limit, since a real payment is never refused. A
+   stolen token can fill the server's memory until it's replaced, and a stand-in can't be ended
+   from a day that would query some 200,000 payments. The alternative is a daily quota.
+9. **What if the machine's clock is months fast?** It's believed. A list that's issued then lapses
+   its people's months up to that date, and they stay lapsed when the clock is put right. The
+   alternative is to refuse writes after a large jump, until an operator confirms the date.
 
 ## Rules that must always hold
 
@@ -35,8 +48,7 @@ SPEC.md leaves these open. Each has the answer that the service uses until you s
 - Months and days are South Africa's. A grant is for whole months, and is due from the 1st.
 - Awards are never edited. A later one replaces earlier ones for the months that it covers, so one
   with no end replaces all that follow. An award of 0 stops or suspends a grant.
-- Whatever an award adds to a month is owed, even if an earlier award had taken it away after it
-  lapsed or was written off. Otherwise what has lapsed stays lapsed.
+- What has lapsed is never owed again, except as question 6 says.
 - A lowered award takes first from what the month is owed, then from what lapsed. The money that it
   frees pays the other months on its lists, even later ones that are held or have lapsed since, and
   the rest is an overpayment. It doesn't pay what lapsed in a month that's back on the lists.
@@ -45,7 +57,8 @@ SPEC.md leaves these open. Each has the answer that the service uses until you s
 - A list has those who were owed something when it was issued, and stays a list of that month however
   long the pay point is offline. Fetched again, it shows the amounts and stand-ins as they are now.
 - Two uploads are one payment if the pay point, receipt, beneficiary, collector, day and amount all
-  match. So a pay point has to give each payment its own receipt.
+  match. So a pay point has to give each payment its own receipt, even on a new list. A payment
+  counts toward the report of just the list that it first came with.
 - An upload with a field that can't be read gets 400, and none of its payments are saved.
 - A payment shows the months that it settled when it arrived. If a later list had already paid its
   month, that's the later month which it freed the money for. The statement has the current picture.
@@ -64,7 +77,7 @@ SPEC.md leaves these open. Each has the answer that the service uses until you s
   can't be decided until their queried payments are.
 - Back pay or a rejected payment first cancels any overpayment from lists of that month or later
   that hasn't yet been recovered or written off, and what's undecided goes first. A conflict with
-  nothing left closes as `cleared`.
+  nothing left closes as `cleared`. Only a rejection goes on to cancel a write-off (question 5).
 - Months are paid by the oldest lists' money, so an overpayment counts as from the latest list that
   can spare it. No later upload makes it pay a month. The oldest lists' are recovered first.
 - Recovery starts the month after the decision, and takes longer than asked if the minimum cuts an

@@ -138,7 +138,8 @@ A change that fails one of these is refused. They aren't proved.
 ### Only tested
 
 Reading requests and writing replies, who may call each route, the calendar, what a list shows, which
-payments are queried and why, that the order of uploads doesn't matter, that a pay point learns
-nothing of a grant that isn't on its list, and crashes, retries and uploads at the same time.
+payments are queried and why, that the order of uploads doesn't matter, that lowering an award late
+comes to the same as lowering it in time (if no month has gone back on the lists), that a pay point
+learns nothing of a grant that isn't on its list, and crashes, retries and uploads at the same time.
 Generated histories of two pay points, with restarts that change the minimum, check the rules from
 outside. test/run.stet runs the built program with a full pay point.
