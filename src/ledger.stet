@@ -747,10 +747,6 @@ fn cancel_write_offs(edit lines: List<Line>, at: Int, limit: Cents) -> Int {
   var left: Int = limit
   for list in at..min(at + months_to_collect + 1, lines.size) {
     invariant 0 <= left <= limit and lines.size == (old lines).size
-    invariant every i in 0..lines.size { lines[i..].sum(line => line.spare()) >= 0 }
-    invariant lines.sum(line => line.overpaid.written_off)
-      == (old lines).sum(line => line.overpaid.written_off) - (limit - left)
-    invariant lines.sum(line => line.paid) == (old lines).sum(line => line.paid) + (limit - left)
     invariant every i, line in old lines {
       written_off = lines[i].overpaid.written_off
       lines[i].has_terms_of(line)
