@@ -17,9 +17,9 @@ SPEC.md leaves these open. Each has the answer that the service uses until you s
    month isn't paid twice. That's for what was written off of the lists of its month and the three
    after it, even if another payment caused that. A later list's write-off stands.
 6. **Is an award that's put back owed again?** Yes, whatever an award adds to a month is owed. So if
-   a grant is stopped by mistake, the overpayment is written off and the grant is restored, the month
-   is paid twice. Stopping and restoring one revives what had lapsed, too. The alternative is to
-   owe only what goes beyond the month's highest earlier award.
+   a grant is stopped by mistake, the overpayment is written off and the grant is restored, the
+   month is paid twice. Stopping and restoring one revives what had lapsed, too. The alternative is
+   to owe only what goes beyond the month's highest earlier award.
 7. **Can a supervisor reject a payment that nothing queried?** No. So a mistyped amount, or what a
    stolen device made up, stays charged. Changing a beneficiary's ID number doesn't query what was
    already uploaded under the old one either. The alternative is a route that queries any payment.
