@@ -2,33 +2,10 @@
 
 ## Open questions for the owner
 
-SPEC.md leaves these open. Each has the answer that the service uses until you say otherwise.
-
-1. **What is the protected minimum?** R500 a month for everyone, unless `PROTECTED_MINIMUM` says
-   otherwise. A change applies from the month after the restart that brings it. Nothing is
-   recovered from a grant that is already at or under it.
-2. **When does a month lapse?** It can be collected in that month and the three after it. Back pay
-   gets its three months from when it's awarded.
-3. **Does a doubtful payment count while it waits for a supervisor?** Yes, so that it isn't paid
-   again. If the wrong person took it, the beneficiary is short until the supervisor rejects it.
-4. **What if a pay point never reports?** The months that it might have paid are held for good.
-   Nobody can overrule that, but a supervisor can issue a new token to report from paper records.
-5. **Does rejecting a payment undo a write-off?** Yes, as if it had been rejected first, so that the
-   month isn't paid twice. That's for what was written off of the lists of its month and the three
-   after it, even if another payment caused that. A later list's write-off stands.
 6. **Is an award that's put back owed again?** Yes, whatever an award adds to a month is owed. So if
    a grant is stopped by mistake, the overpayment is written off and the grant is restored, the
    month is paid twice. Stopping and restoring one revives what had lapsed, too. The alternative is
    to owe only what goes beyond the month's highest earlier award.
-7. **Can a supervisor reject a payment that nothing queried?** No. So a mistyped amount, or what a
-   stolen device made up, stays charged. Changing a beneficiary's ID number doesn't query what was
-   already uploaded under the old one either. The alternative is a route that queries any payment.
-8. **How much may one pay point upload?** There's no limit, since a real payment is never refused. A
-   stolen token can fill the server's memory until it's replaced, and a stand-in can't be ended
-   from a day that would query some 200,000 payments. The alternative is a daily quota.
-9. **What if the machine's clock is months fast?** It's believed. A list that's issued then lapses
-   its people's months up to that date, and they stay lapsed when the clock is put right. The
-   alternative is to refuse writes after a large jump, until an operator confirms the date.
 
 ## Rules that must always hold
 
@@ -41,6 +18,7 @@ SPEC.md leaves these open. Each has the answer that the service uses until you s
 6. An overpayment is never taken from a later month unless a supervisor says so, and never more
    than was overpaid.
 7. Back pay is exactly what the changed award adds, and there's always time to collect it.
+8. Querying a payment changes no amount, and no payment is credited twice.
 
 ## Other rules
 
@@ -66,26 +44,44 @@ SPEC.md leaves these open. Each has the answer that the service uses until you s
   the past queries what they collected after that day.
 
 **Lapsing**
+- A month can be collected in that month and the three after it. Back pay gets its three months from
+  when it's awarded.
 - A month that's past its date is off new lists. It's shown as `held` until every list issued by
   that date with the beneficiary on it has been reported on, and then it lapses.
+- If a pay point never reports, the months that it might have paid are held for good. Nobody can
+  overrule that, but a supervisor can issue a new token to report from paper records.
 - Back pay or a rejected payment gives its month, and the unpaid months after it, a new date.
 - A payment that arrives after its list's report can't pay a month that lapsed in between. It's an
   overpayment, which a supervisor can write off.
+- The machine's clock is believed. What lapsed while it was fast stays lapsed once a change has saved
+  that, as issuing a list does.
 
 **Conflicts**
+- A queried payment counts while it waits for a supervisor, so that it isn't paid again. If the wrong
+  person took it, the beneficiary is short until it's rejected.
+- A supervisor can query any payment that hasn't been rejected, even one that was accepted. Changing a
+  beneficiary's ID number queries nothing.
 - A beneficiary has one open overpayment conflict at a time, and more overpayments add to it. It
   can't be decided until their queried payments are.
 - Back pay or a rejected payment first cancels any overpayment from lists of that month or later
   that hasn't yet been recovered or written off, and what's undecided goes first. A conflict with
-  nothing left closes as `cleared`. Only a rejection goes on to cancel a write-off (question 5).
+  nothing left closes as `cleared`.
+- A rejection goes on to cancel a write-off, as if it had come first, so that the month isn't paid
+  twice. That's for what was written off of the lists of its month and the three after it, even if
+  another payment caused that. A later list's write-off stands.
 - Months are paid by the oldest lists' money, so an overpayment counts as from the latest list that
   can spare it. No later upload makes it pay a month. The oldest lists' are recovered first.
+- The protected minimum is R500 a month for everyone, unless `PROTECTED_MINIMUM` says otherwise. A
+  change applies from the month after the restart that brings it. Nothing is recovered from a grant
+  that is already at or under it.
 - Recovery starts the month after the decision, and takes longer than asked if the minimum cuts an
   instalment short. It waits while there's no award. A new decision spreads all that's left afresh.
 - A payment to an unknown beneficiary is kept, is charged to nobody, and can only be rejected.
 
 **Sizes**
 - A pay point has up to 2,000 beneficiaries, and an upload up to 500 payments.
+- A pay point may upload any number of payments, since a real one is never refused. A stand-in can't
+  be ended from a day that would query some 200,000 of them.
 - A beneficiary has up to 10 pay points, 50 stand-ins and 200 awards.
 - An award goes back ten years at most, and a recovery is spread over 120 months at most. An award
   or a payment is R1,000,000 at most, so a list offers a person no more. The rest stays owed.

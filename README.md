@@ -18,6 +18,14 @@ NOTES.md has the rules, and the questions that SPEC.md leaves open.
 | `HOST`, `PORT`, `HOSTS` | Where it listens, 127.0.0.1:8080 by default, and the names that it answers to |
 | `DATA` | The folder for its data, `data` by default. All of the data is also kept in memory |
 
+**Keep the machine's clock right, because the service believes it.** If it's months fast, a list
+that's issued then lapses its people's months up to that date, and so does any other change to their
+accounts. Those months stay lapsed when the clock is put right.
+
+**Replace a lost or stolen pay point's token at once,** by `POST /pay-points/:id/token`. Uploads have
+no limit, so until you do, whoever has it can charge made-up payments to anyone, and fill the server's
+memory with them.
+
 If your data is from a build that didn't record the protected minimum, take a backup, and keep
 `PROTECTED_MINIMUM` as it was for the first start. That value is used for all the months so far that
 weren't saved. The older build can't read the data afterward.
