@@ -82,11 +82,12 @@ send a write again should give it an `Idempotency-Key` header.
 | `POST /pay-points/:id/token` | Returns a new token, and ends the old one |
 | `GET /conflicts`, `GET /conflicts/:id` | The open ones, oldest first, or `?status=closed` |
 | `POST /conflicts/:id/decision` | One of the decisions below |
+| `POST /payments/:id/query` | `{}`. Returns the payment's conflict, with the reason `disputed`, or 409 if it's already rejected |
 
 | A conflict about | Its `reasons` | Decisions |
 |-|-|-|
 | An overpayment | `double_collection`, `more_than_due`, `award_lowered` | `{"action": "recover", "amount": 231500, "months": 6}` or `{"action": "write_off", "amount": 231500}`, with the conflict's whole amount |
-| One `payment` | `collector_not_allowed`, `not_on_list`, `after_report`, `receipt_reused`, `impossible_date`, `unknown_beneficiary` | `{"action": "accept"}`, or `{"action": "reject"}`, which makes it owed again unless it was an overpayment |
+| One `payment` | `collector_not_allowed`, `not_on_list`, `after_report`, `receipt_reused`, `impossible_date`, `unknown_beneficiary`, `disputed` | `{"action": "accept"}`, or `{"action": "reject"}`, which makes it owed again unless it was an overpayment |
 
 ## What's proved, and what's tested
 

@@ -14,6 +14,7 @@ pub fn add_routes(edit router: http.Router<Text>) {
   router.read("GET /conflicts", list)
   router.read("GET /conflicts/:id", show)
   router.write("POST /conflicts/:id/decision", decide)
+  router.write("POST /payments/:id/query", dispute)
 }
 
 // Saves an account. It has one open overpayment conflict for as long as any of it is undecided, and
@@ -38,18 +39,43 @@ pub fn save_account(
   state.accounts.put(beneficiary, account)
 }
 
-// Sends a payment to a supervisor, or adds these doubts if it's already there.
+// Sends a payment to a supervisor, or adds these doubts if it's already there. Returns the
+// conflict's id.
 pub fn query_payment(
   edit state: State,
   edit tx: Tx,
   payment: Str,
   beneficiary: Str,
   doubts: [Reason],
-) {
+) -> Text {
   open = state.conflicts.find(it => it.open_query, (beneficiary, payment))
   var (id, conflict) = open else (tx.new_id(), Conflict { beneficiary, payment, opened_at: tx.now })
   for doubt in doubts { conflict.reasons.push_unique(doubt) }
   state.conflicts.put(id, conflict)
+  id
+}
+
+fn dispute(by: Supervisor, request: Request, id: Str) -> Response {
+  database.write(request, by.caller, (state, tx) => {
+    conflict = open_dispute(edit state, edit tx, id)
+    http.json_of(200, reply(state, conflict, error.found(state.conflicts.get(conflict))))
+  })
+}
+
+// Returns the conflict's id.
+fn open_dispute(edit state: State, edit tx: Tx, payment_id: Str) -> Text {
+  // No amount changes, since nothing does but the conflicts.
+  claim identical(state, State { ..old state, conflicts: state.conflicts })
+
+  // A payment that has been credited can't come up for another decision.
+  claim succeeds == ((old state).payments.row(payment_id)?.is_rejected == false)
+
+  payment = error.found(state.payments.get(payment_id))
+  if payment.is_rejected {
+    fail error.conflict("it's already rejected", code: "already_rejected")
+  }
+
+  query_payment(edit state, edit tx, payment_id, payment.slip.beneficiary, [:disputed])
 }
 
 fn close(edit state: State, tx: Tx, id: Str, conflict: Conflict, outcome: Outcome, amount: Cents) {

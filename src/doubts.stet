@@ -46,7 +46,7 @@ pub fn query_former_collectors(
     Slip { collector, paid_on, .. } = payment.slip
     if payment.is_rejected or not before.lets_collect(collector, paid_on) { continue }
     if not after.lets_collect(collector, paid_on) {
-      conflicts.query_payment(edit state, edit tx, payment_id, id, [:collector_not_allowed])
+      _ = conflicts.query_payment(edit state, edit tx, payment_id, id, [:collector_not_allowed])
     }
   }
 }

@@ -1,7 +1,8 @@
+import tasks
 import server/scenarios { day, move_clock }
 import ./scenes {
-  Cash, add_pay_point, add_stand_in, end_stand_in, officer, open_conflicts, pensioner,
-  send_decision, statement, with_server,
+  Cash, add_pay_point, add_stand_in, end_stand_in, officer, open_conflicts, pass_months, pensioner,
+  send_decision, send_query, statement, with_server,
 }
 
 with scenarios
@@ -119,5 +120,70 @@ test "a payment to nobody that's known can only be rejected" {
     conflict = only_conflict(`["unknown_beneficiary"]`)
     expect send_decision(conflict, accept).status() == 400
     expect send_decision(conflict, reject).int_at("amount") == 100
+  })
+}
+
+// Nomsa's March is recorded as paid to that collector. Returns her id and the payment's.
+fn march_paid_to(collector: Str) -> (Text, Text) {
+  qunu = add_pay_point("Qunu")
+  id = pensioner([qunu], "2027-03")
+  list = qunu.download()
+  uploaded = list.upload([Cash { receipt: "1", beneficiary: id, amount: 200_000, collector }])
+  _ = list.report(1)
+  (id, uploaded.text_at("payments.0.payment"))
+}
+
+test "a supervisor can query a payment that nothing else did, until it's rejected" {
+  with_server(() => {
+    (id, payment) = march_paid_to(scenes.nomsa)
+    pass_months(1)
+    before = statement(id)
+    expect officer().post("/payments/{payment}/query", "\{}").status() == 403
+    expect send_query("unknown").status() == 404
+
+    first = send_query(payment)
+    expect first.status() == 200 and first.text_at("payment.id") == payment
+    expect send_query(payment).body == first.body
+    expect only_conflict(`["disputed"]`) == first.text_at("id")
+    expect statement(id).body == before.body and before.int_at("owed") == 200_000
+
+    expect send_decision(first.text_at("id"), accept).status() == 200
+    expect send_decision(send_query(payment).text_at("id"), reject).status() == 200
+    expect statement(id).int_at("owed") == 400_000
+    refused = send_query(payment)
+    expect refused.status() == 409 and refused.text_at("error") == "already_rejected"
+    expect open_conflicts().int_at("items.size") == 0
+  })
+}
+
+test "a payment that's already queried keeps its conflict, which gains the reason once" {
+  with_server(() => {
+    (_, payment) = march_paid_to(thabo)
+    conflict = only_conflict(`["collector_not_allowed"]`)
+    for _ in 0..2 { expect send_query(payment).text_at("id") == conflict }
+    expect only_conflict(`["collector_not_allowed","disputed"]`) == conflict
+  })
+}
+
+test "changing an ID number queries nothing" {
+  with_server(() => {
+    (id, _) = march_paid_to(scenes.nomsa)
+    changed = scenes.details(thabo, [add_pay_point("Mvezo").id])
+    expect officer().put("/beneficiaries/{id}", changed).status() == 200
+    expect open_conflicts().int_at("items.size") == 0
+  })
+}
+
+test "a payment is credited once, however many supervisors query and reject it at the same time" {
+  with_server(() => {
+    (id, payment) = march_paid_to(scenes.nomsa)
+    statuses = simulate(only: [], () => tasks.map_index(3, _ => {
+      queried = send_query(payment)
+      if queried.status() != 200 { return queried.status() }
+      send_decision(queried.text_at("id"), reject).status()
+    }))
+
+    expect statuses.sorted() == [200, 409, 409]
+    expect statement(id).int_at("owed") == 200_000 and open_conflicts().int_at("items.size") == 0
   })
 }

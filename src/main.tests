@@ -5,7 +5,7 @@ import server/scenarios { anonymous }
 import server/two_worlds
 import ./scenes {
   Cash, Download, Point, add_pay_point, add_stand_in, award, end_stand_in, officer, open_conflicts,
-  pass_months, pensioner, send_decision, statement, supervisor, with_server,
+  pass_months, pensioner, send_decision, send_query, statement, supervisor, with_server,
 }
 
 with scenarios
@@ -25,6 +25,7 @@ test "each route refuses everyone that it isn't for" {
       "GET /conflicts",
       "GET /conflicts/x",
       "POST /conflicts/x/decision",
+      "POST /payments/x/query",
     ]
     for_officers = [
       "GET /pay-points",
@@ -86,7 +87,9 @@ fn set_up(name: Str) -> Customer {
   _ = first.report(1)
   _ = end_stand_in(id, stand_in, "2027-02-01")
   _ = send_decision(open_conflicts().text_at("items.0.id"), `{"action":"reject"}`)
-  _ = second.upload([paid, Cash { ..paid, receipt: "2", amount: 100 }])
+  uploaded = second.upload([paid, Cash { ..paid, receipt: "2", amount: 100 }])
+  disputed = send_query(uploaded.text_at("payments.0.payment"))
+  _ = send_decision(disputed.text_at("id"), `{"action":"accept"}`)
   _ = send_decision(
     open_conflicts().text_at("items.0.id"),
     `{"action":"recover","amount":100,"months":2}`,

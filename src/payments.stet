@@ -100,7 +100,7 @@ fn record(
   id = tx.new_id()
   reasons = doubts.on_arrival(state, slip, list_id, list, tx.now)
   if not reasons.is_empty() {
-    conflicts.query_payment(edit state, edit tx, id, slip.beneficiary, reasons)
+    _ = conflicts.query_payment(edit state, edit tx, id, slip.beneficiary, reasons)
   }
 
   var payment = Payment { slip, list: list_id, uploaded_at: tx.now }

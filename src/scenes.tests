@@ -110,3 +110,5 @@ pub fn open_conflicts() -> Reply { supervisor().get("/conflicts") }
 pub fn send_decision(conflict: Str, body: Str) -> Reply {
   supervisor().post("/conflicts/{conflict}/decision", body)
 }
+
+pub fn send_query(payment: Str) -> Reply { supervisor().post("/payments/{payment}/query", "\{}") }

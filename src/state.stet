@@ -130,6 +130,7 @@ pub type Reason =
   | receipt_reused
   | impossible_date
   | unknown_beneficiary
+  | disputed
 
 // A conflict is `cleared` if a later change leaves nothing to decide.
 pub type Outcome = recover | write_off | accept | reject | cleared
