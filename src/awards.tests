@@ -1,6 +1,8 @@
+import json
 import server/scenarios
 import ./scenes {
-  add_beneficiary, add_pay_point, award, officer, pass_months, statement, with_server,
+  Cash, Download, Point, add_beneficiary, add_pay_point, award, officer, open_conflicts,
+  pass_months, pensioner, send_decision, statement, with_server,
 }
 
 with scenarios
@@ -34,5 +36,56 @@ test "an award with impossible dates or amounts is refused" {
     expect award("nobody", "2027-03", 1).status() == 404
     expect award(id, "9999-12", 1).int_at("owed") == 0
     expect award(id, "2017-03", 1).int_at("back_pay") == 120
+  })
+}
+
+// Uploads one payment from the list, and reports on it. Returns the payment's id.
+fn collect(list: Download, id: Str, amount: Int) -> Text {
+  uploaded = list.upload([Cash { receipt: list.id, beneficiary: id, amount }])
+  expect list.report(1).status() == 204
+  uploaded.text_at("payments.0.payment")
+}
+
+fn write_off(amount: Int) {
+  body = json.object().put("action", "write_off").put("amount", amount).finish()
+  expect send_decision(open_conflicts().text_at("items.0.id"), body).status() == 200
+}
+
+data Totals { owed: Int = 0, lapsed: Int = 0, to_repay: Int = 0, written_off: Int = 0 }
+
+fn totals(id: Str) -> Totals {
+  shown = statement(id)
+  Totals {
+    owed: shown.int_at("owed"),
+    lapsed: shown.int_at("lapsed"),
+    to_repay: shown.int_at("overpaid.undecided") + shown.int_at("overpaid.to_recover"),
+    written_off: shown.int_at("overpaid.written_off"),
+  }
+}
+
+test "a grant that's stopped, written off and put back doesn't pay the month again" {
+  with_server(() => {
+    qunu = add_pay_point("Qunu")
+    id = pensioner([qunu], "2027-03")
+    _ = collect(qunu.download(), id, 200_000)
+    _ = award(id, "2027-03", 0)
+    write_off(200_000)
+    scenarios.kill()
+    scenarios.start([])
+    expect award(id, "2027-03", 200_000).int_at("owed") == 0
+    expect totals(id) == Totals {} and qunu.download().total == 0
+  })
+}
+
+test "a double collection that's written off doesn't pay a raise" {
+  is_stopped_first = each(false, true)
+  with_server(() => {
+    (qunu, mvezo) = (add_pay_point("Qunu"), add_pay_point("Mvezo"))
+    id = pensioner([qunu, mvezo], "2027-03")
+    for list in [qunu.download(), mvezo.download()] { _ = collect(list, id, 200_000) }
+    if is_stopped_first { _ = award(id, "2027-03", 0) }
+    write_off(if is_stopped_first { 400_000 } else { 200_000 })
+    _ = award(id, "2027-03", 210_000)
+    expect totals(id) == Totals { owed: 10_000, written_off: 200_000 }
   })
 }
