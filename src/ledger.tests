@@ -333,3 +333,43 @@ test "a rejection and a write-off come to the same in either order" (
   written_off_first.credit(Month(rejected.0), rejected.1 * 500)
   expect written_off_first == rejected_first
 }
+
+// What may happen to an account before its award is put back to 1,000.
+type Meanwhile = lower(from: Small, months: Small, size: Small) | write_off | recover
+
+// What's owed less what's to repay, what has lapsed, and what was written off.
+fn Account.standing(self) -> (Int, Int, Int) {
+  (@owed() - @undecided - @to_recover, @lines.sum(line => line.lapsed), @written_off)
+}
+
+// Expects the same as if the award had never been lowered, and all else had still happened.
+fn expect_undone(start: Account, steps: [Meanwhile]) {
+  var lowered = copy start, untouched = copy start
+  for step in steps {
+    match step {
+      :lower(from, months, size) => {
+        _ = lowered.add_award(award(10 + from, 10 + from + months, size * 200))
+      }
+      :write_off => {
+        lowered.write_off()
+        untouched.write_off()
+      }
+      :recover => {
+        lowered.recover_over(2)
+        untouched.recover_over(2)
+      }
+    }
+  }
+
+  _ = lowered.add_award(award(10, none, 1000))
+  expect lowered.standing() == untouched.standing()
+}
+
+test "an award that's lowered and put back pays nothing twice, whatever was decided meanwhile" (
+  payments: List<(Recent, Small)>,
+  steps: List<Meanwhile>,
+) {
+  var start = account_in(13)
+  for (month, size) in payments { _ = start.pay(Month(month), size * 500) }
+  expect_undone(start, steps)
+}
