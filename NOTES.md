@@ -19,6 +19,8 @@
    than was overpaid.
 7. Back pay is exactly what the changed award adds, and there's always time to collect it.
 8. Querying a payment changes no amount, and no payment is credited twice.
+9. Lowering an award and putting it back never makes owed money that the beneficiary was handed and
+   has kept.
 
 ## Other rules
 
@@ -30,6 +32,14 @@
 - A lowered award takes first from what the month is owed, then from what lapsed. The money that it
   frees pays the other months on its lists, even later ones that are held or have lapsed since, and
   the rest is an overpayment. It doesn't pay what lapsed in a month that's back on the lists.
+- A raise first makes good what the month had been paid before it was lowered. That cancels the
+  overpayment which the lowering caused: what's undecided, then what's to recover, then what was
+  written off. What was recovered, or paid another month, is owed. A write-off with any other cause
+  pays no back pay.
+- If something else has since cancelled part of an overpayment, it's the lowering's part that is left.
+- A month only gets a new date if a raise leaves it owed more, before any other overpayment is
+  cancelled. What was withheld from a lowered month isn't withheld from it again.
+- Lowerings that were entered with a build that didn't record what they did aren't undone.
 
 **Lists and payments**
 - A list has those who were owed something when it was issued, and stays a list of that month however

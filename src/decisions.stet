@@ -51,10 +51,14 @@ fn guard_decisions(before: State, after: State, edit tx: Tx) {
   proved require kept_overpayments
 
   kept_write_offs = tx.keeps_rule(
-    "a write-off is only undone by a supervisor, and by no more than they reject",
+    "a write-off is only undone by as much as a supervisor rejects, or an award puts back",
     after.accounts.all_changes(before.accounts, (_, old_account, new_account) => {
       (some(earlier), some(account)) = (old_account, new_account) else return true
       undone = earlier.written_off - account.written_off
+      if account.awards.size > earlier.awards.size {
+        return undone <= earlier.written_off_after_lowering()
+      }
+
       undone <= 0 or (is_supervisor and undone <= account.credited() - earlier.credited())
     }),
   )

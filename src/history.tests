@@ -137,13 +137,26 @@ fn World.entitled(self, month: time.YearMonth) -> Int {
   amount
 }
 
+// How much of a raise to this amount would only put back what the month had before.
+fn World.put_back(self, month: time.YearMonth, amount: Int) -> Int {
+  var highest = 0
+  for (from, through, awarded) in @awards {
+    if from <= month <= through { highest = max(highest, awarded) }
+  }
+
+  max(min(amount, highest) - @entitled(month), 0)
+}
+
 fn World.change_award(edit self, from: time.YearMonth, more_months: Int, amount: Int) {
   through = shifted(from, more_months)
-  back_pay = from.through(through)
-    .filter(month => month < @now)
-    .sum(month => max(amount - @entitled(month), 0))
+  months = from.through(through).filter(month => month <= @now)
+  back_pay = months.filter(month => month < @now).sum(month => max(amount - @entitled(month), 0))
+  before = @shown()
   body = json.object().put("from", "{from}").put("through", "{through}").put("amount", amount)
   expect officer().post("/beneficiaries/{@id}/awards", body.finish()).int_at("back_pay") == back_pay
+  no_longer_forgiven = before.overpaid.written_off - @shown().overpaid.written_off
+  expect 0 <= no_longer_forgiven <= months.sum(month => @put_back(month, amount))
+  @written_off -= no_longer_forgiven
   @awards.push((from, through, amount))
 }
 

@@ -1,5 +1,5 @@
 // One beneficiary's account, month by month. Nothing here uses a port, and amounts are in cents.
-part old_accounts, overpayments
+part lowerings, old_accounts, overpayments
 
 import server/store
 import ./calendar { Month }
@@ -105,6 +105,7 @@ pub type Account {
   pub readonly written_off: Cents = 0,
 
   pub readonly instalment: Cents = 0,  // The most of `to_recover` that one month takes.
+  freed: List<Freed> = [],
 }
   claim @lines.size > 0
   claim every at, line in @lines { Int(line.month) == Int(@lines[0].month) + at }
@@ -133,7 +134,7 @@ pub type Account {
   claim @lines.sum(line => line.withheld) == @lines.sum(line => line.overpaid.recovered)
 
   // Once a month has begun, it keeps its minimum and no more is withheld from it. And what was
-  // written off stays that way, unless a payment is rejected.
+  // written off stays that way, unless a payment is rejected or an award is entered.
   claim every method {
     every earlier in (old self).lines {
       at = Int(earlier.month) - Int(@lines[0].month)
@@ -141,7 +142,8 @@ pub type Account {
         and @lines[at].minimum == earlier.minimum
         and @lines[at].withheld <= earlier.withheld
         and (@lines[at].overpaid.written_off >= earlier.overpaid.written_off
-          or @lines.sum(line => line.credited) > (old @lines).sum(line => line.credited))
+          or @lines.sum(line => line.credited) > (old @lines).sum(line => line.credited)
+          or @awards.size > (old @awards).size)
     }
   }
 
@@ -156,7 +158,7 @@ pub fn Account.new(month: Month) -> Account { Account { lines: [Line(month, 0)] 
 
 pub fn Account.current_month(self) -> Month { @lines[@lines.size - 1].month }
 
-fn Account.position_of(self, month: Month) -> Int { Int(month - @lines[0].month) }
+fn Account.position_of(self, month: Month) -> Int { position(@lines, month) }
 
 pub fn Account.line_for(self, month: Month) -> Line? { @lines.get(@position_of(month)) }
 
@@ -167,6 +169,11 @@ pub fn Account.collected(self) -> Int { @lines.sum(line => line.collected) }
 pub fn Account.credited(self) -> Int { @lines.sum(line => line.credited) }
 
 pub fn Account.recovered(self) -> Int { @lines.sum(line => line.withheld) }
+
+// The part of `written_off` that lowered awards caused.
+pub fn Account.written_off_after_lowering(self) -> Int {
+  @freed.sum(money => if money.stage == :written_off { money.amount } else { 0 })
+}
 
 // An account can gain months at its start, so these split it where an earlier version began.
 spec fn Account.lines_before(self, earlier: Account) -> [Line] {
@@ -279,19 +286,14 @@ pub fn Account.has_lapsed_since(self, earlier: Account, month: Month) -> Bool {
 
 // Starts the time to collect again, for this line and those after it. Payments go to the oldest
 // month, so if a later one kept its date, it could lapse because its money had gone to this one.
-fn Account.reopen_from(edit self, position: Int) {
-  require 0 <= position < @lines.size
-  claim @lines.sum(line => line.credited) == (old @lines).sum(line => line.credited)
-  claim @approved() == (old self).approved()
-  claim @lines.sum(line => line.collected) == (old @lines).sum(line => line.collected)
-  claim @lines.size == (old @lines).size
-  claim every at, line in old @lines {
-    @lines[at]
-      == if at < position { line } else { Line { ..line, collect_by: @current_month() + 3 } }
+fn reopen_from(edit lines: List<Line>, first: Int, now: Month) {
+  require 0 <= first < lines.size
+  claim has_same_totals(lines, old lines) and lines.size == (old lines).size
+  claim every at, line in old lines {
+    lines[at] == if at < first { line } else { Line { ..line, collect_by: now + 3 } }
   }
 
-  collect_by = @current_month() + months_to_collect
-  for edit line in @lines[position..] { line.collect_by = collect_by }
+  for edit line in lines[first..] { line.collect_by = now + months_to_collect }
 }
 
 // Adds the months from this one to the account's first.
@@ -320,9 +322,14 @@ pub fn Account.add_award(edit self, award: Award) -> Int {
     0
   })
 
-  // Whatever the award adds to a month can be collected for three more months.
-  claim every line in @lines {
-    if line.entitled > awarded(old @awards, line.month) { line.collect_by == @current_month() + 3 }
+  // Whatever the award leaves owed can be collected for three more months.
+  claim every line in @lines_before(old self) {
+    line.entitled <= awarded(old @awards, line.month) or line.collect_by == @current_month() + 3
+  }
+
+  claim every at, earlier in old @lines {
+    line = @lines_from(old self)[at]
+    line.owed() <= earlier.owed() or line.collect_by == @current_month() + 3
   }
 
   // All of that is owed, unless it cancels an overpayment. None of it is withheld or lapses.
@@ -353,7 +360,10 @@ pub fn Account.add_award(edit self, award: Award) -> Int {
       and @lines_from(old self)[at].lapsed <= earlier.lapsed
   }
 
-  claim @approved() <= (old self).approved() and @written_off == old @written_off
+  claim @approved() <= (old self).approved()
+
+  // It undoes no write-off but one that a lowering caused.
+  claim 0 <= old @written_off - @written_off <= (old self).written_off_after_lowering()
 
   @reach_back_to(award.from)
   now = @current_month()
@@ -364,9 +374,6 @@ pub fn Account.add_award(edit self, award: Award) -> Int {
       0
     }
   })
-
-  raised = @lines.find_where(line => award.covers(line.month) and award.amount > line.entitled)
-  if raised is some(position) { @reopen_from(position) }
 
   prove @awards == old @awards and @current_month() == now and now == (old self).current_month()
   @apply(award)
@@ -379,6 +386,7 @@ pub fn Account.add_award(edit self, award: Award) -> Int {
   }
 
   prove @current_month() == now
+  follow_up(edit @freed, @lines, rejected: none)
   back_pay
 }
 
@@ -417,8 +425,17 @@ fn Account.apply(edit self, award: Award) {
     every at, line in old @lines { @lines[at].lapsed == line.lapsed }
   }
 
-  (earlier, now) = (copy @lines, @current_month())
+  (unraised, now) = (copy @lines, @current_month())
   @awards.push(award)
+  raise_months(edit @lines, edit @freed, award)
+  @undecided = @lines.sum(line => line.overpaid.undecided)
+  @to_recover = @lines.sum(line => line.overpaid.to_recover)
+  @written_off = @lines.sum(line => line.overpaid.written_off)
+  first_owed =
+    @lines.find_where(line => line.owed() > unraised[position(unraised, line.month)].owed())
+  if first_owed is some(at) { reopen_from(edit @lines, at, now) }
+
+  earlier = copy @lines
   var given_back = 0
   for edit line in @lines {
     invariant @undecided + @lines.sum(each => each.paid)
@@ -438,11 +455,13 @@ fn Account.apply(edit self, award: Award) {
       or (line.spare() == earlier[at].spare() and line.lapsed == earlier[at].lapsed)
   }
 
+  lowered = copy @lines
   @undecided -= pay_past_months(edit @lines, earlier, now)
   prove @lines.sum(line => line.collected) == (old @lines).sum(line => line.collected)
   prove every stage: Stage { total_at(@lines, stage) == total_at(old @lines, stage) }
   proof spare_adds_up(@lines)
   mark_overpaid(edit @lines, :undecided)
+  note_lowering(edit @freed, @lines, earlier, lowered)
   move_overpaid(edit @lines, given_back, from: :recovered, to: :to_recover)
   @to_recover += given_back
 }
@@ -572,6 +591,7 @@ pub fn Account.recover_over(edit self, months: Spread) {
   claim @instalment * months >= @to_recover > (@instalment - 1) * months
 
   move_overpaid(edit @lines, @undecided, from: :undecided, to: :to_recover)
+  note_decision(edit @freed, :to_recover)
   @to_recover += @undecided
   @undecided = 0
   @instalment = @to_recover.ceil_div(months)
@@ -589,6 +609,7 @@ pub fn Account.write_off(edit self) {
   }
 
   move_overpaid(edit @lines, @undecided, from: :undecided, to: :written_off)
+  note_decision(edit @freed, :written_off)
   @written_off += @undecided
   @undecided = 0
 }
@@ -715,10 +736,11 @@ pub fn Account.credit(edit self, list_month: Month, amount: Amount) {
   at = @position_of(list_month)
   owed = @lines[at].owed()
   @lines[at].credited += amount
-  @reopen_from(at)
+  reopen_from(edit @lines, at, @current_month())
   @reassign_overpayment()
   owed_again = max(@lines[at].owed() - owed, 0)
   @written_off -= cancel_write_offs(edit @lines, at, owed_again)
+  follow_up(edit @freed, @lines, rejected: list_month)
 }
 
 // Pays up to `limit` of one month from what was written off of the lists that had it, and returns

@@ -214,7 +214,7 @@ test "an account from before overpayments were kept with their lists is read as 
   account.recover_over(2)
   account.advance_to(12, minimum)
   _ = account.pay(10, 1000)
-  Account { awards, lines, undecided, to_recover, written_off, instalment } = copy account
+  Account { awards, lines, undecided, to_recover, written_off, instalment, .. } = copy account
   old_lines = lines.map(line => Line { ..line, overpaid: Overpaid {} })
   saved = AccountV1 { awards, lines: old_lines, undecided, to_recover, written_off, instalment }
   expect upgraded(saved) == account
@@ -300,6 +300,9 @@ fn Account.live_through(edit self, visits: [Visit], quiet_months: Int, unreporte
   }
 }
 
+// Leaves out what's only kept for putting an award back.
+fn Account.without_lowerings(self) -> Account { Account { ..self, freed: [] } }
+
 test "an award that's lowered late leaves the account as if it had been right from the start" (
   visits: Visits,
   quiet_months: Small,
@@ -314,7 +317,7 @@ test "an award that's lowered late leaves the account as if it had been right fr
   early.live_through(visits, quiet_months, unreported)
   late.live_through(visits, quiet_months, unreported)
   _ = late.add_award(lowered)
-  expect late == early
+  expect late.without_lowerings() == early.without_lowerings()
 }
 
 type Recent = Int where 10 <= it <= 13
@@ -372,4 +375,66 @@ test "an award that's lowered and put back pays nothing twice, whatever was deci
   var start = account_in(13)
   for (month, size) in payments { _ = start.pay(Month(month), size * 500) }
   expect_undone(start, steps)
+}
+
+test "a payment that's rejected while a grant is stopped is owed as if it had never been stopped" (
+  rejected: (Recent, Small),
+  others: List<(Recent, Small)>,
+  size: Small,
+) {
+  var untouched = account_in(13)
+  for (month, count) in [rejected] + others { _ = untouched.pay(Month(month), count * 500) }
+  if each(true, false) { untouched.write_off() }
+
+  var lowered = copy untouched
+  _ = lowered.add_award(award(10, none, size * 200))
+  if each(true, false) {
+    lowered.write_off()
+    untouched.write_off()
+  }
+
+  lowered.credit(Month(rejected.0), rejected.1 * 500)
+  untouched.credit(Month(rejected.0), rejected.1 * 500)
+  _ = lowered.add_award(award(10, none, 1000))
+  expect lowered.standing() == untouched.standing()
+}
+
+test "a raise cancels the overpayment that its month's lowering caused, and no other" {
+  var account = account_in(11)
+  for month in [10, 11] { _ = account.pay(Month(month), 1000) }
+  _ = account.add_award(award(11, 11, 0))
+  account.write_off()
+  _ = account.add_award(award(10, 10, 0))
+  account.recover_over(4)
+  account.advance_to(12, minimum)
+  _ = account.pay(10, 300)
+
+  _ = account.add_award(award(10, 10, 750))
+  expect (account.undecided, account.to_recover, account.written_off) == (300, 0, 1000)
+  _ = account.add_award(award(10, 10, 1100))
+  expect account.lines[0].owed() == 50 and account.written_off == 1000
+  _ = account.add_award(award(11, 11, 1000))
+  expect account.lines[1].owed() == 0 and account.written_off == 0
+}
+
+test "a month isn't paid again because its money was written off by way of another month" {
+  var account = account_in(11)
+  _ = account.pay(11, 1000)
+  for month in [10, 11] { _ = account.add_award(award(month, month, 0)) }
+  account.write_off()
+  _ = account.add_award(award(10, 10, 1000))
+  expect account.owed() == 0 and account.written_off == 0
+  _ = account.add_award(award(11, 11, 1000))
+  expect account.owed_by_month() == [0, 1000]
+}
+
+test "a month isn't paid again because an older rejection cancelled its overpayment" {
+  var account = overpaid_account()
+  account.write_off()
+  account.advance_to(11, minimum)
+  _ = account.pay(11, 1000)
+  _ = account.add_award(award(11, none, 0))
+  account.credit(10, 1000)
+  _ = account.add_award(award(11, none, 1000))
+  expect account.standing() == (0, 0, 0)
 }

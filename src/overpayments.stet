@@ -2,7 +2,7 @@
 // that was written off or recovered would look as if it were still there to pay a month.
 part of ledger
 
-type Stage = undecided | to_recover | recovered | written_off
+pub type Stage = undecided | to_recover | recovered | written_off
 
 pub data Overpaid {
   undecided: Cents = 0,

@@ -278,6 +278,15 @@ test "a write-off can't be undone without a supervisor's rejection" {
   ).contains("only undone by")
 }
 
+test "an award can't undo a write-off that no lowering caused" {
+  var before = overpaid_sample()
+  var unforgiven = before.accounts.get("nomsa") else panic("she has an account")
+  _ = unforgiven.add_award(award(400))
+  edit_account(edit before, account => account.write_off())
+  expect broken_from(before, "olga", state => state.accounts.put("nomsa", unforgiven))
+    .contains("only undone by")
+}
+
 test "a recovery can't be sped up without a decision" {
   var before = overpaid_sample()
   edit_account(edit before, account => account.recover_over(4))

@@ -1,0 +1,175 @@
+// What lowering an award did to an account, which is kept so that a raise can undo it.
+part of ledger
+
+// Money that a month gave up when its award was lowered, and that no raise has made good.
+pub data Freed {
+  month: Month,
+  list: Month,    // The month of the lists whose overpayment it is, or was.
+  stage: Stage?,  // It's none if it has paid another month, or a rejection has cancelled it.
+  amount: Cents,
+}
+
+fn position(lines: [Line], month: Month) -> Int { Int(month - lines[0].month) }
+
+fn note(edit freed: List<Freed>, money: Freed) {
+  if money.amount == 0 { return }
+  same = freed.find_where(each => Freed { ..each, amount: money.amount } == money)
+  if same is some(at) { freed[at].amount += money.amount } else { freed.push(money) }
+}
+
+// Notes where the money went that months have given up since `earlier`. `lowered` has the lines as
+// they were before any of it was passed on.
+fn note_lowering(edit freed: List<Freed>, lines: [Line], earlier: [Line], lowered: [Line]) {
+  var given_up = List.filled_by(lines.size, at => earlier[at].paid - lowered[at].paid)
+  for at, line in lines {
+    // The latest months' money is from the latest lists, so that's what paid this one.
+    var left = line.paid - lowered[at].paid
+    for from in reverse 0..at {
+      if left == 0 { break }
+      amount = min(left, given_up[from])
+      note(edit freed, Freed { month: lines[from].month, list: line.month, stage: none, amount })
+      given_up[from] -= amount
+      left -= amount
+    }
+  }
+
+  note_overpaid(edit freed, lines, earlier, given_up)
+}
+
+// Puts what has been overpaid since `earlier` down to the oldest months, each up to its limit.
+fn note_overpaid(edit freed: List<Freed>, lines: [Line], earlier: [Line], take limits: List<Int>) {
+  for at, line in lines {
+    var left = line.overpaid.undecided - earlier[at].overpaid.undecided
+    for from in 0..at + 1 {
+      if left == 0 { break }
+      (month, amount) = (lines[from].month, min(left, limits[from]))
+      note(edit freed, Freed { month, list: line.month, stage: :undecided, amount })
+      limits[from] -= amount
+      left -= amount
+    }
+  }
+}
+
+fn note_decision(edit freed: List<Freed>, stage: Stage) {
+  for edit money in freed {
+    if money.stage == :undecided { money.stage = stage }
+  }
+}
+
+// Brings `freed` up to date with the overpayments that are left. Those with another cause count as
+// cancelled first, since they would have been if no award were lowered. `rejected` is the list's
+// month, if a payment has just been rejected.
+fn follow_up(edit freed: List<Freed>, lines: [Line], rejected: Month?) {
+  var unclaimed = lines.map(line => line.overpaid), missing = List<Freed>()
+  for edit money in freed {
+    stage = money.stage else continue
+    found = unclaimed[position(lines, money.list)].draw(stage, money.amount)
+    if found < money.amount {
+      missing.push(Freed { ..money, amount: money.amount - found })
+    }
+
+    money.amount = found
+  }
+
+  freed.retain(money => money.amount > 0)
+  for money in missing {
+    var left = money.amount
+    for stage in Stage.all {
+      for at, line in lines {
+        if not money.may_be(line.month, stage, rejected) { continue }
+        amount = unclaimed[at].draw(stage, left)
+        note(edit freed, Freed { month: money.month, list: line.month, stage, amount })
+        left -= amount
+      }
+    }
+
+    note(edit freed, Freed { ..money, stage: none, amount: left })
+  }
+}
+
+// Takes up to `limit` from that stage, and returns how much that was.
+fn Overpaid.draw(edit self, stage: Stage, limit: Cents) -> Cents {
+  amount = min(limit, @at(stage))
+  self = @with_amount(stage, @at(stage) - amount)
+  amount
+}
+
+// Whether that overpayment may be this money, or else was only spared because this was cancelled.
+fn Freed.may_be(self, list: Month, stage: Stage, rejected: Month?) -> Bool {
+  match stage {
+    :undecided => list >= @list and @stage == :undecided
+    :to_recover => list >= @list and @stage != :written_off
+    :recovered => list >= @list and (@stage == :to_recover or @stage == :recovered)
+    :written_off => rejected is some(month) and month <= list <= month + months_to_collect
+  }
+}
+
+// Raises the months that the award adds to. Each first undoes what its lowerings did, and the rest
+// is owed.
+fn raise_months(edit lines: List<Line>, edit freed: List<Freed>, award: Award) {
+  for at in 0..lines.size {
+    added = award.amount - lines[at].entitled
+    if added <= 0 or not award.covers(lines[at].month) { continue }
+    lines[at].entitled = award.amount
+    _ = make_good(edit lines, edit freed, at, added)
+  }
+}
+
+// Makes good up to `limit` of the money that a month gave up, and returns how much that was. The
+// month is paid what's still an overpayment, and is owed what was recovered or went elsewhere.
+fn make_good(edit lines: List<Line>, edit freed: List<Freed>, at: Int, limit: Cents) -> Int {
+  month = lines[at].month
+  var left: Int = limit
+  for stage in [Stage.undecided, Stage.to_recover, Stage.written_off] {
+    for edit money in freed {
+      if money.month != month or money.stage != stage { continue }
+      left -= cancel(edit lines, edit money, at, left)
+    }
+  }
+
+  for i in 0..freed.size {
+    Freed { month: its_month, list, stage, amount: whole } = freed[i]
+    if its_month != month { continue }
+    amount = min(left, whole)
+    freed[i].amount -= amount
+    left -= amount
+    if stage is none { trade_places(edit lines, edit freed, at, list, amount) }
+  }
+
+  limit - left
+}
+
+// Up to `limit` of a month's money went to `elsewhere`. If another lowering's money could have gone
+// there instead and was written off, it does so now, and this month gets its own back.
+fn trade_places(
+  edit lines: List<Line>,
+  edit freed: List<Freed>,
+  at: Int,
+  elsewhere: Month,
+  limit: Cents,
+) {
+  var left: Int = limit
+  for i in 0..freed.size {
+    if left == 0 { break }
+    other = copy freed[i]
+    if other.stage != :written_off or not (other.month <= elsewhere <= other.list) { continue }
+    amount = cancel(edit lines, edit freed[i], at, left)
+    note(edit freed, Freed { month: other.month, list: elsewhere, stage: none, amount })
+    left -= amount
+  }
+}
+
+// Pays a month up to `limit` of that overpayment, and returns how much that was.
+fn cancel(edit lines: List<Line>, edit money: Freed, at: Int, limit: Cents) -> Cents {
+  stage = money.stage else panic("it's an overpayment")
+  list = position(lines, money.list)
+
+  // An older list's overpayment can only free the money of later lists that's paying older months.
+  var most = min(limit, money.amount)
+  for from in list + 1..at + 1 { most = min(most, lines[from..].sum(line => line.spare())) }
+
+  amount = lines[list].overpaid.draw(stage, most)
+  lines[at].paid += amount
+  money.amount -= amount
+  amount
+}
