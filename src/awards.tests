@@ -89,3 +89,86 @@ test "a double collection that's written off doesn't pay a raise" {
     expect totals(id) == Totals { owed: 10_000, written_off: 200_000 }
   })
 }
+
+test "what had lapsed isn't owed again when a stopped grant is put back" {
+  with_server(() => {
+    id = pensioner([add_pay_point("Qunu")], "2027-03")
+    pass_months(8)
+    _ = award(id, "2027-03", 0)
+    expect award(id, "2027-03", 200_000).int_at("back_pay") == 600_000
+    expect totals(id) == Totals { owed: 800_000, lapsed: 1_000_000 }
+  })
+}
+
+test "a grant that's put back in steps lapses again first, and only the rest is owed" {
+  with_server(() => {
+    qunu = add_pay_point("Qunu")
+    id = pensioner([qunu], "2027-03")
+    pass_months(8)
+    for amount in [0, 120_000] { _ = award(id, "2027-03", amount) }
+    expect totals(id) == Totals { owed: 480_000, lapsed: 600_000 }
+    _ = award(id, "2027-03", 210_000)
+    expect totals(id) == Totals { owed: 890_000, lapsed: 1_000_000 }
+
+    // A list that's out has the months that lapsed, but couldn't have paid what lapsed from them.
+    expect qunu.download().total == 890_000
+    for amount in [0, 210_000] { expect award(id, "2027-03", amount).status() == 201 }
+    expect totals(id) == Totals { owed: 890_000, lapsed: 1_000_000 }
+  })
+}
+
+// Awards that much a month from March through another month.
+fn award_through(id: Str, through: Str, amount: Int) {
+  body = json.object().put("from", "2027-03").put("through", through).put("amount", amount)
+  expect officer().post("/beneficiaries/{id}/awards", body.finish()).status() == 201
+}
+
+test "a lapsed month that a lowered award's money paid lapses again when it's put back" {
+  is_stopped_first = each(false, true)
+  with_server(() => {
+    qunu = add_pay_point("Qunu")
+    id = add_beneficiary(scenes.nomsa, [qunu])
+    award_through(id, "2027-04", 200_000)
+    pass_months(1)
+    _ = collect(qunu.download(), id, 200_000)
+    pass_months(4)
+    for _ in 0..2 {
+      expect totals(id) == Totals { lapsed: 200_000 }
+      if is_stopped_first { award_through(id, "2027-04", 0) }
+      award_through(id, "2027-04", 100_000)
+      expect totals(id) == Totals {}
+      award_through(id, "2027-04", 200_000)
+    }
+
+    expect totals(id) == Totals { lapsed: 200_000 }
+  })
+}
+
+test "a raise makes good what was paid before anything lapses again" {
+  with_server(() => {
+    qunu = add_pay_point("Qunu")
+    id = add_beneficiary(scenes.nomsa, [qunu])
+    award_through(id, "2027-03", 200_000)
+    _ = collect(qunu.download(), id, 50_000)
+    pass_months(4)
+    expect totals(id) == Totals { lapsed: 150_000 }
+    award_through(id, "2027-03", 0)
+    expect totals(id) == Totals { to_repay: 50_000 }
+    award_through(id, "2027-03", 100_000)
+    expect totals(id) == Totals { lapsed: 50_000 }
+  })
+}
+
+test "months that were stopped before they began or lapsed are owed in full when they're put back" {
+  months_before_stop = each(0, 4)
+  with_server(() => {
+    qunu = add_pay_point("Qunu")
+    id = pensioner([qunu], "2027-03")
+    _ = collect(qunu.download(), id, 200_000)
+    pass_months(months_before_stop)
+    _ = award(id, "2027-04", 0)
+    pass_months(9 - months_before_stop)
+    expect award(id, "2027-04", 200_000).int_at("back_pay") == 1_600_000
+    expect totals(id) == Totals { owed: 1_800_000 } and qunu.download().total == 1_800_000
+  })
+}
