@@ -300,6 +300,10 @@ fn Account.live_through(edit self, visits: [Visit], quiet_months: Int, unreporte
   }
 }
 
+fn lists_out(offline_since: Small?) -> List<Month> {
+  if offline_since is some(at) { [Month(10 + at)] } else { [] }
+}
+
 // Leaves out what's only kept for putting an award back.
 fn Account.without_lowerings(self) -> Account { Account { ..self, freed: [] } }
 
@@ -311,7 +315,7 @@ test "an award that's lowered late leaves the account as if it had been right fr
   months: Small,
 ) {
   lowered = award(10 + from, 10 + from + months, each(0, 300, 800))
-  unreported: List<Month> = if offline_since is some(at) { [Month(10 + at)] } else { [] }
+  unreported = lists_out(offline_since)
   var early = account_in(10), late = account_in(10)
   _ = early.add_award(lowered)
   early.live_through(visits, quiet_months, unreported)
@@ -437,4 +441,33 @@ test "a month isn't paid again because an older rejection cancelled its overpaym
   account.credit(10, 1000)
   _ = account.add_award(award(11, none, 1000))
   expect account.standing() == (0, 0, 0)
+}
+
+test "an award that's lowered and put back leaves lapsed just what had lapsed" (
+  visits: Visits,
+  quiet_months: Small,
+  offline_since: Small?,
+  steps: List<Meanwhile>,
+) {
+  var start = account_in(10)
+  start.live_through(visits, quiet_months, lists_out(offline_since))
+  expect_undone(start, steps)
+}
+
+test "an award that's lowered too far and partly put back is as if it had been lowered once" (
+  visits: Visits,
+  quiet_months: Small,
+  offline_since: Small?,
+  from: Small,
+  months: Small,
+) {
+  var direct = account_in(10)
+  direct.live_through(visits, quiet_months, lists_out(offline_since))
+  var in_steps = copy direct
+  for amount in [each(0, 200), each(300, 800)] {
+    _ = in_steps.add_award(award(10 + from, 10 + from + months, amount))
+  }
+
+  _ = direct.add_award(in_steps.awards[2])
+  expect in_steps.standing() == direct.standing()
 }
