@@ -2,10 +2,14 @@
 
 ## Open questions for the owner
 
-6. **Is an award that's put back owed again?** Yes, whatever an award adds to a month is owed. So if
-   a grant is stopped by mistake, the overpayment is written off and the grant is restored, the
-   month is paid twice. Stopping and restoring one revives what had lapsed, too. The alternative is
-   to owe only what goes beyond the month's highest earlier award.
+Each has the answer that the service uses until you say otherwise.
+
+1. **Should a month lapse again while she's asked to repay money that could have paid it?** No, by
+   rule 5. Say March and April are R2,000 each, she collects R2,000 from April's list, and the rest
+   lapses. Both are stopped, and then put back at R1,000. Month by month, R1,000 would lapse again
+   and R1,000 stay overpaid, though she was handed just what she's awarded. So what an older month's
+   lowering left undecided or to recover pays the later month first, and nothing is lapsed or
+   overpaid. If the older month is put back too, that amount lapses then.
 
 ## Rules that must always hold
 
@@ -17,10 +21,11 @@
    paid, or it's an overpayment.
 6. An overpayment is never taken from a later month unless a supervisor says so, and never more
    than was overpaid.
-7. Back pay is exactly what the changed award adds, and there's always time to collect it.
+7. Back pay is exactly what the changed award adds, less what lapses again. It's owed or cancels an
+   overpayment, and there's always time to collect it.
 8. Querying a payment changes no amount, and no payment is credited twice.
-9. Lowering an award and putting it back never makes owed money that the beneficiary was handed and
-   has kept.
+9. Lowering an award and putting it back never makes owed what had lapsed, or money that the
+   beneficiary was handed and has kept.
 
 ## Other rules
 
@@ -28,7 +33,7 @@
 - Months and days are South Africa's. A grant is for whole months, and is due from the 1st.
 - Awards are never edited. A later one replaces earlier ones for the months that it covers, so one
   with no end replaces all that follow. An award of 0 stops or suspends a grant.
-- What has lapsed is never owed again, except as question 6 says.
+- What has lapsed is never owed again.
 - A lowered award takes first from what the month is owed, then from what lapsed. The money that it
   frees pays the other months on its lists, even later ones that are held or have lapsed since, and
   the rest is an overpayment. It doesn't pay what lapsed in a month that's back on the lists.
@@ -36,6 +41,9 @@
   overpayment which the lowering caused: what's undecided, then what's to recover, then what was
   written off. What was recovered, or paid another month, is owed. A write-off with any other cause
   pays no back pay.
+- Next, a raise lapses again what lowering that month took off the lapsed total. It's shown in that
+  month, even if it was another's that the freed money paid. Only the rest is owed, so a month that
+  was stopped before it lapsed, or before it began, is owed in full.
 - If something else has since cancelled part of an overpayment, it's the lowering's part that is left.
 - A month only gets a new date if a raise leaves it owed more, before any other overpayment is
   cancelled. What was withheld from a lowered month isn't withheld from it again.

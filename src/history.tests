@@ -43,6 +43,10 @@ data ShownMonth {
 
 fn Shown.net_owed(self) -> Int { @owed - @overpaid.undecided - @overpaid.to_recover }
 
+fn Shown.lapsed_in(self, month: time.YearMonth) -> Int {
+  @months.first_where(each => each.month == month)?.lapsed else 0
+}
+
 // A pay point's device. `months` are those that its list offered.
 data Device {
   point: Point,
@@ -60,6 +64,7 @@ data World {
   approved: Int = 0,                 // All that supervisors have decided to recover.
   written_off: Int = 0,
   rejected: Int = 0,
+  unlapsed: Int = 0,  // What awards have taken off the lapsed total, less what they've put back.
   restarts: List<(time.YearMonth, Int)> = [],  // The month of each, and its protected minimum.
   receipts: Int = 0,
 }
@@ -150,11 +155,22 @@ fn World.put_back(self, month: time.YearMonth, amount: Int) -> Int {
 fn World.change_award(edit self, from: time.YearMonth, more_months: Int, amount: Int) {
   through = shifted(from, more_months)
   months = from.through(through).filter(month => month <= @now)
-  back_pay = months.filter(month => month < @now).sum(month => max(amount - @entitled(month), 0))
   before = @shown()
   body = json.object().put("from", "{from}").put("through", "{through}").put("amount", amount)
-  expect officer().post("/beneficiaries/{@id}/awards", body.finish()).int_at("back_pay") == back_pay
-  no_longer_forgiven = before.overpaid.written_off - @shown().overpaid.written_off
+  reply = officer().post("/beneficiaries/{@id}/awards", body.finish())
+  after = @shown()
+
+  var back_pay = 0
+  for month in months.filter(month => month < @now) {
+    lapsed_again = max(after.lapsed_in(month) - before.lapsed_in(month), 0)
+    expect lapsed_again <= @put_back(month, amount)
+    back_pay += max(amount - @entitled(month), 0) - lapsed_again
+  }
+
+  expect reply.int_at("back_pay") == back_pay
+  @unlapsed += before.months.sum(month => month.lapsed) - after.months.sum(month => month.lapsed)
+  expect @unlapsed >= 0
+  no_longer_forgiven = before.overpaid.written_off - after.overpaid.written_off
   expect 0 <= no_longer_forgiven <= months.sum(month => @put_back(month, amount))
   @written_off -= no_longer_forgiven
   @awards.push((from, through, amount))
@@ -213,8 +229,11 @@ fn World.check_rules(self, before: Shown, after: Shown) {
 
     earlier = before.months.first_where(each => each.month == month.month)
     expect month.withheld <= (earlier?.withheld else month.withheld)
-    if month.lapsed > (earlier?.lapsed else 0) {
-      expect shifted(month.month, 3) < @now
+    if month.lapsed > (earlier?.lapsed else 0) { expect shifted(month.month, 3) < @now }
+
+    // `change_award` checks what a raise lapses again.
+    is_raised = month.entitled > (earlier?.entitled else month.entitled)
+    if month.lapsed > (earlier?.lapsed else 0) and not is_raised {
       expect @devices.all(device => not device.months.has(month.month))
     }
   }

@@ -49,6 +49,9 @@ pub type Line {
   pub readonly lapsed: Cents = 0,
   pub readonly collected: Cents = 0,  // Money handed over from this month's lists, for any month.
   pub readonly overpaid: Overpaid = Overpaid {},  // The part of `collected` that paid no month.
+
+  // What lowering this month took off the account's lapsed total. A raise lapses it again.
+  unlapsed: Cents = 0,
 }
   // Recovery never cuts a grant below the protected minimum, or at all if it's under that already.
   claim @entitled - @withheld >= min(@entitled, @minimum)
@@ -84,7 +87,8 @@ fn Line.with_entitlement(self, entitled: Amount) -> Line {
   withheld = min(@withheld, recoverable(entitled, @minimum))
   payable = entitled - withheld + @credited
   paid = min(@paid, payable)
-  Line { ..self, entitled, withheld, paid, lapsed: min(@lapsed, payable - paid) }
+  lapsed = min(@lapsed, payable - paid)
+  Line { ..self, entitled, withheld, paid, lapsed, unlapsed: @unlapsed + @lapsed - lapsed }
 }
 
 // Whether nothing has happened in this month yet, apart from its award.
@@ -275,12 +279,14 @@ pub fn Account.lapse(edit self, unreported: [Month]) {
 }
 
 // Whether anything has lapsed since `earlier` that could still be collected in that month. Back pay
-// may have given it a new date since then, so this goes by the old one.
+// may have given it a new date since then, so this goes by the old one. What a raise lapses again
+// had lapsed already, and was on no list in between.
 pub fn Account.has_lapsed_since(self, earlier: Account, month: Month) -> Bool {
   @lines.any(line => {
     if line.lapsed == 0 { return false }
     saved = earlier.line_for(line.month) else Line(line.month, 0)
-    line.lapsed > saved.lapsed and month <= saved.collect_by
+    line.lapsed > saved.lapsed + max(saved.unlapsed - line.unlapsed, 0)
+      and month <= saved.collect_by
   })
 }
 
@@ -310,14 +316,16 @@ fn Account.reach_back_to(edit self, earliest: Month) {
   }
 }
 
-// Returns the back pay, which is what the award adds to the months before the current one.
+// Returns the back pay, which is what the award adds to the months before the current one, less
+// what lapses again.
 pub fn Account.add_award(edit self, award: Award) -> Int {
   claim @awards == old @awards + [award] and @current_month() == (old self).current_month()
   claim @lines[0].month <= award.from
   claim @lines.sum(line => line.collected) == (old @lines).sum(line => line.collected)
 
   claim result == @lines.sum(line => if line.month < @current_month() {
-    max(line.entitled - awarded(old @awards, line.month), 0)
+    lapsed_again = max(line.lapsed - ((old self).line_for(line.month)?.lapsed else 0), 0)
+    max(line.entitled - awarded(old @awards, line.month) - lapsed_again, 0)
   } else {
     0
   })
@@ -332,7 +340,7 @@ pub fn Account.add_award(edit self, award: Award) -> Int {
     line.owed() <= earlier.owed() or line.collect_by == @current_month() + 3
   }
 
-  // All of that is owed, unless it cancels an overpayment. None of it is withheld or lapses.
+  // All of that is owed, unless it cancels an overpayment. None of it is withheld.
   claim @lines.size >= (old @lines).size and @has_nothing_to_cancel()
   claim every line in @lines_before(old self) { line.owed() + line.paid == line.entitled }
   claim every at, earlier in old @lines {
@@ -351,13 +359,13 @@ pub fn Account.add_award(edit self, award: Award) -> Int {
   }
 
   claim if every line in @lines { line.entitled >= awarded(old @awards, line.month) } {
-    every at, earlier in old @lines { @lines_from(old self)[at].lapsed == earlier.lapsed }
+    every at, earlier in old @lines { @lines_from(old self)[at].lapsed >= earlier.lapsed }
   }
 
   // No award takes more from a month, or adds to what a supervisor has decided on.
   claim every at, earlier in old @lines {
     @lines_from(old self)[at].withheld <= earlier.withheld
-      and @lines_from(old self)[at].lapsed <= earlier.lapsed
+      and @lines_from(old self)[at].lapsed <= earlier.lapsed + earlier.unlapsed
   }
 
   claim @approved() <= (old self).approved()
@@ -366,28 +374,16 @@ pub fn Account.add_award(edit self, award: Award) -> Int {
   claim 0 <= old @written_off - @written_off <= (old self).written_off_after_lowering()
 
   @reach_back_to(award.from)
-  now = @current_month()
-  back_pay = @lines.sum(line => {
-    if line.month < now and award.covers(line.month) {
-      max(award.amount - line.entitled, 0)
-    } else {
-      0
-    }
-  })
-
-  prove @awards == old @awards and @current_month() == now and now == (old self).current_month()
+  (before, now) = (copy @lines, @current_month())
   @apply(award)
-  spec applied = @lines
   @reassign_overpayment()
-  prove every at, line in @lines {
-    line.month == applied[at].month
-      and line.collect_by == applied[at].collect_by
-      and line.entitled == applied[at].entitled
-  }
-
-  prove @current_month() == now
   follow_up(edit @freed, @lines, rejected: none)
-  back_pay
+  @lines.sum(line => if line.month < now {
+    earlier = before[position(before, line.month)]
+    max(line.entitled - earlier.entitled - max(line.lapsed - earlier.lapsed, 0), 0)
+  } else {
+    0
+  })
 }
 
 // What a lowered month can't keep of its payments is overpaid, unless it pays a month that's past
@@ -427,7 +423,7 @@ fn Account.apply(edit self, award: Award) {
 
   (unraised, now) = (copy @lines, @current_month())
   @awards.push(award)
-  raise_months(edit @lines, edit @freed, award)
+  raise_months(edit @lines, edit @freed, award, now)
   @undecided = @lines.sum(line => line.overpaid.undecided)
   @to_recover = @lines.sum(line => line.overpaid.to_recover)
   @written_off = @lines.sum(line => line.overpaid.written_off)
@@ -461,7 +457,7 @@ fn Account.apply(edit self, award: Award) {
   prove every stage: Stage { total_at(@lines, stage) == total_at(old @lines, stage) }
   proof spare_adds_up(@lines)
   mark_overpaid(edit @lines, :undecided)
-  note_lowering(edit @freed, @lines, earlier, lowered)
+  note_lowering(edit @lines, edit @freed, earlier, lowered)
   move_overpaid(edit @lines, given_back, from: :recovered, to: :to_recover)
   @to_recover += given_back
 }
@@ -524,7 +520,9 @@ fn pay_past_months(edit lines: List<Line>, earlier: [Line], now: Month) -> Int {
     from_later_lists -= earlier[at].spare()
     amount = if line.collect_by < now { min(freed, line.lapsed + line.owed()) } else { 0 }
     spec before = lines
-    lines[at] = Line { ..line, paid: line.paid + amount, lapsed: max(line.lapsed - amount, 0) }
+    lines[at].paid += amount
+    lines[at].lapsed -= min(amount, line.lapsed)
+    lines[at].unlapsed += min(amount, line.lapsed)
     freed -= amount
     passed_on += amount
     proof one_line_changes_spare(before, lines, at)

@@ -305,7 +305,9 @@ fn lists_out(offline_since: Small?) -> List<Month> {
 }
 
 // Leaves out what's only kept for putting an award back.
-fn Account.without_lowerings(self) -> Account { Account { ..self, freed: [] } }
+fn Account.without_lowerings(self) -> Account {
+  Account { ..self, lines: @lines.map(line => Line { ..line, unlapsed: 0 }), freed: [] }
+}
 
 test "an award that's lowered late leaves the account as if it had been right from the start" (
   visits: Visits,
@@ -464,10 +466,27 @@ test "an award that's lowered too far and partly put back is as if it had been l
   var direct = account_in(10)
   direct.live_through(visits, quiet_months, lists_out(offline_since))
   var in_steps = copy direct
-  for amount in [each(0, 200), each(300, 800)] {
-    _ = in_steps.add_award(award(10 + from, 10 + from + months, amount))
-  }
+  _ = in_steps.add_award(award(10 + from, 10 + from + months, each(0, 200)))
+  has_paid_an_owed_month = in_steps.freed.any(money => money.stage is none)
+  right = award(10 + from, 10 + from + months, each(300, 800))
+  _ = in_steps.add_award(right)
+  _ = direct.add_award(right)
 
-  _ = direct.add_award(in_steps.awards[2])
-  expect in_steps.standing() == direct.standing()
+  // A held month that's put back has a new date, so a later list's overpayment may pay it.
+  less_overpaid = direct.undecided - in_steps.undecided
+  expect if offline_since is none { less_overpaid == 0 } else { less_overpaid >= 0 }
+
+  // Money that has paid a month which was owed stays there, and what had lapsed lapses again.
+  extra_lapsed = in_steps.standing().1 - direct.standing().1
+  expect extra_lapsed == direct.standing().0 - in_steps.standing().0
+  expect if has_paid_an_owed_month { extra_lapsed >= 0 } else { extra_lapsed == 0 }
+}
+
+test "a grant that's stopped and partly put back charges no more than its lists overpaid" {
+  var account = account_in(16)
+  _ = account.pay(11, 1000)
+  _ = account.pay(12, 500)
+  account.lapse([])
+  for amount in [0, 300] { _ = account.add_award(award(10, 12, amount)) }
+  expect account.undecided == 600 and account.standing().1 == 0
 }

@@ -1,7 +1,8 @@
 // What lowering an award did to an account, which is kept so that a raise can undo it.
 part of ledger
 
-// Money that a month gave up when its award was lowered, and that no raise has made good.
+// Money that a month gave up when its award was lowered, and that no raise has made good. If it
+// paid what had lapsed, it's in the month's `unlapsed` instead.
 pub data Freed {
   month: Month,
   list: Month,    // The month of the lists whose overpayment it is, or was.
@@ -19,17 +20,35 @@ fn note(edit freed: List<Freed>, money: Freed) {
 
 // Notes where the money went that months have given up since `earlier`. `lowered` has the lines as
 // they were before any of it was passed on.
-fn note_lowering(edit freed: List<Freed>, lines: [Line], earlier: [Line], lowered: [Line]) {
+fn note_lowering(
+  edit lines: List<Line>,
+  edit freed: List<Freed>,
+  earlier: [Line],
+  lowered: [Line],
+) {
   var given_up = List.filled_by(lines.size, at => earlier[at].paid - lowered[at].paid)
-  for at, line in lines {
+  for at in 0..lines.size {
+    var unlapsed = lowered[at].lapsed - lines[at].lapsed
+    var held = lines[at].paid - lowered[at].paid - unlapsed
+
     // The latest months' money is from the latest lists, so that's what paid this one.
-    var left = line.paid - lowered[at].paid
     for from in reverse 0..at {
-      if left == 0 { break }
-      amount = min(left, given_up[from])
-      note(edit freed, Freed { month: lines[from].month, list: line.month, stage: none, amount })
-      given_up[from] -= amount
-      left -= amount
+      if unlapsed + held == 0 { break }
+      moved = min(unlapsed, given_up[from])
+      lines[at].unlapsed -= moved
+      lines[from].unlapsed += moved
+      unlapsed -= moved
+
+      amount = min(held, given_up[from] - moved)
+      note(edit freed, Freed {
+        month: lines[from].month,
+        list: lines[at].month,
+        stage: none,
+        amount,
+      })
+
+      held -= amount
+      given_up[from] -= moved + amount
     }
   }
 
@@ -106,12 +125,13 @@ fn Freed.may_be(self, list: Month, stage: Stage, rejected: Month?) -> Bool {
 
 // Raises the months that the award adds to. Each first undoes what its lowerings did, and the rest
 // is owed.
-fn raise_months(edit lines: List<Line>, edit freed: List<Freed>, award: Award) {
+fn raise_months(edit lines: List<Line>, edit freed: List<Freed>, award: Award, now: Month) {
   for at in 0..lines.size {
     added = award.amount - lines[at].entitled
     if added <= 0 or not award.covers(lines[at].month) { continue }
     lines[at].entitled = award.amount
-    _ = make_good(edit lines, edit freed, at, added)
+    made_good = make_good(edit lines, edit freed, at, added)
+    lapse_again(edit lines, edit freed, at, added - made_good, now)
   }
 }
 
@@ -159,17 +179,45 @@ fn trade_places(
   }
 }
 
+// Lapses up to `limit` of what lowering a month took off the lapsed total. Nobody is asked to repay
+// money that could have paid it, so an older month's lowering pays what it can, as it would have if
+// this month hadn't been lowered too.
+fn lapse_again(edit lines: List<Line>, edit freed: List<Freed>, at: Int, limit: Cents, now: Month) {
+  Line { month, collect_by, unlapsed, .. } = lines[at]
+  var left = min(limit, unlapsed)
+  lines[at].unlapsed -= left
+  for edit money in freed {
+    if left == 0 or now <= collect_by { break }
+    if money.month >= month or money.stage is not some(:undecided | :to_recover) { continue }
+    amount = cancel(edit lines, edit money, at, left)
+    lines[position(lines, money.month)].unlapsed += amount
+    left -= amount
+  }
+
+  lines[at].lapsed += left
+}
+
 // Pays a month up to `limit` of that overpayment, and returns how much that was.
 fn cancel(edit lines: List<Line>, edit money: Freed, at: Int, limit: Cents) -> Cents {
   stage = money.stage else panic("it's an overpayment")
   list = position(lines, money.list)
 
-  // An older list's overpayment can only free the money of later lists that's paying older months.
-  var most = min(limit, money.amount)
-  for from in list + 1..at + 1 { most = min(most, lines[from..].sum(line => line.spare())) }
-
+  most = payable_by(lines, list, at, min(limit, money.amount))
   amount = lines[list].overpaid.draw(stage, most)
   lines[at].paid += amount
   money.amount -= amount
   amount
+}
+
+// How much of `limit` the money of one month's lists can pay another month. It can only pay a later
+// month by freeing the money of later lists that's paying older ones.
+fn payable_by(lines: [Line], list: Int, at: Int, limit: Cents) -> Cents {
+  if at <= list { return limit }
+  var most = limit, spare = lines[at + 1..].sum(line => line.spare())
+  for from in reverse list + 1..at + 1 {
+    spare += lines[from].spare()
+    most = min(most, spare)
+  }
+
+  most
 }

@@ -150,6 +150,28 @@ test "a month can't lapse, or leave its list, before the list is reported on" {
   }).contains("reports on a list")
 }
 
+test "a raise may lapse again what a lowering took, while a list is out, but nothing more may lapse" {
+  var before = sample()
+  edit_account(edit before, account => {
+    account.advance_to(account.current_month() + 4, Minimums())
+    account.lapse([])
+    _ = account.add_award(award(100))
+  })
+
+  is_more_lapsed = each(false, true)
+  broken = broken_from(before, "olga", state => {
+    edit_account(edit state, account => {
+      _ = account.add_award(award(301))
+      if is_more_lapsed {
+        account.advance_to(account.current_month() + 4, Minimums())
+        account.lapse([])
+      }
+    })
+  })
+
+  expect if is_more_lapsed { broken.contains("never lapses") } else { broken == "" }
+}
+
 test "a month that began since the list was issued can't lapse either" {
   var before = sample()
   for receipt in ["2", "3"] { add_payment(edit before, receipt) }
