@@ -172,3 +172,34 @@ test "months that were stopped before they began or lapsed are owed in full when
     expect totals(id) == Totals { owed: 1_800_000 } and qunu.download().total == 1_800_000
   })
 }
+
+test "a month that's paid offline while its grant is stopped isn't paid again when it's put back" {
+  is_reported_first = each(false, true)
+  with_server(() => {
+    qunu = add_pay_point("Qunu")
+    id = pensioner([qunu], "2027-03")
+    list = qunu.download()
+    _ = award(id, "2027-03", 0)
+    if is_reported_first { _ = list.report(0) }
+    _ = collect(list, id, 200_000)
+    if is_reported_first {
+      _ = send_decision(open_conflicts().text_at("items.0.id"), `{"action":"accept"}`)
+    }
+
+    write_off(200_000)
+    _ = award(id, "2027-03", 200_000)
+    expect totals(id) == Totals {}
+  })
+}
+
+test "a double collection of a grant that was already lowered doesn't pay for putting it back" {
+  with_server(() => {
+    (qunu, mvezo) = (add_pay_point("Qunu"), add_pay_point("Mvezo"))
+    id = pensioner([qunu, mvezo], "2027-03")
+    _ = award(id, "2027-03", 100_000)
+    for list in [qunu.download(), mvezo.download()] { _ = collect(list, id, 100_000) }
+    write_off(100_000)
+    _ = award(id, "2027-03", 200_000)
+    expect totals(id) == Totals { owed: 100_000, written_off: 100_000 }
+  })
+}
