@@ -203,3 +203,30 @@ test "a double collection of a grant that was already lowered doesn't pay for pu
     expect totals(id) == Totals { owed: 100_000, written_off: 100_000 }
   })
 }
+
+type Few = Int where 0 <= it <= 3
+
+test "a grant that's put back is owed the same, whichever uploads came before it was lowered" (
+  months: Few,
+  visits: [(Few, Bool); 2],
+  lowered_to: Few,
+) {
+  set_time_limit(5m)
+  with_server(() => {
+    points = [add_pay_point("Qunu"), add_pay_point("Mvezo")]
+    id = pensioner(points, "2027-03")
+    pass_months(months)
+    lists = points.map(point => point.download())
+    for is_lowered in [false, true] {
+      if is_lowered { _ = award(id, "2027-03", lowered_to * 50_000) }
+      for at, (size, is_late) in visits {
+        if is_late == is_lowered { _ = collect(lists[at], id, (size + 1) * 100_000) }
+      }
+    }
+
+    if totals(id).to_repay > 0 { write_off(totals(id).to_repay) }
+    _ = award(id, "2027-03", 200_000)
+    unpaid = (months + 1) * 200_000 - statement(id).int_at("collected")
+    expect totals(id) == Totals { owed: max(unpaid, 0), written_off: max(-unpaid, 0) }
+  })
+}
