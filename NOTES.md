@@ -10,6 +10,10 @@ Each has the answer that the service uses until you say otherwise.
    and R1,000 stay overpaid, though she was handed just what she's awarded. So what an older month's
    lowering left undecided or to recover pays the later month first, and nothing is lapsed or
    overpaid. If the older month is put back too, that amount lapses then.
+2. **Did a lowering cause what a pay point overpays afterward?** Only if the list was issued before
+   the lowering, since it went on offering the old amount. That's up to what was taken off the months,
+   including any that were held, and not off what had lapsed. What a newer list overpays has another
+   cause, so its write-off stands when the award is put back, and the month is owed.
 
 ## Rules that must always hold
 

@@ -179,6 +179,7 @@ test "a month that's paid offline while its grant is stopped isn't paid again wh
     qunu = add_pay_point("Qunu")
     id = pensioner([qunu], "2027-03")
     list = qunu.download()
+    if is_reported_first { scenarios.move_clock(1m) }
     _ = award(id, "2027-03", 0)
     if is_reported_first { _ = list.report(0) }
     _ = collect(list, id, 200_000)

@@ -618,7 +618,13 @@ pub data Share { month: Month, amount: Cents }
 pub fn total(shares: [Share]) -> Int { shares.sum(share => share.amount) }
 
 // Records a payment from a list of that month. What its shares leave over is an overpayment.
-pub fn Account.pay(edit self, list_month: Month, amount: Amount) -> List<Share> {
+// `awards_since` is how many awards have been entered since the list was issued.
+pub fn Account.pay(
+  edit self,
+  list_month: Month,
+  amount: Amount,
+  awards_since: Int = 0,
+) -> List<Share> {
   require list_month <= @current_month()
   claim @lines.sum(line => line.collected) == (old @lines).sum(line => line.collected) + amount
   claim @undecided == old @undecided + amount - total(result)
@@ -668,7 +674,13 @@ pub fn Account.pay(edit self, list_month: Month, amount: Amount) -> List<Share> 
   prove every stage: Stage { total_at(@lines, stage) == total_at(before, stage) }
   shares = assign(edit @lines, amount, list_month)
   prove @lines.sum(line => line.withheld) == before.sum(line => line.withheld)
+  unmarked = copy @lines
   mark_overpaid(edit @lines, :undecided)
+  if awards_since > 0 {
+    listed = @awards[..@awards.size - awards_since]
+    note_late_payment(edit @freed, @lines, unmarked, list_month, listed)
+  }
+
   prove total_at(@lines, :recovered) == total_at(before, :recovered)
   prove total_at(@lines, :to_recover) == total_at(before, :to_recover)
   prove total_at(@lines, :written_off) == total_at(before, :written_off)

@@ -344,7 +344,11 @@ test "a rejection and a write-off come to the same in either order" (
 }
 
 // What may happen to an account before its award is put back to 1,000.
-type Meanwhile = lower(from: Small, months: Small, size: Small) | write_off | recover
+type Meanwhile =
+  | lower(from: Small, months: Small, size: Small)
+  | upload(months_ago: Small, size: Small)  // Its list was issued before any of this.
+  | write_off
+  | recover
 
 // What's owed less what's to repay, what has lapsed, and what was written off.
 fn Account.standing(self) -> (Int, Int, Int) {
@@ -354,10 +358,25 @@ fn Account.standing(self) -> (Int, Int, Int) {
 // Expects the same as if the award had never been lowered, and all else had still happened.
 fn expect_undone(start: Account, steps: [Meanwhile]) {
   var lowered = copy start, untouched = copy start
+  var is_partly_put_back = false, may_overpay_more = false
   for step in steps {
     match step {
       :lower(from, months, size) => {
+        entitled = lowered.lines.map(line => (line.month, line.entitled))
         _ = lowered.add_award(award(10 + from, 10 + from + months, size * 200))
+        if entitled.any(((month, amount)) => awarded(lowered.awards, month) > amount) {
+          is_partly_put_back = true
+        }
+      }
+      :upload(months_ago, size) => {
+        list_month = start.current_month() - Month(months_ago)
+        _ = lowered.pay(list_month, size * 500, lowered.awards.size - start.awards.size)
+        _ = untouched.pay(list_month, size * 500)
+
+        // No upload pays a month that has lapsed since its list, or moves what's already decided
+        // to a month that has been put back. So this one may overpay where the twin's doesn't.
+        is_after_report = start.lines.any(line => line.lapsed > 0 and list_month <= line.collect_by)
+        if is_after_report or is_partly_put_back { may_overpay_more = true }
       }
       :write_off => {
         lowered.write_off()
@@ -371,7 +390,16 @@ fn expect_undone(start: Account, steps: [Meanwhile]) {
   }
 
   _ = lowered.add_award(award(10, none, 1000))
-  expect lowered.standing() == untouched.standing()
+  expect lowered.standing().1 == untouched.standing().1
+  if may_overpay_more { return }
+
+  // A late upload's overpayment is also put down to a lowered month that's held.
+  is_held = start.lines.any(line => line.held(start.current_month()) > 0)
+  if is_held and steps.any(step => step is :upload(_, _)) {
+    expect lowered.owed() <= untouched.owed()
+  } else {
+    expect lowered.standing() == untouched.standing()
+  }
 }
 
 test "an award that's lowered and put back pays nothing twice, whatever was decided meanwhile" (
@@ -489,4 +517,44 @@ test "a grant that's stopped and partly put back charges no more than its lists 
   account.lapse([])
   for amount in [0, 300] { _ = account.add_award(award(10, 12, amount)) }
   expect account.undecided == 600 and account.standing().1 == 0
+}
+
+test "a late upload that displaces a lowered month's money is that lowering's overpayment" {
+  var account = account_in(11)
+  _ = account.pay(11, 1000)
+  _ = account.add_award(award(10, 10, 0))
+  _ = account.pay(11, 1000, awards_since: 1)
+  account.write_off()
+  _ = account.add_award(award(10, 10, 1000))
+  expect account.standing() == (0, 0, 0)
+}
+
+test "late uploads of a stopped grant aren't paid again, in whichever order they come" {
+  var account = account_in(11)
+  _ = account.add_award(award(10, none, 0))
+  for month in each([10, 11], [11, 10]) { _ = account.pay(Month(month), 1000, awards_since: 1) }
+  account.write_off()
+  for month in each([10, 11], [11, 10]) { _ = account.add_award(award(month, month, 1000)) }
+  expect account.standing() == (0, 0, 0)
+}
+
+test "a list overpays because of a lowering if an older month's money has since paid one of its own" {
+  var account = account_in(14)
+  _ = account.pay(12, 1000)
+  _ = account.add_award(award(10, 10, 0))
+  _ = account.pay(14, 4000, awards_since: 1)
+  account.write_off()
+  _ = account.add_award(award(10, 10, 1000))
+  expect account.standing() == (0, 0, 0)
+}
+
+test "late uploads aren't paid again when a stopped grant is put back in steps" {
+  var account = account_in(13)
+  _ = account.add_award(award(10, none, 0))
+  _ = account.pay(13, 500, awards_since: 1)
+  _ = account.pay(11, 2000, awards_since: 1)
+  _ = account.add_award(award(10, none, 200))
+  account.write_off()
+  _ = account.add_award(award(10, none, 1000))
+  expect account.standing() == (1500, 0, 0)
 }

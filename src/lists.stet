@@ -58,6 +58,7 @@ fn issue(point: AtPayPoint, request: Request) -> Response {
       state.listings.insert((beneficiary, id), Listing {
         month: list.month(),
         collected: account.collected(),
+        award_count: account.awards.size,
       })
     }
 

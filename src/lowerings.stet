@@ -52,21 +52,97 @@ fn note_lowering(
     }
   }
 
-  note_overpaid(edit freed, lines, earlier, given_up)
+  _ = note_overpaid(edit freed, lines, earlier, given_up, first: 0)
 }
 
-// Puts what has been overpaid since `earlier` down to the oldest months, each up to its limit.
-fn note_overpaid(edit freed: List<Freed>, lines: [Line], earlier: [Line], take limits: List<Int>) {
-  for at, line in lines {
-    var left = line.overpaid.undecided - earlier[at].overpaid.undecided
-    for from in 0..at + 1 {
-      if left == 0 { break }
-      (month, amount) = (lines[from].month, min(left, limits[from]))
-      note(edit freed, Freed { month, list: line.month, stage: :undecided, amount })
-      limits[from] -= amount
+// A list goes on offering what the `listed` awards gave, so what it overpays of a month that has
+// been lowered since is that lowering's doing, as it would be if the upload had come first.
+fn note_late_payment(
+  edit freed: List<Freed>,
+  lines: [Line],
+  earlier: [Line],
+  list_month: Month,
+  listed: [Award],
+) {
+  var limits = lines.map(line => awarded(listed, line.month) - line.entitled - line.unlapsed)
+  for money in freed {
+    if money.stage is not none { limits[position(lines, money.month)] -= money.amount }
+  }
+
+  // A month that's too old for the list comes last. Its money may have paid one that's on it.
+  first = lines.count(line => line.collect_by < list_month)
+  var noted = note_overpaid(edit freed, lines, earlier, limits, first)
+
+  // This payment has taken the place of what those months' money had paid elsewhere.
+  for edit money in freed {
+    if money.stage is not none { continue }
+    at = position(lines, money.month)
+    amount = min(money.amount, noted[at])
+    money.amount -= amount
+    noted[at] -= amount
+  }
+
+  if freed.any(money => money.list < money.month) { pair_in_order(edit freed) }
+}
+
+// Gives the oldest months the oldest lists' overpayments, as if they had been uploaded in order.
+fn pair_in_order(edit freed: List<Freed>) {
+  overpaid = freed.filter(money => money.stage is not none and money.amount > 0)
+  freed.retain(money => money.stage is none)
+  var months = overpaid.sorted_by(money => Int(money.month)), at = 0
+  for money in overpaid.sorted_by(each => (Int(each.list), Int(each.month))) {
+    var left: Int = money.amount
+    while left > 0 {
+      amount = min(left, months[at].amount)
+      note(edit freed, Freed { ..money, month: months[at].month, amount })
       left -= amount
+      months[at].amount -= amount
+      if months[at].amount == 0 { at += 1 }
     }
   }
+}
+
+// Puts what has been overpaid since `earlier` down to the months from `first` on, and then to those
+// before it, each up to its limit. Returns how much that was for each.
+fn note_overpaid(
+  edit freed: List<Freed>,
+  lines: [Line],
+  earlier: [Line],
+  limits: [Int],
+  first: Int,
+) -> List<Int> {
+  var noted = List.filled(lines.size, 0)
+  for at, line in lines {
+    var left = line.overpaid.undecided - earlier[at].overpaid.undecided, reach = left
+    for step in 0..lines.size {
+      if left == 0 { break }
+      from = (first + step) % lines.size
+      if from > at and reach > 0 { reach = min(reach, paying_older_months(lines, freed, from)) }
+      amount = min(if from > at { min(left, reach) } else { left }, limits[from] - noted[from])
+      if amount <= 0 { continue }
+      month = lines[from].month
+      note(edit freed, Freed { month, list: line.month, stage: :undecided, amount })
+      noted[from] += amount
+      left -= amount
+      if from > at { reach -= amount }
+    }
+  }
+
+  noted
+}
+
+// What the lists from that month on would be paying to older months, if no award had been lowered.
+// An older list's money can only reach that month by freeing this.
+fn paying_older_months(lines: [Line], freed: [Freed], from: Int) -> Int {
+  month = lines[from].month
+  var amount = lines[from..].sum(line => line.spare())
+  for money in freed {
+    if money.stage is none { continue }
+    if money.list >= month { amount += money.amount }
+    if money.month >= month { amount -= money.amount }
+  }
+
+  amount
 }
 
 fn note_decision(edit freed: List<Freed>, stage: Stage) {
@@ -148,33 +224,26 @@ fn make_good(edit lines: List<Line>, edit freed: List<Freed>, at: Int, limit: Ce
   }
 
   for i in 0..freed.size {
-    Freed { month: its_month, list, stage, amount: whole } = freed[i]
-    if its_month != month { continue }
-    amount = min(left, whole)
-    freed[i].amount -= amount
-    left -= amount
-    if stage is none { trade_places(edit lines, edit freed, at, list, amount) }
+    if freed[i].month != month { continue }
+    money = Freed { ..freed[i], amount: min(left, freed[i].amount) }
+    freed[i].amount -= money.amount
+    left -= money.amount
+    if money.stage is none { trade(edit lines, edit freed, at, money) }
   }
 
   limit - left
 }
 
-// Up to `limit` of a month's money went to `elsewhere`. If another lowering's money could have gone
-// there instead and was written off, it does so now, and this month gets its own back.
-fn trade_places(
-  edit lines: List<Line>,
-  edit freed: List<Freed>,
-  at: Int,
-  elsewhere: Month,
-  limit: Cents,
-) {
-  var left: Int = limit
+// A month's money has gone elsewhere. If another lowering's money could have gone there instead and
+// was written off, the two change places, and the month is paid with that.
+fn trade(edit lines: List<Line>, edit freed: List<Freed>, at: Int, gone: Freed) {
+  var left: Int = gone.amount
   for i in 0..freed.size {
     if left == 0 { break }
-    other = copy freed[i]
-    if other.stage != :written_off or not (other.month <= elsewhere <= other.list) { continue }
+    Freed { month, list, stage, .. } = copy freed[i]
+    if stage != :written_off or not (month <= gone.list <= list) { continue }
     amount = cancel(edit lines, edit freed[i], at, left)
-    note(edit freed, Freed { month: other.month, list: elsewhere, stage: none, amount })
+    note(edit freed, Freed { ..gone, month, amount })
     left -= amount
   }
 }
@@ -201,7 +270,6 @@ fn lapse_again(edit lines: List<Line>, edit freed: List<Freed>, at: Int, limit: 
 fn cancel(edit lines: List<Line>, edit money: Freed, at: Int, limit: Cents) -> Cents {
   stage = money.stage else panic("it's an overpayment")
   list = position(lines, money.list)
-
   most = payable_by(lines, list, at, min(limit, money.amount))
   amount = lines[list].overpaid.draw(stage, most)
   lines[at].paid += amount

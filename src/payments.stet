@@ -91,7 +91,7 @@ fn record(
   }
 
   // The ledger is told the month of the list that it was paid from.
-  claim before Account.pay(_, month, _) { month == list.month() }
+  claim before Account.pay(_, month, _, _) { month == list.month() }
 
   claim if succeeds { state.has_decided_nothing_since(old state) }
 
@@ -108,8 +108,9 @@ fn record(
   // The clock may have been set back since the list was issued.
   if state.account(slip.beneficiary, max(tx.now, list.issued_at)) is some(found) {
     var account = found
-    reason = reason_for_excess(account, state.listings.get((slip.beneficiary, list_id)))
-    payment.shares = account.pay(list.month(), slip.amount)
+    listing = state.listings.get((slip.beneficiary, list_id))
+    reason = reason_for_excess(account, listing)
+    payment.shares = account.pay(list.month(), slip.amount, awards_since(account, list, listing))
     payment.is_charged = true
     conflicts.save_account(edit state, edit tx, slip.beneficiary, account, reason)
   }
@@ -126,6 +127,13 @@ fn reason_for_excess(account: Account, listing: Listing?) -> Reason {
   } else {
     :more_than_due
   }
+}
+
+// How many awards have been entered since the list was issued. The clock is only asked if there's
+// no count, since it can't tell which came first in one millisecond.
+fn awards_since(account: Account, list: PayList, listing: Listing?) -> Int {
+  if listing?.award_count is some(count) { return account.awards.size - count }
+  account.awards.count(award => award.entered_at > list.issued_at)
 }
 
 pub data PaymentReply {

@@ -72,7 +72,8 @@ pub PayListIndexes is store.Indexes<Text, PayList> {
 // A beneficiary's place on a list, which is kept until the list is reported on.
 pub data Listing {
   month: Month,
-  collected: Int,  // All that they had collected when the list was issued.
+  collected: Int,             // All that they had collected when the list was issued.
+  award_count: Size? = none,  // How many awards they had then. Older builds didn't save it.
 }
 
 pub data ListingIndexes { list: store.Index<Text> }
