@@ -55,11 +55,10 @@ fn guard_decisions(before: State, after: State, edit tx: Tx) {
     after.accounts.all_changes(before.accounts, (_, old_account, new_account) => {
       (some(earlier), some(account)) = (old_account, new_account) else return true
       undone = earlier.written_off - account.written_off
-      if account.awards.size > earlier.awards.size {
-        return undone <= earlier.written_off_after_lowering()
-      }
-
-      undone <= 0 or (is_supervisor and undone <= account.credited() - earlier.credited())
+      undone <= 0
+        or (is_supervisor and undone <= account.credited() - earlier.credited())
+        or (account.awards.size > earlier.awards.size
+          and undone <= earlier.written_off_after_lowering())
     }),
   )
   proved require kept_write_offs

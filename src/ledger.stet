@@ -93,7 +93,12 @@ fn Line.with_entitlement(self, entitled: Amount) -> Line {
 
 // Whether nothing has happened in this month yet, apart from its award.
 spec fn Line.is_blank(self) -> Bool {
-  @withheld == 0 and @credited == 0 and @paid == 0 and @lapsed == 0 and @collected == 0
+  @withheld == 0
+    and @credited == 0
+    and @paid == 0
+    and @lapsed == 0
+    and @collected == 0
+    and @unlapsed == 0
 }
 
 fn Line.is_on_list(self, list_month: Month) -> Bool { @month <= list_month <= @collect_by }
@@ -295,6 +300,9 @@ pub fn Account.has_lapsed_since(self, earlier: Account, month: Month) -> Bool {
 fn reopen_from(edit lines: List<Line>, first: Int, now: Month) {
   require 0 <= first < lines.size
   claim has_same_totals(lines, old lines) and lines.size == (old lines).size
+  claim ever_lapsed(lines) == ever_lapsed(old lines)
+  claim every stage: Stage { total_at(lines, stage) == total_at(old lines, stage) }
+  claim if is_balanced(old lines) { is_balanced(lines) }
   claim every at, line in old lines {
     lines[at] == if at < first { line } else { Line { ..line, collect_by: now + 3 } }
   }
@@ -306,6 +314,7 @@ fn reopen_from(edit lines: List<Line>, first: Int, now: Month) {
 fn Account.reach_back_to(edit self, earliest: Month) {
   claim @lines.sum(line => line.collected) == (old @lines).sum(line => line.collected)
   claim @approved() == (old self).approved()
+  claim ever_lapsed(@lines) == ever_lapsed(old @lines)
   claim @lines[0].month <= earliest and @current_month() == (old self).current_month()
   claim @lines.size >= (old @lines).size and @lines_from(old self) == old @lines
   claim every line in @lines_before(old self) { line.is_blank() }
@@ -332,7 +341,7 @@ pub fn Account.add_award(edit self, award: Award) -> Int {
 
   // Whatever the award leaves owed can be collected for three more months.
   claim every line in @lines_before(old self) {
-    line.entitled <= awarded(old @awards, line.month) or line.collect_by == @current_month() + 3
+    line.owed() <= awarded(old @awards, line.month) or line.collect_by == @current_month() + 3
   }
 
   claim every at, earlier in old @lines {
@@ -358,6 +367,8 @@ pub fn Account.add_award(edit self, award: Award) -> Int {
     }
   }
 
+  // What an award takes off the lapsed total is kept to lapse again, and only that lapses again.
+  claim ever_lapsed(@lines) == ever_lapsed(old @lines)
   claim if every line in @lines { line.entitled >= awarded(old @awards, line.month) } {
     every at, earlier in old @lines { @lines_from(old self)[at].lapsed >= earlier.lapsed }
   }
@@ -371,7 +382,7 @@ pub fn Account.add_award(edit self, award: Award) -> Int {
   claim @approved() <= (old self).approved()
 
   // It undoes no write-off but one that a lowering caused.
-  claim 0 <= old @written_off - @written_off <= (old self).written_off_after_lowering()
+  claim 0 <= old @written_off - @written_off <= forgiven(old @freed)
 
   @reach_back_to(award.from)
   (before, now) = (copy @lines, @current_month())
@@ -386,28 +397,105 @@ pub fn Account.add_award(edit self, award: Award) -> Int {
   })
 }
 
-// What a lowered month can't keep of its payments is overpaid, unless it pays a month that's past
-// its date. What it can't spare of its instalment is left to recover from other months.
 fn Account.apply(edit self, award: Award) {
   claim @awards == old @awards + [award]
-  claim @approved() == (old self).approved() and @written_off == old @written_off
+  claim @approved() <= (old self).approved()
+  claim 0 <= old @written_off - @written_off <= forgiven(old @freed)
   claim @lines.sum(line => line.collected) == (old @lines).sum(line => line.collected)
+  claim ever_lapsed(@lines) == ever_lapsed(old @lines)
   claim @lines.size == (old @lines).size
-  claim every at, line in old @lines {
-    @lines[at].has_caught_up_from(
-      if award.covers(line.month) { line.with_entitlement(award.amount) } else { line }
-    )
-  }
-
   claim every at, line in @lines {
-    line.month == (old @lines)[at].month
-      and line.collect_by == (old @lines)[at].collect_by
-      and line.entitled
-        == if award.covers(line.month) { award.amount } else { (old @lines)[at].entitled }
+    earlier = (old @lines)[at]
+    line.month == earlier.month
+      and line.entitled == (if award.covers(line.month) { award.amount } else { earlier.entitled })
+      and (line.owed() <= earlier.owed() or line.collect_by == @current_month() + 3)
   }
 
   claim every at, earlier in old @lines {
     line = @lines[at]
+    line.withheld <= earlier.withheld
+      and line.lapsed
+        <= earlier.lapsed + (if line.entitled > earlier.entitled { earlier.unlapsed } else { 0 })
+      and line.credited == earlier.credited
+      and line.minimum == earlier.minimum
+      and (line.entitled < earlier.entitled
+        or (line.withheld == earlier.withheld
+          and line.paid + line.lapsed >= earlier.paid + earlier.lapsed))
+  }
+
+  claim if every at, line in old @lines { @lines[at].entitled >= line.entitled } {
+    every at, line in old @lines { @lines[at].lapsed >= line.lapsed }
+  }
+
+  (earlier, now) = (copy @lines, @current_month())
+  proof spare_adds_up(@lines)
+  @awards.push(award)
+  raise_months(edit @lines, edit @freed, award, now)
+  spec raised = @lines
+  prove raised.sum(line => line.collected) == earlier.sum(line => line.collected)
+  prove total_at(raised, :recovered) == total_at(earlier, :recovered)
+  prove total_at(raised, :to_recover) <= total_at(earlier, :to_recover)
+  prove total_at(raised, :written_off) <= total_at(earlier, :written_off)
+  prove total_at(raised, :written_off) >= total_at(earlier, :written_off) - forgiven(old @freed)
+  if first_owed_more(@lines, earlier) is some(at) { reopen_from(edit @lines, at, now) }
+  spec reopened = @lines
+  prove every at, line in reopened {
+    line == Line { ..raised[at], collect_by: line.collect_by }
+      and (line.owed() <= earlier[at].owed() or line.collect_by == now + 3)
+  }
+
+  lower_months(edit @lines, edit @freed, award, now)
+  prove every at, line in @lines {
+    line.month == earlier[at].month
+      and line.collect_by == reopened[at].collect_by
+      and line.owed() <= reopened[at].owed()
+      and line.entitled
+        == (if award.covers(line.month) { award.amount } else { earlier[at].entitled })
+  }
+
+  prove @lines[@lines.size - 1].month == now
+  proof spare_adds_up(@lines)
+  @undecided = @lines.sum(line => line.overpaid.undecided)
+  @to_recover = @lines.sum(line => line.overpaid.to_recover)
+  @written_off = @lines.sum(line => line.overpaid.written_off)
+}
+
+fn first_owed_more(lines: [Line], earlier: [Line]) -> Int? {
+  require lines.size == earlier.size
+  claim if result is some(at) { 0 <= at < lines.size }
+  claim every at in 0..(result else lines.size) { lines[at].owed() <= earlier[at].owed() }
+
+  for at, line in lines {
+    if line.owed() > earlier[at].owed() { return at }
+  }
+
+  none
+}
+
+// What a lowered month can't keep of its payments is overpaid, unless it pays a month that's past
+// its date. What it can't spare of its instalment is left to recover from other months.
+fn lower_months(edit lines: List<Line>, edit freed: List<Freed>, award: Award, now: Month) {
+  proved require is_balanced(lines)
+  proved require every line in lines {
+    not award.covers(line.month) or line.entitled >= award.amount
+  }
+
+  claim is_balanced(lines) and lines.size == (old lines).size
+  claim lines.sum(line => line.collected) == (old lines).sum(line => line.collected)
+  claim ever_lapsed(lines) == ever_lapsed(old lines)
+  claim total_at(lines, :written_off) == total_at(old lines, :written_off)
+  claim total_at(lines, :to_recover) + total_at(lines, :recovered)
+    == total_at(old lines, :to_recover) + total_at(old lines, :recovered)
+  claim every at, line in lines {
+    earlier = (old lines)[at]
+    line.month == earlier.month
+      and line.collect_by == earlier.collect_by
+      and line.entitled == (if award.covers(line.month) { award.amount } else { earlier.entitled })
+      and line.owed() <= earlier.owed()
+  }
+
+  claim every at, line in lines {
+    earlier = (old lines)[at]
     line.withheld <= earlier.withheld
       and line.lapsed <= earlier.lapsed
       and line.credited == earlier.credited
@@ -417,49 +505,48 @@ fn Account.apply(edit self, award: Award) {
           and line.paid + line.lapsed >= earlier.paid + earlier.lapsed))
   }
 
-  claim if every at, line in old @lines { @lines[at].entitled >= line.entitled } {
-    every at, line in old @lines { @lines[at].lapsed == line.lapsed }
+  claim if every at, line in old lines { lines[at].entitled == line.entitled } {
+    every at, line in old lines { lines[at].lapsed == line.lapsed }
   }
 
-  (unraised, now) = (copy @lines, @current_month())
-  @awards.push(award)
-  raise_months(edit @lines, edit @freed, award, now)
-  @undecided = @lines.sum(line => line.overpaid.undecided)
-  @to_recover = @lines.sum(line => line.overpaid.to_recover)
-  @written_off = @lines.sum(line => line.overpaid.written_off)
-  first_owed =
-    @lines.find_where(line => line.owed() > unraised[position(unraised, line.month)].owed())
-  if first_owed is some(at) { reopen_from(edit @lines, at, now) }
-
-  earlier = copy @lines
+  earlier = copy lines
   var given_back = 0
-  for edit line in @lines {
-    invariant @undecided + @lines.sum(each => each.paid)
-      == old @undecided + (old @lines).sum(each => each.paid)
-    invariant given_back + @lines.sum(each => each.withheld)
-      == (old @lines).sum(each => each.withheld)
+  for edit line in lines {
+    invariant given_back + lines.sum(each => each.withheld) == earlier.sum(each => each.withheld)
 
     if not award.covers(line.month) { continue }
     changed = line.with_entitlement(award.amount)
-    @undecided += line.paid - changed.paid
     given_back += line.withheld - changed.withheld
     line = changed
   }
 
-  prove every at, line in @lines {
+  prove every at, line in lines {
     line.entitled < earlier[at].entitled
       or (line.spare() == earlier[at].spare() and line.lapsed == earlier[at].lapsed)
   }
 
-  lowered = copy @lines
-  @undecided -= pay_past_months(edit @lines, earlier, now)
-  prove @lines.sum(line => line.collected) == (old @lines).sum(line => line.collected)
-  prove every stage: Stage { total_at(@lines, stage) == total_at(old @lines, stage) }
-  proof spare_adds_up(@lines)
-  mark_overpaid(edit @lines, :undecided)
-  note_lowering(edit @lines, edit @freed, earlier, lowered)
-  move_overpaid(edit @lines, given_back, from: :recovered, to: :to_recover)
-  @to_recover += given_back
+  lowered = copy lines
+  pay_past_months(edit lines, earlier, now)
+  prove lines.sum(line => line.collected) == earlier.sum(line => line.collected)
+  prove every stage: Stage { total_at(lines, stage) == total_at(earlier, stage) }
+  prove ever_lapsed(lines) == ever_lapsed(earlier)
+  spec passed_on = lines
+  prove every at, line in passed_on { line.has_caught_up_from(lowered[at]) }
+  prove lines.sum(line => line.withheld) + given_back == earlier.sum(line => line.withheld)
+  mark_overpaid(edit lines, :undecided)
+  spec marked = lines
+  note_lowering(edit lines, edit freed, earlier, lowered)
+  prove every at in 0..=lines.size {
+    lines[at..].sum(line => line.spare()) == marked[at..].sum(line => line.spare())
+  }
+
+  prove lines.sum(line => line.spare()) == 0
+  prove has_same_totals(lines, marked)
+  prove every stage: Stage { total_at(lines, stage) == total_at(marked, stage) }
+  prove total_at(lines, :recovered) == total_at(earlier, :recovered)
+  prove total_at(lines, :to_recover) == total_at(earlier, :to_recover)
+  move_overpaid(edit lines, given_back, from: :recovered, to: :to_recover)
+  prove every at, line in lines { line.has_caught_up_from(lowered[at]) }
 }
 
 // Whether the lines differ only in that more has been paid, perhaps of what had lapsed.
@@ -476,9 +563,9 @@ spec fn Line.has_caught_up_from(self, other: Line) -> Bool {
 }
 
 // Passes the money that months have given up since `earlier` on to later months that are past their
-// date, whether they've lapsed or are held, and returns how much that was. Its lists would have
-// paid those if the award had been right at the time.
-fn pay_past_months(edit lines: List<Line>, earlier: [Line], now: Month) -> Int {
+// date, whether they've lapsed or are held. Its lists would have paid those if the award had been
+// right at the time.
+fn pay_past_months(edit lines: List<Line>, earlier: [Line], now: Month) {
   proved require lines.size == earlier.size
   proved require every at in 0..earlier.size { earlier[at..].sum(line => line.spare()) >= 0 }
   proved require every at, line in lines { line.spare() >= earlier[at].spare() }
@@ -489,27 +576,23 @@ fn pay_past_months(edit lines: List<Line>, earlier: [Line], now: Month) -> Int {
   }
 
   claim every at in 0..lines.size { lines[at..].sum(line => line.spare()) >= 0 }
-  claim lines.sum(line => line.paid) == (old lines).sum(line => line.paid) + result
-  claim 0 <= result <= (old lines).sum(line => line.spare()) - earlier.sum(line => line.spare())
+  claim ever_lapsed(lines) == ever_lapsed(old lines)
   claim if every at, line in old lines { line.spare() == earlier[at].spare() } {
     lines == old lines
   }
 
-  var freed = 0, passed_on = 0
+  var freed = 0
 
   // What the lists from this line's month on had paid to older months.
   var from_later_lists = earlier.sum(line => line.spare())
   for at in 0..lines.size {
     invariant lines.size == (old lines).size and lines[at..] == (old lines)[at..]
     invariant from_later_lists == earlier[at..].sum(line => line.spare())
-    invariant lines.sum(line => line.paid) == (old lines).sum(line => line.paid) + passed_on
-    invariant passed_on >= 0 and freed >= 0
+    invariant freed >= 0
     invariant if every i, line in old lines { line.spare() == earlier[i].spare() } {
       freed == 0 and lines == old lines
     }
 
-    invariant passed_on + freed
-      <= (old lines)[..at].sum(line => line.spare()) - earlier[..at].sum(line => line.spare())
     invariant every i in 0..at {
       lines[i..].sum(line => line.spare())
         >= freed + (old lines)[at..].sum(line => line.spare()) - from_later_lists
@@ -520,15 +603,12 @@ fn pay_past_months(edit lines: List<Line>, earlier: [Line], now: Month) -> Int {
     from_later_lists -= earlier[at].spare()
     amount = if line.collect_by < now { min(freed, line.lapsed + line.owed()) } else { 0 }
     spec before = lines
-    lines[at].paid += amount
-    lines[at].lapsed -= min(amount, line.lapsed)
-    lines[at].unlapsed += min(amount, line.lapsed)
+    lapsed = max(line.lapsed - amount, 0)
+    unlapsed = line.unlapsed + line.lapsed - lapsed
+    lines[at] = Line { ..line, paid: line.paid + amount, lapsed, unlapsed }
     freed -= amount
-    passed_on += amount
     proof one_line_changes_spare(before, lines, at)
   }
-
-  passed_on
 }
 
 // Money that was overpaid may turn out to have been due after all. What has been recovered or
@@ -539,6 +619,7 @@ fn Account.reassign_overpayment(edit self) {
     and @instalment == old @instalment
   claim @undecided <= old @undecided and @to_recover <= old @to_recover
   claim @approved() <= (old self).approved()
+  claim ever_lapsed(@lines) == ever_lapsed(old @lines)
   claim @net_owed() == (old self).net_owed() and @has_nothing_to_cancel()
   claim @lines.sum(line => line.credited) == (old @lines).sum(line => line.credited)
   claim @lines.size == (old @lines).size
@@ -748,8 +829,24 @@ pub fn Account.credit(edit self, list_month: Month, amount: Amount) {
   @lines[at].credited += amount
   reopen_from(edit @lines, at, @current_month())
   @reassign_overpayment()
+  prove every i, line in @lines {
+    line.month == (old @lines)[i].month
+      and line.minimum == (old @lines)[i].minimum
+      and line.withheld == (old @lines)[i].withheld
+      and line.overpaid.written_off == (old @lines)[i].overpaid.written_off
+  }
+
+  prove amount > 0 or @lines[at].owed() <= owed
   owed_again = max(@lines[at].owed() - owed, 0)
   @written_off -= cancel_write_offs(edit @lines, at, owed_again)
+  prove @lines.sum(line => line.credited) == (old @lines).sum(line => line.credited) + amount
+  prove every i, line in old @lines {
+    Int(line.month) - Int(@lines[0].month) == i
+      and @lines[i].minimum == line.minimum
+      and @lines[i].withheld == line.withheld
+      and (amount > 0 or @lines[i].overpaid.written_off == line.overpaid.written_off)
+  }
+
   follow_up(edit @freed, @lines, rejected: list_month)
 }
 

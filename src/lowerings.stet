@@ -12,7 +12,17 @@ pub data Freed {
 
 fn position(lines: [Line], month: Month) -> Int { Int(month - lines[0].month) }
 
+// The part of it that was written off.
+spec fn forgiven(freed: [Freed]) -> Int {
+  freed.sum(money => if money.stage == :written_off { money.amount } else { 0 })
+}
+
+// What has lapsed, and what will lapse again if every lowered award is put back.
+spec fn ever_lapsed(lines: [Line]) -> Int { lines.sum(line => line.lapsed + line.unlapsed) }
+
 fn note(edit freed: List<Freed>, money: Freed) {
+  claim money.stage is not none or forgiven(freed) == forgiven(old freed)
+
   if money.amount == 0 { return }
   same = freed.find_where(each => Freed { ..each, amount: money.amount } == money)
   if same is some(at) { freed[at].amount += money.amount } else { freed.push(money) }
@@ -26,6 +36,9 @@ fn note_lowering(
   earlier: [Line],
   lowered: [Line],
 ) {
+  claim ever_lapsed(lines) == ever_lapsed(old lines) and lines.size == (old lines).size
+  claim every at, line in lines { line == Line { ..(old lines)[at], unlapsed: line.unlapsed } }
+
   var given_up = List.filled_by(lines.size, at => earlier[at].paid - lowered[at].paid)
   for at in 0..lines.size {
     var unlapsed = lowered[at].lapsed - lines[at].lapsed
@@ -199,31 +212,109 @@ fn Freed.may_be(self, list: Month, stage: Stage, rejected: Month?) -> Bool {
   }
 }
 
+// Whether the lines differ only in that overpayments have paid the one at that position.
+spec fn has_cancelled(lines: [Line], earlier: [Line], at: Int) -> Bool {
+  lines.size == earlier.size and every i, line in lines {
+    line.has_terms_of(earlier[i])
+      and line.overpaid.is_left_of(earlier[i].overpaid)
+      and if i == at { line.paid >= earlier[i].paid } else { line.paid == earlier[i].paid }
+  }
+}
+
+spec fn Overpaid.is_left_of(self, earlier: Overpaid) -> Bool {
+  @to_recover <= earlier.to_recover
+    and @recovered == earlier.recovered
+    and @written_off <= earlier.written_off
+}
+
+// What was written off for another cause than a lowering.
+spec fn other_write_offs(lines: [Line], freed: [Freed]) -> Int {
+  lines.sum(line => line.overpaid.written_off) - forgiven(freed)
+}
+
 // Raises the months that the award adds to. Each first undoes what its lowerings did, and the rest
 // is owed.
 fn raise_months(edit lines: List<Line>, edit freed: List<Freed>, award: Award, now: Month) {
+  proved require is_balanced(lines)
+
+  claim is_balanced(lines) and lines.size == (old lines).size
+  claim other_write_offs(lines, freed) >= other_write_offs(old lines, old freed)
+  claim ever_lapsed(lines) == ever_lapsed(old lines)
+  claim every at, line in lines { line.is_raised_from((old lines)[at], award) }
+
   for at in 0..lines.size {
+    invariant is_balanced(lines) and lines.size == (old lines).size
+    invariant other_write_offs(lines, freed) >= other_write_offs(old lines, old freed)
+    invariant ever_lapsed(lines) == ever_lapsed(old lines)
+    invariant every i in 0..at { lines[i].is_raised_from((old lines)[i], award) }
+    invariant every i in at..lines.size {
+      lines[i].has_grant_of((old lines)[i])
+        and lines[i].overpaid.is_left_of((old lines)[i].overpaid)
+    }
+
     added = award.amount - lines[at].entitled
     if added <= 0 or not award.covers(lines[at].month) { continue }
-    lines[at].entitled = award.amount
+    spec before = lines
+    lines[at] = lines[at].with_entitlement(award.amount)
+    proof one_line_changes_spare(before, lines, at)
     made_good = make_good(edit lines, edit freed, at, added)
     lapse_again(edit lines, edit freed, at, added - made_good, now)
   }
 }
 
+spec fn Line.is_raised_from(self, earlier: Line, award: Award) -> Bool {
+  @has_history_of(earlier)
+    and @overpaid.is_left_of(earlier.overpaid)
+    and if award.covers(@month) and award.amount > earlier.entitled {
+      @entitled == award.amount
+        and @paid >= earlier.paid
+        and earlier.lapsed <= @lapsed <= earlier.lapsed + earlier.unlapsed
+    } else {
+      @entitled == earlier.entitled and @paid == earlier.paid and @lapsed == earlier.lapsed
+    }
+}
+
+// Whether they have the same in all that a raise leaves alone.
+spec fn Line.has_history_of(self, other: Line) -> Bool {
+  @month == other.month
+    and @collect_by == other.collect_by
+    and @minimum == other.minimum
+    and @withheld == other.withheld
+    and @credited == other.credited
+    and @collected == other.collected
+}
+
 // Makes good up to `limit` of the money that a month gave up, and returns how much that was. The
 // month is paid what's still an overpayment, and is owed what was recovered or went elsewhere.
 fn make_good(edit lines: List<Line>, edit freed: List<Freed>, at: Int, limit: Cents) -> Int {
+  proved require is_balanced(lines) and 0 <= at < lines.size and limit <= lines[at].owed()
+
+  claim is_balanced(lines) and has_cancelled(lines, old lines, at)
+  claim lines[at].paid - (old lines)[at].paid <= result <= limit
+  claim other_write_offs(lines, freed) >= other_write_offs(old lines, old freed)
+
   month = lines[at].month
   var left: Int = limit
   for stage in [Stage.undecided, Stage.to_recover, Stage.written_off] {
-    for edit money in freed {
-      if money.month != month or money.stage != stage { continue }
-      left -= cancel(edit lines, edit money, at, left)
+    invariant is_balanced(lines) and has_cancelled(lines, old lines, at)
+    invariant 0 <= left <= limit - (lines[at].paid - (old lines)[at].paid)
+    invariant other_write_offs(lines, freed) >= other_write_offs(old lines, old freed)
+
+    for i in 0..freed.size {
+      invariant is_balanced(lines) and has_cancelled(lines, old lines, at)
+      invariant 0 <= left <= limit - (lines[at].paid - (old lines)[at].paid)
+      invariant other_write_offs(lines, freed) >= other_write_offs(old lines, old freed)
+
+      if freed[i].month != month or freed[i].stage != stage { continue }
+      left -= cancel(edit lines, edit freed, i, at, left)
     }
   }
 
   for i in 0..freed.size {
+    invariant is_balanced(lines) and has_cancelled(lines, old lines, at)
+    invariant 0 <= left <= limit - (lines[at].paid - (old lines)[at].paid)
+    invariant other_write_offs(lines, freed) >= other_write_offs(old lines, old freed)
+
     if freed[i].month != month { continue }
     money = Freed { ..freed[i], amount: min(left, freed[i].amount) }
     freed[i].amount -= money.amount
@@ -237,13 +328,23 @@ fn make_good(edit lines: List<Line>, edit freed: List<Freed>, at: Int, limit: Ce
 // A month's money has gone elsewhere. If another lowering's money could have gone there instead and
 // was written off, the two change places, and the month is paid with that.
 fn trade(edit lines: List<Line>, edit freed: List<Freed>, at: Int, gone: Freed) {
+  proved require is_balanced(lines) and 0 <= at < lines.size and gone.amount <= lines[at].owed()
+
+  claim is_balanced(lines) and has_cancelled(lines, old lines, at)
+  claim lines[at].paid - (old lines)[at].paid <= gone.amount
+  claim other_write_offs(lines, freed) >= other_write_offs(old lines, old freed)
+
   var left: Int = gone.amount
   for i in 0..freed.size {
+    invariant is_balanced(lines) and has_cancelled(lines, old lines, at)
+    invariant 0 <= left == gone.amount - (lines[at].paid - (old lines)[at].paid)
+    invariant other_write_offs(lines, freed) >= other_write_offs(old lines, old freed)
+
     if left == 0 { break }
     Freed { month, list, stage, .. } = copy freed[i]
     if stage != :written_off or not (month <= gone.list <= list) { continue }
-    amount = cancel(edit lines, edit freed[i], at, left)
-    note(edit freed, Freed { ..gone, month, amount })
+    amount = cancel(edit lines, edit freed, i, at, left)
+    note(edit freed, Freed { month, list: gone.list, stage: none, amount })
     left -= amount
   }
 }
@@ -252,37 +353,94 @@ fn trade(edit lines: List<Line>, edit freed: List<Freed>, at: Int, gone: Freed) 
 // money that could have paid it, so an older month's lowering pays what it can, as it would have if
 // this month hadn't been lowered too.
 fn lapse_again(edit lines: List<Line>, edit freed: List<Freed>, at: Int, limit: Cents, now: Month) {
-  Line { month, collect_by, unlapsed, .. } = lines[at]
-  var left = min(limit, unlapsed)
+  proved require is_balanced(lines) and 0 <= at < lines.size and limit <= lines[at].owed()
+
+  claim is_balanced(lines) and lines.size == (old lines).size
+  claim other_write_offs(lines, freed) >= other_write_offs(old lines, old freed)
+  claim ever_lapsed(lines) == ever_lapsed(old lines)
+  claim every i, line in lines { line.is_beside((old lines)[i], i, at) }
+
+  // None of it is left owed.
+  claim lines[at].owed() == (old lines)[at].owed() - min(limit, (old lines)[at].unlapsed)
+  claim lines[at].paid >= (old lines)[at].paid and lines[at].lapsed >= (old lines)[at].lapsed
+
+  var left = min(limit, lines[at].unlapsed)
   lines[at].unlapsed -= left
-  for edit money in freed {
-    if left == 0 or now <= collect_by { break }
-    if money.month >= month or money.stage is not some(:undecided | :to_recover) { continue }
-    amount = cancel(edit lines, edit money, at, left)
-    lines[position(lines, money.month)].unlapsed += amount
+  for i in 0..freed.size {
+    invariant is_balanced(lines) and lines.size == (old lines).size
+    invariant other_write_offs(lines, freed) >= other_write_offs(old lines, old freed)
+    invariant left >= 0 and ever_lapsed(lines) + left == ever_lapsed(old lines)
+    invariant every j, line in lines { line.is_beside((old lines)[j], j, at) }
+    invariant lines[at].paid + left == (old lines)[at].paid + min(limit, (old lines)[at].unlapsed)
+    invariant lines[at].paid >= (old lines)[at].paid and lines[at].lapsed == (old lines)[at].lapsed
+
+    if left == 0 or now <= lines[at].collect_by { break }
+    from = position(lines, freed[i].month)
+    if from >= at or freed[i].stage is not some(:undecided | :to_recover) { continue }
+    amount = cancel(edit lines, edit freed, i, at, left)
+    spec before = lines
+    lines[from].unlapsed += amount
+    proof one_line_changes_spare(before, lines, from)
     left -= amount
   }
 
+  spec unlapsed = lines
   lines[at].lapsed += left
+  proof one_line_changes_spare(unlapsed, lines, at)
 }
 
-// Pays a month up to `limit` of that overpayment, and returns how much that was.
-fn cancel(edit lines: List<Line>, edit money: Freed, at: Int, limit: Cents) -> Cents {
+// What lapsing the line at `at` again leaves alone of this one, which is at `i`.
+spec fn Line.is_beside(self, earlier: Line, i: Int, at: Int) -> Bool {
+  @has_history_of(earlier)
+    and @entitled == earlier.entitled
+    and @overpaid.is_left_of(earlier.overpaid)
+    and (i == at or (@paid == earlier.paid and @lapsed == earlier.lapsed))
+    and (i <= at or @unlapsed == earlier.unlapsed)
+}
+
+// Pays the month at `at` up to `limit` of the overpayment `freed[which]`, and returns how much.
+fn cancel(
+  edit lines: List<Line>,
+  edit freed: List<Freed>,
+  which: Int,
+  at: Int,
+  limit: Cents,
+) -> Cents {
+  proved require is_balanced(lines) and 0 <= at < lines.size and limit <= lines[at].owed()
+
+  claim is_balanced(lines) and has_cancelled(lines, old lines, at)
+  claim lines[at].paid - (old lines)[at].paid == result <= limit
+  claim other_write_offs(lines, freed) >= other_write_offs(old lines, old freed)
+  claim ever_lapsed(lines) == ever_lapsed(old lines)
+
+  money = copy freed[which]
   stage = money.stage else panic("it's an overpayment")
+  if stage == :recovered { panic("what was recovered can't be cancelled") }
   list = position(lines, money.list)
   most = payable_by(lines, list, at, min(limit, money.amount))
+  spec before = lines
   amount = lines[list].overpaid.draw(stage, most)
+  proof one_line_changes_spare(before, lines, list)
+  spec between = lines
   lines[at].paid += amount
-  money.amount -= amount
+  proof one_line_changes_spare(between, lines, at)
+  freed[which].amount -= amount
   amount
 }
 
 // How much of `limit` the money of one month's lists can pay another month. It can only pay a later
 // month by freeing the money of later lists that's paying older ones.
 fn payable_by(lines: [Line], list: Int, at: Int, limit: Cents) -> Cents {
+  require 0 <= list < lines.size and 0 <= at < lines.size
+  claim result <= limit
+  claim every from in list + 1..at + 1 { result <= lines[from..].sum(line => line.spare()) }
+
   if at <= list { return limit }
   var most = limit, spare = lines[at + 1..].sum(line => line.spare())
   for from in reverse list + 1..at + 1 {
+    invariant spare == lines[from..].sum(line => line.spare()) and most <= limit
+    invariant every i in from..at + 1 { most <= lines[i..].sum(line => line.spare()) }
+
     spare += lines[from].spare()
     most = min(most, spare)
   }

@@ -54,6 +54,7 @@ spec fn Line.has_terms_of(self, other: Line) -> Bool {
     and @withheld == other.withheld
     and @credited == other.credited
     and @lapsed == other.lapsed
+    and @unlapsed == other.unlapsed
     and @collected == other.collected
 }
 
@@ -73,6 +74,13 @@ spec fn has_same_totals(lines: [Line], earlier: [Line]) -> Bool {
     and lines.sum(line => line.credited) == earlier.sum(line => line.credited)
     and lines.sum(line => line.paid) == earlier.sum(line => line.paid)
     and lines.sum(line => line.withheld) == earlier.sum(line => line.withheld)
+}
+
+// Whether all the money is accounted for, and no month is paid by an older list's.
+spec fn is_balanced(lines: [Line]) -> Bool {
+  lines.sum(line => line.spare()) == 0
+    and lines.sum(line => line.withheld) == lines.sum(line => line.overpaid.recovered)
+    and every at in 0..lines.size { lines[at..].sum(line => line.spare()) >= 0 }
 }
 
 // Whether no overpayment at that stage could pay a month that can still be collected.
