@@ -373,6 +373,11 @@ pub fn Account.add_award(edit self, award: Award) -> Int {
     every at, earlier in old @lines { @lines_from(old self)[at].lapsed >= earlier.lapsed }
   }
 
+  // If no lowering has freed any money, a raise lapses all of that again before more is owed.
+  claim if (old @freed).is_empty() {
+    every at, earlier in old @lines { @lines_from(old self)[at].revives_nothing_of(earlier) }
+  }
+
   // No award takes more from a month, or adds to what a supervisor has decided on.
   claim every at, earlier in old @lines {
     @lines_from(old self)[at].withheld <= earlier.withheld
@@ -425,6 +430,10 @@ fn Account.apply(edit self, award: Award) {
 
   claim if every at, line in old @lines { @lines[at].entitled >= line.entitled } {
     every at, line in old @lines { @lines[at].lapsed >= line.lapsed }
+  }
+
+  claim if (old @freed).is_empty() {
+    every at, line in @lines { line.revives_nothing_of((old @lines)[at]) }
   }
 
   (earlier, now) = (copy @lines, @current_month())

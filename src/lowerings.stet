@@ -241,12 +241,19 @@ fn raise_months(edit lines: List<Line>, edit freed: List<Freed>, award: Award, n
   claim other_write_offs(lines, freed) >= other_write_offs(old lines, old freed)
   claim ever_lapsed(lines) == ever_lapsed(old lines)
   claim every at, line in lines { line.is_raised_from((old lines)[at], award) }
+  claim if (old freed).is_empty() {
+    every at, line in lines { line.revives_nothing_of((old lines)[at]) }
+  }
 
   for at in 0..lines.size {
     invariant is_balanced(lines) and lines.size == (old lines).size
     invariant other_write_offs(lines, freed) >= other_write_offs(old lines, old freed)
     invariant ever_lapsed(lines) == ever_lapsed(old lines)
     invariant every i in 0..at { lines[i].is_raised_from((old lines)[i], award) }
+    invariant if (old freed).is_empty() {
+      freed.is_empty() and every i in 0..at { lines[i].revives_nothing_of((old lines)[i]) }
+    }
+
     invariant every i in at..lines.size {
       lines[i].has_grant_of((old lines)[i])
         and lines[i].overpaid.is_left_of((old lines)[i].overpaid)
@@ -260,6 +267,12 @@ fn raise_months(edit lines: List<Line>, edit freed: List<Freed>, award: Award, n
     made_good = make_good(edit lines, edit freed, at, added)
     lapse_again(edit lines, edit freed, at, added - made_good, now)
   }
+}
+
+// Whether it's only owed more by what a raise adds beyond all that lowerings took off what had
+// lapsed.
+spec fn Line.revives_nothing_of(self, earlier: Line) -> Bool {
+  @owed() <= earlier.owed() + max(@entitled - earlier.entitled - earlier.unlapsed, 0)
 }
 
 spec fn Line.is_raised_from(self, earlier: Line, award: Award) -> Bool {
@@ -291,6 +304,7 @@ fn make_good(edit lines: List<Line>, edit freed: List<Freed>, at: Int, limit: Ce
 
   claim is_balanced(lines) and has_cancelled(lines, old lines, at)
   claim lines[at].paid - (old lines)[at].paid <= result <= limit
+  claim if (old freed).is_empty() { result == 0 and freed.is_empty() }
   claim other_write_offs(lines, freed) >= other_write_offs(old lines, old freed)
 
   month = lines[at].month
@@ -359,6 +373,8 @@ fn lapse_again(edit lines: List<Line>, edit freed: List<Freed>, at: Int, limit: 
   claim other_write_offs(lines, freed) >= other_write_offs(old lines, old freed)
   claim ever_lapsed(lines) == ever_lapsed(old lines)
   claim every i, line in lines { line.is_beside((old lines)[i], i, at) }
+
+  claim if (old freed).is_empty() { freed.is_empty() }
 
   // None of it is left owed.
   claim lines[at].owed() == (old lines)[at].owed() - min(limit, (old lines)[at].unlapsed)
