@@ -11,6 +11,7 @@ import web
 const people = 2_000
 const batch_size = 500
 const months = 121
+const max_awards = 200
 const grant = 200_000
 const supervisor_token = "sipho-token-0123456789"
 
@@ -18,14 +19,15 @@ data Made is Json { id: Text }
 data Point is Json { id: Text, token: Text }
 data Details is Json { name: Text, id_number: Text, pay_points: List<Text> }
 data Award is Json { from: time.YearMonth, amount: Int }
-data Awarded is Json { back_pay: Int }
+data Awarded is Json { back_pay: Int, owed: Int }
 data Entry { beneficiary: Text, id_number: Text, due: Int }
 data PayList is Json { id: Text, total: Int, entries: List<Entry> }
 data Paid { receipt: Text, beneficiary: Text, collector: Text, paid_on: time.Date, amount: Int }
 data Upload is Json { payments: List<Paid> }
 data Acknowledgement { outcome: Text }
 data Uploaded is Json { payments: List<Acknowledgement> }
-data Conflict { amount: Int }
+data Payments is Json { items: List<Made> }
+data Conflict is Json { id: Text, beneficiary: Text, amount: Int }
 data Conflicts is Json { items: List<Conflict> }
 
 fn check(holds: Bool, what: Str) {
@@ -56,15 +58,16 @@ fn client(token: Str) -> web.Client {
 
 fn today() -> time.Date { time.date(Clock.now() + 2h) }
 
+// Awards that much for all ten years.
+fn award(staff: web.Client, id: Str, amount: Int) -> Awarded {
+  from = today().year_month().plus_months(1 - months) else panic("that's a month")
+  staff.post_json<Awarded>("/beneficiaries/{id}/awards", json.encode(Award { from, amount }))
+}
+
 fn enroll(staff: web.Client, number: Int, pay_points: [Text]) {
   details = Details { name: "N".repeat(200), id_number: number.zero_pad(13), pay_points }
   id = staff.post_json<Made>("/beneficiaries", json.encode(details)).id
-  from = today().year_month().plus_months(1 - months) else panic("that's a month")
-  awarded = staff.post_json<Awarded>("/beneficiaries/{id}/awards", json.encode(Award {
-    from,
-    amount: grant,
-  }))
-
+  awarded = award(staff, id, grant)
   check(awarded.back_pay == (months - 1) * grant, "all but this month is back pay")
 }
 
@@ -85,6 +88,20 @@ fn upload(point: web.Client, list: PayList, paid_on: time.Date, outcome: Str) {
       "each is {outcome}",
     )
   }
+}
+
+// Someone has collected everything twice. Their grant is lowered until they have room for just one
+// more award, all that's overpaid is written off, and the grant is put back.
+fn lower_and_put_back(staff: web.Client, conflict: Conflict) {
+  id = conflict.beneficiary
+  for left in reverse 0..max_awards - 2 { _ = award(staff, id, left * 1_000) }
+  write_off = json.object().put("action", "write_off").put("amount", 2 * conflict.amount).finish()
+  _ = staff.post_json<Made>("/conflicts/{conflict.id}/decision", write_off)
+  check(award(staff, id, grant).owed == 0, "nothing is paid again")
+
+  payment = staff.get_json<Payments>("/beneficiaries/{id}/payments").items[0].id
+  queried = staff.post_json<Conflict>("/payments/{payment}/query", "\{}")
+  check(queried.amount == conflict.amount, "a payment can be queried")
 }
 
 fn main() {
@@ -119,5 +136,6 @@ fn main() {
   upload(there, second, paid_on, "recorded")
   conflicts = staff.get_json<Conflicts>("/conflicts?limit=200").items
   check(conflicts.count(each => each.amount == months * grant) == 200, "they were collected twice")
+  lower_and_put_back(staff, conflicts[0])
   check(exec.stop(server, :term, 10s) is :exited(0), "the service stops cleanly")
 }
