@@ -30,6 +30,10 @@ If your data is from a build that didn't record the protected minimum, take a ba
 `PROTECTED_MINIMUM` as it was for the first start. That value is used for all the months so far that
 weren't saved. The older build can't read the data afterward.
 
+Take a backup too before upgrading from a build that couldn't query any payment, since that one won't
+start on this one's data. A lowering that it saved isn't undone when the award is put back, so what
+had lapsed or was written off is then owed again.
+
 This enters a pensioner, and pays her month from a list:
 
 ```sh
@@ -62,7 +66,7 @@ send a write again should give it an `Idempotency-Key` header.
 |-|-|
 | `POST /beneficiaries`, `PUT /beneficiaries/:id` | `name`, `id_number`, `pay_points` |
 | `GET /beneficiaries`, `GET /beneficiaries/:id` | Search with `?id_number=` |
-| `POST /beneficiaries/:id/awards` | `from`, `through?`, `amount`. Returns the `back_pay` |
+| `POST /beneficiaries/:id/awards` | `from`, `through?`, `amount`. Returns the `back_pay`, which leaves out what lapses again |
 | `POST /beneficiaries/:id/stand-ins` | `name`, `id_number`, `from`, `through?` |
 | `POST /beneficiaries/:id/stand-ins/:stand_in_id/end` | `through`, their last day |
 | `GET /beneficiaries/:id/statement` | Each month's amounts, the awards, and any overpayment |
@@ -123,22 +127,29 @@ are those of the rules in NOTES.md.
   payment adds just that amount to what's owed, or takes it off what's to repay or was written off.
   Its month is owed no more than before while that month's lists, or the next three months', have a
   write-off left. No route undoes a write-off, except by a supervisor and for no more than they
-  credit to that account.
+  credit to that account, or with a new award and for no more than is put down to its lowerings.
 - **Back pay (7).** Each month is entitled to the last award entered that covers it. Back pay is
-  exactly what a new award adds to earlier months. All of it is owed, unless it cancels an
-  overpayment, and it can be collected for three more months. After an award or a rejection, no month
-  is left to collect while money from its own or a later list is undecided or still to be recovered.
-  Which months an award covers is only tested.
+  exactly what a new award adds to earlier months, less what lapses again. All of it is owed, unless
+  it cancels an overpayment, and a month that's owed more can be collected for three more months.
+  After an award or a rejection, no month is left to collect while money from its own or a later list
+  is undecided or still to be recovered. Which months an award covers is only tested.
+- **Queries (8).** A supervisor's query changes nothing but the conflicts, and is refused just when
+  the payment is unknown or rejected.
+- **Putting an award back (9).** All that an award takes off the lapsed total is kept to lapse again,
+  and an award lapses nothing else. If lowerings have freed no money that's still to be made good, a
+  raise lapses that again before the month is owed more. Which overpayments are put down to a
+  lowering, and that a raise cancels them and then lapses the rest, are only tested.
 - **Upgrading** an older account never panics, and changes none of its months' amounts or its totals.
 
 ### Checked on every change
 
 A change that fails one of these is refused. They aren't proved.
 
-- An account's total matches its payments, and its credits match its rejected payments.
+- An account's total matches its payments, and its credits match its rejected payments, so none is
+  credited twice.
 - A new payment is charged to its beneficiary, or is queried if there's none.
 - Nothing that's saved withholds from a month under another minimum than the recorded one, or lapses
-  a month that an unreported list holds.
+  a month that an unreported list holds, apart from what had lapsed before a lowering.
 - An account that's saved with an undecided overpayment has an open conflict.
 - A conflict is only closed by doing what its outcome says, and only a supervisor's decision on its
   conflict rejects a payment.
@@ -152,3 +163,11 @@ comes to the same as lowering it in time (if no month has gone back on the lists
 learns nothing of a grant that isn't on its list, and crashes, retries and uploads at the same time.
 Generated histories of two pay points, with restarts that change the minimum, check the rules from
 outside. test/run.stet runs the built program with a full pay point.
+
+An account whose award is lowered and put back is compared with a twin whose award was left alone,
+with drawn lowerings, decisions, rejections and late uploads. The two can differ after a late upload:
+
+- If it comes after its list's months have lapsed, or after part of the award is back, some of what it
+  overpays may count as having another cause, and if that's written off, more can be owed than
+  the twin is. Only what has lapsed is compared.
+- If a lowered month is held, its overpayment may be put down to that month. No more is owed.
