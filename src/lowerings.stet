@@ -311,14 +311,8 @@ fn make_good(edit lines: List<Line>, edit freed: List<Freed>, at: Int, limit: Ce
   var left: Int = limit
   for stage in [Stage.undecided, Stage.to_recover, Stage.written_off] {
     invariant is_balanced(lines) and has_cancelled(lines, old lines, at)
-    invariant 0 <= left <= limit - (lines[at].paid - (old lines)[at].paid)
-    invariant other_write_offs(lines, freed) >= other_write_offs(old lines, old freed)
 
     for i in 0..freed.size {
-      invariant is_balanced(lines) and has_cancelled(lines, old lines, at)
-      invariant 0 <= left <= limit - (lines[at].paid - (old lines)[at].paid)
-      invariant other_write_offs(lines, freed) >= other_write_offs(old lines, old freed)
-
       if freed[i].month != month or freed[i].stage != stage { continue }
       left -= cancel(edit lines, edit freed, i, at, left)
     }
@@ -327,7 +321,6 @@ fn make_good(edit lines: List<Line>, edit freed: List<Freed>, at: Int, limit: Ce
   for i in 0..freed.size {
     invariant is_balanced(lines) and has_cancelled(lines, old lines, at)
     invariant 0 <= left <= limit - (lines[at].paid - (old lines)[at].paid)
-    invariant other_write_offs(lines, freed) >= other_write_offs(old lines, old freed)
 
     if freed[i].month != month { continue }
     money = Freed { ..freed[i], amount: min(left, freed[i].amount) }
@@ -350,9 +343,7 @@ fn trade(edit lines: List<Line>, edit freed: List<Freed>, at: Int, gone: Freed) 
 
   var left: Int = gone.amount
   for i in 0..freed.size {
-    invariant is_balanced(lines) and has_cancelled(lines, old lines, at)
     invariant 0 <= left == gone.amount - (lines[at].paid - (old lines)[at].paid)
-    invariant other_write_offs(lines, freed) >= other_write_offs(old lines, old freed)
 
     if left == 0 { break }
     Freed { month, list, stage, .. } = copy freed[i]
@@ -455,7 +446,6 @@ fn payable_by(lines: [Line], list: Int, at: Int, limit: Cents) -> Cents {
   var most = limit, spare = lines[at + 1..].sum(line => line.spare())
   for from in reverse list + 1..at + 1 {
     invariant spare == lines[from..].sum(line => line.spare()) and most <= limit
-    invariant every i in from..at + 1 { most <= lines[i..].sum(line => line.spare()) }
 
     spare += lines[from].spare()
     most = min(most, spare)
