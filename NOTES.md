@@ -13,7 +13,8 @@ Each has the answer that the service uses until you say otherwise.
 2. **Did a lowering cause what a pay point overpays afterward?** Only if the list was issued before
    the lowering, since it went on offering the old amount. That's up to what was taken off the months,
    including any that were held, and not off what had lapsed. What a newer list overpays has another
-   cause, so its write-off stands when the award is put back, and the month is owed.
+   cause, so its write-off stands when the award is put back, and the month is owed. So may part of
+   an older list's, if it's uploaded after its months lapsed, or after part of the award is back.
 
 ## Rules that must always hold
 
@@ -49,8 +50,9 @@ Each has the answer that the service uses until you say otherwise.
   month, even if it was another's that the freed money paid. Only the rest is owed, so a month that
   was stopped before it lapsed, or before it began, is owed in full.
 - If something else has since cancelled part of an overpayment, it's the lowering's part that is left.
-- A month only gets a new date if a raise leaves it owed more, before any other overpayment is
-  cancelled. What was withheld from a lowered month isn't withheld from it again.
+- A raise that only cancels its own lowering's overpayment, or lapses again, gives no month a new date.
+- An instalment that a lowered month gave back isn't withheld from it again when it's put back. It's
+  owed, and is recovered from later months.
 - Lowerings that were entered with a build that didn't record what they did aren't undone.
 
 **Lists and payments**
