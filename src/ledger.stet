@@ -495,6 +495,12 @@ fn lower_months(edit lines: List<Line>, edit freed: List<Freed>, award: Award, n
   claim total_at(lines, :written_off) == total_at(old lines, :written_off)
   claim total_at(lines, :to_recover) + total_at(lines, :recovered)
     == total_at(old lines, :to_recover) + total_at(old lines, :recovered)
+  claim every at, line in old lines {
+    lines[at].has_caught_up_from(
+      if award.covers(line.month) { line.with_entitlement(award.amount) } else { line }
+    )
+  }
+
   claim every at, line in lines {
     earlier = (old lines)[at]
     line.month == earlier.month
