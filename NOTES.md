@@ -4,17 +4,12 @@
 
 Each has the answer that the service uses until you say otherwise.
 
-1. **Should a month lapse again while she's asked to repay money that could have paid it?** No, by
-   rule 5. Say March and April are R2,000 each, she collects R2,000 from April's list, and the rest
-   lapses. Both are stopped, and then put back at R1,000. Month by month, R1,000 would lapse again
-   and R1,000 stay overpaid, though she was handed just what she's awarded. So what an older month's
-   lowering left undecided or to recover pays the later month first, and nothing is lapsed or
-   overpaid. If the older month is put back too, that amount lapses then.
-2. **Did a lowering cause what a pay point overpays afterward?** Only if the list was issued before
-   the lowering, since it went on offering the old amount. That's up to what was taken off the months,
-   including any that were held, and not off what had lapsed. What a newer list overpays has another
-   cause, so its write-off stands when the award is put back, and the month is owed. So may part of
-   an older list's, if it's uploaded after its months lapsed, or after part of the award is back.
+1. **Was cash sent if the sent bags come to R0?** No. A list goes on holding its months only if its
+   `sent` is more than 0 when it's reported on, so a bag that was entered on the wrong list can be
+   recounted to 0 before then. A recount after the report neither starts nor ends a hold.
+2. **Should a list with 200 entries still take a returned bag or a recount?** It doesn't, as the ticket
+   says. So if none of the 200 is a returned bag, the list is never counted, and a hold on its
+   people's months never ends. Nor can a charge on a full list be repaid.
 
 ## Rules that must always hold
 
@@ -31,6 +26,11 @@ Each has the answer that the service uses until you say otherwise.
 8. Querying a payment changes no amount, and no payment is credited twice.
 9. Lowering an award and putting it back never makes owed what had lapsed, or money that the
    beneficiary was handed and has kept.
+10. On a counted list, every cent sent is paid, returned, or in a difference that's waiting or was
+    decided by a supervisor. No bag or payment counts twice.
+11. Once it has reported, a pay point can't lessen its own shortage.
+12. Cash entries and their decisions change no beneficiary's amounts, except that held months lapse
+    when their list settles. No month lapses while such a list holds it.
 
 ## Other rules
 
@@ -49,6 +49,14 @@ Each has the answer that the service uses until you say otherwise.
 - Next, a raise lapses again what lowering that month took off the lapsed total. It's shown in that
   month, even if it was another's that the freed money paid. Only the rest is owed, so a month that
   was stopped before it lapsed, or before it began, is owed in full.
+- A month doesn't lapse again while she's asked to repay money that could have paid it. What an older
+  month's lowering left undecided or to recover pays the later month first. If the older month is put
+  back too, that amount lapses then.
+- A lowering caused what a pay point overpays afterward only if the list was issued before it. That's
+  up to what was taken off the months, including any that were held, and not off what had lapsed.
+  What a newer list overpays has another cause, so its write-off stands when the award is put back,
+  and the month is owed. So may part of an older list's, if it's uploaded after its months lapsed, or
+  after part of the award is back.
 - If something else has since cancelled part of an overpayment, it's the lowering's part that is left.
 - A raise that only cancels its own lowering's overpayment, or lapses again, gives no month a new date.
 - An instalment that a lowered month gave back isn't withheld from it again when it's put back. It's
@@ -67,11 +75,26 @@ Each has the answer that the service uses until you say otherwise.
 - Whether a stand-in was allowed goes by the day of the payment, and not by the list. Ending one in
   the past queries what they collected after that day.
 
+**Cash**
+- A bag is known by its list, its kind and its exact name, so one name can be both sent and returned.
+- A recount is one more entry, and counts toward the 200. One for the bag's current amount gets 200
+  and adds none. An officer's recount gets 403, whatever its amount.
+- A list's `paid` totals the payments that first came with it, unless they're rejected. One that's
+  uploaded after the report counts from when it's first accepted, even if it's queried again. So a
+  late payment to an unknown beneficiary never counts.
+- A list is counted once it's reported on and has a returned bag, even of 0.
+- A list has one open cash conflict at a time, for what's undecided. It can't be decided while any of
+  the list's payments is queried, though it can still clear.
+- A change away from zero is undecided. One toward zero cancels what's undecided, then what's charged,
+  then what's written off or accepted. Anything past zero is a new conflict the other way.
+
 **Lapsing**
 - A month can be collected in that month and the three after it. Back pay gets its three months from
   when it's awarded.
 - A month that's past its date is off new lists. It's shown as `held` until every list issued by
   that date with the beneficiary on it has been reported on, and then it lapses.
+- A list that had cash sent before its report goes on holding until it's first settled, and never
+  holds again after that. A statement's `awaiting` names each pay point once.
 - If a pay point never reports, the months that it might have paid are held for good. Nobody can
   overrule that, but a supervisor can issue a new token to report from paper records.
 - Back pay or a rejected payment gives its month, and the unpaid months after it, a new date.
@@ -106,6 +129,7 @@ Each has the answer that the service uses until you say otherwise.
 - A pay point has up to 2,000 beneficiaries, and an upload up to 500 payments.
 - A pay point may upload any number of payments, since a real one is never refused. A stand-in can't
   be ended from a day that would query some 200,000 of them.
+- A list has up to 200 cash entries, and a bag holds R100,000,000 at most.
 - A beneficiary has up to 10 pay points, 50 stand-ins and 200 awards.
 - An award goes back ten years at most, and a recovery is spread over 120 months at most. An award
   or a payment is R1,000,000 at most, so a list offers a person no more. The rest stays owed.
