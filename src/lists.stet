@@ -45,7 +45,6 @@ fn issue(point: AtPayPoint, request: Request) -> Response {
 
     id = tx.new_id()
     list = PayList { pay_point: tx.user_id, issued_at: tx.now }
-    state.lists.insert(id, list)
     spec before = state
     for beneficiary in state.beneficiaries.all_with_key(it => it.pay_point, tx.user_id).keys() {
       invariant state.has_decided_nothing_since(before)
@@ -62,7 +61,9 @@ fn issue(point: AtPayPoint, request: Request) -> Response {
       })
     }
 
-    Created(reply(state, id, list, tx.now)).respond()
+    issued = reply(state, id, list, tx.now)
+    state.lists.insert(id, PayList { ..list, offered: issued.total })
+    Created(issued).respond()
   })
 }
 

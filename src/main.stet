@@ -9,6 +9,7 @@ import server/rules
 import server/saved_state
 import ./access
 import ./calendar
+import ./cash
 import ./conflicts
 import ./ledger
 import ./payments
@@ -30,6 +31,7 @@ fn add_routes(edit router: http.Router<Text>) {
   stand_ins.add_routes(edit router)
   lists.add_routes(edit router)
   payments.add_routes(edit router)
+  cash.add_routes(edit router)
   conflicts.add_routes(edit router)
   router.health("/healthz", () => true)
 }

@@ -38,6 +38,9 @@ test "each route refuses everyone that it isn't for" {
       "GET /beneficiaries/x/payments",
       "POST /beneficiaries/x/stand-ins",
       "POST /beneficiaries/x/stand-ins/y/end",
+      "GET /lists",
+      "GET /lists/x",
+      "GET /lists/x/payments",
     ]
     expect_refused(anonymous(), for_pay_points, 401)
     expect_refused(anonymous(), for_supervisors, 401)

@@ -20,6 +20,7 @@ pub fn add_routes(edit router: http.Router<Text>) {
   })
 
   router.read("GET /beneficiaries/:id/payments", list_for_beneficiary)
+  router.read("GET /lists/:id/payments", list_for_list)
 }
 
 type Reference = Text where 1 <= it.size <= 64, "must be 1 to 64 bytes of text"
@@ -185,6 +186,19 @@ fn list_for_beneficiary(
   database.read(request, state => {
     if not state.beneficiaries.has(id) { fail error.not_found() }
     rows = state.payments.all_by(it => it.beneficiary).under(id)
+    paging.reply(rows.page(wanted.from, wanted.limit, (key, payment) => reply(key, payment)))
+  })
+}
+
+fn list_for_list(
+  _: Officer,
+  request: Request,
+  id: Str,
+  wanted: paging.Wanted,
+) -> Paged<PaymentReply> {
+  database.read(request, state => {
+    if not state.lists.has(id) { fail error.not_found() }
+    rows = state.payments.all_with_key(it => it.list, id)
     paging.reply(rows.page(wanted.from, wanted.limit, (key, payment) => reply(key, payment)))
   })
 }

@@ -105,6 +105,9 @@ pub fn Download.report(self, payment_count: Int) -> Reply {
   @client.post("/lists/{@id}/report", json.object().put("payment_count", payment_count).finish())
 }
 
+// The list as staff see it.
+pub fn Download.look_up(self) -> Reply { officer().get("/lists/{@id}") }
+
 pub fn open_conflicts() -> Reply { supervisor().get("/conflicts") }
 
 pub fn send_decision(conflict: Str, body: Str) -> Reply {

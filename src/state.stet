@@ -57,15 +57,34 @@ pub BeneficiaryIndexes is store.Indexes<Text, Beneficiary> {
 }
 
 // One download of amounts due.
-pub data PayList { pay_point: Text, issued_at: Moment, reported_at: Moment? = none }
+pub data PayList {
+  pay_point: Text,
+  issued_at: Moment,
+  reported_at: Moment? = none,
+  offered: Int? = none,  // Its total when it was issued. Older builds didn't save it.
+}
 
 pub fn PayList.month(self) -> Month { calendar.this_month(@issued_at) }
 
-pub data PayListIndexes { unreported: store.Index<Text> }
+pub type ListStatus = unreported | uncounted
+
+pub fn PayList.status(self) -> ListStatus {
+  if @reported_at is none { :unreported } else { :uncounted }
+}
+
+pub data PayListIndexes {
+  unreported: store.Index<Text>,  // by pay point
+  pay_point: store.Index<Text>,
+  status: store.Index<Text>,
+  pay_point_and_status: store.Index<(Text, Text)>,
+}
 
 pub PayListIndexes is store.Indexes<Text, PayList> {
   fn add_keys(edit self, _id: Text, list: PayList) {
     if list.reported_at is none { @unreported.add_unique(list.pay_point) }
+    @pay_point.add(list.pay_point)
+    @status.add(list.status().name)
+    @pay_point_and_status.add((list.pay_point, list.status().name))
   }
 }
 
