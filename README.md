@@ -72,7 +72,7 @@ send a write again should give it an `Idempotency-Key` header.
 | `GET /beneficiaries/:id/statement` | Each month's amounts, the awards, and any overpayment |
 | `GET /beneficiaries/:id/payments` | Each payment, and the months that it paid |
 | `GET /pay-points` | Each one, with its `unreported_list` if it has one |
-| `GET /lists/:id` | `id`, `pay_point`, `month`, `status` and `offered`, its total when it was issued |
+| `GET /lists/:id` | `id`, `pay_point`, `month`, `status`, `offered` (its total when it was issued) and `paid` |
 | `GET /lists` | The same, oldest first. Filter with `?pay_point=`, `?status=` or both |
 | `GET /lists/:id/payments` | The payments that first came with it |
 

@@ -6,29 +6,37 @@ import server/http { Request }
 import server/verbs { Verbs }
 import ./access { Officer }
 import ./paging { Paged }
-import ./state { database, ListStatus, PayList }
+import ./state { database, ListStatus, PayList, State }
 
 pub fn add_routes(edit router: http.Router<Text>) {
   router.read("GET /lists", list_all)
   router.read("GET /lists/:id", show)
 }
 
-data Summary { id: Text, pay_point: Text, month: time.YearMonth, status: ListStatus, offered: Int? }
+data Summary {
+  id: Text,
+  pay_point: Text,
+  month: time.YearMonth,
+  status: ListStatus,
+  offered: Int?,
+  paid: Int,
+}
 
 Summary is Json { writes_null = true }
 
-fn summary(id: Str, list: PayList) -> Summary {
+fn summary(state: State, id: Str, list: PayList) -> Summary {
   Summary {
     id,
     pay_point: list.pay_point,
     month: list.month().written(),
     status: list.status(),
     offered: list.offered,
+    paid: state.paid_from(id),
   }
 }
 
 fn show(_: Officer, request: Request, id: Str) -> Summary {
-  database.read(request, state => summary(id, error.found(state.lists.get(id))))
+  database.read(request, state => summary(state, id, error.found(state.lists.get(id))))
 }
 
 data Filter is http.Query { pay_point: Text?, status: ListStatus? }
@@ -43,11 +51,11 @@ fn list_all(_: Officer, request: Request, filter: Filter, wanted: paging.Wanted)
       (none, some(status)) => state.lists.all_with_key(it => it.status, status.name)
       (none, none) => {
         return paging.reply(
-          state.lists.all().page(wanted.from, wanted.limit, (id, list) => summary(id, list))
+          state.lists.all().page(wanted.from, wanted.limit, (id, list) => summary(state, id, list))
         )
       }
     }
 
-    paging.reply(rows.page(wanted.from, wanted.limit, (id, list) => summary(id, list)))
+    paging.reply(rows.page(wanted.from, wanted.limit, (id, list) => summary(state, id, list)))
   })
 }

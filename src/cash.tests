@@ -1,6 +1,9 @@
 import json
-import server/scenarios
-import ./scenes { Cash, add_pay_point, award, officer, pass_months, pensioner, with_server }
+import server/scenarios { Reply, kill, start }
+import ./scenes {
+  Cash, add_pay_point, award, officer, pass_months, pensioner, send_decision, send_query,
+  with_server,
+}
 
 with scenarios
 
@@ -67,5 +70,65 @@ test "a list's payments are those that first came with it" {
       == [0, 1, 2].map(at => uploaded.text_at("payments.{at}.payment"))
     expect all_ids("/lists/{second.id}/payments").is_empty()
     expect officer().get("/lists/unknown/payments").status() == 404
+  })
+}
+
+// Decides the payment's conflict, and opens one first if it has none.
+fn decide_payment(uploaded: Reply, at: Int, action: Str) {
+  conflict = send_query(uploaded.text_at("payments.{at}.payment")).text_at("id")
+  expect send_decision(conflict, json.object().put("action", action).finish()).status() == 200
+}
+
+test "a list has paid its queried payments and overpayments, but not its rejected ones" {
+  with_server(() => {
+    qunu = add_pay_point("Qunu")
+    id = pensioner([qunu], "2027-03")
+    list = qunu.download()
+    paid: List<Cash> = [
+      Cash { receipt: "1", beneficiary: id, amount: 300_000 },
+      Cash { receipt: "2", beneficiary: id, amount: 20, collector: "stranger" },
+      Cash { receipt: "3", beneficiary: "mistyped", amount: 1 },
+    ]
+
+    uploaded = list.upload(paid)
+    _ = list.upload(paid)
+    expect list.look_up().int_at("paid") == 300_021
+    decide_payment(uploaded, 1, "reject")
+    expect list.look_up().int_at("paid") == 300_001
+    decide_payment(uploaded, 2, "reject")
+    expect list.look_up().int_at("paid") == 300_000
+
+    _ = list.report(3)
+    next = qunu.download()
+    _ = next.upload(paid)
+    expect next.look_up().int_at("paid") == 0
+  })
+}
+
+test "a payment that's uploaded after the report counts from when it's first accepted" {
+  with_server(() => {
+    qunu = add_pay_point("Qunu")
+    id = pensioner([qunu], "2027-03")
+    list = qunu.download()
+    _ = list.report(0)
+    uploaded = list.upload([
+      Cash { receipt: "1", beneficiary: id, amount: 300 },
+      Cash { receipt: "2", beneficiary: id, amount: 20 },
+      Cash { receipt: "3", beneficiary: "mistyped", amount: 1 },
+    ])
+
+    kill()
+    start([])
+    expect list.look_up().int_at("paid") == 0
+    decide_payment(uploaded, 1, "reject")
+    for _ in 0..2 {
+      decide_payment(uploaded, 0, "accept")
+      expect list.look_up().int_at("paid") == 300
+    }
+
+    _ = send_query(uploaded.text_at("payments.0.payment"))
+    expect list.look_up().int_at("paid") == 300
+    decide_payment(uploaded, 0, "reject")
+    expect list.look_up().int_at("paid") == 0
   })
 }

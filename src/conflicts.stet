@@ -166,7 +166,13 @@ fn decide_payment(
   payment = state.payments.get(payment_id) else panic("a queried payment is stored")
   amount = payment.slip.amount
   match decision {
-    :accept if payment.is_charged => close(edit state, tx, id, conflict, :accept, amount)
+    :accept if payment.is_charged => {
+      if payment.awaits_acceptance == true {
+        state.payments.put(payment_id, Payment { ..payment, awaits_acceptance: false })
+      }
+
+      close(edit state, tx, id, conflict, :accept, amount)
+    }
     :reject => {
       state.payments.put(payment_id, Payment { ..payment, is_rejected: true })
       if payment.is_charged { credit(edit state, edit tx, payment) }

@@ -12,6 +12,7 @@ import ./calendar
 import ./cash
 import ./conflicts
 import ./ledger
+import ./old_payments
 import ./payments
 import ./lists
 import ./stand_ins
@@ -51,6 +52,7 @@ fn main() {
       state.minimums.set(minimum, calendar.this_month(tx.now))
     })
 
+    old_payments.note_late_payments()
     cores.each(config.core_count(port), _ => {
       http.serve(
         host,

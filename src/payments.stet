@@ -104,7 +104,12 @@ fn record(
     _ = conflicts.query_payment(edit state, edit tx, id, slip.beneficiary, reasons)
   }
 
-  var payment = Payment { slip, list: list_id, uploaded_at: tx.now }
+  var payment = Payment {
+    slip,
+    list: list_id,
+    uploaded_at: tx.now,
+    awaits_acceptance: list.reported_at is not none,
+  }
 
   // The clock may have been set back since the list was issued.
   if state.account(slip.beneficiary, max(tx.now, list.issued_at)) is some(found) {

@@ -1,5 +1,5 @@
 // The stored data, and the rules that every change to it has to follow.
-part decisions
+part cash_rules, decisions
 
 import error
 import time
@@ -121,6 +121,15 @@ pub data Payment {
   is_charged: Bool = false,  // It's false if there's no such beneficiary.
   is_rejected: Bool = false,
   shares: List<Share> = [],  // The months that it paid when it arrived.
+
+  // Whether it came after its list's report, and has yet to be accepted. Older builds didn't save
+  // this, so `note_late_payments` fills it in wherever it could be true.
+  awaits_acceptance: Bool? = none,
+}
+
+// What it adds to its list's `paid`.
+pub fn Payment.counted_amount(self) -> Amount {
+  if @is_rejected or @awaits_acceptance == true { 0 } else { @slip.amount }
 }
 
 pub data PaymentIndexes {
@@ -134,7 +143,7 @@ pub PaymentIndexes is store.Indexes<Text, Payment> {
   fn add_keys(edit self, _id: Text, payment: Payment) {
     @slip.add_unique(payment.slip)
     @receipt.add((payment.slip.pay_point, payment.slip.receipt))
-    @list.add(payment.list)
+    @list.add_amount(payment.list, payment.counted_amount())
     @beneficiary.add((payment.slip.beneficiary, payment.slip.paid_on))
   }
 }
@@ -263,6 +272,8 @@ pub fn State.own_list(self, pay_point: Str, id: Str) -> PayList {
   list
 }
 
+pub fn State.paid_from(self, list: Str) -> Size { @payments.sum_by(it => it.list, list) }
+
 pub fn State.open_overpayment(self, beneficiary: Str) -> (Text, Conflict)? {
   @conflicts.find(it => it.open_overpayment, beneficiary)
 }
@@ -343,11 +354,15 @@ pub State is saved_state.Stored {
     proved require kept_listing_months
 
     kept_payments = tx.keeps_rule(
-      "no payment is changed or removed, though it may be rejected",
+      "no payment is changed or removed, though it may be accepted or rejected",
       payments.all_changes(before.payments, (_, old_payment, new_payment) => {
         earlier = old_payment else return true
         payment = new_payment else return false
-        payment == Payment { ..earlier, is_rejected: payment.is_rejected }
+        payment == Payment {
+          ..earlier,
+          is_rejected: payment.is_rejected,
+          awaits_acceptance: payment.awaits_acceptance,
+        }
       }),
     )
     proved require kept_payments
@@ -433,5 +448,6 @@ pub State is saved_state.Stored {
     )
 
     guard_decisions(before, after, edit tx)
+    guard_cash(before, after, edit tx)
   }
 }

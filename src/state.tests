@@ -62,6 +62,7 @@ fn add_payment(edit state: State, receipt: Str) {
     list: "list",
     uploaded_at: start,
     is_charged: true,
+    awaits_acceptance: false,
   })
 
   edit_account(edit state, account => { _ = account.pay(calendar.this_month(start), 100) })
@@ -341,4 +342,24 @@ test "a rejection closes its conflict, marks its payment and credits its amount,
 
   is_whole = caller == "sipho" and is_closed and is_marked and credit == 100
   expect (broken == "") == (is_whole or (not is_closed and not is_marked and credit == 0))
+}
+
+test "a payment that comes after the report only counts once a supervisor accepts it" {
+  var before = sample()
+  _ = before.lists.update("list", list => { list.reported_at = start })
+  expect broken_from(before, "qunu", state => add_payment(edit state, "2"))
+    .contains("waits to be accepted")
+
+  _ = before.payments.update("1", payment => { payment.awaits_acceptance = true })
+  (caller, is_closed) = (each("", "qunu", "olga", "sipho"), each(true, false))
+  broken = broken_from(before, caller, state => {
+    if is_closed { close(edit state, "open", :accept, 100, caller) }
+    _ = state.payments.update("1", payment => { payment.awaits_acceptance = false })
+  })
+
+  expect (broken == "") == (caller == "sipho" and is_closed)
+  expect broken_by("sipho", state => {
+    close(edit state, "open", :accept, 100, "sipho")
+    _ = state.payments.update("1", payment => { payment.awaits_acceptance = true })
+  }).contains("for good")
 }
