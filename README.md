@@ -72,8 +72,9 @@ send a write again should give it an `Idempotency-Key` header.
 | `GET /beneficiaries/:id/statement` | Each month's amounts, the awards, and any overpayment |
 | `GET /beneficiaries/:id/payments` | Each payment, and the months that it paid |
 | `GET /pay-points` | Each one, with its `unreported_list` if it has one |
-| `GET /lists/:id` | `id`, `pay_point`, `month`, `status`, `offered` (its total when it was issued) and `paid` |
-| `GET /lists` | The same, oldest first. Filter with `?pay_point=`, `?status=` or both |
+| `POST /lists/:id/cash` | `kind` (`sent` or `returned`), `bag`, `amount`, and for supervisors `recount?`. Returns the list, with 201, or with 200 if the bag already has that amount. Another amount gets 409 unless it's a recount |
+| `GET /lists/:id` | `id`, `pay_point`, `month`, `status`, `offered` (its total when it was issued), `sent`, `returned` and `paid`. `cash` has each entry's `kind`, `bag`, `amount`, `recount`, `entered_by` and `entered_at` |
+| `GET /lists` | The same without `cash`, oldest first. Filter with `?pay_point=`, `?status=` or both |
 | `GET /lists/:id/payments` | The payments that first came with it |
 
 | Pay points | Body or result |

@@ -1,16 +1,43 @@
-// The routes with which staff look lists up.
+// The routes with which staff record the cash that goes out with a list, and look lists up.
 import error
+import format { Flat }
 import json { Json }
 import time
-import server/http { Request }
+import server/http { Request, Response }
 import server/verbs { Verbs }
 import ./access { Officer }
+import ./bags { BagAmount, BagName, Count, Entry, Kind }
 import ./paging { Paged }
 import ./state { database, ListStatus, PayList, State }
 
 pub fn add_routes(edit router: http.Router<Text>) {
+  router.write("POST /lists/:id/cash", record)
   router.read("GET /lists", list_all)
   router.read("GET /lists/:id", show)
+}
+
+data NewEntry is Json { kind: Kind, bag: BagName, amount: BagAmount, recount: Bool = false }
+
+fn record(by: Officer, request: Request, id: Str, new: NewEntry) -> Response {
+  NewEntry { kind, bag, amount, recount } = new
+  database.write(request, by.caller, (state, tx) => {
+    if recount and tx.role != access.supervisor_role {
+      fail error.forbidden("only a supervisor may recount a bag")
+    }
+
+    var list = error.found(state.lists.get(id))
+    count = Count { kind, bag, amount, entered_by: tx.user_id, entered_at: tx.now }
+    match list.bags.record(count, recount) {
+      :added => state.lists.put(id, list)
+      :repeated => return http.json_of(200, reply(state, id))
+      :has_other_amount =>
+        fail error.conflict("that bag is recorded with another amount", code: "bag_recorded")
+      :unknown_bag => fail error.not_found()
+      :full => fail error.conflict("this list has too many entries", code: "too_many_entries")
+    }
+
+    http.json_of(201, reply(state, id))
+  })
 }
 
 data Summary {
@@ -19,6 +46,8 @@ data Summary {
   month: time.YearMonth,
   status: ListStatus,
   offered: Int?,
+  sent: Int,
+  returned: Int,
   paid: Int,
 }
 
@@ -31,12 +60,36 @@ fn summary(state: State, id: Str, list: PayList) -> Summary {
     month: list.month().written(),
     status: list.status(),
     offered: list.offered,
+    sent: list.bags.total(:sent),
+    returned: list.bags.total(:returned),
     paid: state.paid_from(id),
   }
 }
 
-fn show(_: Officer, request: Request, id: Str) -> Summary {
-  database.read(request, state => summary(state, id, error.found(state.lists.get(id))))
+data ListReply { summary: Flat<Summary>, cash: List<EntryReply> }
+ListReply is Json { writes_null = true }
+
+data EntryReply {
+  kind: Kind,
+  bag: Text,
+  amount: Int,
+  recount: Bool,
+  entered_by: Text,
+  entered_at: Moment,
+}
+
+fn reply(state: State, id: Str) -> ListReply {
+  list = error.found(state.lists.get(id))
+  ListReply { summary: Flat(summary(state, id, list)), cash: list.bags.entries.map(entry_reply) }
+}
+
+fn entry_reply(entry: Entry) -> EntryReply {
+  Count { kind, bag, amount, entered_by, entered_at } = entry.count
+  EntryReply { kind, bag, amount, recount: entry.replaces is not none, entered_by, entered_at }
+}
+
+fn show(_: Officer, request: Request, id: Str) -> ListReply {
+  database.read(request, state => reply(state, id))
 }
 
 data Filter is http.Query { pay_point: Text?, status: ListStatus? }

@@ -1,8 +1,9 @@
 import json
+import tasks
 import server/scenarios { Reply, kill, start }
 import ./scenes {
-  Cash, add_pay_point, award, officer, pass_months, pensioner, send_decision, send_query,
-  with_server,
+  Cash, add_pay_point, award, bag_body, officer, supervisor, pass_months, pensioner, send_decision,
+  send_query, with_server,
 }
 
 with scenarios
@@ -130,5 +131,88 @@ test "a payment that's uploaded after the report counts from when it's first acc
     expect list.look_up().int_at("paid") == 300
     decide_payment(uploaded, 0, "reject")
     expect list.look_up().int_at("paid") == 0
+  })
+}
+
+test "a bag counts once, and only a supervisor's recount changes its amount" {
+  is_reported = each(true, false)
+  with_server(() => {
+    list = add_pay_point("Qunu").download()
+    if is_reported { _ = list.report(0) }
+    path = "/lists/{list.id}/cash"
+    first = list.record_bag("sent", "A", 500)
+    expect first.status() == 201 and first.body == list.look_up().body
+    for again in [list.record_bag("sent", "A", 500), list.recount("sent", "A", 500)] {
+      expect again.status() == 200 and again.body == first.body
+    }
+
+    for client in [officer(), supervisor()] {
+      refused = client.post(path, bag_body("sent", "A", 400))
+      expect refused.status() == 409 and refused.text_at("error") == "bag_recorded"
+    }
+
+    expect officer().post(path, bag_body("sent", "A", 400, is_recount: true)).status() == 403
+    expect list.recount("returned", "A", 400).status() == 404
+    expect list.recount("sent", "a", 400).status() == 404
+    expect officer().post("/lists/unknown/cash", bag_body("sent", "A", 500)).status() == 404
+    expect list.look_up().body == first.body
+
+    // The amount that it had before isn't its current one.
+    expect list.recount("sent", "A", 400).status() == 201
+    expect list.record_bag("sent", "A", 500).text_at("error") == "bag_recorded"
+    expect list.record_bag("sent", "A", 400).status() == 200
+    _ = list.record_bag("sent", "B", 30)
+    _ = list.record_bag("returned", "A", 2)
+
+    kill()
+    start([])
+    shown = list.look_up()
+    expect shown.int_at("sent") == 430 and shown.int_at("returned") == 2
+    expect [0, 1, 2, 3].map(at => shown.int_at("cash.{at}.amount")) == [500, 400, 30, 2]
+    expect shown.json_at("cash.0") == first.json_at("cash.0")
+    expect shown.text_at("cash.0.entered_by") == "officer:olga"
+    expect shown.text_at("cash.0.entered_at").starts_with("2027-03-01")
+    expect shown.text_at("cash.1.entered_by") == "supervisor:sipho"
+    expect [0, 1].map(at => shown.json_at("cash.{at}.recount")) == ["false", "true"]
+    expect not officer().get("/lists").contains("cash")
+  })
+}
+
+test "an entry that's out of range is refused, and so is a 201st" {
+  set_time_limit(120s)
+  with_server(() => {
+    list = add_pay_point("Qunu").download()
+    most = 10_000_000_000
+    for (kind, bag, amount) in [
+      ("lost", "A", 1),
+      ("sent", "", 1),
+      ("sent", "é".repeat(33), 1),
+      ("sent", "A", -1),
+      ("sent", "A", most + 1),
+    ] {
+      expect list.record_bag(kind, bag, amount).status() == 400
+    }
+
+    for number in 0..199 {
+      expect list.record_bag("sent", number.zero_pad(64), most).status() == 201
+    }
+
+    known = 0.zero_pad(64)
+    expect list.recount("sent", known, 0).int_at("sent") == 198 * most
+    for refused in [list.record_bag("returned", "B", 0), list.recount("sent", known, 1)] {
+      expect refused.status() == 409 and refused.text_at("error") == "too_many_entries"
+    }
+
+    expect list.record_bag("sent", known, 0).status() == 200
+    expect list.record_bag("sent", known, 1).text_at("error") == "bag_recorded"
+  })
+}
+
+test "a bag that several officers record at once counts once" {
+  with_server(() => {
+    list = add_pay_point("Qunu").download()
+    statuses =
+      simulate(only: [], () => tasks.map_index(3, _ => list.record_bag("sent", "A", 500).status()))
+    expect statuses.sorted() == [200, 200, 201] and list.look_up().int_at("sent") == 500
   })
 }

@@ -4,6 +4,20 @@ part of state
 fn guard_cash(before: State, after: State, edit tx: Tx) {
   is_supervisor = tx.role == access.supervisor_role
 
+  tx.guard_rule(
+    "only staff record a bag, only a supervisor recounts one, and no entry is changed or removed",
+    after.lists.all_changes(before.lists, (_, old_list, new_list) => {
+      list = new_list else return false
+      earlier = old_list else return list.bags.entries.is_empty()
+      count = earlier.bags.entries.size
+      list.bags.entries.first_items(count) == earlier.bags.entries
+        and list.bags.entries[count..].all(entry => {
+          entry.count.entered_by == tx.user_id
+            and (is_supervisor or (tx.role == access.officer_role and entry.replaces is none))
+        })
+    }),
+  )
+
   kept_late_payments = tx.keeps_rule(
     "a new payment waits to be accepted just if its list has been reported on",
     after.payments.all_changes(before.payments, (_, old_payment, new_payment) => {

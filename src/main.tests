@@ -38,6 +38,7 @@ test "each route refuses everyone that it isn't for" {
       "GET /beneficiaries/x/payments",
       "POST /beneficiaries/x/stand-ins",
       "POST /beneficiaries/x/stand-ins/y/end",
+      "POST /lists/x/cash",
       "GET /lists",
       "GET /lists/x",
       "GET /lists/x/payments",

@@ -108,6 +108,19 @@ pub fn Download.report(self, payment_count: Int) -> Reply {
 // The list as staff see it.
 pub fn Download.look_up(self) -> Reply { officer().get("/lists/{@id}") }
 
+pub fn bag_body(kind: Str, bag: Str, amount: Int, is_recount: Bool = false) -> Text {
+  body = json.object().put("kind", kind).put("bag", bag).put("amount", amount)
+  if is_recount { body.put("recount", true).finish() } else { body.finish() }
+}
+
+pub fn Download.record_bag(self, kind: Str, bag: Str, amount: Int) -> Reply {
+  officer().post("/lists/{@id}/cash", bag_body(kind, bag, amount))
+}
+
+pub fn Download.recount(self, kind: Str, bag: Str, amount: Int) -> Reply {
+  supervisor().post("/lists/{@id}/cash", bag_body(kind, bag, amount, is_recount: true))
+}
+
 pub fn open_conflicts() -> Reply { supervisor().get("/conflicts") }
 
 pub fn send_decision(conflict: Str, body: Str) -> Reply {

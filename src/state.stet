@@ -6,6 +6,7 @@ import time
 import server/saved_state { Tx }
 import server/store
 import ./access
+import ./bags { Bags }
 import ./calendar { Month }
 import ./ledger { Account, Amount, Cents, Share }
 import ./minimums { Minimums }
@@ -56,12 +57,13 @@ pub BeneficiaryIndexes is store.Indexes<Text, Beneficiary> {
   }
 }
 
-// One download of amounts due.
+// One download of amounts due, and the cash that went with it.
 pub data PayList {
   pay_point: Text,
   issued_at: Moment,
   reported_at: Moment? = none,
   offered: Int? = none,  // Its total when it was issued. Older builds didn't save it.
+  bags: Bags = Bags(),
 }
 
 pub fn PayList.month(self) -> Month { calendar.this_month(@issued_at) }
@@ -320,8 +322,11 @@ pub State is saved_state.Stored {
 
     tx.guard_rule(
       "only its pay point downloads or reports on a list",
-      lists.all_changes(before.lists, (_, old_list, list) => {
-        list?.pay_point == tx.user_id and (old_list?.pay_point else tx.user_id) == tx.user_id
+      lists.all_changes(before.lists, (_, old_list, new_list) => {
+        list = new_list else return false
+        earlier = old_list else return list.pay_point == tx.user_id
+        list.pay_point == earlier.pay_point
+          and (list.reported_at == earlier.reported_at or list.pay_point == tx.user_id)
       }),
     )
 
@@ -335,11 +340,13 @@ pub State is saved_state.Stored {
     proved require kept_listed
 
     kept_list_dates = tx.keeps_rule(
-      "a list keeps its date, and a report is final",
+      "a list keeps its date and what it offered, and a report is final",
       lists.all_changes(before.lists, (_, old_list, new_list) => {
         earlier = old_list else return true
         list = new_list else return false
-        list.issued_at == earlier.issued_at and earlier.reported_at is none
+        list.issued_at == earlier.issued_at
+          and list.offered == earlier.offered
+          and (earlier.reported_at is none or list.reported_at == earlier.reported_at)
       }),
     )
     proved require kept_list_dates

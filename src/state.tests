@@ -1,4 +1,5 @@
 import time
+import ./bags { BagAmount, Count, Kind }
 import ./ledger { Award }
 import ./minimums { Minimums }
 
@@ -362,4 +363,33 @@ test "a payment that comes after the report only counts once a supervisor accept
     close(edit state, "open", :accept, 100, "sipho")
     _ = state.payments.update("1", payment => { payment.awaits_acceptance = true })
   }).contains("for good")
+}
+
+fn record_bag(edit state: State, kind: Kind, amount: BagAmount, by: Str, is_recount: Bool = false) {
+  count = Count { kind, bag: "A", amount, entered_by: by, entered_at: start }
+  _ = state.lists.update("list", list => { expect list.bags.record(count, is_recount) is :added })
+}
+
+test "a pay point can't record a bag, an officer can't recount one, and nobody can remove one" {
+  var before = sample()
+  record_bag(edit before, :sent, 500, "olga")
+  caller = each("qunu", "olga", "sipho")
+  added = broken_from(before, caller, state => record_bag(edit state, :returned, 1, caller))
+  expect (added == "") == (caller != "qunu")
+  recounted =
+    broken_from(before, caller, state => record_bag(edit state, :sent, 1, caller, is_recount: true))
+  expect (recounted == "") == (caller == "sipho")
+  expect broken_from(before, caller, state => record_bag(edit state, :returned, 1, "zola"))
+    .contains("record a bag")
+  expect broken_from(before, caller, state => {
+    _ = state.lists.update("list", list => { list.bags = Bags() })
+  }).contains("no entry is changed or removed")
+
+  expect broken_from(before, caller, state => {
+    _ = state.lists.update("list", list => { list.offered = 1 })
+  }).contains("what it offered")
+
+  expect broken_from(before, caller, state => {
+    _ = state.lists.update("list", list => { list.pay_point = "mvezo" })
+  }).contains("only its pay point")
 }
