@@ -34,6 +34,8 @@ pub fn Bags.total(self, kind: Kind) -> Int {
   })
 }
 
+pub fn Bags.has_returned(self) -> Bool { @entries.any(entry => entry.count.kind is :returned) }
+
 pub type Recording = added | repeated | has_other_amount | unknown_bag | full
 
 pub fn Bags.record(edit self, count: Count, is_recount: Bool) -> Recording {

@@ -7,6 +7,8 @@ import server/http { Request, Response }
 import server/verbs { Verbs }
 import ./access { Officer }
 import ./bags { BagAmount, BagName, Count, Entry, Kind }
+import ./conflicts
+import ./differences { Difference }
 import ./paging { Paged }
 import ./state { database, ListStatus, PayList, State }
 
@@ -28,7 +30,7 @@ fn record(by: Officer, request: Request, id: Str, new: NewEntry) -> Response {
     var list = error.found(state.lists.get(id))
     count = Count { kind, bag, amount, entered_by: tx.user_id, entered_at: tx.now }
     match list.bags.record(count, recount) {
-      :added => state.lists.put(id, list)
+      :added => conflicts.save_list(edit state, edit tx, id, list)
       :repeated => return http.json_of(200, reply(state, id))
       :has_other_amount =>
         fail error.conflict("that bag is recorded with another amount", code: "bag_recorded")
@@ -49,11 +51,17 @@ data Summary {
   sent: Int,
   returned: Int,
   paid: Int,
+  short: Int?,
+  undecided: Int,
+  charged: Int,
+  written_off: Int,
+  accepted: Int,
 }
 
 Summary is Json { writes_null = true }
 
 fn summary(state: State, id: Str, list: PayList) -> Summary {
+  difference = list.difference else Difference()
   Summary {
     id,
     pay_point: list.pay_point,
@@ -63,6 +71,11 @@ fn summary(state: State, id: Str, list: PayList) -> Summary {
     sent: list.bags.total(:sent),
     returned: list.bags.total(:returned),
     paid: state.paid_from(id),
+    short: list.difference?.short,
+    undecided: difference.undecided(),
+    charged: difference.charged,
+    written_off: difference.written_off,
+    accepted: difference.accepted,
   }
 }
 

@@ -1,6 +1,12 @@
 // The rules on stored data that account for each list's cash.
 part of state
 
+fn State.is_balanced(self, id: Str) -> Bool {
+  list = @lists.get(id) else return false
+  open = @open_difference(id).map(((_, conflict)) => conflict.reasons)
+  list.difference?.short == @short(id, list) and open == list.imbalance().map(reason => [reason])
+}
+
 fn guard_cash(before: State, after: State, edit tx: Tx) {
   is_supervisor = tx.role == access.supervisor_role
 
@@ -16,6 +22,19 @@ fn guard_cash(before: State, after: State, edit tx: Tx) {
             and (is_supervisor or (tx.role == access.officer_role and entry.replaces is none))
         })
     }),
+  )
+
+  tx.guard_rule(
+    "a counted list's difference is what's neither paid nor returned, and goes to a supervisor",
+    after.lists.all_changes(before.lists, (id, _, _) => after.is_balanced(id))
+      and after.payments.all_changes(before.payments, (_, _, new_payment) => {
+        payment = new_payment else return true
+        after.paid_from(payment.list) == before.paid_from(payment.list)
+          or after.is_balanced(payment.list)
+      })
+      and after.conflicts.all_changes(before.conflicts, (_, _, conflict) => {
+        after.is_balanced(conflict?.list else return true)
+      }),
   )
 
   kept_late_payments = tx.keeps_rule(

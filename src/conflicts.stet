@@ -5,10 +5,11 @@ import server/http { Request, Response }
 import server/saved_state { Tx }
 import server/verbs { Verbs }
 import ./access { Supervisor }
+import ./differences { Difference }
 import ./ledger { Account, Cents, Spread }
 import ./paging { Paged }
 import ./payments { PaymentReply }
-import ./state { Closing, Conflict, database, Outcome, Payment, Reason, State }
+import ./state { Closing, Conflict, database, Outcome, PayList, Payment, Reason, State }
 
 pub fn add_routes(edit router: http.Router<Text>) {
   router.read("GET /conflicts", list)
@@ -37,6 +38,29 @@ pub fn save_account(
   }
 
   state.accounts.put(beneficiary, account)
+}
+
+// Saves a list after a change to it or to what it paid, and brings its difference up to date. It
+// has one open conflict for as long as any of that is undecided.
+pub fn save_list(edit state: State, edit tx: Tx, id: Str, take list: PayList) {
+  earlier = list.difference else Difference()
+  if state.short(id, list) is some(short) {
+    var difference = earlier
+    difference.move_to(short)
+    list.difference = difference
+  }
+
+  if state.open_difference(id) is some((open, conflict))
+      and conflict.reasons.first() != list.imbalance() {
+    close(edit state, tx, open, conflict, :cleared, earlier.undecided())
+  }
+
+  if list.imbalance() is some(reason) and state.open_difference(id) is none {
+    conflict = Conflict { beneficiary: none, list: id, reasons: [reason], opened_at: tx.now }
+    state.conflicts.insert(tx.new_id(), conflict)
+  }
+
+  state.lists.put(id, list)
 }
 
 // Sends a payment to a supervisor, or adds these doubts if it's already there. Returns the
@@ -106,33 +130,41 @@ fn decide(by: Supervisor, request: Request, id: Str, decision: Decision) -> Resp
     if tx.role != access.supervisor_role { fail error.forbidden() }
     conflict = error.found(state.conflicts.get(id))
     if conflict.closing is not none { fail error.conflict("it's already closed", code: "closed") }
-    match conflict.payment {
-      some(payment) => decide_payment(edit state, edit tx, id, conflict, payment, decision)
-      none => decide_overpayment(edit state, tx, id, conflict, decision)
+    match (conflict.payment, conflict.beneficiary) {
+      (some(payment), _) => decide_payment(edit state, edit tx, id, conflict, payment, decision)
+      (none, some(person)) => decide_overpayment(edit state, tx, id, conflict, person, decision)
+      (none, none) => fail wrong_action()
     }
 
     http.json_of(200, reply(state, id, error.found(state.conflicts.get(id))))
   })
 }
 
-fn decide_overpayment(edit state: State, tx: Tx, id: Str, conflict: Conflict, decision: Decision) {
+fn decide_overpayment(
+  edit state: State,
+  tx: Tx,
+  id: Str,
+  conflict: Conflict,
+  beneficiary: Str,
+  decision: Decision,
+) {
   claim if succeeds {
     state.conflicts.row(id)?.closing?.outcome == decision.outcome()
   }
 
   // A recovery is spread over as many months as were asked for.
   claim if succeeds and decision is :recover(asked) {
-    state.accounts.row(conflict.beneficiary) is some(account)
+    state.accounts.row(beneficiary) is some(account)
       and account.instalment * asked.months >= account.to_recover
       and account.to_recover > (account.instalment - 1) * asked.months
   }
 
   // Rejecting one of those may show that the beneficiary wasn't overpaid at all.
-  if state.conflicts.all_by(it => it.open_query).under(conflict.beneficiary).count() > 0 {
+  if state.conflicts.all_by(it => it.open_query).under(beneficiary).count() > 0 {
     fail error.conflict("decide their queried payments first", code: "payments_undecided")
   }
 
-  var account = state.account(conflict.beneficiary, tx.now) else panic("it was overpaid")
+  var account = state.account(beneficiary, tx.now) else panic("it was overpaid")
   overpaid = account.undecided
   match decision {
     :recover(Recovery { amount, months }) => {
@@ -148,7 +180,7 @@ fn decide_overpayment(edit state: State, tx: Tx, id: Str, conflict: Conflict, de
     :accept | :reject => fail wrong_action()
   }
 
-  state.accounts.put(conflict.beneficiary, account)
+  state.accounts.put(beneficiary, account)
 }
 
 fn decide_payment(
@@ -180,6 +212,9 @@ fn decide_payment(
     }
     :accept | :recover(_) | :write_off(_) => fail wrong_action()
   }
+
+  list = state.lists.get(payment.list) else panic("a payment's list is stored")
+  save_list(edit state, edit tx, payment.list, list)
 }
 
 fn credit(edit state: State, edit tx: Tx, payment: Payment) {
@@ -207,7 +242,8 @@ fn check_amount(seen: Cents, overpaid: Cents) {
 
 data ConflictReply is Json {
   id: Text,
-  beneficiary: Text,
+  beneficiary: Text??,  // It's null for a list's cash, and is never left out.
+  list: Text?,
   reasons: List<Reason>,
   amount: Int,
   payment: PaymentReply?,
@@ -223,16 +259,22 @@ fn reply(state: State, id: Str, conflict: Conflict) -> ConflictReply {
   )
   ConflictReply {
     id,
-    beneficiary: conflict.beneficiary,
+    beneficiary: some(conflict.beneficiary),
+    list: conflict.list,
     reasons: conflict.reasons,
     amount: conflict.closing?.amount
       else payment?.amount
-      else state.accounts.get(conflict.beneficiary)?.undecided
-      else panic("it was overpaid"),
+      else undecided(state, conflict)
+      else panic("an open conflict has something undecided"),
     payment,
     opened_at: conflict.opened_at,
     closed: conflict.closing.map(it => ClosingReply { outcome: it.outcome, by: it.by, at: it.at }),
   }
+}
+
+fn undecided(state: State, conflict: Conflict) -> Int? {
+  if conflict.list is some(list) { return state.lists.get(list)?.difference?.undecided() }
+  state.accounts.get(try conflict.beneficiary)?.undecided
 }
 
 fn show(_: Supervisor, request: Request, id: Str) -> ConflictReply {

@@ -68,7 +68,9 @@ fn guard_decisions(before: State, after: State, edit tx: Tx) {
     after.conflicts.all_changes(before.conflicts, (_, old_conflict, new_conflict) => {
       conflict = new_conflict else return true
       if old_conflict is some(earlier)
-          and (earlier.beneficiary != conflict.beneficiary or earlier.payment != conflict.payment) {
+          and (earlier.beneficiary != conflict.beneficiary
+            or earlier.payment != conflict.payment
+            or earlier.list != conflict.list) {
         return false
       }
 
@@ -79,8 +81,14 @@ fn guard_decisions(before: State, after: State, edit tx: Tx) {
         return closing.outcome == if payment.is_rejected { :reject } else { :accept }
       }
 
-      earlier = before.accounts.get(conflict.beneficiary) else return false
-      account = after.accounts.get(conflict.beneficiary) else return false
+      if conflict.list is some(id) {
+        (some(earlier), some(list)) = (before.lists.get(id), after.lists.get(id)) else return false
+        return closing.outcome is :cleared and list.imbalance() != earlier.imbalance()
+      }
+
+      beneficiary = conflict.beneficiary else return false
+      earlier = before.accounts.get(beneficiary) else return false
+      account = after.accounts.get(beneficiary) else return false
       if closing.outcome is :cleared {
         account.undecided == 0
       } else {

@@ -9,6 +9,7 @@ import server/http { Created, Reply, Request, Response }
 import server/verbs { Verbs }
 import ./access { AtPayPoint }
 import ./calendar
+import ./conflicts
 import ./ledger { Amount, max_amount }
 import ./stand_ins { StandInReply }
 import ./state { database, Listing, PayList, State }
@@ -115,7 +116,8 @@ fn report(point: AtPayPoint, request: Request, id: Str, sent: Report) -> Respons
       fail error.conflict("upload the rest of this list's payments first", code: "payments_missing")
     }
 
-    state.lists.put(id, PayList { ..list, reported_at: list.reported_at else tx.now })
+    if list.reported_at is not none { return http.empty(204) }
+    conflicts.save_list(edit state, edit tx, id, PayList { ..list, reported_at: tx.now })
     for key in state.listings.all_with_key(it => it.list, id).keys() { state.listings.remove(key) }
     http.empty(204)
   })

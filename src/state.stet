@@ -8,6 +8,7 @@ import server/store
 import ./access
 import ./bags { Bags }
 import ./calendar { Month }
+import ./differences { Difference }
 import ./ledger { Account, Amount, Cents, Share }
 import ./minimums { Minimums }
 
@@ -64,14 +65,24 @@ pub data PayList {
   reported_at: Moment? = none,
   offered: Int? = none,  // Its total when it was issued. Older builds didn't save it.
   bags: Bags = Bags(),
+  difference: Difference? = none,  // It's none until the list is counted.
 }
 
 pub fn PayList.month(self) -> Month { calendar.this_month(@issued_at) }
 
-pub type ListStatus = unreported | uncounted
+pub type ListStatus = unreported | uncounted | unbalanced | settled
 
 pub fn PayList.status(self) -> ListStatus {
-  if @reported_at is none { :unreported } else { :uncounted }
+  if @reported_at is none { return :unreported }
+  difference = @difference else return :uncounted
+  if difference.undecided() > 0 { :unbalanced } else { :settled }
+}
+
+// The reason for its open conflict, if it needs one.
+pub fn PayList.imbalance(self) -> Reason? {
+  difference = try @difference
+  if difference.undecided() == 0 { return none }
+  if difference.short > 0 { :cash_short } else { :cash_over }
 }
 
 pub data PayListIndexes {
@@ -150,7 +161,8 @@ pub PaymentIndexes is store.Indexes<Text, Payment> {
   }
 }
 
-// The first three are for an overpayment, and the rest for a queried payment.
+// The first three are for an overpayment, the last two for a list's cash, and the rest for a
+// queried payment.
 pub type Reason =
   | double_collection
   | more_than_due
@@ -162,17 +174,20 @@ pub type Reason =
   | impossible_date
   | unknown_beneficiary
   | disputed
+  | cash_short
+  | cash_over
 
 // A conflict is `cleared` if a later change leaves nothing to decide.
 pub type Outcome = recover | write_off | accept | reject | cleared
 
 pub data Closing { outcome: Outcome, amount: Cents, by: Text, at: Moment }
 
-// Something for a supervisor to decide. It's about one payment, or else about all of the
-// beneficiary's undecided overpayment.
+// Something for a supervisor to decide. One with a beneficiary is about one payment, or else about
+// all of their undecided overpayment. One with a list is about all that's undecided of its cash.
 pub data Conflict {
-  beneficiary: Text,
+  beneficiary: Text?,
   payment: Text? = none,
+  list: Text? = none,
   reasons: List<Reason> = [],
   opened_at: Moment,
   closing: Closing? = none,
@@ -182,15 +197,18 @@ pub data ConflictIndexes {
   queue: store.Index<(Bool, Moment)>,     // by whether it's closed, and when it was opened
   open_overpayment: store.Index<Text>,    // by beneficiary
   open_query: store.Index<(Text, Text)>,  // by beneficiary and payment
+  open_difference: store.Index<Text>,     // by list
 }
 
 pub ConflictIndexes is store.Indexes<Text, Conflict> {
   fn add_keys(edit self, _id: Text, conflict: Conflict) {
     @queue.add((conflict.closing is not none, conflict.opened_at))
     if conflict.closing is not none { return }
+    if conflict.list is some(list) { @open_difference.add_unique(list) }
+    beneficiary = conflict.beneficiary else return
     match conflict.payment {
-      some(payment) => @open_query.add_unique((conflict.beneficiary, payment))
-      none => @open_overpayment.add_unique(conflict.beneficiary)
+      some(payment) => @open_query.add_unique((beneficiary, payment))
+      none => @open_overpayment.add_unique(beneficiary)
     }
   }
 }
@@ -275,6 +293,16 @@ pub fn State.own_list(self, pay_point: Str, id: Str) -> PayList {
 }
 
 pub fn State.paid_from(self, list: Str) -> Size { @payments.sum_by(it => it.list, list) }
+
+// What the list is short of, or none if it isn't counted yet.
+pub fn State.short(self, id: Str, list: PayList) -> Int? {
+  if list.reported_at is none or not list.bags.has_returned() { return none }
+  list.bags.total(:sent) - list.bags.total(:returned) - @paid_from(id)
+}
+
+pub fn State.open_difference(self, list: Str) -> (Text, Conflict)? {
+  @conflicts.find(it => it.open_difference, list)
+}
 
 pub fn State.open_overpayment(self, beneficiary: Str) -> (Text, Conflict)? {
   @conflicts.find(it => it.open_overpayment, beneficiary)

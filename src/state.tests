@@ -393,3 +393,53 @@ test "a pay point can't record a bag, an officer can't recount one, and nobody c
     _ = state.lists.update("list", list => { list.pay_point = "mvezo" })
   }).contains("only its pay point")
 }
+
+// The sample's list is reported on. It was sent 500 and returned 100, so it's 300 short, and the
+// conflict "short" is open.
+fn short_sample() -> State {
+  var state = sample()
+  record_bag(edit state, :sent, 500, "olga")
+  record_bag(edit state, :returned, 100, "olga")
+  _ = state.lists.update("list", list => { list.reported_at = start })
+  move_difference(edit state, 300)
+  state.conflicts.insert("short", Conflict {
+    beneficiary: none,
+    list: "list",
+    reasons: [:cash_short],
+    opened_at: start,
+  })
+
+  state
+}
+
+fn move_difference(edit state: State, short: Int) {
+  _ = state.lists.update("list", list => {
+    var difference = list.difference else Difference()
+    difference.move_to(short)
+    list.difference = difference
+  })
+}
+
+test "a list's difference follows its bags, and is before a supervisor while any is undecided" {
+  (returned, short, is_cleared) = (each(200, 400, 500), each(300, 200, 0, -100), each(true, false))
+  broken = broken_from(short_sample(), "sipho", state => {
+    record_bag(edit state, :returned, returned, "sipho", is_recount: true)
+    move_difference(edit state, short)
+    if is_cleared { close(edit state, "short", :cleared, 300, "sipho") }
+  })
+
+  // A surplus would need a new conflict.
+  expect (broken == "") == (short == 400 - returned and short >= 0 and is_cleared == (short == 0))
+}
+
+test "a list's difference follows its payments" {
+  short = each(300, 400)
+  broken = broken_from(short_sample(), "sipho", state => {
+    close(edit state, "open", :reject, 100, "sipho")
+    _ = state.payments.update("1", payment => { payment.is_rejected = true })
+    edit_account(edit state, account => account.credit(account.current_month(), 100))
+    if short != 300 { move_difference(edit state, short) }
+  })
+
+  expect if short == 400 { broken == "" } else { broken.contains("neither paid nor returned") }
+}

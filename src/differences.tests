@@ -1,0 +1,146 @@
+// The cases begin in March, with two people who each have R2,000 a month from then.
+import server/scenarios { Reply }
+import ./scenes {
+  Cash, Download, Point, add_beneficiary, add_pay_point, award, officer, open_conflicts,
+  pass_months, pensioner, send_decision, send_query, statement, supervisor, with_server,
+}
+
+with scenarios
+
+const reject = `{"action":"reject"}`
+
+// `first` and `second` are the two people's payments in full.
+data March { point: Point, list: Download, first: Cash, second: Cash }
+
+fn march_without_cash() -> March {
+  point = add_pay_point("Qunu")
+  (one, other) = (pensioner([point], "2027-03"), add_beneficiary("5001010000002", [point]))
+  _ = award(other, "2027-03", 200_000)
+  March {
+    point,
+    list: point.download(),
+    first: Cash { receipt: "1", beneficiary: one, amount: 200_000 },
+    second: Cash { receipt: "2", beneficiary: other, amount: 200_000, collector: "5001010000002" },
+  }
+}
+
+fn march() -> March {
+  made = march_without_cash()
+  expect made.list.record_bag("sent", "A", 400_000).status() == 201
+  made
+}
+
+// Uploads these, reports on the list, and returns bag B.
+fn Download.finish(self, paid: [Cash], returned: Int) -> Reply {
+  uploaded = @upload(paid)
+  expect @report(paid.size).status() == 204
+    and @record_bag("returned", "B", returned).status() == 201
+  uploaded
+}
+
+fn Download.status(self) -> Text { @look_up().text_at("status") }
+
+// Expects just one open conflict, which is about this list's cash, and returns its id.
+fn Download.only_conflict(self, reason: Str, amount: Int) -> Text {
+  open = open_conflicts()
+  expect open.int_at("items.size") == 1 and open.text_at("items.0.list") == @id
+  expect open.json_at("items.0.beneficiary") == "null"
+  expect open.json_at("items.0.reasons") == "[\"{reason}\"]"
+    and open.int_at("items.0.amount") == amount
+  expect @status() == "unbalanced" and @look_up().int_at("undecided") == amount
+  open.text_at("items.0.id")
+}
+
+fn outcome(conflict: Str) -> Text {
+  supervisor().get("/conflicts/{conflict}").text_at("closed.outcome")
+}
+
+test "a list whose cash was all paid is settled by an empty bag" {
+  with_server(() => {
+    March { list, first, second, .. } = march()
+    for _ in 0..2 { _ = list.upload([first, second]) }
+    shown = list.look_up()
+    expect shown.text_at("status") == "unreported"
+    expect shown.int_at("offered") == 400_000 and shown.int_at("paid") == 400_000
+    _ = list.report(2)
+    expect list.status() == "uncounted" and list.look_up().json_at("short") == "null"
+
+    counted = list.record_bag("returned", "B", 0)
+    expect counted.text_at("status") == "settled" and counted.int_at("short") == 0
+    expect open_conflicts().int_at("items.size") == 0
+    expect officer().get("/lists?status=settled").text_at("items.0.id") == list.id
+    expect officer().get("/lists/{list.id}/payments").int_at("items.size") == 2
+  })
+}
+
+test "rejecting a payment leaves a settled list short, but querying it doesn't" {
+  with_server(() => {
+    March { list, first, second, .. } = march()
+    queried = send_query(list.finish([first, second], 0).text_at("payments.1.payment"))
+    expect list.status() == "settled"
+    _ = send_decision(queried.text_at("id"), reject)
+    expect statement(second.beneficiary).int_at("owed") == 200_000
+    expect list.look_up().int_at("paid") == 200_000
+    _ = list.only_conflict("cash_short", 200_000)
+  })
+}
+
+test "a report counts a bag that came back before it, and rejecting a mistake clears the surplus" {
+  with_server(() => {
+    March { list, first, .. } = march()
+    _ = list.upload([first, Cash { ..first, amount: 20_000 }])
+    expect list.record_bag("returned", "B", 200_000).json_at("short") == "null"
+    _ = list.report(2)
+
+    // Her overpayment and the reused receipt are before it.
+    open = open_conflicts()
+    expect open.json_at("items.2.reasons") == `["cash_over"]`
+      and open.int_at("items.2.amount") == 20_000
+    expect open.json_at("items.0.reasons") == `["receipt_reused"]`
+    _ = send_decision(open.text_at("items.0.id"), reject)
+    expect outcome(open.text_at("items.2.id")) == "cleared" and list.status() == "settled"
+  })
+}
+
+test "a double collection leaves neither pay point short" {
+  with_server(() => {
+    March { point, list, first, .. } = march()
+    mvezo = add_pay_point("Mvezo")
+    _ = officer()
+      .put("/beneficiaries/{first.beneficiary}", scenes.details(scenes.nomsa, [point.id, mvezo.id]))
+    other = mvezo.download()
+    _ = other.record_bag("sent", "A", 200_000)
+    _ = list.finish([first], 200_000)
+    _ = other.finish([first], 0)
+
+    expect list.status() == "settled" and other.status() == "settled"
+    open = open_conflicts()
+    expect open.int_at("items.size") == 1 and open.int_at("items.0.amount") == 200_000
+    expect open.json_at("items.0.reasons") == `["double_collection"]`
+    expect open.text_at("items.0.beneficiary") == first.beneficiary
+  })
+}
+
+test "a difference that passes zero clears its conflict, and opens one the other way" {
+  with_server(() => {
+    March { list, first, .. } = march()
+    _ = list.finish([first], 150_000)
+    shortage = list.only_conflict("cash_short", 50_000)
+    _ = list.record_bag("sent", "C", 1)
+    expect list.only_conflict("cash_short", 50_001) == shortage
+    expect list.record_bag("returned", "D", 50_002).int_at("short") == -1
+    expect list.only_conflict("cash_over", 1) != shortage and outcome(shortage) == "cleared"
+  })
+}
+
+test "nothing that a pay point sends after its report lessens its shortage" {
+  with_server(() => {
+    March { point, list, first, second } = march()
+    _ = list.finish([first], 0)
+    before = list.look_up()
+    _ = list.upload([first, second, Cash { ..second, beneficiary: "mistyped" }])
+    expect list.report(3).status() == 204
+    _ = point.download().upload([first, second, Cash { ..second, receipt: "3" }])
+    expect list.look_up().body == before.body and before.int_at("short") == 200_000
+  })
+}
