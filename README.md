@@ -71,9 +71,9 @@ send a write again should give it an `Idempotency-Key` header.
 | `POST /beneficiaries/:id/stand-ins/:stand_in_id/end` | `through`, their last day |
 | `GET /beneficiaries/:id/statement` | Each month's amounts, the awards, and any overpayment |
 | `GET /beneficiaries/:id/payments` | Each payment, and the months that it paid |
-| `GET /pay-points` | Each one, with its `unreported_list` if it has one |
+| `GET /pay-points` | Each one, with what it's `charged`, and its `unreported_list` if it has one |
 | `POST /lists/:id/cash` | `kind` (`sent` or `returned`), `bag`, `amount`, and for supervisors `recount?`. Returns the list, with 201, or with 200 if the bag already has that amount. Another amount gets 409 unless it's a recount |
-| `GET /lists/:id` | `id`, `pay_point`, `month`, `status`, `offered` (its total when it was issued), `sent`, `returned` and `paid`. `cash` has each entry's `kind`, `bag`, `amount`, `recount`, `entered_by` and `entered_at` |
+| `GET /lists/:id` | `id`, `pay_point`, `month`, `status`, `offered` (its total when it was issued), `sent`, `returned`, `paid`, `short`, `undecided`, `charged`, `written_off` and `accepted`. `cash` has each entry's `kind`, `bag`, `amount`, `recount`, `entered_by` and `entered_at` |
 | `GET /lists` | The same without `cash`, oldest first. Filter with `?pay_point=`, `?status=` or both |
 | `GET /lists/:id/payments` | The payments that first came with it |
 
@@ -96,6 +96,12 @@ send a write again should give it an `Idempotency-Key` header.
 |-|-|-|
 | An overpayment | `double_collection`, `more_than_due`, `award_lowered` | `{"action": "recover", "amount": 231500, "months": 6}` or `{"action": "write_off", "amount": 231500}`, with the conflict's whole amount |
 | One `payment` | `collector_not_allowed`, `not_on_list`, `after_report`, `receipt_reused`, `impossible_date`, `unknown_beneficiary`, `disputed` | `{"action": "accept"}`, or `{"action": "reject"}`, which makes it owed again unless it was an overpayment |
+| A `list`'s shortage | `cash_short` | `{"action": "charge", "amount": 50000}` or `{"action": "write_off", "amount": 50000}`, with the conflict's whole amount |
+| A `list`'s surplus | `cash_over` | `{"action": "accept", "amount": 50000}`, with the conflict's whole amount |
+
+A list is `unreported`, and then `uncounted` until it has a returned bag, even of 0. From then on its
+`short` is `sent` − `returned` − `paid`, and it's `unbalanced` while any of that is undecided, or else
+`settled`. A pay point repays a charge by returning another bag.
 
 ## What's proved, and what's tested
 

@@ -7,6 +7,20 @@ fn State.is_balanced(self, id: Str) -> Bool {
   list.difference?.short == @short(id, list) and open == list.imbalance().map(reason => [reason])
 }
 
+// Whether all of the list's difference that was undecided went where the decision says.
+fn settles(closing: Closing, earlier: PayList, list: PayList) -> Bool {
+  (some(was), some(now)) = (earlier.difference, list.difference) else return false
+  amount = closing.amount
+  added =
+    (now.charged - was.charged, now.written_off - was.written_off, now.accepted - was.accepted)
+  amount == was.undecided() and now.short == was.short and match closing.outcome {
+    :charge => added == (amount, 0, 0)
+    :write_off => added == (0, amount, 0)
+    :accept => added == (0, 0, amount)
+    :recover | :reject | :cleared => false
+  }
+}
+
 fn guard_cash(before: State, after: State, edit tx: Tx) {
   is_supervisor = tx.role == access.supervisor_role
 
@@ -36,6 +50,25 @@ fn guard_cash(before: State, after: State, edit tx: Tx) {
         after.is_balanced(conflict?.list else return true)
       }),
   )
+
+  kept_differences = tx.keeps_rule(
+    "only a supervisor's decision on its conflict charges, writes off or accepts a difference",
+    after.lists.all_changes(before.lists, (id, old_list, new_list) => {
+      list = new_list else return true
+      (was, now) = (old_list?.difference else Difference(), list.difference else Difference())
+      if now.charged <= was.charged
+          and now.written_off <= was.written_off
+          and now.accepted <= was.accepted {
+        return true
+      }
+
+      earlier = old_list else return false
+      (conflict, _) = before.open_difference(id) else return false
+      closing = after.conflicts.get(conflict)?.closing else return false
+      is_supervisor and settles(closing, earlier, list)
+    }),
+  )
+  proved require kept_differences
 
   kept_late_payments = tx.keeps_rule(
     "a new payment waits to be accepted just if its list has been reported on",

@@ -107,19 +107,24 @@ fn close(edit state: State, tx: Tx, id: Str, conflict: Conflict, outcome: Outcom
   state.conflicts.put(id, Conflict { ..conflict, closing })
 }
 
-// A decision on an overpayment repeats the amount that the supervisor saw, since an upload may have
-// added to it.
-type Decision = recover(Recovery) | write_off(WriteOff) | accept | reject
+// A decision on an overpayment or on a list's cash repeats the amount that the supervisor saw,
+// since it may have changed.
+type Decision = recover(Recovery) | write_off(Seen) | charge(Seen) | accept(Acceptance) | reject
 Decision is Json { tag = :member("action") }
 
 data Recovery { amount: Cents, months: Spread }
-data WriteOff { amount: Cents }
+data Seen { amount: Cents }
+
+// Accepting a surplus takes an amount, and accepting a payment doesn't.
+data Acceptance { amount: Cents? }
+Acceptance is Json { null_is_none = false }
 
 spec fn Decision.outcome(self) -> Outcome {
   match self {
     :recover(_) => :recover
     :write_off(_) => :write_off
-    :accept => :accept
+    :charge(_) => :charge
+    :accept(_) => :accept
     :reject => :reject
   }
 }
@@ -133,7 +138,7 @@ fn decide(by: Supervisor, request: Request, id: Str, decision: Decision) -> Resp
     match (conflict.payment, conflict.beneficiary) {
       (some(payment), _) => decide_payment(edit state, edit tx, id, conflict, payment, decision)
       (none, some(person)) => decide_overpayment(edit state, tx, id, conflict, person, decision)
-      (none, none) => fail wrong_action()
+      (none, none) => decide_difference(edit state, edit tx, id, conflict, decision)
     }
 
     http.json_of(200, reply(state, id, error.found(state.conflicts.get(id))))
@@ -172,12 +177,12 @@ fn decide_overpayment(
       account.recover_over(months)
       close(edit state, tx, id, conflict, :recover, amount)
     }
-    :write_off(WriteOff { amount }) => {
+    :write_off(Seen { amount }) => {
       check_amount(amount, overpaid)
       account.write_off()
       close(edit state, tx, id, conflict, :write_off, amount)
     }
-    :accept | :reject => fail wrong_action()
+    :charge(_) | :accept(_) | :reject => fail wrong_action()
   }
 
   state.accounts.put(beneficiary, account)
@@ -198,7 +203,7 @@ fn decide_payment(
   payment = state.payments.get(payment_id) else panic("a queried payment is stored")
   amount = payment.slip.amount
   match decision {
-    :accept if payment.is_charged => {
+    :accept(Acceptance { amount: none }) if payment.is_charged => {
       if payment.awaits_acceptance == true {
         state.payments.put(payment_id, Payment { ..payment, awaits_acceptance: false })
       }
@@ -210,11 +215,60 @@ fn decide_payment(
       if payment.is_charged { credit(edit state, edit tx, payment) }
       close(edit state, tx, id, conflict, :reject, amount)
     }
-    :accept | :recover(_) | :write_off(_) => fail wrong_action()
+    :accept(_) | :recover(_) | :write_off(_) | :charge(_) => fail wrong_action()
   }
 
   list = state.lists.get(payment.list) else panic("a payment's list is stored")
   save_list(edit state, edit tx, payment.list, list)
+}
+
+fn decide_difference(
+  edit state: State,
+  edit tx: Tx,
+  id: Str,
+  conflict: Conflict,
+  decision: Decision,
+) {
+  claim if succeeds {
+    state.conflicts.row(id)?.closing?.outcome == decision.outcome()
+  }
+
+  list_id = conflict.list else panic("a conflict has a beneficiary or a list")
+
+  // Accepting or rejecting one of those may change the difference.
+  if has_queried_payment(state, list_id) {
+    fail error.conflict("decide the list's queried payments first", code: "payments_undecided")
+  }
+
+  list = state.lists.get(list_id) else panic("a conflict's list is stored")
+  var difference = list.difference else panic("it was counted")
+  (undecided, is_short) = (difference.undecided(), difference.short > 0)
+  match decision {
+    :charge(Seen { amount }) if is_short => {
+      check_amount(amount, undecided)
+      difference.charge()
+      close(edit state, tx, id, conflict, :charge, amount)
+    }
+    :write_off(Seen { amount }) if is_short => {
+      check_amount(amount, undecided)
+      difference.write_off()
+      close(edit state, tx, id, conflict, :write_off, amount)
+    }
+    :accept(Acceptance { amount }) if not is_short => {
+      check_amount(error.check_field("amount", amount, "is needed"), undecided)
+      difference.accept()
+      close(edit state, tx, id, conflict, :accept, undecided)
+    }
+    :charge(_) | :write_off(_) | :accept(_) | :recover(_) | :reject => fail wrong_action()
+  }
+
+  save_list(edit state, edit tx, list_id, PayList { ..list, difference })
+}
+
+fn has_queried_payment(state: State, list: Str) -> Bool {
+  state.payments.all_with_key(it => it.list, list).any(row => {
+    state.conflicts.count_by(it => it.open_query, (row.value().slip.beneficiary, row.key())) > 0
+  })
 }
 
 fn credit(edit state: State, edit tx: Tx, payment: Payment) {
@@ -234,9 +288,9 @@ fn wrong_action() -> error.Error {
   error.bad_request("that action doesn't suit this conflict", code: "wrong_action")
 }
 
-fn check_amount(seen: Cents, overpaid: Cents) {
-  if seen != overpaid {
-    fail error.conflict("that isn't the amount that's overpaid now", code: "amount_changed")
+fn check_amount(seen: Cents, undecided: Cents) {
+  if seen != undecided {
+    fail error.conflict("that isn't the amount that's undecided now", code: "amount_changed")
   }
 }
 
@@ -264,7 +318,7 @@ fn reply(state: State, id: Str, conflict: Conflict) -> ConflictReply {
     reasons: conflict.reasons,
     amount: conflict.closing?.amount
       else payment?.amount
-      else undecided(state, conflict)
+      else undecided_amount(state, conflict)
       else panic("an open conflict has something undecided"),
     payment,
     opened_at: conflict.opened_at,
@@ -272,7 +326,7 @@ fn reply(state: State, id: Str, conflict: Conflict) -> ConflictReply {
   }
 }
 
-fn undecided(state: State, conflict: Conflict) -> Int? {
+fn undecided_amount(state: State, conflict: Conflict) -> Int? {
   if conflict.list is some(list) { return state.lists.get(list)?.difference?.undecided() }
   state.accounts.get(try conflict.beneficiary)?.undecided
 }

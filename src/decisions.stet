@@ -18,7 +18,7 @@ fn carries_out(closing: Closing, earlier: Account, account: Account) -> Bool {
     :write_off => account.written_off - earlier.written_off == closing.amount
       and approved(account) == approved(earlier)
       and account.instalment == earlier.instalment
-    :accept | :reject | :cleared => false
+    :accept | :reject | :cleared | :charge => false
   }
 }
 
@@ -83,7 +83,8 @@ fn guard_decisions(before: State, after: State, edit tx: Tx) {
 
       if conflict.list is some(id) {
         (some(earlier), some(list)) = (before.lists.get(id), after.lists.get(id)) else return false
-        return closing.outcome is :cleared and list.imbalance() != earlier.imbalance()
+        if closing.outcome is :cleared { return list.imbalance() != earlier.imbalance() }
+        return settles(closing, earlier, list)
       }
 
       beneficiary = conflict.beneficiary else return false

@@ -25,3 +25,21 @@ pub fn Difference.move_to(edit self, short: Int) {
   @accepted = min(@accepted, surplus)
   @short = short
 }
+
+pub fn Difference.charge(edit self) {
+  require @short > 0
+
+  @charged += @undecided()
+}
+
+pub fn Difference.write_off(edit self) {
+  require @short > 0
+
+  @written_off += @undecided()
+}
+
+pub fn Difference.accept(edit self) {
+  require @short < 0
+
+  @accepted += @undecided()
+}

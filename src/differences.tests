@@ -1,4 +1,6 @@
 // The cases begin in March, with two people who each have R2,000 a month from then.
+import json
+import tasks
 import server/scenarios { Reply }
 import ./scenes {
   Cash, Download, Point, add_beneficiary, add_pay_point, award, officer, open_conflicts,
@@ -7,6 +9,7 @@ import ./scenes {
 
 with scenarios
 
+const accept = `{"action":"accept"}`
 const reject = `{"action":"reject"}`
 
 // `first` and `second` are the two people's payments in full.
@@ -54,6 +57,20 @@ fn Download.only_conflict(self, reason: Str, amount: Int) -> Text {
 fn outcome(conflict: Str) -> Text {
   supervisor().get("/conflicts/{conflict}").text_at("closed.outcome")
 }
+
+fn decide(conflict: Str, action: Str, amount: Int) -> Reply {
+  send_decision(conflict, json.object().put("action", action).put("amount", amount).finish())
+}
+
+fn expect_refusal(reply: Reply, status: Int, code: Str) {
+  expect reply.status() == status and reply.text_at("error") == code
+}
+
+fn amounts(list: Reply) -> List<Int> {
+  ["short", "undecided", "charged", "written_off", "accepted"].map(name => list.int_at(name))
+}
+
+fn charged_to_pay_point() -> Int { officer().get("/pay-points").int_at("items.0.charged") }
 
 test "a list whose cash was all paid is settled by an empty bag" {
   with_server(() => {
@@ -142,5 +159,128 @@ test "nothing that a pay point sends after its report lessens its shortage" {
     expect list.report(3).status() == 204
     _ = point.download().upload([first, second, Cash { ..second, receipt: "3" }])
     expect list.look_up().body == before.body and before.int_at("short") == 200_000
+  })
+}
+
+test "a shortage is recounted, charged, and repaid by returning a bag" {
+  with_server(() => {
+    March { list, first, .. } = march()
+    _ = list.finish([first], 150_000)
+    conflict = list.only_conflict("cash_short", 50_000)
+    expect list.record_bag("returned", "B", 150_000).status() == 200
+    expect_refusal(list.record_bag("returned", "B", 180_000), 409, "bag_recorded")
+    recount = scenes.bag_body("returned", "B", 180_000, is_recount: true)
+    expect officer().post("/lists/{list.id}/cash", recount).status() == 403
+    expect list.recount("returned", "B", 180_000).status() == 201
+    expect list.only_conflict("cash_short", 20_000) == conflict
+
+    expect_refusal(decide(conflict, "charge", 50_000), 409, "amount_changed")
+    expect decide(conflict, "charge", 20_000).text_at("closed.outcome") == "charge"
+    expect_refusal(decide(conflict, "charge", 20_000), 409, "closed")
+    expect list.status() == "settled" and charged_to_pay_point() == 20_000
+
+    repaid = list.record_bag("returned", "C", 20_000)
+    expect amounts(repaid) == [0, 0, 0, 0, 0] and charged_to_pay_point() == 0
+    expect repaid.int_at("cash.size") == 4
+  })
+}
+
+test "a change toward zero cancels what's undecided, then what's charged, then what's written off" {
+  with_server(() => {
+    March { list, first, .. } = march()
+    _ = list.finish([first], 100_000)
+    _ = decide(list.only_conflict("cash_short", 100_000), "charge", 100_000)
+    _ = list.recount("returned", "B", 70_000)
+    _ = decide(list.only_conflict("cash_short", 30_000), "write_off", 30_000)
+    _ = list.recount("returned", "B", 50_000)
+    last = list.only_conflict("cash_short", 20_000)
+    expect amounts(list.record_bag("returned", "C", 90_000)) == [60_000, 0, 30_000, 30_000, 0]
+    expect outcome(last) == "cleared"
+    expect amounts(list.record_bag("returned", "D", 70_000)) == [-10_000, 10_000, 0, 0, 0]
+
+    surplus = list.only_conflict("cash_over", 10_000)
+    expect_refusal(decide(surplus, "write_off", 10_000), 400, "wrong_action")
+    expect decide(surplus, "accept", 10_000).status() == 200
+    expect list.status() == "settled" and amounts(list.look_up()) == [-10_000, 0, 0, 0, 10_000]
+  })
+}
+
+test "a pay point is charged the total over its own lists" {
+  with_server(() => {
+    March { point, list, first, second } = march()
+    _ = list.finish([first, second], 0)
+    for (at, amount) in [(point, 100), (point, 20), (add_pay_point("Mvezo"), 3)] {
+      next = at.download()
+      _ = next.record_bag("sent", "A", amount)
+      _ = next.finish([], 0)
+      _ = decide(next.only_conflict("cash_short", amount), "charge", amount)
+    }
+
+    expect [0, 1].map(at => officer().get("/pay-points").int_at("items.{at}.charged")) == [120, 3]
+  })
+}
+
+test "each conflict takes only the actions that suit it" {
+  with_server(() => {
+    March { list, first, .. } = march()
+    uploaded = list.finish([Cash { ..first, amount: 200_001 }], 199_998)
+    overpayment = open_conflicts().text_at("items.0.id")
+    expect_refusal(decide(overpayment, "charge", 1), 400, "wrong_action")
+    _ = decide(overpayment, "write_off", 1)
+
+    shortage = list.only_conflict("cash_short", 1)
+    for body in [
+      accept,
+      reject,
+      `{"action":"accept","amount":1}`,
+      `{"action":"recover","amount":1,"months":1}`,
+    ] {
+      expect_refusal(send_decision(shortage, body), 400, "wrong_action")
+    }
+
+    _ = list.record_bag("returned", "C", 2)
+    surplus = list.only_conflict("cash_over", 1)
+    expect_refusal(decide(surplus, "charge", 1), 400, "wrong_action")
+    expect_refusal(decide(surplus, "accept", 2), 409, "amount_changed")
+    expect send_decision(surplus, accept).status() == 400
+
+    query = send_query(uploaded.text_at("payments.0.payment")).text_at("id")
+    expect_refusal(decide(surplus, "accept", 1), 409, "payments_undecided")
+    for action in ["charge", "accept"] {
+      expect_refusal(decide(query, action, 200_001), 400, "wrong_action")
+    }
+
+    expect send_decision(query, accept).status() == 200
+    expect decide(surplus, "accept", 1).status() == 200
+  })
+}
+
+test "a query on another list's payment doesn't delay a decision" {
+  with_server(() => {
+    March { point, list, first, second } = march()
+    _ = list.finish([first], 0)
+    conflict = list.only_conflict("cash_short", 200_000)
+    _ = point.download().upload([Cash { ..second, collector: "stranger" }])
+    expect decide(conflict, "charge", 200_000).status() == 200
+  })
+}
+
+test "a shortage is decided once, when two supervisors and a returned bag come at the same time" {
+  with_server(() => {
+    March { list, first, .. } = march()
+    _ = list.finish([first], 150_000)
+    conflict = list.only_conflict("cash_short", 50_000)
+    statuses = simulate(only: [], () => tasks.map_index(3, i => match i {
+      0 => decide(conflict, "charge", 50_000).status()
+      1 => decide(conflict, "write_off", 50_000).status()
+      else => list.record_bag("returned", "C", 10_000).status()
+    }))
+
+    expect amounts(list.look_up()) == match statuses {
+      [200, 409, 201] => [40_000, 0, 40_000, 0, 0]
+      [409, 200, 201] => [40_000, 0, 0, 40_000, 0]
+      [409, 409, 201] => [40_000, 40_000, 0, 0, 0]
+      else => panic("it answered {statuses}")
+    }
   })
 }

@@ -16,13 +16,14 @@ pub fn add_routes(edit router: http.Router<Text>) {
 }
 
 data NewPayPoint is Json { name: Name }
-data PayPointReply is Json { id: Text, name: Text, unreported_list: UnreportedList? }
+data PayPointReply is Json { id: Text, name: Text, unreported_list: UnreportedList?, charged: Int }
 data UnreportedList { id: Text, issued_at: Moment }
 
 fn reply(state: State, id: Str, point: PayPoint) -> PayPointReply {
   unreported_list = state.unreported_list(id)
     .map(((list_id, list)) => UnreportedList { id: list_id, issued_at: list.issued_at })
-  PayPointReply { id, name: point.name, unreported_list }
+  charged = state.lists.sum_by(it => it.pay_point, id)
+  PayPointReply { id, name: point.name, unreported_list, charged }
 }
 
 fn create(by: Supervisor, request: Request, new: NewPayPoint) -> Response {

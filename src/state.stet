@@ -87,7 +87,7 @@ pub fn PayList.imbalance(self) -> Reason? {
 
 pub data PayListIndexes {
   unreported: store.Index<Text>,  // by pay point
-  pay_point: store.Index<Text>,
+  pay_point: store.Index<Text>,   // with the total that's charged
   status: store.Index<Text>,
   pay_point_and_status: store.Index<(Text, Text)>,
 }
@@ -95,7 +95,7 @@ pub data PayListIndexes {
 pub PayListIndexes is store.Indexes<Text, PayList> {
   fn add_keys(edit self, _id: Text, list: PayList) {
     if list.reported_at is none { @unreported.add_unique(list.pay_point) }
-    @pay_point.add(list.pay_point)
+    @pay_point.add_amount(list.pay_point, list.difference?.charged else 0)
     @status.add(list.status().name)
     @pay_point_and_status.add((list.pay_point, list.status().name))
   }
@@ -148,7 +148,7 @@ pub fn Payment.counted_amount(self) -> Amount {
 pub data PaymentIndexes {
   slip: store.Index<Slip>,
   receipt: store.Index<(Text, Text)>,
-  list: store.Index<Text>,
+  list: store.Index<Text>,  // with the total that it paid
   beneficiary: store.Index<(Text, time.Date)>,
 }
 
@@ -178,7 +178,7 @@ pub type Reason =
   | cash_over
 
 // A conflict is `cleared` if a later change leaves nothing to decide.
-pub type Outcome = recover | write_off | accept | reject | cleared
+pub type Outcome = recover | write_off | accept | reject | cleared | charge
 
 pub data Closing { outcome: Outcome, amount: Cents, by: Text, at: Moment }
 

@@ -432,6 +432,25 @@ test "a list's difference follows its bags, and is before a supervisor while any
   expect (broken == "") == (short == 400 - returned and short >= 0 and is_cleared == (short == 0))
 }
 
+test "a shortage is only charged or written off as a supervisor closed its conflict" {
+  (caller, action) =
+    (each("qunu", "olga", "sipho"), each(none, some(Outcome.charge), some(Outcome.write_off)))
+  (outcome, amount) = (each(none, some(each(Outcome.all))), each(299, 300))
+  broken = broken_from(short_sample(), caller, state => {
+    _ = state.lists.update("list", list => {
+      if edit list.difference is some(difference) {
+        if action == :charge { difference.charge() }
+        if action == :write_off { difference.write_off() }
+      }
+    })
+
+    if outcome is some(said) { close(edit state, "short", said, amount, caller) }
+  })
+
+  is_allowed = outcome == action and (action is none or (caller == "sipho" and amount == 300))
+  expect (broken == "") == is_allowed
+}
+
 test "a list's difference follows its payments" {
   short = each(300, 400)
   broken = broken_from(short_sample(), "sipho", state => {
