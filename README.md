@@ -103,6 +103,10 @@ A list is `unreported`, and then `uncounted` until it has a returned bag, even o
 `short` is `sent` − `returned` − `paid`, and it's `unbalanced` while any of that is undecided, or else
 `settled`. A pay point repays a charge by returning another bag.
 
+**Record a returned bag for every list that was sent cash.** A shortage may be a lost payment, so if
+the cash was recorded before the report, none of the list's people's months lapse until it's first
+`settled`. Their statements show its pay point in `awaiting`.
+
 ## What's proved, and what's tested
 
 ### Proved

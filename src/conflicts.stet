@@ -43,6 +43,7 @@ pub fn save_account(
 // Saves a list after a change to it or to what it paid, and brings its difference up to date. It
 // has one open conflict for as long as any of that is undecided.
 pub fn save_list(edit state: State, edit tx: Tx, id: Str, take list: PayList) {
+  saved = state.lists.get(id) else panic("the list is stored")
   earlier = list.difference else Difference()
   if state.short(id, list) is some(short) {
     var difference = earlier
@@ -58,6 +59,10 @@ pub fn save_list(edit state: State, edit tx: Tx, id: Str, take list: PayList) {
   if list.imbalance() is some(reason) and state.open_difference(id) is none {
     conflict = Conflict { beneficiary: none, list: id, reasons: [reason], opened_at: tx.now }
     state.conflicts.insert(tx.new_id(), conflict)
+  }
+
+  if list.ends_hold(saved) {
+    for key in state.listings.all_with_key(it => it.list, id).keys() { state.listings.remove(key) }
   }
 
   state.lists.put(id, list)

@@ -1,7 +1,7 @@
 // The cases begin in March, with two people who each have R2,000 a month from then.
 import json
 import tasks
-import server/scenarios { Reply }
+import server/scenarios { Reply, kill, start }
 import ./scenes {
   Cash, Download, Point, add_beneficiary, add_pay_point, award, officer, open_conflicts,
   pass_months, pensioner, send_decision, send_query, statement, supervisor, with_server,
@@ -282,5 +282,98 @@ test "a shortage is decided once, when two supervisors and a returned bag come a
       [409, 409, 201] => [40_000, 40_000, 0, 0, 0]
       else => panic("it answered {statuses}")
     }
+  })
+}
+
+// What's held and what has lapsed of this person's grant.
+fn held_and_lapsed(paid: Cash) -> (Int, Int) {
+  shown = statement(paid.beneficiary)
+  (shown.int_at("held"), shown.int_at("lapsed"))
+}
+
+test "a shortage holds its list's months, so that a lost payment can still pay one" {
+  with_server(() => {
+    March { list, first, second, .. } = march()
+    _ = list.finish([], 200_000)
+    conflict = list.only_conflict("cash_short", 200_000)
+    pass_months(4)
+    for paid in [first, second] { expect held_and_lapsed(paid) == (200_000, 0) }
+
+    payment = list.upload([first]).text_at("payments.0.payment")
+    hers = statement(first.beneficiary)
+    expect hers.int_at("months.0.paid") == 200_000 and hers.int_at("overpaid.undecided") == 0
+    expect list.look_up().int_at("short") == 200_000
+    expect_refusal(decide(conflict, "charge", 200_000), 409, "payments_undecided")
+
+    query = open_conflicts()
+    expect query.text_at("items.1.payment.id") == payment
+    _ = send_decision(query.text_at("items.1.id"), accept)
+    expect outcome(conflict) == "cleared" and list.status() == "settled"
+    expect held_and_lapsed(first) == (0, 0) and held_and_lapsed(second) == (0, 200_000)
+  })
+}
+
+test "cash that's recorded after the report holds nothing" {
+  with_server(() => {
+    March { point, list, first, second } = march_without_cash()
+    _ = list.report(0)
+    expect list.status() == "uncounted" and open_conflicts().int_at("items.size") == 0
+    pass_months(1)
+    expect list.record_bag("sent", "A", 400_000).status() == 201
+    pass_months(3)
+    for paid in [first, second] { expect held_and_lapsed(paid) == (0, 200_000) }
+
+    expect point.client.post("/lists/{list.id}/cash", scenes.bag_body("returned", "B", 1)).status()
+      == 403
+    for path in ["/lists/{list.id}", "/lists"] { expect point.client.get(path).status() == 403 }
+  })
+}
+
+test "a list holds through a repeated report and the next list, and only until it's first settled" {
+  with_server(() => {
+    March { point, list, first, .. } = march()
+    for _ in 0..2 { expect list.report(0).status() == 204 }
+    next = point.download()
+    expect statement(first.beneficiary).json_at("awaiting") == json.encode([point.id])
+    _ = next.report(0)
+    pass_months(4)
+    kill()
+    start([])
+    expect held_and_lapsed(first) == (200_000, 0)
+    expect statement(first.beneficiary).json_at("awaiting") == json.encode([point.id])
+
+    _ = list.record_bag("returned", "B", 400_001)
+    expect held_and_lapsed(first) == (200_000, 0)
+    _ = decide(list.only_conflict("cash_over", 1), "accept", 1)
+    expect held_and_lapsed(first) == (0, 200_000)
+
+    expect list.recount("returned", "B", 0).text_at("status") == "unbalanced"
+    pass_months(1)
+    expect held_and_lapsed(first) == (0, 400_000)
+    expect statement(first.beneficiary).json_at("awaiting") == "[]"
+  })
+}
+
+test "a bag that's recounted to nothing before the report starts no hold, and after it ends none" {
+  is_before = each(true, false)
+  with_server(() => {
+    March { list, first, .. } = march()
+    if is_before { _ = list.recount("sent", "A", 0) }
+    _ = list.report(0)
+    _ = list.recount("sent", "A", 0)
+    _ = list.report(0)
+    pass_months(4)
+    expect held_and_lapsed(first) == if is_before { (0, 200_000) } else { (200_000, 0) }
+  })
+}
+
+test "a report that settles its list ends the hold at once" {
+  with_server(() => {
+    March { list, first, .. } = march()
+    expect list.record_bag("returned", "B", 400_000).text_at("status") == "unreported"
+    pass_months(4)
+    expect held_and_lapsed(first) == (200_000, 0)
+    _ = list.report(0)
+    expect held_and_lapsed(first) == (0, 200_000)
   })
 }

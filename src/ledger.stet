@@ -260,17 +260,17 @@ pub fn Account.advance_to(edit self, now: Month, minimums: Minimums) {
   }
 }
 
-// Lapses what's too old to collect. `unreported` has the month of each list that has this
-// beneficiary and hasn't been reported on. Such a list holds the months after its own too, since
-// a payment from it would free later money to pay them.
-pub fn Account.lapse(edit self, unreported: [Month]) {
+// Lapses what's too old to collect. `holding` has the month of each list that has this
+// beneficiary and may have paid more than is known. Such a list holds the months after its own too,
+// since a payment from it would free later money to pay them.
+pub fn Account.lapse(edit self, holding: [Month]) {
   claim @lines.sum(line => line.credited) == (old @lines).sum(line => line.credited)
   claim @lines.sum(line => line.collected) == (old @lines).sum(line => line.collected)
   claim @approved() == (old self).approved()
   claim @lines.size == (old @lines).size
   claim every at, line in old @lines {
     if @current_month() <= line.collect_by
-        or any list_month in unreported { list_month <= line.collect_by } {
+        or any list_month in holding { list_month <= line.collect_by } {
       @lines[at] == line
     } else {
       @lines[at].owed() == 0 and @lines[at].lapsed == line.lapsed + line.owed()
@@ -279,7 +279,7 @@ pub fn Account.lapse(edit self, unreported: [Month]) {
 
   now = @current_month()
   for edit line in @lines {
-    if unreported.all(list_month => line.collect_by < list_month) { line.lapsed += line.held(now) }
+    if holding.all(list_month => line.collect_by < list_month) { line.lapsed += line.held(now) }
   }
 }
 

@@ -118,7 +118,6 @@ fn report(point: AtPayPoint, request: Request, id: Str, sent: Report) -> Respons
 
     if list.reported_at is not none { return http.empty(204) }
     conflicts.save_list(edit state, edit tx, id, PayList { ..list, reported_at: tx.now })
-    for key in state.listings.all_with_key(it => it.list, id).keys() { state.listings.remove(key) }
     http.empty(204)
   })
 }

@@ -114,7 +114,15 @@ fn record(
   // The clock may have been set back since the list was issued.
   if state.account(slip.beneficiary, max(tx.now, list.issued_at)) is some(found) {
     var account = found
-    listing = state.listings.get((slip.beneficiary, list_id))
+
+    // Only a list that was sent cash has places after its report, and that mustn't change an
+    // account.
+    listing = if list.reported_at is none {
+      state.listings.get((slip.beneficiary, list_id))
+    } else {
+      none
+    }
+
     reason = reason_for_excess(account, listing)
     payment.shares = account.pay(list.month(), slip.amount, awards_since(account, list, listing))
     payment.is_charged = true

@@ -78,6 +78,13 @@ pub fn PayList.status(self) -> ListStatus {
   if difference.undecided() > 0 { :unbalanced } else { :settled }
 }
 
+// Whether the change from `earlier` lets its people's months lapse. A shortage may be a lost
+// payment, so a list that was sent cash before its report holds them until it's settled.
+pub fn PayList.ends_hold(self, earlier: PayList) -> Bool {
+  is_reported_now = earlier.reported_at is none and @reported_at is not none
+  @status() is :settled or (is_reported_now and @bags.total(:sent) == 0)
+}
+
 // The reason for its open conflict, if it needs one.
 pub fn PayList.imbalance(self) -> Reason? {
   difference = try @difference
@@ -101,7 +108,7 @@ pub PayListIndexes is store.Indexes<Text, PayList> {
   }
 }
 
-// A beneficiary's place on a list, which is kept until the list is reported on.
+// A beneficiary's place on a list, which holds their months. It's kept until `ends_hold` says.
 pub data Listing {
   month: Month,
   collected: Int,             // All that they had collected when the list was issued.
@@ -234,7 +241,7 @@ pub const database = saved_state.Database<State>.new()
 // A beneficiary's account as it stands now. The saved row is as it was at its last change, so read
 // accounts through this. That way no job has to run for a month to begin or to lapse.
 pub fn State.account(self, beneficiary: Str, now: Moment) -> Account? {
-  // Nothing lapses that a list might have paid, unless it has been reported on.
+  // Nothing lapses that a list might have paid, for as long as they have a place on it.
   claim if result is some(account) and @accounts.row(beneficiary) is some(saved) {
     every list: Text {
       if @listings.row((beneficiary, list)) is some(listing) {
@@ -359,10 +366,14 @@ pub State is saved_state.Stored {
     )
 
     kept_listed = tx.keeps_rule(
-      "a beneficiary stays on a list until it's reported on",
+      "a beneficiary stays on a list until it's reported on, and settled if it was sent cash",
       listings.all_changes(before.listings, ((_, id), old_listing, listing) => {
-        old_listing is none
-          or (listing is none and lists.get(id) is some(list) and list.reported_at is not none)
+        if old_listing is none { return true }
+        (none, some(earlier), some(list)) =
+          (listing, before.lists.get(id), lists.get(id)) else return false
+        list.reported_at is not none
+          and (list.difference?.undecided() == 0
+            or (earlier.reported_at is none and earlier.bags.total(:sent) == 0))
       }),
     )
     proved require kept_listed
@@ -434,7 +445,7 @@ pub State is saved_state.Stored {
     )
 
     tx.guard_rule(
-      "a month never lapses while a pay point that might have paid it has yet to report",
+      "a month never lapses while a pay point that might have paid it has yet to report or settle",
       accounts.all_changes(before.accounts, (id, old_account, new_account) => {
         (some(earlier), some(account)) = (old_account, new_account) else return true
         before.listings.all()

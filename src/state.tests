@@ -462,3 +462,24 @@ test "a list's difference follows its payments" {
 
   expect if short == 400 { broken == "" } else { broken.contains("neither paid nor returned") }
 }
+
+test "a list that was sent cash keeps its people until it's settled" {
+  leave = ("nomsa", "list")
+  var before = sample()
+  sent = each(0, 1)
+  record_bag(edit before, :sent, sent, "olga")
+  broken = broken_from(before, "qunu", state => {
+    _ = state.lists.update("list", list => { list.reported_at = start })
+    state.listings.remove(leave)
+  })
+
+  expect if sent == 0 { broken == "" } else { broken.contains("stays on a list") }
+  expect broken_from(short_sample(), "sipho", state => state.listings.remove(leave))
+    .contains("stays on a list")
+  expect broken_from(short_sample(), "sipho", state => {
+    record_bag(edit state, :returned, 400, "sipho", is_recount: true)
+    move_difference(edit state, 0)
+    close(edit state, "short", :cleared, 300, "sipho")
+    state.listings.remove(leave)
+  }) == ""
+}

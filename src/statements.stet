@@ -13,7 +13,7 @@ pub fn add_routes(edit router: http.Router<Text>) {
   router.read("GET /beneficiaries/:id/statement", show)
 }
 
-// `held` is part of `owed`. `awaiting` has the pay points that have yet to report on this person.
+// `held` is part of `owed`. `awaiting` has the pay points whose lists hold this person's months.
 data Statement is Json {
   owed: Int,
   held: Int,
@@ -52,16 +52,15 @@ fn show(_: Officer, request: Request, id: Str) -> Statement {
   database.read(request, state => {
     account = error.found(state.account(id, now))
     months = account.lines.map(line => month_reply(line, account.current_month()))
+    holding = state.listings.all()
+      .under(id)
+      .keys()
+      .map(((_, list)) => state.lists.get(list)?.pay_point else panic("a listing's list is stored"))
     Statement {
       owed: account.owed(),
       held: months.sum(month => month.held),
       lapsed: months.sum(month => month.lapsed),
-      awaiting: state.listings.all()
-        .under(id)
-        .keys()
-        .map(
-          ((_, list)) => state.lists.get(list)?.pay_point else panic("a listing's list is stored")
-        ),
+      awaiting: Set.of(holding).keys(),
       collected: account.collected(),
       overpaid: Overpaid {
         undecided: account.undecided,
