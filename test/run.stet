@@ -1,5 +1,5 @@
 // Runs the built service at its largest sizes: a full pay point whose people all have ten years of
-// back pay, and uploads of the most payments allowed. It starts in an empty folder, with the
+// back pay, and the most payments and bags allowed. It starts in an empty folder, with the
 // program's path in PROGRAM and its address in URL.
 import exec
 import json { Json }
@@ -12,6 +12,8 @@ const people = 2_000
 const batch_size = 500
 const months = 121
 const max_awards = 200
+const max_bags = 200
+const max_in_bag = 10_000_000_000
 const grant = 200_000
 const supervisor_token = "sipho-token-0123456789"
 
@@ -27,8 +29,12 @@ data Upload is Json { payments: List<Paid> }
 data Acknowledgement { outcome: Text }
 data Uploaded is Json { payments: List<Acknowledgement> }
 data Payments is Json { items: List<Made> }
-data Conflict is Json { id: Text, beneficiary: Text, amount: Int }
+data Conflict is Json { id: Text, beneficiary: Text?, amount: Int }
 data Conflicts is Json { items: List<Conflict> }
+data Bag is Json { kind: Text, bag: Text, amount: Int }
+data Balance is Json { status: Text, paid: Int, short: Int? }
+data Balances is Json { items: List<Balance> }
+data Statement is Json { awaiting: List<Text> }
 
 fn check(holds: Bool, what: Str) {
   if not holds { panic("this isn't so: {what}") }
@@ -93,7 +99,7 @@ fn upload(point: web.Client, list: PayList, paid_on: time.Date, outcome: Str) {
 // Someone has collected everything twice. Their grant is lowered until they have room for just one
 // more award, all that's overpaid is written off, and the grant is put back.
 fn lower_and_put_back(staff: web.Client, conflict: Conflict) {
-  id = conflict.beneficiary
+  id = conflict.beneficiary else panic("it's an overpayment")
   for left in reverse 0..max_awards - 2 { _ = award(staff, id, left * 1_000) }
   write_off = json.object().put("action", "write_off").put("amount", 2 * conflict.amount).finish()
   _ = staff.post_json<Made>("/conflicts/{conflict.id}/decision", write_off)
@@ -102,6 +108,32 @@ fn lower_and_put_back(staff: web.Client, conflict: Conflict) {
   payment = staff.get_json<Payments>("/beneficiaries/{id}/payments").items[0].id
   queried = staff.post_json<Conflict>("/payments/{payment}/query", "\{}")
   check(queried.amount == conflict.amount, "a payment can be queried")
+}
+
+fn record_bag(staff: web.Client, list: PayList, kind: Str, number: Int, amount: Int) -> Balance {
+  bag = Bag { kind, bag: number.zero_pad(64), amount }
+  staff.post_json<Balance>("/lists/{list.id}/cash", json.encode(bag))
+}
+
+// The list was sent all but one of its bags, paid all that it offered, and has been reported on.
+fn return_nothing(staff: web.Client, list: PayList) {
+  short = (max_bags - 1) * max_in_bag - list.total
+  check(record_bag(staff, list, "returned", 0, 0).short == short, "what wasn't paid is short")
+  statement: Url = "/beneficiaries/{list.entries[0].beneficiary}/statement"
+  check(staff.get_json<Statement>(statement).awaiting.size == 2, "both lists hold")
+
+  conflict = staff.get_json<Conflicts>("/conflicts").items[0]
+  charge = json.object().put("action", "charge").put("amount", short).finish()
+  _ = staff.post_json<Made>("/conflicts/{conflict.id}/decision", charge)
+  check(staff.get_json<Statement>(statement).awaiting.size == 1, "a settled list doesn't hold")
+  check(
+    staff.get_json<Balances>("/lists?status=settled").items[0].paid == list.total,
+    "it's settled",
+  )
+  check(
+    staff.get_json<Payments>("/lists/{list.id}/payments?limit=200").items.size == 200,
+    "it has payments",
+  )
 }
 
 fn main() {
@@ -122,6 +154,7 @@ fn main() {
   (first, second) =
     (here.post_json<PayList>("/lists", "\{}"), there.post_json<PayList>("/lists", "\{}"))
   check(first.total == people * months * grant, "the list has all that's owed")
+  for number in 1..max_bags { _ = record_bag(staff, first, "sent", number, max_in_bag) }
   paid_on = today()
   upload(here, first, paid_on, "recorded")
 
@@ -132,6 +165,7 @@ fn main() {
   report = json.object().put("payment_count", people).finish()
   _ = here.request("/lists/{first.id}/report", web.Request { method: "POST", body: :json(report) })
   check(here.post_json<PayList>("/lists", "\{}").entries.is_empty(), "nothing more is due")
+  return_nothing(staff, first)
 
   upload(there, second, paid_on, "recorded")
   conflicts = staff.get_json<Conflicts>("/conflicts?limit=200").items
