@@ -277,9 +277,10 @@ pub fn Account.lapse(edit self, holding: [Month]) {
     }
   }
 
-  now = @current_month()
+  (now, oldest) = (@current_month(), holding.min())
   for edit line in @lines {
-    if holding.all(list_month => line.collect_by < list_month) { line.lapsed += line.held(now) }
+    if oldest is some(list_month) and list_month <= line.collect_by { continue }
+    line.lapsed += line.held(now)
   }
 }
 

@@ -448,10 +448,10 @@ pub State is saved_state.Stored {
       "a month never lapses while a pay point that might have paid it has yet to report or settle",
       accounts.all_changes(before.accounts, (id, old_account, new_account) => {
         (some(earlier), some(account)) = (old_account, new_account) else return true
-        before.listings.all()
-          .under(id)
-          .values()
-          .all(listing => not account.has_lapsed_since(earlier, listing.month))
+
+        // The oldest list holds every month that a later one does.
+        held_from = before.listings.all().under(id).values().map(listing => listing.month).min()
+        not account.has_lapsed_since(earlier, held_from else return true)
       }),
     )
 
