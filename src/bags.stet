@@ -39,6 +39,35 @@ pub fn Bags.has_returned(self) -> Bool { @entries.any(entry => entry.count.kind 
 pub type Recording = added | repeated | has_other_amount | unknown_bag | full
 
 pub fn Bags.record(edit self, count: Count, is_recount: Bool) -> Recording {
+  spec earlier = (old self).amount_in(count.kind, count.bag)
+
+  // A new bag or a recount is taken while there's room, and nothing else changes anything.
+  claim (result is :added)
+    == (earlier != count.amount
+      and is_recount == (earlier is not none)
+      and (old @entries).size < 200)
+  claim (result is :repeated) == (earlier == count.amount)
+  claim if result is not :added { @entries == old @entries }
+
+  // The bag counts once, at its new amount, and the other bags are as they were.
+  claim if result is :added {
+    every kind: Kind, bag: Text {
+      @amount_in(kind, bag)
+        == if kind == count.kind and bag == count.bag {
+          some(count.amount)
+        } else {
+          (old self).amount_in(kind, bag)
+        }
+    }
+  }
+
+  claim if result is :added {
+    every kind: Kind {
+      @total(kind) - (old self).total(kind)
+        == if kind == count.kind { count.amount - (earlier else 0) } else { 0 }
+    }
+  }
+
   replaces = @amount_in(count.kind, count.bag)
   if replaces == count.amount { return :repeated }
   if replaces is not none and not is_recount { return :has_other_amount }

@@ -23,6 +23,8 @@ data NewEntry is Json { kind: Kind, bag: BagName, amount: BagAmount, recount: Bo
 fn record(by: Officer, request: Request, id: Str, new: NewEntry) -> Response {
   NewEntry { kind, bag, amount, recount } = new
   database.write(request, by.caller, (state, tx) => {
+    // The route has tested this, but a proof of the rules only sees what the change does.
+    if tx.role < access.officer_role { fail error.forbidden() }
     if recount and tx.role != access.supervisor_role {
       fail error.forbidden("only a supervisor may recount a bag")
     }

@@ -70,6 +70,15 @@ fn guard_cash(before: State, after: State, edit tx: Tx) {
   )
   proved require kept_differences
 
+  kept_reported_lists = tx.keeps_rule(
+    "only staff change a list once it's reported on",
+    after.lists.all_old_rows(
+      before.lists,
+      list => list.reported_at is none or tx.role >= access.officer_role,
+    ),
+  )
+  proved require kept_reported_lists
+
   kept_late_payments = tx.keeps_rule(
     "a new payment waits to be accepted just if its list has been reported on",
     after.payments.all_changes(before.payments, (_, old_payment, new_payment) => {

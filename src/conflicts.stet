@@ -43,7 +43,14 @@ pub fn save_account(
 // Saves a list after a change to it or to what it paid, and brings its difference up to date. It
 // has one open conflict for as long as any of that is undecided.
 pub fn save_list(edit state: State, edit tx: Tx, id: Str, take list: PayList) {
-  saved = state.lists.get(id) else panic("the list is stored")
+  // No account or payment changes.
+  claim identical(state, State {
+    ..old state,
+    lists: state.lists,
+    listings: state.listings,
+    conflicts: state.conflicts,
+  })
+
   earlier = list.difference else Difference()
   if state.short(id, list) is some(short) {
     var difference = earlier
@@ -61,6 +68,12 @@ pub fn save_list(edit state: State, edit tx: Tx, id: Str, take list: PayList) {
     state.conflicts.insert(tx.new_id(), conflict)
   }
 
+  put_list(edit state, id, list)
+}
+
+// Saves a list as it is, and lets its people's months lapse if that ends its hold.
+fn put_list(edit state: State, id: Str, take list: PayList) {
+  saved = state.lists.get(id) else panic("the list is stored")
   if list.ends_hold(saved) {
     for key in state.listings.all_with_key(it => it.list, id).keys() { state.listings.remove(key) }
   }
@@ -143,7 +156,7 @@ fn decide(by: Supervisor, request: Request, id: Str, decision: Decision) -> Resp
     match (conflict.payment, conflict.beneficiary) {
       (some(payment), _) => decide_payment(edit state, edit tx, id, conflict, payment, decision)
       (none, some(person)) => decide_overpayment(edit state, tx, id, conflict, person, decision)
-      (none, none) => decide_difference(edit state, edit tx, id, conflict, decision)
+      (none, none) => decide_difference(edit state, tx, id, conflict, decision)
     }
 
     http.json_of(200, reply(state, id, error.found(state.conflicts.get(id))))
@@ -227,16 +240,17 @@ fn decide_payment(
   save_list(edit state, edit tx, payment.list, list)
 }
 
-fn decide_difference(
-  edit state: State,
-  edit tx: Tx,
-  id: Str,
-  conflict: Conflict,
-  decision: Decision,
-) {
+fn decide_difference(edit state: State, tx: Tx, id: Str, conflict: Conflict, decision: Decision) {
   claim if succeeds {
     state.conflicts.row(id)?.closing?.outcome == decision.outcome()
   }
+
+  claim identical(state, State {
+    ..old state,
+    lists: state.lists,
+    listings: state.listings,
+    conflicts: state.conflicts,
+  })
 
   list_id = conflict.list else panic("a conflict has a beneficiary or a list")
 
@@ -267,7 +281,7 @@ fn decide_difference(
     :charge(_) | :write_off(_) | :accept(_) | :recover(_) | :reject => fail wrong_action()
   }
 
-  save_list(edit state, edit tx, list_id, PayList { ..list, difference })
+  put_list(edit state, list_id, PayList { ..list, difference })
 }
 
 fn has_queried_payment(state: State, list: Str) -> Bool {

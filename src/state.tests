@@ -483,3 +483,14 @@ test "a list that was sent cash keeps its people until it's settled" {
     state.listings.remove(leave)
   }) == ""
 }
+
+test "a pay point can't take back a charge" {
+  var before = short_sample()
+  uncharged = before.lists.get("list") else panic("it's in the sample")
+  _ = before.lists.update("list", list => {
+    if edit list.difference is some(difference) { difference.charge() }
+  })
+
+  expect broken_from(before, "qunu", state => state.lists.put("list", uncharged))
+    .contains("only staff change a list")
+}
