@@ -81,7 +81,8 @@ Each has the answer that the service uses until you say otherwise.
   and adds none. An officer's recount gets 403, whatever its amount.
 - A list's `paid` totals the payments that first came with it, unless they're rejected. One that's
   uploaded after the report counts from when it's first accepted, even if it's queried again. So a
-  late payment to an unknown beneficiary never counts.
+  late payment to an unknown beneficiary never counts. For one that a build without cash saved, the
+  clock says whether it was late.
 - A list is counted once it's reported on and has a returned bag, even of 0.
 - A list has one open cash conflict at a time, for what's undecided. It can't be decided while any of
   the list's payments is queried, though it can still clear.

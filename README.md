@@ -4,6 +4,7 @@ An HTTP service that tracks monthly grants across pay points that lose their con
 enter beneficiaries, awards and stand-in collectors. Each pay point downloads a list of amounts
 due, uploads what it paid, and reports that it's done. The service assigns payments to the oldest
 months, works out back pay, and sends double collections and other conflicts to a supervisor.
+Staff record the cash that goes out with each list, and any difference goes to a supervisor too.
 NOTES.md has the rules, and the questions that SPEC.md leaves open.
 
 ## Running it
@@ -33,6 +34,10 @@ weren't saved. The older build can't read the data afterward.
 Take a backup too before upgrading from a build that couldn't query any payment, since that one won't
 start on this one's data. A lowering that it saved isn't undone when the award is put back, so what
 had lapsed or was written off is then owed again.
+
+The same goes for a build that didn't record cash. Its lists have a null `offered`, and stay
+`uncounted` until they're given a returned bag. Record what such a list was sent first, or all that
+it paid shows as a surplus.
 
 This enters a pensioner, and pays her month from a list:
 
@@ -116,15 +121,16 @@ are those of the rules in NOTES.md.
 
 - **Payments (1, 2).** Recording a payment never refuses it, leaves that very payment stored, and adds
   just its amount to the beneficiary's account. If it was there already, nothing changes. No route
-  removes a payment, or alters anything but whether it's rejected. Reading it from the upload is
-  only tested.
+  removes a payment, or alters anything but whether it's rejected or awaits acceptance. Reading it
+  from the upload is only tested.
 - **The minimum (3).** When an account is brought up to date, each new month gets the minimum that's
   recorded for its start. It keeps that minimum, and recovery never takes it lower, even if its award
   is lowered afterward. Once a minimum is recorded, nothing changes it for a month that has begun by
   the machine's clock. That a start records `PROTECTED_MINIMUM` is only tested.
-- **Lapsing (4).** When an account is brought up to date, nothing lapses that an unreported list with
-  that person on it might have paid, or that isn't past its date. No route takes a person off a list
-  before it's reported on, redates a list or undoes a report. Who goes on a list is only tested.
+- **Lapsing (4, 12).** When an account is brought up to date, nothing lapses that a list with that
+  person still on it might have paid, or that isn't past its date. No route takes a person off a list
+  before it's reported on, or before it's settled if it was sent cash before its report. Nor does any
+  redate a list or undo a report. Who goes on a list, and that they do come off it, are only tested.
 - **Every cent (5).** In every account, the money collected equals what paid a month plus what was
   overpaid, so no more is recovered than was overpaid. As a payment arrives, it goes to the oldest
   months that can be collected, and none of it is an overpayment while a month on its list is still
@@ -153,6 +159,18 @@ are those of the rules in NOTES.md.
   and an award lapses nothing else. If lowerings have freed no money that's still to be made good, a
   raise lapses that again before the month is owed more. Which overpayments are put down to a
   lowering, and that a raise cancels them and then lapses the rest, are only tested.
+- **Bags (10).** A new bag adds just its amount to the list's `sent` or `returned`, a recount adds just
+  the change, and a repeat changes nothing. A new bag or a recount is taken just while the list has
+  fewer than 200 entries.
+- **Differences (10).** Every cent of a list's `short` is undecided, charged, written off or accepted,
+  and none of those is negative. A change away from zero is undecided, and one toward zero cancels
+  what's undecided, then what's charged, then the rest. No route adds to what's charged, written off or
+  accepted, unless in the same change a supervisor closes that list's conflict with that outcome, for
+  all that was undecided. The outcome is the one asked for. What counts toward `paid` is only tested.
+- **After the report (11).** No pay point changes a list that it has reported on, which includes its
+  `short`, and each payment that then comes with that list is marked as awaiting acceptance.
+- **Cash and accounts (12).** Saving a list with its bags, or deciding its difference, changes no saved
+  account or payment. That a statement then changes only by held months lapsing is only tested.
 - **Upgrading** an older account never panics, and changes none of its months' amounts or its totals.
 
 ### Checked on every change
@@ -163,10 +181,13 @@ A change that fails one of these is refused. They aren't proved.
   credited twice.
 - A new payment is charged to its beneficiary, or is queried if there's none.
 - Nothing that's saved withholds from a month under another minimum than the recorded one, or lapses
-  a month that an unreported list holds, apart from what had lapsed before a lowering.
+  a month that a list holds, apart from what had lapsed before a lowering.
 - An account that's saved with an undecided overpayment has an open conflict.
 - A conflict is only closed by doing what its outcome says, and only a supervisor's decision on its
   conflict rejects a payment.
+- A counted list's `short` is `sent` − `returned` − `paid`, and it has an open conflict just while any
+  of that is undecided.
+- No cash entry is changed or removed, and only a supervisor recounts a bag, or accepts a late payment.
 - Only the right kind of caller changed each table.
 
 ### Only tested
@@ -176,7 +197,8 @@ payments are queried and why, that the order of uploads doesn't matter, that low
 comes to the same as lowering it in time (if no month has gone back on the lists), that a pay point
 learns nothing of a grant that isn't on its list, and crashes, retries and uploads at the same time.
 Generated histories of two pay points, with restarts that change the minimum, check the rules from
-outside. test/run.stet runs the built program with a full pay point.
+outside. Others compare one list's cash with a plain model. Finding which of an older build's payments
+came after their report is only tested too. test/run.stet runs the built program with a full pay point.
 
 An account whose award is lowered and put back is compared with a twin whose award was left alone,
 with drawn lowerings, decisions, rejections and late uploads. The two can differ after a late upload:
