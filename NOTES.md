@@ -4,12 +4,10 @@
 
 Each has the answer that the service uses until you say otherwise.
 
-1. **Was cash sent if the sent bags come to R0?** No. A list goes on holding its months only if its
-   `sent` is more than 0 when it's reported on, so a bag that was entered on the wrong list can be
-   recounted to 0 before then. A recount after the report neither starts nor ends a hold.
-2. **Should a list with 200 entries still take a returned bag or a recount?** It doesn't, as the ticket
-   says. So if none of the 200 is a returned bag, the list is never counted, and a hold on its
-   people's months never ends. Nor can a charge on a full list be repaid.
+1. **If a clerk uploads a mistyped payment again with the right `beneficiary`, is that the same
+   payment?** No, even if the first has been assigned to that person, since the two uploads differ and
+   both may be real. The second is queried as `receipt_reused`, and both count until a supervisor
+   rejects one.
 
 ## Rules that must always hold
 
@@ -31,6 +29,8 @@ Each has the answer that the service uses until you say otherwise.
 11. Once it has reported, a pay point can't lessen its own shortage.
 12. Cash entries and their decisions change no beneficiary's amounts, except that held months lapse
     when their list settles. No month lapses while such a list holds it.
+13. Only a supervisor assigns a payment, and only one that's charged to nobody.
+14. An assigned payment is charged to one person, for just its amount.
 
 ## Other rules
 
@@ -68,7 +68,8 @@ Each has the answer that the service uses until you say otherwise.
   long the pay point is offline. Fetched again, it shows the amounts and stand-ins as they are now.
 - Two uploads are one payment if the pay point, receipt, beneficiary, collector, day and amount all
   match. So a pay point has to give each payment its own receipt, even on a new list. A payment
-  counts toward the report of just the list that it first came with.
+  counts toward the report of just the list that it first came with. An assigned payment is still
+  matched by the `beneficiary` that it was uploaded with.
 - An upload with a field that can't be read gets 400, and none of its payments are saved.
 - A payment shows the months that it settled when it arrived. If a later list had already paid its
   month, that's the later month which it freed the money for. The statement has the current picture.
@@ -79,10 +80,12 @@ Each has the answer that the service uses until you say otherwise.
 - A bag is known by its list, its kind and its exact name, so one name can be both sent and returned.
 - A recount is one more entry, and counts toward the 200. One for the bag's current amount gets 200
   and adds none. An officer's recount gets 403, whatever its amount.
+- A list with 200 entries takes no more, not even a returned bag or a recount. So if none of the 200 is
+  a returned bag, it's never counted and its hold never ends. Nor can a charge on it be repaid.
 - A list's `paid` totals the payments that first came with it, unless they're rejected. One that's
-  uploaded after the report counts from when it's first accepted, even if it's queried again. So a
-  late payment to an unknown beneficiary never counts. For one that a build without cash saved, the
-  clock says whether it was late.
+  uploaded after the report counts from when it's first accepted or assigned, even if it's queried
+  again. For one to an unknown beneficiary that a build without cash saved, the clock says whether it
+  was late.
 - A list is counted once it's reported on and has a returned bag, even of 0.
 - A list has one open cash conflict at a time, for what's undecided. It can't be decided while any of
   the list's payments is queried, though it can still clear.
@@ -96,6 +99,8 @@ Each has the answer that the service uses until you say otherwise.
   that date with the beneficiary on it has been reported on, and then it lapses.
 - A list that had cash sent before its report goes on holding until it's first settled, and never
   holds again after that. A statement's `awaiting` names each pay point once.
+- Sent bags that come to R0 at the report start no hold. A recount after the report neither starts nor
+  ends one.
 - If a pay point never reports, the months that it might have paid are held for good. Nobody can
   overrule that, but a supervisor can issue a new token to report from paper records.
 - Back pay or a rejected payment gives its month, and the unpaid months after it, a new date.
@@ -124,7 +129,14 @@ Each has the answer that the service uses until you say otherwise.
   that is already at or under it.
 - Recovery starts the month after the decision, and takes longer than asked if the minimum cuts an
   instalment short. It waits while there's no award. A new decision spreads all that's left afresh.
-- A payment to an unknown beneficiary is kept, is charged to nobody, and can only be rejected.
+- A payment to an unknown beneficiary is kept, and is charged to nobody until it's assigned. It can be
+  assigned or rejected, but not just accepted. It holds no month while it waits.
+- An assigned payment pays that person's months as an upload with its list would at that moment, and
+  shows those months. Assigning also accepts it, so it opens no query, whoever collected it.
+- An assignment can't be changed, but the payment can be queried and rejected like any other. The
+  conflict that assigned it keeps the `beneficiary` that was typed.
+- `assign` on any other open conflict gets `wrong_action`, even where another decision would get
+  `payments_undecided`.
 
 **Sizes**
 - A pay point has up to 2,000 beneficiaries, and an upload up to 500 payments.
