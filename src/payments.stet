@@ -111,26 +111,30 @@ fn record(
     awaits_acceptance: list.reported_at is not none,
   }
 
-  // The clock may have been set back since the list was issued.
-  if state.account(slip.beneficiary, max(tx.now, list.issued_at)) is some(found) {
-    var account = found
-
-    // Only a list that was sent cash has places after its report, and that mustn't change an
-    // account.
-    listing = if list.reported_at is none {
-      state.listings.get((slip.beneficiary, list_id))
-    } else {
-      none
-    }
-
-    reason = reason_for_excess(account, listing)
-    payment.shares = account.pay(list.month(), slip.amount, awards_since(account, list, listing))
-    payment.is_charged = true
-    conflicts.save_account(edit state, edit tx, slip.beneficiary, account, reason)
-  }
-
+  charge(edit state, edit tx, edit payment, list)
   state.payments.insert(id, payment)
   (id, :recorded)
+}
+
+// Charges a payment from that list to its beneficiary's account, if there's such a person. The
+// caller saves the payment.
+fn charge(edit state: State, edit tx: Tx, edit payment: Payment, list: PayList) {
+  Slip { beneficiary, amount, .. } = copy payment.slip
+
+  // The clock may have been set back since the list was issued.
+  var account = state.account(beneficiary, max(tx.now, list.issued_at)) else return
+
+  // Only a list that was sent cash has places after its report, and that mustn't change an account.
+  listing = if list.reported_at is none {
+    state.listings.get((beneficiary, payment.list))
+  } else {
+    none
+  }
+
+  reason = reason_for_excess(account, listing)
+  payment.shares = account.pay(list.month(), amount, awards_since(account, list, listing))
+  payment.is_charged = true
+  conflicts.save_account(edit state, edit tx, beneficiary, account, reason)
 }
 
 // Why a payment to this account would be too much. It's a double collection if another has come in
