@@ -17,7 +17,7 @@ fn settles(closing: Closing, earlier: PayList, list: PayList) -> Bool {
     :charge => added == (amount, 0, 0)
     :write_off => added == (0, amount, 0)
     :accept => added == (0, 0, amount)
-    :recover | :reject | :cleared => false
+    :recover | :reject | :cleared | :assign => false
   }
 }
 
@@ -94,11 +94,9 @@ fn guard_cash(before: State, after: State, edit tx: Tx) {
       (some(earlier), some(payment)) = (old_payment, new_payment) else return true
       if payment.awaits_acceptance == earlier.awaits_acceptance { return true }
       if earlier.awaits_acceptance is none { return tx.user_id == "" }  // It's an older build's.
-      (conflict, _) =
-        before.conflicts.find(it => it.open_query, (payment.slip.beneficiary, id)) else return false
       is_supervisor
         and payment.awaits_acceptance == false
-        and after.conflicts.get(conflict)?.closing?.outcome == :accept
+        and query_outcome(before, after, id) is some(:accept | :assign)
     }),
   )
 }

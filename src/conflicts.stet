@@ -117,7 +117,7 @@ fn open_dispute(edit state: State, edit tx: Tx, payment_id: Str) -> Text {
     fail error.conflict("it's already rejected", code: "already_rejected")
   }
 
-  query_payment(edit state, edit tx, payment_id, payment.slip.beneficiary, [:disputed])
+  query_payment(edit state, edit tx, payment_id, payment.beneficiary(), [:disputed])
 }
 
 fn close(edit state: State, tx: Tx, id: Str, conflict: Conflict, outcome: Outcome, amount: Cents) {
@@ -127,11 +127,19 @@ fn close(edit state: State, tx: Tx, id: Str, conflict: Conflict, outcome: Outcom
 
 // A decision on an overpayment or on a list's cash repeats the amount that the supervisor saw,
 // since it may have changed.
-type Decision = recover(Recovery) | write_off(Seen) | charge(Seen) | accept(Acceptance) | reject
+type Decision =
+  | recover(Recovery)
+  | write_off(Seen)
+  | charge(Seen)
+  | accept(Acceptance)
+  | reject
+  | assign(Assignment)
+
 Decision is Json { tag = :member("action") }
 
 data Recovery { amount: Cents, months: Spread }
 data Seen { amount: Cents }
+data Assignment { beneficiary: Text }
 
 // Accepting a surplus takes an amount, and accepting a payment doesn't.
 data Acceptance { amount: Cents? }
@@ -144,6 +152,7 @@ spec fn Decision.outcome(self) -> Outcome {
     :charge(_) => :charge
     :accept(_) => :accept
     :reject => :reject
+    :assign(_) => :assign
   }
 }
 
@@ -153,6 +162,9 @@ fn decide(by: Supervisor, request: Request, id: Str, decision: Decision) -> Resp
     if tx.role != access.supervisor_role { fail error.forbidden() }
     conflict = error.found(state.conflicts.get(id))
     if conflict.closing is not none { fail error.conflict("it's already closed", code: "closed") }
+
+    // This comes before `payments_undecided`, since deciding those wouldn't help.
+    if decision is :assign(_) and conflict.payment is none { fail wrong_action() }
     match (conflict.payment, conflict.beneficiary) {
       (some(payment), _) => decide_payment(edit state, edit tx, id, conflict, payment, decision)
       (none, some(person)) => decide_overpayment(edit state, tx, id, conflict, person, decision)
@@ -200,7 +212,7 @@ fn decide_overpayment(
       account.write_off()
       close(edit state, tx, id, conflict, :write_off, amount)
     }
-    :charge(_) | :accept(_) | :reject => fail wrong_action()
+    :charge(_) | :accept(_) | :reject | :assign(_) => fail wrong_action()
   }
 
   state.accounts.put(beneficiary, account)
@@ -233,7 +245,11 @@ fn decide_payment(
       if payment.is_charged { credit(edit state, edit tx, payment) }
       close(edit state, tx, id, conflict, :reject, amount)
     }
-    :accept(_) | :recover(_) | :write_off(_) | :charge(_) => fail wrong_action()
+    :assign(Assignment { beneficiary }) if not payment.is_charged => {
+      assign(edit state, edit tx, payment_id, payment, beneficiary)
+      close(edit state, tx, id, conflict, :assign, amount)
+    }
+    :accept(_) | :assign(_) | :recover(_) | :write_off(_) | :charge(_) => fail wrong_action()
   }
 
   list = state.lists.get(payment.list) else panic("a payment's list is stored")
@@ -278,7 +294,8 @@ fn decide_difference(edit state: State, tx: Tx, id: Str, conflict: Conflict, dec
       difference.accept()
       close(edit state, tx, id, conflict, :accept, undecided)
     }
-    :charge(_) | :write_off(_) | :accept(_) | :recover(_) | :reject => fail wrong_action()
+    :charge(_) | :write_off(_) | :accept(_) | :recover(_) | :reject | :assign(_) =>
+      fail wrong_action()
   }
 
   put_list(edit state, list_id, PayList { ..list, difference })
@@ -286,8 +303,20 @@ fn decide_difference(edit state: State, tx: Tx, id: Str, conflict: Conflict, dec
 
 fn has_queried_payment(state: State, list: Str) -> Bool {
   state.payments.all_with_key(it => it.list, list).any(row => {
-    state.conflicts.count_by(it => it.open_query, (row.value().slip.beneficiary, row.key())) > 0
+    state.conflicts.count_by(it => it.open_query, (row.value().beneficiary(), row.key())) > 0
   })
+}
+
+// Charges a payment that was nobody's to this person, and accepts it.
+fn assign(edit state: State, edit tx: Tx, id: Str, payment: Payment, beneficiary: Str) {
+  if not state.accounts.has(beneficiary) {
+    fail error.bad_request("there's no such beneficiary", code: "unknown_beneficiary")
+  }
+
+  list = state.lists.get(payment.list) else panic("a payment's list is stored")
+  var assigned = Payment { ..payment, assigned_to: beneficiary, awaits_acceptance: false }
+  payments.charge(edit state, edit tx, edit assigned, list)
+  state.payments.put(id, assigned)
 }
 
 fn credit(edit state: State, edit tx: Tx, payment: Payment) {
@@ -298,9 +327,9 @@ fn credit(edit state: State, edit tx: Tx, payment: Payment) {
   }
 
   list = state.lists.get(payment.list) else panic("a payment's list is stored")
-  var account = state.account(payment.slip.beneficiary, tx.now) else panic("it was charged")
+  var account = state.account(payment.beneficiary(), tx.now) else panic("it was charged")
   account.credit(list.month(), payment.slip.amount)
-  save_account(edit state, edit tx, payment.slip.beneficiary, account, reason: none)
+  save_account(edit state, edit tx, payment.beneficiary(), account, reason: none)
 }
 
 fn wrong_action() -> error.Error {

@@ -18,7 +18,7 @@ fn carries_out(closing: Closing, earlier: Account, account: Account) -> Bool {
     :write_off => account.written_off - earlier.written_off == closing.amount
       and approved(account) == approved(earlier)
       and account.instalment == earlier.instalment
-    :accept | :reject | :cleared | :charge => false
+    :accept | :reject | :cleared | :charge | :assign => false
   }
 }
 
@@ -32,6 +32,14 @@ pub spec fn State.has_decided_nothing_since(self, earlier: State) -> Bool {
       (saved, account) => saved is none and account is none
     }
   }
+}
+
+// How this change closes the conflict that was open on a payment, if it does.
+fn query_outcome(before: State, after: State, payment_id: Str) -> Outcome? {
+  payment = try before.payments.get(payment_id)
+  (conflict, _) =
+    try before.conflicts.find(it => it.open_query, (payment.beneficiary(), payment_id))
+  after.conflicts.get(conflict)?.closing?.outcome
 }
 
 fn guard_decisions(before: State, after: State, edit tx: Tx) {
@@ -78,7 +86,9 @@ fn guard_decisions(before: State, after: State, edit tx: Tx) {
       if closing.by != tx.user_id { return false }
       if conflict.payment is some(id) {
         payment = after.payments.get(id) else return false
-        return closing.outcome == if payment.is_rejected { :reject } else { :accept }
+        if payment.is_rejected { return closing.outcome is :reject }
+        is_assigned_now = payment.assigned_to != before.payments.get(id)?.assigned_to
+        return closing.outcome == if is_assigned_now { :assign } else { :accept }
       }
 
       if conflict.list is some(id) {
@@ -103,11 +113,7 @@ fn guard_decisions(before: State, after: State, edit tx: Tx) {
     after.payments.all_changes(before.payments, (id, old_payment, new_payment) => {
       payment = new_payment else return true
       if payment.is_rejected == (old_payment?.is_rejected else false) { return true }
-      (conflict, _) =
-        before.conflicts.find(it => it.open_query, (payment.slip.beneficiary, id)) else return false
-      is_supervisor
-        and payment.is_rejected
-        and after.conflicts.get(conflict)?.closing?.outcome == :reject
+      is_supervisor and payment.is_rejected and query_outcome(before, after, id) == :reject
     }),
   )
 
@@ -115,7 +121,7 @@ fn guard_decisions(before: State, after: State, edit tx: Tx) {
     "an account is credited with just what its rejected payments add up to",
     after.payments.totals_match(
       before.payments,
-      key: payment => payment.slip.beneficiary,
+      key: payment => payment.beneficiary(),
       amount: payment => if payment.is_charged and payment.is_rejected {
         payment.slip.amount
       } else {
@@ -125,5 +131,26 @@ fn guard_decisions(before: State, after: State, edit tx: Tx) {
       totals_before: before.accounts,
       total: account => account.credited(),
     ),
+  )
+}
+
+fn guard_assignments(before: State, after: State, edit tx: Tx) {
+  tx.guard_rule(
+    "only a supervisor assigns a payment, and only one that's charged to nobody",
+    after.payments.all_changes(before.payments, (_, old_payment, new_payment) => {
+      payment = new_payment else return true
+      earlier = old_payment else return payment.assigned_to is none
+      payment.assigned_to == earlier.assigned_to
+        or (tx.role == access.supervisor_role and not earlier.is_charged)
+    }),
+  )
+
+  tx.guard_rule(
+    "an assignment closes its payment's conflict, and accepts the payment",
+    after.payments.all_changes(before.payments, (id, old_payment, new_payment) => {
+      (some(earlier), some(payment)) = (old_payment, new_payment) else return true
+      payment.assigned_to == earlier.assigned_to
+        or (query_outcome(before, after, id) == :assign and payment.awaits_acceptance != true)
+    }),
   )
 }

@@ -112,7 +112,7 @@ test "each odd payment is kept, counted and sent to a supervisor" {
   })
 }
 
-test "a payment to nobody that's known can only be rejected" {
+test "a payment to nobody that's known can be rejected, but not just accepted" {
   with_server(() => {
     _ = add_pay_point("Qunu")
       .download()

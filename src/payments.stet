@@ -118,8 +118,8 @@ fn record(
 
 // Charges a payment from that list to its beneficiary's account, if there's such a person. The
 // caller saves the payment.
-fn charge(edit state: State, edit tx: Tx, edit payment: Payment, list: PayList) {
-  Slip { beneficiary, amount, .. } = copy payment.slip
+pub fn charge(edit state: State, edit tx: Tx, edit payment: Payment, list: PayList) {
+  (beneficiary, amount) = (payment.beneficiary(), payment.slip.amount)
 
   // The clock may have been set back since the list was issued.
   var account = state.account(beneficiary, max(tx.now, list.issued_at)) else return
@@ -174,13 +174,13 @@ pub PaymentReply is Json
 pub data ShareReply { month: time.YearMonth, amount: Int }
 
 pub fn reply(id: Str, payment: Payment) -> PaymentReply {
-  Slip { pay_point, receipt, beneficiary, collector, paid_on, amount } = payment.slip
+  Slip { pay_point, receipt, collector, paid_on, amount, .. } = payment.slip
   PaymentReply {
     id,
     pay_point,
     list: payment.list,
     receipt,
-    beneficiary,
+    beneficiary: payment.beneficiary(),
     collector,
     paid_on,
     amount,

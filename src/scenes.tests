@@ -128,3 +128,10 @@ pub fn send_decision(conflict: Str, body: Str) -> Reply {
 }
 
 pub fn send_query(payment: Str) -> Reply { supervisor().post("/payments/{payment}/query", "\{}") }
+
+pub fn send_assignment(conflict: Str, beneficiary: Str) -> Reply {
+  send_decision(
+    conflict,
+    json.object().put("action", "assign").put("beneficiary", beneficiary).finish(),
+  )
+}

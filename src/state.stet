@@ -135,17 +135,20 @@ pub data Slip {
 pub Slip is Ordered
 
 pub data Payment {
-  slip: Slip,
+  slip: Slip,  // It stays as it was uploaded, so that a repeat is still known after an assignment.
   list: Text,
   uploaded_at: Moment,
-  is_charged: Bool = false,  // It's false if there's no such beneficiary.
+  is_charged: Bool = false,  // It's false if there's no such beneficiary, until it's assigned.
   is_rejected: Bool = false,
-  shares: List<Share> = [],  // The months that it paid when it arrived.
+  shares: List<Share> = [],  // The months that it paid when it was charged.
 
   // Whether it came after its list's report, and has yet to be accepted. Older builds didn't save
   // this, so `note_late_payments` fills it in wherever it could be true.
   awaits_acceptance: Bool? = none,
+  assigned_to: Text? = none,  // Whose a supervisor said it was, if its slip names nobody.
 }
+
+pub fn Payment.beneficiary(self) -> Text { @assigned_to else @slip.beneficiary }
 
 // What it adds to its list's `paid`.
 pub fn Payment.counted_amount(self) -> Amount {
@@ -164,7 +167,7 @@ pub PaymentIndexes is store.Indexes<Text, Payment> {
     @slip.add_unique(payment.slip)
     @receipt.add((payment.slip.pay_point, payment.slip.receipt))
     @list.add_amount(payment.list, payment.counted_amount())
-    @beneficiary.add((payment.slip.beneficiary, payment.slip.paid_on))
+    @beneficiary.add((payment.beneficiary(), payment.slip.paid_on))
   }
 }
 
@@ -185,7 +188,7 @@ pub type Reason =
   | cash_over
 
 // A conflict is `cleared` if a later change leaves nothing to decide.
-pub type Outcome = recover | write_off | accept | reject | cleared | charge
+pub type Outcome = recover | write_off | accept | reject | cleared | charge | assign
 
 pub data Closing { outcome: Outcome, amount: Cents, by: Text, at: Moment }
 
@@ -400,14 +403,22 @@ pub State is saved_state.Stored {
     proved require kept_listing_months
 
     kept_payments = tx.keeps_rule(
-      "no payment is changed or removed, though it may be accepted or rejected",
+      "no payment is changed or removed, though it may be assigned, accepted or rejected",
       payments.all_changes(before.payments, (_, old_payment, new_payment) => {
         earlier = old_payment else return true
         payment = new_payment else return false
-        payment == Payment {
+        decided = Payment {
           ..earlier,
           is_rejected: payment.is_rejected,
           awaits_acceptance: payment.awaits_acceptance,
+        }
+
+        if payment.assigned_to == earlier.assigned_to { return payment == decided }
+        payment == Payment {
+          ..decided,
+          assigned_to: payment.assigned_to,
+          is_charged: true,
+          shares: payment.shares,
         }
       }),
     )
@@ -436,7 +447,7 @@ pub State is saved_state.Stored {
       "an account has collected just what its payments add up to",
       payments.totals_match(
         before.payments,
-        key: payment => payment.slip.beneficiary,
+        key: payment => payment.beneficiary(),
         amount: payment => if payment.is_charged { payment.slip.amount } else { 0 },
         totals: accounts,
         totals_before: before.accounts,
@@ -494,6 +505,7 @@ pub State is saved_state.Stored {
     )
 
     guard_decisions(before, after, edit tx)
+    guard_assignments(before, after, edit tx)
     guard_cash(before, after, edit tx)
   }
 }

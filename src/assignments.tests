@@ -1,0 +1,177 @@
+// A supervisor says whose a mistyped payment was. The cases begin in March, with two people who
+// each have R2,000 a month from then.
+import json
+import server/scenarios { Reply, kill, start }
+import ./scenes {
+  Cash, Download, Point, add_beneficiary, add_pay_point, award, nomsa, officer, open_conflicts,
+  pass_months, pensioner, send_assignment, send_decision, send_query, statement, supervisor,
+  with_server,
+}
+
+with scenarios
+
+const reject = `{"action":"reject"}`
+
+// Nomsa collected it, and her ID number was typed in place of her id.
+const mistyped = Cash { receipt: "1", beneficiary: nomsa, amount: 200_000 }
+
+// `her` and `him` are the two people's ids.
+data March { point: Point, list: Download, her: Text, him: Text }
+
+fn march_without_cash() -> March {
+  point = add_pay_point("Qunu")
+  (her, him) = (pensioner([point], "2027-03"), add_beneficiary("5001010000002", [point]))
+  _ = award(him, "2027-03", 200_000)
+  March { point, list: point.download(), her, him }
+}
+
+fn march() -> March {
+  made = march_without_cash()
+  expect made.list.record_bag("sent", "A", 400_000).status() == 201
+  made
+}
+
+// Returns the ids of the payment and of its conflict.
+fn Download.upload_mistyped(self, cash: Cash = mistyped) -> (Text, Text) {
+  payment = @upload([cash]).text_at("payments.0.payment")
+  open = open_conflicts()
+  last = "items.{open.int_at("items.size") - 1}"
+  expect open.text_at("{last}.payment.id") == payment
+  expect open.json_at("{last}.reasons") == `["unknown_beneficiary"]`
+  (payment, open.text_at("{last}.id"))
+}
+
+fn Download.paid(self) -> Int { @look_up().int_at("paid") }
+
+fn owed(beneficiary: Str) -> Int { statement(beneficiary).int_at("owed") }
+
+fn payments_of(beneficiary: Str) -> Reply { officer().get("/beneficiaries/{beneficiary}/payments") }
+
+fn outcome(conflict: Str) -> Text {
+  supervisor().get("/conflicts/{conflict}").text_at("closed.outcome")
+}
+
+fn expect_refusal(reply: Reply, status: Int, code: Str) {
+  expect reply.status() == status and reply.text_at("error") == code
+}
+
+fn expect_only_overpayment(beneficiary: Str, reason: Str, amount: Int) {
+  open = open_conflicts()
+  expect open.int_at("items.size") == 1 and open.text_at("items.0.beneficiary") == beneficiary
+  expect open.json_at("items.0.reasons") == json.encode([reason])
+  expect open.int_at("items.0.amount") == amount
+}
+
+test "an assigned payment is that person's, and pays their month" {
+  with_server(() => {
+    March { list, her, .. } = march()
+    (payment, conflict) = list.upload_mistyped()
+    expect owed(her) == 200_000 and list.paid() == 200_000
+    before = officer().get("/lists/{list.id}/payments")
+    assigned = send_assignment(conflict, her)
+    expect assigned.status() == 200 and assigned.text_at("payment.beneficiary") == her
+    expect assigned.text_at("beneficiary") == nomsa and assigned.int_at("amount") == 200_000
+
+    for is_restarted in [false, true] {
+      if is_restarted {
+        kill()
+        start([])
+      }
+
+      expect outcome(conflict) == "assign" and open_conflicts().int_at("items.size") == 0
+      expect statement(her).int_at("collected") == 200_000 and owed(her) == 0
+      hers = payments_of(her)
+      expect hers.int_at("items.size") == 1 and hers.text_at("items.0.id") == payment
+      expect hers.text_at("items.0.beneficiary") == her and hers.int_at("items.0.overpaid") == 0
+      expect hers.json_at("items.0.months") == `[{"month":"2027-03","amount":200000}]`
+      for field in [
+        "pay_point", "list", "receipt", "collector", "paid_on", "amount", "uploaded_at",
+      ] {
+        expect hers.json_at("items.0.{field}") == before.json_at("items.0.{field}")
+      }
+
+      expect officer().get("/lists/{list.id}/payments").json_at("items") == hers.json_at("items")
+      expect list.paid() == 200_000
+    }
+  })
+}
+
+test "only a supervisor assigns a payment, once, and to someone who's known" {
+  with_server(() => {
+    March { list, her, him, .. } = march()
+    (payment, conflict) = list.upload_mistyped()
+    body = json.object().put("action", "assign").put("beneficiary", her).finish()
+    expect officer().post("/conflicts/{conflict}/decision", body).status() == 403
+    for id in ["nobody", nomsa, "", "x".repeat(60_000)] {
+      expect_refusal(send_assignment(conflict, id), 400, "unknown_beneficiary")
+    }
+
+    expect send_decision(conflict, `{"action":"assign"}`).status() == 400
+    expect open_conflicts().text_at("items.0.id") == conflict
+
+    expect send_assignment(conflict, her).status() == 200
+    expect_refusal(send_assignment(conflict, her), 409, "closed")
+    query = send_query(payment)
+    expect query.text_at("beneficiary") == her
+    expect_refusal(send_assignment(query.text_at("id"), him), 400, "wrong_action")
+  })
+}
+
+test "assigning a late payment pays a held month, and clears the shortage" {
+  with_server(() => {
+    March { list, her, him, .. } = march()
+    _ = list.report(0)
+    _ = list.record_bag("returned", "B", 200_000)
+    shortage = open_conflicts().text_at("items.0.id")
+    (_, conflict) = list.upload_mistyped()
+    expect list.look_up().int_at("short") == 200_000
+
+    pass_months(4)
+    expect send_assignment(conflict, her).status() == 200
+    hers = statement(her)
+    expect hers.int_at("months.0.paid") == 200_000 and hers.int_at("owed") == 800_000
+    expect hers.int_at("overpaid.undecided") == 0
+    expect outcome(shortage) == "cleared" and open_conflicts().int_at("items.size") == 0
+    expect list.look_up().text_at("status") == "settled" and list.paid() == 200_000
+    expect statement(him).int_at("months.0.lapsed") == 200_000
+  })
+}
+
+test "an assigned payment can be a double collection" {
+  with_server(() => {
+    March { point, list, her, .. } = march()
+    mvezo = add_pay_point("Mvezo")
+    _ = officer().put("/beneficiaries/{her}", scenes.details(nomsa, [point.id, mvezo.id]))
+    _ = mvezo.download().upload([Cash { ..mistyped, beneficiary: her }])
+    (_, conflict) = list.upload_mistyped()
+    expect send_assignment(conflict, her).status() == 200
+    expect statement(her).int_at("collected") == 400_000
+    expect_only_overpayment(her, "double_collection", 200_000)
+  })
+}
+
+test "an assigned payment opens no query whoever collected it, and can be rejected later" {
+  with_server(() => {
+    March { list, her, him, .. } = march()
+    (payment, conflict) = list.upload_mistyped()
+    expect send_assignment(conflict, him).status() == 200
+    expect open_conflicts().int_at("items.size") == 0 and owed(him) == 0 and owed(her) == 200_000
+
+    expect send_decision(send_query(payment).text_at("id"), reject).status() == 200
+    expect owed(him) == 200_000 and owed(her) == 200_000 and list.paid() == 0
+  })
+}
+
+test "an assigned payment can't pay a month that has lapsed" {
+  with_server(() => {
+    March { list, her, .. } = march_without_cash()
+    (_, conflict) = list.upload_mistyped()
+    _ = list.report(1)
+    pass_months(4)
+    expect statement(her).int_at("months.0.lapsed") == 200_000
+
+    expect send_assignment(conflict, her).status() == 200
+    expect statement(her).int_at("months.0.lapsed") == 200_000 and owed(her) == 800_000
+    expect_only_overpayment(her, "more_than_due", 200_000)
+  })
+}
