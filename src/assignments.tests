@@ -1,6 +1,7 @@
 // A supervisor says whose a mistyped payment was. The cases begin in March, with two people who
 // each have R2,000 a month from then.
 import json
+import tasks
 import server/scenarios { Reply, kill, start }
 import ./scenes {
   Cash, Download, Point, add_beneficiary, add_pay_point, award, nomsa, officer, open_conflicts,
@@ -173,5 +174,157 @@ test "an assigned payment can't pay a month that has lapsed" {
     expect send_assignment(conflict, her).status() == 200
     expect statement(her).int_at("months.0.lapsed") == 200_000 and owed(her) == 800_000
     expect_only_overpayment(her, "more_than_due", 200_000)
+  })
+}
+
+test "a mistyped payment that's uploaded again after it's assigned counts once" {
+  with_server(() => {
+    March { point, list, her, .. } = march()
+    (payment, conflict) = list.upload_mistyped()
+    _ = send_assignment(conflict, her)
+    _ = list.report(1)
+    kill()
+    start([])
+    for each_list in [list, point.download()] {
+      again = each_list.upload([mistyped])
+      expect again.text_at("payments.0.outcome") == "duplicate"
+      expect again.text_at("payments.0.payment") == payment
+    }
+
+    expect statement(her).int_at("collected") == 200_000 and list.paid() == 200_000
+    expect open_conflicts().int_at("items.size") == 0
+  })
+}
+
+test "a corrected upload is another payment and is queried, before or after the assignment" {
+  is_assigned_first = each(true, false)
+  with_server(() => {
+    March { list, her, .. } = march()
+    (_, conflict) = list.upload_mistyped()
+    if is_assigned_first { expect send_assignment(conflict, her).status() == 200 }
+    corrected = list.upload([Cash { ..mistyped, beneficiary: her }])
+    expect corrected.text_at("payments.0.outcome") == "recorded"
+    if not is_assigned_first { expect send_assignment(conflict, her).status() == 200 }
+    expect statement(her).int_at("overpaid.undecided") == 200_000
+
+    query = open_conflicts()
+    expect query.json_at("items.0.reasons") == `["receipt_reused"]`
+    _ = send_decision(query.text_at("items.0.id"), reject)
+    expect open_conflicts().int_at("items.size") == 0
+    expect owed(her) == 0 and list.paid() == 200_000
+  })
+}
+
+test "an overpayment or a list's cash can't be assigned, even while a payment is queried" {
+  with_server(() => {
+    March { list, her, .. } = march()
+    uploaded = list.upload([Cash { ..mistyped, beneficiary: her, amount: 200_001 }])
+    _ = list.report(1)
+    _ = list.record_bag("returned", "B", 0)
+    for count in [2, 3] {
+      if count == 3 { _ = send_query(uploaded.text_at("payments.0.payment")) }
+      open = open_conflicts()
+      expect open.int_at("items.size") == count
+      for at in 0..count {
+        for id in [her, "nobody"] {
+          expect_refusal(send_assignment(open.text_at("items.{at}.id"), id), 400, "wrong_action")
+        }
+      }
+    }
+  })
+}
+
+test "a query on an assigned payment delays its person's overpayment and its list's cash" {
+  with_server(() => {
+    March { list, her, .. } = march()
+    (payment, conflict) = list.upload_mistyped(Cash { ..mistyped, amount: 300_000 })
+    expect send_query(payment).text_at("id") == conflict
+    expect send_assignment(conflict, her).int_at("payment.overpaid") == 100_000
+    _ = list.report(1)
+    _ = list.record_bag("returned", "B", 0)
+    open = open_conflicts()
+    expect open.int_at("items.size") == 2
+
+    query = send_query(payment).text_at("id")
+    write_off = `{"action":"write_off","amount":100000}`
+    for at in 0..2 {
+      expect_refusal(
+        send_decision(open.text_at("items.{at}.id"), write_off),
+        409,
+        "payments_undecided",
+      )
+    }
+
+    expect send_decision(query, `{"action":"accept"}`).text_at("closed.outcome") == "accept"
+    for at in 0..2 {
+      expect send_decision(open.text_at("items.{at}.id"), write_off).status() == 200
+    }
+  })
+}
+
+test "ending a stand-in in the past queries an assigned payment that they collected" {
+  with_server(() => {
+    March { list, her, .. } = march()
+    thabo = "8001010000001"
+    stand_in = scenes.add_stand_in(her, thabo, "2027-01-01")
+    (payment, conflict) = list.upload_mistyped(Cash { ..mistyped, collector: thabo })
+    _ = send_assignment(conflict, her)
+    _ = scenes.end_stand_in(her, stand_in, "2027-02-28")
+    query = open_conflicts()
+    expect query.text_at("items.0.payment.id") == payment
+    expect query.json_at("items.0.reasons") == `["collector_not_allowed"]`
+    expect send_decision(query.text_at("items.0.id"), reject).status() == 200
+    expect owed(her) == 200_000
+  })
+}
+
+test "a payment can be assigned to someone who was entered after its list, and then rejected" {
+  with_server(() => {
+    March { list, .. } = march()
+    (payment, conflict) = list.upload_mistyped()
+    pass_months(2)
+    newcomer = add_beneficiary("5001010000003", [add_pay_point("Mvezo")])
+    _ = award(newcomer, "2027-05", 200_000)
+    expect send_assignment(conflict, newcomer).status() == 200
+    expect owed(newcomer) == 200_000
+    expect_only_overpayment(newcomer, "more_than_due", 200_000)
+
+    expect send_decision(send_query(payment).text_at("id"), reject).status() == 200
+    expect owed(newcomer) == 200_000 and open_conflicts().int_at("items.size") == 0
+  })
+}
+
+test "a payment is charged once at most, when supervisors assign and reject it at the same time" {
+  with_server(() => {
+    March { list, her, him, .. } = march()
+    (_, conflict) = list.upload_mistyped()
+    statuses = simulate(only: [], () => tasks.map_index(4, i => match i {
+      0 => send_assignment(conflict, her).status()
+      1 => send_assignment(conflict, him).status()
+      2 => send_decision(conflict, reject).status()
+      else => list.upload([mistyped]).status()
+    }))
+
+    expect (owed(her), owed(him), list.paid()) == match statuses {
+      [200, 409, 409, 200] => (0, 200_000, 200_000)
+      [409, 200, 409, 200] => (200_000, 0, 200_000)
+      [409, 409, 200, 200] => (200_000, 200_000, 0)
+      else => panic("it answered {statuses}")
+    }
+  })
+}
+
+test "whatever fails during an assignment, it's made whole or not at all" {
+  set_time_limit(120s)
+  with_server(() => {
+    March { list, her, .. } = march()
+    _ = list.report(0)
+    (_, conflict) = list.upload_mistyped()
+    reply = simulate(() => send_assignment(conflict, her))
+    is_assigned = open_conflicts().int_at("items.size") == 0
+    if reply.end is :status(200) { expect is_assigned }
+    expect (owed(her), list.paid()) == if is_assigned { (0, 200_000) } else { (200_000, 0) }
+    expect send_assignment(conflict, her).status() == if is_assigned { 409 } else { 200 }
+    expect statement(her).int_at("collected") == 200_000
   })
 }

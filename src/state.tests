@@ -494,3 +494,72 @@ test "a pay point can't take back a charge" {
   expect broken_from(before, "qunu", state => state.lists.put("list", uncharged))
     .contains("only staff change a list")
 }
+
+// The sample also has the late payment "2" to nobody that's known, whose conflict "unknown" is
+// open.
+fn mistyped_sample() -> State {
+  var state = sample()
+  state.accounts.insert("thabo", Account.new(calendar.this_month(start)))
+  state.payments.insert("2", Payment {
+    slip: Slip { ..slip("2"), beneficiary: "mistyped" },
+    list: "list",
+    uploaded_at: start,
+    awaits_acceptance: true,
+  })
+
+  state.conflicts.insert("unknown", Conflict {
+    beneficiary: "mistyped",
+    payment: "2",
+    opened_at: start,
+  })
+
+  state
+}
+
+fn mark_assigned(edit state: State, id: Str, beneficiary: Str) {
+  expect state.payments.update(id, payment => {
+    payment.assigned_to = some(copy beneficiary)
+    payment.is_charged = true
+    payment.awaits_acceptance = false
+  })
+}
+
+test "an assignment closes its conflict, and charges one person its amount, or does nothing" {
+  (caller, outcome) = (each("qunu", "olga", "sipho"), each(none, some(each(Outcome.all))))
+  (owner, amount) = (each(none, some("nomsa"), some("thabo"), some("nobody")), each(0, 99, 100))
+  broken = broken_from(mistyped_sample(), caller, state => {
+    if outcome is some(said) { close(edit state, "unknown", said, 100, caller) }
+    if owner is some(id) { mark_assigned(edit state, "2", id) }
+    edit_account(edit state, account => { _ = account.pay(account.current_month(), amount) })
+  })
+
+  is_whole = caller == "sipho" and outcome == :assign and owner == "nomsa" and amount == 100
+
+  // It's only the route that refuses to accept a payment that's nobody's.
+  is_unassigned = outcome is none or (caller == "sipho" and outcome == :accept)
+  expect (broken == "") == (is_whole or (is_unassigned and owner is none and amount == 0))
+}
+
+test "a payment can't be assigned if it's charged or new, or without being accepted" {
+  expect broken_by("sipho", state => {
+    close(edit state, "open", :assign, 100, "sipho")
+    mark_assigned(edit state, "1", "nomsa")
+  }).contains("charged to nobody")
+
+  expect broken_by("qunu", state => {
+    add_payment(edit state, "2")
+    mark_assigned(edit state, "2", "nomsa")
+  }).contains("only a supervisor assigns")
+
+  expect broken_from(mistyped_sample(), "sipho", state => {
+    close(edit state, "unknown", :assign, 100, "sipho")
+    mark_assigned(edit state, "2", "nomsa")
+    edit_account(edit state, account => { _ = account.pay(account.current_month(), 100) })
+    _ = state.payments.update("2", payment => { payment.awaits_acceptance = true })
+  }).contains("accepts the payment")
+
+  expect broken_from(mistyped_sample(), "sipho", state => {
+    mark_assigned(edit state, "2", "nomsa")
+    _ = state.payments.update("2", payment => { payment.slip.beneficiary = "nomsa" })
+  }).contains("changed or removed")
+}
