@@ -328,3 +328,72 @@ test "whatever fails during an assignment, it's made whole or not at all" {
     expect statement(her).int_at("collected") == 200_000
   })
 }
+
+type Few = Int where 0 <= it <= 4
+
+// What happens to two people alike while a mistyped payment waits.
+type Event = wait(months: Few) | change_award(Few) | collect_elsewhere(Few) | report
+type Events = List<Event> where it.size <= 6
+
+test "assigning a payment does to an account what uploading it at that moment does to its twin's" (
+  is_cash_sent: Bool,
+  size: Few,
+  events: Events,
+) {
+  set_time_limit(5m)
+  with_server(() => {
+    March { point, list, her, him } = if is_cash_sent { march() } else { march_without_cash() }
+    mvezo = add_pay_point("Mvezo")
+    for (id, number) in [(her, nomsa), (him, "5001010000002")] {
+      _ = officer().put("/beneficiaries/{id}", scenes.details(number, [point.id, mvezo.id]))
+    }
+
+    cash = Cash { ..mistyped, amount: 100_000 * (size + 1) }
+    (_, conflict) = list.upload_mistyped(cash)
+    for at, event in events {
+      match event {
+        :wait(months) => pass_months(months)
+        :change_award(amount) => for id in [her, him] { _ = award(id, "2027-03", 100_000 * amount) }
+        :collect_elsewhere(amount) => {
+          other = mvezo.download()
+          _ = other.upload([her, him].map(id => Cash {
+            receipt: "{at} {id}",
+            beneficiary: id,
+            amount: 100_000 * (amount + 1),
+          }))
+
+          _ = other.report(2)
+        }
+        :report => { _ = list.report(1) }
+      }
+    }
+
+    assigned = send_assignment(conflict, her)
+    twin = list.upload([Cash { ..cash, receipt: "2", beneficiary: him }])
+    uploaded = send_query(twin.text_at("payments.0.payment"))
+    expect assigned.json_at("payment.months") == uploaded.json_at("payment.months")
+    expect overpayment_reasons(her) == overpayment_reasons(him)
+
+    // Putting the award back shows what each overpayment was put down to.
+    for is_put_back in [false, true] {
+      if is_put_back {
+        for id in [her, him] { _ = award(id, "2027-03", 200_000) }
+      }
+
+      for field in ["months", "overpaid", "collected"] {
+        expect statement(her).json_at(field) == statement(him).json_at(field)
+      }
+    }
+  })
+}
+
+fn overpayment_reasons(beneficiary: Str) -> List<Text> {
+  for conflict in json.parse(open_conflicts().body).at("items").items() {
+    if conflict.at("payment").at("id").opt_text() is not none { continue }
+    if conflict.at("beneficiary").opt_text() == beneficiary {
+      return conflict.at("reasons").decode<List<Text>>()
+    }
+  }
+
+  []
+}

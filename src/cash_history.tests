@@ -4,8 +4,8 @@
 import json { Json }
 import server/scenarios { kill, start }
 import ./scenes {
-  Cash, Download, add_pay_point, officer, open_conflicts, pass_months, pensioner, send_decision,
-  send_query, statement, with_server,
+  Cash, Download, add_pay_point, officer, open_conflicts, pass_months, pensioner, send_assignment,
+  send_decision, send_query, statement, with_server,
 }
 
 type Few = Int where 0 <= it <= 3
@@ -18,6 +18,7 @@ type Step =
   | report
   | query(Few)
   | decide_payments(is_accepted: Bool)
+  | assign_payments  // Gives the person each payment that's queried, if it's nobody's.
   | decide_cash(Action)
   | restart
 
@@ -30,7 +31,14 @@ data Amounts is Json {
   accepted: Int = 0,
 }
 
-data Paid { cash: Cash, id: Text, is_late: Bool, is_queried: Bool, is_rejected: Bool = false }
+data Paid {
+  cash: Cash,
+  id: Text,
+  is_theirs: Bool,
+  is_late: Bool,
+  is_queried: Bool,
+  is_rejected: Bool = false,
+}
 
 data Model {
   list: Download,
@@ -98,6 +106,7 @@ fn Model.take_step(edit self, step: Step) {
       @payments[at].is_queried = true
     }
     :decide_payments(is_accepted) => @decide_payments(is_accepted)
+    :assign_payments => @assign_payments()
     :decide_cash(action) => @decide_cash(action)
     :restart => {
       kill()
@@ -125,14 +134,20 @@ fn Model.upload(edit self, amount: Int, is_known: Bool) {
   cash = Cash { receipt: "{@payments.size}", beneficiary, amount }
   reply = @list.upload(@payments.map(paid => paid.cash) + [cash])
   id = reply.text_at("payments.{@payments.size}.payment")
-  @payments.push(Paid { cash, id, is_late: @is_reported, is_queried: @is_reported or not is_known })
+  @payments.push(Paid {
+    cash,
+    id,
+    is_theirs: is_known,
+    is_late: @is_reported,
+    is_queried: @is_reported or not is_known,
+  })
 }
 
 fn Model.decide_payments(edit self, is_accepted: Bool) {
   for at in 0..@payments.size {
     paid = copy @payments[at]
     if not paid.is_queried { continue }
-    action = if is_accepted and paid.cash.beneficiary == @person { "accept" } else { "reject" }
+    action = if is_accepted and paid.is_theirs { "accept" } else { "reject" }
     body = json.object().put("action", action).finish()
     expect send_decision(send_query(paid.id).text_at("id"), body).status() == 200
     @payments[at] = Paid {
@@ -143,6 +158,21 @@ fn Model.decide_payments(edit self, is_accepted: Bool) {
     }
 
     @balance()
+  }
+}
+
+fn Model.assign_payments(edit self) {
+  for at in 0..@payments.size {
+    paid = copy @payments[at]
+    if not paid.is_queried { continue }
+    reply = send_assignment(send_query(paid.id).text_at("id"), @person)
+    if paid.is_theirs {
+      expect reply.text_at("error") == "wrong_action"
+    } else {
+      expect reply.text_at("closed.outcome") == "assign"
+      @payments[at] = Paid { ..paid, is_theirs: true, is_late: false, is_queried: false }
+      @balance()
+    }
   }
 }
 
@@ -190,6 +220,8 @@ fn Model.check(self) {
   expect cash_conflicts().map(open => "{open.reasons.join(",")} {open.amount}")
     == if @amounts.undecided > 0 { ["{reason} {@amounts.undecided}"] } else { List<Text>() }
   expect statement(@person).int_at("awaiting.size") == if @is_holding { 1 } else { 0 }
+  expect statement(@person).int_at("collected")
+    == @payments.filter(paid => paid.is_theirs).sum(paid => paid.cash.amount)
   if @is_holding { expect statement(@person).int_at("lapsed") == 0 }
 }
 
@@ -232,4 +264,12 @@ test "a list's cash is accounted for through any history that follows a shortage
   decided: List<Step> = [:decide_cash(:charge), :record(:sent, 1, 1), :decide_cash(:write_off)]
   play(counted + steps)
   play(counted + decided + steps)
+}
+
+test "a list's cash is accounted for through any history that follows an assignment" (steps: Steps)
+    with scenarios {
+  set_time_limit(5m)
+  mistyped: List<Step> = [:record(:sent, 0, 3), :upload(1, false), :report, :upload(2, false)]
+  assigned: List<Step> = [:assign_payments, :query(1)]
+  play(mistyped + assigned + steps)
 }
