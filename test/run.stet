@@ -14,6 +14,7 @@ const months = 121
 const max_awards = 200
 const max_bags = 200
 const max_in_bag = 10_000_000_000
+const max_payment = 100_000_000
 const grant = 200_000
 const supervisor_token = "sipho-token-0123456789"
 
@@ -26,7 +27,7 @@ data Entry { beneficiary: Text, id_number: Text, due: Int }
 data PayList is Json { id: Text, total: Int, entries: List<Entry> }
 data Paid { receipt: Text, beneficiary: Text, collector: Text, paid_on: time.Date, amount: Int }
 data Upload is Json { payments: List<Paid> }
-data Acknowledgement { outcome: Text }
+data Acknowledgement { payment: Text, outcome: Text }
 data Uploaded is Json { payments: List<Acknowledgement> }
 data Payments is Json { items: List<Made> }
 data Conflict is Json { id: Text, beneficiary: Text?, amount: Int }
@@ -34,7 +35,7 @@ data Conflicts is Json { items: List<Conflict> }
 data Bag is Json { kind: Text, bag: Text, amount: Int }
 data Balance is Json { status: Text, paid: Int, short: Int? }
 data Balances is Json { items: List<Balance> }
-data Statement is Json { awaiting: List<Text> }
+data Statement is Json { awaiting: List<Text>, collected: Int }
 
 fn check(holds: Bool, what: Str) {
   if not holds { panic("this isn't so: {what}") }
@@ -136,6 +137,34 @@ fn return_nothing(staff: web.Client, list: PayList) {
   )
 }
 
+// The list is just the largest payment short, which comes late and mistyped. Assigning it settles
+// the list.
+fn assign_late_payment(staff: web.Client, point: web.Client, list: PayList, beneficiary: Str) {
+  check(record_bag(staff, list, "returned", 0, 0).short == max_payment, "one payment is missing")
+  paid = Paid {
+    receipt: "late",
+    beneficiary: "mistyped",
+    collector: "x",
+    paid_on: today(),
+    amount: max_payment,
+  }
+
+  uploaded =
+    point.post_json<Uploaded>("/lists/{list.id}/payments", json.encode(Upload { payments: [paid] }))
+  conflict = staff.post_json<Made>("/payments/{uploaded.payments[0].payment}/query", "\{}")
+  assignment = json.object().put("action", "assign").put("beneficiary", beneficiary).finish()
+  _ = staff.post_json<Made>("/conflicts/{conflict.id}/decision", assignment)
+
+  statement = staff.get_json<Statement>("/beneficiaries/{beneficiary}/statement")
+  check(statement.collected == 2 * months * grant + max_payment, "it's charged to that person")
+  check(statement.awaiting.is_empty(), "the list is settled")
+}
+
+fn report(point: web.Client, list: PayList) {
+  body = json.object().put("payment_count", people).finish()
+  _ = point.request("/lists/{list.id}/report", web.Request { method: "POST", body: :json(body) })
+}
+
 fn main() {
   var server = start()
   staff = client(supervisor_token)
@@ -162,8 +191,7 @@ fn main() {
   _ = exec.stop(server, :kill, 0s)
   server = start()
   upload(here, first, paid_on, "duplicate")
-  report = json.object().put("payment_count", people).finish()
-  _ = here.request("/lists/{first.id}/report", web.Request { method: "POST", body: :json(report) })
+  report(here, first)
   check(here.post_json<PayList>("/lists", "\{}").entries.is_empty(), "nothing more is due")
   return_nothing(staff, first)
 
@@ -171,5 +199,18 @@ fn main() {
   conflicts = staff.get_json<Conflicts>("/conflicts?limit=200").items
   check(conflicts.count(each => each.amount == months * grant) == 200, "they were collected twice")
   lower_and_put_back(staff, conflicts[0])
+
+  sent_cash = second.total + max_payment
+  for number in 0..sent_cash.ceil_div(max_in_bag) {
+    _ = record_bag(staff, second, "sent", number, min(max_in_bag, sent_cash - number * max_in_bag))
+  }
+
+  report(there, second)
+  assign_late_payment(
+    staff,
+    there,
+    second,
+    conflicts[0].beneficiary else panic("it's an overpayment"),
+  )
   check(exec.stop(server, :term, 10s) is :exited(0), "the service stops cleanly")
 }
