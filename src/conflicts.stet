@@ -9,7 +9,9 @@ import ./differences { Difference }
 import ./ledger { Account, Cents, Spread }
 import ./paging { Paged }
 import ./payments { PaymentReply }
-import ./state { Closing, Conflict, database, Outcome, PayList, Payment, Reason, State }
+import ./state {
+  carries_out, Closing, Conflict, database, Outcome, PayList, Payment, Reason, State,
+}
 
 pub fn add_routes(edit router: http.Router<Text>) {
   router.read("GET /conflicts", list)
@@ -165,11 +167,15 @@ fn decide(by: Supervisor, request: Request, id: Str, decision: Decision) -> Resp
 
     // This comes before `payments_undecided`, since deciding those wouldn't help.
     if decision is :assign(_) and conflict.payment is none { fail wrong_action() }
+    spec before = state
     match (conflict.payment, conflict.beneficiary) {
       (some(payment), _) => decide_payment(edit state, edit tx, id, conflict, payment, decision)
       (none, some(person)) => decide_overpayment(edit state, tx, id, conflict, person, decision)
       (none, none) => decide_difference(edit state, tx, id, conflict, decision)
     }
+
+    // The rule on write-offs needs this, whichever kind of decision it was.
+    prove state.has_credited_undone_write_offs(before)
 
     http.json_of(200, reply(state, id, error.found(state.conflicts.get(id))))
   })
@@ -186,6 +192,22 @@ fn decide_overpayment(
   claim if succeeds {
     state.conflicts.row(id)?.closing?.outcome == decision.outcome()
   }
+
+  // All that was undecided goes where the outcome says, and no list or other account changes.
+  claim if succeeds {
+    state.conflicts.row(id)?.closing is some(closing)
+      and (old state).accounts.row(beneficiary) is some(saved)
+      and state.accounts.row(beneficiary) is some(account)
+      and carries_out(closing, saved, account)
+      and account.written_off >= saved.written_off
+  }
+
+  claim state.accounts.differs_only_at((old state).accounts, beneficiary)
+  claim identical(state, State {
+    ..old state,
+    accounts: state.accounts,
+    conflicts: state.conflicts,
+  })
 
   // A recovery is spread over as many months as were asked for.
   claim if succeeds and decision is :recover(asked) {
@@ -229,6 +251,15 @@ fn decide_payment(
   claim if succeeds {
     state.conflicts.row(id)?.closing?.outcome == decision.outcome()
   }
+
+  // An assignment is to the person who was asked for.
+  claim if succeeds and decision is :assign(asked) {
+    state.payments.row(payment_id)?.assigned_to == asked.beneficiary
+  }
+
+  // It decides no overpayment, though a rejection may cancel what was decided.
+  claim if succeeds { state.has_decided_no_more_since(old state) }
+  claim if succeeds { state.has_credited_undone_write_offs(old state) }
 
   payment = state.payments.get(payment_id) else panic("a queried payment is stored")
   amount = payment.slip.amount
@@ -309,6 +340,36 @@ fn has_queried_payment(state: State, list: Str) -> Bool {
 
 // Charges a payment that was nobody's to this person, and accepts it.
 fn assign(edit state: State, edit tx: Tx, id: Str, payment: Payment, beneficiary: Str) {
+  // It's refused just if nobody has that id.
+  claim fails == ((old state).accounts.row(beneficiary) is none)
+
+  // Their account is charged just its amount, and no other account changes.
+  claim if (old state).accounts.row(beneficiary) is some(saved) {
+    state.accounts.row(beneficiary) is some(account)
+      and account.lines.sum(line => line.collected)
+        == saved.lines.sum(line => line.collected) + payment.slip.amount
+  }
+
+  claim state.accounts.differs_only_at((old state).accounts, beneficiary)
+
+  // Any excess is left for a supervisor to decide.
+  claim state.has_decided_nothing_since(old state)
+
+  // It's saved as theirs and as accepted, with the slip that was uploaded.
+  claim if succeeds {
+    state.payments.row(id) is some(saved)
+      and saved.assigned_to is some(owner)
+      and owner == beneficiary
+      and saved.is_charged
+      and saved.awaits_acceptance == false
+      and saved.slip == payment.slip
+  }
+
+  // The ledger is told the month of the list that it was paid from.
+  claim before Account.pay(_, month, _, _) {
+    (old state).lists.row(payment.list) is some(its_list) and month == its_list.month()
+  }
+
   if not state.accounts.has(beneficiary) {
     fail error.bad_request("there's no such beneficiary", code: "unknown_beneficiary")
   }
@@ -325,6 +386,16 @@ fn credit(edit state: State, edit tx: Tx, payment: Payment) {
       and (old state).lists.row(payment.list) is some(its_list)
       and month == its_list.month()
   }
+
+  // Its person is credited just its amount, which is the most that comes off their write-offs.
+  claim (old state).accounts.row(payment.beneficiary()) is some(saved)
+    and state.accounts.row(payment.beneficiary()) is some(account)
+    and account.lines.sum(line => line.credited)
+      == saved.lines.sum(line => line.credited) + payment.slip.amount
+    and saved.written_off - account.written_off <= payment.slip.amount
+
+  claim state.accounts.differs_only_at((old state).accounts, payment.beneficiary())
+  claim state.has_decided_no_more_since(old state)
 
   list = state.lists.get(payment.list) else panic("a payment's list is stored")
   var account = state.account(payment.beneficiary(), tx.now) else panic("it was charged")

@@ -11,7 +11,7 @@ fn needs_no_decision(earlier: Account, account: Account) -> Bool {
 }
 
 // Whether all that was undecided went where the decision says, and nothing else did.
-fn carries_out(closing: Closing, earlier: Account, account: Account) -> Bool {
+pub fn carries_out(closing: Closing, earlier: Account, account: Account) -> Bool {
   closing.amount == earlier.undecided and account.undecided == 0 and match closing.outcome {
     :recover => approved(account) - approved(earlier) == closing.amount
       and account.written_off == earlier.written_off
@@ -30,6 +30,28 @@ pub spec fn State.has_decided_nothing_since(self, earlier: State) -> Bool {
         and account.written_off == saved.written_off
         and account.instalment == saved.instalment
       (saved, account) => saved is none and account is none
+    }
+  }
+}
+
+// The same, except that some of what was decided may have been cancelled.
+pub spec fn State.has_decided_no_more_since(self, earlier: State) -> Bool {
+  every id: Text {
+    match (earlier.accounts.row(id), @accounts.row(id)) {
+      (some(saved), some(account)) => account.approved() <= saved.approved()
+        and account.written_off <= saved.written_off
+        and account.instalment == saved.instalment
+      (saved, account) => saved is none and account is none
+    }
+  }
+}
+
+// Whether each account has been credited at least as much as has come off its write-offs.
+pub spec fn State.has_credited_undone_write_offs(self, earlier: State) -> Bool {
+  every id: Text {
+    if earlier.accounts.row(id) is some(saved) and @accounts.row(id) is some(account) {
+      credited = account.lines.sum(line => line.credited) - saved.lines.sum(line => line.credited)
+      saved.written_off - account.written_off <= max(credited, 0)
     }
   }
 }
@@ -135,7 +157,7 @@ fn guard_decisions(before: State, after: State, edit tx: Tx) {
 }
 
 fn guard_assignments(before: State, after: State, edit tx: Tx) {
-  tx.guard_rule(
+  kept_assignments = tx.keeps_rule(
     "only a supervisor assigns a payment, and only one that's charged to nobody",
     after.payments.all_changes(before.payments, (_, old_payment, new_payment) => {
       payment = new_payment else return true
@@ -144,6 +166,7 @@ fn guard_assignments(before: State, after: State, edit tx: Tx) {
         or (tx.role == access.supervisor_role and not earlier.is_charged)
     }),
   )
+  proved require kept_assignments
 
   tx.guard_rule(
     "an assignment closes its payment's conflict, and accepts the payment",

@@ -413,13 +413,15 @@ pub State is saved_state.Stored {
           awaits_acceptance: payment.awaits_acceptance,
         }
 
-        if payment.assigned_to == earlier.assigned_to { return payment == decided }
-        payment == Payment {
+        assigned = Payment {
           ..decided,
           assigned_to: payment.assigned_to,
           is_charged: true,
           shares: payment.shares,
         }
+
+        payment == decided
+          or (not earlier.is_charged and payment.assigned_to is not none and payment == assigned)
       }),
     )
     proved require kept_payments

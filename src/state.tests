@@ -540,11 +540,16 @@ test "an assignment closes its conflict, and charges one person its amount, or d
   expect (broken == "") == (is_whole or (is_unassigned and owner is none and amount == 0))
 }
 
-test "a payment can't be assigned if it's charged or new, or without being accepted" {
+test "a payment can't be assigned if it's charged or new, by an officer, or unless it's accepted" {
   expect broken_by("sipho", state => {
     close(edit state, "open", :assign, 100, "sipho")
     mark_assigned(edit state, "1", "nomsa")
-  }).contains("charged to nobody")
+  }).contains("changed or removed")
+
+  expect broken_from(mistyped_sample(), "olga", state => {
+    mark_assigned(edit state, "2", "nomsa")
+    edit_account(edit state, account => { _ = account.pay(account.current_month(), 100) })
+  }).contains("only a supervisor assigns")
 
   expect broken_by("qunu", state => {
     add_payment(edit state, "2")
