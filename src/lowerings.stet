@@ -319,6 +319,7 @@ fn make_good(edit lines: List<Line>, edit freed: List<Freed>, at: Int, limit: Ce
   }
 
   for i in 0..freed.size {
+    // A trade, like a cancellation, leaves the months balanced.
     invariant is_balanced(lines) and has_cancelled(lines, old lines, at)
     invariant 0 <= left <= limit - (lines[at].paid - (old lines)[at].paid)
 
