@@ -39,6 +39,9 @@ The same goes for a build that didn't record cash. Its lists have a null `offere
 `uncounted` until they're given a returned bag. Record what such a list was sent first, or all that
 it paid shows as a surplus.
 
+Take one before upgrading from a build that couldn't assign payments too, since it won't start once
+one has been assigned. The payments to unknown beneficiaries that it left open can be assigned.
+
 This enters a pensioner, and pays her month from a list:
 
 ```sh
@@ -100,9 +103,14 @@ send a write again should give it an `Idempotency-Key` header.
 | A conflict about | Its `reasons` | Decisions |
 |-|-|-|
 | An overpayment | `double_collection`, `more_than_due`, `award_lowered` | `{"action": "recover", "amount": 231500, "months": 6}` or `{"action": "write_off", "amount": 231500}`, with the conflict's whole amount |
-| One `payment` | `collector_not_allowed`, `not_on_list`, `after_report`, `receipt_reused`, `impossible_date`, `unknown_beneficiary`, `disputed` | `{"action": "accept"}`, or `{"action": "reject"}`, which makes it owed again unless it was an overpayment |
+| One `payment` | `collector_not_allowed`, `not_on_list`, `after_report`, `receipt_reused`, `impossible_date`, `disputed` | `{"action": "accept"}`, or `{"action": "reject"}`, which makes it owed again unless it was an overpayment |
+| A `payment` that's charged to nobody | `unknown_beneficiary` | `{"action": "assign", "beneficiary": "<id>"}`, or `{"action": "reject"}`. An id that nobody has gets 400 `unknown_beneficiary` |
 | A `list`'s shortage | `cash_short` | `{"action": "charge", "amount": 50000}` or `{"action": "write_off", "amount": 50000}`, with the conflict's whole amount |
 | A `list`'s surplus | `cash_over` | `{"action": "accept", "amount": 50000}`, with the conflict's whole amount |
+
+Assigning a payment makes it that person's, and accepts it. It pays their months as an upload with its
+list would at that moment, so **assign it before its month lapses,** or it may be an overpayment. Don't
+have the pay point upload a corrected one as well, since that counts as a second payment.
 
 A list is `unreported`, and then `uncounted` until it has a returned bag, even of 0. From then on its
 `short` is `sent` − `returned` − `paid`, and it's `unbalanced` while any of that is undecided, or else
@@ -121,8 +129,9 @@ are those of the rules in NOTES.md.
 
 - **Payments (1, 2).** Recording a payment never refuses it, leaves that very payment stored, and adds
   just its amount to the beneficiary's account. If it was there already, nothing changes. No route
-  removes a payment, or alters anything but whether it's rejected or awaits acceptance. Reading it
-  from the upload is only tested.
+  removes a payment, or alters anything but whether it's rejected or awaits acceptance, except to
+  assign one that's charged to nobody. Even then, what was uploaded is kept. Reading it from the
+  upload is only tested.
 - **The minimum (3).** When an account is brought up to date, each new month gets the minimum that's
   recorded for its start. It keeps that minimum, and recovery never takes it lower, even if its award
   is lowered afterward. Once a minimum is recorded, nothing changes it for a month that has begun by
@@ -171,6 +180,10 @@ are those of the rules in NOTES.md.
   `short`, and each payment that then comes with that list is marked as awaiting acceptance.
 - **Cash and accounts (12).** Saving a list with its bags, or deciding its difference, changes no saved
   account or payment. That a statement then changes only by held months lapsing is only tested.
+- **Assignments (13, 14).** No route assigns a payment unless a supervisor calls it and the payment is
+  charged to nobody. Assigning saves it as that person's and as accepted, adds just its amount to their
+  account, as from its list's month, and changes no other account. Reading the request, refusing it on
+  other conflicts, and that it opens no query are only tested.
 - **Upgrading** an older account never panics, and changes none of its months' amounts or its totals.
 
 ### Checked on every change
@@ -184,7 +197,7 @@ A change that fails one of these is refused. They aren't proved.
   a month that a list holds, apart from what had lapsed before a lowering.
 - An account that's saved with an undecided overpayment has an open conflict.
 - A conflict is only closed by doing what its outcome says, and only a supervisor's decision on its
-  conflict rejects a payment.
+  conflict rejects or assigns a payment.
 - A counted list's `short` is `sent` − `returned` − `paid`, and it has an open conflict just while any
   of that is undecided.
 - No cash entry is changed or removed, and only a supervisor recounts a bag, or accepts a late payment.
@@ -197,8 +210,9 @@ payments are queried and why, that the order of uploads doesn't matter, that low
 comes to the same as lowering it in time (if no month has gone back on the lists), that a pay point
 learns nothing of a grant that isn't on its list, and crashes, retries and uploads at the same time.
 Generated histories of two pay points, with restarts that change the minimum, check the rules from
-outside. Others compare one list's cash with a plain model. Finding which of an older build's payments
-came after their report is only tested too. test/run.stet runs the built program with a full pay point.
+outside. Others compare one list's cash with a plain model, or an assigned payment with one that's
+uploaded for a twin at that moment. Finding which of an older build's payments came after their report
+is only tested too. test/run.stet runs the built program with a full pay point.
 
 An account whose award is lowered and put back is compared with a twin whose award was left alone,
 with drawn lowerings, decisions, rejections and late uploads. The two can differ after a late upload:
