@@ -124,39 +124,42 @@ the cash was recorded before the report, none of the list's people's months laps
 
 ### Proved
 
-These hold for every call that returns, taking the store's word for how it keeps rows. The numbers
-are those of the rules in NOTES.md.
+These hold for every call that returns, taking the store's word for how it keeps rows. A rule that
+says "no route" is proved of the whole service. The others are proved of the code that does that job,
+and it's only tested that a route gives that code what was asked for and saves its answer. Telling
+who is calling is only tested too. The numbers are those of the rules in NOTES.md.
 
 - **Payments (1, 2).** Recording a payment never refuses it, leaves that very payment stored, and adds
-  just its amount to the beneficiary's account. If it was there already, nothing changes. No route
-  removes a payment, or alters anything but whether it's rejected or awaits acceptance, except to
-  assign one that's charged to nobody. Even then, what was uploaded is kept. Reading it from the
-  upload is only tested.
-- **The minimum (3).** When an account is brought up to date, each new month gets the minimum that's
-  recorded for its start. It keeps that minimum, and recovery never takes it lower, even if its award
-  is lowered afterward. Once a minimum is recorded, nothing changes it for a month that has begun by
-  the machine's clock. That a start records `PROTECTED_MINIMUM` is only tested.
-- **Lapsing (4, 12).** When an account is brought up to date, nothing lapses that a list with that
-  person still on it might have paid, or that isn't past its date. No route takes a person off a list
-  before it's reported on, or before it's settled if it was sent cash before its report. Nor does any
-  redate a list or undo a report. Who goes on a list, and that they do come off it, are only tested.
+  just its amount to the beneficiary's account, if there's such a person. If it was there already,
+  nothing changes. No route removes a payment or alters what was uploaded. It can only be accepted,
+  rejected or assigned.
+- **The minimum (3).** Each month gets the minimum that's recorded for its start, and keeps it.
+  Instalments never cut the month's grant below that, even if its award is lowered afterward. No route
+  changes the minimum, and no restart changes it for a month that has begun by the machine's clock.
+  That a start records `PROTECTED_MINIMUM` is only tested. The minimum limits only instalments: all of
+  a new award, even this month's, may go to cancel an overpayment.
+- **Lapsing (4, 12).** A month doesn't lapse before its date, or while that person is on a list that
+  might have paid it. No route takes a person off a list before it's reported on, or before it's
+  settled if it was sent cash before its report. No route redates a list or undoes a report. Who goes
+  on a list, and that they do come off it, are only tested.
 - **Every cent (5).** In every account, the money collected equals what paid a month plus what was
-  overpaid, so no more is recovered than was overpaid. As a payment arrives, it goes to the oldest
-  months that can be collected, and none of it is an overpayment while a month on its list is still
-  owed. Where its money goes when an award is lowered afterward is only tested.
-- **Later months (6).** A month is paid only by lists of that month or later, leaving out all that
-  they overpaid, whether it's undecided, being recovered, recovered or written off. A payment reaches
-  a later month only if a later list had paid its own month or an older one. It's charged, and if
-  it's rejected credited, to its list's month. Finding the list that an upload names is only tested.
+  overpaid, so no more is recovered than was overpaid. That money includes rejected payments, and
+  **someone can be asked to repay one that they never had** (REVIEWS.md, bug 2). As a payment arrives,
+  it goes to the oldest months that can be collected, and none of it is an overpayment while a month
+  on its list is still owed. Where its money goes when an award is lowered afterward is only tested.
+- **Later months (6).** A month is paid only by money from lists of that month or later, and never by
+  money that still counts as overpaid, decided or not. A payment reaches a later month only if a later
+  list had paid its own month or an older one. It's charged to its list's month, and credited to that
+  month if it's rejected.
 - **Decisions (6).** No route writes off an overpayment, adds to a recovery or changes its instalment,
-  unless in the same change a supervisor closes that person's conflict with that outcome, for all that
-  was undecided. The outcome and the number of months are the ones asked for. Reading those from the
-  request is only tested.
-- **What they do.** A write-off changes nothing that's owed or being recovered. Crediting a rejected
-  payment adds just that amount to what's owed, or takes it off what's to repay or was written off.
-  Its month is owed no more than before while that month's lists, or the next three months', have a
-  write-off left. No route undoes a write-off, except by a supervisor and for no more than they
-  credit to that account, or with a new award and for no more than is put down to its lowerings.
+  unless a supervisor closes that person's conflict with that outcome, for all that was undecided. The
+  outcome and the number of months are the ones asked for.
+- **Write-offs.** A write-off changes nothing that's owed or being recovered. No route undoes one,
+  except for up to what a supervisor credits to that account, or with a new award, for up to what's put
+  down to lowered awards.
+- **Rejections.** Crediting a rejected payment adds just that amount to what's owed, or takes it off
+  what's to repay or was written off. Its month is owed more only once nothing is left written off of
+  that month's lists, or the next three months'.
 - **Back pay (7).** Each month is entitled to the last award entered that covers it. Back pay is
   exactly what a new award adds to earlier months, less what lapses again. All of it is owed, unless
   it cancels an overpayment, and a month that's owed more can be collected for three more months.
@@ -164,26 +167,29 @@ are those of the rules in NOTES.md.
   is undecided or still to be recovered. Which months an award covers is only tested.
 - **Queries (8).** A supervisor's query changes nothing but the conflicts, and is refused just when
   the payment is unknown or rejected.
-- **Putting an award back (9).** All that an award takes off the lapsed total is kept to lapse again,
-  and an award lapses nothing else. If lowerings have freed no money that's still to be made good, a
-  raise lapses that again before the month is owed more. Which overpayments are put down to a
-  lowering, and that a raise cancels them and then lapses the rest, are only tested.
+- **Putting an award back (9)** must never make owed what had lapsed, or what was handed over and kept.
+  Only the part on lapsing is proved, and only where no lowering has taken paid money from any of that
+  person's months, or all of it has since been made good. The rest is only tested, including which
+  overpayments are put down to a lowering, and **it's known to fail** (REVIEWS.md, bugs 1, 3 and 4).
 - **Bags (10).** A new bag adds just its amount to the list's `sent` or `returned`, a recount adds just
   the change, and a repeat changes nothing. A new bag or a recount is taken just while the list has
   fewer than 200 entries.
 - **Differences (10).** Every cent of a list's `short` is undecided, charged, written off or accepted,
   and none of those is negative. A change away from zero is undecided, and one toward zero cancels
   what's undecided, then what's charged, then the rest. No route adds to what's charged, written off or
-  accepted, unless in the same change a supervisor closes that list's conflict with that outcome, for
-  all that was undecided. The outcome is the one asked for. What counts toward `paid` is only tested.
-- **After the report (11).** No pay point changes a list that it has reported on, which includes its
-  `short`, and each payment that then comes with that list is marked as awaiting acceptance.
+  accepted, unless a supervisor closes that list's conflict with that outcome, for all that was
+  undecided. The outcome is the one asked for. What counts toward `paid`, and that nothing else takes
+  a charge away, are only tested.
+- **After the report (11).** No route lets a pay point change the bags or the `short` of a list that it
+  has reported on. Each payment that then comes with that list is marked as awaiting acceptance. That
+  the mark keeps it out of `paid` is only tested.
 - **Cash and accounts (12).** Saving a list with its bags, or deciding its difference, changes no saved
   account or payment. That a statement then changes only by held months lapsing is only tested.
 - **Assignments (13, 14).** No route assigns a payment unless a supervisor calls it and the payment is
-  charged to nobody. Assigning saves it as that person's and as accepted, adds just its amount to their
-  account, as from its list's month, and changes no other account. Reading the request, refusing it on
-  other conflicts, and that it opens no query are only tested.
+  marked as charged to nobody. That the mark is right is checked on every change. Assigning saves it as
+  that person's and as accepted, adds just its amount to their account, as a payment from its list's
+  month, and changes no other account. Refusing it on other conflicts, and that it opens no query, are
+  only tested.
 - **Upgrading** an older account never panics, and changes none of its months' amounts or its totals.
 
 ### Checked on every change
@@ -206,16 +212,19 @@ A change that fails one of these is refused. They aren't proved.
 ### Only tested
 
 Reading requests and writing replies, who may call each route, the calendar, what a list shows, which
-payments are queried and why, that the order of uploads doesn't matter, that lowering an award late
-comes to the same as lowering it in time (if no month has gone back on the lists), that a pay point
-learns nothing of a grant that isn't on its list, and crashes, retries and uploads at the same time.
-Generated histories of two pay points, with restarts that change the minimum, check the rules from
-outside. Others compare one list's cash with a plain model, or an assigned payment with one that's
-uploaded for a twin at that moment. Finding which of an older build's payments came after their report
-is only tested too. test/run.stet runs the built program with a full pay point.
+payments are queried and why, that the order of uploads doesn't matter (if no award has changed since
+their lists were issued), that lowering an award late comes to the same as lowering it in time (if no
+month has gone back on the lists), that a pay point learns nothing of a grant that isn't on its list,
+and crashes, retries and uploads at the same time. Generated histories of two pay points, with
+restarts that change the minimum, check the rules from outside. Others compare one list's cash with a
+plain model, or an assigned payment with one that's uploaded for a twin at that moment. Finding which
+of an older build's payments came after their report is only tested too. test/run.stet runs the built
+program with a full pay point.
 
 An account whose award is lowered and put back is compared with a twin whose award was left alone,
-with drawn lowerings, decisions, rejections and late uploads. The two can differ after a late upload:
+with drawn lowerings, decisions, rejections and late uploads. The twin's award never changes, so this
+leaves out a grant that was raised or lowered before, as in REVIEWS.md's bugs. Even so, the two can
+differ after a late upload:
 
 - If it comes after its list's months have lapsed, or after part of the award is back, some of what it
   overpays may count as having another cause, and if that's written off, more can be owed than
