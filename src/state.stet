@@ -150,6 +150,9 @@ pub data Payment {
 
 pub fn Payment.beneficiary(self) -> Text { @assigned_to else @slip.beneficiary }
 
+// Its slip as it should have been typed.
+pub fn Payment.corrected_slip(self) -> Slip { Slip { ..@slip, beneficiary: @beneficiary() } }
+
 // What it adds to its list's `paid`.
 pub fn Payment.counted_amount(self) -> Amount {
   if @is_rejected or @awaits_acceptance == true { 0 } else { @slip.amount }
@@ -157,6 +160,7 @@ pub fn Payment.counted_amount(self) -> Amount {
 
 pub data PaymentIndexes {
   slip: store.Index<Slip>,
+  assigned: store.Index<Slip>,  // by its corrected slip
   receipt: store.Index<(Text, Text)>,
   list: store.Index<Text>,  // with the total that it paid
   beneficiary: store.Index<(Text, time.Date)>,
@@ -165,6 +169,7 @@ pub data PaymentIndexes {
 pub PaymentIndexes is store.Indexes<Text, Payment> {
   fn add_keys(edit self, _id: Text, payment: Payment) {
     @slip.add_unique(payment.slip)
+    if payment.assigned_to is not none { @assigned.add(payment.corrected_slip()) }
     @receipt.add((payment.slip.pay_point, payment.slip.receipt))
     @list.add_amount(payment.list, payment.counted_amount())
     @beneficiary.add((payment.beneficiary(), payment.slip.paid_on))
@@ -300,6 +305,17 @@ pub fn State.own_list(self, pay_point: Str, id: Str) -> PayList {
   list = error.found(@lists.get(id))
   if list.pay_point != pay_point { fail error.not_found() }
   list
+}
+
+// The payment that was uploaded with this slip, and then any that an assignment corrected to it.
+pub fn State.payments_with(self, slip: Slip) -> List<(Text, Payment)> {
+  @payments.all_with_key(it => it.slip, slip).to_list()
+    + @payments.all_with_key(it => it.assigned, slip).to_list()
+}
+
+// How many payments with this slip are charged to its beneficiary, and haven't been rejected.
+pub fn State.times_charged(self, slip: Slip) -> Int {
+  @payments_with(slip).count(((_, payment)) => payment.is_charged and not payment.is_rejected)
 }
 
 pub fn State.paid_from(self, list: Str) -> Size { @payments.sum_by(it => it.list, list) }
@@ -442,6 +458,16 @@ pub State is saved_state.Stored {
         beneficiary = payment.slip.beneficiary
         if accounts.has(beneficiary) { return payment.is_charged }
         conflicts.find(it => it.open_query, (beneficiary, id)) is not none
+      }),
+    )
+
+    tx.guard_rule(
+      "one slip is charged to a person once, however their id was typed",
+      payments.all_changes(before.payments, (_, old_payment, new_payment) => {
+        payment = new_payment else return true
+
+        // An older build may have charged it twice already.
+        old_payment?.is_charged == true or after.times_charged(payment.corrected_slip()) <= 1
       }),
     )
 

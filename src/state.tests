@@ -57,9 +57,9 @@ fn edit_account(edit state: State, change: fn(edit Account)) {
   expect state.accounts.update("nomsa", change)
 }
 
-fn add_payment(edit state: State, receipt: Str) {
-  state.payments.insert(receipt, Payment {
-    slip: slip(receipt),
+fn add_payment(edit state: State, id: Str, receipt: Str? = none) {
+  state.payments.insert(id, Payment {
+    slip: slip(receipt else id),
     list: "list",
     uploaded_at: start,
     is_charged: true,
@@ -567,4 +567,30 @@ test "a payment can't be assigned if it's charged or new, by an officer, or unle
     mark_assigned(edit state, "2", "nomsa")
     _ = state.payments.update("2", payment => { payment.slip.beneficiary = "nomsa" })
   }).contains("changed or removed")
+}
+
+test "a slip can't be charged twice, whether the upload or the assignment comes second" {
+  (is_assigned_first, receipt) = (each(true, false), each("2", "3"))
+  var before = mistyped_sample()
+  if is_assigned_first {
+    assign_to_nomsa(edit before)
+  } else {
+    add_payment(edit before, "copy", receipt)
+  }
+
+  broken = broken_from(before, if is_assigned_first { "qunu" } else { "sipho" }, state => {
+    if is_assigned_first {
+      add_payment(edit state, "copy", receipt)
+    } else {
+      assign_to_nomsa(edit state)
+    }
+  })
+
+  expect if receipt == "2" { broken.contains("to a person once") } else { broken == "" }
+}
+
+fn assign_to_nomsa(edit state: State) {
+  close(edit state, "unknown", :assign, 100, "sipho")
+  mark_assigned(edit state, "2", "nomsa")
+  edit_account(edit state, account => { _ = account.pay(account.current_month(), 100) })
 }
