@@ -2,12 +2,7 @@
 
 ## Open questions for the owner
 
-Each has the answer that the service uses until you say otherwise.
-
-1. **If a clerk uploads a mistyped payment again with the right `beneficiary`, is that the same
-   payment?** No, even if the first has been assigned to that person, since the two uploads differ and
-   both may be real. The second is queried as `receipt_reused`, and both count until a supervisor
-   rejects one.
+There are none.
 
 ## Rules that must always hold
 
@@ -31,6 +26,7 @@ Each has the answer that the service uses until you say otherwise.
     when their list settles. No month lapses while such a list holds it.
 13. Only a supervisor assigns a payment, and only one that's charged to nobody.
 14. An assigned payment is charged to one person, for just its amount.
+15. One slip is charged to a person once, however her id was typed.
 
 ## Other rules
 
@@ -68,8 +64,9 @@ Each has the answer that the service uses until you say otherwise.
   long the pay point is offline. Fetched again, it shows the amounts and stand-ins as they are now.
 - Two uploads are one payment if the pay point, receipt, beneficiary, collector, day and amount all
   match. So a pay point has to give each payment its own receipt, even on a new list. A payment
-  counts toward the report of just the list that it first came with. An assigned payment is still
-  matched by the `beneficiary` that it was uploaded with.
+  counts toward the report of just the list that it first came with. An assigned payment is matched
+  by the `beneficiary` that was typed and by her id, even once it's rejected. If an upload matches
+  several, it gets the id of the one that was typed that way, or else of the oldest.
 - An upload with a field that can't be read gets 400, and none of its payments are saved.
 - A payment shows the months that it settled when it arrived. If a later list had already paid its
   month, that's the later month which it freed the money for. The statement has the current picture.

@@ -104,13 +104,14 @@ send a write again should give it an `Idempotency-Key` header.
 |-|-|-|
 | An overpayment | `double_collection`, `more_than_due`, `award_lowered` | `{"action": "recover", "amount": 231500, "months": 6}` or `{"action": "write_off", "amount": 231500}`, with the conflict's whole amount |
 | One `payment` | `collector_not_allowed`, `not_on_list`, `after_report`, `receipt_reused`, `impossible_date`, `disputed` | `{"action": "accept"}`, or `{"action": "reject"}`, which makes it owed again unless it was an overpayment |
-| A `payment` that's charged to nobody | `unknown_beneficiary` | `{"action": "assign", "beneficiary": "<id>"}`, or `{"action": "reject"}`. An id that nobody has gets 400 `unknown_beneficiary` |
+| A `payment` that's charged to nobody | `unknown_beneficiary` | `{"action": "assign", "beneficiary": "<id>"}`, or `{"action": "reject"}`. An id that nobody has gets 400 `unknown_beneficiary`, and a copy of one of their payments gets 409 `duplicate_payment` |
 | A `list`'s shortage | `cash_short` | `{"action": "charge", "amount": 50000}` or `{"action": "write_off", "amount": 50000}`, with the conflict's whole amount |
 | A `list`'s surplus | `cash_over` | `{"action": "accept", "amount": 50000}`, with the conflict's whole amount |
 
 Assigning a payment makes it that person's, and accepts it. It pays their months as an upload with its
-list would at that moment, so **assign it before its month lapses,** or it may be an overpayment. Don't
-have the pay point upload a corrected one as well, since that counts as a second payment.
+list would at that moment, so **assign it before its month lapses,** or it may be an overpayment. If the
+pay point then uploads the same slip with their id, that's a `duplicate`. If they have that slip
+already, and it wasn't rejected, the assignment is refused, so reject the copy.
 
 A list is `unreported`, and then `uncounted` until it has a returned bag, even of 0. From then on its
 `short` is `sent` − `returned` − `paid`, and it's `unbalanced` while any of that is undecided, or else

@@ -196,25 +196,6 @@ test "a mistyped payment that's uploaded again after it's assigned counts once" 
   })
 }
 
-test "a corrected upload is another payment and is queried, before or after the assignment" {
-  is_assigned_first = each(true, false)
-  with_server(() => {
-    March { list, her, .. } = march()
-    (_, conflict) = list.upload_mistyped()
-    if is_assigned_first { expect send_assignment(conflict, her).status() == 200 }
-    corrected = list.upload([Cash { ..mistyped, beneficiary: her }])
-    expect corrected.text_at("payments.0.outcome") == "recorded"
-    if not is_assigned_first { expect send_assignment(conflict, her).status() == 200 }
-    expect statement(her).int_at("overpaid.undecided") == 200_000
-
-    query = open_conflicts()
-    expect query.json_at("items.0.reasons") == `["receipt_reused"]`
-    _ = send_decision(query.text_at("items.0.id"), reject)
-    expect open_conflicts().int_at("items.size") == 0
-    expect owed(her) == 0 and list.paid() == 200_000
-  })
-}
-
 test "an overpayment or a list's cash can't be assigned, even while a payment is queried" {
   with_server(() => {
     March { list, her, .. } = march()

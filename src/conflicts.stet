@@ -10,7 +10,7 @@ import ./ledger { Account, Cents, Spread }
 import ./paging { Paged }
 import ./payments { PaymentReply }
 import ./state {
-  carries_out, Closing, Conflict, database, Outcome, PayList, Payment, Reason, State,
+  carries_out, Closing, Conflict, database, Outcome, PayList, Payment, Reason, Slip, State,
 }
 
 pub fn add_routes(edit router: http.Router<Text>) {
@@ -340,11 +340,15 @@ fn has_queried_payment(state: State, list: Str) -> Bool {
 
 // Charges a payment that was nobody's to this person, and accepts it.
 fn assign(edit state: State, edit tx: Tx, id: Str, payment: Payment, beneficiary: Str) {
-  // It's refused just if nobody has that id.
-  claim fails == ((old state).accounts.row(beneficiary) is none)
+  // It's refused just if nobody has that id, or they're charged with that slip already.
+  claim fails
+    == ((old state).accounts.row(beneficiary) is none
+      or (old state).times_charged(Slip { ..payment.slip, beneficiary }) > 0)
+
+  claim if fails { identical(state, old state) }
 
   // Their account is charged just its amount, and no other account changes.
-  claim if (old state).accounts.row(beneficiary) is some(saved) {
+  claim if succeeds and (old state).accounts.row(beneficiary) is some(saved) {
     state.accounts.row(beneficiary) is some(account)
       and account.lines.sum(line => line.collected)
         == saved.lines.sum(line => line.collected) + payment.slip.amount
@@ -376,6 +380,10 @@ fn assign(edit state: State, edit tx: Tx, id: Str, payment: Payment, beneficiary
 
   list = state.lists.get(payment.list) else panic("a payment's list is stored")
   var assigned = Payment { ..payment, assigned_to: beneficiary, awaits_acceptance: false }
+  if state.times_charged(assigned.corrected_slip()) > 0 {
+    fail error.conflict("it repeats one of their payments", code: "duplicate_payment")
+  }
+
   payments.charge(edit state, edit tx, edit assigned, list)
   state.payments.put(id, assigned)
 }

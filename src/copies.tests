@@ -75,8 +75,15 @@ test "a copy of one of her payments can't be assigned to her, unless that one wa
 
     shown = statement(her)
     expect shown.int_at("collected") == if is_rejected { 400_000 } else { 200_000 }
-    expect shown.int_at("owed") == 0 and open_conflicts().int_at("items.size") == 0
+    expect shown.int_at("owed") == 0 and shown.int_at("overpaid.undecided") == 0
     expect list.look_up().int_at("paid") == 200_000
+
+    // Hers was queried if it came second, since its receipt had been used.
+    (left, is_queried) = (open_conflicts(), original is :uploaded_after and not is_rejected)
+    expect left.int_at("items.size") == if is_queried { 1 } else { 0 }
+    if is_queried {
+      expect left.json_at("items.0.reasons") == `["receipt_reused"]`
+    }
   })
 }
 

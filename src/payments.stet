@@ -77,9 +77,14 @@ fn record(
   claim if succeeds and result.1 is :duplicate { identical(state, old state) }
 
   // Either way this very payment is stored, and it's only new if it wasn't stored before.
-  claim if succeeds { state.payments.row(result.0)?.slip == slip }
+  claim if succeeds {
+    state.payments.row(result.0) is some(stored) and stored.matches(slip)
+  }
+
   claim if succeeds and result.1 is :recorded {
-    every other: Text { (old state).payments.row(other)?.slip != slip }
+    state.payments.row(result.0)?.slip == slip and every other: Text {
+      if (old state).payments.row(other) is some(stored) { not stored.matches(slip) }
+    }
   }
 
   // A new one adds just its amount to its beneficiary's account.
@@ -96,7 +101,7 @@ fn record(
 
   claim if succeeds { state.has_decided_nothing_since(old state) }
 
-  if state.payments.find(it => it.slip, slip) is some((id, _)) { return (id, :duplicate) }
+  if state.payments_with(slip).first() is some((id, _)) { return (id, :duplicate) }
 
   id = tx.new_id()
   reasons = doubts.on_arrival(state, slip, list_id, list, tx.now)

@@ -153,6 +153,9 @@ pub fn Payment.beneficiary(self) -> Text { @assigned_to else @slip.beneficiary }
 // Its slip as it should have been typed.
 pub fn Payment.corrected_slip(self) -> Slip { Slip { ..@slip, beneficiary: @beneficiary() } }
 
+// Whether an upload of that slip is this very payment.
+pub spec fn Payment.matches(self, slip: Slip) -> Bool { slip == @slip or slip == @corrected_slip() }
+
 // What it adds to its list's `paid`.
 pub fn Payment.counted_amount(self) -> Amount {
   if @is_rejected or @awaits_acceptance == true { 0 } else { @slip.amount }
@@ -169,7 +172,7 @@ pub data PaymentIndexes {
 pub PaymentIndexes is store.Indexes<Text, Payment> {
   fn add_keys(edit self, _id: Text, payment: Payment) {
     @slip.add_unique(payment.slip)
-    if payment.assigned_to is not none { @assigned.add(payment.corrected_slip()) }
+    if payment.beneficiary() != payment.slip.beneficiary { @assigned.add(payment.corrected_slip()) }
     @receipt.add((payment.slip.pay_point, payment.slip.receipt))
     @list.add_amount(payment.list, payment.counted_amount())
     @beneficiary.add((payment.beneficiary(), payment.slip.paid_on))
