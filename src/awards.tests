@@ -1,8 +1,8 @@
 import json
 import server/scenarios
 import ./scenes {
-  Cash, Download, Point, add_beneficiary, add_pay_point, award, officer, open_conflicts,
-  pass_months, pensioner, send_decision, statement, with_server,
+  Totals, add_beneficiary, add_pay_point, award, collect, officer, open_conflicts, pass_months,
+  pensioner, send_decision, statement, totals, with_server, write_off,
 }
 
 with scenarios
@@ -37,30 +37,6 @@ test "an award with impossible dates or amounts is refused" {
     expect award(id, "9999-12", 1).int_at("owed") == 0
     expect award(id, "2017-03", 1).int_at("back_pay") == 120
   })
-}
-
-// Uploads one payment from the list, and reports on it. Returns the payment's id.
-fn collect(list: Download, id: Str, amount: Int) -> Text {
-  uploaded = list.upload([Cash { receipt: list.id, beneficiary: id, amount }])
-  expect list.report(1).status() == 204
-  uploaded.text_at("payments.0.payment")
-}
-
-fn write_off(amount: Int) {
-  body = json.object().put("action", "write_off").put("amount", amount).finish()
-  expect send_decision(open_conflicts().text_at("items.0.id"), body).status() == 200
-}
-
-data Totals { owed: Int = 0, lapsed: Int = 0, to_repay: Int = 0, written_off: Int = 0 }
-
-fn totals(id: Str) -> Totals {
-  shown = statement(id)
-  Totals {
-    owed: shown.int_at("owed"),
-    lapsed: shown.int_at("lapsed"),
-    to_repay: shown.int_at("overpaid.undecided") + shown.int_at("overpaid.to_recover"),
-    written_off: shown.int_at("overpaid.written_off"),
-  }
 }
 
 test "a grant that's stopped, written off and put back doesn't pay the month again" {

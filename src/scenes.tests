@@ -135,3 +135,27 @@ pub fn send_assignment(conflict: Str, beneficiary: Str) -> Reply {
     json.object().put("action", "assign").put("beneficiary", beneficiary).finish(),
   )
 }
+
+// Uploads one payment from the list, and reports on it. Returns the payment's id.
+pub fn collect(list: Download, id: Str, amount: Int) -> Text {
+  uploaded = list.upload([Cash { receipt: list.id, beneficiary: id, amount }])
+  expect list.report(1).status() == 204
+  uploaded.text_at("payments.0.payment")
+}
+
+pub fn write_off(amount: Int) {
+  body = json.object().put("action", "write_off").put("amount", amount).finish()
+  expect send_decision(open_conflicts().text_at("items.0.id"), body).status() == 200
+}
+
+pub data Totals { owed: Int = 0, lapsed: Int = 0, to_repay: Int = 0, written_off: Int = 0 }
+
+pub fn totals(id: Str) -> Totals {
+  shown = statement(id)
+  Totals {
+    owed: shown.int_at("owed"),
+    lapsed: shown.int_at("lapsed"),
+    to_repay: shown.int_at("overpaid.undecided") + shown.int_at("overpaid.to_recover"),
+    written_off: shown.int_at("overpaid.written_off"),
+  }
+}
