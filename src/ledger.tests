@@ -558,3 +558,31 @@ test "late uploads aren't paid again when a stopped grant is put back in steps" 
   _ = account.add_award(award(10, none, 1000))
   expect account.standing() == (1500, 0, 0)
 }
+
+// A raise of that many 200s for each month from one on, and what a newer list then pays in 500s.
+data PaidRaise { from: Small, size: Small, paid_elsewhere: Small }
+type PaidRaises = List<PaidRaise> where it.size <= 4
+
+test "a grant that was raised while a list was out is owed what's unpaid, once it's put back" (
+  raises: PaidRaises,
+  uploaded: Small,
+  lowered_to: Small,
+) {
+  var account = account_in(13), amount = 1000
+  for raise in raises {
+    amount += raise.size * 200
+    _ = account.add_award(award(8 + raise.from, none, amount))
+    _ = account.pay(13, raise.paid_elsewhere * 500)
+  }
+
+  granted = copy account.lines
+  _ = account.add_award(award(Int(granted[0].month), none, lowered_to * 200))
+  _ = account.pay(13, uploaded * 2000, awards_since: raises.size + 1)
+  account.write_off()
+  for line in granted {
+    _ = account.add_award(award(Int(line.month), Int(line.month), line.entitled))
+  }
+
+  unpaid = granted.sum(line => line.entitled) - account.collected()
+  expect account.standing() == (max(unpaid, 0), 0, max(-unpaid, 0))
+}
