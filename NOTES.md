@@ -49,7 +49,8 @@ There are none.
   month's lowering left undecided or to recover pays the later month first. If the older month is put
   back too, that amount lapses then.
 - A lowering caused what a pay point overpays afterward only if the list was issued before it. That's
-  up to what was taken off the months, including any that were held, and not off what had lapsed.
+  up to what was taken off the months, and not off what had lapsed. It includes months that were held,
+  and what was awarded while the list was out.
   What a newer list overpays has another cause, so its write-off stands when the award is put back,
   and the month is owed. So may part of an older list's, if it's uploaded after its months lapsed, or
   after part of the award is back.

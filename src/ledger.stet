@@ -34,6 +34,16 @@ fn awarded(awards: [Award], month: Month) -> Amount {
   awards.last_where(award => award.covers(month))?.amount else 0
 }
 
+// The most that a month has been entitled to since it had just the first `count` awards.
+fn highest_since(awards: [Award], count: Int, month: Month) -> Amount {
+  var highest = awarded(awards[..count], month)
+  for award in awards[count..] {
+    if award.covers(month) { highest = max(highest, award.amount) }
+  }
+
+  highest
+}
+
 // How many more months an amount can be collected in, after the one in which it became due.
 const months_to_collect = 3
 
@@ -774,8 +784,8 @@ pub fn Account.pay(
   unmarked = copy @lines
   mark_overpaid(edit @lines, :undecided)
   if awards_since > 0 {
-    listed = @awards[..@awards.size - awards_since]
-    note_late_payment(edit @freed, @lines, unmarked, list_month, listed)
+    offered = @lines.map(line => highest_since(@awards, @awards.size - awards_since, line.month))
+    note_late_payment(edit @freed, @lines, unmarked, list_month, offered)
   }
 
   prove total_at(@lines, :recovered) == total_at(before, :recovered)

@@ -68,16 +68,18 @@ fn note_lowering(
   _ = note_overpaid(edit freed, lines, earlier, given_up, first: 0)
 }
 
-// A list goes on offering what the `listed` awards gave, so what it overpays of a month that has
-// been lowered since is that lowering's doing, as it would be if the upload had come first.
+// `offered` has the most that each month has been entitled to since the list was issued. What the
+// list overpays of a month that has been lowered from that is the lowering's doing, as it would be
+// if the upload had come first.
 fn note_late_payment(
   edit freed: List<Freed>,
   lines: [Line],
   earlier: [Line],
   list_month: Month,
-  listed: [Award],
+  offered: [Amount],
 ) {
-  var limits = lines.map(line => awarded(listed, line.month) - line.entitled - line.unlapsed)
+  var limits =
+    List.filled_by(lines.size, at => offered[at] - lines[at].entitled - lines[at].unlapsed)
   for money in freed {
     if money.stage is not none { limits[position(lines, money.month)] -= money.amount }
   }
