@@ -1,9 +1,10 @@
 // Staff put an award or a payment right. Each case begins in March, with one person who has R2,000
 // a month from then, at two pay points.
+import json
 import server/scenarios
 import ./scenes {
-  Point, Totals, add_pay_point, award, collect, nomsa, open_conflicts, pensioner, send_assignment,
-  totals, with_server, write_off,
+  Cash, Download, Point, Totals, add_pay_point, award, collect, nomsa, officer, open_conflicts,
+  pensioner, send_assignment, send_decision, send_query, totals, with_server, write_off,
 }
 
 with scenarios
@@ -45,5 +46,76 @@ test "a raise that two pay points paid between them isn't offered again after a 
     write_off(300_000)
     _ = award(id, "2027-03", 300_000)
     expect totals(id) == Totals {}
+  })
+}
+
+fn reject(payment: Str) {
+  expect send_decision(send_query(payment).text_at("id"), `{"action":"reject"}`).status() == 200
+}
+
+fn award_between(id: Str, from: Str, through: Str, amount: Int) {
+  body = json.object().put("from", from).put("through", through).put("amount", amount)
+  expect officer().post("/beneficiaries/{id}/awards", body.finish()).status() == 201
+}
+
+// She collects March at both pay points, and the extra is written off. Returns her id, the first
+// pay point and its payment.
+fn forgiven_march() -> (Text, Point, Text) {
+  (id, qunu, mvezo) = march()
+  payments = [qunu.download(), mvezo.download()].map(list => collect(list, id, 200_000))
+  write_off(200_000)
+  (id, qunu, payments[0])
+}
+
+fn steal(list: Download, id: Str, amount: Int) -> Text {
+  uploaded =
+    list.upload([Cash { receipt: list.id, beneficiary: id, amount, collector: "stranger" }])
+  expect list.report(1).status() == 204
+  uploaded.text_at("payments.0.payment")
+}
+
+test "back pay that a stranger took is owed again, and an older write-off stands" {
+  with_server(() => {
+    (id, qunu, _) = forgiven_march()
+    _ = award(id, "2027-03", 300_000)
+    stolen = steal(qunu.download(), id, 100_000)
+    scenarios.kill()
+    scenarios.start([])
+    reject(stolen)
+    expect totals(id) == Totals { owed: 100_000, written_off: 200_000 }
+  })
+}
+
+test "an older write-off stands, if a stranger's overpayment has since become back pay" {
+  is_stopped = each(false, true)
+  with_server(() => {
+    (id, qunu, _) = forgiven_march()
+    stolen = steal(qunu.download(), id, 200_000)
+    if is_stopped { _ = award(id, "2027-03", 0) }
+    award_between(id, "2027-02", "2027-02", 200_000)
+    reject(stolen)
+    if is_stopped { _ = award(id, "2027-03", 200_000) }
+    expect totals(id) == Totals { owed: 200_000, written_off: 200_000 }
+  })
+}
+
+test "a rejection cancels a write-off that came after its payment" {
+  with_server(() => {
+    (id, _, payment) = forgiven_march()
+    reject(payment)
+    expect totals(id) == Totals {}
+  })
+}
+
+test "a write-off between a payment's upload and its assignment stands" {
+  with_server(() => {
+    (id, qunu, mvezo) = march()
+    _ = collect(qunu.download(), id, 400_000)
+    stolen = steal(mvezo.download(), nomsa, 100_000)
+    write_off(200_000)
+    _ = award(id, "2027-03", 300_000)
+    expect send_assignment(open_conflicts().text_at("items.0.id"), id).status() == 200
+    reject(stolen)
+    expect totals(id) == Totals { owed: 100_000, written_off: 200_000 }
   })
 }
