@@ -2,7 +2,7 @@
 import tasks
 import server/scenarios { kill, start }
 import ./scenes {
-  Cash, Download, add_pay_point, nomsa, open_conflicts, pensioner, send_assignment, send_decision,
+  Cash, Download, add_pay_point, nomsa, open_conflicts, pensioner, send_assignment, reject,
   send_query, statement, with_server,
 }
 
@@ -25,10 +25,6 @@ fn Download.send(self, cash: Cash, outcome: Str = "recorded") -> Text {
 }
 
 fn conflict_on(payment: Str) -> Text { send_query(payment).text_at("id") }
-
-fn reject(payment: Str) {
-  expect send_decision(conflict_on(payment), `{"action":"reject"}`).status() == 200
-}
 
 test "an assigned payment that's uploaded with her id is a duplicate" {
   with_server(() => {

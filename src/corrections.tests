@@ -4,7 +4,7 @@ import json
 import server/scenarios
 import ./scenes {
   Cash, Download, Point, Totals, add_pay_point, award, collect, nomsa, officer, open_conflicts,
-  pensioner, send_assignment, send_decision, send_query, totals, with_server, write_off,
+  pensioner, send_assignment, reject, totals, with_server, write_off,
 }
 
 with scenarios
@@ -47,10 +47,6 @@ test "a raise that two pay points paid between them isn't offered again after a 
     _ = award(id, "2027-03", 300_000)
     expect totals(id) == Totals {}
   })
-}
-
-fn reject(payment: Str) {
-  expect send_decision(send_query(payment).text_at("id"), `{"action":"reject"}`).status() == 200
 }
 
 fn award_between(id: Str, from: Str, through: Str, amount: Int) {

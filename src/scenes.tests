@@ -159,3 +159,8 @@ pub fn totals(id: Str) -> Totals {
     written_off: shown.int_at("overpaid.written_off"),
   }
 }
+
+// Queries the payment, unless it's queried already, and rejects it.
+pub fn reject(payment: Str) {
+  expect send_decision(send_query(payment).text_at("id"), `{"action":"reject"}`).status() == 200
+}
