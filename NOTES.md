@@ -2,7 +2,13 @@
 
 ## Open questions for the owner
 
-There are none.
+Each has the answer that the service uses until you say otherwise.
+
+1. **If two payments are rejected, may the later one cancel a write-off that came between them?** No,
+   since a rejection must leave alone what was written off before its payment. But that can pay a month
+   twice. She collects March, a stranger does too, and that's written off. Another stranger then
+   collects it. Rejecting the first one's payment cancels what's undecided, so rejecting the second's
+   makes March owed again. In the other order nothing is owed.
 
 ## Rules that must always hold
 
@@ -119,7 +125,8 @@ There are none.
   nothing left closes as `cleared`.
 - A rejection goes on to cancel a write-off, as if it had come first, so that the month isn't paid
   twice. That's for what was written off of the lists of its month and the three after it, even if
-  another payment caused that. A later list's write-off stands.
+  another payment caused that. A later list's write-off stands, and so does whatever was written off
+  before the payment was charged to her. Of one month's write-offs, the oldest is cancelled first.
 - Months are paid by the oldest lists' money, so an overpayment counts as from the latest list that
   can spare it. No later upload makes it pay a month. The oldest lists' are recovered first.
 - The protected minimum is R500 a month for everyone, unless `PROTECTED_MINIMUM` says otherwise. A

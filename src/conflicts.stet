@@ -389,7 +389,7 @@ fn assign(edit state: State, edit tx: Tx, id: Str, payment: Payment, beneficiary
 }
 
 fn credit(edit state: State, edit tx: Tx, payment: Payment) {
-  claim before Account.credit(_, month, amount) {
+  claim before Account.credit(_, month, amount, _) {
     amount == payment.slip.amount
       and (old state).lists.row(payment.list) is some(its_list)
       and month == its_list.month()
@@ -407,8 +407,21 @@ fn credit(edit state: State, edit tx: Tx, payment: Payment) {
 
   list = state.lists.get(payment.list) else panic("a payment's list is stored")
   var account = state.account(payment.beneficiary(), tx.now) else panic("it was charged")
-  account.credit(list.month(), payment.slip.amount)
+  account.credit(list.month(), payment.slip.amount, first_write_off_since(state, payment, account))
   save_account(edit state, edit tx, payment.beneficiary(), account, reason: none)
+}
+
+// The number of the first write-off since the payment was charged. For an older build's payment,
+// the clock says how many there have been since its upload.
+fn first_write_off_since(state: State, payment: Payment, account: Account) -> Size {
+  if payment.next_write_off is some(number) { return number }
+  since = state.conflicts
+    .all_with_key(it => it.written_off, payment.beneficiary())
+    .values()
+    .count(conflict => conflict.closing is some(closing) and closing.at >= payment.uploaded_at)
+
+  // If that build made one of those too, it has the number 0, like all of its others.
+  max(account.next_write_off() - since, 0)
 }
 
 fn wrong_action() -> error.Error {

@@ -1,5 +1,5 @@
 // One beneficiary's account, month by month. Nothing here uses a port, and amounts are in cents.
-part lowerings, old_accounts, overpayments
+part lowerings, old_accounts, overpayments, write_offs
 
 import server/store
 import ./calendar { Month }
@@ -125,6 +125,7 @@ pub type Account {
 
   pub readonly instalment: Cents = 0,  // The most of `to_recover` that one month takes.
   freed: List<Freed> = [],
+  write_offs: List<WrittenOff> = [],
 }
   claim @lines.size > 0
   claim every at, line in @lines { Int(line.month) == Int(@lines[0].month) + at }
@@ -404,7 +405,7 @@ pub fn Account.add_award(edit self, award: Award) -> Int {
   (before, now) = (copy @lines, @current_month())
   @apply(award)
   @reassign_overpayment()
-  follow_up(edit @freed, @lines, rejected: none)
+  follow_up(edit @freed, @lines, reached: [])
   @lines.sum(line => if line.month < now {
     earlier = before[position(before, line.month)]
     max(line.entitled - earlier.entitled - max(line.lapsed - earlier.lapsed, 0), 0)
@@ -450,7 +451,8 @@ fn Account.apply(edit self, award: Award) {
   (earlier, now) = (copy @lines, @current_month())
   proof spare_adds_up(@lines)
   @awards.push(award)
-  raise_months(edit @lines, edit @freed, award, now)
+  note_older_write_offs(edit @write_offs, @lines)
+  raise_months(edit @lines, edit @freed, edit @write_offs, award, now)
   spec raised = @lines
   prove raised.sum(line => line.collected) == earlier.sum(line => line.collected)
   prove total_at(raised, :recovered) == total_at(earlier, :recovered)
@@ -713,8 +715,10 @@ pub fn Account.write_off(edit self) {
       == (old @lines)[at].overpaid.written_off + (old @lines)[at].overpaid.undecided
   }
 
+  number = @next_write_off()
+  note_write_off(edit @write_offs, @lines, number)
   move_overpaid(edit @lines, @undecided, from: :undecided, to: :written_off)
-  note_decision(edit @freed, :written_off)
+  note_decision(edit @freed, :written_off, number)
   @written_off += @undecided
   @undecided = 0
 }
@@ -809,8 +813,9 @@ pub fn Account.pay(
 }
 
 // Makes up for a payment from a list of that month that didn't reach the beneficiary. It's owed
-// again, apart from what it cancels of an overpayment.
-pub fn Account.credit(edit self, list_month: Month, amount: Amount) {
+// again, apart from what it cancels of an overpayment. `first_write_off` is the number of the first
+// write-off since the payment was charged.
+pub fn Account.credit(edit self, list_month: Month, amount: Amount, first_write_off: Size = 0) {
   require @lines[0].month <= list_month <= @current_month()
   claim @lines.sum(line => line.collected) == (old @lines).sum(line => line.collected)
   claim every line in @lines {
@@ -826,11 +831,18 @@ pub fn Account.credit(edit self, list_month: Month, amount: Amount) {
   claim old @written_off - amount <= @written_off <= old @written_off
   claim @has_nothing_to_cancel()
 
-  // No more is owed while the lists that had this month are still forgiven an overpayment.
+  // Whatever was written off before the payment stands.
+  claim every at, earlier in old @lines {
+    @lines[at].overpaid.written_off >= (old self).written_off_before(first_write_off, earlier)
+  }
+
+  // No more is owed while the lists that had this month are still forgiven a later overpayment.
   claim every at, earlier in old @lines {
     if earlier.month == list_month and @lines[at].owed() > earlier.owed() {
-      every later in @lines {
-        later.overpaid.written_off == 0 or not (list_month <= later.month <= list_month + 3)
+      every i, later in old @lines {
+        @lines[i].overpaid.written_off
+            <= max((old self).written_off_before(first_write_off, later), 0)
+          or not (list_month <= later.month <= list_month + 3)
       }
     }
   }
@@ -852,6 +864,8 @@ pub fn Account.credit(edit self, list_month: Month, amount: Amount) {
 
   at = @position_of(list_month)
   owed = @lines[at].owed()
+  standing = @lines.map(line => @written_off_before(first_write_off, line))
+  note_older_write_offs(edit @write_offs, @lines)
   @lines[at].credited += amount
   reopen_from(edit @lines, at, @current_month())
   @reassign_overpayment()
@@ -864,7 +878,7 @@ pub fn Account.credit(edit self, list_month: Month, amount: Amount) {
 
   prove amount > 0 or @lines[at].owed() <= owed
   owed_again = max(@lines[at].owed() - owed, 0)
-  @written_off -= cancel_write_offs(edit @lines, at, owed_again)
+  @written_off -= cancel_write_offs(edit @lines, at, owed_again, standing)
   prove @lines.sum(line => line.credited) == (old @lines).sum(line => line.credited) + amount
   prove every i, line in old @lines {
     Int(line.month) - Int(@lines[0].month) == i
@@ -873,13 +887,16 @@ pub fn Account.credit(edit self, list_month: Month, amount: Amount) {
       and (amount > 0 or @lines[i].overpaid.written_off == line.overpaid.written_off)
   }
 
-  follow_up(edit @freed, @lines, rejected: list_month)
+  reached = note_rejection(edit @write_offs, @lines, list_month, first_write_off)
+  follow_up(edit @freed, @lines, reached)
 }
 
 // Pays up to `limit` of one month from what was written off of the lists that had it, and returns
-// how much that was.
-fn cancel_write_offs(edit lines: List<Line>, at: Int, limit: Cents) -> Int {
+// how much that was. `standing` has what must be left of each line's write-offs.
+fn cancel_write_offs(edit lines: List<Line>, at: Int, limit: Cents, standing: [Int]) -> Int {
   proved require 0 <= at < lines.size and limit <= lines[at].owed()
+  require standing.size == lines.size
+  require every i, line in lines { 0 <= standing[i] <= line.overpaid.written_off }
   proved require every i in 0..lines.size { lines[i..].sum(line => line.spare()) >= 0 }
 
   claim every i in 0..lines.size { lines[i..].sum(line => line.spare()) >= 0 }
@@ -893,7 +910,8 @@ fn cancel_write_offs(edit lines: List<Line>, at: Int, limit: Cents) -> Int {
       and lines[i].paid == line.paid + (if i == at { result } else { 0 })
       and lines[i].overpaid == Overpaid { ..line.overpaid, written_off }
       and if at <= i <= at + 3 {
-        written_off <= line.overpaid.written_off and (written_off == 0 or result == limit)
+        standing[i] <= written_off <= line.overpaid.written_off
+          and (written_off == standing[i] or result == limit)
       } else {
         written_off == line.overpaid.written_off
       }
@@ -908,13 +926,14 @@ fn cancel_write_offs(edit lines: List<Line>, at: Int, limit: Cents) -> Int {
         and lines[i].paid == line.paid + (if i == at { limit - left } else { 0 })
         and lines[i].overpaid == Overpaid { ..line.overpaid, written_off }
         and if at <= i < list {
-          written_off <= line.overpaid.written_off and (written_off == 0 or left == 0)
+          standing[i] <= written_off <= line.overpaid.written_off
+            and (written_off == standing[i] or left == 0)
         } else {
           written_off == line.overpaid.written_off
         }
     }
 
-    amount = min(left, lines[list].overpaid.written_off)
+    amount = min(left, lines[list].overpaid.written_off - standing[list])
     spec before = lines
     lines[list].overpaid.written_off -= amount
     proof one_line_changes_spare(before, lines, list)

@@ -217,7 +217,7 @@ test "an account from before overpayments were kept with their lists is read as 
   Account { awards, lines, undecided, to_recover, written_off, instalment, .. } = copy account
   old_lines = lines.map(line => Line { ..line, overpaid: Overpaid {} })
   saved = AccountV1 { awards, lines: old_lines, undecided, to_recover, written_off, instalment }
-  expect upgraded(saved) == account
+  expect upgraded(saved) == Account { ..account, write_offs: [] }
 }
 
 test "a new list's payment doesn't go to a month that's held" {
@@ -340,7 +340,8 @@ test "a rejection and a write-off come to the same in either order" (
   rejected_first.write_off()
   written_off_first.write_off()
   written_off_first.credit(Month(rejected.0), rejected.1 * 500)
-  expect written_off_first == rejected_first
+  expect Account { ..written_off_first, write_offs: [] }
+    == Account { ..rejected_first, write_offs: [] }
 }
 
 // What may happen to an account before its award is put back to 1,000.
@@ -585,4 +586,27 @@ test "a grant that was raised while a list was out is owed what's unpaid, once i
 
   unpaid = granted.sum(line => line.entitled) - account.collected()
   expect account.standing() == (max(unpaid, 0), 0, max(-unpaid, 0))
+}
+
+test "what an older build wrote off stands when a payment that came after it is rejected" {
+  var account = overpaid_account()
+  account.write_off()
+  account.write_offs = []
+  _ = account.add_award(award(10, none, 1500))
+  _ = account.pay(10, 500)
+  account.credit(10, 500, account.next_write_off())
+  expect account.standing() == (500, 0, 1000)
+}
+
+test "a rejection cancels a later write-off, after a raise has cancelled an earlier one" {
+  var account = account_in(10)
+  _ = account.pay(10, 1000)
+  _ = account.add_award(award(10, none, 0))
+  account.write_off()
+  _ = account.pay(10, 1000)
+  first_write_off = account.next_write_off()
+  account.write_off()
+  _ = account.add_award(award(10, none, 1000))
+  account.credit(10, 1000, first_write_off)
+  expect account.standing() == (0, 0, 0)
 }

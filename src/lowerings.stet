@@ -8,6 +8,7 @@ pub data Freed {
   list: Month,    // The month of the lists whose overpayment it is, or was.
   stage: Stage?,  // It's none if it has paid another month, or a rejection has cancelled it.
   amount: Cents,
+  write_off: Size = 0,  // The number of its write-off, if that's its stage.
 }
 
 fn position(lines: [Line], month: Month) -> Int { Int(month - lines[0].month) }
@@ -160,20 +161,27 @@ fn paying_older_months(lines: [Line], freed: [Freed], from: Int) -> Int {
   amount
 }
 
-fn note_decision(edit freed: List<Freed>, stage: Stage) {
+fn note_decision(edit freed: List<Freed>, stage: Stage, write_off: Size = 0) {
   for edit money in freed {
-    if money.stage == :undecided { money.stage = stage }
+    if money.stage == :undecided { money = Freed { ..money, stage, write_off } }
   }
 }
 
 // Brings `freed` up to date with the overpayments that are left. Those with another cause count as
-// cancelled first, since they would have been if no award were lowered. `rejected` is the list's
-// month, if a payment has just been rejected.
-fn follow_up(edit freed: List<Freed>, lines: [Line], rejected: Month?) {
+// cancelled first, since they would have been if no award were lowered. If a payment has just
+// been rejected, `reached` has what's left of the write-offs that it could cancel.
+fn follow_up(edit freed: List<Freed>, lines: [Line], take reached: List<WrittenOff>) {
   var unclaimed = lines.map(line => line.overpaid), missing = List<Freed>()
   for edit money in freed {
     stage = money.stage else continue
-    found = unclaimed[position(lines, money.list)].draw(stage, money.amount)
+    found = if stage == :written_off {
+      at = reached.find_where(part => part.number == money.write_off and part.list == money.list)
+        else continue
+      reached[at].draw(money.amount)
+    } else {
+      unclaimed[position(lines, money.list)].draw(stage, money.amount)
+    }
+
     if found < money.amount {
       missing.push(Freed { ..money, amount: money.amount - found })
     }
@@ -186,14 +194,28 @@ fn follow_up(edit freed: List<Freed>, lines: [Line], rejected: Month?) {
     var left = money.amount
     for stage in Stage.all {
       for at, line in lines {
-        if not money.may_be(line.month, stage, rejected) { continue }
+        if not money.may_be(line.month, stage) { continue }
         amount = unclaimed[at].draw(stage, left)
         note(edit freed, Freed { month: money.month, list: line.month, stage, amount })
         left -= amount
       }
     }
 
-    note(edit freed, Freed { ..money, stage: none, amount: left })
+    // The rejection would have cancelled these if this money hadn't been there.
+    for edit part in reached {
+      amount = part.draw(left)
+      note(edit freed, Freed {
+        month: money.month,
+        list: part.list,
+        stage: :written_off,
+        amount,
+        write_off: part.number,
+      })
+
+      left -= amount
+    }
+
+    note(edit freed, Freed { month: money.month, list: money.list, stage: none, amount: left })
   }
 }
 
@@ -205,12 +227,12 @@ fn Overpaid.draw(edit self, stage: Stage, limit: Cents) -> Cents {
 }
 
 // Whether that overpayment may be this money, or else was only spared because this was cancelled.
-fn Freed.may_be(self, list: Month, stage: Stage, rejected: Month?) -> Bool {
+fn Freed.may_be(self, list: Month, stage: Stage) -> Bool {
   match stage {
     :undecided => list >= @list and @stage == :undecided
     :to_recover => list >= @list and @stage != :written_off
     :recovered => list >= @list and (@stage == :to_recover or @stage == :recovered)
-    :written_off => rejected is some(month) and month <= list <= month + months_to_collect
+    :written_off => false
   }
 }
 
@@ -236,7 +258,13 @@ spec fn other_write_offs(lines: [Line], freed: [Freed]) -> Int {
 
 // Raises the months that the award adds to. Each first undoes what its lowerings did, and the rest
 // is owed.
-fn raise_months(edit lines: List<Line>, edit freed: List<Freed>, award: Award, now: Month) {
+fn raise_months(
+  edit lines: List<Line>,
+  edit freed: List<Freed>,
+  edit write_offs: List<WrittenOff>,
+  award: Award,
+  now: Month,
+) {
   proved require is_balanced(lines)
 
   claim is_balanced(lines) and lines.size == (old lines).size
@@ -266,8 +294,8 @@ fn raise_months(edit lines: List<Line>, edit freed: List<Freed>, award: Award, n
     spec before = lines
     lines[at] = lines[at].with_entitlement(award.amount)
     proof one_line_changes_spare(before, lines, at)
-    made_good = make_good(edit lines, edit freed, at, added)
-    lapse_again(edit lines, edit freed, at, added - made_good, now)
+    made_good = make_good(edit lines, edit freed, edit write_offs, at, added)
+    lapse_again(edit lines, edit freed, edit write_offs, at, added - made_good, now)
   }
 }
 
@@ -301,7 +329,13 @@ spec fn Line.has_history_of(self, other: Line) -> Bool {
 
 // Makes good up to `limit` of the money that a month gave up, and returns how much that was. The
 // month is paid what's still an overpayment, and is owed what was recovered or went elsewhere.
-fn make_good(edit lines: List<Line>, edit freed: List<Freed>, at: Int, limit: Cents) -> Int {
+fn make_good(
+  edit lines: List<Line>,
+  edit freed: List<Freed>,
+  edit write_offs: List<WrittenOff>,
+  at: Int,
+  limit: Cents,
+) -> Int {
   proved require is_balanced(lines) and 0 <= at < lines.size and limit <= lines[at].owed()
 
   claim is_balanced(lines) and has_cancelled(lines, old lines, at)
@@ -316,7 +350,7 @@ fn make_good(edit lines: List<Line>, edit freed: List<Freed>, at: Int, limit: Ce
 
     for i in 0..freed.size {
       if freed[i].month != month or freed[i].stage != stage { continue }
-      left -= cancel(edit lines, edit freed, i, at, left)
+      left -= cancel(edit lines, edit freed, edit write_offs, i, at, left)
     }
   }
 
@@ -329,7 +363,7 @@ fn make_good(edit lines: List<Line>, edit freed: List<Freed>, at: Int, limit: Ce
     money = Freed { ..freed[i], amount: min(left, freed[i].amount) }
     freed[i].amount -= money.amount
     left -= money.amount
-    if money.stage is none { trade(edit lines, edit freed, at, money) }
+    if money.stage is none { trade(edit lines, edit freed, edit write_offs, at, money) }
   }
 
   limit - left
@@ -337,7 +371,13 @@ fn make_good(edit lines: List<Line>, edit freed: List<Freed>, at: Int, limit: Ce
 
 // A month's money has gone elsewhere. If another lowering's money could have gone there instead and
 // was written off, the two change places, and the month is paid with that.
-fn trade(edit lines: List<Line>, edit freed: List<Freed>, at: Int, gone: Freed) {
+fn trade(
+  edit lines: List<Line>,
+  edit freed: List<Freed>,
+  edit write_offs: List<WrittenOff>,
+  at: Int,
+  gone: Freed,
+) {
   proved require is_balanced(lines) and 0 <= at < lines.size and gone.amount <= lines[at].owed()
 
   claim is_balanced(lines) and has_cancelled(lines, old lines, at)
@@ -351,8 +391,8 @@ fn trade(edit lines: List<Line>, edit freed: List<Freed>, at: Int, gone: Freed) 
     if left == 0 { break }
     Freed { month, list, stage, .. } = copy freed[i]
     if stage != :written_off or not (month <= gone.list <= list) { continue }
-    amount = cancel(edit lines, edit freed, i, at, left)
-    note(edit freed, Freed { month, list: gone.list, stage: none, amount })
+    amount = cancel(edit lines, edit freed, edit write_offs, i, at, left)
+    note(edit freed, Freed { ..gone, month, amount })
     left -= amount
   }
 }
@@ -360,7 +400,14 @@ fn trade(edit lines: List<Line>, edit freed: List<Freed>, at: Int, gone: Freed) 
 // Lapses up to `limit` of what lowering a month took off the lapsed total. Nobody is asked to repay
 // money that could have paid it, so an older month's lowering pays what it can, as it would have if
 // this month hadn't been lowered too.
-fn lapse_again(edit lines: List<Line>, edit freed: List<Freed>, at: Int, limit: Cents, now: Month) {
+fn lapse_again(
+  edit lines: List<Line>,
+  edit freed: List<Freed>,
+  edit write_offs: List<WrittenOff>,
+  at: Int,
+  limit: Cents,
+  now: Month,
+) {
   proved require is_balanced(lines) and 0 <= at < lines.size and limit <= lines[at].owed()
 
   claim is_balanced(lines) and lines.size == (old lines).size
@@ -387,7 +434,7 @@ fn lapse_again(edit lines: List<Line>, edit freed: List<Freed>, at: Int, limit: 
     if left == 0 or now <= lines[at].collect_by { break }
     from = position(lines, freed[i].month)
     if from >= at or freed[i].stage is not some(:undecided | :to_recover) { continue }
-    amount = cancel(edit lines, edit freed, i, at, left)
+    amount = cancel(edit lines, edit freed, edit write_offs, i, at, left)
     spec before = lines
     lines[from].unlapsed += amount
     proof one_line_changes_spare(before, lines, from)
@@ -412,6 +459,7 @@ spec fn Line.is_beside(self, earlier: Line, i: Int, at: Int) -> Bool {
 fn cancel(
   edit lines: List<Line>,
   edit freed: List<Freed>,
+  edit write_offs: List<WrittenOff>,
   which: Int,
   at: Int,
   limit: Cents,
@@ -435,6 +483,7 @@ fn cancel(
   lines[at].paid += amount
   proof one_line_changes_spare(between, lines, at)
   freed[which].amount -= amount
+  if stage == :written_off and amount > 0 { note_made_good(edit write_offs, money, amount) }
   amount
 }
 

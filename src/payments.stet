@@ -139,6 +139,7 @@ pub fn charge(edit state: State, edit tx: Tx, edit payment: Payment, list: PayLi
   reason = reason_for_excess(account, listing)
   payment.shares = account.pay(list.month(), amount, awards_since(account, list, listing))
   payment.is_charged = true
+  payment.next_write_off = account.next_write_off()
   conflicts.save_account(edit state, edit tx, beneficiary, account, reason)
 }
 

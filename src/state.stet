@@ -146,6 +146,9 @@ pub data Payment {
   // this, so `note_late_payments` fills it in wherever it could be true.
   awaits_acceptance: Bool? = none,
   assigned_to: Text? = none,  // Whose a supervisor said it was, if its slip names nobody.
+
+  // Its account's `next_write_off` when it was charged. Older builds didn't save it.
+  next_write_off: Size? = none,
 }
 
 pub fn Payment.beneficiary(self) -> Text { @assigned_to else @slip.beneficiary }
@@ -216,11 +219,16 @@ pub data ConflictIndexes {
   open_overpayment: store.Index<Text>,    // by beneficiary
   open_query: store.Index<(Text, Text)>,  // by beneficiary and payment
   open_difference: store.Index<Text>,     // by list
+  written_off: store.Index<Text>,         // by beneficiary
 }
 
 pub ConflictIndexes is store.Indexes<Text, Conflict> {
   fn add_keys(edit self, _id: Text, conflict: Conflict) {
     @queue.add((conflict.closing is not none, conflict.opened_at))
+    if conflict.closing?.outcome == :write_off and conflict.beneficiary is some(id) {
+      @written_off.add(id)
+    }
+
     if conflict.closing is not none { return }
     if conflict.list is some(list) { @open_difference.add_unique(list) }
     beneficiary = conflict.beneficiary else return
@@ -437,6 +445,7 @@ pub State is saved_state.Stored {
           assigned_to: payment.assigned_to,
           is_charged: true,
           shares: payment.shares,
+          next_write_off: payment.next_write_off,
         }
 
         payment == decided
