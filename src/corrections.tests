@@ -4,7 +4,7 @@ import json
 import server/scenarios
 import ./scenes {
   Cash, Download, Point, Totals, add_pay_point, award, collect, nomsa, officer, open_conflicts,
-  pensioner, send_assignment, reject, totals, with_server, write_off,
+  pass_months, pensioner, send_assignment, reject, totals, with_server, write_off,
 }
 
 with scenarios
@@ -113,5 +113,49 @@ test "a write-off between a payment's upload and its assignment stands" {
     expect send_assignment(open_conflicts().text_at("items.0.id"), id).status() == 200
     reject(stolen)
     expect totals(id) == Totals { owed: 100_000, written_off: 200_000 }
+  })
+}
+
+test "a stop that's put back leaves lapsed what had lapsed, after a lowering and a rejection" {
+  with_server(() => {
+    (id, qunu, _) = march()
+    payment = collect(qunu.download(), id, 200_000)
+    _ = award(id, "2027-03", 100_000)
+    reject(payment)
+    pass_months(4)
+    expect totals(id) == Totals { owed: 400_000, lapsed: 100_000 }
+    _ = award(id, "2027-03", 0)
+    scenarios.kill()
+    scenarios.start([])
+    _ = award(id, "2027-03", 100_000)
+    expect totals(id) == Totals { owed: 400_000, lapsed: 100_000 }
+  })
+}
+
+test "a stop that's put back leaves lapsed what had lapsed, after a lowering paid another month" {
+  with_server(() => {
+    qunu = add_pay_point("Qunu")
+    id = scenes.add_beneficiary(nomsa, [qunu])
+    award_between(id, "2027-03", "2027-04", 200_000)
+    pass_months(1)
+    _ = collect(qunu.download(), id, 200_000)
+    award_between(id, "2027-03", "2027-03", 100_000)
+    pass_months(4)
+    expect totals(id) == Totals { lapsed: 100_000 }
+    for amount in [0, 100_000] { award_between(id, "2027-03", "2027-03", amount) }
+    expect totals(id) == Totals { lapsed: 100_000 }
+  })
+}
+
+test "a stop that's put back leaves her back pay owed, after a lowering was written off" {
+  with_server(() => {
+    (id, qunu, _) = march()
+    _ = collect(qunu.download(), id, 200_000)
+    _ = award(id, "2027-03", 100_000)
+    write_off(100_000)
+    award_between(id, "2027-02", "2027-02", 200_000)
+    expect totals(id) == Totals { owed: 200_000, written_off: 100_000 }
+    for amount in [0, 100_000] { _ = award(id, "2027-03", amount) }
+    expect totals(id) == Totals { owed: 200_000, written_off: 100_000 }
   })
 }
