@@ -1,0 +1,88 @@
+// Makes a mistake in an account with a generated past, and puts it right. Months are small numbers,
+// and the account begins in month 10 with 2,000 a month.
+import ./calendar { Month }
+import ./ledger { Account, Amount, Award }
+import ./minimums { Minimums }
+
+type Few = Int where 0 <= it <= 4
+
+// The months of an award, counting from month 9.
+data Span { from: Few, more_months: Few? }
+
+type Decision = leave | write_off | recover
+
+// Some months pass, and she's shown as collecting. Then her award may change, a payment may be
+// rejected, and an overpayment may be decided. Amounts are in thousands.
+data Round { months: Few, collected: Few, award: (Span, Few)?, rejected: Few?, decision: Decision }
+type Rounds = List<Round> where 2 <= it.size <= 5
+
+data Charged { month: Month, amount: Amount, next_write_off: Size }
+
+fn Span.award(self, amount: Amount) -> Award {
+  from = Month(9 + @from)
+  through = @more_months.map(more => from + Month(more))
+  Award { from, through, amount, entered_by: "olga", entered_at: Moment.epoch() }
+}
+
+fn pass_months(edit account: Account, months: Int) {
+  var minimums = Minimums()
+  minimums.set(500, 0)
+  account.advance_to(account.current_month() + Month(months), minimums)
+  account.lapse([])
+}
+
+fn account_after(rounds: [Round]) -> Account {
+  var account = Account.new(10), payments = List<Charged>()
+  _ = account.add_award(Span { from: 1, more_months: none }.award(2000))
+  for round in rounds {
+    pass_months(edit account, round.months)
+    (month, amount) = (account.current_month(), round.collected * 1000)
+    _ = account.pay(month, amount)
+    if amount > 0 {
+      payments.push(Charged { month, amount, next_write_off: account.next_write_off() })
+    }
+
+    if round.award is some((span, size)) { _ = account.add_award(span.award(size * 1000)) }
+    if round.rejected is some(which) and not payments.is_empty() {
+      payment = payments.remove(which % payments.size)
+      account.credit(payment.month, payment.amount, payment.next_write_off)
+    }
+
+    if account.undecided == 0 { continue }
+    if round.decision is :write_off { account.write_off() }
+    if round.decision is :recover { account.recover_over(2) }
+  }
+
+  account
+}
+
+// What each of those months is entitled to, or none if they differ or haven't begun.
+fn level_of(account: Account, span: Span) -> Amount? {
+  Award { from, through, .. } = span.award(0)
+  level = try account.line_for(from)?.entitled
+  covered = account.lines.filter(line => from <= line.month <= (through else line.month))
+  if covered.all(line => line.entitled == level) { level } else { none }
+}
+
+fn any_span() -> Span {
+  Span { from: each(1, 2, 3), more_months: each(none, some(0)) }
+}
+
+fn lapsed(account: Account) -> Int { account.lines.sum(line => line.lapsed) }
+fn to_repay(account: Account) -> Int { account.undecided + account.to_recover }
+fn net_owed(account: Account) -> Int { account.owed() - to_repay(account) }
+
+test "a grant that's stopped and put back has as much lapsed and owed as before, whatever its past" (
+  rounds: Rounds,
+) {
+  var before = account_after(rounds)
+  pass_months(edit before, each(0, 4))
+  span = any_span()
+  level = level_of(before, span) else return
+  var after = copy before
+  for amount in [0, level] { _ = after.add_award(span.award(amount)) }
+  expect lapsed(after) == lapsed(before)
+
+  // README.md says how an earlier lowering's write-off can come to pay what she was owed.
+  expect net_owed(after) == net_owed(before) - (before.written_off - after.written_off)
+}
