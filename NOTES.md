@@ -44,7 +44,10 @@ Each has the answer that the service uses until you say otherwise.
 - A lowered award takes first from what the month is owed, then from what lapsed. The money that it
   frees pays the other months on its lists, even later ones that are held or have lapsed since, and
   the rest is an overpayment. It doesn't pay what lapsed in a month that's back on the lists.
-- A raise first makes good what the month had been paid before it was lowered. That cancels the
+- A raise undoes a month's lowerings from the latest back. So what had lapsed lapses again with the part
+  of the award that it was taken from, and money that a later lowering passed to another month is owed
+  before an earlier lowering's write-off is cancelled.
+- For each, it first makes good what the month had been paid before it was lowered. That cancels the
   overpayment which the lowering caused: what's undecided, then what's to recover, then what was
   written off. What was recovered, or paid another month, is owed. A write-off with any other cause
   pays no back pay.
@@ -53,7 +56,8 @@ Each has the answer that the service uses until you say otherwise.
   was stopped before it lapsed, or before it began, is owed in full.
 - A month doesn't lapse again while she's asked to repay money that could have paid it. What an older
   month's lowering left undecided or to recover pays the later month first. If the older month is put
-  back too, that amount lapses then.
+  back too, that amount lapses then. Money that was already overpaid while the month stood lapsed
+  couldn't have paid it.
 - A lowering caused what a pay point overpays afterward only if the list was issued before it. That's
   up to what was taken off the months, and not off what had lapsed. It includes months that were held,
   and what was awarded while the list was out.

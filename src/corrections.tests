@@ -155,7 +155,10 @@ test "a stop that's put back leaves her back pay owed, after a lowering was writ
     write_off(100_000)
     award_between(id, "2027-02", "2027-02", 200_000)
     expect totals(id) == Totals { owed: 200_000, written_off: 100_000 }
-    for amount in [0, 100_000] { _ = award(id, "2027-03", amount) }
+    _ = award(id, "2027-03", 0)
+    scenarios.kill()
+    scenarios.start([])
+    _ = award(id, "2027-03", 100_000)
     expect totals(id) == Totals { owed: 200_000, written_off: 100_000 }
   })
 }

@@ -1,5 +1,5 @@
 // One beneficiary's account, month by month. Nothing here uses a port, and amounts are in cents.
-part lowerings, old_accounts, overpayments, write_offs
+part lowerings, old_accounts, overpayments, unlapsed, write_offs
 
 import server/store
 import ./calendar { Month }
@@ -21,6 +21,8 @@ pub data Award {
 }
 
 fn Award.covers(self, month: Month) -> Bool { @from <= month and month <= (@through else month) }
+
+fn Award.entered_in(self) -> Month { calendar.this_month(@entered_at) }
 
 // Where awards overlap, the one that was entered last applies.
 fn awarded(awards: [Award], month: Month) -> Amount {
@@ -125,6 +127,7 @@ pub type Account {
 
   pub readonly instalment: Cents = 0,  // The most of `to_recover` that one month takes.
   freed: List<Freed> = [],
+  unlapsed: List<Unlapsed> = [],
   write_offs: List<WrittenOff> = [],
 }
   claim @lines.size > 0
@@ -385,9 +388,9 @@ pub fn Account.add_award(edit self, award: Award) -> Int {
     every at, earlier in old @lines { @lines_from(old self)[at].lapsed >= earlier.lapsed }
   }
 
-  // If no lowering has freed any money, a raise lapses all of that again before more is owed.
-  claim if (old @freed).is_empty() {
-    every at, earlier in old @lines { @lines_from(old self)[at].revives_nothing_of(earlier) }
+  // None of that is owed when the part of the award that it was taken from is put back.
+  claim every at, earlier in old @lines {
+    @lines_from(old self)[at].revives_nothing_of(earlier, old @unlapsed)
   }
 
   // No award takes more from a month, or adds to what a supervisor has decided on.
@@ -444,15 +447,15 @@ fn Account.apply(edit self, award: Award) {
     every at, line in old @lines { @lines[at].lapsed >= line.lapsed }
   }
 
-  claim if (old @freed).is_empty() {
-    every at, line in @lines { line.revives_nothing_of((old @lines)[at]) }
-  }
+  claim every at, line in @lines { line.revives_nothing_of((old @lines)[at], old @unlapsed) }
 
   (earlier, now) = (copy @lines, @current_month())
   proof spare_adds_up(@lines)
+  note_older_unlapsed(edit @unlapsed, @lines, @freed, @awards)
   @awards.push(award)
   note_older_write_offs(edit @write_offs, @lines)
-  raise_months(edit @lines, edit @freed, edit @write_offs, award, now)
+  raise_months(edit @lines, edit @freed, edit @write_offs, @unlapsed, award, now)
+  note_lapsed_again(edit @unlapsed, @lines, @freed)
   spec raised = @lines
   prove raised.sum(line => line.collected) == earlier.sum(line => line.collected)
   prove total_at(raised, :recovered) == total_at(earlier, :recovered)
@@ -466,7 +469,7 @@ fn Account.apply(edit self, award: Award) {
       and (line.owed() <= earlier[at].owed() or line.collect_by == now + 3)
   }
 
-  lower_months(edit @lines, edit @freed, award, now)
+  lower_months(edit @lines, edit @freed, edit @unlapsed, award, now)
   prove every at, line in @lines {
     line.month == earlier[at].month
       and line.collect_by == reopened[at].collect_by
@@ -496,7 +499,13 @@ fn first_owed_more(lines: [Line], earlier: [Line]) -> Int? {
 
 // What a lowered month can't keep of its payments is overpaid, unless it pays a month that's past
 // its date. What it can't spare of its instalment is left to recover from other months.
-fn lower_months(edit lines: List<Line>, edit freed: List<Freed>, award: Award, now: Month) {
+fn lower_months(
+  edit lines: List<Line>,
+  edit freed: List<Freed>,
+  edit unlapsed: List<Unlapsed>,
+  award: Award,
+  now: Month,
+) {
   proved require is_balanced(lines)
   proved require every line in lines {
     not award.covers(line.month) or line.entitled >= award.amount
@@ -564,6 +573,7 @@ fn lower_months(edit lines: List<Line>, edit freed: List<Freed>, award: Award, n
   mark_overpaid(edit lines, :undecided)
   spec marked = lines
   note_lowering(edit lines, edit freed, earlier, lowered)
+  note_unlapsed(edit unlapsed, lines, earlier, lowered)
   prove every at in 0..=lines.size {
     lines[at..].sum(line => line.spare()) == marked[at..].sum(line => line.spare())
   }

@@ -1,6 +1,7 @@
 // Months are small numbers here, and the account is opened in month 10.
 
 import random
+import time
 import ./minimums { Minimums }
 
 const minimum = always_at(600)
@@ -306,7 +307,12 @@ fn lists_out(offline_since: Small?) -> List<Month> {
 
 // Leaves out what's only kept for putting an award back.
 fn Account.without_lowerings(self) -> Account {
-  Account { ..self, lines: @lines.map(line => Line { ..line, unlapsed: 0 }), freed: [] }
+  Account {
+    ..self,
+    lines: @lines.map(line => Line { ..line, unlapsed: 0 }),
+    freed: [],
+    unlapsed: [],
+  }
 }
 
 test "an award that's lowered late leaves the account as if it had been right from the start" (
@@ -609,4 +615,50 @@ test "a rejection cancels a later write-off, after a raise has cancelled an earl
   _ = account.add_award(award(10, none, 1000))
   account.credit(10, 1000, first_write_off)
   expect account.standing() == (0, 0, 0)
+}
+
+test "a stop that took only what was owed is put back as owed, though an earlier lowering unlapsed" {
+  var account = account_in(14)
+  _ = account.pay(10, 500)
+  account.lapse([])
+  _ = account.add_award(award(10, 10, 500))
+  account.credit(10, 500)
+  before = account.standing()
+  for amount in [0, 500] { _ = account.add_award(award(10, 10, amount)) }
+  expect account.standing() == before
+}
+
+// The same award, entered in that month.
+fn Award.entered(self, month: Int) -> Award {
+  year_0 = time.parse("0000-01-15T00:00:00Z") else panic("that's a time")
+  Award { ..self, entered_at: year_0 + 730h * month }
+}
+
+test "an older build's stop lapses again first, if its other lowering came before any could lapse" {
+  lowered_in = each(13, 14)
+  var account = Account.new(10)
+  _ = account.add_award(award(10, 10, 1000).entered(10))
+  _ = account.pay(10, 1000)
+  account.advance_to(Month(lowered_in), minimum)
+  _ = account.add_award(award(10, 10, 500).entered(lowered_in))
+  account.credit(10, 1000)
+  account.advance_to(18, minimum)
+  account.lapse([])
+  _ = account.add_award(award(10, 10, 0).entered(18))
+  account.unlapsed = []
+  _ = account.add_award(award(10, 10, 500).entered(18))
+  expect account.standing() == if lowered_in == 13 { (0, 500, 0) } else { (500, 0, 0) }
+}
+
+test "a write-off is still cancelled once a later lowering's money has been made good" {
+  var start = account_in(13)
+  _ = start.pay(11, 500)
+  expect_undone(start, [
+    :lower(0, 1, 0),
+    :lower(0, 0, 1),
+    :write_off,
+    :lower(0, 0, 0),
+    :lower(1, 0, 1),
+    :lower(0, 0, 1),
+  ])
 }

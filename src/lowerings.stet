@@ -8,7 +8,17 @@ pub data Freed {
   list: Month,    // The month of the lists whose overpayment it is, or was.
   stage: Stage?,  // It's none if it has paid another month, or a rejection has cancelled it.
   amount: Cents,
-  write_off: Size = 0,  // The number of its write-off, if that's its stage.
+
+  // The number of its write-off, or else of the first since it was freed, if there has been one.
+  write_off: Size? = 0,
+
+  // The first month that it can't pay, since it was left over while that one had lapsed.
+  out_of_reach: Month? = none,
+}
+
+// Whether it was freed after that money was written off.
+fn Freed.is_newer_than(self, written_off: Freed) -> Bool {
+  (@write_off else return true) > (written_off.write_off else panic("it was written off"))
 }
 
 fn position(lines: [Line], month: Month) -> Int { Int(month - lines[0].month) }
@@ -59,6 +69,7 @@ fn note_lowering(
         list: lines[at].month,
         stage: none,
         amount,
+        write_off: none,
       })
 
       held -= amount
@@ -66,7 +77,18 @@ fn note_lowering(
     }
   }
 
+  note_out_of_reach(edit freed, lines, earlier)
   _ = note_overpaid(edit freed, lines, earlier, given_up, first: 0)
+}
+
+// If money that was freed before could have paid what this lowering takes off the lapsed total, it
+// would have.
+fn note_out_of_reach(edit freed: List<Freed>, lines: [Line], earlier: [Line]) {
+  unlapsed = lines.filter(line => line.unlapsed > earlier[position(earlier, line.month)].unlapsed)
+  for edit money in freed {
+    month = unlapsed.first_where(line => line.month > money.month)?.month else continue
+    money.out_of_reach = min(month, money.out_of_reach else month)
+  }
 }
 
 // `offered` has the most that each month has been entitled to since the list was issued. What the
@@ -136,8 +158,14 @@ fn note_overpaid(
       if from > at and reach > 0 { reach = min(reach, paying_older_months(lines, freed, from)) }
       amount = min(if from > at { min(left, reach) } else { left }, limits[from] - noted[from])
       if amount <= 0 { continue }
-      month = lines[from].month
-      note(edit freed, Freed { month, list: line.month, stage: :undecided, amount })
+      note(edit freed, Freed {
+        month: lines[from].month,
+        list: line.month,
+        stage: :undecided,
+        amount,
+        write_off: none,
+      })
+
       noted[from] += amount
       left -= amount
       if from > at { reach -= amount }
@@ -161,9 +189,10 @@ fn paying_older_months(lines: [Line], freed: [Freed], from: Int) -> Int {
   amount
 }
 
-fn note_decision(edit freed: List<Freed>, stage: Stage, write_off: Size = 0) {
+fn note_decision(edit freed: List<Freed>, stage: Stage, write_off: Size? = none) {
   for edit money in freed {
     if money.stage == :undecided { money = Freed { ..money, stage, write_off } }
+    money.write_off = money.write_off else write_off
   }
 }
 
@@ -196,7 +225,7 @@ fn follow_up(edit freed: List<Freed>, lines: [Line], take reached: List<WrittenO
       for at, line in lines {
         if not money.may_be(line.month, stage) { continue }
         amount = unclaimed[at].draw(stage, left)
-        note(edit freed, Freed { month: money.month, list: line.month, stage, amount })
+        note(edit freed, Freed { ..money, list: line.month, stage, amount })
         left -= amount
       }
     }
@@ -205,7 +234,7 @@ fn follow_up(edit freed: List<Freed>, lines: [Line], take reached: List<WrittenO
     for edit part in reached {
       amount = part.draw(left)
       note(edit freed, Freed {
-        month: money.month,
+        ..money,
         list: part.list,
         stage: :written_off,
         amount,
@@ -215,7 +244,7 @@ fn follow_up(edit freed: List<Freed>, lines: [Line], take reached: List<WrittenO
       left -= amount
     }
 
-    note(edit freed, Freed { month: money.month, list: money.list, stage: none, amount: left })
+    note(edit freed, Freed { ..money, stage: none, amount: left })
   }
 }
 
@@ -262,6 +291,7 @@ fn raise_months(
   edit lines: List<Line>,
   edit freed: List<Freed>,
   edit write_offs: List<WrittenOff>,
+  unlapsed: [Unlapsed],
   award: Award,
   now: Month,
 ) {
@@ -271,19 +301,14 @@ fn raise_months(
   claim other_write_offs(lines, freed) >= other_write_offs(old lines, old freed)
   claim ever_lapsed(lines) == ever_lapsed(old lines)
   claim every at, line in lines { line.is_raised_from((old lines)[at], award) }
-  claim if (old freed).is_empty() {
-    every at, line in lines { line.revives_nothing_of((old lines)[at]) }
-  }
+  claim every at, line in lines { line.revives_nothing_of((old lines)[at], unlapsed) }
 
   for at in 0..lines.size {
     invariant is_balanced(lines) and lines.size == (old lines).size
     invariant other_write_offs(lines, freed) >= other_write_offs(old lines, old freed)
     invariant ever_lapsed(lines) == ever_lapsed(old lines)
     invariant every i in 0..at { lines[i].is_raised_from((old lines)[i], award) }
-    invariant if (old freed).is_empty() {
-      freed.is_empty() and every i in 0..at { lines[i].revives_nothing_of((old lines)[i]) }
-    }
-
+    invariant every i in 0..at { lines[i].revives_nothing_of((old lines)[i], unlapsed) }
     invariant every i in at..lines.size {
       lines[i].has_grant_of((old lines)[i])
         and lines[i].overpaid.is_left_of((old lines)[i].overpaid)
@@ -291,18 +316,19 @@ fn raise_months(
 
     added = award.amount - lines[at].entitled
     if added <= 0 or not award.covers(lines[at].month) { continue }
+    lapsed = lapsing(unlapsed, lines[at], award.amount)
     spec before = lines
     lines[at] = lines[at].with_entitlement(award.amount)
     proof one_line_changes_spare(before, lines, at)
-    made_good = make_good(edit lines, edit freed, edit write_offs, at, added)
-    lapse_again(edit lines, edit freed, edit write_offs, at, added - made_good, now)
+    make_good(edit lines, edit freed, edit write_offs, at, added - lapsed)
+    lapse_again(edit lines, edit freed, edit write_offs, at, lapsed, now)
   }
 }
 
-// Whether it's only owed more by what a raise adds beyond all that lowerings took off what had
-// lapsed.
-spec fn Line.revives_nothing_of(self, earlier: Line) -> Bool {
-  @owed() <= earlier.owed() + max(@entitled - earlier.entitled - earlier.unlapsed, 0)
+// Whether it's only owed more by what a raise adds beyond the parts of its award that had lapsed.
+spec fn Line.revives_nothing_of(self, earlier: Line, unlapsed: [Unlapsed]) -> Bool {
+  @owed()
+    <= earlier.owed() + max(@entitled - earlier.entitled, 0) - lapsing(unlapsed, earlier, @entitled)
 }
 
 spec fn Line.is_raised_from(self, earlier: Line, award: Award) -> Bool {
@@ -327,50 +353,60 @@ spec fn Line.has_history_of(self, other: Line) -> Bool {
     and @collected == other.collected
 }
 
-// Makes good up to `limit` of the money that a month gave up, and returns how much that was. The
-// month is paid what's still an overpayment, and is owed what was recovered or went elsewhere.
+// Makes good up to `limit` of the money that a month gave up. The month is paid what's still an
+// overpayment, and is owed what was recovered or went elsewhere.
 fn make_good(
   edit lines: List<Line>,
   edit freed: List<Freed>,
   edit write_offs: List<WrittenOff>,
   at: Int,
   limit: Cents,
-) -> Int {
+) {
   proved require is_balanced(lines) and 0 <= at < lines.size and limit <= lines[at].owed()
 
   claim is_balanced(lines) and has_cancelled(lines, old lines, at)
-  claim lines[at].paid - (old lines)[at].paid <= result <= limit
-  claim if (old freed).is_empty() { result == 0 and freed.is_empty() }
+  claim lines[at].paid - (old lines)[at].paid <= limit
   claim other_write_offs(lines, freed) >= other_write_offs(old lines, old freed)
 
   month = lines[at].month
+  gone = freed.filter(money => money.month == month and money.stage is none)
+
+  // Money that's out of a month's reach was freed by an earlier lowering, so it goes last.
+  var own = List.filled_by(freed.size, i => i).filter(i => freed[i].month == month)
+  own.sort_by(i => freed[i].out_of_reach is not none)
   var left: Int = limit
   for stage in [Stage.undecided, Stage.to_recover, Stage.written_off] {
     invariant is_balanced(lines) and has_cancelled(lines, old lines, at)
 
-    for i in 0..freed.size {
-      if freed[i].month != month or freed[i].stage != stage { continue }
-      left -= cancel(edit lines, edit freed, edit write_offs, i, at, left)
+    for i in own {
+      if freed[i].stage != stage { continue }
+
+      // What the month has given up since a write-off is made good before that is.
+      newer = if stage == :written_off {
+        gone.sum(money => if money.is_newer_than(freed[i]) { money.amount } else { 0 })
+      } else {
+        0
+      }
+
+      left -= cancel(edit lines, edit freed, edit write_offs, i, at, max(left - newer, 0))
     }
   }
 
-  for i in 0..freed.size {
+  own.sort_by(i => (freed[i].stage == :written_off, i))
+  for i in own {
     // A trade, like a cancellation, leaves the months balanced.
     invariant is_balanced(lines) and has_cancelled(lines, old lines, at)
     invariant 0 <= left <= limit - (lines[at].paid - (old lines)[at].paid)
 
-    if freed[i].month != month { continue }
     money = Freed { ..freed[i], amount: min(left, freed[i].amount) }
     freed[i].amount -= money.amount
     left -= money.amount
     if money.stage is none { trade(edit lines, edit freed, edit write_offs, at, money) }
   }
-
-  limit - left
 }
 
 // A month's money has gone elsewhere. If another lowering's money could have gone there instead and
-// was written off, the two change places, and the month is paid with that.
+// has been written off since, the two change places, and the month is paid with that.
 fn trade(
   edit lines: List<Line>,
   edit freed: List<Freed>,
@@ -391,6 +427,7 @@ fn trade(
     if left == 0 { break }
     Freed { month, list, stage, .. } = copy freed[i]
     if stage != :written_off or not (month <= gone.list <= list) { continue }
+    if gone.is_newer_than(freed[i]) { continue }
     amount = cancel(edit lines, edit freed, edit write_offs, i, at, left)
     note(edit freed, Freed { ..gone, month, amount })
     left -= amount
@@ -415,8 +452,6 @@ fn lapse_again(
   claim ever_lapsed(lines) == ever_lapsed(old lines)
   claim every i, line in lines { line.is_beside((old lines)[i], i, at) }
 
-  claim if (old freed).is_empty() { freed.is_empty() }
-
   // None of it is left owed.
   claim lines[at].owed() == (old lines)[at].owed() - min(limit, (old lines)[at].unlapsed)
   claim lines[at].paid >= (old lines)[at].paid and lines[at].lapsed >= (old lines)[at].lapsed
@@ -433,6 +468,7 @@ fn lapse_again(
 
     if left == 0 or now <= lines[at].collect_by { break }
     from = position(lines, freed[i].month)
+    if freed[i].out_of_reach is some(month) and month <= lines[at].month { continue }
     if from >= at or freed[i].stage is not some(:undecided | :to_recover) { continue }
     amount = cancel(edit lines, edit freed, edit write_offs, i, at, left)
     spec before = lines

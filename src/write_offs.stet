@@ -39,7 +39,8 @@ fn note_older_write_offs(edit write_offs: List<WrittenOff>, lines: [Line]) {
 
 // Notes that a raise has cancelled that much of this money's write-off.
 fn note_made_good(edit write_offs: List<WrittenOff>, money: Freed, amount: Cents) {
-  at = write_offs.partition_point(part => (part.number, part.list) < (money.write_off, money.list))
+  number = money.write_off else panic("it was written off")
+  at = write_offs.partition_point(part => (part.number, part.list) < (number, money.list))
   write_offs[at].amount -= amount
 }
 

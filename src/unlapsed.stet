@@ -1,0 +1,87 @@
+// Which part of a month's award had lapsed when it was lowered, which is kept so that it lapses
+// again when just that part is put back.
+part of ledger
+
+// Some of a month's `unlapsed`. It lapses again as the award rises past `above`.
+pub data Unlapsed { month: Month, above: Cents, amount: Cents }
+
+fn Unlapsed.reached_by(self, entitled: Amount) -> Cents { min(max(entitled - @above, 0), @amount) }
+
+// How much lapses again if that month is raised to `entitled`.
+fn lapsing(unlapsed: [Unlapsed], line: Line, entitled: Amount) -> Cents {
+  reached =
+    unlapsed.sum(part => if part.month == line.month { part.reached_by(entitled) } else { 0 })
+  min(min(reached, line.unlapsed), max(entitled - line.entitled, 0))
+}
+
+// Notes what months have added to their `unlapsed` since `earlier`. It lies above the rest of the
+// money that they gave up. `lowered` has the lines as they were before any of that was passed on.
+fn note_unlapsed(edit unlapsed: List<Unlapsed>, lines: [Line], earlier: [Line], lowered: [Line]) {
+  for at, line in lines {
+    amount = line.unlapsed - earlier[at].unlapsed
+    if amount == 0 { continue }
+    paid_what_lapsed = line.unlapsed - lowered[at].unlapsed
+    above = line.entitled + (earlier[at].paid - lowered[at].paid) - paid_what_lapsed
+    part = Unlapsed { month: line.month, above, amount }
+    match unlapsed.find_where(next => next.month == line.month and next.above == above + amount) {
+      some(next) => unlapsed[next] = Unlapsed { ..part, amount: amount + unlapsed[next].amount }
+      none => unlapsed.push(part)
+    }
+  }
+}
+
+// Drops what a raise has lapsed again.
+fn note_lapsed_again(edit unlapsed: List<Unlapsed>, lines: [Line], freed: [Freed]) {
+  for edit part in unlapsed {
+    amount = part.reached_by(lines[position(lines, part.month)].entitled)
+    part.above += amount
+    part.amount -= amount
+  }
+
+  unlapsed.retain(part => part.amount > 0)
+  note_passed_on(edit unlapsed, lines, freed)
+}
+
+// Where a month's overpayment has paid what would be lapsed, that lapses with this month, once a
+// raise has made good what's still to repay.
+fn note_passed_on(edit unlapsed: List<Unlapsed>, lines: [Line], freed: [Freed]) {
+  note_the_rest(edit unlapsed, lines, line => line.entitled + left_to_repay(freed, line.month))
+}
+
+fn left_to_repay(freed: [Freed], month: Month) -> Int {
+  freed.sum(money => {
+    is_to_repay = money.stage is some(:undecided | :to_recover)
+    if money.month == month and is_to_repay { money.amount } else { 0 }
+  })
+}
+
+// An older build didn't note which lowering took what had lapsed, and lapsed it again once all the
+// month's money was made good. But it can't have been one from before the month could lapse.
+fn note_older_unlapsed(
+  edit unlapsed: List<Unlapsed>,
+  lines: [Line],
+  freed: [Freed],
+  awards: [Award],
+) {
+  note_the_rest(edit unlapsed, lines, line => {
+    given_up = freed.sum(money => if money.month == line.month { money.amount } else { 0 })
+    in_time = awards.count(award => award.entered_in() <= line.month + months_to_collect)
+    taken_since = highest_since(awards, in_time, line.month) - line.entitled
+    line.entitled
+      + if taken_since < line.unlapsed {
+        given_up
+      } else {
+        min(given_up, taken_since - line.unlapsed)
+      }
+  })
+}
+
+// Notes whatever it doesn't have yet of each line's `unlapsed`.
+fn note_the_rest(edit unlapsed: List<Unlapsed>, lines: [Line], above: fn(Line) -> Int) {
+  var missing = lines.map(line => line.unlapsed)
+  for part in unlapsed { missing[position(lines, part.month)] -= part.amount }
+  for at, line in lines {
+    if missing[at] == 0 { continue }
+    unlapsed.push(Unlapsed { month: line.month, above: above(line), amount: missing[at] })
+  }
+}
