@@ -162,3 +162,68 @@ test "a stop that's put back leaves her back pay owed, after a lowering was writ
     expect totals(id) == Totals { owed: 200_000, written_off: 100_000 }
   })
 }
+
+// It's November. She has collected nothing, a list is out, and R4,000 has been typed for R2,000.
+// The list pays that much. Returns her id.
+fn mistyped_raise(collected: Int) -> Text {
+  (id, qunu, _) = march()
+  pass_months(8)
+  list = qunu.download()
+  expect list.total == 800_000 and totals(id).lapsed == 1_000_000
+  _ = award(id, "2027-03", 400_000)
+  _ = collect(list, id, collected)
+  scenarios.kill()
+  scenarios.start([])
+  id
+}
+
+fn expect_only_lowering(amount: Int) {
+  open = open_conflicts()
+  expect open.int_at("items.size") == min(amount, 1)
+  if amount == 0 { return }
+  expect open.json_at("items.0.reasons") == `["award_lowered"]`
+  expect open.int_at("items.0.amount") == amount
+}
+
+test "taking back a mistyped raise leaves lapsed what had lapsed" {
+  is_stopped_first = each(false, true)
+  (collected, corrected, expected) = each(
+    (800_000, 200_000, Totals { lapsed: 1_000_000 }),
+    (800_000, 300_000, Totals { owed: 900_000, lapsed: 1_000_000 }),
+    (2_600_000, 200_000, Totals { lapsed: 1_000_000, to_repay: 1_800_000 }),
+    (800_000, 100_000, Totals { lapsed: 500_000, to_repay: 400_000 }),
+  )
+
+  with_server(() => {
+    id = mistyped_raise(collected)
+    if is_stopped_first { _ = award(id, "2027-03", 0) }
+    _ = award(id, "2027-03", corrected)
+    expect totals(id) == expected
+    expect_only_lowering(expected.to_repay)
+  })
+}
+
+test "taking back a mistyped raise months later pays just the months that have lapsed since" {
+  (collected, to_repay) = each((800_000, 0), (2_600_000, 1_800_000))
+  with_server(() => {
+    id = mistyped_raise(collected)
+    pass_months(4)
+    _ = award(id, "2027-03", 200_000)
+    expect totals(id) == Totals { owed: 800_000, lapsed: 1_000_000, to_repay }
+  })
+}
+
+test "taking back a mistyped raise sends the debt that it cancelled to a supervisor" {
+  with_server(() => {
+    (id, qunu, mvezo) = march()
+    pass_months(4)
+    (here, there) = (qunu.download(), mvezo.download())
+    _ = collect(here, id, 800_000)
+    _ = collect(there, id, 200_000)
+    recover = `{"action":"recover","amount":200000,"months":2}`
+    expect scenes.send_decision(open_conflicts().text_at("items.0.id"), recover).status() == 200
+    for amount in [400_000, 200_000] { _ = award(id, "2027-03", amount) }
+    expect totals(id) == Totals { lapsed: 200_000, to_repay: 200_000 }
+    expect_only_lowering(200_000)
+  })
+}
