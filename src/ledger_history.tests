@@ -86,3 +86,25 @@ test "a grant that's stopped and put back has as much lapsed and owed as before,
   // README.md says how an earlier lowering's write-off can come to pay what she was owed.
   expect net_owed(after) == net_owed(before) - (before.written_off - after.written_off)
 }
+
+test "a raise that's taken back leaves lapsed what had lapsed, whatever came before or between" (
+  rounds: Rounds,
+  collected: Few,
+  months: Few,
+) {
+  var before = account_after(rounds)
+  pass_months(edit before, each(0, 4))
+  (span, kept) = (any_span(), each(0, 500))
+  level = level_of(before, span) else return
+  var after = copy before
+  _ = after.add_award(span.award(level + 2000))
+  _ = after.pay(after.current_month(), collected * 3000)
+  pass_months(edit after, months)
+  _ = after.add_award(span.award(level + kept))
+  for at, line in before.lines { expect after.lines[at].lapsed >= line.lapsed }
+
+  // All that she collected meanwhile has paid a month or is to repay.
+  if months > 0 or kept > 0 { return }
+  expect net_owed(after) - after.written_off
+    == net_owed(before) - before.written_off - collected * 3000
+}
