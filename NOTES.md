@@ -23,8 +23,8 @@ Each has the answer that the service uses until you say otherwise.
 7. Back pay is exactly what the changed award adds, less what lapses again. It's owed or cancels an
    overpayment, and there's always time to collect it.
 8. Querying a payment changes no amount, and no payment is credited twice.
-9. Lowering an award and putting it back never makes owed what had lapsed, or money that the
-   beneficiary was handed and has kept.
+9. Taking back a raise, or putting back a lowering, never makes owed what had lapsed. Nor does putting
+   back a lowering make owed money that the beneficiary was handed and has kept.
 10. On a counted list, every cent sent is paid, returned, or in a difference that's waiting or was
     decided by a supervisor. No bag or payment counts twice.
 11. Once it has reported, a pay point can't lessen its own shortage.
@@ -41,7 +41,10 @@ Each has the answer that the service uses until you say otherwise.
 - Awards are never edited. A later one replaces earlier ones for the months that it covers, so one
   with no end replaces all that follow. An award of 0 stops or suspends a grant.
 - What has lapsed is never owed again.
-- A lowered award takes first from what the month is owed, then from what lapsed. The money that it
+- A lowered award first takes back the raises that it covers, from the latest back. Each leaves lapsed,
+  in every month, what had lapsed before it. Back pay and a lowering that's put back count as raises.
+  The months keep the new dates that the raise gave them.
+- Apart from that, it takes first from what the month is owed, then from what lapsed. The money that it
   frees pays the other months on its lists, even later ones that are held or have lapsed since, and
   the rest is an overpayment. It doesn't pay what lapsed in a month that's back on the lists.
 - A raise undoes a month's lowerings from the latest back. So what had lapsed lapses again with the part

@@ -1,5 +1,5 @@
 // One beneficiary's account, month by month. Nothing here uses a port, and amounts are in cents.
-part lowerings, old_accounts, overpayments, unlapsed, write_offs
+part lowerings, old_accounts, overpayments, raises, unlapsed, write_offs
 
 import server/store
 import ./calendar { Month }
@@ -91,14 +91,15 @@ pub fn Line.held(self, now: Month) -> Int {
   if @collect_by < now { @owed() } else { 0 }
 }
 
-// A lowered amount may no longer have room for all that was withheld from it, lapsed or paid.
-fn Line.with_entitlement(self, entitled: Amount) -> Line {
+// A lowered amount may no longer have room for all that was withheld from it, lapsed or paid. Up to
+// `stays_lapsed` of what has lapsed keeps its room ahead of what was paid.
+fn Line.with_entitlement(self, entitled: Amount, stays_lapsed: Cents = 0) -> Line {
   claim result.minimum == @minimum and result.withheld <= @withheld and result.lapsed <= @lapsed
   claim if entitled >= @entitled { result.owed() == @owed() + entitled - @entitled }
 
   withheld = min(@withheld, recoverable(entitled, @minimum))
   payable = entitled - withheld + @credited
-  paid = min(@paid, payable)
+  paid = min(@paid, max(payable - min(@lapsed, stays_lapsed), 0))
   lapsed = min(@lapsed, payable - paid)
   Line { ..self, entitled, withheld, paid, lapsed, unlapsed: @unlapsed + @lapsed - lapsed }
 }
@@ -128,6 +129,7 @@ pub type Account {
   pub readonly instalment: Cents = 0,  // The most of `to_recover` that one month takes.
   freed: List<Freed> = [],
   unlapsed: List<Unlapsed> = [],
+  raises: List<Raise> = [],
   write_offs: List<WrittenOff> = [],
 }
   claim @lines.size > 0
@@ -451,10 +453,17 @@ fn Account.apply(edit self, award: Award) {
 
   (earlier, now) = (copy @lines, @current_month())
   proof spare_adds_up(@lines)
+  raises = if recent_raise(@lines, @awards, now) is some(raise) {
+    [raise] + @raises
+  } else {
+    @raises
+  }
+
   note_older_unlapsed(edit @unlapsed, @lines, @freed, @awards)
   @awards.push(award)
   note_older_write_offs(edit @write_offs, @lines)
   raise_months(edit @lines, edit @freed, edit @write_offs, @unlapsed, award, now)
+  note_raise(edit @raises, @lines, earlier, @unlapsed)
   note_lapsed_again(edit @unlapsed, @lines, @freed)
   spec raised = @lines
   prove raised.sum(line => line.collected) == earlier.sum(line => line.collected)
@@ -469,7 +478,10 @@ fn Account.apply(edit self, award: Award) {
       and (line.owed() <= earlier[at].owed() or line.collect_by == now + 3)
   }
 
-  lower_months(edit @lines, edit @freed, edit @unlapsed, award, now)
+  for floors in lowering_steps(@lines, raises, award) {
+    lower_months(edit @lines, edit @freed, edit @unlapsed, floors, now)
+  }
+
   prove every at, line in @lines {
     line.month == earlier[at].month
       and line.collect_by == reopened[at].collect_by
@@ -503,13 +515,12 @@ fn lower_months(
   edit lines: List<Line>,
   edit freed: List<Freed>,
   edit unlapsed: List<Unlapsed>,
-  award: Award,
+  floors: [Floor],
   now: Month,
 ) {
   proved require is_balanced(lines)
-  proved require every line in lines {
-    not award.covers(line.month) or line.entitled >= award.amount
-  }
+  proved require floors.size == lines.size
+  proved require every at, line in lines { floors[at].entitled <= line.entitled }
 
   claim is_balanced(lines) and lines.size == (old lines).size
   claim lines.sum(line => line.collected) == (old lines).sum(line => line.collected)
@@ -518,16 +529,14 @@ fn lower_months(
   claim total_at(lines, :to_recover) + total_at(lines, :recovered)
     == total_at(old lines, :to_recover) + total_at(old lines, :recovered)
   claim every at, line in old lines {
-    lines[at].has_caught_up_from(
-      if award.covers(line.month) { line.with_entitlement(award.amount) } else { line }
-    )
+    lines[at].has_caught_up_from(line.with_entitlement(floors[at].entitled, floors[at].lapsed))
   }
 
   claim every at, line in lines {
     earlier = (old lines)[at]
     line.month == earlier.month
       and line.collect_by == earlier.collect_by
-      and line.entitled == (if award.covers(line.month) { award.amount } else { earlier.entitled })
+      and line.entitled == floors[at].entitled
       and line.owed() <= earlier.owed()
   }
 
@@ -546,13 +555,17 @@ fn lower_months(
     every at, line in old lines { lines[at].lapsed == line.lapsed }
   }
 
+  // What has to stay lapsed does, so far as its month has room for it.
+  claim every at, line in lines {
+    line.lapsed >= min(min((old lines)[at].lapsed, floors[at].lapsed), line.payable())
+  }
+
   earlier = copy lines
   var given_back = 0
-  for edit line in lines {
+  for at, edit line in lines {
     invariant given_back + lines.sum(each => each.withheld) == earlier.sum(each => each.withheld)
 
-    if not award.covers(line.month) { continue }
-    changed = line.with_entitlement(award.amount)
+    changed = line.with_entitlement(floors[at].entitled, floors[at].lapsed)
     given_back += line.withheld - changed.withheld
     line = changed
   }
@@ -563,7 +576,7 @@ fn lower_months(
   }
 
   lowered = copy lines
-  pay_past_months(edit lines, earlier, now)
+  pay_past_months(edit lines, earlier, floors, now)
   prove lines.sum(line => line.collected) == earlier.sum(line => line.collected)
   prove every stage: Stage { total_at(lines, stage) == total_at(earlier, stage) }
   prove ever_lapsed(lines) == ever_lapsed(earlier)
@@ -603,7 +616,7 @@ spec fn Line.has_caught_up_from(self, other: Line) -> Bool {
 // Passes the money that months have given up since `earlier` on to later months that are past their
 // date, whether they've lapsed or are held. Its lists would have paid those if the award had been
 // right at the time.
-fn pay_past_months(edit lines: List<Line>, earlier: [Line], now: Month) {
+fn pay_past_months(edit lines: List<Line>, earlier: [Line], floors: [Floor], now: Month) {
   proved require lines.size == earlier.size
   proved require every at in 0..earlier.size { earlier[at..].sum(line => line.spare()) >= 0 }
   proved require every at, line in lines { line.spare() >= earlier[at].spare() }
@@ -639,9 +652,10 @@ fn pay_past_months(edit lines: List<Line>, earlier: [Line], now: Month) {
     line = lines[at]
     freed = min(freed, from_later_lists) + (line.spare() - earlier[at].spare())
     from_later_lists -= earlier[at].spare()
-    amount = if line.collect_by < now { min(freed, line.lapsed + line.owed()) } else { 0 }
+    may_unlapse = max(line.lapsed - floors[at].lapsed, 0)
+    amount = if line.collect_by < now { min(freed, may_unlapse + line.owed()) } else { 0 }
     spec before = lines
-    lapsed = max(line.lapsed - amount, 0)
+    lapsed = line.lapsed - min(amount, may_unlapse)
     unlapsed = line.unlapsed + line.lapsed - lapsed
     lines[at] = Line { ..line, paid: line.paid + amount, lapsed, unlapsed }
     freed -= amount

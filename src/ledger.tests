@@ -662,3 +662,28 @@ test "a write-off is still cancelled once a later lowering's money has been made
     :lower(0, 0, 1),
   ])
 }
+
+test "an older build's raise is taken back the same way, until what it added could have lapsed" {
+  var account = Account.new(10)
+  _ = account.add_award(award(10, 10, 1000).entered(10))
+  account.advance_to(14, minimum)
+  account.lapse([])
+  _ = account.add_award(award(10, 10, 2000).entered(14))
+  account.raises = []
+  _ = account.pay(14, 1000)
+  now = each(14, 17, 18)
+  account.advance_to(Month(now), minimum)
+  _ = account.add_award(award(10, 10, 1000).entered(now))
+  expect account.standing() == if now < 18 { (-1000, 1000, 0) } else { (0, 0, 0) }
+}
+
+test "money from before a raise still pays a month that had lapsed, if the award goes lower" {
+  var account = account_in(15)
+  _ = account.pay(11, 1000)
+  account.lapse([])
+  _ = account.add_award(award(10, 11, 1100))
+  account.advance_to(19, minimum)
+  account.lapse([])
+  _ = account.add_award(award(10, 11, 500))
+  expect account.lines[1].paid == 500 and account.undecided == 0
+}

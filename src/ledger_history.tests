@@ -103,8 +103,10 @@ test "a raise that's taken back leaves lapsed what had lapsed, whatever came bef
   _ = after.add_award(span.award(level + kept))
   for at, line in before.lines { expect after.lines[at].lapsed >= line.lapsed }
 
-  // All that she collected meanwhile has paid a month or is to repay.
+  // All that she collected meanwhile has paid a month or is to repay. But a lowering takes what's
+  // owed before what has lapsed again, even if it's owed for a rejected payment.
   if months > 0 or kept > 0 { return }
+  if before.lines.any(line => line.credited > 0 and line.owed() > 0) { return }
   expect net_owed(after) - after.written_off
     == net_owed(before) - before.written_off - collected * 3000
 }
