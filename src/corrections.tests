@@ -227,3 +227,48 @@ test "taking back a mistyped raise sends the debt that it cancelled to a supervi
     expect_only_lowering(200_000)
   })
 }
+
+test "someone whose only payment was rejected has nothing to repay after a raise and a stop" {
+  with_server(() => {
+    (id, qunu, _) = march()
+    pass_months(1)
+    reject(collect(qunu.download(), id, 400_000))
+    pass_months(4)
+    expect totals(id).lapsed == 400_000
+    _ = award(id, "2027-03", 210_000)
+    raised = totals(id)
+    _ = award(id, "2027-03", 0)
+    expect totals(id) == Totals {} and open_conflicts().int_at("items.size") == 0
+    _ = award(id, "2027-03", 210_000)
+    expect totals(id) == raised
+  })
+}
+
+test "a rejected payment isn't asked for when a grant is stopped, even if she has had others" {
+  with_server(() => {
+    (id, qunu, _) = march()
+    _ = collect(qunu.download(), id, 200_000)
+    pass_months(2)
+    reject(collect(qunu.download(), id, 400_000))
+    pass_months(4)
+    for amount in [210_000, 0] { _ = award(id, "2027-04", amount) }
+    expect totals(id) == Totals {}
+  })
+}
+
+test "an instalment of a rejected payment isn't recovered again when its month is stopped" {
+  with_server(() => {
+    (id, qunu, _) = march()
+    payment = collect(qunu.download(), id, 400_000)
+    recover = `{"action":"recover","amount":200000,"months":2}`
+    _ = scenes.send_decision(open_conflicts().text_at("items.0.id"), recover)
+    pass_months(2)
+    reject(payment)
+    pass_months(4)
+    before = totals(id)
+    _ = award(id, "2027-04", 0)
+    expect totals(id) == Totals { lapsed: 200_000 }
+    _ = award(id, "2027-04", 200_000)
+    expect totals(id) == before
+  })
+}
