@@ -4,6 +4,11 @@ part of state
 // All that supervisors have decided to recover, and that back pay hasn't cancelled.
 fn approved(account: Account) -> Int { account.to_recover + account.recovered() }
 
+// What's undecided or to recover, beyond the payments that weren't rejected.
+fn unhanded(account: Account) -> Int {
+  max(account.undecided + account.to_recover - (account.collected() - account.credited()), 0)
+}
+
 fn needs_no_decision(earlier: Account, account: Account) -> Bool {
   approved(account) <= approved(earlier)
     and account.written_off <= earlier.written_off
@@ -153,6 +158,16 @@ fn guard_decisions(before: State, after: State, edit tx: Tx) {
       totals_before: before.accounts,
       total: account => account.credited(),
     ),
+  )
+
+  tx.guard_rule(
+    "nobody is asked to repay more than they were handed",
+    after.accounts.all_changes(before.accounts, (_, old_account, new_account) => {
+      (some(earlier), some(account)) = (old_account, new_account) else return true
+
+      // An older build may have asked for more already.
+      unhanded(account) <= unhanded(earlier)
+    }),
   )
 }
 

@@ -217,6 +217,7 @@ fn World.check_rules(self, before: Shown, after: Shown) {
     == after.months.sum(month => month.paid) + undecided + to_recover + recovered + written_off
   expect recovered == after.months.sum(month => month.withheld)
     and recovered + to_recover <= @approved
+  expect undecided + to_recover <= @uploaded.values().sum() - @rejected
   expect written_off == @written_off and after.months.sum(month => month.credited) == @rejected
 
   is_any_list_out = @devices.any(device => not device.months.is_empty())

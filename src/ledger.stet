@@ -219,6 +219,11 @@ spec fn Account.net_owed(self) -> Int {
     - @to_recover
 }
 
+// Whether all that's undecided or to recover is covered by payments that weren't rejected.
+pub spec fn Account.asks_only_what_was_handed(self) -> Bool {
+  @undecided + @to_recover <= @lines.sum(line => max(line.collected - line.credited, 0))
+}
+
 // Whether no month is left to collect while money from its own or a later list may be recovered.
 spec fn Account.has_nothing_to_cancel(self) -> Bool {
   is_used_up(@lines, :undecided, @current_month())
@@ -402,6 +407,9 @@ pub fn Account.add_award(edit self, award: Award) -> Int {
   }
 
   claim @approved() <= (old self).approved()
+
+  // She isn't left to repay more than she was handed.
+  claim @asks_only_what_was_handed()
 
   // It undoes no write-off but one that a lowering caused.
   claim 0 <= old @written_off - @written_off <= forgiven(old @freed)

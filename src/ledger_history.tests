@@ -110,3 +110,12 @@ test "a raise that's taken back leaves lapsed what had lapsed, whatever came bef
   expect net_owed(after) - after.written_off
     == net_owed(before) - before.written_off - collected * 3000
 }
+
+test "no lowering asks for more than she was handed, whatever came before" (rounds: Rounds) {
+  var account = account_after(rounds)
+  pass_months(edit account, each(0, 4))
+  span = any_span()
+  if each(false, true) { _ = account.add_award(span.award(5000)) }
+  _ = account.add_award(span.award(each(0, 500)))
+  expect to_repay(account) <= account.collected() - account.credited()
+}
