@@ -33,6 +33,8 @@ Each has the answer that the service uses until you say otherwise.
 13. Only a supervisor assigns a payment, and only one that's charged to nobody.
 14. An assigned payment is charged to one person, for just its amount.
 15. One slip is charged to a person once, however her id was typed.
+16. Nobody is asked to repay more than she was handed. What's undecided and what's to recover never come
+    to more than her payments that weren't rejected.
 
 ## Other rules
 
@@ -46,7 +48,9 @@ Each has the answer that the service uses until you say otherwise.
   The months keep the new dates that the raise gave them.
 - Apart from that, it takes first from what the month is owed, then from what lapsed. The money that it
   frees pays the other months on its lists, even later ones that are held or have lapsed since, and
-  the rest is an overpayment. It doesn't pay what lapsed in a month that's back on the lists.
+  the rest is an overpayment. It doesn't pay what lapsed in a month that's back on the lists, except
+  for a rejected payment's credit. Where rule 16 needs it, an overpayment is cancelled against such a
+  credit, even if that has lapsed or is held.
 - A raise undoes a month's lowerings from the latest back. So what had lapsed lapses again with the part
   of the award that it was taken from, and money that a later lowering passed to another month is owed
   before an earlier lowering's write-off is cancelled.

@@ -389,7 +389,7 @@ fn assign(edit state: State, edit tx: Tx, id: Str, payment: Payment, beneficiary
 }
 
 fn credit(edit state: State, edit tx: Tx, payment: Payment) {
-  claim before Account.credit(_, month, amount, _) {
+  claim before Account.reject(_, month, amount, _) {
     amount == payment.slip.amount
       and (old state).lists.row(payment.list) is some(its_list)
       and month == its_list.month()
@@ -407,7 +407,7 @@ fn credit(edit state: State, edit tx: Tx, payment: Payment) {
 
   list = state.lists.get(payment.list) else panic("a payment's list is stored")
   var account = state.account(payment.beneficiary(), tx.now) else panic("it was charged")
-  account.credit(list.month(), payment.slip.amount, first_write_off_since(state, payment, account))
+  account.reject(list.month(), payment.slip.amount, first_write_off_since(state, payment, account))
   save_account(edit state, edit tx, payment.beneficiary(), account, reason: none)
 }
 

@@ -1,5 +1,5 @@
 // One beneficiary's account, month by month. Nothing here uses a port, and amounts are in cents.
-part lowerings, old_accounts, overpayments, raises, unlapsed, write_offs
+part lowerings, old_accounts, overpayments, raises, rejections, unlapsed, write_offs
 
 import server/store
 import ./calendar { Month }
@@ -392,7 +392,9 @@ pub fn Account.add_award(edit self, award: Award) -> Int {
   // What an award takes off the lapsed total is kept to lapse again, and only that lapses again.
   claim ever_lapsed(@lines) == ever_lapsed(old @lines)
   claim if every line in @lines { line.entitled >= awarded(old @awards, line.month) } {
-    every at, earlier in old @lines { @lines_from(old self)[at].lapsed >= earlier.lapsed }
+    every at, earlier in old @lines {
+      @lines_from(old self)[at].lapsed >= earlier.lapsed - max(earlier.credited - earlier.paid, 0)
+    }
   }
 
   // None of that is owed when the part of the award that it was taken from is put back.
@@ -419,6 +421,7 @@ pub fn Account.add_award(edit self, award: Award) -> Int {
   @apply(award)
   @reassign_overpayment()
   follow_up(edit @freed, @lines, reached: [])
+  @cancel_unhanded(before)
   @lines.sum(line => if line.month < now {
     earlier = before[position(before, line.month)]
     max(line.entitled - earlier.entitled - max(line.lapsed - earlier.lapsed, 0), 0)
@@ -623,7 +626,8 @@ spec fn Line.has_caught_up_from(self, other: Line) -> Bool {
 
 // Passes the money that months have given up since `earlier` on to later months that are past their
 // date, whether they've lapsed or are held. Its lists would have paid those if the award had been
-// right at the time.
+// right at the time. In a month that's back on the lists, it only pays what lapsed of a rejected
+// payment's credit.
 fn pay_past_months(edit lines: List<Line>, earlier: [Line], floors: [Floor], now: Month) {
   proved require lines.size == earlier.size
   proved require every at in 0..earlier.size { earlier[at..].sum(line => line.spare()) >= 0 }
@@ -661,7 +665,9 @@ fn pay_past_months(edit lines: List<Line>, earlier: [Line], floors: [Floor], now
     freed = min(freed, from_later_lists) + (line.spare() - earlier[at].spare())
     from_later_lists -= earlier[at].spare()
     may_unlapse = max(line.lapsed - floors[at].lapsed, 0)
-    amount = if line.collect_by < now { min(freed, may_unlapse + line.owed()) } else { 0 }
+    lapsed_credit = min(may_unlapse, max(line.lapsed - (line.entitled - line.withheld), 0))
+    amount =
+      min(freed, if line.collect_by < now { may_unlapse + line.owed() } else { lapsed_credit })
     spec before = lines
     lapsed = line.lapsed - min(amount, may_unlapse)
     unlapsed = line.unlapsed + line.lapsed - lapsed
@@ -844,10 +850,9 @@ pub fn Account.pay(
   shares
 }
 
-// Makes up for a payment from a list of that month that didn't reach the beneficiary. It's owed
-// again, apart from what it cancels of an overpayment. `first_write_off` is the number of the first
-// write-off since the payment was charged.
-pub fn Account.credit(edit self, list_month: Month, amount: Amount, first_write_off: Size = 0) {
+// Credits a rejected payment to its list's month. It's owed again, apart from what it cancels of an
+// overpayment.
+fn Account.credit(edit self, list_month: Month, amount: Amount, first_write_off: Size = 0) {
   require @lines[0].month <= list_month <= @current_month()
   claim @lines.sum(line => line.collected) == (old @lines).sum(line => line.collected)
   claim every line in @lines {

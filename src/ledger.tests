@@ -687,3 +687,18 @@ test "money from before a raise still pays a month that had lapsed, if the award
   _ = account.add_award(award(10, 11, 500))
   expect account.lines[1].paid == 500 and account.undecided == 0
 }
+
+test "an instalment isn't asked for again if its refund went to a payment that was rejected too" {
+  var account = account_in(10)
+  _ = account.pay(10, 1000)
+  _ = account.add_award(award(10, 10, 600))
+  account.recover_over(1)
+  account.advance_to(12, minimum)
+  account.reject(10, 1000, 1)
+  _ = account.pay(12, 1000)
+  account.reject(12, 1000, 1)
+  account.advance_to(16, minimum)
+  account.lapse([])
+  _ = account.add_award(award(11, 11, 0))
+  expect account.undecided == 0 and account.to_recover == 0
+}

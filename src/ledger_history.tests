@@ -45,7 +45,7 @@ fn account_after(rounds: [Round]) -> Account {
     if round.award is some((span, size)) { _ = account.add_award(span.award(size * 1000)) }
     if round.rejected is some(which) and not payments.is_empty() {
       payment = payments.remove(which % payments.size)
-      account.credit(payment.month, payment.amount, payment.next_write_off)
+      account.reject(payment.month, payment.amount, payment.next_write_off)
     }
 
     if account.undecided == 0 { continue }

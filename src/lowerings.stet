@@ -429,7 +429,7 @@ fn trade(
     if stage != :written_off or not (month <= gone.list <= list) { continue }
     if gone.is_newer_than(freed[i]) { continue }
     amount = cancel(edit lines, edit freed, edit write_offs, i, at, left)
-    note(edit freed, Freed { ..gone, month, amount })
+    note(edit freed, Freed { ..gone, month, stage: none, amount })
     left -= amount
   }
 }

@@ -338,7 +338,7 @@ test "a rejection closes its conflict, marks its payment and credits its amount,
   broken = broken_by(caller, state => {
     if is_closed { close(edit state, "open", :reject, 100, caller) }
     _ = state.payments.update("1", payment => { payment.is_rejected = is_marked })
-    edit_account(edit state, account => account.credit(account.current_month(), credit))
+    edit_account(edit state, account => account.reject(account.current_month(), credit, 1))
   })
 
   is_whole = caller == "sipho" and is_closed and is_marked and credit == 100
@@ -456,7 +456,7 @@ test "a list's difference follows its payments" {
   broken = broken_from(short_sample(), "sipho", state => {
     close(edit state, "open", :reject, 100, "sipho")
     _ = state.payments.update("1", payment => { payment.is_rejected = true })
-    edit_account(edit state, account => account.credit(account.current_month(), 100))
+    edit_account(edit state, account => account.reject(account.current_month(), 100, 1))
     if short != 300 { move_difference(edit state, short) }
   })
 

@@ -1,0 +1,147 @@
+// A rejected payment stays in an account, and its list's month is credited as much. If the credit
+// lapses, that money can be left over as an overpayment, though she never had it.
+part of ledger
+
+// What this month's lists paid that wasn't rejected.
+fn Line.handed(self) -> Int { max(@collected - @credited, 0) }
+
+fn Line.to_repay(self) -> Int { @overpaid.undecided + @overpaid.to_recover }
+
+// Makes up for a payment from a list of that month that didn't reach the beneficiary.
+// `first_write_off` is the number of the first write-off since it was charged.
+pub fn Account.reject(edit self, list_month: Month, amount: Amount, first_write_off: Size) {
+  require @lines[0].month <= list_month <= @current_month()
+  claim @asks_only_what_was_handed()
+  claim @lines.sum(line => line.credited) == (old @lines).sum(line => line.credited) + amount
+  claim @approved() <= (old self).approved() and @instalment == old @instalment
+  claim old @written_off - amount <= @written_off <= old @written_off
+  claim @has_nothing_to_cancel()
+
+  // Whatever was written off before the payment stands.
+  claim @lines.size == (old @lines).size and every at, earlier in old @lines {
+    @lines[at].overpaid.written_off >= (old self).written_off_before(first_write_off, earlier)
+  }
+
+  @credit(list_month, amount, first_write_off)
+  @cancel_unhanded(copy @lines)
+}
+
+// Uses rejected payments' credits to cancel what's to repay beyond what she was handed. `unlowered`
+// has the lines as they were before this change gave back any instalments.
+fn Account.cancel_unhanded(edit self, unlowered: [Line]) {
+  claim @asks_only_what_was_handed()
+  claim @undecided <= old @undecided and @to_recover <= old @to_recover
+  claim @approved() <= (old self).approved()
+  claim identical(self, Account {
+    ..old self,
+    lines: @lines,
+    undecided: @undecided,
+    to_recover: @to_recover,
+    freed: @freed,
+    unlapsed: @unlapsed,
+  })
+
+  claim @lines.sum(line => line.collected) == (old @lines).sum(line => line.collected)
+  claim @lines.sum(line => line.credited) == (old @lines).sum(line => line.credited)
+  claim ever_lapsed(@lines) == ever_lapsed(old @lines) and has_paid_credits(@lines, old @lines)
+
+  proof spare_adds_up(@lines)
+  earlier = copy @lines
+  pay_own_credits(edit @lines)
+  pay_other_credits(edit @lines)
+  if @lines == earlier { return }
+
+  uncancelled = copy @freed
+  follow_up(edit @freed, @lines, reached: [])
+  given_back = List.filled_by(earlier.size, at => Share {
+    month: earlier[at].month,
+    amount: unlowered[at].withheld - earlier[at].withheld,
+  })
+
+  cancelled = earlier.map(line => Share {
+    month: line.month,
+    amount: left_to_repay(uncancelled, line.month) - left_to_repay(@freed, line.month),
+  })
+
+  move_unlapsed(edit @lines, earlier, given_back + cancelled)
+  note_passed_on(edit @unlapsed, @lines, @freed)
+  proof spare_adds_up(@lines)
+  @undecided = @lines.sum(line => line.overpaid.undecided)
+  @to_recover = @lines.sum(line => line.overpaid.to_recover)
+}
+
+// Whether the lines differ only in that what was to repay has paid credits, perhaps lapsed ones.
+spec fn has_paid_credits(lines: [Line], earlier: [Line]) -> Bool {
+  lines.size == earlier.size and every at, line in lines {
+    other = earlier[at]
+    line.has_caught_up_from(other)
+      and other.paid <= line.paid <= max(other.paid, other.credited)
+      and line.overpaid.is_left_of(other.overpaid)
+      and line.overpaid.undecided <= other.overpaid.undecided
+      and line.overpaid.written_off == other.overpaid.written_off
+  }
+}
+
+// What's to recover of one month's lists beyond what they handed over is their own rejected money.
+fn pay_own_credits(edit lines: List<Line>) {
+  proved require is_balanced(lines)
+  claim is_balanced(lines) and has_paid_credits(lines, old lines)
+
+  for at in 0..lines.size {
+    invariant is_balanced(lines) and has_paid_credits(lines, old lines)
+
+    excess = lines[at].overpaid.to_recover - lines[at].handed()
+    if excess > 0 { _ = pay_credit(edit lines, at, at, excess) }
+  }
+}
+
+// One rejected payment may have paid another's credit, so the total can still be too much.
+fn pay_other_credits(edit lines: List<Line>) {
+  proved require is_balanced(lines)
+  claim is_balanced(lines) and has_paid_credits(lines, old lines)
+  claim lines.sum(line => line.to_repay() - line.handed()) <= 0
+
+  var excess = lines.sum(line => line.to_repay() - line.handed())
+  for at in 0..lines.size {
+    for list in reverse 0..lines.size {
+      if excess <= 0 { return }
+      excess -= pay_credit(edit lines, list, at, excess)
+    }
+  }
+}
+
+// Pays up to `limit` of the credit at `at` with what's to repay at `list`, and returns how much.
+fn pay_credit(edit lines: List<Line>, list: Int, at: Int, limit: Cents) -> Cents {
+  most = min(limit, max(lines[at].credited - lines[at].paid, 0))
+  undecided = lines[list].overpaid.draw(:undecided, most)
+  amount = undecided + lines[list].overpaid.draw(:to_recover, most - undecided)
+  line = lines[at]
+  unlapsed = max(amount - line.owed(), 0)
+  lines[at] = Line {
+    ..line,
+    paid: line.paid + amount,
+    lapsed: line.lapsed - unlapsed,
+    unlapsed: line.unlapsed + unlapsed,
+  }
+
+  amount
+}
+
+// What has come off the lapsed total since `earlier` was paid with what months had `given_up`. So
+// it lapses again when those are put back.
+fn move_unlapsed(edit lines: List<Line>, earlier: [Line], take given_up: List<Share>) {
+  claim ever_lapsed(lines) == ever_lapsed(old lines) and lines.size == (old lines).size
+  claim every at, line in lines { line == Line { ..(old lines)[at], unlapsed: line.unlapsed } }
+
+  for at in 0..lines.size {
+    var left = earlier[at].lapsed - lines[at].lapsed
+    for edit share in given_up {
+      if left == 0 { break }
+      (from, amount) = (position(lines, share.month), min(left, share.amount))
+      lines[at].unlapsed -= amount
+      lines[from].unlapsed += amount
+      share.amount -= amount
+      left -= amount
+    }
+  }
+}
