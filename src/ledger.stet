@@ -22,6 +22,10 @@ pub data Award {
 
 fn Award.covers(self, month: Month) -> Bool { @from <= month and month <= (@through else month) }
 
+fn Award.amount_for(self, line: Line) -> Amount {
+  if @covers(line.month) { @amount } else { line.entitled }
+}
+
 fn Award.entered_in(self) -> Month { calendar.this_month(@entered_at) }
 
 // Where awards overlap, the one that was entered last applies.
@@ -477,6 +481,7 @@ fn Account.apply(edit self, award: Award) {
   note_raise(edit @raises, @lines, earlier, @unlapsed)
   note_lapsed_again(edit @unlapsed, @lines, @freed)
   spec raised = @lines
+  prove every at, line in raised { line.revives_nothing_of(earlier[at], old @unlapsed) }
   prove raised.sum(line => line.collected) == earlier.sum(line => line.collected)
   prove total_at(raised, :recovered) == total_at(earlier, :recovered)
   prove total_at(raised, :to_recover) <= total_at(earlier, :to_recover)
@@ -489,10 +494,7 @@ fn Account.apply(edit self, award: Award) {
       and (line.owed() <= earlier[at].owed() or line.collect_by == now + 3)
   }
 
-  for floors in lowering_steps(@lines, raises, award) {
-    lower_months(edit @lines, edit @freed, edit @unlapsed, floors, now)
-  }
-
+  lower_in_steps(edit @lines, edit @freed, edit @unlapsed, raises, award, now)
   prove every at, line in @lines {
     line.month == earlier[at].month
       and line.collect_by == reopened[at].collect_by
@@ -533,38 +535,12 @@ fn lower_months(
   proved require floors.size == lines.size
   proved require every at, line in lines { floors[at].entitled <= line.entitled }
 
-  claim is_balanced(lines) and lines.size == (old lines).size
-  claim lines.sum(line => line.collected) == (old lines).sum(line => line.collected)
-  claim ever_lapsed(lines) == ever_lapsed(old lines)
-  claim total_at(lines, :written_off) == total_at(old lines, :written_off)
-  claim total_at(lines, :to_recover) + total_at(lines, :recovered)
-    == total_at(old lines, :to_recover) + total_at(old lines, :recovered)
+  claim is_balanced(lines) and is_lowered_from(lines, old lines)
   claim every at, line in old lines {
     lines[at].has_caught_up_from(line.with_entitlement(floors[at].entitled, floors[at].lapsed))
   }
 
-  claim every at, line in lines {
-    earlier = (old lines)[at]
-    line.month == earlier.month
-      and line.collect_by == earlier.collect_by
-      and line.entitled == floors[at].entitled
-      and line.owed() <= earlier.owed()
-  }
-
-  claim every at, line in lines {
-    earlier = (old lines)[at]
-    line.withheld <= earlier.withheld
-      and line.lapsed <= earlier.lapsed
-      and line.credited == earlier.credited
-      and line.minimum == earlier.minimum
-      and (line.entitled < earlier.entitled
-        or (line.withheld == earlier.withheld
-          and line.paid + line.lapsed >= earlier.paid + earlier.lapsed))
-  }
-
-  claim if every at, line in old lines { lines[at].entitled == line.entitled } {
-    every at, line in old lines { lines[at].lapsed == line.lapsed }
-  }
+  claim every at, line in lines { line.entitled == floors[at].entitled }
 
   // What has to stay lapsed does, so far as its month has room for it.
   claim every at, line in lines {
@@ -609,6 +585,33 @@ fn lower_months(
   prove total_at(lines, :to_recover) == total_at(earlier, :to_recover)
   move_overpaid(edit lines, given_back, from: :recovered, to: :to_recover)
   prove every at, line in lines { line.has_caught_up_from(lowered[at]) }
+}
+
+// What any number of lowerings can have done since `earlier`.
+spec fn is_lowered_from(lines: [Line], earlier: [Line]) -> Bool {
+  lines.size == earlier.size
+    and lines.sum(line => line.collected) == earlier.sum(line => line.collected)
+    and ever_lapsed(lines) == ever_lapsed(earlier)
+    and total_at(lines, :written_off) == total_at(earlier, :written_off)
+    and total_at(lines, :to_recover) + total_at(lines, :recovered)
+      == total_at(earlier, :to_recover) + total_at(earlier, :recovered)
+    and every at, line in lines { line.is_lowered_from(earlier[at]) }
+    and if every at, line in earlier { lines[at].entitled == line.entitled } {
+      every at, line in earlier { lines[at].lapsed == line.lapsed }
+    }
+}
+
+spec fn Line.is_lowered_from(self, earlier: Line) -> Bool {
+  @month == earlier.month
+    and @collect_by == earlier.collect_by
+    and @credited == earlier.credited
+    and @minimum == earlier.minimum
+    and @entitled <= earlier.entitled
+    and @owed() <= earlier.owed()
+    and @withheld <= earlier.withheld
+    and @lapsed <= earlier.lapsed
+    and (@entitled < earlier.entitled
+      or (@withheld == earlier.withheld and @paid + @lapsed >= earlier.paid + earlier.lapsed))
 }
 
 // Whether the lines differ only in that more has been paid, perhaps of what had lapsed.
@@ -877,8 +880,7 @@ fn Account.credit(edit self, list_month: Month, amount: Amount, first_write_off:
   claim every at, earlier in old @lines {
     if earlier.month == list_month and @lines[at].owed() > earlier.owed() {
       every i, later in old @lines {
-        @lines[i].overpaid.written_off
-            <= max((old self).written_off_before(first_write_off, later), 0)
+        @lines[i].overpaid.written_off == (old self).written_off_before(first_write_off, later)
           or not (list_month <= later.month <= list_month + 3)
       }
     }

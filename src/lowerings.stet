@@ -327,8 +327,8 @@ fn raise_months(
 
 // Whether it's only owed more by what a raise adds beyond the parts of its award that had lapsed.
 spec fn Line.revives_nothing_of(self, earlier: Line, unlapsed: [Unlapsed]) -> Bool {
-  @owed()
-    <= earlier.owed() + max(@entitled - earlier.entitled, 0) - lapsing(unlapsed, earlier, @entitled)
+  had_lapsed = min(unlapsed_below(unlapsed, @month, @entitled), earlier.unlapsed)
+  @owed() <= earlier.owed() + max(@entitled - earlier.entitled - had_lapsed, 0)
 }
 
 spec fn Line.is_raised_from(self, earlier: Line, award: Award) -> Bool {

@@ -16,7 +16,7 @@ data Floor { entitled: Amount, lapsed: Cents = 0 }
 
 // Notes the raise that has been entered since `earlier`. `unlapsed` is as it was before the raise.
 fn note_raise(edit raises: List<Raise>, lines: [Line], earlier: [Line], unlapsed: [Unlapsed]) {
-  keep(edit raises, Raise.of(earlier, at => below(earlier[at].entitled, lines[at])))
+  add_raise(edit raises, Raise.of(earlier, at => raised_from(earlier[at].entitled, lines[at])))
 
   // If it lapsed anything again, what it added beyond that is another raise, which came after.
   lapsed_again = unlapsed.filter(part => part.above < lines[position(lines, part.month)].entitled)
@@ -27,14 +27,14 @@ fn note_raise(edit raises: List<Raise>, lines: [Line], earlier: [Line], unlapsed
     put_back[position(lines, part.month)] = part.above + part.amount
   }
 
-  keep(edit raises, Raise.of(lines, at => below(put_back[at], lines[at])))
+  add_raise(edit raises, Raise.of(lines, at => raised_from(put_back[at], lines[at])))
 }
 
-fn below(amount: Int, line: Line) -> Amount? {
+fn raised_from(amount: Int, line: Line) -> Amount? {
   if amount < line.entitled { amount } else { none }
 }
 
-fn keep(edit raises: List<Raise>, take new: Raise?) {
+fn add_raise(edit raises: List<Raise>, take new: Raise?) {
   raise = new else return
   if raises.last()?.stands_for(raise) != true { raises.push(raise) }
 }
@@ -53,10 +53,12 @@ fn Raise.of(lines: [Line], unraised: fn(Int) -> Amount?) -> Raise? {
   if months.is_empty() { none } else { Raise { months } }
 }
 
+fn Raise.find(self, month: Month) -> Unraised? { @months.get(Int(month - @months[0].month)) }
+
 // Whether taking back this raise does all that taking back the later one would.
 fn Raise.stands_for(self, later: Raise) -> Bool {
   later.months.all(other => {
-    own = @months.get(Int(other.month - @months[0].month)) else return false
+    own = @find(other.month) else return false
     own.lapsed == other.lapsed
       and (own.entitled else max_amount) <= (other.entitled else max_amount)
   })
@@ -69,32 +71,45 @@ fn recent_raise(lines: [Line], awards: [Award], now: Month) -> Raise? {
     try awards.find_last_where(award => not (now - months_to_collect <= award.entered_in() <= now))
   Raise.of(
     lines,
-    at => below(highest_since(awards[..last_older + 1], 0, lines[at].month), lines[at]),
+    at => raised_from(highest_since(awards[..last_older + 1], 0, lines[at].month), lines[at]),
   )
 }
 
-// The steps by which an award lowers months. It takes back one raise at a time, from the latest,
-// and then what was there before them. Each step has a floor for each line.
-fn lowering_steps(lines: [Line], raises: [Raise], award: Award) -> List<List<Floor>> {
-  last = lines.map(line => Floor {
-    entitled: if award.covers(line.month) { award.amount } else { line.entitled },
-  })
+// What the award leaves of a line, as it takes back just this raise.
+fn Raise.floor(self, line: Line, award: Award) -> Floor {
+  claim award.amount_for(line) <= result.entitled <= line.entitled
+    or result.entitled == line.entitled
 
-  var steps = List<List<Floor>>(), entitled = lines.map(line => line.entitled)
+  own = @find(line.month) else return Floor { entitled: line.entitled }
+  lowest = max(own.entitled else line.entitled, award.amount_for(line))
+  Floor { entitled: min(line.entitled, lowest), lapsed: own.lapsed }
+}
+
+// Lowers the months that the award takes from. It takes back one raise at a time, from the latest,
+// and then what was there before them.
+fn lower_in_steps(
+  edit lines: List<Line>,
+  edit freed: List<Freed>,
+  edit unlapsed: List<Unlapsed>,
+  raises: [Raise],
+  award: Award,
+  now: Month,
+) {
+  proved require is_balanced(lines)
+  proved require every line in lines { line.entitled >= award.amount_for(line) }
+
+  claim is_balanced(lines) and is_lowered_from(lines, old lines)
+  claim every at, line in old lines { lines[at].entitled == award.amount_for(line) }
+
   for raise in reverse raises {
-    before = copy entitled
-    var floors = entitled.map(amount => Floor { entitled: amount })
-    for month in raise.months {
-      at = position(lines, month.month)
-      if month.entitled is some(amount) {
-        entitled[at] = min(entitled[at], max(amount, last[at].entitled))
-      }
+    invariant is_balanced(lines) and is_lowered_from(lines, old lines)
+    invariant every at, line in old lines { lines[at].entitled >= award.amount_for(line) }
 
-      floors[at] = Floor { entitled: entitled[at], lapsed: month.lapsed }
-    }
-
-    if entitled != before { steps.push(floors) }
+    floors = lines.map(line => raise.floor(line, award))
+    if floors.sum(floor => floor.entitled) == lines.sum(line => line.entitled) { continue }
+    lower_months(edit lines, edit freed, edit unlapsed, floors, now)
   }
 
-  steps + [last]
+  floors = lines.map(line => Floor { entitled: award.amount_for(line) })
+  lower_months(edit lines, edit freed, edit unlapsed, floors, now)
 }

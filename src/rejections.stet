@@ -7,6 +7,8 @@ fn Line.handed(self) -> Int { max(@collected - @credited, 0) }
 
 fn Line.to_repay(self) -> Int { @overpaid.undecided + @overpaid.to_recover }
 
+fn Line.unhanded(self) -> Int { @to_repay() - @handed() }
+
 // Makes up for a payment from a list of that month that didn't reach the beneficiary.
 // `first_write_off` is the number of the first write-off since it was charged.
 pub fn Account.reject(edit self, list_month: Month, amount: Amount, first_write_off: Size) {
@@ -43,7 +45,7 @@ fn Account.cancel_unhanded(edit self, unlowered: [Line]) {
 
   claim @lines.sum(line => line.collected) == (old @lines).sum(line => line.collected)
   claim @lines.sum(line => line.credited) == (old @lines).sum(line => line.credited)
-  claim ever_lapsed(@lines) == ever_lapsed(old @lines) and has_paid_credits(@lines, old @lines)
+  claim has_paid_credits(@lines, old @lines)
 
   proof spare_adds_up(@lines)
   earlier = copy @lines
@@ -63,7 +65,15 @@ fn Account.cancel_unhanded(edit self, unlowered: [Line]) {
     amount: left_to_repay(uncancelled, line.month) - left_to_repay(@freed, line.month),
   })
 
+  spec paid = @lines
   move_unlapsed(edit @lines, earlier, given_back + cancelled)
+  prove is_balanced(@lines) and has_paid_credits(@lines, earlier)
+  prove @lines.sum(line => line.unhanded()) == paid.sum(line => line.unhanded())
+  prove @lines.sum(line => line.collected) == earlier.sum(line => line.collected)
+  prove total_at(@lines, :undecided) <= total_at(earlier, :undecided)
+  prove total_at(@lines, :to_recover) <= total_at(earlier, :to_recover)
+  prove total_at(@lines, :recovered) == total_at(earlier, :recovered)
+  prove total_at(@lines, :written_off) == total_at(earlier, :written_off)
   note_passed_on(edit @unlapsed, @lines, @freed)
   proof spare_adds_up(@lines)
   @undecided = @lines.sum(line => line.overpaid.undecided)
@@ -72,14 +82,16 @@ fn Account.cancel_unhanded(edit self, unlowered: [Line]) {
 
 // Whether the lines differ only in that what was to repay has paid credits, perhaps lapsed ones.
 spec fn has_paid_credits(lines: [Line], earlier: [Line]) -> Bool {
-  lines.size == earlier.size and every at, line in lines {
-    other = earlier[at]
-    line.has_caught_up_from(other)
-      and other.paid <= line.paid <= max(other.paid, other.credited)
-      and line.overpaid.is_left_of(other.overpaid)
-      and line.overpaid.undecided <= other.overpaid.undecided
-      and line.overpaid.written_off == other.overpaid.written_off
-  }
+  ever_lapsed(lines) == ever_lapsed(earlier)
+    and lines.size == earlier.size
+    and every at, line in lines {
+      other = earlier[at]
+      line.has_caught_up_from(other)
+        and other.paid <= line.paid <= max(other.paid, other.credited)
+        and line.overpaid.is_left_of(other.overpaid)
+        and line.overpaid.undecided <= other.overpaid.undecided
+        and line.overpaid.written_off == other.overpaid.written_off
+    }
 }
 
 // What's to recover of one month's lists beyond what they handed over is their own rejected money.
@@ -99,22 +111,61 @@ fn pay_own_credits(edit lines: List<Line>) {
 fn pay_other_credits(edit lines: List<Line>) {
   proved require is_balanced(lines)
   claim is_balanced(lines) and has_paid_credits(lines, old lines)
-  claim lines.sum(line => line.to_repay() - line.handed()) <= 0
+  claim lines.sum(line => line.unhanded()) <= 0
 
-  var excess = lines.sum(line => line.to_repay() - line.handed())
+  var excess = lines.sum(line => line.unhanded())
   for at in 0..lines.size {
+    invariant is_balanced(lines) and has_paid_credits(lines, old lines)
+    invariant excess == lines.sum(line => line.unhanded())
+    invariant excess <= 0 or every i in 0..at { lines[i].paid >= lines[i].credited }
+
     for list in reverse 0..lines.size {
+      invariant is_balanced(lines) and has_paid_credits(lines, old lines)
+      invariant excess == lines.sum(line => line.unhanded())
+      invariant excess <= 0 or every i in 0..at { lines[i].paid >= lines[i].credited }
+      invariant excess <= 0
+        or lines[at].paid >= lines[at].credited
+        or every i in list..lines.size { lines[i].to_repay() == 0 }
+
       if excess <= 0 { return }
+      if lines[at].paid >= lines[at].credited { break }
+      proof rejected_money_is_spare(lines, list, at)
       excess -= pay_credit(edit lines, list, at, excess)
     }
+  }
+
+  prove excess <= 0 or lines.sum(line => line.spare() + line.unhanded()) <= 0
+}
+
+// Why an older list's overpayment can pay a later month's credit: the excess is later lists'
+// rejected money, which is paying older months.
+proof fn rejected_money_is_spare(lines: [Line], list: Int, at: Int) {
+  require lines.sum(line => line.spare()) == 0 and 0 <= list < lines.size and 0 <= at < lines.size
+  require every i in 0..at { lines[i].paid >= lines[i].credited }
+  require every i in list + 1..lines.size { lines[i].to_repay() == 0 }
+  claim every from in list + 1..at + 1 {
+    lines[from..].sum(line => line.spare()) >= lines.sum(line => line.unhanded())
+  } by {
+    prove lines[from..].sum(line => line.unhanded()) <= 0
+    prove lines[..from].sum(line => line.spare() + line.unhanded()) <= 0
   }
 }
 
 // Pays up to `limit` of the credit at `at` with what's to repay at `list`, and returns how much.
 fn pay_credit(edit lines: List<Line>, list: Int, at: Int, limit: Cents) -> Cents {
+  proved require is_balanced(lines) and 0 <= list < lines.size and 0 <= at < lines.size
+  proved require every from in list + 1..at + 1 { limit <= lines[from..].sum(line => line.spare()) }
+
+  claim is_balanced(lines) and has_paid_credits(lines, old lines)
+  claim lines.sum(line => line.unhanded()) == (old lines).sum(line => line.unhanded()) - result
+  claim result == limit or lines[at].paid >= lines[at].credited or lines[list].to_repay() == 0
+
+  spec before = lines
   most = min(limit, max(lines[at].credited - lines[at].paid, 0))
   undecided = lines[list].overpaid.draw(:undecided, most)
   amount = undecided + lines[list].overpaid.draw(:to_recover, most - undecided)
+  proof one_line_changes_spare(before, lines, list)
+  spec between = lines
   line = lines[at]
   unlapsed = max(amount - line.owed(), 0)
   lines[at] = Line {
@@ -124,6 +175,7 @@ fn pay_credit(edit lines: List<Line>, list: Int, at: Int, limit: Cents) -> Cents
     unlapsed: line.unlapsed + unlapsed,
   }
 
+  proof one_line_changes_spare(between, lines, at)
   amount
 }
 
@@ -131,6 +183,10 @@ fn pay_credit(edit lines: List<Line>, list: Int, at: Int, limit: Cents) -> Cents
 // it lapses again when those are put back.
 fn move_unlapsed(edit lines: List<Line>, earlier: [Line], take given_up: List<Share>) {
   claim ever_lapsed(lines) == ever_lapsed(old lines) and lines.size == (old lines).size
+  claim every at in 0..=lines.size {
+    lines[at..].sum(line => line.spare()) == (old lines)[at..].sum(line => line.spare())
+  }
+
   claim every at, line in lines { line == Line { ..(old lines)[at], unlapsed: line.unlapsed } }
 
   for at in 0..lines.size {

@@ -7,8 +7,24 @@ pub data Unlapsed { month: Month, above: Cents, amount: Cents }
 
 fn Unlapsed.reached_by(self, entitled: Amount) -> Cents { min(max(entitled - @above, 0), @amount) }
 
+// How much of what was taken off a month's award, up to that amount, had lapsed.
+spec fn unlapsed_below(unlapsed: [Unlapsed], month: Month, entitled: Int) -> Int {
+  claim result >= 0
+
+  unlapsed.sum(part => if part.month == month {
+    min(max(entitled - part.above, 0), part.amount)
+  } else {
+    0
+  })
+}
+
 // How much lapses again if that month is raised to `entitled`.
 fn lapsing(unlapsed: [Unlapsed], line: Line, entitled: Amount) -> Cents {
+  claim result == min(
+    min(unlapsed_below(unlapsed, line.month, entitled), line.unlapsed),
+    max(entitled - line.entitled, 0),
+  )
+
   reached =
     unlapsed.sum(part => if part.month == line.month { part.reached_by(entitled) } else { 0 })
   min(min(reached, line.unlapsed), max(entitled - line.entitled, 0))
@@ -63,6 +79,10 @@ fn note_older_unlapsed(
   freed: [Freed],
   awards: [Award],
 ) {
+  claim every month: Month, entitled: Int {
+    unlapsed_below(unlapsed, month, entitled) >= unlapsed_below(old unlapsed, month, entitled)
+  }
+
   note_the_rest(edit unlapsed, lines, line => {
     given_up = freed.sum(money => if money.month == line.month { money.amount } else { 0 })
     in_time = awards.count(award => award.entered_in() <= line.month + months_to_collect)
@@ -78,6 +98,10 @@ fn note_older_unlapsed(
 
 // Notes whatever it doesn't have yet of each line's `unlapsed`.
 fn note_the_rest(edit unlapsed: List<Unlapsed>, lines: [Line], above: fn(Line) -> Int) {
+  claim every month: Month, entitled: Int {
+    unlapsed_below(unlapsed, month, entitled) >= unlapsed_below(old unlapsed, month, entitled)
+  }
+
   var missing = lines.map(line => line.unlapsed)
   for part in unlapsed { missing[position(lines, part.month)] -= part.amount }
   for at, line in lines {
