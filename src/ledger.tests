@@ -702,3 +702,16 @@ test "an instalment isn't asked for again if its refund went to a payment that w
   _ = account.add_award(award(11, 11, 0))
   expect account.undecided == 0 and account.to_recover == 0
 }
+
+test "a raise that's taken back doesn't ask for a written-off payment that has been rejected" {
+  var account = account_in(10)
+  _ = account.pay(10, 1000)
+  _ = account.add_award(award(10, none, 0))
+  account.write_off()
+  _ = account.pay(10, 1000)
+  for first_write_off in [1, 2] { account.reject(10, 1000, first_write_off) }
+  account.advance_to(14, minimum)
+  account.lapse([])
+  for amount in [1000, 0] { _ = account.add_award(award(10, none, amount)) }
+  expect account.standing() == (0, 0, 0)
+}

@@ -101,14 +101,24 @@ test "a raise that's taken back leaves lapsed what had lapsed, whatever came bef
   _ = after.pay(after.current_month(), collected * 3000)
   pass_months(edit after, months)
   _ = after.add_award(span.award(level + kept))
-  for at, line in before.lines { expect after.lines[at].lapsed >= line.lapsed }
+
+  // She can't be asked for more than she was handed, so beyond that a lapsed credit is cancelled.
+  is_asked_for_all = to_repay(after) == after.collected() - after.credited()
+  for at, line in before.lines {
+    cancellable = if is_asked_for_all { max(line.credited - line.paid, 0) } else { 0 }
+    expect after.lines[at].lapsed >= line.lapsed - cancellable
+  }
 
   // All that she collected meanwhile has paid a month or is to repay. But a lowering takes what's
   // owed before what has lapsed again, even if it's owed for a rejected payment.
   if months > 0 or kept > 0 { return }
+  expect after.owed() <= before.owed()
   if before.lines.any(line => line.credited > 0 and line.owed() > 0) { return }
   expect net_owed(after) - after.written_off
-    == net_owed(before) - before.written_off - collected * 3000
+    == net_owed(before)
+      - before.written_off
+      - collected * 3000
+      + max(lapsed(before) - lapsed(after), 0)
 }
 
 test "no lowering asks for more than she was handed, whatever came before" (rounds: Rounds) {
