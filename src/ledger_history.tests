@@ -129,3 +129,23 @@ test "no lowering asks for more than she was handed, whatever came before" (roun
   _ = account.add_award(span.award(each(0, 500)))
   expect to_repay(account) <= account.collected() - account.credited()
 }
+
+test "a month that's put back and stopped again keeps its credit paid, after it gave back an instalment" {
+  quiet = Round { months: 0, collected: 1, award: none, rejected: 0, decision: :leave }
+  var account = account_after([
+    Round { ..quiet, collected: 3, rejected: none, decision: :recover },
+    Round { ..quiet, months: 2 },
+    Round {
+      ..quiet,
+      months: 4,
+      award: (Span { from: 0, more_months: none }, 0),
+      decision: :write_off,
+    },
+  ])
+
+  for amount in [2000, 0] {
+    _ = account.add_award(Span { from: 3, more_months: 0 }.award(amount))
+  }
+
+  expect lapsed(account) == 0 and to_repay(account) == 0
+}

@@ -21,13 +21,11 @@ fn note_raise(edit raises: List<Raise>, lines: [Line], earlier: [Line], unlapsed
   // If it lapsed anything again, what it added beyond that is another raise, which came after.
   lapsed_again = unlapsed.filter(part => part.above < lines[position(lines, part.month)].entitled)
   if lapsed_again.is_empty() { return }
-  var put_back =
-    List.filled_by(lines.size, at => lines[at].entitled - (lines[at].owed() - earlier[at].owed()))
-  for part in lapsed_again.sorted_by(each => each.above) {
-    put_back[position(lines, part.month)] = part.above + part.amount
-  }
-
-  add_raise(edit raises, Raise.of(lines, at => raised_from(put_back[at], lines[at])))
+  add_raise(edit raises, Raise.of(lines, at => {
+    line = lines[at]
+    newly_owed = line.owed() - earlier[at].owed()
+    raised_from(top_of(lapsed_again, line.month) else (line.entitled - newly_owed), line)
+  }))
 }
 
 fn raised_from(amount: Int, line: Line) -> Amount? {

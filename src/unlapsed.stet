@@ -30,6 +30,16 @@ fn lapsing(unlapsed: [Unlapsed], line: Line, entitled: Amount) -> Cents {
   min(min(reached, line.unlapsed), max(entitled - line.entitled, 0))
 }
 
+// The award at which all of that month's parts have lapsed again, if it has any. They may overlap.
+fn top_of(unlapsed: [Unlapsed], month: Month) -> Int? {
+  var top: Int? = none
+  for part in unlapsed.filter(each => each.month == month).sorted_by(each => each.above) {
+    top = max(top else 0, part.above) + part.amount
+  }
+
+  top
+}
+
 // Notes what months have added to their `unlapsed` since `earlier`. It lies above the rest of the
 // money that they gave up. `lowered` has the lines as they were before any of that was passed on.
 fn note_unlapsed(edit unlapsed: List<Unlapsed>, lines: [Line], earlier: [Line], lowered: [Line]) {
