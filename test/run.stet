@@ -35,7 +35,7 @@ data Conflicts is Json { items: List<Conflict> }
 data Bag is Json { kind: Text, bag: Text, amount: Int }
 data Balance is Json { status: Text, paid: Int, short: Int? }
 data Balances is Json { items: List<Balance> }
-data Statement is Json { awaiting: List<Text>, collected: Int }
+data Statement is Json { awaiting: List<Text>, collected: Int, owed: Int }
 
 fn check(holds: Bool, what: Str) {
   if not holds { panic("this isn't so: {what}") }
@@ -138,7 +138,7 @@ fn return_nothing(staff: web.Client, list: PayList) {
 }
 
 // The list is just the largest payment short, which comes late and mistyped. Assigning it settles
-// the list.
+// the list. It's then uploaded with the right id, and rejected.
 fn assign_late_payment(staff: web.Client, point: web.Client, list: PayList, beneficiary: Str) {
   check(record_bag(staff, list, "returned", 0, 0).short == max_payment, "one payment is missing")
   paid = Paid {
@@ -158,6 +158,16 @@ fn assign_late_payment(staff: web.Client, point: web.Client, list: PayList, bene
   statement = staff.get_json<Statement>("/beneficiaries/{beneficiary}/statement")
   check(statement.collected == 2 * months * grant + max_payment, "it's charged to that person")
   check(statement.awaiting.is_empty(), "the list is settled")
+
+  corrected =
+    json.encode(Upload { payments: List.filled(batch_size, Paid { ..paid, beneficiary }) })
+  again = point.post_json<Uploaded>("/lists/{list.id}/payments", corrected)
+  check(again.payments.all(each => each.outcome == "duplicate"), "a corrected slip is the same one")
+
+  queried = staff.post_json<Made>("/payments/{uploaded.payments[0].payment}/query", "\{}")
+  _ = staff.post_json<Made>("/conflicts/{queried.id}/decision", `{"action":"reject"}`)
+  rejected = staff.get_json<Statement>("/beneficiaries/{beneficiary}/statement")
+  check(rejected.owed == 0, "a rejected overpayment isn't owed")
 }
 
 fn report(point: web.Client, list: PayList) {
