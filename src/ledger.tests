@@ -715,3 +715,19 @@ test "a raise that's taken back doesn't ask for a written-off payment that has b
   for amount in [1000, 0] { _ = account.add_award(award(10, none, amount)) }
   expect account.standing() == (0, 0, 0)
 }
+
+test "an award that changes nothing cancels no recovery that's within what she was handed" {
+  var account = account_in(11)
+  _ = account.pay(11, 500)
+  account.reject(11, 500, 1)
+  account.advance_to(15, minimum)
+  account.lapse([])
+  _ = account.add_award(award(10, none, 1500))
+  _ = account.add_award(award(10, 10, 0))
+  _ = account.pay(15, 500)
+  _ = account.add_award(award(11, none, 500))
+  account.recover_over(1)
+  before = account.standing()
+  _ = account.add_award(award(11, none, 500))
+  expect account.to_recover == 500 and account.standing() == before
+}

@@ -110,10 +110,13 @@ test "a raise that's taken back leaves lapsed what had lapsed, whatever came bef
   }
 
   // All that she collected meanwhile has paid a month or is to repay. But a lowering takes what's
-  // owed before what has lapsed again, even if it's owed for a rejected payment.
+  // owed before what has lapsed again, even if it was owed before the raise.
   if months > 0 or kept > 0 { return }
   expect after.owed() <= before.owed()
-  if before.lines.any(line => line.credited > 0 and line.owed() > 0) { return }
+  if before.lines.any(line => line.month + 3 < before.current_month() and line.owed() > 0) {
+    return
+  }
+
   expect net_owed(after) - after.written_off
     == net_owed(before)
       - before.written_off
@@ -148,4 +151,36 @@ test "a month that's put back and stopped again keeps its credit paid, after it 
   }
 
   expect lapsed(account) == 0 and to_repay(account) == 0
+}
+
+test "a credit that an instalment paid lapses again, though more of that recovery is left" {
+  quiet = Round { months: 0, collected: 1, award: none, rejected: none, decision: :recover }
+  var account = account_after([
+    Round { ..quiet, collected: 2 },
+    Round { ..quiet, months: 1, collected: 0, award: (Span { from: 0, more_months: 2 }, 0) },
+    Round { ..quiet, months: 2, rejected: 0 },
+    quiet,
+  ])
+
+  pass_months(edit account, 4)
+  for amount in [0, 2000] {
+    _ = account.add_award(Span { from: 3, more_months: none }.award(amount))
+  }
+
+  expect lapsed(account) == 2000
+}
+
+test "a credit that an instalment paid lapses again, though its month has an older debt" {
+  quiet = Round { months: 0, collected: 0, award: none, rejected: none, decision: :recover }
+  var account = account_after([
+    Round { ..quiet, collected: 4 },
+    Round { ..quiet, months: 2, collected: 1, rejected: 0 },
+    Round { ..quiet, months: 4, award: (Span { from: 0, more_months: none }, 1) },
+  ])
+
+  for amount in [0, 1000] {
+    _ = account.add_award(Span { from: 1, more_months: none }.award(amount))
+  }
+
+  expect lapsed(account) == 3500
 }

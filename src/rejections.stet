@@ -49,7 +49,7 @@ fn Account.cancel_unhanded(edit self, unlowered: [Line]) {
 
   proof spare_adds_up(@lines)
   earlier = copy @lines
-  pay_own_credits(edit @lines)
+  pay_own_credits(edit @lines, unlowered)
   pay_other_credits(edit @lines)
   if @lines == earlier { return }
 
@@ -74,7 +74,8 @@ fn Account.cancel_unhanded(edit self, unlowered: [Line]) {
   prove total_at(@lines, :to_recover) <= total_at(earlier, :to_recover)
   prove total_at(@lines, :recovered) == total_at(earlier, :recovered)
   prove total_at(@lines, :written_off) == total_at(earlier, :written_off)
-  note_passed_on(edit @unlapsed, @lines, @freed)
+  note_out_of_reach(edit @freed, @lines, earlier)
+  note_passed_on(edit @unlapsed, @lines, @freed, unlowered)
   proof spare_adds_up(@lines)
   @undecided = @lines.sum(line => line.overpaid.undecided)
   @to_recover = @lines.sum(line => line.overpaid.to_recover)
@@ -94,15 +95,17 @@ spec fn has_paid_credits(lines: [Line], earlier: [Line]) -> Bool {
     }
 }
 
-// What's to recover of one month's lists beyond what they handed over is their own rejected money.
-fn pay_own_credits(edit lines: List<Line>) {
+// If an instalment that's given back leaves more to recover of one month's lists than they handed
+// over, that's their own rejected money.
+fn pay_own_credits(edit lines: List<Line>, unlowered: [Line]) {
   proved require is_balanced(lines)
   claim is_balanced(lines) and has_paid_credits(lines, old lines)
 
   for at in 0..lines.size {
     invariant is_balanced(lines) and has_paid_credits(lines, old lines)
 
-    excess = lines[at].overpaid.to_recover - lines[at].handed()
+    excess =
+      lines[at].overpaid.to_recover - max(lines[at].handed(), unlowered[at].overpaid.to_recover)
     if excess > 0 { _ = pay_credit(edit lines, at, at, excess) }
   }
 }

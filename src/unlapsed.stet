@@ -65,13 +65,15 @@ fn note_lapsed_again(edit unlapsed: List<Unlapsed>, lines: [Line], freed: [Freed
   }
 
   unlapsed.retain(part => part.amount > 0)
-  note_passed_on(edit unlapsed, lines, freed)
+  note_passed_on(edit unlapsed, lines, freed, unlowered: lines)
 }
 
 // Where a month's overpayment has paid what would be lapsed, that lapses with this month, once a
-// raise has made good what's still to repay.
-fn note_passed_on(edit unlapsed: List<Unlapsed>, lines: [Line], freed: [Freed]) {
-  note_the_rest(edit unlapsed, lines, line => line.entitled + left_to_repay(freed, line.month))
+// raise has made good what's still to repay, or has put it back as it is in `unlowered`.
+fn note_passed_on(edit unlapsed: List<Unlapsed>, lines: [Line], freed: [Freed], unlowered: [Line]) {
+  note_the_rest(edit unlapsed, lines, line => {
+    (left_to_repay(freed, line.month), unlowered[position(unlowered, line.month)].entitled)
+  })
 }
 
 fn left_to_repay(freed: [Freed], month: Month) -> Int {
@@ -96,18 +98,14 @@ fn note_older_unlapsed(
   note_the_rest(edit unlapsed, lines, line => {
     given_up = freed.sum(money => if money.month == line.month { money.amount } else { 0 })
     in_time = awards.count(award => award.entered_in() <= line.month + months_to_collect)
-    taken_since = highest_since(awards, in_time, line.month) - line.entitled
-    line.entitled
-      + if taken_since < line.unlapsed {
-        given_up
-      } else {
-        min(given_up, taken_since - line.unlapsed)
-      }
+    (given_up, highest_since(awards, in_time, line.month))
   })
 }
 
-// Notes whatever it doesn't have yet of each line's `unlapsed`.
-fn note_the_rest(edit unlapsed: List<Unlapsed>, lines: [Line], above: fn(Line) -> Int) {
+// Notes whatever it doesn't have yet of each line's `unlapsed`. `bounds` gives how much a raise
+// makes good before it, and the award that it was taken from. If that has room, it all lapses by
+// then.
+fn note_the_rest(edit unlapsed: List<Unlapsed>, lines: [Line], bounds: fn(Line) -> (Int, Amount)) {
   claim every month: Month, entitled: Int {
     unlapsed_below(unlapsed, month, entitled) >= unlapsed_below(old unlapsed, month, entitled)
   }
@@ -116,6 +114,9 @@ fn note_the_rest(edit unlapsed: List<Unlapsed>, lines: [Line], above: fn(Line) -
   for part in unlapsed { missing[position(lines, part.month)] -= part.amount }
   for at, line in lines {
     if missing[at] == 0 { continue }
-    unlapsed.push(Unlapsed { month: line.month, above: above(line), amount: missing[at] })
+    (made_good, taken_from) = bounds(line)
+    room = taken_from - line.entitled - missing[at]
+    above = line.entitled + if room < 0 { made_good } else { min(made_good, room) }
+    unlapsed.push(Unlapsed { month: line.month, above, amount: missing[at] })
   }
 }
