@@ -468,6 +468,7 @@ fn Account.apply(edit self, award: Award) {
 
   (earlier, now) = (copy @lines, @current_month())
   proof spare_adds_up(@lines)
+  note_paid_since(edit @raises, @lines)
   raises = if recent_raise(@lines, @awards, now) is some(raise) {
     [raise] + @raises
   } else {

@@ -184,3 +184,20 @@ test "a credit that an instalment paid lapses again, though its month has an old
 
   expect lapsed(account) == 3500
 }
+
+test "an old raise keeps nothing lapsed that has been paid since" {
+  quiet = Round { months: 0, collected: 0, award: none, rejected: none, decision: :recover }
+  all_months = Span { from: 0, more_months: none }
+  var account = account_after([
+    Round { ..quiet, months: 1, collected: 1, rejected: 0 },
+    Round { ..quiet, months: 4, award: (Span { ..all_months, from: 2 }, 0) },
+    Round { ..quiet, collected: 1, award: (all_months, 1) },
+    Round { ..quiet, award: (all_months, 0), decision: :write_off },
+  ])
+
+  for amount in [2000, 0] {
+    _ = account.add_award(Span { ..all_months, from: 1 }.award(amount))
+  }
+
+  expect lapsed(account) == 0 and to_repay(account) == 0
+}

@@ -37,6 +37,18 @@ fn add_raise(edit raises: List<Raise>, take new: Raise?) {
   if raises.last()?.stands_for(raise) != true { raises.push(raise) }
 }
 
+// Where freed money has paid what had lapsed before a raise, there's that much less to leave
+// lapsed.
+fn note_paid_since(edit raises: List<Raise>, lines: [Line]) {
+  for edit raise in raises {
+    for edit month in raise.months {
+      line = lines[position(lines, month.month)]
+      lowered_by = max((month.entitled else max_amount) - line.entitled, 0)
+      month.lapsed = min(month.lapsed, line.lapsed + min(line.unlapsed, lowered_by))
+    }
+  }
+}
+
 // `unraised` gives what the line at each position was raised from. The result is none if taking the
 // raise back couldn't touch anything that has lapsed.
 fn Raise.of(lines: [Line], unraised: fn(Int) -> Amount?) -> Raise? {
