@@ -42,6 +42,22 @@ it paid shows as a surplus.
 Take one before upgrading from a build that couldn't assign payments too, since it won't start once
 one has been assigned. The payments to unknown beneficiaries that it left open can be assigned.
 
+Take one too before upgrading from a build that didn't record raises or number its write-offs. Its data
+opens with the same amounts, so **what it got wrong stays wrong.** Reject one of any slip that it charged
+twice. If it asked someone to repay more than she was handed, entering her award again cancels the
+excess. Its data doesn't always say enough for today's rules, and then the answer is that build's:
+
+- Taking back its raise leaves lapsed what had lapsed only if the raise was entered this month or in the
+  three before, and only for what went beyond any older award. Otherwise what she collected may pay what
+  had lapsed, and be offered again.
+- If it lowered a month twice after the three months to collect it, putting back the second lowering
+  may undo the first, and make owed what had lapsed. Putting back any lowering of its own may cancel
+  an earlier one's write-off, in place of what she was owed.
+- If it made a write-off after a payment's upload, rejecting that payment may cancel its earlier
+  write-offs too.
+- If it took an upload of back pay after a stop, and that's written off, the back pay is owed again when
+  the grant is put back.
+
 This enters a pensioner, and pays her month from a list:
 
 ```sh
@@ -121,6 +137,53 @@ A list is `unreported`, and then `uncounted` until it has a returned bag, even o
 the cash was recorded before the report, none of the list's people's months lapse until it's first
 `settled`. Their statements show its pay point in `awaiting`.
 
+## Wrong answers that are still known
+
+Check her statement after any of these. REVIEWS.md has the inputs for most.
+
+**She may be paid twice.**
+
+- An older payment is written off, a later month that she collected is stopped, the older payment is
+  rejected, and the month is put back. That month is offered again.
+- One extra payment is written off, and another is then overpaid. If both are rejected, the older one
+  first, the newer one's amount is owed and the write-off stands. **Reject the newer one first.**
+- A rejected payment is owed again if its overpayment was written off as that of a list from more than
+  three months later.
+- A late upload's overpayment is written off, and a lowered award is put back. The month may be owed again
+  if a list from after the lowering paid too, or if the award was lowered or put back in parts.
+- A raise puts held months back on the lists, even once it's taken back, though an offline pay point
+  may have paid them.
+- After a rejection or an instalment, a raise that's stopped before it's corrected can leave a little
+  less lapsed than before, and as much more paid or owed. Rarely, so can a stop after a late upload.
+
+**She may lose what's hers, or be asked for it.**
+
+- A payment can't pay a month that lapsed before it was assigned, or while she wasn't on its list.
+- If her month was stolen and she later collected another twice, rejecting the theft takes back that
+  write-off, and gives her nothing.
+- A raise is corrected after a list's issue, and a double collection from that list is written off.
+  That counts as the correction's doing, so it pays a later raise's back pay.
+- After an earlier lowering was written off, a stop that's put back can still cancel that write-off in
+  place of what she was owed, where the stop moved money between months or took a rejected payment's
+  credit.
+- An old month is owed something, and a mistyped raise lapses again what an earlier lowering took from it.
+  Taking the raise back takes what was owed, and leaves that lapsed.
+- Rejected money that paid a raise can be asked for when the raise is taken back, up to what her other
+  payments come to.
+- The minimum doesn't limit what a new award cancels of an overpayment, so she may get nothing that month.
+- Any pay point can charge a payment to her, and she's short until it's rejected.
+
+**A decision or a record may be lost.**
+
+- If one lowering is being recovered and a later one was written off, putting back the later one cancels
+  the recovery. A mistyped raise that cancels a write-off sends it to a supervisor again.
+- With data from a build that didn't record the minimum, a rejection may cancel an older write-off, and
+  leave its own payment to be recovered.
+- Two real payments count once if they have the same pay point, receipt, person, collector, day and amount.
+- A double collection that's assigned after its list's report has the reason `more_than_due`.
+- A list with 200 sent bags can't be given a returned one, so it holds its people's months for good.
+- After a kill, a journal that has been cut short opens without the payments that were cut.
+
 ## What's proved, and what's tested
 
 ### Proved
@@ -130,9 +193,10 @@ says "no route" is proved of the whole service. The others are proved of the cod
 and it's only tested that a route gives that code what was asked for and saves its answer. Telling
 who is calling is only tested too. The numbers are those of the rules in NOTES.md.
 
-- **Payments (1, 2).** Recording a payment never refuses it, leaves that very payment stored, and adds
-  just its amount to the beneficiary's account, if there's such a person. If it was there already,
-  nothing changes. No route removes a payment or alters what was uploaded. It can only be accepted,
+- **Payments (1, 2, 15).** Recording a payment never refuses it, leaves that very payment stored, and adds
+  just its amount to the beneficiary's account, if there's such a person. If it was there already, as it
+  was typed or as an assignment corrected it, nothing changes.
+  No route removes a payment or alters what was uploaded. It can only be accepted,
   rejected or assigned.
 - **The minimum (3).** Each month gets the minimum that's recorded for its start, and keeps it.
   Instalments never cut the month's grant below that, even if its award is lowered afterward. No route
@@ -144,10 +208,12 @@ who is calling is only tested too. The numbers are those of the rules in NOTES.m
   settled if it was sent cash before its report. No route redates a list or undoes a report. Who goes
   on a list, and that they do come off it, are only tested.
 - **Every cent (5).** In every account, the money collected equals what paid a month plus what was
-  overpaid, so no more is recovered than was overpaid. That money includes rejected payments, and
-  **someone can be asked to repay one that they never had** (REVIEWS.md, bug 2). As a payment arrives,
-  it goes to the oldest months that can be collected, and none of it is an overpayment while a month
-  on its list is still owed. Where its money goes when an award is lowered afterward is only tested.
+  overpaid, so no more is recovered than was overpaid. That money includes rejected payments. As a
+  payment arrives, it goes to the oldest months that can be collected, and none of it is an overpayment
+  while a month on its list is still owed. Where its money goes when an award is lowered afterward is
+  only tested.
+- **Repaying (16).** After any award or rejection, what's undecided and what's to recover come to no more
+  than each month's lists paid her, less what was rejected of that.
 - **Later months (6).** A month is paid only by money from lists of that month or later, and never by
   money that still counts as overpaid, decided or not. A payment reaches a later month only if a later
   list had paid its own month or an older one. It's charged to its list's month, and credited to that
@@ -159,8 +225,9 @@ who is calling is only tested too. The numbers are those of the rules in NOTES.m
   except for up to what a supervisor credits to that account, or with a new award, for up to what's put
   down to lowered awards.
 - **Rejections.** Crediting a rejected payment adds just that amount to what's owed, or takes it off
-  what's to repay or was written off. Its month is owed more only once nothing is left written off of
-  that month's lists, or the next three months'.
+  what's to repay or was written off. It leaves alone the write-offs that are recorded as coming before
+  the payment. Its month is owed more only once nothing is left of the later ones of that month's lists,
+  or the next three months'. Keeping that record is only tested.
 - **Back pay (7).** Each month is entitled to the last award entered that covers it. Back pay is
   exactly what a new award adds to earlier months, less what lapses again. All of it is owed, unless
   it cancels an overpayment, and a month that's owed more can be collected for three more months.
@@ -168,10 +235,10 @@ who is calling is only tested too. The numbers are those of the rules in NOTES.m
   is undecided or still to be recovered. Which months an award covers is only tested.
 - **Queries (8).** A supervisor's query changes nothing but the conflicts, and is refused just when
   the payment is unknown or rejected.
-- **Putting an award back (9)** must never make owed what had lapsed, or what was handed over and kept.
-  Only the part on lapsing is proved, and only where no lowering has taken paid money from any of that
-  person's months, or all of it has since been made good. The rest is only tested, including which
-  overpayments are put down to a lowering, and **it's known to fail** (REVIEWS.md, bugs 1, 3 and 4).
+- **Putting an award back (9).** All that an award takes off the lapsed total is kept to lapse again. A
+  raise makes owed none of what's recorded as having lapsed from the part that it puts back. Each step of
+  a lowering leaves lapsed what it's told to, so far as the month has room. Keeping those records, and
+  so the rule as a whole, is only tested, and **it has known exceptions** (above).
 - **Bags (10).** A new bag adds just its amount to the list's `sent` or `returned`, a recount adds just
   the change, and a repeat changes nothing. A new bag or a recount is taken just while the list has
   fewer than 200 entries.
@@ -186,11 +253,12 @@ who is calling is only tested too. The numbers are those of the rules in NOTES.m
   the mark keeps it out of `paid` is only tested.
 - **Cash and accounts (12).** Saving a list with its bags, or deciding its difference, changes no saved
   account or payment. That a statement then changes only by held months lapsing is only tested.
-- **Assignments (13, 14).** No route assigns a payment unless a supervisor calls it and the payment is
+- **Assignments (13, 14, 15).** No route assigns a payment unless a supervisor calls it and the payment is
   marked as charged to nobody. That the mark is right is checked on every change. Assigning saves it as
   that person's and as accepted, adds just its amount to their account, as a payment from its list's
-  month, and changes no other account. Refusing it on other conflicts, and that it opens no query, are
-  only tested.
+  month, and changes no other account. It's refused, and changes nothing, just if nobody has that id or
+  an unrejected payment of theirs is found with that slip. Finding those, refusing it on other conflicts,
+  and that it opens no query, are only tested.
 - **Upgrading** an older account never panics, and changes none of its months' amounts or its totals.
 
 ### Checked on every change
@@ -200,6 +268,9 @@ A change that fails one of these is refused. They aren't proved.
 - An account's total matches its payments, and its credits match its rejected payments, so none is
   credited twice.
 - A new payment is charged to its beneficiary, or is queried if there's none.
+- No slip is charged to a person who has it already, unless that payment was rejected.
+- Nobody is left to repay more than their payments that weren't rejected, beyond any excess that an older
+  build left.
 - Nothing that's saved withholds from a month under another minimum than the recorded one, or lapses
   a month that a list holds, apart from what had lapsed before a lowering.
 - An account that's saved with an undecided overpayment has an open conflict.
@@ -222,10 +293,13 @@ plain model, or an assigned payment with one that's uploaded for a twin at that 
 of an older build's payments came after their report is only tested too. test/run.stet runs the built
 program with a full pay point.
 
-An account whose award is lowered and put back is compared with a twin whose award was left alone,
-with drawn lowerings, decisions, rejections and late uploads. The twin's award never changes, so this
-leaves out a grant that was raised or lowered before, as in REVIEWS.md's bugs. Even so, the two can
-differ after a late upload:
+Accounts with a drawn past of payments, awards, rejections and decisions are stopped and put back, or
+raised and taken back, and what has lapsed and what's owed are compared with before. Those pasts have no
+late uploads or held months. Drawn copies of a slip, and one month's write-offs and rejections, are each
+compared with a plain model.
+
+An account whose award is lowered and put back is also compared with a twin whose award was left alone,
+with drawn lowerings, decisions, rejections and late uploads. The two can differ after a late upload:
 
 - If it comes after its list's months have lapsed, or after part of the award is back, some of what it
   overpays may count as having another cause, and if that's written off, more can be owed than
