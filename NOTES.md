@@ -67,14 +67,13 @@ Each has the answer that the service uses until you say otherwise.
   couldn't have paid it.
 - A lowering caused what a pay point overpays afterward only if the list was issued before it. That's
   up to what was taken off the months, and not off what had lapsed. It includes months that were held,
-  and what was awarded while the list was out.
-  What a newer list overpays has another cause, so its write-off stands when the award is put back,
-  and the month is owed. So may part of an older list's, if it's uploaded after its months lapsed, or
-  after part of the award is back.
+  and what was awarded while the list was out. What a newer list overpays has another cause, so its
+  write-off stands when the award is put back, and the month is owed. So may part of an older list's,
+  if it's uploaded after its months lapsed, or after part of the award is back.
 - If something else has since cancelled part of an overpayment, it's the lowering's part that is left.
 - A raise that only cancels its own lowering's overpayment, or lapses again, gives no month a new date.
 - An instalment that a lowered month gave back isn't withheld from it again when it's put back. It's
-  owed, and is recovered from later months.
+  owed, and is recovered from later months, unless it was recovering a payment that has been rejected.
 - Lowerings that were entered with a build that didn't record what they did aren't undone.
 
 **Lists and payments**

@@ -195,9 +195,8 @@ who is calling is only tested too. The numbers are those of the rules in NOTES.m
 
 - **Payments (1, 2, 15).** Recording a payment never refuses it, leaves that very payment stored, and adds
   just its amount to the beneficiary's account, if there's such a person. If it was there already, as it
-  was typed or as an assignment corrected it, nothing changes.
-  No route removes a payment or alters what was uploaded. It can only be accepted,
-  rejected or assigned.
+  was typed or as an assignment corrected it, nothing changes. No route removes a payment or alters
+  what was uploaded. It can only be accepted, rejected or assigned.
 - **The minimum (3).** Each month gets the minimum that's recorded for its start, and keeps it.
   Instalments never cut the month's grant below that, even if its award is lowered afterward. No route
   changes the minimum, and no restart changes it for a month that has begun by the machine's clock.
