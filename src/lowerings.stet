@@ -376,8 +376,6 @@ fn make_good(
   own.sort_by(i => freed[i].out_of_reach is not none)
   var left: Int = limit
   for stage in [Stage.undecided, Stage.to_recover, Stage.written_off] {
-    invariant is_balanced(lines) and has_cancelled(lines, old lines, at)
-
     for i in own {
       if freed[i].stage != stage { continue }
 

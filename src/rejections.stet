@@ -32,6 +32,7 @@ pub fn Account.reject(edit self, list_month: Month, amount: Amount, first_write_
 // has the lines as they were before this change gave back any instalments.
 fn Account.cancel_unhanded(edit self, unlowered: [Line]) {
   claim @asks_only_what_was_handed()
+  claim if (old self).has_nothing_to_cancel() { @has_nothing_to_cancel() }
   claim @undecided <= old @undecided and @to_recover <= old @to_recover
   claim @approved() <= (old self).approved()
   claim identical(self, Account {
@@ -102,8 +103,6 @@ fn pay_own_credits(edit lines: List<Line>, unlowered: [Line]) {
   claim is_balanced(lines) and has_paid_credits(lines, old lines)
 
   for at in 0..lines.size {
-    invariant is_balanced(lines) and has_paid_credits(lines, old lines)
-
     excess =
       lines[at].overpaid.to_recover - max(lines[at].handed(), unlowered[at].overpaid.to_recover)
     if excess > 0 { _ = pay_credit(edit lines, at, at, excess) }
@@ -123,8 +122,6 @@ fn pay_other_credits(edit lines: List<Line>) {
     invariant excess <= 0 or every i in 0..at { lines[i].paid >= lines[i].credited }
 
     for list in reverse 0..lines.size {
-      invariant is_balanced(lines) and has_paid_credits(lines, old lines)
-      invariant excess == lines.sum(line => line.unhanded())
       invariant excess <= 0 or every i in 0..at { lines[i].paid >= lines[i].credited }
       invariant excess <= 0
         or lines[at].paid >= lines[at].credited
