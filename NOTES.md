@@ -49,8 +49,10 @@ Each has the answer that the service uses until you say otherwise.
 - Apart from that, it takes first from what the month is owed, then from what lapsed. The money that it
   frees pays the other months on its lists, even later ones that are held or have lapsed since, and
   the rest is an overpayment. It doesn't pay what lapsed in a month that's back on the lists, except
-  for a rejected payment's credit. Where rule 16 needs it, an overpayment is cancelled against such a
-  credit, even if that has lapsed or is held.
+  for a rejected payment's credit. An overpayment is cancelled against such a credit, even one that has
+  lapsed or is held, where rule 16 needs it. The same goes where a lowering would leave more to repay of
+  one month's lists than they handed over. That comes before leaving a raise's months lapsed, and makes
+  nothing owed.
 - A raise undoes a month's lowerings from the latest back. So what had lapsed lapses again with the part
   of the award that it was taken from, and money that a later lowering passed to another month is owed
   before an earlier lowering's write-off is cancelled.

@@ -168,8 +168,8 @@ Check her statement after any of these. REVIEWS.md has the inputs for most.
   credit.
 - An old month is owed something, and a mistyped raise lapses again what an earlier lowering took from it.
   Taking the raise back takes what was owed, and leaves that lapsed.
-- Rejected money that paid a raise can be asked for when the raise is taken back, up to what her other
-  payments come to.
+- After two rejections, a stop that's partly put back can leave a little more lapsed and to repay than one
+  lowering to that amount would.
 - The minimum doesn't limit what a new award cancels of an overpayment, so she may get nothing that month.
 - Any pay point can charge a payment to her, and she's short until it's rejected.
 

@@ -716,7 +716,7 @@ test "a raise that's taken back doesn't ask for a written-off payment that has b
   expect account.standing() == (0, 0, 0)
 }
 
-test "an award that changes nothing cancels no recovery that's within what she was handed" {
+test "rejected money isn't asked for if it paid a raise that's taken back" {
   var account = account_in(11)
   _ = account.pay(11, 500)
   account.reject(11, 500, 1)
@@ -726,8 +726,59 @@ test "an award that changes nothing cancels no recovery that's within what she w
   _ = account.add_award(award(10, 10, 0))
   _ = account.pay(15, 500)
   _ = account.add_award(award(11, none, 500))
-  account.recover_over(1)
+  expect account.undecided == 0
   before = account.standing()
   _ = account.add_award(award(11, none, 500))
-  expect account.to_recover == 500 and account.standing() == before
+  expect account.standing() == before
+}
+
+test "a credit that a stop cancelled lapses again, though a late upload was overpaid too" {
+  var start = account_in(11)
+  _ = start.pay(11, 500)
+  start.reject(11, 500, 1)
+  start.advance_to(15, minimum)
+  start.lapse([])
+  expect_undone(start, [:upload(5, 1), :lower(0, 0, 0)])
+}
+
+test "a write-off is cancelled in full, though some of the stop's money paid a credit" {
+  var start = account_in(13)
+  for month in [12, 13] { _ = start.pay(Month(month), 500) }
+  start.reject(13, 500, 1)
+  start.advance_to(17, minimum)
+  start.lapse([])
+  expect_undone(start, [:lower(1, 0, 0), :lower(0, 1, 1), :lower(0, 2, 0), :write_off])
+}
+
+test "a put-back that gives back no instalment cancels no recovery against a lapsed credit" {
+  var start = account_in(12)
+  _ = start.pay(12, 500)
+  start.reject(12, 500, 1)
+  start.advance_to(16, minimum)
+  start.lapse([])
+  expect_undone(start, [
+    :lower(1, 0, 0),
+    :upload(0, 1),
+    :lower(0, 1, 1),
+    :lower(0, 1, 0),
+    :write_off,
+    :upload(5, 1),
+    :recover,
+  ])
+}
+
+test "a write-off is cancelled in full, whichever list's money paid a credit" {
+  var start = account_in(12)
+  for month in [11, 12] { _ = start.pay(Month(month), 500) }
+  start.reject(12, 500, 1)
+  start.advance_to(16, minimum)
+  start.lapse([])
+  expect_undone(start, [
+    :lower(0, 2, 2),
+    :lower(2, 0, 3),
+    :lower(0, 0, 0),
+    :lower(0, 2, 1),
+    :lower(0, 1, 0),
+    :write_off,
+  ])
 }

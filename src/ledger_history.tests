@@ -1,7 +1,7 @@
 // Makes a mistake in an account with a generated past, and puts it right. Months are small numbers,
 // and the account begins in month 10 with 2,000 a month.
 import ./calendar { Month }
-import ./ledger { Account, Amount, Award }
+import ./ledger { Account, Amount, Award, Line }
 import ./minimums { Minimums }
 
 type Few = Int where 0 <= it <= 4
@@ -102,10 +102,18 @@ test "a raise that's taken back leaves lapsed what had lapsed, whatever came bef
   pass_months(edit after, months)
   _ = after.add_award(span.award(level + kept))
 
-  // She can't be asked for more than she was handed, so beyond that a lapsed credit is cancelled.
+  // She isn't asked for more than she was handed, in all or by one month's lists. Beyond that, a
+  // lapsed credit is cancelled.
   is_asked_for_all = to_repay(after) == after.collected() - after.credited()
   for at, line in before.lines {
-    cancellable = if is_asked_for_all { max(line.credited - line.paid, 0) } else { 0 }
+    Line { collected: from_lists, overpaid, .. } = after.lines[at]
+    is_list_asked_for = overpaid.undecided + overpaid.to_recover >= from_lists - line.credited
+    cancellable = if is_asked_for_all or is_list_asked_for {
+      max(line.credited - line.paid, 0)
+    } else {
+      0
+    }
+
     expect after.lines[at].lapsed >= line.lapsed - cancellable
   }
 
@@ -200,4 +208,20 @@ test "an old raise keeps nothing lapsed that has been paid since" {
   }
 
   expect lapsed(account) == 0 and to_repay(account) == 0
+}
+
+test "a credit that a stop cancelled lapses again with that month, and not with another" {
+  quiet = Round { months: 4, collected: 0, award: none, rejected: none, decision: :recover }
+  var account = account_after([
+    Round { ..quiet, months: 0, collected: 3 },
+    Round { ..quiet, months: 1, rejected: 0 },
+    Round { ..quiet, award: (Span { from: 0, more_months: none }, 3) },
+    Round { ..quiet, collected: 1, award: (Span { from: 2, more_months: none }, 0) },
+  ])
+
+  for amount in [0, 3000] {
+    _ = account.add_award(Span { from: 1, more_months: 0 }.award(amount))
+  }
+
+  expect lapsed(account) == 6000
 }

@@ -16,6 +16,8 @@ pub data Freed {
   out_of_reach: Month? = none,
 }
 
+fn Freed.is_to_repay(self) -> Bool { @stage is some(:undecided | :to_recover) }
+
 // Whether it was freed after that money was written off.
 fn Freed.is_newer_than(self, written_off: Freed) -> Bool {
   (@write_off else return true) > (written_off.write_off else panic("it was written off"))
@@ -467,7 +469,7 @@ fn lapse_again(
     if left == 0 or now <= lines[at].collect_by { break }
     from = position(lines, freed[i].month)
     if freed[i].out_of_reach is some(month) and month <= lines[at].month { continue }
-    if from >= at or freed[i].stage is not some(:undecided | :to_recover) { continue }
+    if from >= at or not freed[i].is_to_repay() { continue }
     amount = cancel(edit lines, edit freed, edit write_offs, i, at, left)
     spec before = lines
     lines[from].unlapsed += amount

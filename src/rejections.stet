@@ -29,7 +29,7 @@ pub fn Account.reject(edit self, list_month: Month, amount: Amount, first_write_
 }
 
 // Uses rejected payments' credits to cancel what's to repay beyond what she was handed. `unlowered`
-// has the lines as they were before this change gave back any instalments.
+// has the lines as they were before this change lowered any.
 fn Account.cancel_unhanded(edit self, unlowered: [Line]) {
   claim @asks_only_what_was_handed()
   claim if (old self).has_nothing_to_cancel() { @has_nothing_to_cancel() }
@@ -54,20 +54,9 @@ fn Account.cancel_unhanded(edit self, unlowered: [Line]) {
   pay_other_credits(edit @lines)
   if @lines == earlier { return }
 
-  uncancelled = copy @freed
-  follow_up(edit @freed, @lines, reached: [])
-  given_back = List.filled_by(earlier.size, at => Share {
-    month: earlier[at].month,
-    amount: unlowered[at].withheld - earlier[at].withheld,
-  })
-
-  cancelled = earlier.map(line => Share {
-    month: line.month,
-    amount: left_to_repay(uncancelled, line.month) - left_to_repay(@freed, line.month),
-  })
-
+  given_up = note_credits_paid(edit @freed, @lines, earlier, unlowered)
   spec paid = @lines
-  move_unlapsed(edit @lines, earlier, given_back + cancelled)
+  move_unlapsed(edit @lines, earlier, given_up)
   prove is_balanced(@lines) and has_paid_credits(@lines, earlier)
   prove @lines.sum(line => line.unhanded()) == paid.sum(line => line.unhanded())
   prove @lines.sum(line => line.collected) == earlier.sum(line => line.collected)
@@ -96,17 +85,21 @@ spec fn has_paid_credits(lines: [Line], earlier: [Line]) -> Bool {
     }
 }
 
-// If an instalment that's given back leaves more to recover of one month's lists than they handed
-// over, that's their own rejected money.
+// What a lowering leaves to repay of one month's lists, beyond what they handed over, is their own
+// rejected money.
 fn pay_own_credits(edit lines: List<Line>, unlowered: [Line]) {
   proved require is_balanced(lines)
   claim is_balanced(lines) and has_paid_credits(lines, old lines)
 
+  if not lines.any(line => line.is_lower_than_in(unlowered)) { return }
   for at in 0..lines.size {
-    excess =
-      lines[at].overpaid.to_recover - max(lines[at].handed(), unlowered[at].overpaid.to_recover)
+    excess = lines[at].to_repay() - max(lines[at].handed(), unlowered[at].to_repay())
     if excess > 0 { _ = pay_credit(edit lines, at, at, excess) }
   }
+}
+
+fn Line.is_lower_than_in(self, earlier: [Line]) -> Bool {
+  @entitled < earlier[position(earlier, @month)].entitled
 }
 
 // One rejected payment may have paid another's credit, so the total can still be too much.
@@ -177,6 +170,40 @@ fn pay_credit(edit lines: List<Line>, list: Int, at: Int, limit: Cents) -> Cents
 
   proof one_line_changes_spare(between, lines, at)
   amount
+}
+
+// Brings `freed` up to date with the credits that have been paid since `earlier`, and returns which
+// months' money may have paid them, likeliest first.
+fn note_credits_paid(
+  edit freed: List<Freed>,
+  lines: [Line],
+  earlier: [Line],
+  unlowered: [Line],
+) -> List<Share> {
+  var given_up = List.filled_by(lines.size, at => Share {
+    month: lines[at].month,
+    amount: unlowered[at].withheld - lines[at].withheld,
+  })
+
+  uncancelled = copy freed
+  follow_up(edit freed, lines, reached: [])
+  for Line { month, .. } in lines {
+    amount = left_to_repay(uncancelled, month) - left_to_repay(freed, month)
+    given_up.push(Share { month, amount })
+  }
+
+  // If another overpayment paid what had lapsed, this lowering's takes its place.
+  var left = earlier.sum(line => line.lapsed) - lines.sum(line => line.lapsed) - total(given_up)
+  for edit money in freed {
+    is_lowered = lines[position(lines, money.month)].is_lower_than_in(unlowered)
+    if left <= 0 or not is_lowered or not money.is_to_repay() { continue }
+    amount = min(left, money.amount)
+    given_up.push(Share { month: money.month, amount })
+    money.amount -= amount
+    left -= amount
+  }
+
+  given_up
 }
 
 // What has come off the lapsed total since `earlier` was paid with what months had `given_up`. So

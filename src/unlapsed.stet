@@ -77,10 +77,7 @@ fn note_passed_on(edit unlapsed: List<Unlapsed>, lines: [Line], freed: [Freed], 
 }
 
 fn left_to_repay(freed: [Freed], month: Month) -> Int {
-  freed.sum(money => {
-    is_to_repay = money.stage is some(:undecided | :to_recover)
-    if money.month == month and is_to_repay { money.amount } else { 0 }
-  })
+  freed.sum(money => if money.month == month and money.is_to_repay() { money.amount } else { 0 })
 }
 
 // An older build didn't note which lowering took what had lapsed, and lapsed it again once all the
