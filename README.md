@@ -5,7 +5,7 @@ enter beneficiaries, awards and stand-in collectors. Each pay point downloads a 
 due, uploads what it paid, and reports that it's done. The service assigns payments to the oldest
 months, works out back pay, and sends double collections and other conflicts to a supervisor.
 Staff record the cash that goes out with each list, and any difference goes to a supervisor too.
-NOTES.md has the rules, and the questions that SPEC.md leaves open.
+NOTES.md has the rules.
 
 ## Running it
 
@@ -193,7 +193,7 @@ says "no route" is proved of the whole service. The others are proved of the cod
 and it's only tested that a route gives that code what was asked for and saves its answer. Telling
 who is calling is only tested too. The numbers are those of the rules in NOTES.md.
 
-- **Payments (1, 2, 15).** Recording a payment never refuses it, leaves that very payment stored, and adds
+- **Payments (1, 2).** Recording a payment never refuses it, leaves that very payment stored, and adds
   just its amount to the beneficiary's account, if there's such a person. If it was there already, as it
   was typed or as an assignment corrected it, nothing changes. No route removes a payment or alters
   what was uploaded. It can only be accepted, rejected or assigned.
@@ -202,7 +202,7 @@ who is calling is only tested too. The numbers are those of the rules in NOTES.m
   changes the minimum, and no restart changes it for a month that has begun by the machine's clock.
   That a start records `PROTECTED_MINIMUM` is only tested. The minimum limits only instalments: all of
   a new award, even this month's, may go to cancel an overpayment.
-- **Lapsing (4, 12).** A month doesn't lapse before its date, or while that person is on a list that
+- **Lapsing (4).** A month doesn't lapse before its date, or while that person is on a list that
   might have paid it. No route takes a person off a list before it's reported on, or before it's
   settled if it was sent cash before its report. No route redates a list or undoes a report. Who goes
   on a list, and that they do come off it, are only tested.
@@ -211,7 +211,7 @@ who is calling is only tested too. The numbers are those of the rules in NOTES.m
   payment arrives, it goes to the oldest months that can be collected, and none of it is an overpayment
   while a month on its list is still owed. Where its money goes when an award is lowered afterward is
   only tested.
-- **Repaying (16).** After any award or rejection, what's undecided and what's to recover come to no more
+- **Repaying (6).** After any award or rejection, what's undecided and what's to recover come to no more
   than each month's lists paid her, less what was rejected of that.
 - **Later months (6).** A month is paid only by money from lists of that month or later, and never by
   money that still counts as overpaid, decided or not. A payment reaches a later month only if a later
@@ -252,7 +252,7 @@ who is calling is only tested too. The numbers are those of the rules in NOTES.m
   the mark keeps it out of `paid` is only tested.
 - **Cash and accounts (12).** Saving a list with its bags, or deciding its difference, changes no saved
   account or payment. That a statement then changes only by held months lapsing is only tested.
-- **Assignments (13, 14, 15).** No route assigns a payment unless a supervisor calls it and the payment is
+- **Assignments (1, 13).** No route assigns a payment unless a supervisor calls it and the payment is
   marked as charged to nobody. That the mark is right is checked on every change. Assigning saves it as
   that person's and as accepted, adds just its amount to their account, as a payment from its list's
   month, and changes no other account. It's refused, and changes nothing, just if nobody has that id or
