@@ -4,9 +4,9 @@ import json
 import tasks
 import server/scenarios { Reply, kill, start }
 import ./scenes {
-  Cash, Download, Point, add_beneficiary, add_pay_point, award, nomsa, officer, open_conflicts,
-  pass_months, pensioner, send_assignment, send_decision, send_query, statement, supervisor,
-  with_server,
+  Cash, Download, March, add_beneficiary, add_pay_point, add_stand_in, award, details, end_stand_in,
+  march, nomsa, officer, open_conflicts, pass_months, restart, send_assignment, send_decision,
+  send_query, statement, supervisor, thabo, with_server, zola,
 }
 
 with scenarios
@@ -15,22 +15,6 @@ const reject = `{"action":"reject"}`
 
 // Nomsa collected it, and her ID number was typed in place of her id.
 const mistyped = Cash { receipt: "1", beneficiary: nomsa, amount: 200_000 }
-
-// `her` and `him` are the two people's ids.
-data March { point: Point, list: Download, her: Text, him: Text }
-
-fn march_without_cash() -> March {
-  point = add_pay_point("Qunu")
-  (her, him) = (pensioner([point], "2027-03"), add_beneficiary("5001010000002", [point]))
-  _ = award(him, "2027-03", 200_000)
-  March { point, list: point.download(), her, him }
-}
-
-fn march() -> March {
-  made = march_without_cash()
-  expect made.list.record_bag("sent", "A", 400_000).status() == 201
-  made
-}
 
 // Returns the ids of the payment and of its conflict.
 fn Download.upload_mistyped(self, cash: Cash = mistyped) -> (Text, Text) {
@@ -74,10 +58,7 @@ test "an assigned payment is that person's, and pays their month" {
     expect assigned.text_at("beneficiary") == nomsa and assigned.int_at("amount") == 200_000
 
     for is_restarted in [false, true] {
-      if is_restarted {
-        kill()
-        start([])
-      }
+      if is_restarted { restart() }
 
       expect outcome(conflict) == "assign" and open_conflicts().int_at("items.size") == 0
       expect statement(her).int_at("collected") == 200_000 and owed(her) == 0
@@ -142,7 +123,7 @@ test "an assigned payment can be a double collection" {
   with_server(() => {
     March { point, list, her, .. } = march()
     mvezo = add_pay_point("Mvezo")
-    _ = officer().put("/beneficiaries/{her}", scenes.details(nomsa, [point.id, mvezo.id]))
+    _ = officer().put("/beneficiaries/{her}", details(nomsa, [point.id, mvezo.id]))
     _ = mvezo.download().upload([Cash { ..mistyped, beneficiary: her }])
     (_, conflict) = list.upload_mistyped()
     expect send_assignment(conflict, her).status() == 200
@@ -165,7 +146,7 @@ test "an assigned payment opens no query whoever collected it, and can be reject
 
 test "an assigned payment can't pay a month that has lapsed" {
   with_server(() => {
-    March { list, her, .. } = march_without_cash()
+    March { list, her, .. } = march(is_cash_sent: false)
     (_, conflict) = list.upload_mistyped()
     _ = list.report(1)
     pass_months(4)
@@ -183,8 +164,7 @@ test "a mistyped payment that's uploaded again after it's assigned counts once" 
     (payment, conflict) = list.upload_mistyped()
     _ = send_assignment(conflict, her)
     _ = list.report(1)
-    kill()
-    start([])
+    restart()
     for each_list in [list, point.download()] {
       again = each_list.upload([mistyped])
       expect again.text_at("payments.0.outcome") == "duplicate"
@@ -246,11 +226,10 @@ test "a query on an assigned payment delays its person's overpayment and its lis
 test "ending a stand-in in the past queries an assigned payment that they collected" {
   with_server(() => {
     March { list, her, .. } = march()
-    thabo = "8001010000001"
-    stand_in = scenes.add_stand_in(her, thabo, "2027-01-01")
+    stand_in = add_stand_in(her, thabo, "2027-01-01")
     (payment, conflict) = list.upload_mistyped(Cash { ..mistyped, collector: thabo })
     _ = send_assignment(conflict, her)
-    _ = scenes.end_stand_in(her, stand_in, "2027-02-28")
+    _ = end_stand_in(her, stand_in, "2027-02-28")
     query = open_conflicts()
     expect query.text_at("items.0.payment.id") == payment
     expect query.json_at("items.0.reasons") == `["collector_not_allowed"]`
@@ -323,10 +302,10 @@ test "assigning a payment does to an account what uploading it at that moment do
 ) {
   set_time_limit(5m)
   with_server(() => {
-    March { point, list, her, him } = if is_cash_sent { march() } else { march_without_cash() }
+    March { point, list, her, him, .. } = march(is_cash_sent)
     mvezo = add_pay_point("Mvezo")
-    for (id, number) in [(her, nomsa), (him, "5001010000002")] {
-      _ = officer().put("/beneficiaries/{id}", scenes.details(number, [point.id, mvezo.id]))
+    for (id, number) in [(her, nomsa), (him, zola)] {
+      _ = officer().put("/beneficiaries/{id}", details(number, [point.id, mvezo.id]))
     }
 
     cash = Cash { ..mistyped, amount: 100_000 * (size + 1) }

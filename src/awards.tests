@@ -1,8 +1,8 @@
-import json
 import server/scenarios
 import ./scenes {
-  Totals, add_beneficiary, add_pay_point, award, collect, officer, open_conflicts, pass_months,
-  pensioner, send_decision, statement, totals, with_server, write_off,
+  Totals, add_beneficiary, add_pay_point, award, award_between, collect, nomsa, nomsa_at_one_point,
+  nomsa_at_two_points, officer, open_conflicts, pass_months, pensioner, restart, send_decision,
+  statement, totals, with_server, write_off,
 }
 
 with scenarios
@@ -41,13 +41,11 @@ test "an award with impossible dates or amounts is refused" {
 
 test "a grant that's stopped, written off and put back doesn't pay the month again" {
   with_server(() => {
-    qunu = add_pay_point("Qunu")
-    id = pensioner([qunu], "2027-03")
+    (id, qunu) = nomsa_at_one_point()
     _ = collect(qunu.download(), id, 200_000)
     _ = award(id, "2027-03", 0)
     write_off(200_000)
-    scenarios.kill()
-    scenarios.start([])
+    restart()
     expect award(id, "2027-03", 200_000).int_at("owed") == 0
     expect totals(id) == Totals {} and qunu.download().total == 0
   })
@@ -56,8 +54,7 @@ test "a grant that's stopped, written off and put back doesn't pay the month aga
 test "a double collection that's written off doesn't pay a raise" {
   is_stopped_first = each(false, true)
   with_server(() => {
-    (qunu, mvezo) = (add_pay_point("Qunu"), add_pay_point("Mvezo"))
-    id = pensioner([qunu, mvezo], "2027-03")
+    (id, qunu, mvezo) = nomsa_at_two_points()
     for list in [qunu.download(), mvezo.download()] { _ = collect(list, id, 200_000) }
     if is_stopped_first { _ = award(id, "2027-03", 0) }
     write_off(if is_stopped_first { 400_000 } else { 200_000 })
@@ -78,8 +75,7 @@ test "what had lapsed isn't owed again when a stopped grant is put back" {
 
 test "a grant that's put back in steps lapses again first, and only the rest is owed" {
   with_server(() => {
-    qunu = add_pay_point("Qunu")
-    id = pensioner([qunu], "2027-03")
+    (id, qunu) = nomsa_at_one_point()
     pass_months(8)
     for amount in [0, 120_000] { _ = award(id, "2027-03", amount) }
     expect totals(id) == Totals { owed: 480_000, lapsed: 600_000 }
@@ -93,27 +89,21 @@ test "a grant that's put back in steps lapses again first, and only the rest is 
   })
 }
 
-// Awards that much a month from March through another month.
-fn award_through(id: Str, through: Str, amount: Int) {
-  body = json.object().put("from", "2027-03").put("through", through).put("amount", amount)
-  expect officer().post("/beneficiaries/{id}/awards", body.finish()).status() == 201
-}
-
 test "a lapsed month that a lowered award's money paid lapses again when it's put back" {
   is_stopped_first = each(false, true)
   with_server(() => {
     qunu = add_pay_point("Qunu")
-    id = add_beneficiary(scenes.nomsa, [qunu])
-    award_through(id, "2027-04", 200_000)
+    id = add_beneficiary(nomsa, [qunu])
+    award_between(id, "2027-03", "2027-04", 200_000)
     pass_months(1)
     _ = collect(qunu.download(), id, 200_000)
     pass_months(4)
     for _ in 0..2 {
       expect totals(id) == Totals { lapsed: 200_000 }
-      if is_stopped_first { award_through(id, "2027-04", 0) }
-      award_through(id, "2027-04", 100_000)
+      if is_stopped_first { award_between(id, "2027-03", "2027-04", 0) }
+      award_between(id, "2027-03", "2027-04", 100_000)
       expect totals(id) == Totals {}
-      award_through(id, "2027-04", 200_000)
+      award_between(id, "2027-03", "2027-04", 200_000)
     }
 
     expect totals(id) == Totals { lapsed: 200_000 }
@@ -123,14 +113,14 @@ test "a lapsed month that a lowered award's money paid lapses again when it's pu
 test "a raise makes good what was paid before anything lapses again" {
   with_server(() => {
     qunu = add_pay_point("Qunu")
-    id = add_beneficiary(scenes.nomsa, [qunu])
-    award_through(id, "2027-03", 200_000)
+    id = add_beneficiary(nomsa, [qunu])
+    award_between(id, "2027-03", "2027-03", 200_000)
     _ = collect(qunu.download(), id, 50_000)
     pass_months(4)
     expect totals(id) == Totals { lapsed: 150_000 }
-    award_through(id, "2027-03", 0)
+    award_between(id, "2027-03", "2027-03", 0)
     expect totals(id) == Totals { to_repay: 50_000 }
-    award_through(id, "2027-03", 100_000)
+    award_between(id, "2027-03", "2027-03", 100_000)
     expect totals(id) == Totals { lapsed: 50_000 }
   })
 }
@@ -138,8 +128,7 @@ test "a raise makes good what was paid before anything lapses again" {
 test "months that were stopped before they began or lapsed are owed in full when they're put back" {
   months_before_stop = each(0, 4)
   with_server(() => {
-    qunu = add_pay_point("Qunu")
-    id = pensioner([qunu], "2027-03")
+    (id, qunu) = nomsa_at_one_point()
     _ = collect(qunu.download(), id, 200_000)
     pass_months(months_before_stop)
     _ = award(id, "2027-04", 0)
@@ -152,8 +141,7 @@ test "months that were stopped before they began or lapsed are owed in full when
 test "a month that's paid offline while its grant is stopped isn't paid again when it's put back" {
   is_reported_first = each(false, true)
   with_server(() => {
-    qunu = add_pay_point("Qunu")
-    id = pensioner([qunu], "2027-03")
+    (id, qunu) = nomsa_at_one_point()
     list = qunu.download()
     if is_reported_first { scenarios.move_clock(1m) }
     _ = award(id, "2027-03", 0)
@@ -171,8 +159,7 @@ test "a month that's paid offline while its grant is stopped isn't paid again wh
 
 test "a double collection of a grant that was already lowered doesn't pay for putting it back" {
   with_server(() => {
-    (qunu, mvezo) = (add_pay_point("Qunu"), add_pay_point("Mvezo"))
-    id = pensioner([qunu, mvezo], "2027-03")
+    (id, qunu, mvezo) = nomsa_at_two_points()
     _ = award(id, "2027-03", 100_000)
     for list in [qunu.download(), mvezo.download()] { _ = collect(list, id, 100_000) }
     write_off(100_000)

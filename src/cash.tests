@@ -2,8 +2,8 @@ import json
 import tasks
 import server/scenarios { Reply, kill, start }
 import ./scenes {
-  Cash, add_pay_point, award, bag_body, officer, supervisor, pass_months, pensioner, send_decision,
-  send_query, with_server,
+  Cash, add_pay_point, award, bag_body, nomsa_at_one_point, officer, pass_months, restart,
+  send_decision, send_query, supervisor, with_server,
 }
 
 with scenarios
@@ -20,8 +20,7 @@ fn all_ids(path: Str, filter: Str = "") -> List<Text> {
 
 test "staff can look a list up, and it shows what it offered when it was issued" {
   with_server(() => {
-    qunu = add_pay_point("Qunu")
-    id = pensioner([qunu], "2027-02")
+    (id, qunu) = nomsa_at_one_point("2027-02")
     list = qunu.download()
     _ = list.upload([Cash { receipt: "1", beneficiary: id, amount: 100 }])
     _ = award(id, "2027-02", 300_000)
@@ -58,8 +57,7 @@ test "lists come oldest first, and can be filtered by pay point, status or both"
 
 test "a list's payments are those that first came with it" {
   with_server(() => {
-    qunu = add_pay_point("Qunu")
-    id = pensioner([qunu], "2027-03")
+    (id, qunu) = nomsa_at_one_point()
     paid = ["1", "2", "3"].map(receipt => Cash { receipt, beneficiary: id, amount: 100 })
     first = qunu.download()
     uploaded = first.upload(paid)
@@ -82,8 +80,7 @@ fn decide_payment(uploaded: Reply, at: Int, action: Str) {
 
 test "a list has paid its queried payments and overpayments, but not its rejected ones" {
   with_server(() => {
-    qunu = add_pay_point("Qunu")
-    id = pensioner([qunu], "2027-03")
+    (id, qunu) = nomsa_at_one_point()
     list = qunu.download()
     paid: List<Cash> = [
       Cash { receipt: "1", beneficiary: id, amount: 300_000 },
@@ -108,8 +105,7 @@ test "a list has paid its queried payments and overpayments, but not its rejecte
 
 test "a payment that's uploaded after the report counts from when it's first accepted" {
   with_server(() => {
-    qunu = add_pay_point("Qunu")
-    id = pensioner([qunu], "2027-03")
+    (id, qunu) = nomsa_at_one_point()
     list = qunu.download()
     _ = list.report(0)
     uploaded = list.upload([
@@ -118,8 +114,7 @@ test "a payment that's uploaded after the report counts from when it's first acc
       Cash { receipt: "3", beneficiary: "mistyped", amount: 1 },
     ])
 
-    kill()
-    start([])
+    restart()
     expect list.look_up().int_at("paid") == 0
     decide_payment(uploaded, 1, "reject")
     for _ in 0..2 {
@@ -164,8 +159,7 @@ test "a bag counts once, and only a supervisor's recount changes its amount" {
     _ = list.record_bag("sent", "B", 30)
     _ = list.record_bag("returned", "A", 2)
 
-    kill()
-    start([])
+    restart()
     shown = list.look_up()
     expect shown.int_at("sent") == 430 and shown.int_at("returned") == 2
     expect [0, 1, 2, 3].map(at => shown.int_at("cash.{at}.amount")) == [500, 400, 30, 2]

@@ -4,8 +4,8 @@
 import json { Json }
 import server/scenarios { kill, start }
 import ./scenes {
-  Cash, Download, add_pay_point, officer, open_conflicts, pass_months, pensioner, send_assignment,
-  send_decision, send_query, statement, with_server,
+  Cash, Download, add_pay_point, officer, open_conflicts, pass_months, pensioner, restart,
+  send_assignment, send_decision, send_query, statement, with_server,
 }
 
 type Few = Int where 0 <= it <= 3
@@ -108,10 +108,7 @@ fn Model.take_step(edit self, step: Step) {
     :decide_payments(is_accepted) => @decide_payments(is_accepted)
     :assign_payments => @assign_payments()
     :decide_cash(action) => @decide_cash(action)
-    :restart => {
-      kill()
-      start([])
-    }
+    :restart => restart()
   }
 
   @balance()

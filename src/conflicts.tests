@@ -2,16 +2,15 @@ import tasks
 import time
 import server/scenarios { Reply, kill, set_disk_fault, start }
 import ./scenes {
-  Cash, Point, add_pay_point, award, send_decision, officer, open_conflicts, pass_months, pensioner,
-  statement, supervisor, with_server,
+  Cash, Point, award, nomsa_at_one_point, nomsa_at_two_points, officer, open_conflicts, pass_months,
+  restart, send_decision, statement, supervisor, with_server,
 }
 
 with scenarios
 
 // Nomsa collects March at two pay points. Returns her id and one of them.
 fn collect_twice() -> (Text, Point) {
-  (qunu, mvezo) = (add_pay_point("Qunu"), add_pay_point("Mvezo"))
-  id = pensioner([qunu, mvezo], "2027-03")
+  (id, qunu, mvezo) = nomsa_at_two_points()
   for list in [qunu.download(), mvezo.download()] {
     _ = list.upload([Cash { receipt: "1", beneficiary: id, amount: list.total }])
     _ = list.report(1)
@@ -54,8 +53,7 @@ test "recovery leaves the protected minimum that applied when the month began" {
     pass_months(1)
     expect qunu.download().total == 50_000
 
-    kill()
-    start(["PROTECTED_MINIMUM=180000"])
+    restart(["PROTECTED_MINIMUM=180000"])
     pass_months(1)
     expect statement(id).int_at("months.1.owed") == 50_000
     expect statement(id).int_at("months.2.owed") == 180_000
@@ -65,8 +63,7 @@ test "recovery leaves the protected minimum that applied when the month began" {
 test "the minimum is whatever it's set to, from nothing to more than the grant" {
   minimum = each(0, 1, 199_999, 100_000_000)
   with_server(() => {
-    kill()
-    start(["PROTECTED_MINIMUM={minimum}"])
+    restart(["PROTECTED_MINIMUM={minimum}"])
     (id, _) = collect_twice()
     conflict = open_conflicts().text_at("items.0.id")
     _ = send_decision(conflict, `{"action":"recover","amount":200000,"months":1}`)
@@ -77,8 +74,7 @@ test "the minimum is whatever it's set to, from nothing to more than the grant" 
 
 test "a month keeps its minimum across restarts, even if nothing was saved in it" {
   with_server(() => {
-    kill()
-    start(["PROTECTED_MINIMUM=180000"])
+    restart(["PROTECTED_MINIMUM=180000"])
     (id, _) = collect_twice()
     conflict = open_conflicts().text_at("items.0.id")
     _ = send_decision(conflict, `{"action":"recover","amount":200000,"months":1}`)
@@ -87,8 +83,7 @@ test "a month keeps its minimum across restarts, even if nothing was saved in it
 
     // May has begun too, so the lower minimum is for June on.
     pass_months(1)
-    kill()
-    start(["PROTECTED_MINIMUM=50000"])
+    restart(["PROTECTED_MINIMUM=50000"])
     pass_months(1)
     shown = statement(id)
     expect [1, 2, 3].map(at => shown.int_at("months.{at}.withheld")) == [20_000, 20_000, 150_000]
@@ -122,8 +117,7 @@ test "a decision is refused if the overpayment has grown since the supervisor lo
 
 test "a late double collection all goes to a supervisor, even after a write-off and a raise" {
   with_server(() => {
-    (qunu, mvezo) = (add_pay_point("Qunu"), add_pay_point("Mvezo"))
-    id = pensioner([qunu, mvezo], "2027-03")
+    (id, qunu, mvezo) = nomsa_at_two_points()
     (march, offline) = (qunu.download(), mvezo.download())
     paid = Cash { receipt: "1", beneficiary: id, amount: 200_000 }
     _ = march.upload([paid])
@@ -144,8 +138,7 @@ test "a late double collection all goes to a supervisor, even after a write-off 
 
 test "a conflict clears when a corrected award covers the overpayment" {
   with_server(() => {
-    qunu = add_pay_point("Qunu")
-    id = pensioner([qunu], "2027-03")
+    (id, qunu) = nomsa_at_one_point()
     _ = qunu.download().upload([Cash { receipt: "1", beneficiary: id, amount: 210_000 }])
     conflict = open_conflicts().text_at("items.0.id")
     _ = award(id, "2027-03", 210_000)

@@ -2,18 +2,11 @@
 import tasks
 import server/scenarios { kill, start }
 import ./scenes {
-  Cash, Download, add_pay_point, nomsa, open_conflicts, pensioner, send_assignment, reject,
-  send_query, statement, with_server,
+  Cash, Download, add_beneficiary, add_pay_point, nomsa, nomsa_at_one_point, open_conflicts, reject,
+  restart, send_assignment, send_query, statement, thabo, with_server, zola,
 }
 
 with scenarios
-
-// Nomsa has R2,000 a month from March. Returns her id and March's list.
-fn march() -> (Text, Download) {
-  qunu = add_pay_point("Qunu")
-  her = pensioner([qunu], "2027-03")
-  (her, qunu.download())
-}
 
 fn typed_as(beneficiary: Str) -> Cash { Cash { receipt: "1", beneficiary, amount: 200_000 } }
 
@@ -28,11 +21,11 @@ fn conflict_on(payment: Str) -> Text { send_query(payment).text_at("id") }
 
 test "an assigned payment that's uploaded with her id is a duplicate" {
   with_server(() => {
-    (her, list) = march()
+    (her, qunu) = nomsa_at_one_point()
+    list = qunu.download()
     payment = list.send(typed_as(nomsa))
     expect send_assignment(conflict_on(payment), her).status() == 200
-    kill()
-    start([])
+    restart()
     expect list.send(typed_as(her), "duplicate") == payment
     expect list.send(typed_as(nomsa), "duplicate") == payment
     expect statement(her).int_at("collected") == 200_000
@@ -48,7 +41,8 @@ type Original = uploaded_before | uploaded_after | assigned
 test "a copy of one of her payments can't be assigned to her, unless that one was rejected" {
   (original, is_rejected) = (each(Original.all), each(false, true))
   with_server(() => {
-    (her, list) = march()
+    (her, qunu) = nomsa_at_one_point()
+    list = qunu.download()
     hers = if original is :assigned { typed_as("mistyped") } else { typed_as(her) }
     at = if original is :uploaded_after { 1 } else { 0 }
     uploaded = list.upload(if at == 0 { [hers, typed_as(nomsa)] } else { [typed_as(nomsa), hers] })
@@ -85,7 +79,8 @@ test "a copy of one of her payments can't be assigned to her, unless that one wa
 
 test "a slip is charged once, when it's uploaded and its copies are assigned at the same time" {
   with_server(() => {
-    (her, list) = march()
+    (her, qunu) = nomsa_at_one_point()
+    list = qunu.download()
     copies = [nomsa, "mistyped"].map(typed => conflict_on(list.send(typed_as(typed))))
     answers = simulate(only: [], () => tasks.map_index(3, i => {
       if i == 2 {
@@ -120,7 +115,7 @@ fn Detail.cash(self, beneficiary: Str) -> Cash {
   match self {
     :usual | :pay_point => usual
     :receipt => Cash { ..usual, receipt: "2" }
-    :collector => Cash { ..usual, collector: "8001010000001" }
+    :collector => Cash { ..usual, collector: thabo }
     :day => Cash { ..usual, paid_on: "2027-03-02" }
     :amount => Cash { ..usual, amount: 200_001 }
   }
@@ -132,9 +127,10 @@ test "each slip is charged to a person once, and every other one is kept" (
 ) {
   set_time_limit(5m)
   with_server(() => {
-    (her, list) = march()
+    (her, qunu) = nomsa_at_one_point()
+    list = qunu.download()
     mvezo = add_pay_point("Mvezo")
-    ids: List<Text> = [her, scenes.add_beneficiary("5001010000002", [mvezo]), nomsa, "mistyped"]
+    ids: List<Text> = [her, add_beneficiary(zola, [mvezo]), nomsa, "mistyped"]
     elsewhere = mvezo.download()
     var noted = List<Noted>(), collected = [0, 0]
     for step in steps {

@@ -1,24 +1,18 @@
 // Staff put an award or a payment right. Each case begins in March, with one person who has R2,000
 // a month from then, at two pay points.
-import json
 import server/scenarios
 import ./scenes {
-  Cash, Download, Point, Totals, add_pay_point, award, collect, nomsa, officer, open_conflicts,
-  pass_months, pensioner, send_assignment, reject, totals, with_server, write_off,
+  Point, Totals, add_beneficiary, add_pay_point, award, award_between, collect, nomsa,
+  nomsa_at_two_points, open_conflicts, pass_months, reject, restart, send_assignment, send_decision,
+  totals, with_server, write_off,
 }
 
 with scenarios
 
-// Returns her id and the pay points.
-fn march() -> (Text, Point, Point) {
-  (qunu, mvezo) = (add_pay_point("Qunu"), add_pay_point("Mvezo"))
-  (pensioner([qunu, mvezo], "2027-03"), qunu, mvezo)
-}
-
 test "back pay that's handed over from an older list isn't offered again after a stop" {
   is_mistyped = each(false, true)
   with_server(() => {
-    (id, qunu, _) = march()
+    (id, qunu, _) = nomsa_at_two_points()
     list = qunu.download()
     _ = award(id, "2026-09", 200_000)
     if is_mistyped { _ = collect(list, nomsa, 1_400_000) }
@@ -37,7 +31,7 @@ test "back pay that's handed over from an older list isn't offered again after a
 
 test "a raise that two pay points paid between them isn't offered again after a stop" {
   with_server(() => {
-    (id, qunu, mvezo) = march()
+    (id, qunu, mvezo) = nomsa_at_two_points()
     list = qunu.download()
     _ = award(id, "2027-03", 300_000)
     _ = collect(mvezo.download(), id, 100_000)
@@ -49,34 +43,21 @@ test "a raise that two pay points paid between them isn't offered again after a 
   })
 }
 
-fn award_between(id: Str, from: Str, through: Str, amount: Int) {
-  body = json.object().put("from", from).put("through", through).put("amount", amount)
-  expect officer().post("/beneficiaries/{id}/awards", body.finish()).status() == 201
-}
-
 // She collects March at both pay points, and the extra is written off. Returns her id, the first
 // pay point and its payment.
 fn forgiven_march() -> (Text, Point, Text) {
-  (id, qunu, mvezo) = march()
+  (id, qunu, mvezo) = nomsa_at_two_points()
   payments = [qunu.download(), mvezo.download()].map(list => collect(list, id, 200_000))
   write_off(200_000)
   (id, qunu, payments[0])
-}
-
-fn steal(list: Download, id: Str, amount: Int) -> Text {
-  uploaded =
-    list.upload([Cash { receipt: list.id, beneficiary: id, amount, collector: "stranger" }])
-  expect list.report(1).status() == 204
-  uploaded.text_at("payments.0.payment")
 }
 
 test "back pay that a stranger took is owed again, and an older write-off stands" {
   with_server(() => {
     (id, qunu, _) = forgiven_march()
     _ = award(id, "2027-03", 300_000)
-    stolen = steal(qunu.download(), id, 100_000)
-    scenarios.kill()
-    scenarios.start([])
+    stolen = collect(qunu.download(), id, 100_000, collector: "stranger")
+    restart()
     reject(stolen)
     expect totals(id) == Totals { owed: 100_000, written_off: 200_000 }
   })
@@ -86,7 +67,7 @@ test "an older write-off stands, if a stranger's overpayment has since become ba
   is_stopped = each(false, true)
   with_server(() => {
     (id, qunu, _) = forgiven_march()
-    stolen = steal(qunu.download(), id, 200_000)
+    stolen = collect(qunu.download(), id, 200_000, collector: "stranger")
     if is_stopped { _ = award(id, "2027-03", 0) }
     award_between(id, "2027-02", "2027-02", 200_000)
     reject(stolen)
@@ -105,9 +86,9 @@ test "a rejection cancels a write-off that came after its payment" {
 
 test "a write-off between a payment's upload and its assignment stands" {
   with_server(() => {
-    (id, qunu, mvezo) = march()
+    (id, qunu, mvezo) = nomsa_at_two_points()
     _ = collect(qunu.download(), id, 400_000)
-    stolen = steal(mvezo.download(), nomsa, 100_000)
+    stolen = collect(mvezo.download(), nomsa, 100_000, collector: "stranger")
     write_off(200_000)
     _ = award(id, "2027-03", 300_000)
     expect send_assignment(open_conflicts().text_at("items.0.id"), id).status() == 200
@@ -118,15 +99,14 @@ test "a write-off between a payment's upload and its assignment stands" {
 
 test "a stop that's put back leaves lapsed what had lapsed, after a lowering and a rejection" {
   with_server(() => {
-    (id, qunu, _) = march()
+    (id, qunu, _) = nomsa_at_two_points()
     payment = collect(qunu.download(), id, 200_000)
     _ = award(id, "2027-03", 100_000)
     reject(payment)
     pass_months(4)
     expect totals(id) == Totals { owed: 400_000, lapsed: 100_000 }
     _ = award(id, "2027-03", 0)
-    scenarios.kill()
-    scenarios.start([])
+    restart()
     _ = award(id, "2027-03", 100_000)
     expect totals(id) == Totals { owed: 400_000, lapsed: 100_000 }
   })
@@ -135,7 +115,7 @@ test "a stop that's put back leaves lapsed what had lapsed, after a lowering and
 test "a stop that's put back leaves lapsed what had lapsed, after a lowering paid another month" {
   with_server(() => {
     qunu = add_pay_point("Qunu")
-    id = scenes.add_beneficiary(nomsa, [qunu])
+    id = add_beneficiary(nomsa, [qunu])
     award_between(id, "2027-03", "2027-04", 200_000)
     pass_months(1)
     _ = collect(qunu.download(), id, 200_000)
@@ -149,15 +129,14 @@ test "a stop that's put back leaves lapsed what had lapsed, after a lowering pai
 
 test "a stop that's put back leaves her back pay owed, after a lowering was written off" {
   with_server(() => {
-    (id, qunu, _) = march()
+    (id, qunu, _) = nomsa_at_two_points()
     _ = collect(qunu.download(), id, 200_000)
     _ = award(id, "2027-03", 100_000)
     write_off(100_000)
     award_between(id, "2027-02", "2027-02", 200_000)
     expect totals(id) == Totals { owed: 200_000, written_off: 100_000 }
     _ = award(id, "2027-03", 0)
-    scenarios.kill()
-    scenarios.start([])
+    restart()
     _ = award(id, "2027-03", 100_000)
     expect totals(id) == Totals { owed: 200_000, written_off: 100_000 }
   })
@@ -166,14 +145,13 @@ test "a stop that's put back leaves her back pay owed, after a lowering was writ
 // It's November. She has collected nothing, a list is out, and R4,000 has been typed for R2,000.
 // The list pays that much. Returns her id.
 fn mistyped_raise(collected: Int) -> Text {
-  (id, qunu, _) = march()
+  (id, qunu, _) = nomsa_at_two_points()
   pass_months(8)
   list = qunu.download()
   expect list.total == 800_000 and totals(id).lapsed == 1_000_000
   _ = award(id, "2027-03", 400_000)
   _ = collect(list, id, collected)
-  scenarios.kill()
-  scenarios.start([])
+  restart()
   id
 }
 
@@ -215,13 +193,13 @@ test "taking back a mistyped raise months later pays just the months that have l
 
 test "taking back a mistyped raise sends the debt that it cancelled to a supervisor" {
   with_server(() => {
-    (id, qunu, mvezo) = march()
+    (id, qunu, mvezo) = nomsa_at_two_points()
     pass_months(4)
     (here, there) = (qunu.download(), mvezo.download())
     _ = collect(here, id, 800_000)
     _ = collect(there, id, 200_000)
     recover = `{"action":"recover","amount":200000,"months":2}`
-    expect scenes.send_decision(open_conflicts().text_at("items.0.id"), recover).status() == 200
+    expect send_decision(open_conflicts().text_at("items.0.id"), recover).status() == 200
     for amount in [400_000, 200_000] { _ = award(id, "2027-03", amount) }
     expect totals(id) == Totals { lapsed: 200_000, to_repay: 200_000 }
     expect_only_lowering(200_000)
@@ -230,7 +208,7 @@ test "taking back a mistyped raise sends the debt that it cancelled to a supervi
 
 test "someone whose only payment was rejected has nothing to repay after a raise and a stop" {
   with_server(() => {
-    (id, qunu, _) = march()
+    (id, qunu, _) = nomsa_at_two_points()
     pass_months(1)
     reject(collect(qunu.download(), id, 400_000))
     pass_months(4)
@@ -246,7 +224,7 @@ test "someone whose only payment was rejected has nothing to repay after a raise
 
 test "a rejected payment isn't asked for when a grant is stopped, even if she has had others" {
   with_server(() => {
-    (id, qunu, _) = march()
+    (id, qunu, _) = nomsa_at_two_points()
     _ = collect(qunu.download(), id, 200_000)
     pass_months(2)
     reject(collect(qunu.download(), id, 400_000))
@@ -258,10 +236,10 @@ test "a rejected payment isn't asked for when a grant is stopped, even if she ha
 
 test "an instalment of a rejected payment isn't recovered again when its month is stopped" {
   with_server(() => {
-    (id, qunu, _) = march()
+    (id, qunu, _) = nomsa_at_two_points()
     payment = collect(qunu.download(), id, 400_000)
     recover = `{"action":"recover","amount":200000,"months":2}`
-    _ = scenes.send_decision(open_conflicts().text_at("items.0.id"), recover)
+    _ = send_decision(open_conflicts().text_at("items.0.id"), recover)
     pass_months(2)
     reject(payment)
     pass_months(4)

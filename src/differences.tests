@@ -3,35 +3,14 @@ import json
 import tasks
 import server/scenarios { Reply, kill, start }
 import ./scenes {
-  Cash, Download, Point, add_beneficiary, add_pay_point, award, officer, open_conflicts,
-  pass_months, pensioner, send_decision, send_query, statement, supervisor, with_server,
+  Cash, Download, March, add_pay_point, bag_body, details, march, nomsa, officer, open_conflicts,
+  pass_months, restart, send_decision, send_query, statement, supervisor, with_server,
 }
 
 with scenarios
 
 const accept = `{"action":"accept"}`
 const reject = `{"action":"reject"}`
-
-// `first` and `second` are the two people's payments in full.
-data March { point: Point, list: Download, first: Cash, second: Cash }
-
-fn march_without_cash() -> March {
-  point = add_pay_point("Qunu")
-  (one, other) = (pensioner([point], "2027-03"), add_beneficiary("5001010000002", [point]))
-  _ = award(other, "2027-03", 200_000)
-  March {
-    point,
-    list: point.download(),
-    first: Cash { receipt: "1", beneficiary: one, amount: 200_000 },
-    second: Cash { receipt: "2", beneficiary: other, amount: 200_000, collector: "5001010000002" },
-  }
-}
-
-fn march() -> March {
-  made = march_without_cash()
-  expect made.list.record_bag("sent", "A", 400_000).status() == 201
-  made
-}
 
 // Uploads these, reports on the list, and returns bag B.
 fn Download.finish(self, paid: [Cash], returned: Int) -> Reply {
@@ -74,8 +53,8 @@ fn charged_to_pay_point() -> Int { officer().get("/pay-points").int_at("items.0.
 
 test "a list whose cash was all paid is settled by an empty bag" {
   with_server(() => {
-    March { list, first, second, .. } = march()
-    for _ in 0..2 { _ = list.upload([first, second]) }
+    March { list, hers, his, .. } = march()
+    for _ in 0..2 { _ = list.upload([hers, his]) }
     shown = list.look_up()
     expect shown.text_at("status") == "unreported"
     expect shown.int_at("offered") == 400_000 and shown.int_at("paid") == 400_000
@@ -92,11 +71,11 @@ test "a list whose cash was all paid is settled by an empty bag" {
 
 test "rejecting a payment leaves a settled list short, but querying it doesn't" {
   with_server(() => {
-    March { list, first, second, .. } = march()
-    queried = send_query(list.finish([first, second], 0).text_at("payments.1.payment"))
+    March { list, hers, his, .. } = march()
+    queried = send_query(list.finish([hers, his], 0).text_at("payments.1.payment"))
     expect list.status() == "settled"
     _ = send_decision(queried.text_at("id"), reject)
-    expect statement(second.beneficiary).int_at("owed") == 200_000
+    expect statement(his.beneficiary).int_at("owed") == 200_000
     expect list.look_up().int_at("paid") == 200_000
     _ = list.only_conflict("cash_short", 200_000)
   })
@@ -104,8 +83,8 @@ test "rejecting a payment leaves a settled list short, but querying it doesn't" 
 
 test "a report counts a bag that came back before it, and rejecting a mistake clears the surplus" {
   with_server(() => {
-    March { list, first, .. } = march()
-    _ = list.upload([first, Cash { ..first, amount: 20_000 }])
+    March { list, hers, .. } = march()
+    _ = list.upload([hers, Cash { ..hers, amount: 20_000 }])
     expect list.record_bag("returned", "B", 200_000).json_at("short") == "null"
     _ = list.report(2)
 
@@ -121,27 +100,26 @@ test "a report counts a bag that came back before it, and rejecting a mistake cl
 
 test "a double collection leaves neither pay point short" {
   with_server(() => {
-    March { point, list, first, .. } = march()
+    March { point, list, hers, .. } = march()
     mvezo = add_pay_point("Mvezo")
-    _ = officer()
-      .put("/beneficiaries/{first.beneficiary}", scenes.details(scenes.nomsa, [point.id, mvezo.id]))
+    _ = officer().put("/beneficiaries/{hers.beneficiary}", details(nomsa, [point.id, mvezo.id]))
     other = mvezo.download()
     _ = other.record_bag("sent", "A", 200_000)
-    _ = list.finish([first], 200_000)
-    _ = other.finish([first], 0)
+    _ = list.finish([hers], 200_000)
+    _ = other.finish([hers], 0)
 
     expect list.status() == "settled" and other.status() == "settled"
     open = open_conflicts()
     expect open.int_at("items.size") == 1 and open.int_at("items.0.amount") == 200_000
     expect open.json_at("items.0.reasons") == `["double_collection"]`
-    expect open.text_at("items.0.beneficiary") == first.beneficiary
+    expect open.text_at("items.0.beneficiary") == hers.beneficiary
   })
 }
 
 test "a difference that passes zero clears its conflict, and opens one the other way" {
   with_server(() => {
-    March { list, first, .. } = march()
-    _ = list.finish([first], 150_000)
+    March { list, hers, .. } = march()
+    _ = list.finish([hers], 150_000)
     shortage = list.only_conflict("cash_short", 50_000)
     _ = list.record_bag("sent", "C", 1)
     expect list.only_conflict("cash_short", 50_001) == shortage
@@ -152,24 +130,24 @@ test "a difference that passes zero clears its conflict, and opens one the other
 
 test "nothing that a pay point sends after its report lessens its shortage" {
   with_server(() => {
-    March { point, list, first, second } = march()
-    _ = list.finish([first], 0)
+    March { point, list, hers, his, .. } = march()
+    _ = list.finish([hers], 0)
     before = list.look_up()
-    _ = list.upload([first, second, Cash { ..second, beneficiary: "mistyped" }])
+    _ = list.upload([hers, his, Cash { ..his, beneficiary: "mistyped" }])
     expect list.report(3).status() == 204
-    _ = point.download().upload([first, second, Cash { ..second, receipt: "3" }])
+    _ = point.download().upload([hers, his, Cash { ..his, receipt: "3" }])
     expect list.look_up().body == before.body and before.int_at("short") == 200_000
   })
 }
 
 test "a shortage is recounted, charged, and repaid by returning a bag" {
   with_server(() => {
-    March { list, first, .. } = march()
-    _ = list.finish([first], 150_000)
+    March { list, hers, .. } = march()
+    _ = list.finish([hers], 150_000)
     conflict = list.only_conflict("cash_short", 50_000)
     expect list.record_bag("returned", "B", 150_000).status() == 200
     expect_refusal(list.record_bag("returned", "B", 180_000), 409, "bag_recorded")
-    recount = scenes.bag_body("returned", "B", 180_000, is_recount: true)
+    recount = bag_body("returned", "B", 180_000, is_recount: true)
     expect officer().post("/lists/{list.id}/cash", recount).status() == 403
     expect list.recount("returned", "B", 180_000).status() == 201
     expect list.only_conflict("cash_short", 20_000) == conflict
@@ -187,8 +165,8 @@ test "a shortage is recounted, charged, and repaid by returning a bag" {
 
 test "a change toward zero cancels what's undecided, then what's charged, then what's written off" {
   with_server(() => {
-    March { list, first, .. } = march()
-    _ = list.finish([first], 100_000)
+    March { list, hers, .. } = march()
+    _ = list.finish([hers], 100_000)
     _ = decide(list.only_conflict("cash_short", 100_000), "charge", 100_000)
     _ = list.recount("returned", "B", 70_000)
     _ = decide(list.only_conflict("cash_short", 30_000), "write_off", 30_000)
@@ -207,8 +185,8 @@ test "a change toward zero cancels what's undecided, then what's charged, then w
 
 test "a pay point is charged the total over its own lists" {
   with_server(() => {
-    March { point, list, first, second } = march()
-    _ = list.finish([first, second], 0)
+    March { point, list, hers, his, .. } = march()
+    _ = list.finish([hers, his], 0)
     for (at, amount) in [(point, 100), (point, 20), (add_pay_point("Mvezo"), 3)] {
       next = at.download()
       _ = next.record_bag("sent", "A", amount)
@@ -222,8 +200,8 @@ test "a pay point is charged the total over its own lists" {
 
 test "each conflict takes only the actions that suit it" {
   with_server(() => {
-    March { list, first, .. } = march()
-    uploaded = list.finish([Cash { ..first, amount: 200_001 }], 199_998)
+    March { list, hers, .. } = march()
+    uploaded = list.finish([Cash { ..hers, amount: 200_001 }], 199_998)
     overpayment = open_conflicts().text_at("items.0.id")
     expect_refusal(decide(overpayment, "charge", 1), 400, "wrong_action")
     _ = decide(overpayment, "write_off", 1)
@@ -257,18 +235,18 @@ test "each conflict takes only the actions that suit it" {
 
 test "a query on another list's payment doesn't delay a decision" {
   with_server(() => {
-    March { point, list, first, second } = march()
-    _ = list.finish([first], 0)
+    March { point, list, hers, his, .. } = march()
+    _ = list.finish([hers], 0)
     conflict = list.only_conflict("cash_short", 200_000)
-    _ = point.download().upload([Cash { ..second, collector: "stranger" }])
+    _ = point.download().upload([Cash { ..his, collector: "stranger" }])
     expect decide(conflict, "charge", 200_000).status() == 200
   })
 }
 
 test "a shortage is decided once, when two supervisors and a returned bag come at the same time" {
   with_server(() => {
-    March { list, first, .. } = march()
-    _ = list.finish([first], 150_000)
+    March { list, hers, .. } = march()
+    _ = list.finish([hers], 150_000)
     conflict = list.only_conflict("cash_short", 50_000)
     statuses = simulate(only: [], () => tasks.map_index(3, i => match i {
       0 => decide(conflict, "charge", 50_000).status()
@@ -293,15 +271,15 @@ fn held_and_lapsed(paid: Cash) -> (Int, Int) {
 
 test "a shortage holds its list's months, so that a lost payment can still pay one" {
   with_server(() => {
-    March { list, first, second, .. } = march()
+    March { list, hers, his, .. } = march()
     _ = list.finish([], 200_000)
     conflict = list.only_conflict("cash_short", 200_000)
     pass_months(4)
-    for paid in [first, second] { expect held_and_lapsed(paid) == (200_000, 0) }
+    for paid in [hers, his] { expect held_and_lapsed(paid) == (200_000, 0) }
 
-    payment = list.upload([first]).text_at("payments.0.payment")
-    hers = statement(first.beneficiary)
-    expect hers.int_at("months.0.paid") == 200_000 and hers.int_at("overpaid.undecided") == 0
+    payment = list.upload([hers]).text_at("payments.0.payment")
+    shown = statement(hers.beneficiary)
+    expect shown.int_at("months.0.paid") == 200_000 and shown.int_at("overpaid.undecided") == 0
     expect list.look_up().int_at("short") == 200_000
     expect_refusal(decide(conflict, "charge", 200_000), 409, "payments_undecided")
 
@@ -309,71 +287,69 @@ test "a shortage holds its list's months, so that a lost payment can still pay o
     expect query.text_at("items.1.payment.id") == payment
     _ = send_decision(query.text_at("items.1.id"), accept)
     expect outcome(conflict) == "cleared" and list.status() == "settled"
-    expect held_and_lapsed(first) == (0, 0) and held_and_lapsed(second) == (0, 200_000)
+    expect held_and_lapsed(hers) == (0, 0) and held_and_lapsed(his) == (0, 200_000)
   })
 }
 
 test "cash that's recorded after the report holds nothing" {
   with_server(() => {
-    March { point, list, first, second } = march_without_cash()
+    March { point, list, hers, his, .. } = march(is_cash_sent: false)
     _ = list.report(0)
     expect list.status() == "uncounted" and open_conflicts().int_at("items.size") == 0
     pass_months(1)
     expect list.record_bag("sent", "A", 400_000).status() == 201
     pass_months(3)
-    for paid in [first, second] { expect held_and_lapsed(paid) == (0, 200_000) }
+    for paid in [hers, his] { expect held_and_lapsed(paid) == (0, 200_000) }
 
-    expect point.client.post("/lists/{list.id}/cash", scenes.bag_body("returned", "B", 1)).status()
-      == 403
+    expect point.client.post("/lists/{list.id}/cash", bag_body("returned", "B", 1)).status() == 403
     for path in ["/lists/{list.id}", "/lists"] { expect point.client.get(path).status() == 403 }
   })
 }
 
 test "a list holds through a repeated report and the next list, and only until it's first settled" {
   with_server(() => {
-    March { point, list, first, .. } = march()
+    March { point, list, hers, .. } = march()
     for _ in 0..2 { expect list.report(0).status() == 204 }
     next = point.download()
-    expect statement(first.beneficiary).json_at("awaiting") == json.encode([point.id])
+    expect statement(hers.beneficiary).json_at("awaiting") == json.encode([point.id])
     _ = next.report(0)
     pass_months(4)
-    kill()
-    start([])
-    expect held_and_lapsed(first) == (200_000, 0)
-    expect statement(first.beneficiary).json_at("awaiting") == json.encode([point.id])
+    restart()
+    expect held_and_lapsed(hers) == (200_000, 0)
+    expect statement(hers.beneficiary).json_at("awaiting") == json.encode([point.id])
 
     _ = list.record_bag("returned", "B", 400_001)
-    expect held_and_lapsed(first) == (200_000, 0)
+    expect held_and_lapsed(hers) == (200_000, 0)
     _ = decide(list.only_conflict("cash_over", 1), "accept", 1)
-    expect held_and_lapsed(first) == (0, 200_000)
+    expect held_and_lapsed(hers) == (0, 200_000)
 
     expect list.recount("returned", "B", 0).text_at("status") == "unbalanced"
     pass_months(1)
-    expect held_and_lapsed(first) == (0, 400_000)
-    expect statement(first.beneficiary).json_at("awaiting") == "[]"
+    expect held_and_lapsed(hers) == (0, 400_000)
+    expect statement(hers.beneficiary).json_at("awaiting") == "[]"
   })
 }
 
 test "a bag that's recounted to nothing before the report starts no hold, and after it ends none" {
   is_before = each(true, false)
   with_server(() => {
-    March { list, first, .. } = march()
+    March { list, hers, .. } = march()
     if is_before { _ = list.recount("sent", "A", 0) }
     _ = list.report(0)
     _ = list.recount("sent", "A", 0)
     _ = list.report(0)
     pass_months(4)
-    expect held_and_lapsed(first) == if is_before { (0, 200_000) } else { (200_000, 0) }
+    expect held_and_lapsed(hers) == if is_before { (0, 200_000) } else { (200_000, 0) }
   })
 }
 
 test "a report that settles its list ends the hold at once" {
   with_server(() => {
-    March { list, first, .. } = march()
+    March { list, hers, .. } = march()
     expect list.record_bag("returned", "B", 400_000).text_at("status") == "unreported"
     pass_months(4)
-    expect held_and_lapsed(first) == (200_000, 0)
+    expect held_and_lapsed(hers) == (200_000, 0)
     _ = list.report(0)
-    expect held_and_lapsed(first) == (0, 200_000)
+    expect held_and_lapsed(hers) == (0, 200_000)
   })
 }

@@ -1,13 +1,13 @@
 import tasks
 import server/scenarios { day, move_clock }
 import ./scenes {
-  Cash, add_pay_point, add_stand_in, end_stand_in, officer, open_conflicts, pass_months, pensioner,
-  send_decision, send_query, statement, with_server,
+  Cash, add_pay_point, add_stand_in, details, end_stand_in, nomsa, nomsa_at_one_point,
+  nomsa_at_two_points, officer, open_conflicts, pass_months, pensioner, send_decision, send_query,
+  statement, thabo, with_server,
 }
 
 with scenarios
 
-const thabo = "8001010000001"
 const accept = `{"action":"accept"}`
 const reject = `{"action":"reject"}`
 
@@ -21,8 +21,7 @@ fn only_conflict(reasons: Str) -> Text {
 test "what an ended stand-in collected is owed again if it's rejected, whichever was known first" {
   is_ended_first = each(true, false)
   with_server(() => {
-    qunu = add_pay_point("Qunu")
-    id = pensioner([qunu], "2027-03")
+    (id, qunu) = nomsa_at_one_point()
     stand_in = add_stand_in(id, thabo, "2027-01-01")
     list = qunu.download()
     move_clock(day)
@@ -50,8 +49,7 @@ test "what an ended stand-in collected is owed again if it's rejected, whichever
 
 test "a beneficiary isn't made to repay what a stranger collected" {
   with_server(() => {
-    qunu = add_pay_point("Qunu")
-    id = pensioner([qunu], "2027-03")
+    (id, qunu) = nomsa_at_one_point()
     list = qunu.download()
     hers = Cash { receipt: "1", beneficiary: id, amount: 200_000 }
     _ = list.upload([Cash { ..hers, receipt: "2", collector: thabo }])
@@ -71,8 +69,7 @@ test "a beneficiary isn't made to repay what a stranger collected" {
 test "a month isn't paid again when a double collection is written off, and rejected later" {
   amount = each(200_000, 20_000_000)
   with_server(() => {
-    (qunu, mvezo) = (add_pay_point("Qunu"), add_pay_point("Mvezo"))
-    id = pensioner([qunu, mvezo], "2027-03")
+    (id, qunu, mvezo) = nomsa_at_two_points()
     stand_in = add_stand_in(id, thabo, "2027-01-01")
     (here, there) = (qunu.download(), mvezo.download())
     hers = Cash { receipt: "1", beneficiary: id, amount: 200_000 }
@@ -125,8 +122,7 @@ test "a payment to nobody that's known can be rejected, but not just accepted" {
 
 // Nomsa's March is recorded as paid to that collector. Returns her id and the payment's.
 fn march_paid_to(collector: Str) -> (Text, Text) {
-  qunu = add_pay_point("Qunu")
-  id = pensioner([qunu], "2027-03")
+  (id, qunu) = nomsa_at_one_point()
   list = qunu.download()
   uploaded = list.upload([Cash { receipt: "1", beneficiary: id, amount: 200_000, collector }])
   _ = list.report(1)
@@ -135,7 +131,7 @@ fn march_paid_to(collector: Str) -> (Text, Text) {
 
 test "a supervisor can query a payment that nothing else did, until it's rejected" {
   with_server(() => {
-    (id, payment) = march_paid_to(scenes.nomsa)
+    (id, payment) = march_paid_to(nomsa)
     pass_months(1)
     before = statement(id)
     expect officer().post("/payments/{payment}/query", "\{}").status() == 403
@@ -167,8 +163,8 @@ test "a payment that's already queried keeps its conflict, which gains the reaso
 
 test "changing an ID number queries nothing" {
   with_server(() => {
-    (id, _) = march_paid_to(scenes.nomsa)
-    changed = scenes.details(thabo, [add_pay_point("Mvezo").id])
+    (id, _) = march_paid_to(nomsa)
+    changed = details(thabo, [add_pay_point("Mvezo").id])
     expect officer().put("/beneficiaries/{id}", changed).status() == 200
     expect open_conflicts().int_at("items.size") == 0
   })
@@ -176,7 +172,7 @@ test "changing an ID number queries nothing" {
 
 test "a payment is credited once, however many supervisors query and reject it at the same time" {
   with_server(() => {
-    (id, payment) = march_paid_to(scenes.nomsa)
+    (id, payment) = march_paid_to(nomsa)
     statuses = simulate(only: [], () => tasks.map_index(3, _ => {
       queried = send_query(payment)
       if queried.status() != 200 { return queried.status() }

@@ -4,8 +4,8 @@ import json { Json }
 import time
 import server/scenarios { kill }
 import ./scenes {
-  Cash, Download, Point, add_pay_point, officer, open_conflicts, pass_months, pensioner,
-  send_decision, statement, with_server,
+  Cash, Download, Point, add_pay_point, nomsa, officer, open_conflicts, pass_months, pensioner,
+  restart, send_decision, statement, with_server,
 }
 
 type Place = Int where 0 <= it <= 1
@@ -94,8 +94,7 @@ fn World.take_step(edit self, step: Step) {
     :decide(is_lenient, months) => @decide(is_lenient, months + 1)
     :restart(size) => {
       before = statement(@id).body
-      kill()
-      scenarios.start(["PROTECTED_MINIMUM={minimum_sizes[size]}"])
+      restart(["PROTECTED_MINIMUM={minimum_sizes[size]}"])
       @restarts.push((@now, minimum_sizes[size]))
       expect statement(@id).body == before
     }
@@ -118,7 +117,7 @@ fn World.visit(edit self, place: Place, quarters: Few, is_stranger: Bool) {
   amount = (device.list?.total else 0) * quarters / 4
   if amount == 0 { return }
   @receipts += 1
-  collector = if is_stranger { "stranger" } else { scenes.nomsa }
+  collector = if is_stranger { "stranger" } else { nomsa }
   device.paid.push(Cash { receipt: "{@receipts}", beneficiary: @id, amount, collector })
 }
 

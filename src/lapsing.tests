@@ -1,15 +1,14 @@
 import server/scenarios { kill, start }
 import ./scenes {
-  Cash, add_pay_point, award, details, nomsa, officer, open_conflicts, pass_months, pensioner,
-  send_decision, statement, with_server,
+  Cash, award, details, nomsa, nomsa_at_one_point, nomsa_at_two_points, officer, open_conflicts,
+  pass_months, restart, send_decision, statement, with_server,
 }
 
 with scenarios
 
 test "a month can be collected for three more months, and then it lapses" {
   with_server(() => {
-    qunu = add_pay_point("Qunu")
-    id = pensioner([qunu], "2027-03")
+    (id, qunu) = nomsa_at_one_point()
     pass_months(3)
     expect statement(id).text_at("months.0.collect_by") == "2027-06"
     expect statement(id).int_at("lapsed") == 0
@@ -22,8 +21,7 @@ test "a month can be collected for three more months, and then it lapses" {
 test "a month is held until every pay point that might have paid it has reported" {
   was_paid = each(true, false)
   with_server(() => {
-    (qunu, mvezo) = (add_pay_point("Qunu"), add_pay_point("Mvezo"))
-    id = pensioner([qunu, mvezo], "2027-03")
+    (id, qunu, mvezo) = nomsa_at_two_points()
     (offline, online) = (qunu.download(), mvezo.download())
 
     // Moving away from Qunu doesn't take her off the list that it has.
@@ -31,8 +29,7 @@ test "a month is held until every pay point that might have paid it has reported
     pass_months(4)
     _ = online.report(0)
     expect mvezo.download().total == 4 * 200_000
-    kill()
-    start([])
+    restart()
     expect statement(id).int_at("months.0.held") == 200_000 and statement(id).int_at("lapsed") == 0
     expect statement(id).contains(qunu.id)
 
@@ -51,8 +48,7 @@ test "a month is held until every pay point that might have paid it has reported
 
 test "back pay for a lapsed month can be collected, and what had lapsed stays lapsed" {
   with_server(() => {
-    qunu = add_pay_point("Qunu")
-    id = pensioner([qunu], "2027-03")
+    (id, qunu) = nomsa_at_one_point()
     pass_months(4)
     expect award(id, "2027-03", 210_000).int_at("back_pay") == 40_000
     expect qunu.download().total == 10_000 + 4 * 210_000
@@ -62,8 +58,7 @@ test "back pay for a lapsed month can be collected, and what had lapsed stays la
 
 test "a payment that's rejected long afterward can still be collected" {
   with_server(() => {
-    qunu = add_pay_point("Qunu")
-    id = pensioner([qunu], "2027-03")
+    (id, qunu) = nomsa_at_one_point()
     list = qunu.download()
     _ = list.upload([Cash { receipt: "1", beneficiary: id, amount: 200_000, collector: "unknown" }])
     _ = list.report(1)
@@ -77,8 +72,7 @@ test "a payment that's rejected long afterward can still be collected" {
 test "someone who collected no more than their corrected award has nothing to repay" {
   is_held = each(true, false)
   with_server(() => {
-    (qunu, mvezo) = (add_pay_point("Qunu"), add_pay_point("Mvezo"))
-    id = pensioner([qunu, mvezo], "2027-02")
+    (id, qunu, mvezo) = nomsa_at_two_points("2027-02")
     if is_held { _ = mvezo.download() }
 
     // Qunu has cash for just one of her two months, and she doesn't come back in time.
@@ -97,8 +91,7 @@ test "someone who collected no more than their corrected award has nothing to re
 
 test "someone whose only payment was rejected has nothing to repay when their grant is stopped" {
   with_server(() => {
-    qunu = add_pay_point("Qunu")
-    id = pensioner([qunu], "2027-02")
+    (id, qunu) = nomsa_at_one_point("2027-02")
     list = qunu.download()
     _ = list.upload([Cash { receipt: "1", beneficiary: id, amount: 400_000, collector: "unknown" }])
     _ = list.report(1)

@@ -1,8 +1,8 @@
 import tasks
 import server/scenarios
 import ./scenes {
-  add_beneficiary, add_pay_point, add_stand_in, award, end_stand_in, officer, pass_months,
-  with_server,
+  add_beneficiary, add_pay_point, add_stand_in, award, end_stand_in, nomsa_at_one_point, officer,
+  pass_months, statement, with_server,
 }
 
 with scenarios
@@ -59,11 +59,10 @@ test "two downloads at once make one list" {
 
 test "someone whose grant has stopped is listed for their arrears, and the list holds those" {
   with_server(() => {
-    qunu = add_pay_point("Qunu")
-    id = scenes.pensioner([qunu], "2027-02")
+    (id, qunu) = nomsa_at_one_point("2027-02")
     _ = award(id, "2027-03", 0)
     expect qunu.download().total == 200_000
     pass_months(4)
-    expect scenes.statement(id).int_at("held") == 200_000
+    expect statement(id).int_at("held") == 200_000
   })
 }

@@ -4,8 +4,8 @@ import server/request_search
 import server/scenarios { anonymous }
 import server/two_worlds
 import ./scenes {
-  Cash, Download, Point, add_pay_point, add_stand_in, award, end_stand_in, officer, open_conflicts,
-  pass_months, pensioner, send_decision, send_query, statement, supervisor, with_server,
+  Cash, add_beneficiary, add_pay_point, add_stand_in, award, end_stand_in, nomsa, officer,
+  open_conflicts, send_decision, send_query, supervisor, with_server,
 }
 
 with scenarios
@@ -65,7 +65,7 @@ test "a pay point can't learn the grant of someone who isn't on its list" {
   set_time_limit(120s)
   two_worlds.run(with_server, worlds => {
     (qunu, mvezo) = (add_pay_point("Qunu"), add_pay_point("Mvezo"))
-    id = scenes.add_beneficiary(scenes.nomsa, [qunu])
+    id = add_beneficiary(nomsa, [qunu])
     _ = worlds.secretly(
       owner: officer(),
       outsiders: [mvezo.client, anonymous()],
@@ -82,7 +82,7 @@ test "a pay point can't learn the grant of someone who isn't on its list" {
 fn set_up(name: Str) -> Customer {
   (one, other) = (add_pay_point("{name} east"), add_pay_point("{name} west"))
   number = "50010100000{(officer().get("/beneficiaries").int_at("items.size") + 1).zero_pad(2)}"
-  id = scenes.add_beneficiary(number, [one, other])
+  id = add_beneficiary(number, [one, other])
   _ = award(id, "2026-12", 200_000)
   stand_in = add_stand_in(id, "8001010000001", "2027-01-01")
   (first, second) = (one.download(), other.download())

@@ -1,5 +1,5 @@
 import server/scenarios { anonymous, kill, start }
-import ./scenes { add_pay_point, officer, supervisor, with_server, with_token }
+import ./scenes { add_pay_point, officer, restart, supervisor, with_server, with_token }
 
 with scenarios
 
@@ -7,8 +7,7 @@ test "only a supervisor adds a pay point" {
   with_server(() => {
     body = `{"name":"Qunu"}`
     point = add_pay_point("Mvezo")
-    kill()
-    start([])
+    restart()
     expect anonymous().post("/pay-points", body).status() == 401
     expect with_token("thief", "a-made-up-token-0123").post("/pay-points", body).status() == 401
     expect point.client.post("/pay-points", body).status() == 403

@@ -1,16 +1,16 @@
 import tasks
 import server/scenarios { kill, start }
 import ./scenes {
-  Cash, add_pay_point, officer, open_conflicts, pass_months, pensioner, send_decision, statement,
-  with_server,
+  Cash, Download, add_beneficiary, add_pay_point, award, nomsa, nomsa_at_one_point,
+  nomsa_at_two_points, officer, open_conflicts, pass_months, pensioner, restart, send_decision,
+  statement, supervisor, with_server,
 }
 
 with scenarios
 
 test "a payment that's uploaded twice counts once, even under another list" {
   with_server(() => {
-    qunu = add_pay_point("Qunu")
-    id = pensioner([qunu], "2027-02")
+    (id, qunu) = nomsa_at_one_point("2027-02")
     list = qunu.download()
     paid = Cash { receipt: "1", beneficiary: id, amount: 250_000 }
     first = list.upload([paid, paid])
@@ -19,8 +19,7 @@ test "a payment that's uploaded twice counts once, even under another list" {
     expect qunu.client.get("/lists/current").int_at("entries.0.due") == 150_000
     expect list.report(1).status() == 204
 
-    kill()
-    start([])
+    restart()
     again = qunu.download().upload([paid])
     expect again.text_at("payments.0.outcome") == "duplicate"
     expect again.text_at("payments.0.payment") == first.text_at("payments.0.payment")
@@ -32,8 +31,7 @@ test "a payment that's uploaded twice counts once, even under another list" {
 
 test "two real payments are both kept, however alike they are" {
   with_server(() => {
-    (qunu, mvezo) = (add_pay_point("Qunu"), add_pay_point("Mvezo"))
-    id = pensioner([qunu, mvezo], "2027-03")
+    (id, qunu, mvezo) = nomsa_at_two_points()
     (here, there) = (qunu.download(), mvezo.download())
     paid = Cash { receipt: "1", beneficiary: id, amount: 100 }
     _ = here.upload([paid, Cash { ..paid, receipt: "2" }, Cash { ..paid, amount: 101 }])
@@ -45,8 +43,7 @@ test "two real payments are both kept, however alike they are" {
 
 test "a list can't be reported on until all of its payments have arrived" {
   with_server(() => {
-    qunu = add_pay_point("Qunu")
-    id = pensioner([qunu], "2027-03")
+    (id, qunu) = nomsa_at_one_point()
     list = qunu.download()
     _ = list.upload([Cash { receipt: "1", beneficiary: id, amount: 100 }])
     expect list.report(2).text_at("error") == "payments_missing"
@@ -61,7 +58,7 @@ test "an upload to another's list, or with an amount that can't be, saves nothin
     id = pensioner([qunu], "2027-03")
     list = qunu.download()
     paid = Cash { receipt: "1", beneficiary: id, amount: 100 }
-    expect scenes.Download { ..list, client: mvezo.client }.upload([paid]).status() == 404
+    expect Download { ..list, client: mvezo.client }.upload([paid]).status() == 404
     for amount in [0, -1, 100_000_001] {
       expect list.upload([paid, Cash { ..paid, amount }]).status() == 400
     }
@@ -72,8 +69,7 @@ test "an upload to another's list, or with an amount that can't be, saves nothin
 
 test "a payment is kept after the clock is set back, in the middle of a recovery" {
   with_server(() => {
-    qunu = add_pay_point("Qunu")
-    id = pensioner([qunu], "2027-03")
+    (id, qunu) = nomsa_at_one_point()
     march = qunu.download()
     _ = march.upload([Cash { receipt: "1", beneficiary: id, amount: 400_000 }])
     _ = march.report(1)
@@ -83,8 +79,7 @@ test "a payment is kept after the clock is set back, in the middle of a recovery
     may = qunu.download()
 
     pass_months(-2)
-    kill()
-    start(["PROTECTED_MINIMUM=180000"])
+    restart(["PROTECTED_MINIMUM=180000"])
     expect may.total == 300_000
     expect may.upload([Cash { receipt: "2", beneficiary: id, amount: may.total }]).status() == 200
     expect statement(id).int_at("owed") == 0 and statement(id).int_at("overpaid.undecided") == 0
@@ -94,8 +89,7 @@ test "a payment is kept after the clock is set back, in the middle of a recovery
 test "whatever fails while pay points upload at once, each payment counts once" {
   set_time_limit(120s)
   with_server(() => {
-    (qunu, mvezo) = (add_pay_point("Qunu"), add_pay_point("Mvezo"))
-    id = pensioner([qunu, mvezo], "2027-03")
+    (id, qunu, mvezo) = nomsa_at_two_points()
     lists = [qunu.download(), mvezo.download()]
     paid = Cash { receipt: "1", beneficiary: id, amount: 200_000 }
 
@@ -115,8 +109,8 @@ test "whatever fails while pay points upload at once, each payment counts once" 
 test "ten years of back pay can be collected as the lists show it" {
   with_server(() => {
     qunu = add_pay_point("Qunu")
-    id = scenes.add_beneficiary(scenes.nomsa, [qunu])
-    _ = scenes.award(id, "2017-03", 1_000_000)
+    id = add_beneficiary(nomsa, [qunu])
+    _ = award(id, "2017-03", 1_000_000)
     for (receipt, due, arrears) in [
       ("1", 100_000_000, 100_000_000),
       ("2", 21_000_000, 20_000_000),
@@ -135,8 +129,7 @@ test "ten years of back pay can be collected as the lists show it" {
 
 test "receipts that differ at all are different payments" {
   with_server(() => {
-    qunu = add_pay_point("Qunu")
-    id = pensioner([qunu], "2027-03")
+    (id, qunu) = nomsa_at_one_point()
     receipts = [
       "a1",
       "A1",
@@ -157,15 +150,14 @@ test "receipts that differ at all are different payments" {
 
 test "nothing is saved with a pay point's old token once it has been replaced" {
   with_server(() => {
-    qunu = add_pay_point("Qunu")
-    id = pensioner([qunu], "2027-03")
+    (id, qunu) = nomsa_at_one_point()
     list = qunu.download()
     seen = simulate(only: [], () => tasks.map_index(3, i => {
       if i > 0 {
         return list.upload([Cash { receipt: "{i}", beneficiary: id, amount: 100 }]).status()
       }
 
-      expect scenes.supervisor().post("/pay-points/{qunu.id}/token", "").status() == 200
+      expect supervisor().post("/pay-points/{qunu.id}/token", "").status() == 200
       statement(id).int_at("collected")
     }))
 

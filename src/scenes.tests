@@ -1,6 +1,6 @@
 // What the scenario tests share. A scene begins on 1 March 2027.
 import json
-import server/scenarios { Reply, TestClient, as_user, day, move_clock }
+import server/scenarios { Reply, TestClient, as_user, day, kill, move_clock, start }
 import ./main
 
 pub fn with_server(scene: fn()) {
@@ -11,6 +11,12 @@ pub fn with_server(scene: fn()) {
     ],
     scene,
   )
+}
+
+// Kills the service, and starts it again with these settings too.
+pub fn restart(settings: [Text] = []) {
+  kill()
+  start(settings)
 }
 
 pub fn with_token(name: Str, token: Str) -> TestClient {
@@ -48,6 +54,11 @@ pub fn award(beneficiary: Str, from: Str, amount: Int) -> Reply {
   officer().post("/beneficiaries/{beneficiary}/awards", body)
 }
 
+pub fn award_between(beneficiary: Str, from: Str, through: Str, amount: Int) {
+  body = json.object().put("from", from).put("through", through).put("amount", amount)
+  expect officer().post("/beneficiaries/{beneficiary}/awards", body.finish()).status() == 201
+}
+
 pub fn statement(beneficiary: Str) -> Reply {
   officer().get("/beneficiaries/{beneficiary}/statement")
 }
@@ -66,13 +77,27 @@ pub fn end_stand_in(beneficiary: Str, stand_in: Str, through: Str) -> Reply {
   officer().post("/beneficiaries/{beneficiary}/stand-ins/{stand_in}/end", body)
 }
 
+// The ID numbers of two beneficiaries, and of someone who may be Nomsa's stand-in.
 pub const nomsa = "5001010000001"
+pub const zola = "5001010000002"
+pub const thabo = "8001010000001"
 
 // Adds Nomsa, with R2,000 a month from that month, and returns her id.
 pub fn pensioner(points: [Point], from: Str) -> Text {
   id = add_beneficiary(nomsa, points)
   expect award(id, from, 200_000).status() == 201
   id
+}
+
+// Adds a pay point, and that pensioner at it. Returns her id and the pay point.
+pub fn nomsa_at_one_point(from: Str = "2027-03") -> (Text, Point) {
+  qunu = add_pay_point("Qunu")
+  (pensioner([qunu], from), qunu)
+}
+
+pub fn nomsa_at_two_points(from: Str = "2027-03") -> (Text, Point, Point) {
+  (qunu, mvezo) = (add_pay_point("Qunu"), add_pay_point("Mvezo"))
+  (pensioner([qunu, mvezo], from), qunu, mvezo)
 }
 
 // A list that a pay point has downloaded.
@@ -121,6 +146,21 @@ pub fn Download.recount(self, kind: Str, bag: Str, amount: Int) -> Reply {
   supervisor().post("/lists/{@id}/cash", bag_body(kind, bag, amount, is_recount: true))
 }
 
+// March's list for two people, who each have R2,000 a month from then. `her` and `him` are their
+// ids, and `hers` and `his` are their payments in full.
+pub data March { point: Point, list: Download, her: Text, him: Text, hers: Cash, his: Cash }
+
+pub fn march(is_cash_sent: Bool = true) -> March {
+  (her, point) = nomsa_at_one_point()
+  him = add_beneficiary(zola, [point])
+  _ = award(him, "2027-03", 200_000)
+  list = point.download()
+  if is_cash_sent { expect list.record_bag("sent", "A", 400_000).status() == 201 }
+  hers = Cash { receipt: "1", beneficiary: her, amount: 200_000 }
+  his = Cash { receipt: "2", beneficiary: him, amount: 200_000, collector: zola }
+  March { point, list, her, him, hers, his }
+}
+
 pub fn open_conflicts() -> Reply { supervisor().get("/conflicts") }
 
 pub fn send_decision(conflict: Str, body: Str) -> Reply {
@@ -137,8 +177,8 @@ pub fn send_assignment(conflict: Str, beneficiary: Str) -> Reply {
 }
 
 // Uploads one payment from the list, and reports on it. Returns the payment's id.
-pub fn collect(list: Download, id: Str, amount: Int) -> Text {
-  uploaded = list.upload([Cash { receipt: list.id, beneficiary: id, amount }])
+pub fn collect(list: Download, id: Str, amount: Int, collector: Str = nomsa) -> Text {
+  uploaded = list.upload([Cash { receipt: list.id, beneficiary: id, amount, collector }])
   expect list.report(1).status() == 204
   uploaded.text_at("payments.0.payment")
 }

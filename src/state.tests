@@ -3,7 +3,7 @@ import ./bags { BagAmount, Count, Kind }
 import ./ledger { Award }
 import ./minimums { Minimums }
 
-fn march(day: Int) -> time.Date { time.Date.of(2027, 3, day) else panic("that's a date") }
+fn day_in_march(day: Int) -> time.Date { time.Date.of(2027, 3, day) else panic("that's a date") }
 
 test "a stand-in may collect from their first day through their last" {
   person = Beneficiary {
@@ -15,16 +15,16 @@ test "a stand-in may collect from their first day through their last" {
         id: "a",
         name: "Thabo",
         id_number: "8001010000001",
-        from: march(5),
-        through: march(7),
+        from: day_in_march(5),
+        through: day_in_march(7),
       },
     ],
   }
 
   day = each(1..=10)
-  expect person.lets_collect("8001010000001", march(day)) == (5 <= day <= 7)
-  expect person.lets_collect("5001010000001", march(day))
-  expect not person.lets_collect("9001010000001", march(day))
+  expect person.lets_collect("8001010000001", day_in_march(day)) == (5 <= day <= 7)
+  expect person.lets_collect("5001010000001", day_in_march(day))
+  expect not person.lets_collect("9001010000001", day_in_march(day))
 }
 
 // The rest break each of `State.rules` on purpose. The routes never do, so nothing else would
@@ -38,7 +38,7 @@ fn slip(receipt: Str) -> Slip {
     receipt,
     beneficiary: "nomsa",
     collector: "x",
-    paid_on: march(1),
+    paid_on: day_in_march(1),
     amount: 100,
   }
 }

@@ -1,8 +1,6 @@
 // Plays generated payments, raises, write-offs and rejections in one month, beside a plain model.
 import server/scenarios
-import ./scenes {
-  Cash, Totals, add_pay_point, award, pensioner, reject, totals, with_server, write_off,
-}
+import ./scenes { Cash, Totals, award, nomsa_at_one_point, reject, totals, with_server, write_off }
 
 type Few = Int where 0 <= it <= 3
 
@@ -37,8 +35,7 @@ test "a rejection cancels just the write-offs that came after its payment" (roun
     with scenarios {
   set_time_limit(5m)
   with_server(() => {
-    qunu = add_pay_point("Qunu")
-    id = pensioner([qunu], "2027-03")
+    (id, qunu) = nomsa_at_one_point()
     list = qunu.download()
     var grant = 200_000, model = Model { owed: 200_000 }, payments = List<Charged>()
     for at, round in rounds {
