@@ -4,14 +4,13 @@ import json
 import tasks
 import server/scenarios { Reply, kill, start }
 import ./scenes {
-  Cash, Download, March, add_beneficiary, add_pay_point, add_stand_in, award, details, end_stand_in,
-  march, nomsa, officer, open_conflicts, pass_months, restart, send_assignment, send_decision,
-  send_query, statement, supervisor, thabo, with_server, zola,
+  Cash, Download, March, add_beneficiary, add_pay_point, add_stand_in, award, conflict_on, details,
+  end_stand_in, expect_refusal, march, nomsa, officer, oldest_conflict, only_conflict,
+  open_conflicts, outcome, pass_months, restart, send_action, send_assignment, send_query,
+  statement, thabo, with_server, zola,
 }
 
 with scenarios
-
-const reject = `{"action":"reject"}`
 
 // Nomsa collected it, and her ID number was typed in place of her id.
 const mistyped = Cash { receipt: "1", beneficiary: nomsa, amount: 200_000 }
@@ -31,21 +30,6 @@ fn Download.paid(self) -> Int { @look_up().int_at("paid") }
 fn owed(beneficiary: Str) -> Int { statement(beneficiary).int_at("owed") }
 
 fn payments_of(beneficiary: Str) -> Reply { officer().get("/beneficiaries/{beneficiary}/payments") }
-
-fn outcome(conflict: Str) -> Text {
-  supervisor().get("/conflicts/{conflict}").text_at("closed.outcome")
-}
-
-fn expect_refusal(reply: Reply, status: Int, code: Str) {
-  expect reply.status() == status and reply.text_at("error") == code
-}
-
-fn expect_only_overpayment(beneficiary: Str, reason: Str, amount: Int) {
-  open = open_conflicts()
-  expect open.int_at("items.size") == 1 and open.text_at("items.0.beneficiary") == beneficiary
-  expect open.json_at("items.0.reasons") == json.encode([reason])
-  expect open.int_at("items.0.amount") == amount
-}
 
 test "an assigned payment is that person's, and pays their month" {
   with_server(() => {
@@ -88,8 +72,8 @@ test "only a supervisor assigns a payment, once, and to someone who's known" {
       expect_refusal(send_assignment(conflict, id), 400, "unknown_beneficiary")
     }
 
-    expect send_decision(conflict, `{"action":"assign"}`).status() == 400
-    expect open_conflicts().text_at("items.0.id") == conflict
+    expect send_action(conflict, "assign").status() == 400
+    expect oldest_conflict() == conflict
 
     expect send_assignment(conflict, her).status() == 200
     expect_refusal(send_assignment(conflict, her), 409, "closed")
@@ -104,7 +88,7 @@ test "assigning a late payment pays a held month, and clears the shortage" {
     March { list, her, him, .. } = march()
     _ = list.report(0)
     _ = list.record_bag("returned", "B", 200_000)
-    shortage = open_conflicts().text_at("items.0.id")
+    shortage = oldest_conflict()
     (_, conflict) = list.upload_mistyped()
     expect list.look_up().int_at("short") == 200_000
 
@@ -128,7 +112,7 @@ test "an assigned payment can be a double collection" {
     (_, conflict) = list.upload_mistyped()
     expect send_assignment(conflict, her).status() == 200
     expect statement(her).int_at("collected") == 400_000
-    expect_only_overpayment(her, "double_collection", 200_000)
+    _ = only_conflict(["double_collection"], :overpayment(her, 200_000))
   })
 }
 
@@ -139,7 +123,7 @@ test "an assigned payment opens no query whoever collected it, and can be reject
     expect send_assignment(conflict, him).status() == 200
     expect open_conflicts().int_at("items.size") == 0 and owed(him) == 0 and owed(her) == 200_000
 
-    expect send_decision(send_query(payment).text_at("id"), reject).status() == 200
+    expect send_action(conflict_on(payment), "reject").status() == 200
     expect owed(him) == 200_000 and owed(her) == 200_000 and list.paid() == 0
   })
 }
@@ -154,7 +138,7 @@ test "an assigned payment can't pay a month that has lapsed" {
 
     expect send_assignment(conflict, her).status() == 200
     expect statement(her).int_at("months.0.lapsed") == 200_000 and owed(her) == 800_000
-    expect_only_overpayment(her, "more_than_due", 200_000)
+    _ = only_conflict(["more_than_due"], :overpayment(her, 200_000))
   })
 }
 
@@ -199,26 +183,25 @@ test "a query on an assigned payment delays its person's overpayment and its lis
   with_server(() => {
     March { list, her, .. } = march()
     (payment, conflict) = list.upload_mistyped(Cash { ..mistyped, amount: 300_000 })
-    expect send_query(payment).text_at("id") == conflict
+    expect conflict_on(payment) == conflict
     expect send_assignment(conflict, her).int_at("payment.overpaid") == 100_000
     _ = list.report(1)
     _ = list.record_bag("returned", "B", 0)
     open = open_conflicts()
     expect open.int_at("items.size") == 2
 
-    query = send_query(payment).text_at("id")
-    write_off = `{"action":"write_off","amount":100000}`
+    query = conflict_on(payment)
     for at in 0..2 {
       expect_refusal(
-        send_decision(open.text_at("items.{at}.id"), write_off),
+        send_action(open.text_at("items.{at}.id"), "write_off", 100_000),
         409,
         "payments_undecided",
       )
     }
 
-    expect send_decision(query, `{"action":"accept"}`).text_at("closed.outcome") == "accept"
+    expect send_action(query, "accept").text_at("closed.outcome") == "accept"
     for at in 0..2 {
-      expect send_decision(open.text_at("items.{at}.id"), write_off).status() == 200
+      expect send_action(open.text_at("items.{at}.id"), "write_off", 100_000).status() == 200
     }
   })
 }
@@ -233,7 +216,7 @@ test "ending a stand-in in the past queries an assigned payment that they collec
     query = open_conflicts()
     expect query.text_at("items.0.payment.id") == payment
     expect query.json_at("items.0.reasons") == `["collector_not_allowed"]`
-    expect send_decision(query.text_at("items.0.id"), reject).status() == 200
+    expect send_action(query.text_at("items.0.id"), "reject").status() == 200
     expect owed(her) == 200_000
   })
 }
@@ -247,9 +230,9 @@ test "a payment can be assigned to someone who was entered after its list, and t
     _ = award(newcomer, "2027-05", 200_000)
     expect send_assignment(conflict, newcomer).status() == 200
     expect owed(newcomer) == 200_000
-    expect_only_overpayment(newcomer, "more_than_due", 200_000)
+    _ = only_conflict(["more_than_due"], :overpayment(newcomer, 200_000))
 
-    expect send_decision(send_query(payment).text_at("id"), reject).status() == 200
+    expect send_action(conflict_on(payment), "reject").status() == 200
     expect owed(newcomer) == 200_000 and open_conflicts().int_at("items.size") == 0
   })
 }
@@ -261,7 +244,7 @@ test "a payment is charged once at most, when supervisors assign and reject it a
     statuses = simulate(only: [], () => tasks.map_index(4, i => match i {
       0 => send_assignment(conflict, her).status()
       1 => send_assignment(conflict, him).status()
-      2 => send_decision(conflict, reject).status()
+      2 => send_action(conflict, "reject").status()
       else => list.upload([mistyped]).status()
     }))
 

@@ -1,8 +1,8 @@
 import server/scenarios
 import ./scenes {
-  Totals, add_beneficiary, add_pay_point, award, award_between, collect, nomsa, nomsa_at_one_point,
-  nomsa_at_two_points, officer, open_conflicts, pass_months, pensioner, restart, send_decision,
-  statement, totals, with_server, write_off,
+  Totals, add_beneficiary, add_pay_point, award, award_between, collect, collect_at_both, nomsa,
+  nomsa_at_one_point, nomsa_at_two_points, officer, oldest_conflict, pass_months, pensioner,
+  restart, send_action, statement, totals, with_server, write_off,
 }
 
 with scenarios
@@ -55,7 +55,7 @@ test "a double collection that's written off doesn't pay a raise" {
   is_stopped_first = each(false, true)
   with_server(() => {
     (id, qunu, mvezo) = nomsa_at_two_points()
-    for list in [qunu.download(), mvezo.download()] { _ = collect(list, id, 200_000) }
+    _ = collect_at_both(id, qunu, mvezo)
     if is_stopped_first { _ = award(id, "2027-03", 0) }
     write_off(if is_stopped_first { 400_000 } else { 200_000 })
     _ = award(id, "2027-03", 210_000)
@@ -147,9 +147,7 @@ test "a month that's paid offline while its grant is stopped isn't paid again wh
     _ = award(id, "2027-03", 0)
     if is_reported_first { _ = list.report(0) }
     _ = collect(list, id, 200_000)
-    if is_reported_first {
-      _ = send_decision(open_conflicts().text_at("items.0.id"), `{"action":"accept"}`)
-    }
+    if is_reported_first { _ = send_action(oldest_conflict(), "accept") }
 
     write_off(200_000)
     _ = award(id, "2027-03", 200_000)

@@ -2,8 +2,8 @@ import json
 import tasks
 import server/scenarios { Reply, kill, start }
 import ./scenes {
-  Cash, add_pay_point, award, bag_body, nomsa_at_one_point, officer, pass_months, restart,
-  send_decision, send_query, supervisor, with_server,
+  Cash, accept, add_pay_point, award, bag_body, expect_refusal, nomsa_at_one_point, officer,
+  pass_months, reject, restart, send_query, supervisor, with_server,
 }
 
 with scenarios
@@ -72,12 +72,6 @@ test "a list's payments are those that first came with it" {
   })
 }
 
-// Decides the payment's conflict, and opens one first if it has none.
-fn decide_payment(uploaded: Reply, at: Int, action: Str) {
-  conflict = send_query(uploaded.text_at("payments.{at}.payment")).text_at("id")
-  expect send_decision(conflict, json.object().put("action", action).finish()).status() == 200
-}
-
 test "a list has paid its queried payments and overpayments, but not its rejected ones" {
   with_server(() => {
     (id, qunu) = nomsa_at_one_point()
@@ -91,9 +85,9 @@ test "a list has paid its queried payments and overpayments, but not its rejecte
     uploaded = list.upload(paid)
     _ = list.upload(paid)
     expect list.look_up().int_at("paid") == 300_021
-    decide_payment(uploaded, 1, "reject")
+    reject(uploaded.text_at("payments.1.payment"))
     expect list.look_up().int_at("paid") == 300_001
-    decide_payment(uploaded, 2, "reject")
+    reject(uploaded.text_at("payments.2.payment"))
     expect list.look_up().int_at("paid") == 300_000
 
     _ = list.report(3)
@@ -116,15 +110,15 @@ test "a payment that's uploaded after the report counts from when it's first acc
 
     restart()
     expect list.look_up().int_at("paid") == 0
-    decide_payment(uploaded, 1, "reject")
+    reject(uploaded.text_at("payments.1.payment"))
     for _ in 0..2 {
-      decide_payment(uploaded, 0, "accept")
+      accept(uploaded.text_at("payments.0.payment"))
       expect list.look_up().int_at("paid") == 300
     }
 
     _ = send_query(uploaded.text_at("payments.0.payment"))
     expect list.look_up().int_at("paid") == 300
-    decide_payment(uploaded, 0, "reject")
+    reject(uploaded.text_at("payments.0.payment"))
     expect list.look_up().int_at("paid") == 0
   })
 }
@@ -143,7 +137,7 @@ test "a bag counts once, and only a supervisor's recount changes its amount" {
 
     for client in [officer(), supervisor()] {
       refused = client.post(path, bag_body("sent", "A", 400))
-      expect refused.status() == 409 and refused.text_at("error") == "bag_recorded"
+      expect_refusal(refused, 409, "bag_recorded")
     }
 
     expect officer().post(path, bag_body("sent", "A", 400, is_recount: true)).status() == 403
@@ -194,7 +188,7 @@ test "an entry that's out of range is refused, and so is a 201st" {
     known = 0.zero_pad(64)
     expect list.recount("sent", known, 0).int_at("sent") == 198 * most
     for refused in [list.record_bag("returned", "B", 0), list.recount("sent", known, 1)] {
-      expect refused.status() == 409 and refused.text_at("error") == "too_many_entries"
+      expect_refusal(refused, 409, "too_many_entries")
     }
 
     expect list.record_bag("sent", known, 0).status() == 200

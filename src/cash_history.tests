@@ -4,8 +4,8 @@
 import json { Json }
 import server/scenarios { kill, start }
 import ./scenes {
-  Cash, Download, add_pay_point, officer, open_conflicts, pass_months, pensioner, restart,
-  send_assignment, send_decision, send_query, statement, with_server,
+  Cash, Download, add_pay_point, conflict_on, officer, open_conflicts, pass_months, pensioner,
+  restart, send_action, send_assignment, send_query, statement, with_server,
 }
 
 type Few = Int where 0 <= it <= 3
@@ -145,8 +145,7 @@ fn Model.decide_payments(edit self, is_accepted: Bool) {
     paid = copy @payments[at]
     if not paid.is_queried { continue }
     action = if is_accepted and paid.is_theirs { "accept" } else { "reject" }
-    body = json.object().put("action", action).finish()
-    expect send_decision(send_query(paid.id).text_at("id"), body).status() == 200
+    expect send_action(conflict_on(paid.id), action).status() == 200
     @payments[at] = Paid {
       ..paid,
       is_late: false,
@@ -162,7 +161,7 @@ fn Model.assign_payments(edit self) {
   for at in 0..@payments.size {
     paid = copy @payments[at]
     if not paid.is_queried { continue }
-    reply = send_assignment(send_query(paid.id).text_at("id"), @person)
+    reply = send_assignment(conflict_on(paid.id), @person)
     if paid.is_theirs {
       expect reply.text_at("error") == "wrong_action"
     } else {
@@ -187,8 +186,7 @@ fn cash_conflicts() -> List<Open> {
 fn Model.decide_cash(edit self, action: Action) {
   [conflict] = cash_conflicts() else return
   amount = @amounts.undecided
-  body = json.object().put("action", action.name).put("amount", amount).finish()
-  reply = send_decision(conflict.id, body)
+  reply = send_action(conflict.id, action.name, amount)
   if @payments.any(paid => paid.is_queried) {
     expect reply.text_at("error") == "payments_undecided"
   } else if (action is :accept) != (@short < 0) {

@@ -2,8 +2,9 @@ import tasks
 import time
 import server/scenarios { Reply, kill, set_disk_fault, start }
 import ./scenes {
-  Cash, Point, award, nomsa_at_one_point, nomsa_at_two_points, officer, open_conflicts, pass_months,
-  restart, send_decision, statement, supervisor, with_server,
+  Cash, Point, award, collect_at_both, nomsa_at_one_point, nomsa_at_two_points, officer,
+  oldest_conflict, open_conflicts, pass_months, recover, restart, send_action, send_decision,
+  statement, supervisor, with_server,
 }
 
 with scenarios
@@ -11,11 +12,7 @@ with scenarios
 // Nomsa collects March at two pay points. Returns her id and one of them.
 fn collect_twice() -> (Text, Point) {
   (id, qunu, mvezo) = nomsa_at_two_points()
-  for list in [qunu.download(), mvezo.download()] {
-    _ = list.upload([Cash { receipt: "1", beneficiary: id, amount: list.total }])
-    _ = list.report(1)
-  }
-
+  _ = collect_at_both(id, qunu, mvezo)
   (id, qunu)
 }
 
@@ -48,8 +45,7 @@ test "a double collection goes to a supervisor, who spreads its recovery" {
 test "recovery leaves the protected minimum that applied when the month began" {
   with_server(() => {
     (id, qunu) = collect_twice()
-    conflict = open_conflicts().text_at("items.0.id")
-    _ = send_decision(conflict, `{"action":"recover","amount":200000,"months":1}`)
+    recover(200_000, months: 1)
     pass_months(1)
     expect qunu.download().total == 50_000
 
@@ -65,8 +61,7 @@ test "the minimum is whatever it's set to, from nothing to more than the grant" 
   with_server(() => {
     restart(["PROTECTED_MINIMUM={minimum}"])
     (id, _) = collect_twice()
-    conflict = open_conflicts().text_at("items.0.id")
-    _ = send_decision(conflict, `{"action":"recover","amount":200000,"months":1}`)
+    recover(200_000, months: 1)
     pass_months(1)
     expect statement(id).int_at("months.1.owed") == min(minimum, 200_000)
   })
@@ -76,8 +71,7 @@ test "a month keeps its minimum across restarts, even if nothing was saved in it
   with_server(() => {
     restart(["PROTECTED_MINIMUM=180000"])
     (id, _) = collect_twice()
-    conflict = open_conflicts().text_at("items.0.id")
-    _ = send_decision(conflict, `{"action":"recover","amount":200000,"months":1}`)
+    recover(200_000, months: 1)
     pass_months(1)
     expect statement(id).int_at("months.1.withheld") == 20_000
 
@@ -104,11 +98,10 @@ test "the service starts on a full disk, if the minimum is as it was" {
 test "a decision is refused if the overpayment has grown since the supervisor looked" {
   with_server(() => {
     (id, _) = collect_twice()
-    conflict = open_conflicts().text_at("items.0.id")
+    conflict = oldest_conflict()
     _ = award(id, "2027-03", 190_000)
-    expect send_decision(conflict, `{"action":"write_off","amount":200000}`).text_at("error")
-      == "amount_changed"
-    decided = send_decision(conflict, `{"action":"write_off","amount":210000}`)
+    expect send_action(conflict, "write_off", 200_000).text_at("error") == "amount_changed"
+    decided = send_action(conflict, "write_off", 210_000)
     expect decided.json_at("reasons") == `["double_collection","award_lowered"]`
     pass_months(1)
     expect statement(id).int_at("owed") == 190_000
@@ -126,8 +119,8 @@ test "a late double collection all goes to a supervisor, even after a write-off 
     april = qunu.download()
     _ = april.upload([Cash { ..paid, receipt: "2", amount: 400_000 }])
     _ = april.report(1)
-    conflict = open_conflicts().text_at("items.0.id")
-    expect send_decision(conflict, `{"action":"write_off","amount":200000}`).status() == 200
+    conflict = oldest_conflict()
+    expect send_action(conflict, "write_off", 200_000).status() == 200
     expect award(id, "2027-04", 250_000).int_at("owed") == 50_000
 
     _ = offline.upload([paid])
@@ -140,7 +133,7 @@ test "a conflict clears when a corrected award covers the overpayment" {
   with_server(() => {
     (id, qunu) = nomsa_at_one_point()
     _ = qunu.download().upload([Cash { receipt: "1", beneficiary: id, amount: 210_000 }])
-    conflict = open_conflicts().text_at("items.0.id")
+    conflict = oldest_conflict()
     _ = award(id, "2027-03", 210_000)
     shown = supervisor().get("/conflicts/{conflict}")
     expect shown.json_at("reasons") == `["more_than_due"]`
@@ -152,7 +145,7 @@ test "a conflict clears when a corrected award covers the overpayment" {
 test "of two decisions at once, only one takes effect" {
   with_server(() => {
     (id, _) = collect_twice()
-    conflict = open_conflicts().text_at("items.0.id")
+    conflict = oldest_conflict()
     bodies = [
       `{"action":"write_off","amount":200000}`,
       `{"action":"recover","amount":200000,"months":2}`,

@@ -2,8 +2,9 @@
 import tasks
 import server/scenarios { kill, start }
 import ./scenes {
-  Cash, Download, add_beneficiary, add_pay_point, nomsa, nomsa_at_one_point, open_conflicts, reject,
-  restart, send_assignment, send_query, statement, thabo, with_server, zola,
+  Cash, Download, add_beneficiary, add_pay_point, conflict_on, expect_refusal, nomsa,
+  nomsa_at_one_point, open_conflicts, reject, restart, send_assignment, statement, thabo,
+  with_server, zola,
 }
 
 with scenarios
@@ -16,8 +17,6 @@ fn Download.send(self, cash: Cash, outcome: Str = "recorded") -> Text {
   expect reply.text_at("payments.0.outcome") == outcome
   reply.text_at("payments.0.payment")
 }
-
-fn conflict_on(payment: Str) -> Text { send_query(payment).text_at("id") }
 
 test "an assigned payment that's uploaded with her id is a duplicate" {
   with_server(() => {
@@ -58,7 +57,7 @@ test "a copy of one of her payments can't be assigned to her, unless that one wa
     if is_rejected {
       expect reply.status() == 200
     } else {
-      expect reply.status() == 409 and reply.text_at("error") == "duplicate_payment"
+      expect_refusal(reply, 409, "duplicate_payment")
       expect open_conflicts().body == open.body and statement(her).body == before.body
       reject(uploaded.text_at("payments.{1 - at}.payment"))
     }

@@ -2,9 +2,9 @@
 // a month from then, at two pay points.
 import server/scenarios
 import ./scenes {
-  Point, Totals, add_beneficiary, add_pay_point, award, award_between, collect, nomsa,
-  nomsa_at_two_points, open_conflicts, pass_months, reject, restart, send_assignment, send_decision,
-  totals, with_server, write_off,
+  Point, Totals, add_beneficiary, add_pay_point, award, award_between, collect, collect_at_both,
+  nomsa, nomsa_at_two_points, oldest_conflict, only_conflict, open_conflicts, pass_months, recover,
+  reject, restart, send_assignment, totals, with_server, write_off,
 }
 
 with scenarios
@@ -18,7 +18,7 @@ test "back pay that's handed over from an older list isn't offered again after a
     if is_mistyped { _ = collect(list, nomsa, 1_400_000) }
     _ = award(id, "2026-09", 0)
     if is_mistyped {
-      expect send_assignment(open_conflicts().text_at("items.0.id"), id).status() == 200
+      expect send_assignment(oldest_conflict(), id).status() == 200
     } else {
       _ = collect(list, id, 1_400_000)
     }
@@ -47,7 +47,7 @@ test "a raise that two pay points paid between them isn't offered again after a 
 // pay point and its payment.
 fn forgiven_march() -> (Text, Point, Text) {
   (id, qunu, mvezo) = nomsa_at_two_points()
-  payments = [qunu.download(), mvezo.download()].map(list => collect(list, id, 200_000))
+  payments = collect_at_both(id, qunu, mvezo)
   write_off(200_000)
   (id, qunu, payments[0])
 }
@@ -91,7 +91,7 @@ test "a write-off between a payment's upload and its assignment stands" {
     stolen = collect(mvezo.download(), nomsa, 100_000, collector: "stranger")
     write_off(200_000)
     _ = award(id, "2027-03", 300_000)
-    expect send_assignment(open_conflicts().text_at("items.0.id"), id).status() == 200
+    expect send_assignment(oldest_conflict(), id).status() == 200
     reject(stolen)
     expect totals(id) == Totals { owed: 100_000, written_off: 200_000 }
   })
@@ -155,14 +155,6 @@ fn mistyped_raise(collected: Int) -> Text {
   id
 }
 
-fn expect_only_lowering(amount: Int) {
-  open = open_conflicts()
-  expect open.int_at("items.size") == min(amount, 1)
-  if amount == 0 { return }
-  expect open.json_at("items.0.reasons") == `["award_lowered"]`
-  expect open.int_at("items.0.amount") == amount
-}
-
 test "taking back a mistyped raise leaves lapsed what had lapsed" {
   is_stopped_first = each(false, true)
   (collected, corrected, expected) = each(
@@ -177,7 +169,11 @@ test "taking back a mistyped raise leaves lapsed what had lapsed" {
     if is_stopped_first { _ = award(id, "2027-03", 0) }
     _ = award(id, "2027-03", corrected)
     expect totals(id) == expected
-    expect_only_lowering(expected.to_repay)
+    if expected.to_repay == 0 {
+      expect open_conflicts().int_at("items.size") == 0
+    } else {
+      _ = only_conflict(["award_lowered"], :overpayment(id, expected.to_repay))
+    }
   })
 }
 
@@ -198,11 +194,10 @@ test "taking back a mistyped raise sends the debt that it cancelled to a supervi
     (here, there) = (qunu.download(), mvezo.download())
     _ = collect(here, id, 800_000)
     _ = collect(there, id, 200_000)
-    recover = `{"action":"recover","amount":200000,"months":2}`
-    expect send_decision(open_conflicts().text_at("items.0.id"), recover).status() == 200
+    recover(200_000, months: 2)
     for amount in [400_000, 200_000] { _ = award(id, "2027-03", amount) }
     expect totals(id) == Totals { lapsed: 200_000, to_repay: 200_000 }
-    expect_only_lowering(200_000)
+    _ = only_conflict(["award_lowered"], :overpayment(id, 200_000))
   })
 }
 
@@ -238,8 +233,7 @@ test "an instalment of a rejected payment isn't recovered again when its month i
   with_server(() => {
     (id, qunu, _) = nomsa_at_two_points()
     payment = collect(qunu.download(), id, 400_000)
-    recover = `{"action":"recover","amount":200000,"months":2}`
-    _ = send_decision(open_conflicts().text_at("items.0.id"), recover)
+    recover(200_000, months: 2)
     pass_months(2)
     reject(payment)
     pass_months(4)

@@ -3,14 +3,12 @@ import json
 import tasks
 import server/scenarios { Reply, kill, start }
 import ./scenes {
-  Cash, Download, March, add_pay_point, bag_body, details, march, nomsa, officer, open_conflicts,
-  pass_months, restart, send_decision, send_query, statement, supervisor, with_server,
+  Cash, Download, March, add_pay_point, bag_body, conflict_on, details, expect_refusal, march,
+  nomsa, officer, oldest_conflict, only_conflict, open_conflicts, outcome, pass_months, restart,
+  send_action, send_decision, send_query, statement, with_server,
 }
 
 with scenarios
-
-const accept = `{"action":"accept"}`
-const reject = `{"action":"reject"}`
 
 // Uploads these, reports on the list, and returns bag B.
 fn Download.finish(self, paid: [Cash], returned: Int) -> Reply {
@@ -21,29 +19,6 @@ fn Download.finish(self, paid: [Cash], returned: Int) -> Reply {
 }
 
 fn Download.status(self) -> Text { @look_up().text_at("status") }
-
-// Expects just one open conflict, which is about this list's cash, and returns its id.
-fn Download.only_conflict(self, reason: Str, amount: Int) -> Text {
-  open = open_conflicts()
-  expect open.int_at("items.size") == 1 and open.text_at("items.0.list") == @id
-  expect open.json_at("items.0.beneficiary") == "null"
-  expect open.json_at("items.0.reasons") == "[\"{reason}\"]"
-    and open.int_at("items.0.amount") == amount
-  expect @status() == "unbalanced" and @look_up().int_at("undecided") == amount
-  open.text_at("items.0.id")
-}
-
-fn outcome(conflict: Str) -> Text {
-  supervisor().get("/conflicts/{conflict}").text_at("closed.outcome")
-}
-
-fn decide(conflict: Str, action: Str, amount: Int) -> Reply {
-  send_decision(conflict, json.object().put("action", action).put("amount", amount).finish())
-}
-
-fn expect_refusal(reply: Reply, status: Int, code: Str) {
-  expect reply.status() == status and reply.text_at("error") == code
-}
 
 fn amounts(list: Reply) -> List<Int> {
   ["short", "undecided", "charged", "written_off", "accepted"].map(name => list.int_at(name))
@@ -74,10 +49,10 @@ test "rejecting a payment leaves a settled list short, but querying it doesn't" 
     March { list, hers, his, .. } = march()
     queried = send_query(list.finish([hers, his], 0).text_at("payments.1.payment"))
     expect list.status() == "settled"
-    _ = send_decision(queried.text_at("id"), reject)
+    _ = send_action(queried.text_at("id"), "reject")
     expect statement(his.beneficiary).int_at("owed") == 200_000
     expect list.look_up().int_at("paid") == 200_000
-    _ = list.only_conflict("cash_short", 200_000)
+    _ = only_conflict(["cash_short"], :cash(list.id, 200_000))
   })
 }
 
@@ -93,7 +68,7 @@ test "a report counts a bag that came back before it, and rejecting a mistake cl
     expect open.json_at("items.2.reasons") == `["cash_over"]`
       and open.int_at("items.2.amount") == 20_000
     expect open.json_at("items.0.reasons") == `["receipt_reused"]`
-    _ = send_decision(open.text_at("items.0.id"), reject)
+    _ = send_action(open.text_at("items.0.id"), "reject")
     expect outcome(open.text_at("items.2.id")) == "cleared" and list.status() == "settled"
   })
 }
@@ -120,11 +95,12 @@ test "a difference that passes zero clears its conflict, and opens one the other
   with_server(() => {
     March { list, hers, .. } = march()
     _ = list.finish([hers], 150_000)
-    shortage = list.only_conflict("cash_short", 50_000)
+    shortage = only_conflict(["cash_short"], :cash(list.id, 50_000))
     _ = list.record_bag("sent", "C", 1)
-    expect list.only_conflict("cash_short", 50_001) == shortage
+    expect only_conflict(["cash_short"], :cash(list.id, 50_001)) == shortage
     expect list.record_bag("returned", "D", 50_002).int_at("short") == -1
-    expect list.only_conflict("cash_over", 1) != shortage and outcome(shortage) == "cleared"
+    expect only_conflict(["cash_over"], :cash(list.id, 1)) != shortage
+      and outcome(shortage) == "cleared"
   })
 }
 
@@ -144,17 +120,17 @@ test "a shortage is recounted, charged, and repaid by returning a bag" {
   with_server(() => {
     March { list, hers, .. } = march()
     _ = list.finish([hers], 150_000)
-    conflict = list.only_conflict("cash_short", 50_000)
+    conflict = only_conflict(["cash_short"], :cash(list.id, 50_000))
     expect list.record_bag("returned", "B", 150_000).status() == 200
     expect_refusal(list.record_bag("returned", "B", 180_000), 409, "bag_recorded")
     recount = bag_body("returned", "B", 180_000, is_recount: true)
     expect officer().post("/lists/{list.id}/cash", recount).status() == 403
     expect list.recount("returned", "B", 180_000).status() == 201
-    expect list.only_conflict("cash_short", 20_000) == conflict
+    expect only_conflict(["cash_short"], :cash(list.id, 20_000)) == conflict
 
-    expect_refusal(decide(conflict, "charge", 50_000), 409, "amount_changed")
-    expect decide(conflict, "charge", 20_000).text_at("closed.outcome") == "charge"
-    expect_refusal(decide(conflict, "charge", 20_000), 409, "closed")
+    expect_refusal(send_action(conflict, "charge", 50_000), 409, "amount_changed")
+    expect send_action(conflict, "charge", 20_000).text_at("closed.outcome") == "charge"
+    expect_refusal(send_action(conflict, "charge", 20_000), 409, "closed")
     expect list.status() == "settled" and charged_to_pay_point() == 20_000
 
     repaid = list.record_bag("returned", "C", 20_000)
@@ -167,18 +143,18 @@ test "a change toward zero cancels what's undecided, then what's charged, then w
   with_server(() => {
     March { list, hers, .. } = march()
     _ = list.finish([hers], 100_000)
-    _ = decide(list.only_conflict("cash_short", 100_000), "charge", 100_000)
+    _ = send_action(only_conflict(["cash_short"], :cash(list.id, 100_000)), "charge", 100_000)
     _ = list.recount("returned", "B", 70_000)
-    _ = decide(list.only_conflict("cash_short", 30_000), "write_off", 30_000)
+    _ = send_action(only_conflict(["cash_short"], :cash(list.id, 30_000)), "write_off", 30_000)
     _ = list.recount("returned", "B", 50_000)
-    last = list.only_conflict("cash_short", 20_000)
+    last = only_conflict(["cash_short"], :cash(list.id, 20_000))
     expect amounts(list.record_bag("returned", "C", 90_000)) == [60_000, 0, 30_000, 30_000, 0]
     expect outcome(last) == "cleared"
     expect amounts(list.record_bag("returned", "D", 70_000)) == [-10_000, 10_000, 0, 0, 0]
 
-    surplus = list.only_conflict("cash_over", 10_000)
-    expect_refusal(decide(surplus, "write_off", 10_000), 400, "wrong_action")
-    expect decide(surplus, "accept", 10_000).status() == 200
+    surplus = only_conflict(["cash_over"], :cash(list.id, 10_000))
+    expect_refusal(send_action(surplus, "write_off", 10_000), 400, "wrong_action")
+    expect send_action(surplus, "accept", 10_000).status() == 200
     expect list.status() == "settled" and amounts(list.look_up()) == [-10_000, 0, 0, 0, 10_000]
   })
 }
@@ -191,7 +167,7 @@ test "a pay point is charged the total over its own lists" {
       next = at.download()
       _ = next.record_bag("sent", "A", amount)
       _ = next.finish([], 0)
-      _ = decide(next.only_conflict("cash_short", amount), "charge", amount)
+      _ = send_action(only_conflict(["cash_short"], :cash(next.id, amount)), "charge", amount)
     }
 
     expect [0, 1].map(at => officer().get("/pay-points").int_at("items.{at}.charged")) == [120, 3]
@@ -202,14 +178,14 @@ test "each conflict takes only the actions that suit it" {
   with_server(() => {
     March { list, hers, .. } = march()
     uploaded = list.finish([Cash { ..hers, amount: 200_001 }], 199_998)
-    overpayment = open_conflicts().text_at("items.0.id")
-    expect_refusal(decide(overpayment, "charge", 1), 400, "wrong_action")
-    _ = decide(overpayment, "write_off", 1)
+    overpayment = oldest_conflict()
+    expect_refusal(send_action(overpayment, "charge", 1), 400, "wrong_action")
+    _ = send_action(overpayment, "write_off", 1)
 
-    shortage = list.only_conflict("cash_short", 1)
+    shortage = only_conflict(["cash_short"], :cash(list.id, 1))
     for body in [
-      accept,
-      reject,
+      `{"action":"accept"}`,
+      `{"action":"reject"}`,
       `{"action":"accept","amount":1}`,
       `{"action":"recover","amount":1,"months":1}`,
     ] {
@@ -217,19 +193,19 @@ test "each conflict takes only the actions that suit it" {
     }
 
     _ = list.record_bag("returned", "C", 2)
-    surplus = list.only_conflict("cash_over", 1)
-    expect_refusal(decide(surplus, "charge", 1), 400, "wrong_action")
-    expect_refusal(decide(surplus, "accept", 2), 409, "amount_changed")
-    expect send_decision(surplus, accept).status() == 400
+    surplus = only_conflict(["cash_over"], :cash(list.id, 1))
+    expect_refusal(send_action(surplus, "charge", 1), 400, "wrong_action")
+    expect_refusal(send_action(surplus, "accept", 2), 409, "amount_changed")
+    expect send_action(surplus, "accept").status() == 400
 
-    query = send_query(uploaded.text_at("payments.0.payment")).text_at("id")
-    expect_refusal(decide(surplus, "accept", 1), 409, "payments_undecided")
+    query = conflict_on(uploaded.text_at("payments.0.payment"))
+    expect_refusal(send_action(surplus, "accept", 1), 409, "payments_undecided")
     for action in ["charge", "accept"] {
-      expect_refusal(decide(query, action, 200_001), 400, "wrong_action")
+      expect_refusal(send_action(query, action, 200_001), 400, "wrong_action")
     }
 
-    expect send_decision(query, accept).status() == 200
-    expect decide(surplus, "accept", 1).status() == 200
+    expect send_action(query, "accept").status() == 200
+    expect send_action(surplus, "accept", 1).status() == 200
   })
 }
 
@@ -237,9 +213,9 @@ test "a query on another list's payment doesn't delay a decision" {
   with_server(() => {
     March { point, list, hers, his, .. } = march()
     _ = list.finish([hers], 0)
-    conflict = list.only_conflict("cash_short", 200_000)
+    conflict = only_conflict(["cash_short"], :cash(list.id, 200_000))
     _ = point.download().upload([Cash { ..his, collector: "stranger" }])
-    expect decide(conflict, "charge", 200_000).status() == 200
+    expect send_action(conflict, "charge", 200_000).status() == 200
   })
 }
 
@@ -247,10 +223,10 @@ test "a shortage is decided once, when two supervisors and a returned bag come a
   with_server(() => {
     March { list, hers, .. } = march()
     _ = list.finish([hers], 150_000)
-    conflict = list.only_conflict("cash_short", 50_000)
+    conflict = only_conflict(["cash_short"], :cash(list.id, 50_000))
     statuses = simulate(only: [], () => tasks.map_index(3, i => match i {
-      0 => decide(conflict, "charge", 50_000).status()
-      1 => decide(conflict, "write_off", 50_000).status()
+      0 => send_action(conflict, "charge", 50_000).status()
+      1 => send_action(conflict, "write_off", 50_000).status()
       else => list.record_bag("returned", "C", 10_000).status()
     }))
 
@@ -273,7 +249,7 @@ test "a shortage holds its list's months, so that a lost payment can still pay o
   with_server(() => {
     March { list, hers, his, .. } = march()
     _ = list.finish([], 200_000)
-    conflict = list.only_conflict("cash_short", 200_000)
+    conflict = only_conflict(["cash_short"], :cash(list.id, 200_000))
     pass_months(4)
     for paid in [hers, his] { expect held_and_lapsed(paid) == (200_000, 0) }
 
@@ -281,11 +257,11 @@ test "a shortage holds its list's months, so that a lost payment can still pay o
     shown = statement(hers.beneficiary)
     expect shown.int_at("months.0.paid") == 200_000 and shown.int_at("overpaid.undecided") == 0
     expect list.look_up().int_at("short") == 200_000
-    expect_refusal(decide(conflict, "charge", 200_000), 409, "payments_undecided")
+    expect_refusal(send_action(conflict, "charge", 200_000), 409, "payments_undecided")
 
     query = open_conflicts()
     expect query.text_at("items.1.payment.id") == payment
-    _ = send_decision(query.text_at("items.1.id"), accept)
+    _ = send_action(query.text_at("items.1.id"), "accept")
     expect outcome(conflict) == "cleared" and list.status() == "settled"
     expect held_and_lapsed(hers) == (0, 0) and held_and_lapsed(his) == (0, 200_000)
   })
@@ -320,7 +296,7 @@ test "a list holds through a repeated report and the next list, and only until i
 
     _ = list.record_bag("returned", "B", 400_001)
     expect held_and_lapsed(hers) == (200_000, 0)
-    _ = decide(list.only_conflict("cash_over", 1), "accept", 1)
+    _ = send_action(only_conflict(["cash_over"], :cash(list.id, 1)), "accept", 1)
     expect held_and_lapsed(hers) == (0, 200_000)
 
     expect list.recount("returned", "B", 0).text_at("status") == "unbalanced"

@@ -1,22 +1,12 @@
 import tasks
 import server/scenarios { day, move_clock }
 import ./scenes {
-  Cash, add_pay_point, add_stand_in, details, end_stand_in, nomsa, nomsa_at_one_point,
-  nomsa_at_two_points, officer, open_conflicts, pass_months, pensioner, send_decision, send_query,
-  statement, thabo, with_server,
+  Cash, add_pay_point, add_stand_in, collect, conflict_on, details, end_stand_in, expect_refusal,
+  nomsa, nomsa_at_one_point, nomsa_at_two_points, officer, only_conflict, open_conflicts,
+  pass_months, pensioner, send_action, send_query, send_recovery, statement, thabo, with_server,
 }
 
 with scenarios
-
-const accept = `{"action":"accept"}`
-const reject = `{"action":"reject"}`
-
-// Expects just one open conflict, and returns its id.
-fn only_conflict(reasons: Str) -> Text {
-  open = open_conflicts()
-  expect open.int_at("items.size") == 1 and open.json_at("items.0.reasons") == reasons
-  open.text_at("items.0.id")
-}
 
 test "what an ended stand-in collected is owed again if it's rejected, whichever was known first" {
   is_ended_first = each(true, false)
@@ -33,16 +23,16 @@ test "what an ended stand-in collected is owed again if it's rejected, whichever
     ])
     _ = end_stand_in(id, stand_in, "2027-03-01")
 
-    conflict = only_conflict(`["collector_not_allowed"]`)
+    conflict = only_conflict(["collector_not_allowed"])
     expect statement(id).int_at("owed") == 0
-    expect send_decision(conflict, `{"action":"write_off","amount":150000}`).status() == 400
-    expect send_decision(conflict, reject).text_at("payment.receipt") == "2"
+    expect send_action(conflict, "write_off", 150_000).status() == 400
+    expect send_action(conflict, "reject").text_at("payment.receipt") == "2"
     expect statement(id).int_at("owed") == 150_000
     expect officer().get("/beneficiaries/{id}/payments").json_at("items.1.is_rejected") == "true"
 
     // The rejected payment isn't queried again.
     _ = end_stand_in(id, stand_in, "2026-12-31")
-    expect send_decision(only_conflict(`["collector_not_allowed"]`), accept).status() == 200
+    expect send_action(only_conflict(["collector_not_allowed"]), "accept").status() == 200
     expect statement(id).int_at("owed") == 150_000
   })
 }
@@ -53,14 +43,14 @@ test "a beneficiary isn't made to repay what a stranger collected" {
     list = qunu.download()
     hers = Cash { receipt: "1", beneficiary: id, amount: 200_000 }
     _ = list.upload([Cash { ..hers, receipt: "2", collector: thabo }])
-    stranger = only_conflict(`["collector_not_allowed"]`)
+    stranger = only_conflict(["collector_not_allowed"])
     move_clock(1m)
     _ = list.upload([hers])
 
     overpayment = open_conflicts().text_at("items.1.id")
-    refused = send_decision(overpayment, `{"action":"recover","amount":200000,"months":2}`)
+    refused = send_recovery(overpayment, 200_000, months: 2)
     expect refused.text_at("error") == "payments_undecided"
-    _ = send_decision(stranger, reject)
+    _ = send_action(stranger, "reject")
     expect open_conflicts().int_at("items.size") == 0
     expect statement(id).int_at("owed") == 0 and statement(id).int_at("overpaid.undecided") == 0
   })
@@ -75,11 +65,10 @@ test "a month isn't paid again when a double collection is written off, and reje
     hers = Cash { receipt: "1", beneficiary: id, amount: 200_000 }
     _ = here.upload([hers])
     _ = there.upload([Cash { ..hers, amount, collector: thabo }])
-    write_off = "\{\"action\":\"write_off\",\"amount\":{amount}}"
-    expect send_decision(only_conflict(`["double_collection"]`), write_off).status() == 200
+    expect send_action(only_conflict(["double_collection"]), "write_off", amount).status() == 200
 
     _ = end_stand_in(id, stand_in, "2027-02-28")
-    expect send_decision(only_conflict(`["collector_not_allowed"]`), reject).status() == 200
+    expect send_action(only_conflict(["collector_not_allowed"]), "reject").status() == 200
     expect statement(id).int_at("owed") == 0
     expect statement(id).int_at("overpaid.written_off") == 0
   })
@@ -92,17 +81,17 @@ test "each odd payment is kept, counted and sent to a supervisor" {
     id = pensioner([qunu], "2027-03")
     paid = Cash { receipt: "1", beneficiary: id, amount: 100 }
     _ = list.upload([paid])
-    _ = send_decision(only_conflict(`["not_on_list"]`), accept)
+    _ = send_action(only_conflict(["not_on_list"]), "accept")
     _ = list.report(1)
     _ = list.upload([Cash { ..paid, receipt: "2" }])
-    _ = send_decision(only_conflict(`["after_report"]`), accept)
+    _ = send_action(only_conflict(["after_report"]), "accept")
 
     next = qunu.download()
     _ = next.upload([Cash { ..paid, amount: 200 }])
-    _ = send_decision(only_conflict(`["receipt_reused"]`), accept)
+    _ = send_action(only_conflict(["receipt_reused"]), "accept")
     for date in ["2027-02-28", "2027-03-02"] {
       _ = next.upload([Cash { ..paid, receipt: date, paid_on: date }])
-      _ = send_decision(only_conflict(`["impossible_date"]`), accept)
+      _ = send_action(only_conflict(["impossible_date"]), "accept")
     }
 
     expect statement(id).int_at("owed") == 200_000 - 600
@@ -114,19 +103,16 @@ test "a payment to nobody that's known can be rejected, but not just accepted" {
     _ = add_pay_point("Qunu")
       .download()
       .upload([Cash { receipt: "1", beneficiary: "mistyped", amount: 100 }])
-    conflict = only_conflict(`["unknown_beneficiary"]`)
-    expect send_decision(conflict, accept).status() == 400
-    expect send_decision(conflict, reject).int_at("amount") == 100
+    conflict = only_conflict(["unknown_beneficiary"])
+    expect send_action(conflict, "accept").status() == 400
+    expect send_action(conflict, "reject").int_at("amount") == 100
   })
 }
 
 // Nomsa's March is recorded as paid to that collector. Returns her id and the payment's.
 fn march_paid_to(collector: Str) -> (Text, Text) {
   (id, qunu) = nomsa_at_one_point()
-  list = qunu.download()
-  uploaded = list.upload([Cash { receipt: "1", beneficiary: id, amount: 200_000, collector }])
-  _ = list.report(1)
-  (id, uploaded.text_at("payments.0.payment"))
+  (id, collect(qunu.download(), id, 200_000, collector))
 }
 
 test "a supervisor can query a payment that nothing else did, until it's rejected" {
@@ -140,14 +126,14 @@ test "a supervisor can query a payment that nothing else did, until it's rejecte
     first = send_query(payment)
     expect first.status() == 200 and first.text_at("payment.id") == payment
     expect send_query(payment).body == first.body
-    expect only_conflict(`["disputed"]`) == first.text_at("id")
+    expect only_conflict(["disputed"]) == first.text_at("id")
     expect statement(id).body == before.body and before.int_at("owed") == 200_000
 
-    expect send_decision(first.text_at("id"), accept).status() == 200
-    expect send_decision(send_query(payment).text_at("id"), reject).status() == 200
+    expect send_action(first.text_at("id"), "accept").status() == 200
+    expect send_action(conflict_on(payment), "reject").status() == 200
     expect statement(id).int_at("owed") == 400_000
     refused = send_query(payment)
-    expect refused.status() == 409 and refused.text_at("error") == "already_rejected"
+    expect_refusal(refused, 409, "already_rejected")
     expect open_conflicts().int_at("items.size") == 0
   })
 }
@@ -155,9 +141,9 @@ test "a supervisor can query a payment that nothing else did, until it's rejecte
 test "a payment that's already queried keeps its conflict, which gains the reason once" {
   with_server(() => {
     (_, payment) = march_paid_to(thabo)
-    conflict = only_conflict(`["collector_not_allowed"]`)
-    for _ in 0..2 { expect send_query(payment).text_at("id") == conflict }
-    expect only_conflict(`["collector_not_allowed","disputed"]`) == conflict
+    conflict = only_conflict(["collector_not_allowed"])
+    for _ in 0..2 { expect conflict_on(payment) == conflict }
+    expect only_conflict(["collector_not_allowed", "disputed"]) == conflict
   })
 }
 
@@ -176,7 +162,7 @@ test "a payment is credited once, however many supervisors query and reject it a
     statuses = simulate(only: [], () => tasks.map_index(3, _ => {
       queried = send_query(payment)
       if queried.status() != 200 { return queried.status() }
-      send_decision(queried.text_at("id"), reject).status()
+      send_action(queried.text_at("id"), "reject").status()
     }))
 
     expect statuses.sorted() == [200, 409, 409]

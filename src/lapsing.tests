@@ -1,7 +1,7 @@
 import server/scenarios { kill, start }
 import ./scenes {
-  Cash, award, details, nomsa, nomsa_at_one_point, nomsa_at_two_points, officer, open_conflicts,
-  pass_months, restart, send_decision, statement, with_server,
+  Cash, award, details, nomsa, nomsa_at_one_point, nomsa_at_two_points, officer, oldest_conflict,
+  open_conflicts, pass_months, restart, send_action, statement, with_server,
 }
 
 with scenarios
@@ -63,7 +63,7 @@ test "a payment that's rejected long afterward can still be collected" {
     _ = list.upload([Cash { receipt: "1", beneficiary: id, amount: 200_000, collector: "unknown" }])
     _ = list.report(1)
     pass_months(6)
-    _ = send_decision(open_conflicts().text_at("items.0.id"), `{"action":"reject"}`)
+    _ = send_action(oldest_conflict(), "reject")
     expect statement(id).int_at("months.0.owed") == 200_000
     expect qunu.download().total == 5 * 200_000
   })
@@ -95,7 +95,7 @@ test "someone whose only payment was rejected has nothing to repay when their gr
     list = qunu.download()
     _ = list.upload([Cash { receipt: "1", beneficiary: id, amount: 400_000, collector: "unknown" }])
     _ = list.report(1)
-    _ = send_decision(open_conflicts().text_at("items.0.id"), `{"action":"reject"}`)
+    _ = send_action(oldest_conflict(), "reject")
     pass_months(4)
 
     expect award(id, "2027-02", 0).int_at("owed") == 0

@@ -5,7 +5,7 @@ import server/scenarios { anonymous }
 import server/two_worlds
 import ./scenes {
   Cash, add_beneficiary, add_pay_point, add_stand_in, award, end_stand_in, nomsa, officer,
-  open_conflicts, send_decision, send_query, supervisor, with_server,
+  oldest_conflict, send_action, send_query, send_recovery, supervisor, with_server,
 }
 
 with scenarios
@@ -90,14 +90,11 @@ fn set_up(name: Str) -> Customer {
   _ = first.upload([Cash { ..paid, collector: "8001010000001" }])
   _ = first.report(1)
   _ = end_stand_in(id, stand_in, "2027-02-01")
-  _ = send_decision(open_conflicts().text_at("items.0.id"), `{"action":"reject"}`)
+  _ = send_action(oldest_conflict(), "reject")
   uploaded = second.upload([paid, Cash { ..paid, receipt: "2", amount: 100 }])
   disputed = send_query(uploaded.text_at("payments.0.payment"))
-  _ = send_decision(disputed.text_at("id"), `{"action":"accept"}`)
-  _ = send_decision(
-    open_conflicts().text_at("items.0.id"),
-    `{"action":"recover","amount":100,"months":2}`,
-  )
+  _ = send_action(disputed.text_at("id"), "accept")
+  _ = send_recovery(oldest_conflict(), 100, months: 2)
   Customer { people: [supervisor(), officer(), one.client, other.client] }
 }
 

@@ -2,8 +2,8 @@ import tasks
 import server/scenarios { kill, start }
 import ./scenes {
   Cash, Download, add_beneficiary, add_pay_point, award, nomsa, nomsa_at_one_point,
-  nomsa_at_two_points, officer, open_conflicts, pass_months, pensioner, restart, send_decision,
-  statement, supervisor, with_server,
+  nomsa_at_two_points, officer, open_conflicts, pass_months, pensioner, recover, restart, statement,
+  supervisor, with_server,
 }
 
 with scenarios
@@ -73,8 +73,7 @@ test "a payment is kept after the clock is set back, in the middle of a recovery
     march = qunu.download()
     _ = march.upload([Cash { receipt: "1", beneficiary: id, amount: 400_000 }])
     _ = march.report(1)
-    conflict = open_conflicts().text_at("items.0.id")
-    _ = send_decision(conflict, `{"action":"recover","amount":200000,"months":4}`)
+    recover(200_000, months: 4)
     pass_months(2)
     may = qunu.download()
 

@@ -26,6 +26,10 @@ pub fn with_token(name: Str, token: Str) -> TestClient {
 pub fn officer() -> TestClient { with_token("olga", "olga-token-0123456789") }
 pub fn supervisor() -> TestClient { with_token("sipho", "sipho-token-0123456789") }
 
+pub fn expect_refusal(reply: Reply, status: Int, code: Str) {
+  expect reply.status() == status and reply.text_at("error") == code
+}
+
 pub data Point { id: Text, client: TestClient }
 
 pub fn add_pay_point(name: Str) -> Point {
@@ -61,6 +65,18 @@ pub fn award_between(beneficiary: Str, from: Str, through: Str, amount: Int) {
 
 pub fn statement(beneficiary: Str) -> Reply {
   officer().get("/beneficiaries/{beneficiary}/statement")
+}
+
+pub data Totals { owed: Int = 0, lapsed: Int = 0, to_repay: Int = 0, written_off: Int = 0 }
+
+pub fn totals(id: Str) -> Totals {
+  shown = statement(id)
+  Totals {
+    owed: shown.int_at("owed"),
+    lapsed: shown.int_at("lapsed"),
+    to_repay: shown.int_at("overpaid.undecided") + shown.int_at("overpaid.to_recover"),
+    written_off: shown.int_at("overpaid.written_off"),
+  }
 }
 
 // A scene begins on the 1st, so each 31 days is one month for the first three years.
@@ -130,6 +146,19 @@ pub fn Download.report(self, payment_count: Int) -> Reply {
   @client.post("/lists/{@id}/report", json.object().put("payment_count", payment_count).finish())
 }
 
+// Uploads one payment from the list, and reports on it. Returns the payment's id.
+pub fn collect(list: Download, id: Str, amount: Int, collector: Str = nomsa) -> Text {
+  uploaded = list.upload([Cash { receipt: list.id, beneficiary: id, amount, collector }])
+  expect list.report(1).status() == 204
+  uploaded.text_at("payments.0.payment")
+}
+
+// Both pay points download a list, and then she collects all that each offers. Returns the
+// payments' ids.
+pub fn collect_at_both(id: Str, one: Point, other: Point) -> List<Text> {
+  [one.download(), other.download()].map(list => collect(list, id, list.total))
+}
+
 // The list as staff see it.
 pub fn Download.look_up(self) -> Reply { officer().get("/lists/{@id}") }
 
@@ -163,8 +192,52 @@ pub fn march(is_cash_sent: Bool = true) -> March {
 
 pub fn open_conflicts() -> Reply { supervisor().get("/conflicts") }
 
+pub fn oldest_conflict() -> Text { open_conflicts().text_at("items.0.id") }
+
+// What a conflict is about, unless that's a payment: the id of a person or a list, and an amount.
+pub type Subject = overpayment(Text, Int) | cash(Text, Int)
+
+// Expects just one open conflict, and returns its id.
+pub fn only_conflict(reasons: [Str], subject: Subject? = none) -> Text {
+  open = open_conflicts()
+  expect open.int_at("items.size") == 1 and open.json_at("items.0.reasons") == json.encode(reasons)
+  match subject {
+    some(:overpayment(beneficiary, amount)) => {
+      expect open.text_at("items.0.beneficiary") == beneficiary
+      expect open.int_at("items.0.amount") == amount
+    }
+    some(:cash(list, amount)) => {
+      expect open.text_at("items.0.list") == list and open.json_at("items.0.beneficiary") == "null"
+      expect open.int_at("items.0.amount") == amount
+      shown = officer().get("/lists/{list}")
+      expect shown.text_at("status") == "unbalanced" and shown.int_at("undecided") == amount
+    }
+    none => {}
+  }
+
+  open.text_at("items.0.id")
+}
+
+pub fn outcome(conflict: Str) -> Text {
+  supervisor().get("/conflicts/{conflict}").text_at("closed.outcome")
+}
+
 pub fn send_decision(conflict: Str, body: Str) -> Reply {
   supervisor().post("/conflicts/{conflict}/decision", body)
+}
+
+pub fn send_action(conflict: Str, action: Str, amount: Int? = none) -> Reply {
+  body = json.object().put("action", action)
+  if amount is some(seen) {
+    return send_decision(conflict, body.put("amount", seen).finish())
+  }
+
+  send_decision(conflict, body.finish())
+}
+
+pub fn send_recovery(conflict: Str, amount: Int, months: Int) -> Reply {
+  body = json.object().put("action", "recover").put("amount", amount).put("months", months)
+  send_decision(conflict, body.finish())
 }
 
 pub fn send_query(payment: Str) -> Reply { supervisor().post("/payments/{payment}/query", "\{}") }
@@ -176,31 +249,22 @@ pub fn send_assignment(conflict: Str, beneficiary: Str) -> Reply {
   )
 }
 
-// Uploads one payment from the list, and reports on it. Returns the payment's id.
-pub fn collect(list: Download, id: Str, amount: Int, collector: Str = nomsa) -> Text {
-  uploaded = list.upload([Cash { receipt: list.id, beneficiary: id, amount, collector }])
-  expect list.report(1).status() == 204
-  uploaded.text_at("payments.0.payment")
+// Queries the payment, unless it's queried already, and returns its conflict's id.
+pub fn conflict_on(payment: Str) -> Text { send_query(payment).text_at("id") }
+
+pub fn accept(payment: Str) {
+  expect send_action(conflict_on(payment), "accept").status() == 200
 }
 
-pub fn write_off(amount: Int) {
-  body = json.object().put("action", "write_off").put("amount", amount).finish()
-  expect send_decision(open_conflicts().text_at("items.0.id"), body).status() == 200
-}
-
-pub data Totals { owed: Int = 0, lapsed: Int = 0, to_repay: Int = 0, written_off: Int = 0 }
-
-pub fn totals(id: Str) -> Totals {
-  shown = statement(id)
-  Totals {
-    owed: shown.int_at("owed"),
-    lapsed: shown.int_at("lapsed"),
-    to_repay: shown.int_at("overpaid.undecided") + shown.int_at("overpaid.to_recover"),
-    written_off: shown.int_at("overpaid.written_off"),
-  }
-}
-
-// Queries the payment, unless it's queried already, and rejects it.
 pub fn reject(payment: Str) {
-  expect send_decision(send_query(payment).text_at("id"), `{"action":"reject"}`).status() == 200
+  expect send_action(conflict_on(payment), "reject").status() == 200
+}
+
+// These two decide the oldest open conflict.
+pub fn write_off(amount: Int) {
+  expect send_action(oldest_conflict(), "write_off", amount).status() == 200
+}
+
+pub fn recover(amount: Int, months: Int) {
+  expect send_recovery(oldest_conflict(), amount, months).status() == 200
 }
