@@ -1,8 +1,8 @@
 import server/scenarios
 import ./scenes {
-  Totals, add_beneficiary, add_pay_point, award, award_between, collect, collect_at_both, nomsa,
-  nomsa_at_one_point, nomsa_at_two_points, officer, oldest_conflict, pass_months, pensioner,
-  restart, send_action, statement, totals, with_server, write_off,
+  Totals, add_beneficiary, add_pay_point, award, award_between, collect, collect_at_both,
+  expect_refusal, nomsa, nomsa_at_one_point, nomsa_at_two_points, officer, oldest_conflict,
+  pass_months, pensioner, restart, send_action, statement, totals, with_server, write_off,
 }
 
 with scenarios
@@ -36,6 +36,16 @@ test "an award with impossible dates or amounts is refused" {
     expect award("nobody", "2027-03", 1).status() == 404
     expect award(id, "9999-12", 1).int_at("owed") == 0
     expect award(id, "2017-03", 1).int_at("back_pay") == 120
+  })
+}
+
+test "a 201st award is refused" {
+  set_time_limit(120s)
+  with_server(() => {
+    (id, _, _) = nomsa_at_two_points()
+    for _ in 0..199 { expect award(id, "2027-03", 210_000).status() == 201 }
+    expect_refusal(award(id, "2027-03", 220_000), 409, "too_many_awards")
+    expect statement(id).int_at("owed") == 210_000
   })
 }
 

@@ -2,9 +2,9 @@ import tasks
 import time
 import server/scenarios { Reply, kill, set_disk_fault, start }
 import ./scenes {
-  Cash, Point, award, collect_at_both, nomsa_at_one_point, nomsa_at_two_points, officer,
-  oldest_conflict, open_conflicts, pass_months, recover, restart, send_action, send_decision,
-  statement, supervisor, with_server,
+  Cash, Point, award, award_between, collect_at_both, nomsa_at_one_point, nomsa_at_two_points,
+  officer, oldest_conflict, open_conflicts, pass_months, recover, restart, send_action,
+  send_decision, send_recovery, statement, supervisor, with_server,
 }
 
 with scenarios
@@ -39,6 +39,57 @@ test "a double collection goes to a supervisor, who spreads its recovery" {
     }
 
     expect statement(id).int_at("overpaid.recovered") == 200_000
+  })
+}
+
+test "a second recovery spreads all that's left afresh" {
+  with_server(() => {
+    (id, qunu, mvezo) = nomsa_at_two_points()
+    _ = collect_at_both(id, qunu, mvezo)
+    recover(200_000, months: 4)
+    pass_months(1)
+    _ = collect_at_both(id, qunu, mvezo)
+    recover(150_000, months: 3)
+    april = statement(id)
+    expect april.int_at("collected") == 2 * 200_000 + 2 * 150_000
+    expect april.int_at("overpaid.to_recover") == 300_000
+    expect april.int_at("overpaid.instalment") == 100_000
+
+    pass_months(4)
+    august = statement(id)
+    expect august.int_at("owed") == 500_000 and august.int_at("overpaid.recovered") == 350_000
+    expect august.int_at("overpaid.to_recover") == 0
+  })
+}
+
+test "recovery waits while there's no award, or the grant is at the minimum" {
+  with_server(() => {
+    (id, _) = collect_twice()
+    recover(200_000, months: 1)
+    award_between(id, "2027-04", "2027-04", 0)
+    award_between(id, "2027-05", "2027-05", 50_000)
+    pass_months(1)
+
+    // These are May, June and July.
+    for (owed, to_recover) in [(50_000, 200_000), (100_000, 50_000), (250_000, 0)] {
+      pass_months(1)
+      shown = statement(id)
+      expect shown.int_at("owed") == owed and shown.int_at("overpaid.to_recover") == to_recover
+    }
+  })
+}
+
+test "a recovery is spread over 1 to 120 months, and its instalment is rounded up" {
+  with_server(() => {
+    (id, _) = collect_twice()
+    for months in [0, 121] {
+      expect send_recovery(oldest_conflict(), 200_000, months).status() == 400
+    }
+
+    recover(200_000, months: 120)
+    expect statement(id).int_at("overpaid.instalment") == 1_667
+    pass_months(1)
+    expect statement(id).int_at("owed") == 198_333
   })
 }
 

@@ -67,6 +67,18 @@ test "an upload to another's list, or with an amount that can't be, saves nothin
   })
 }
 
+test "an upload has at most 500 payments" {
+  set_time_limit(120s)
+  with_server(() => {
+    (id, qunu, _) = nomsa_at_two_points()
+    list = qunu.download()
+    paid = List.filled_by(501, at => Cash { receipt: "{at}", beneficiary: id, amount: 100 })
+    expect list.upload(paid).status() == 400 and statement(id).int_at("collected") == 0
+    expect list.upload(paid[..500]).status() == 200
+    expect statement(id).int_at("collected") == 50_000 and statement(id).int_at("owed") == 150_000
+  })
+}
+
 test "a payment is kept after the clock is set back, in the middle of a recovery" {
   with_server(() => {
     (id, qunu) = nomsa_at_one_point()

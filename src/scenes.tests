@@ -82,10 +82,22 @@ pub fn totals(id: Str) -> Totals {
 // A scene begins on the 1st, so each 31 days is one month for the first three years.
 pub fn pass_months(count: Int) { move_clock(day * 31 * count) }
 
+pub data NewStandIn {
+  name: Text = "Thabo Dlamini",
+  id_number: Text = thabo,
+  from: Text,
+  through: Text? = none,
+}
+
+NewStandIn is json.Json
+
+pub fn send_stand_in(by: TestClient, beneficiary: Str, new: NewStandIn) -> Reply {
+  by.post("/beneficiaries/{beneficiary}/stand-ins", json.encode(new))
+}
+
 // Returns the stand-in's id.
 pub fn add_stand_in(beneficiary: Str, id_number: Str, from: Str) -> Text {
-  body = json.object().put("name", "Thabo Dlamini").put("id_number", id_number).put("from", from)
-  officer().post("/beneficiaries/{beneficiary}/stand-ins", body.finish()).text_at("id")
+  send_stand_in(officer(), beneficiary, NewStandIn { id_number, from }).text_at("id")
 }
 
 pub fn end_stand_in(beneficiary: Str, stand_in: Str, through: Str) -> Reply {
