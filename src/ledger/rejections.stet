@@ -28,6 +28,138 @@ pub fn Account.reject(edit self, list_month: Month, amount: Amount, first_write_
   @cancel_unhanded(copy @lines)
 }
 
+// Credits a rejected payment to its list's month. It's owed again, apart from what it cancels of an
+// overpayment.
+fn Account.credit(edit self, list_month: Month, amount: Amount, first_write_off: Size = 0) {
+  require @lines[0].month <= list_month <= @current_month()
+  claim @lines.sum(line => line.collected) == (old @lines).sum(line => line.collected)
+  claim every line in @lines {
+    line.month != list_month or line.collect_by == @current_month() + 3
+  }
+
+  // The beneficiary is better off by just that amount, counting what they no longer need to be
+  // forgiven, and has no more to repay than before.
+  claim @net_owed() - @written_off == (old self).net_owed() - old @written_off + amount
+  claim @lines.sum(line => line.credited) == (old @lines).sum(line => line.credited) + amount
+  claim @undecided <= old @undecided and @to_recover <= old @to_recover
+  claim @approved() <= (old self).approved()
+  claim old @written_off - amount <= @written_off <= old @written_off
+  claim @has_nothing_to_cancel()
+
+  // Whatever was written off before the payment stands.
+  claim every at, earlier in old @lines {
+    @lines[at].overpaid.written_off >= (old self).written_off_before(first_write_off, earlier)
+  }
+
+  // No more is owed while the lists that had this month are still forgiven a later overpayment.
+  claim every at, earlier in old @lines {
+    if earlier.month == list_month and @lines[at].owed() > earlier.owed() {
+      every i, later in old @lines {
+        @lines[i].overpaid.written_off == (old self).written_off_before(first_write_off, later)
+          or not (list_month <= later.month <= list_month + 3)
+      }
+    }
+  }
+
+  // Any other write-off stands.
+  claim every at, earlier in old @lines {
+    list_month <= earlier.month <= list_month + 3
+      or @lines[at].overpaid.written_off == earlier.overpaid.written_off
+  }
+
+  // Only the list's month gets it. Any month may be paid by what's cancelled.
+  claim @lines.size == (old @lines).size
+  claim every at, line in old @lines {
+    @lines[at].owed() + (@lines[at].paid - line.paid)
+        == line.owed() + if line.month == list_month { amount } else { 0 }
+      and @lines[at].paid >= line.paid
+      and @lines[at].withheld == line.withheld
+  }
+
+  at = @position_of(list_month)
+  owed = @lines[at].owed()
+  standing = @lines.map(line => @written_off_before(first_write_off, line))
+  note_older_write_offs(edit @write_offs, @lines)
+  @lines[at].credited += amount
+  reopen_from(edit @lines, at, @current_month())
+  @reassign_overpayment()
+  prove every i, line in @lines {
+    line.month == (old @lines)[i].month
+      and line.minimum == (old @lines)[i].minimum
+      and line.withheld == (old @lines)[i].withheld
+      and line.overpaid.written_off == (old @lines)[i].overpaid.written_off
+  }
+
+  prove amount > 0 or @lines[at].owed() <= owed
+  owed_again = max(@lines[at].owed() - owed, 0)
+  @written_off -= cancel_write_offs(edit @lines, at, owed_again, standing)
+  prove @lines.sum(line => line.credited) == (old @lines).sum(line => line.credited) + amount
+  prove every i, line in old @lines {
+    Int(line.month) - Int(@lines[0].month) == i
+      and @lines[i].minimum == line.minimum
+      and @lines[i].withheld == line.withheld
+      and (amount > 0 or @lines[i].overpaid.written_off == line.overpaid.written_off)
+  }
+
+  reached = note_rejection(edit @write_offs, @lines, list_month, first_write_off)
+  follow_up(edit @freed, @lines, reached)
+}
+
+// Pays up to `limit` of one month from what was written off of the lists that had it, and returns
+// how much that was. `standing` has what must be left of each line's write-offs.
+fn cancel_write_offs(edit lines: List<Line>, at: Int, limit: Cents, standing: [Int]) -> Int {
+  proved require 0 <= at < lines.size and limit <= lines[at].owed()
+  require standing.size == lines.size
+  require every i, line in lines { 0 <= standing[i] <= line.overpaid.written_off }
+  proved require every i in 0..lines.size { lines[i..].sum(line => line.spare()) >= 0 }
+
+  claim every i in 0..lines.size { lines[i..].sum(line => line.spare()) >= 0 }
+  claim 0 <= result <= limit and lines.size == (old lines).size
+  claim lines.sum(line => line.credited) == (old lines).sum(line => line.credited)
+  claim total_at(lines, :written_off) == total_at(old lines, :written_off) - result
+  claim lines.sum(line => line.paid) == (old lines).sum(line => line.paid) + result
+  claim every i, line in old lines {
+    written_off = lines[i].overpaid.written_off
+    lines[i].has_terms_of(line)
+      and lines[i].paid == line.paid + (if i == at { result } else { 0 })
+      and lines[i].overpaid == Overpaid { ..line.overpaid, written_off }
+      and if at <= i <= at + 3 {
+        standing[i] <= written_off <= line.overpaid.written_off
+          and (written_off == standing[i] or result == limit)
+      } else {
+        written_off == line.overpaid.written_off
+      }
+  }
+
+  var left: Int = limit
+  for list in at..min(at + months_to_collect + 1, lines.size) {
+    invariant 0 <= left <= limit and lines.size == (old lines).size
+    invariant every i, line in old lines {
+      written_off = lines[i].overpaid.written_off
+      lines[i].has_terms_of(line)
+        and lines[i].paid == line.paid + (if i == at { limit - left } else { 0 })
+        and lines[i].overpaid == Overpaid { ..line.overpaid, written_off }
+        and if at <= i < list {
+          standing[i] <= written_off <= line.overpaid.written_off
+            and (written_off == standing[i] or left == 0)
+        } else {
+          written_off == line.overpaid.written_off
+        }
+    }
+
+    amount = min(left, lines[list].overpaid.written_off - standing[list])
+    spec before = lines
+    lines[list].overpaid.written_off -= amount
+    proof one_line_changes_spare(before, lines, list)
+    spec between = lines
+    lines[at].paid += amount
+    proof one_line_changes_spare(between, lines, at)
+    left -= amount
+  }
+
+  limit - left
+}
+
 // Uses rejected payments' credits to cancel what's to repay beyond what she was handed. `unlowered`
 // has the lines as they were before this change lowered any.
 fn Account.cancel_unhanded(edit self, unlowered: [Line]) {
@@ -170,61 +302,4 @@ fn pay_credit(edit lines: List<Line>, list: Int, at: Int, limit: Cents) -> Cents
 
   proof one_line_changes_spare(between, lines, at)
   amount
-}
-
-// Brings `freed` up to date with the credits that have been paid since `earlier`, and returns which
-// months' money may have paid them, likeliest first.
-fn note_credits_paid(
-  edit freed: List<Freed>,
-  lines: [Line],
-  earlier: [Line],
-  unlowered: [Line],
-) -> List<Share> {
-  var given_up = List.filled_by(lines.size, at => Share {
-    month: lines[at].month,
-    amount: unlowered[at].withheld - lines[at].withheld,
-  })
-
-  uncancelled = copy freed
-  follow_up(edit freed, lines, reached: [])
-  for Line { month, .. } in lines {
-    amount = left_to_repay(uncancelled, month) - left_to_repay(freed, month)
-    given_up.push(Share { month, amount })
-  }
-
-  // If another overpayment paid what had lapsed, this lowering's takes its place.
-  var left = earlier.sum(line => line.lapsed) - lines.sum(line => line.lapsed) - total(given_up)
-  for edit money in freed {
-    is_lowered = lines[position(lines, money.month)].is_lower_than_in(unlowered)
-    if left <= 0 or not is_lowered or not money.is_to_repay() { continue }
-    amount = min(left, money.amount)
-    given_up.push(Share { month: money.month, amount })
-    money.amount -= amount
-    left -= amount
-  }
-
-  given_up
-}
-
-// What has come off the lapsed total since `earlier` was paid with what months had `given_up`. So
-// it lapses again when those are put back.
-fn move_unlapsed(edit lines: List<Line>, earlier: [Line], take given_up: List<Share>) {
-  claim ever_lapsed(lines) == ever_lapsed(old lines) and lines.size == (old lines).size
-  claim every at in 0..=lines.size {
-    lines[at..].sum(line => line.spare()) == (old lines)[at..].sum(line => line.spare())
-  }
-
-  claim every at, line in lines { line == Line { ..(old lines)[at], unlapsed: line.unlapsed } }
-
-  for at in 0..lines.size {
-    var left = earlier[at].lapsed - lines[at].lapsed
-    for edit share in given_up {
-      if left == 0 { break }
-      (from, amount) = (position(lines, share.month), min(left, share.amount))
-      lines[at].unlapsed -= amount
-      lines[from].unlapsed += amount
-      share.amount -= amount
-      left -= amount
-    }
-  }
 }

@@ -7,6 +7,9 @@ pub data Unlapsed { month: Month, above: Cents, amount: Cents }
 
 fn Unlapsed.reached_by(self, entitled: Amount) -> Cents { min(max(entitled - @above, 0), @amount) }
 
+// What has lapsed, and what will lapse again if every lowered award is put back.
+spec fn ever_lapsed(lines: [Line]) -> Int { lines.sum(line => line.lapsed + line.unlapsed) }
+
 // How much of what was taken off a month's award, up to that amount, had lapsed.
 spec fn unlapsed_below(unlapsed: [Unlapsed], month: Month, entitled: Int) -> Int {
   claim result >= 0
@@ -115,5 +118,28 @@ fn note_the_rest(edit unlapsed: List<Unlapsed>, lines: [Line], bounds: fn(Line) 
     room = taken_from - line.entitled - missing[at]
     above = line.entitled + if room < 0 { made_good } else { min(made_good, room) }
     unlapsed.push(Unlapsed { month: line.month, above, amount: missing[at] })
+  }
+}
+
+// What has come off the lapsed total since `earlier` was paid with what months had `given_up`. So
+// it lapses again when those are put back.
+fn move_unlapsed(edit lines: List<Line>, earlier: [Line], take given_up: List<Share>) {
+  claim ever_lapsed(lines) == ever_lapsed(old lines) and lines.size == (old lines).size
+  claim every at in 0..=lines.size {
+    lines[at..].sum(line => line.spare()) == (old lines)[at..].sum(line => line.spare())
+  }
+
+  claim every at, line in lines { line == Line { ..(old lines)[at], unlapsed: line.unlapsed } }
+
+  for at in 0..lines.size {
+    var left = earlier[at].lapsed - lines[at].lapsed
+    for edit share in given_up {
+      if left == 0 { break }
+      (from, amount) = (position(lines, share.month), min(left, share.amount))
+      lines[at].unlapsed -= amount
+      lines[from].unlapsed += amount
+      share.amount -= amount
+      left -= amount
+    }
   }
 }

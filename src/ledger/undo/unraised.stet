@@ -11,9 +11,6 @@ pub data Unraised {
   lapsed: Cents,
 }
 
-// What one step of a lowering must leave of a month.
-data Floor { entitled: Amount, lapsed: Cents = 0 }
-
 // Notes the raise that has been entered since `earlier`. `unlapsed` is as it was before the raise.
 fn note_raise(edit raises: List<Raise>, lines: [Line], earlier: [Line], unlapsed: [Unlapsed]) {
   add_raise(edit raises, Raise.of(earlier, at => raised_from(earlier[at].entitled, lines[at])))
@@ -93,33 +90,4 @@ fn Raise.floor(self, line: Line, award: Award) -> Floor {
   own = @find(line.month) else return Floor { entitled: line.entitled }
   lowest = max(own.entitled else line.entitled, award.amount_for(line))
   Floor { entitled: min(line.entitled, lowest), lapsed: own.lapsed }
-}
-
-// Lowers the months that the award takes from. It takes back one raise at a time, from the latest,
-// and then what was there before them.
-fn lower_in_steps(
-  edit lines: List<Line>,
-  edit freed: List<Freed>,
-  edit unlapsed: List<Unlapsed>,
-  raises: [Raise],
-  award: Award,
-  now: Month,
-) {
-  proved require is_balanced(lines)
-  proved require every line in lines { line.entitled >= award.amount_for(line) }
-
-  claim is_balanced(lines) and is_lowered_from(lines, old lines)
-  claim every at, line in old lines { lines[at].entitled == award.amount_for(line) }
-
-  for raise in reverse raises {
-    invariant is_balanced(lines) and is_lowered_from(lines, old lines)
-    invariant every at, line in old lines { lines[at].entitled >= award.amount_for(line) }
-
-    floors = lines.map(line => raise.floor(line, award))
-    if floors.sum(floor => floor.entitled) == lines.sum(line => line.entitled) { continue }
-    lower_months(edit lines, edit freed, edit unlapsed, floors, now)
-  }
-
-  floors = lines.map(line => Floor { entitled: award.amount_for(line) })
-  lower_months(edit lines, edit freed, edit unlapsed, floors, now)
 }

@@ -29,6 +29,13 @@ fn Overpaid.with_amount(self, stage: Stage, amount: Cents) -> Overpaid {
   }
 }
 
+// Takes up to `limit` from that stage, and returns how much that was.
+fn Overpaid.draw(edit self, stage: Stage, limit: Cents) -> Cents {
+  amount = min(limit, @at(stage))
+  self = @with_amount(stage, @at(stage) - amount)
+  amount
+}
+
 // What this month's lists collected and wasn't overpaid, less what this month was paid. It's
 // negative if later lists paid the month.
 fn Line.spare(self) -> Int {
@@ -36,70 +43,88 @@ fn Line.spare(self) -> Int {
   @collected - undecided - to_recover - recovered - written_off - @paid
 }
 
-// Whether the lines differ only in their overpayments.
-spec fn has_same_grants(lines: [Line], earlier: [Line]) -> Bool {
-  lines.size == earlier.size and every at, line in lines { line.has_grant_of(earlier[at]) }
+pub type Spread = Int where 1 <= it <= 120
+
+// Recovers the undecided overpayment, and any that's still being recovered, in equal instalments
+// from next month on. It takes more months than that if the protected minimum cuts one short.
+pub fn Account.recover_over(edit self, months: Spread) {
+  claim @to_recover == old @to_recover + old @undecided and has_same_grants(@lines, old @lines)
+  claim @undecided == 0 and @written_off == old @written_off
+  claim @approved() == (old self).approved() + old @undecided
+  claim @instalment * months >= @to_recover > (@instalment - 1) * months
+
+  move_overpaid(edit @lines, @undecided, from: :undecided, to: :to_recover)
+  note_decision(edit @freed, :to_recover)
+  @to_recover += @undecided
+  @undecided = 0
+  @instalment = @to_recover.ceil_div(months)
 }
 
-spec fn Line.has_grant_of(self, other: Line) -> Bool {
-  @has_terms_of(other) and @paid == other.paid
-}
-
-// Whether they differ only in what was paid and overpaid.
-spec fn Line.has_terms_of(self, other: Line) -> Bool {
-  @month == other.month
-    and @collect_by == other.collect_by
-    and @entitled == other.entitled
-    and @minimum == other.minimum
-    and @withheld == other.withheld
-    and @credited == other.credited
-    and @lapsed == other.lapsed
-    and @unlapsed == other.unlapsed
-    and @collected == other.collected
-}
-
-spec fn total_at(lines: [Line], stage: Stage) -> Int {
-  claim result == lines.sum(line => line.overpaid.at(stage))
-
-  match stage {
-    :undecided => lines.sum(line => line.overpaid.undecided)
-    :to_recover => lines.sum(line => line.overpaid.to_recover)
-    :recovered => lines.sum(line => line.overpaid.recovered)
-    :written_off => lines.sum(line => line.overpaid.written_off)
+pub fn Account.write_off(edit self) {
+  // No month is owed any more or any less, and nothing more will be recovered.
+  claim has_same_grants(@lines, old @lines) and @awards == old @awards
+  claim @to_recover == old @to_recover and @instalment == old @instalment
+  claim @approved() == (old self).approved()
+  claim @undecided == 0 and @written_off == old @written_off + old @undecided
+  claim every at, line in @lines {
+    line.overpaid.written_off
+      == (old @lines)[at].overpaid.written_off + (old @lines)[at].overpaid.undecided
   }
+
+  number = @next_write_off()
+  note_write_off(edit @write_offs, @lines, number)
+  move_overpaid(edit @lines, @undecided, from: :undecided, to: :written_off)
+  note_decision(edit @freed, :written_off, number)
+  @written_off += @undecided
+  @undecided = 0
 }
 
-spec fn has_same_totals(lines: [Line], earlier: [Line]) -> Bool {
-  lines.sum(line => line.collected) == earlier.sum(line => line.collected)
-    and lines.sum(line => line.credited) == earlier.sum(line => line.credited)
-    and lines.sum(line => line.paid) == earlier.sum(line => line.paid)
-    and lines.sum(line => line.withheld) == earlier.sum(line => line.withheld)
-}
-
-// Whether all the money is accounted for, and no month is paid by an older list's.
-spec fn is_balanced(lines: [Line]) -> Bool {
-  lines.sum(line => line.spare()) == 0
-    and lines.sum(line => line.withheld) == lines.sum(line => line.overpaid.recovered)
-    and every at in 0..lines.size { lines[at..].sum(line => line.spare()) >= 0 }
-}
-
-// Whether no overpayment at that stage could pay a month that can still be collected.
-spec fn is_used_up(lines: [Line], stage: Stage, now: Month) -> Bool {
-  every at, line in lines {
-    line.owed() == 0
-      or line.collect_by < now
-      or every later in at..lines.size { lines[later].overpaid.at(stage) == 0 }
+// Money that was overpaid may turn out to have been due after all. What has been recovered or
+// written off stays that way.
+fn Account.reassign_overpayment(edit self) {
+  claim @awards == old @awards
+    and @written_off == old @written_off
+    and @instalment == old @instalment
+  claim @undecided <= old @undecided and @to_recover <= old @to_recover
+  claim @approved() <= (old self).approved()
+  claim ever_lapsed(@lines) == ever_lapsed(old @lines)
+  claim @net_owed() == (old self).net_owed() and @has_nothing_to_cancel()
+  claim @lines.sum(line => line.credited) == (old @lines).sum(line => line.credited)
+  claim @lines.size == (old @lines).size
+  claim every at, line in @lines {
+    line.has_terms_of((old @lines)[at])
+      and line.paid >= (old @lines)[at].paid
+      and line.overpaid.written_off == (old @lines)[at].overpaid.written_off
   }
+
+  now = @current_month()
+  @undecided -= reassign(edit @lines, :undecided, @undecided, now)
+  @to_recover -= reassign(edit @lines, :to_recover, @to_recover, now)
 }
 
-proof fn spare_adds_up(lines: [Line]) {
-  claim lines.sum(line => line.spare())
-    == lines.sum(line => line.collected)
-      - lines.sum(line => line.paid)
-      - total_at(lines, :undecided)
-      - total_at(lines, :to_recover)
-      - total_at(lines, :recovered)
-      - total_at(lines, :written_off)
+// Pays what it can from the overpayments at that stage, which add up to `amount`, and returns how
+// much that was.
+fn reassign(edit lines: List<Line>, stage: Stage, amount: Cents, now: Month) -> Int {
+  proved require every at in 0..lines.size { lines[at..].sum(line => line.spare()) >= 0 }
+  proved require lines.sum(line => line.spare()) == 0
+  proved require amount == total_at(lines, stage)
+
+  claim every at in 0..lines.size { lines[at..].sum(line => line.spare()) >= 0 }
+  claim lines.sum(line => line.spare()) == 0 and 0 <= result <= amount
+  claim total_at(lines, stage) == amount - result and is_used_up(lines, stage, now)
+  claim lines.sum(line => line.paid) == (old lines).sum(line => line.paid) + result
+  claim lines.size == (old lines).size
+  claim every at, line in lines {
+    line.paid >= (old lines)[at].paid
+      and line.has_terms_of((old lines)[at])
+      and line.overpaid == (old lines)[at].overpaid.with_amount(stage, line.overpaid.at(stage))
+  }
+
+  if amount == 0 { return 0 }
+  release_overpaid(edit lines, stage)
+  shares = assign(edit lines, amount, now)
+  mark_overpaid(edit lines, stage)
+  total(shares)
 }
 
 // Calls all the money that no month has an overpayment. Months are paid by the oldest money, so
