@@ -1,7 +1,8 @@
 // The rules on stored data that account for each list's cash.
 part of state
 
-fn State.is_balanced(self, id: Str) -> Bool {
+// Whether the list's difference and its open conflict agree with its bags and payments.
+fn State.has_current_difference(self, id: Str) -> Bool {
   list = @lists.get(id) else return false
   open = @open_difference(id).map(((_, conflict)) => conflict.reasons)
   list.difference?.short == @short(id, list) and open == list.imbalance().map(reason => [reason])
@@ -40,14 +41,14 @@ fn guard_cash(before: State, after: State, edit tx: Tx) {
 
   tx.guard_rule(
     "a counted list's difference is what's neither paid nor returned, and goes to a supervisor",
-    after.lists.all_changes(before.lists, (id, _, _) => after.is_balanced(id))
+    after.lists.all_changes(before.lists, (id, _, _) => after.has_current_difference(id))
       and after.payments.all_changes(before.payments, (_, _, new_payment) => {
         payment = new_payment else return true
         after.paid_from(payment.list) == before.paid_from(payment.list)
-          or after.is_balanced(payment.list)
+          or after.has_current_difference(payment.list)
       })
       and after.conflicts.all_changes(before.conflicts, (_, _, conflict) => {
-        after.is_balanced(conflict?.list else return true)
+        after.has_current_difference(conflict?.list else return true)
       }),
   )
 

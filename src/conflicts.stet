@@ -273,11 +273,11 @@ fn decide_payment(
     }
     :reject => {
       state.payments.put(payment_id, Payment { ..payment, is_rejected: true })
-      if payment.is_charged { credit(edit state, edit tx, payment) }
+      if payment.is_charged { credit_rejected(edit state, edit tx, payment) }
       close(edit state, tx, id, conflict, :reject, amount)
     }
     :assign(Assignment { beneficiary }) if not payment.is_charged => {
-      assign(edit state, edit tx, payment_id, payment, beneficiary)
+      assign_payment(edit state, edit tx, payment_id, payment, beneficiary)
       close(edit state, tx, id, conflict, :assign, amount)
     }
     :accept(_) | :assign(_) | :recover(_) | :write_off(_) | :charge(_) => fail wrong_action()
@@ -339,7 +339,7 @@ fn has_queried_payment(state: State, list: Str) -> Bool {
 }
 
 // Charges a payment that was nobody's to this person, and accepts it.
-fn assign(edit state: State, edit tx: Tx, id: Str, payment: Payment, beneficiary: Str) {
+fn assign_payment(edit state: State, edit tx: Tx, id: Str, payment: Payment, beneficiary: Str) {
   // It's refused just if nobody has that id, or they're charged with that slip already.
   claim fails
     == ((old state).accounts.row(beneficiary) is none
@@ -388,7 +388,7 @@ fn assign(edit state: State, edit tx: Tx, id: Str, payment: Payment, beneficiary
   state.payments.put(id, assigned)
 }
 
-fn credit(edit state: State, edit tx: Tx, payment: Payment) {
+fn credit_rejected(edit state: State, edit tx: Tx, payment: Payment) {
   claim before Account.reject(_, month, amount, _) {
     amount == payment.slip.amount
       and (old state).lists.row(payment.list) is some(its_list)

@@ -5,7 +5,7 @@ part of state
 fn approved(account: Account) -> Int { account.to_recover + account.recovered() }
 
 // What's undecided or to recover, beyond the payments that weren't rejected.
-fn unhanded(account: Account) -> Int {
+fn excess_debt(account: Account) -> Int {
   max(account.undecided + account.to_recover - (account.collected() - account.credited()), 0)
 }
 
@@ -166,7 +166,7 @@ fn guard_decisions(before: State, after: State, edit tx: Tx) {
       (some(earlier), some(account)) = (old_account, new_account) else return true
 
       // An older build may have asked for more already.
-      unhanded(account) <= unhanded(earlier)
+      excess_debt(account) <= excess_debt(earlier)
     }),
   )
 }

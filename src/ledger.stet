@@ -67,7 +67,7 @@ pub type Line {
   pub readonly minimum: Amount = 0,  // The protected minimum when the month began.
   pub readonly withheld: Cents = 0,  // What's kept back to recover an overpayment.
   pub readonly credited: Cents = 0,  // Rejected payments from this month's lists.
-  pub readonly paid: Cents = 0,      // Money that's assigned to this month, from any list.
+  pub readonly paid: Cents = 0,      // Money that has paid this month, from any list.
   pub readonly lapsed: Cents = 0,
   pub readonly collected: Cents = 0,  // Money handed over from this month's lists, for any month.
   pub readonly overpaid: Overpaid = Overpaid {},  // The part of `collected` that paid no month.

@@ -121,8 +121,9 @@ pub ListingIndexes is store.Indexes<(Text, Text), Listing> {
   fn add_keys(edit self, key: (Text, Text), _listing: Listing) { @list.add(key.1) }
 }
 
-// What a pay point says that it paid. Two uploads are the same payment only if all of this matches,
-// so a device that uses a receipt number again can't hide a real payment.
+// What a pay point says that it paid. An upload repeats a payment if all of this matches, either as
+// that payment was typed or as an assignment corrected it. So a device that uses a receipt number
+// again can't hide a real payment.
 pub data Slip {
   pay_point: Text,
   receipt: Text,

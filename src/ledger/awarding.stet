@@ -73,9 +73,9 @@ pub fn Account.add_award(edit self, award: Award) -> Int {
   @reach_back_to(award.from)
   (before, now) = (copy @lines, @current_month())
   @apply(award)
-  @reassign_overpayment()
+  @cancel_overpayments()
   follow_up(edit @freed, @lines, reached: [])
-  @cancel_unhanded(before)
+  @cancel_rejected_debt(before)
   @lines.sum(line => if line.month < now {
     earlier = before[position(before, line.month)]
     max(line.entitled - earlier.entitled - max(line.lapsed - earlier.lapsed, 0), 0)

@@ -5,7 +5,7 @@ part of ledger
 pub fn Account.advance_to(edit self, now: Month, minimums: Minimums) {
   claim @current_month() == max(now, (old self).current_month())
   claim @lines.size >= (old @lines).size
-    and has_same_grants(@lines[..(old @lines).size], old @lines)
+    and differ_only_in_overpaid(@lines[..(old @lines).size], old @lines)
   claim every line in @lines[(old @lines).size..] {
     line.entitled == awarded(@awards, line.month)
       and line.minimum == minimums.at_start_of(line.month)

@@ -33,7 +33,8 @@ pub AccountV1 is store.Row
 // helpers, since a change to those mustn't change how an old row is read.
 fn upgraded(take saved: AccountV1) -> Account {
   // Nothing that a statement shows is changed.
-  claim has_same_grants(result.lines, (old saved).lines) and result.awards == (old saved).awards
+  claim differ_only_in_overpaid(result.lines, (old saved).lines)
+    and result.awards == (old saved).awards
   claim result.undecided == (old saved).undecided and result.to_recover == (old saved).to_recover
   claim result.written_off == (old saved).written_off
     and result.instalment == (old saved).instalment
@@ -48,7 +49,7 @@ fn upgraded(take saved: AccountV1) -> Account {
   }
 
   for at, line in saved.lines {
-    invariant has_same_grants(lines, saved.lines[..at])
+    invariant differ_only_in_overpaid(lines, saved.lines[..at])
     invariant later == saved.lines[at..].sum(each => each.collected - each.paid)
     invariant lines.sum(each => each.overpaid.undecided) + left.undecided == saved.undecided
     invariant lines.sum(each => each.overpaid.to_recover) + left.to_recover == saved.to_recover

@@ -48,7 +48,8 @@ pub type Spread = Int where 1 <= it <= 120
 // Recovers the undecided overpayment, and any that's still being recovered, in equal instalments
 // from next month on. It takes more months than that if the protected minimum cuts one short.
 pub fn Account.recover_over(edit self, months: Spread) {
-  claim @to_recover == old @to_recover + old @undecided and has_same_grants(@lines, old @lines)
+  claim @to_recover == old @to_recover + old @undecided
+    and differ_only_in_overpaid(@lines, old @lines)
   claim @undecided == 0 and @written_off == old @written_off
   claim @approved() == (old self).approved() + old @undecided
   claim @instalment * months >= @to_recover > (@instalment - 1) * months
@@ -62,7 +63,7 @@ pub fn Account.recover_over(edit self, months: Spread) {
 
 pub fn Account.write_off(edit self) {
   // No month is owed any more or any less, and nothing more will be recovered.
-  claim has_same_grants(@lines, old @lines) and @awards == old @awards
+  claim differ_only_in_overpaid(@lines, old @lines) and @awards == old @awards
   claim @to_recover == old @to_recover and @instalment == old @instalment
   claim @approved() == (old self).approved()
   claim @undecided == 0 and @written_off == old @written_off + old @undecided
@@ -81,7 +82,7 @@ pub fn Account.write_off(edit self) {
 
 // Money that was overpaid may turn out to have been due after all. What has been recovered or
 // written off stays that way.
-fn Account.reassign_overpayment(edit self) {
+fn Account.cancel_overpayments(edit self) {
   claim @awards == old @awards
     and @written_off == old @written_off
     and @instalment == old @instalment
@@ -92,19 +93,19 @@ fn Account.reassign_overpayment(edit self) {
   claim @lines.sum(line => line.credited) == (old @lines).sum(line => line.credited)
   claim @lines.size == (old @lines).size
   claim every at, line in @lines {
-    line.has_terms_of((old @lines)[at])
+    line.differs_only_in_paid_or_overpaid((old @lines)[at])
       and line.paid >= (old @lines)[at].paid
       and line.overpaid.written_off == (old @lines)[at].overpaid.written_off
   }
 
   now = @current_month()
-  @undecided -= reassign(edit @lines, :undecided, @undecided, now)
-  @to_recover -= reassign(edit @lines, :to_recover, @to_recover, now)
+  @undecided -= pay_from_overpaid(edit @lines, :undecided, @undecided, now)
+  @to_recover -= pay_from_overpaid(edit @lines, :to_recover, @to_recover, now)
 }
 
 // Pays what it can from the overpayments at that stage, which add up to `amount`, and returns how
 // much that was.
-fn reassign(edit lines: List<Line>, stage: Stage, amount: Cents, now: Month) -> Int {
+fn pay_from_overpaid(edit lines: List<Line>, stage: Stage, amount: Cents, now: Month) -> Int {
   proved require every at in 0..lines.size { lines[at..].sum(line => line.spare()) >= 0 }
   proved require lines.sum(line => line.spare()) == 0
   proved require amount == total_at(lines, stage)
@@ -116,13 +117,13 @@ fn reassign(edit lines: List<Line>, stage: Stage, amount: Cents, now: Month) -> 
   claim lines.size == (old lines).size
   claim every at, line in lines {
     line.paid >= (old lines)[at].paid
-      and line.has_terms_of((old lines)[at])
+      and line.differs_only_in_paid_or_overpaid((old lines)[at])
       and line.overpaid == (old lines)[at].overpaid.with_amount(stage, line.overpaid.at(stage))
   }
 
   if amount == 0 { return 0 }
   release_overpaid(edit lines, stage)
-  shares = assign(edit lines, amount, now)
+  shares = pay_oldest_months(edit lines, amount, now)
   mark_overpaid(edit lines, stage)
   total(shares)
 }
@@ -132,7 +133,7 @@ fn reassign(edit lines: List<Line>, stage: Stage, amount: Cents, now: Month) -> 
 fn mark_overpaid(edit lines: List<Line>, stage: Stage) {
   proved require every at in 0..lines.size { lines[at..].sum(line => line.spare()) >= 0 }
 
-  claim has_same_grants(lines, old lines) and has_same_totals(lines, old lines)
+  claim differ_only_in_overpaid(lines, old lines) and has_same_totals(lines, old lines)
   claim every at in 0..lines.size { lines[at..].sum(line => line.spare()) >= 0 }
   claim lines.sum(line => line.spare()) == 0
   claim total_at(lines, stage) == total_at(old lines, stage) + (old lines).sum(line => line.spare())
@@ -188,7 +189,7 @@ fn mark_overpaid(edit lines: List<Line>, stage: Stage) {
 
 // Frees the overpayments at that stage to pay months.
 fn release_overpaid(edit lines: List<Line>, stage: Stage) {
-  claim has_same_grants(lines, old lines) and has_same_totals(lines, old lines)
+  claim differ_only_in_overpaid(lines, old lines) and has_same_totals(lines, old lines)
   claim every at, line in lines {
     line.overpaid == (old lines)[at].overpaid.with_amount(stage, 0)
   }
@@ -204,7 +205,7 @@ fn release_overpaid(edit lines: List<Line>, stage: Stage) {
 fn move_overpaid(edit lines: List<Line>, amount: Cents, from: Stage, to: Stage) {
   proved require from != to and amount <= total_at(lines, from)
 
-  claim has_same_grants(lines, old lines) and has_same_totals(lines, old lines)
+  claim differ_only_in_overpaid(lines, old lines) and has_same_totals(lines, old lines)
   claim every at, line in lines {
     line.spare() == (old lines)[at].spare()
       and line.overpaid.at(from) <= (old lines)[at].overpaid.at(from)

@@ -61,7 +61,7 @@ pub fn Account.pay(
   prove @lines.sum(line => line.spare()) == amount
   prove total_at(@lines, :undecided) == @undecided
   prove every stage: Stage { total_at(@lines, stage) == total_at(before, stage) }
-  shares = assign(edit @lines, amount, list_month)
+  shares = pay_oldest_months(edit @lines, amount, list_month)
   prove @lines.sum(line => line.withheld) == before.sum(line => line.withheld)
   unmarked = copy @lines
   mark_overpaid(edit @lines, :undecided)
@@ -90,14 +90,14 @@ pub fn Account.pay(
   shares
 }
 
-// Assigns up to `limit` of the money that no month has yet, to the oldest months that are owed
+// Pays up to `limit` of the money that no month has yet, to the oldest months that are owed
 // and could still be collected in the month `as_of`.
 //
 // Money from a list can only pay that list's month and earlier ones, so a double collection never
 // eats into a later month. That's applied to the totals and not to each payment, so the order in
 // which pay points upload doesn't matter. If February's list has paid January when January's own
 // payment arrives, the two have paid both months between them.
-fn assign(edit lines: List<Line>, limit: Cents, as_of: Month) -> List<Share> {
+fn pay_oldest_months(edit lines: List<Line>, limit: Cents, as_of: Month) -> List<Share> {
   proved require every at in 0..lines.size { lines[at..].sum(line => line.spare()) >= 0 }
 
   claim every at in 0..lines.size { lines[at..].sum(line => line.spare()) >= 0 }
@@ -116,7 +116,7 @@ fn assign(edit lines: List<Line>, limit: Cents, as_of: Month) -> List<Share> {
     }
   }
 
-  // It assigns as much as it can.
+  // It pays as much as it can.
   claim every at in 0..lines.size {
     if every i in 0..=at { (old lines)[i..].sum(line => line.spare()) >= limit } {
       result.sum(share => share.amount) == limit

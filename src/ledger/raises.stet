@@ -26,7 +26,7 @@ fn raise_months(
     invariant every i in 0..at { lines[i].is_raised_from((old lines)[i], award) }
     invariant every i in 0..at { lines[i].revives_nothing_of((old lines)[i], unlapsed) }
     invariant every i in at..lines.size {
-      lines[i].has_grant_of((old lines)[i])
+      lines[i].differs_only_in_overpaid((old lines)[i])
         and lines[i].overpaid.is_left_of((old lines)[i].overpaid)
     }
 
@@ -53,7 +53,7 @@ spec fn Line.revives_nothing_of(self, earlier: Line, unlapsed: [Unlapsed]) -> Bo
 }
 
 spec fn Line.is_raised_from(self, earlier: Line, award: Award) -> Bool {
-  @has_history_of(earlier)
+  @keeps_what_no_raise_changes(earlier)
     and @overpaid.is_left_of(earlier.overpaid)
     and if award.covers(@month) and award.amount > earlier.entitled {
       @entitled == award.amount
@@ -64,8 +64,7 @@ spec fn Line.is_raised_from(self, earlier: Line, award: Award) -> Bool {
     }
 }
 
-// Whether they have the same in all that a raise leaves alone.
-spec fn Line.has_history_of(self, other: Line) -> Bool {
+spec fn Line.keeps_what_no_raise_changes(self, other: Line) -> Bool {
   @month == other.month
     and @collect_by == other.collect_by
     and @minimum == other.minimum
@@ -127,7 +126,7 @@ fn make_good(
 // Whether the lines differ only in that overpayments have paid the one at that position.
 spec fn has_cancelled(lines: [Line], earlier: [Line], at: Int) -> Bool {
   lines.size == earlier.size and every i, line in lines {
-    line.has_terms_of(earlier[i])
+    line.differs_only_in_paid_or_overpaid(earlier[i])
       and line.overpaid.is_left_of(earlier[i].overpaid)
       and if i == at { line.paid >= earlier[i].paid } else { line.paid == earlier[i].paid }
   }
@@ -178,7 +177,7 @@ fn lapse_again(
   claim is_balanced(lines) and lines.size == (old lines).size
   claim other_write_offs(lines, freed) >= other_write_offs(old lines, old freed)
   claim ever_lapsed(lines) == ever_lapsed(old lines)
-  claim every i, line in lines { line.is_beside((old lines)[i], i, at) }
+  claim every i, line in lines { line.keeps_what_lapsing_again_leaves((old lines)[i], i, at) }
 
   // None of it is left owed.
   claim lines[at].owed() == (old lines)[at].owed() - min(limit, (old lines)[at].unlapsed)
@@ -190,7 +189,7 @@ fn lapse_again(
     invariant is_balanced(lines) and lines.size == (old lines).size
     invariant other_write_offs(lines, freed) >= other_write_offs(old lines, old freed)
     invariant left >= 0 and ever_lapsed(lines) + left == ever_lapsed(old lines)
-    invariant every j, line in lines { line.is_beside((old lines)[j], j, at) }
+    invariant every j, line in lines { line.keeps_what_lapsing_again_leaves((old lines)[j], j, at) }
     invariant lines[at].paid + left == (old lines)[at].paid + min(limit, (old lines)[at].unlapsed)
     invariant lines[at].paid >= (old lines)[at].paid and lines[at].lapsed == (old lines)[at].lapsed
 
@@ -211,8 +210,8 @@ fn lapse_again(
 }
 
 // What lapsing the line at `at` again leaves alone of this one, which is at `i`.
-spec fn Line.is_beside(self, earlier: Line, i: Int, at: Int) -> Bool {
-  @has_history_of(earlier)
+spec fn Line.keeps_what_lapsing_again_leaves(self, earlier: Line, i: Int, at: Int) -> Bool {
+  @keeps_what_no_raise_changes(earlier)
     and @entitled == earlier.entitled
     and @overpaid.is_left_of(earlier.overpaid)
     and (i == at or (@paid == earlier.paid and @lapsed == earlier.lapsed))

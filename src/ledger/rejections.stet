@@ -7,7 +7,7 @@ fn Line.handed(self) -> Int { max(@collected - @credited, 0) }
 
 fn Line.to_repay(self) -> Int { @overpaid.undecided + @overpaid.to_recover }
 
-fn Line.unhanded(self) -> Int { @to_repay() - @handed() }
+fn Line.to_repay_less_handed(self) -> Int { @to_repay() - @handed() }
 
 // Makes up for a payment from a list of that month that didn't reach the beneficiary.
 // `first_write_off` is the number of the first write-off since it was charged.
@@ -25,7 +25,7 @@ pub fn Account.reject(edit self, list_month: Month, amount: Amount, first_write_
   }
 
   @credit(list_month, amount, first_write_off)
-  @cancel_unhanded(copy @lines)
+  @cancel_rejected_debt(copy @lines)
 }
 
 // Credits a rejected payment to its list's month. It's owed again, apart from what it cancels of an
@@ -82,7 +82,7 @@ fn Account.credit(edit self, list_month: Month, amount: Amount, first_write_off:
   note_older_write_offs(edit @write_offs, @lines)
   @lines[at].credited += amount
   reopen_from(edit @lines, at, @current_month())
-  @reassign_overpayment()
+  @cancel_overpayments()
   prove every i, line in @lines {
     line.month == (old @lines)[i].month
       and line.minimum == (old @lines)[i].minimum
@@ -120,7 +120,7 @@ fn cancel_write_offs(edit lines: List<Line>, at: Int, limit: Cents, standing: [I
   claim lines.sum(line => line.paid) == (old lines).sum(line => line.paid) + result
   claim every i, line in old lines {
     written_off = lines[i].overpaid.written_off
-    lines[i].has_terms_of(line)
+    lines[i].differs_only_in_paid_or_overpaid(line)
       and lines[i].paid == line.paid + (if i == at { result } else { 0 })
       and lines[i].overpaid == Overpaid { ..line.overpaid, written_off }
       and if at <= i <= at + 3 {
@@ -136,7 +136,7 @@ fn cancel_write_offs(edit lines: List<Line>, at: Int, limit: Cents, standing: [I
     invariant 0 <= left <= limit and lines.size == (old lines).size
     invariant every i, line in old lines {
       written_off = lines[i].overpaid.written_off
-      lines[i].has_terms_of(line)
+      lines[i].differs_only_in_paid_or_overpaid(line)
         and lines[i].paid == line.paid + (if i == at { limit - left } else { 0 })
         and lines[i].overpaid == Overpaid { ..line.overpaid, written_off }
         and if at <= i < list {
@@ -162,7 +162,7 @@ fn cancel_write_offs(edit lines: List<Line>, at: Int, limit: Cents, standing: [I
 
 // Uses rejected payments' credits to cancel what's to repay beyond what she was handed. `unlowered`
 // has the lines as they were before this change lowered any.
-fn Account.cancel_unhanded(edit self, unlowered: [Line]) {
+fn Account.cancel_rejected_debt(edit self, unlowered: [Line]) {
   claim @asks_only_what_was_handed()
   claim if (old self).has_nothing_to_cancel() { @has_nothing_to_cancel() }
   claim @undecided <= old @undecided and @to_recover <= old @to_recover
@@ -190,7 +190,8 @@ fn Account.cancel_unhanded(edit self, unlowered: [Line]) {
   spec paid = @lines
   move_unlapsed(edit @lines, earlier, given_up)
   prove is_balanced(@lines) and has_paid_credits(@lines, earlier)
-  prove @lines.sum(line => line.unhanded()) == paid.sum(line => line.unhanded())
+  prove @lines.sum(line => line.to_repay_less_handed())
+    == paid.sum(line => line.to_repay_less_handed())
   prove @lines.sum(line => line.collected) == earlier.sum(line => line.collected)
   prove total_at(@lines, :undecided) <= total_at(earlier, :undecided)
   prove total_at(@lines, :to_recover) <= total_at(earlier, :to_recover)
@@ -238,12 +239,12 @@ fn Line.is_lower_than_in(self, earlier: [Line]) -> Bool {
 fn pay_other_credits(edit lines: List<Line>) {
   proved require is_balanced(lines)
   claim is_balanced(lines) and has_paid_credits(lines, old lines)
-  claim lines.sum(line => line.unhanded()) <= 0
+  claim lines.sum(line => line.to_repay_less_handed()) <= 0
 
-  var excess = lines.sum(line => line.unhanded())
+  var excess = lines.sum(line => line.to_repay_less_handed())
   for at in 0..lines.size {
     invariant is_balanced(lines) and has_paid_credits(lines, old lines)
-    invariant excess == lines.sum(line => line.unhanded())
+    invariant excess == lines.sum(line => line.to_repay_less_handed())
     invariant excess <= 0 or every i in 0..at { lines[i].paid >= lines[i].credited }
 
     for list in reverse 0..lines.size {
@@ -259,7 +260,7 @@ fn pay_other_credits(edit lines: List<Line>) {
     }
   }
 
-  prove excess <= 0 or lines.sum(line => line.spare() + line.unhanded()) <= 0
+  prove excess <= 0 or lines.sum(line => line.spare() + line.to_repay_less_handed()) <= 0
 }
 
 // Why an older list's overpayment can pay a later month's credit: the excess is later lists'
@@ -269,10 +270,10 @@ proof fn rejected_money_is_spare(lines: [Line], list: Int, at: Int) {
   require every i in 0..at { lines[i].paid >= lines[i].credited }
   require every i in list + 1..lines.size { lines[i].to_repay() == 0 }
   claim every from in list + 1..at + 1 {
-    lines[from..].sum(line => line.spare()) >= lines.sum(line => line.unhanded())
+    lines[from..].sum(line => line.spare()) >= lines.sum(line => line.to_repay_less_handed())
   } by {
-    prove lines[from..].sum(line => line.unhanded()) <= 0
-    prove lines[..from].sum(line => line.spare() + line.unhanded()) <= 0
+    prove lines[from..].sum(line => line.to_repay_less_handed()) <= 0
+    prove lines[..from].sum(line => line.spare() + line.to_repay_less_handed()) <= 0
   }
 }
 
@@ -282,7 +283,8 @@ fn pay_credit(edit lines: List<Line>, list: Int, at: Int, limit: Cents) -> Cents
   proved require every from in list + 1..at + 1 { limit <= lines[from..].sum(line => line.spare()) }
 
   claim is_balanced(lines) and has_paid_credits(lines, old lines)
-  claim lines.sum(line => line.unhanded()) == (old lines).sum(line => line.unhanded()) - result
+  claim lines.sum(line => line.to_repay_less_handed())
+    == (old lines).sum(line => line.to_repay_less_handed()) - result
   claim result == limit or lines[at].paid >= lines[at].credited or lines[list].to_repay() == 0
 
   spec before = lines

@@ -56,17 +56,16 @@ spec fn has_same_totals(lines: [Line], earlier: [Line]) -> Bool {
     and lines.sum(line => line.withheld) == earlier.sum(line => line.withheld)
 }
 
-// Whether the lines differ only in their overpayments.
-spec fn has_same_grants(lines: [Line], earlier: [Line]) -> Bool {
-  lines.size == earlier.size and every at, line in lines { line.has_grant_of(earlier[at]) }
+spec fn differ_only_in_overpaid(lines: [Line], earlier: [Line]) -> Bool {
+  lines.size == earlier.size
+    and every at, line in lines { line.differs_only_in_overpaid(earlier[at]) }
 }
 
-spec fn Line.has_grant_of(self, other: Line) -> Bool {
-  @has_terms_of(other) and @paid == other.paid
+spec fn Line.differs_only_in_overpaid(self, other: Line) -> Bool {
+  @differs_only_in_paid_or_overpaid(other) and @paid == other.paid
 }
 
-// Whether they differ only in what was paid and overpaid.
-spec fn Line.has_terms_of(self, other: Line) -> Bool {
+spec fn Line.differs_only_in_paid_or_overpaid(self, other: Line) -> Bool {
   @month == other.month
     and @collect_by == other.collect_by
     and @entitled == other.entitled
