@@ -30,7 +30,7 @@ pub fn Account.reject(edit self, list_month: Month, amount: Amount, first_write_
 
 // Credits a rejected payment to its list's month. It's owed again, apart from what it cancels of an
 // overpayment.
-fn Account.credit(edit self, list_month: Month, amount: Amount, first_write_off: Size = 0) {
+fn Account.credit(edit self, list_month: Month, amount: Amount, first_write_off: Size) {
   require @lines[0].month <= list_month <= @current_month()
   claim @lines.sum(line => line.collected) == (old @lines).sum(line => line.collected)
   claim every line in @lines {
