@@ -1,5 +1,5 @@
-// The stored data, and the rules that every change to it has to follow.
-part cash_rules, decisions
+// The stored data. The parts in rules/ have the rules that every change to it has to follow.
+part rules/people, rules/lists, rules/payments, rules/accounts, rules/conflicts, rules/cash
 
 import error
 import time
@@ -354,199 +354,28 @@ pub State is saved_state.Stored {
   }
 
   fn rules(before: State, after: State, edit tx: Tx) {
-    // A new table won't compile until it's listed here. Give it a rule, or write `name: _`.
-    State { pay_points, beneficiaries, accounts, lists, listings, payments, conflicts, minimums } =
-      after
-    is_staff = tx.role >= access.officer_role
-    is_supervisor = tx.role == access.supervisor_role
+    // A new table won't compile until it's listed here. Give it its rules first.
+    State {
+      pay_points: _,
+      beneficiaries: _,
+      accounts: _,
+      lists: _,
+      listings: _,
+      payments: _,
+      conflicts: _,
+      minimums: _,
+    } = after
 
-    tx.guard_rule(
-      "only a supervisor adds or changes a pay point, and none is removed",
-      pay_points.all_changes(
-        before.pay_points,
-        (_, _, point) => is_supervisor and point is not none,
-      ),
-    )
-
-    tx.guard_rule(
-      "only staff add or change a beneficiary, and none is removed",
-      beneficiaries.all_changes(
-        before.beneficiaries,
-        (_, _, person) => is_staff and person is not none,
-      ),
-    )
-
-    tx.guard_rule(
-      "only staff add an award, and none is changed or removed",
-      accounts.all_changes(before.accounts, (_, old_account, new_account) => {
-        account = new_account else return false
-        earlier = old_account else return is_staff
-        account.awards.first_items(earlier.awards.size) == earlier.awards
-          and (is_staff or account.awards.size == earlier.awards.size)
-      }),
-    )
-
-    tx.guard_rule(
-      "only its pay point downloads or reports on a list",
-      lists.all_changes(before.lists, (_, old_list, new_list) => {
-        list = new_list else return false
-        earlier = old_list else return list.pay_point == tx.user_id
-        list.pay_point == earlier.pay_point
-          and (list.reported_at == earlier.reported_at or list.pay_point == tx.user_id)
-      }),
-    )
-
-    kept_listed = tx.keeps_rule(
-      "a beneficiary stays on a list until it's reported on, and settled if it was sent cash",
-      listings.all_changes(before.listings, ((_, id), old_listing, listing) => {
-        if old_listing is none { return true }
-        (none, some(earlier), some(list)) =
-          (listing, before.lists.get(id), lists.get(id)) else return false
-        list.reported_at is not none
-          and (list.difference?.undecided() == 0
-            or (earlier.reported_at is none and earlier.bags.total(:sent) == 0))
-      }),
-    )
-    proved require kept_listed
-
-    kept_list_dates = tx.keeps_rule(
-      "a list keeps its date and what it offered, and a report is final",
-      lists.all_changes(before.lists, (_, old_list, new_list) => {
-        earlier = old_list else return true
-        list = new_list else return false
-        list.issued_at == earlier.issued_at
-          and list.offered == earlier.offered
-          and (earlier.reported_at is none or list.reported_at == earlier.reported_at)
-      }),
-    )
-    proved require kept_list_dates
-
-    kept_listing_months = tx.keeps_rule(
-      "a place on a list holds that list's month",
-      listings.all_changes(before.listings, ((_, id), _, new_listing) => {
-        listing = new_listing else return true
-        lists.get(id) is some(list) and list.month() == listing.month
-      }),
-    )
-    proved require kept_listing_months
-
-    kept_payments = tx.keeps_rule(
-      "no payment is changed or removed, though it may be assigned, accepted or rejected",
-      payments.all_changes(before.payments, (_, old_payment, new_payment) => {
-        earlier = old_payment else return true
-        payment = new_payment else return false
-        decided = Payment {
-          ..earlier,
-          is_rejected: payment.is_rejected,
-          awaits_acceptance: payment.awaits_acceptance,
-        }
-
-        assigned = Payment {
-          ..decided,
-          assigned_to: payment.assigned_to,
-          is_charged: true,
-          shares: payment.shares,
-          next_write_off: payment.next_write_off,
-        }
-
-        payment == decided
-          or (not earlier.is_charged and payment.assigned_to is not none and payment == assigned)
-      }),
-    )
-    proved require kept_payments
-
-    tx.guard_rule(
-      "only its pay point adds a payment",
-      payments.all_new_values(
-        before.payments,
-        payment => payment.slip.pay_point,
-        id => id == tx.user_id,
-      ),
-    )
-
-    tx.guard_rule(
-      "a new payment is charged to its beneficiary, or else is before a supervisor",
-      payments.all_changes(before.payments, (id, old_payment, new_payment) => {
-        (none, some(payment)) = (old_payment, new_payment) else return true
-        beneficiary = payment.slip.beneficiary
-        if accounts.has(beneficiary) { return payment.is_charged }
-        conflicts.find(it => it.open_query, (beneficiary, id)) is not none
-      }),
-    )
-
-    tx.guard_rule(
-      "one slip is charged to a person once, however their id was typed",
-      payments.all_changes(before.payments, (_, old_payment, new_payment) => {
-        payment = new_payment else return true
-
-        // An older build may have charged it twice already.
-        old_payment?.is_charged == true or after.times_charged(payment.corrected_slip()) <= 1
-      }),
-    )
-
-    tx.guard_rule(
-      "an account has collected just what its payments add up to",
-      payments.totals_match(
-        before.payments,
-        key: payment => payment.beneficiary(),
-        amount: payment => if payment.is_charged { payment.slip.amount } else { 0 },
-        totals: accounts,
-        totals_before: before.accounts,
-        total: account => account.collected(),
-      ),
-    )
-
-    tx.guard_rule(
-      "a month never lapses while a pay point that might have paid it has yet to report or settle",
-      accounts.all_changes(before.accounts, (id, old_account, new_account) => {
-        (some(earlier), some(account)) = (old_account, new_account) else return true
-
-        // The oldest list holds every month that a later one does.
-        held_from = before.listings.all().under(id).values().map(listing => listing.month).min()
-        not account.has_lapsed_since(earlier, held_from else return true)
-      }),
-    )
-
-    kept_minimums = tx.keeps_rule(
-      "no caller changes the protected minimum, and it never changes for a month that has begun",
-      minimums == before.minimums
-        or (tx.user_id == ""
-          and minimums.keeps_past_of(before.minimums, calendar.this_month(tx.now))),
-    )
-    proved require kept_minimums
-
-    tx.guard_rule(
-      "recovery leaves the protected minimum that applied when the month began",
-      accounts.all_changes(before.accounts, (_, earlier, new_account) => {
-        account = new_account else return true
-        account.lines.all(line => {
-          if line.withheld == 0 or line.minimum == minimums.at_start_of(line.month) { return true }
-
-          // It may have been saved before minimums were recorded.
-          saved = earlier?.line_for(line.month) else return false
-          line.minimum == saved.minimum and line.withheld <= saved.withheld
-        })
-      }),
-    )
-
-    tx.guard_rule(
-      "an undecided overpayment is always before a supervisor",
-      accounts.all_changes(before.accounts, (id, _, account) => {
-        account?.undecided == 0 or after.open_overpayment(id) is not none
-      }),
-    )
-
-    tx.guard_rule(
-      "only a supervisor decides a conflict, and a closed one stays as it is",
-      conflicts.all_changes(before.conflicts, (_, old_conflict, new_conflict) => {
-        conflict = new_conflict else return false
-        is_decided = conflict.closing is some(closing) and closing.outcome is not :cleared
-        old_conflict?.closing is none and (is_supervisor or not is_decided)
-      }),
-    )
-
-    guard_decisions(before, after, edit tx)
+    guard_people(before, after, edit tx)
+    guard_lists(before, after, edit tx)
+    guard_payments(before, after, edit tx)
+    guard_rejections(before, after, edit tx)
     guard_assignments(before, after, edit tx)
+    guard_late_payments(before, after, edit tx)
+    guard_accounts(before, after, edit tx)
+    guard_minimums(before, after, edit tx)
+    guard_overpayments(before, after, edit tx)
+    guard_conflicts(before, after, edit tx)
     guard_cash(before, after, edit tx)
   }
 }

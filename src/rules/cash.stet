@@ -1,26 +1,5 @@
-// The rules on stored data that account for each list's cash.
+// The rules that account for each list's cash.
 part of state
-
-// Whether the list's difference and its open conflict agree with its bags and payments.
-fn State.has_current_difference(self, id: Str) -> Bool {
-  list = @lists.get(id) else return false
-  open = @open_difference(id).map(((_, conflict)) => conflict.reasons)
-  list.difference?.short == @short(id, list) and open == list.imbalance().map(reason => [reason])
-}
-
-// Whether all of the list's difference that was undecided went where the decision says.
-fn settles(closing: Closing, earlier: PayList, list: PayList) -> Bool {
-  (some(was), some(now)) = (earlier.difference, list.difference) else return false
-  amount = closing.amount
-  added =
-    (now.charged - was.charged, now.written_off - was.written_off, now.accepted - was.accepted)
-  amount == was.undecided() and now.short == was.short and match closing.outcome {
-    :charge => added == (amount, 0, 0)
-    :write_off => added == (0, amount, 0)
-    :accept => added == (0, 0, amount)
-    :recover | :reject | :cleared | :assign => false
-  }
-}
 
 fn guard_cash(before: State, after: State, edit tx: Tx) {
   is_supervisor = tx.role == access.supervisor_role
@@ -79,25 +58,25 @@ fn guard_cash(before: State, after: State, edit tx: Tx) {
     ),
   )
   proved require kept_reported_lists
+}
 
-  kept_late_payments = tx.keeps_rule(
-    "a new payment waits to be accepted just if its list has been reported on",
-    after.payments.all_changes(before.payments, (_, old_payment, new_payment) => {
-      (none, some(payment)) = (old_payment, new_payment) else return true
-      payment.awaits_acceptance == (before.lists.get(payment.list)?.reported_at is not none)
-    }),
-  )
-  proved require kept_late_payments
+// Whether the list's difference and its open conflict agree with its bags and payments.
+fn State.has_current_difference(self, id: Str) -> Bool {
+  list = @lists.get(id) else return false
+  open = @open_difference(id).map(((_, conflict)) => conflict.reasons)
+  list.difference?.short == @short(id, list) and open == list.imbalance().map(reason => [reason])
+}
 
-  tx.guard_rule(
-    "only a supervisor's acceptance makes a late payment count, and that's for good",
-    after.payments.all_changes(before.payments, (id, old_payment, new_payment) => {
-      (some(earlier), some(payment)) = (old_payment, new_payment) else return true
-      if payment.awaits_acceptance == earlier.awaits_acceptance { return true }
-      if earlier.awaits_acceptance is none { return tx.user_id == "" }  // It's an older build's.
-      is_supervisor
-        and payment.awaits_acceptance == false
-        and query_outcome(before, after, id) is some(:accept | :assign)
-    }),
-  )
+// Whether all of the list's difference that was undecided went where the decision says.
+fn settles(closing: Closing, earlier: PayList, list: PayList) -> Bool {
+  (some(was), some(now)) = (earlier.difference, list.difference) else return false
+  amount = closing.amount
+  added =
+    (now.charged - was.charged, now.written_off - was.written_off, now.accepted - was.accepted)
+  amount == was.undecided() and now.short == was.short and match closing.outcome {
+    :charge => added == (amount, 0, 0)
+    :write_off => added == (0, amount, 0)
+    :accept => added == (0, 0, amount)
+    :recover | :reject | :cleared | :assign => false
+  }
 }
