@@ -6,8 +6,8 @@ import server/http { Created, Reply, Request, Response }
 import server/verbs { Verbs }
 import ./access { Officer }
 import ./calendar
-import ./conflicts
 import ./ledger { Amount, Award }
+import ./saving
 import ./state { database }
 
 const max_months_backdated = 120
@@ -45,7 +45,7 @@ fn create(by: Officer, request: Request, id: Str, new: NewAward) -> Response {
     }
 
     back_pay = account.add_award(award)
-    conflicts.save_account(edit state, edit tx, id, account, :award_lowered)
+    saving.save_account(edit state, edit tx, id, account, :award_lowered)
     Created(AwardReply { back_pay, owed: account.owed() }).respond()
   })
 }

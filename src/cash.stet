@@ -7,9 +7,9 @@ import server/http { Request, Response }
 import server/verbs { Verbs }
 import ./access { Officer }
 import ./bags { BagAmount, BagName, Count, Entry, Kind }
-import ./conflicts
 import ./differences { Difference }
 import ./paging { Paged }
+import ./saving
 import ./state { database, ListStatus, PayList, State }
 
 pub fn add_routes(edit router: http.Router<Text>) {
@@ -32,7 +32,7 @@ fn record(by: Officer, request: Request, id: Str, new: NewEntry) -> Response {
     var list = error.found(state.lists.get(id))
     count = Count { kind, bag, amount, entered_by: tx.user_id, entered_at: tx.now }
     match list.bags.record(count, recount) {
-      :added => conflicts.save_list(edit state, edit tx, id, list)
+      :added => saving.save_list(edit state, edit tx, id, list)
       :repeated => return http.json_of(200, reply(state, id))
       :has_other_amount =>
         fail error.conflict("that bag is recorded with another amount", code: "bag_recorded")

@@ -1,7 +1,7 @@
 // Why a payment goes to a supervisor, apart from being too much.
 import server/saved_state { Tx }
 import ./calendar
-import ./conflicts
+import ./saving
 import ./state { Beneficiary, PayList, Reason, Slip, State }
 
 // The doubts about a payment that's being uploaded, and hasn't been saved yet.
@@ -46,7 +46,7 @@ pub fn query_former_collectors(
     Slip { collector, paid_on, .. } = payment.slip
     if payment.is_rejected or not before.lets_collect(collector, paid_on) { continue }
     if not after.lets_collect(collector, paid_on) {
-      _ = conflicts.query_payment(edit state, edit tx, payment_id, id, [:collector_not_allowed])
+      _ = saving.query_payment(edit state, edit tx, payment_id, id, [:collector_not_allowed])
     }
   }
 }

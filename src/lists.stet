@@ -9,8 +9,8 @@ import server/http { Created, Reply, Request, Response }
 import server/verbs { Verbs }
 import ./access { AtPayPoint }
 import ./calendar
-import ./conflicts
 import ./ledger { Amount, max_amount }
+import ./saving
 import ./stand_ins { StandInReply }
 import ./state { database, Listing, PayList, State }
 
@@ -117,7 +117,7 @@ fn report(point: AtPayPoint, request: Request, id: Str, sent: Report) -> Respons
     }
 
     if list.reported_at is not none { return http.empty(204) }
-    conflicts.save_list(edit state, edit tx, id, PayList { ..list, reported_at: tx.now })
+    saving.save_list(edit state, edit tx, id, PayList { ..list, reported_at: tx.now })
     http.empty(204)
   })
 }

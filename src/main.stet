@@ -11,6 +11,7 @@ import ./access
 import ./calendar
 import ./cash
 import ./conflicts
+import ./decisions
 import ./ledger
 import ./old_payments
 import ./payments
@@ -34,6 +35,7 @@ fn add_routes(edit router: http.Router<Text>) {
   payments.add_routes(edit router)
   cash.add_routes(edit router)
   conflicts.add_routes(edit router)
+  decisions.add_routes(edit router)
   router.health("/healthz", () => true)
 }
 

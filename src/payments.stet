@@ -8,10 +8,10 @@ import server/http { Request, Response }
 import server/saved_state { Tx }
 import server/verbs { Verbs }
 import ./access { AtPayPoint, Officer }
-import ./conflicts
 import ./doubts
 import ./ledger { Account, Amount }
 import ./paging { Paged }
+import ./saving
 import ./state { database, Listing, PayList, Payment, Reason, Slip, State }
 
 pub fn add_routes(edit router: http.Router<Text>) {
@@ -106,7 +106,7 @@ fn record(
   id = tx.new_id()
   reasons = doubts.on_arrival(state, slip, list_id, list, tx.now)
   if not reasons.is_empty() {
-    _ = conflicts.query_payment(edit state, edit tx, id, slip.beneficiary, reasons)
+    _ = saving.query_payment(edit state, edit tx, id, slip.beneficiary, reasons)
   }
 
   var payment = Payment {
@@ -140,7 +140,7 @@ pub fn charge(edit state: State, edit tx: Tx, edit payment: Payment, list: PayLi
   payment.shares = account.pay(list.month(), amount, awards_since(account, list, listing))
   payment.is_charged = true
   payment.next_write_off = account.next_write_off()
-  conflicts.save_account(edit state, edit tx, beneficiary, account, reason)
+  saving.save_account(edit state, edit tx, beneficiary, account, reason)
 }
 
 // Why a payment to this account would be too much. It's a double collection if another has come in
