@@ -1,9 +1,9 @@
 // One beneficiary's account, month by month. Nothing here uses a port, and amounts are in cents.
 //
 // This file has the types, and what's always true of them. Each kind of change has a part in
-// ledger/. The parts in ledger/undo/ keep what a later correction will have to undo.
+// ledger/. ledger/undo.stet explains what is kept so that a later correction can undo one.
 part ledger/months, ledger/paying, ledger/overpayments, ledger/rejections
-part ledger/awarding, ledger/raises, ledger/lowerings
+part ledger/awarding, ledger/raises, ledger/lowerings, ledger/undo
 part ledger/undo/freed, ledger/undo/unlapsed, ledger/undo/unraised, ledger/undo/write_offs
 part ledger/old_accounts, ledger/specs
 
@@ -129,10 +129,7 @@ pub type Account {
   pub readonly written_off: Cents = 0,
 
   pub readonly instalment: Cents = 0,  // The most of `to_recover` that one month takes.
-  freed: List<Freed> = [],
-  unlapsed: List<Unlapsed> = [],
-  raises: List<Raise> = [],
-  write_offs: List<WrittenOff> = [],
+  undo: UndoLog = UndoLog {},
 }
   claim @lines.size > 0
   claim every at, line in @lines { Int(line.month) == Int(@lines[0].month) + at }
@@ -175,8 +172,8 @@ pub type Account {
   }
 
 pub Account is store.Row {
-  version = 2
-  fn upgrade(take old: AccountV1) -> Account { upgraded(old) }
+  version = 3
+  fn upgrade(take old: AccountV2) -> Account { upgraded_from_v2(old) }
 }
 
 pub Account is Equal
@@ -199,7 +196,7 @@ pub fn Account.recovered(self) -> Int { @lines.sum(line => line.withheld) }
 
 // The part of `written_off` that lowered awards caused.
 pub fn Account.written_off_after_lowering(self) -> Int {
-  @freed.sum(money => if money.stage == :written_off { money.amount } else { 0 })
+  @undo.freed.sum(money => if money.stage == :written_off { money.amount } else { 0 })
 }
 
 // What a list of that month may pay.

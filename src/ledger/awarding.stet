@@ -53,7 +53,7 @@ pub fn Account.add_award(edit self, award: Award) -> Int {
 
   // None of that is owed when the part of the award that it was taken from is put back.
   claim every at, earlier in old @lines {
-    @lines_from(old self)[at].revives_nothing_of(earlier, old @unlapsed)
+    @lines_from(old self)[at].revives_nothing_of(earlier, old @undo.unlapsed)
   }
 
   // No award takes more from a month, or adds to what a supervisor has decided on.
@@ -68,13 +68,13 @@ pub fn Account.add_award(edit self, award: Award) -> Int {
   claim @asks_only_what_was_handed()
 
   // It undoes no write-off but one that a lowering caused.
-  claim 0 <= old @written_off - @written_off <= forgiven(old @freed)
+  claim 0 <= old @written_off - @written_off <= forgiven(old @undo.freed)
 
   @reach_back_to(award.from)
   (before, now) = (copy @lines, @current_month())
   @apply(award)
   @cancel_overpayments()
-  follow_up(edit @freed, @lines, reached: [])
+  @undo.follow_up(@lines)
   @cancel_rejected_debt(before)
   @lines.sum(line => if line.month < now {
     earlier = before[position(before, line.month)]
@@ -87,7 +87,7 @@ pub fn Account.add_award(edit self, award: Award) -> Int {
 fn Account.apply(edit self, award: Award) {
   claim @awards == old @awards + [award]
   claim @approved() <= (old self).approved()
-  claim 0 <= old @written_off - @written_off <= forgiven(old @freed)
+  claim 0 <= old @written_off - @written_off <= forgiven(old @undo.freed)
   claim @lines.sum(line => line.collected) == (old @lines).sum(line => line.collected)
   claim ever_lapsed(@lines) == ever_lapsed(old @lines)
   claim @lines.size == (old @lines).size
@@ -114,30 +114,32 @@ fn Account.apply(edit self, award: Award) {
     every at, line in old @lines { @lines[at].lapsed >= line.lapsed }
   }
 
-  claim every at, line in @lines { line.revives_nothing_of((old @lines)[at], old @unlapsed) }
+  claim every at, line in @lines {
+    line.revives_nothing_of((old @lines)[at], old @undo.unlapsed)
+  }
 
   (earlier, now) = (copy @lines, @current_month())
   proof spare_adds_up(@lines)
-  note_paid_since(edit @raises, @lines)
+  note_paid_since(edit @undo.raises, @lines)
   raises = if recent_raise(@lines, @awards, now) is some(raise) {
-    [raise] + @raises
+    [raise] + @undo.raises
   } else {
-    @raises
+    @undo.raises
   }
 
-  note_older_unlapsed(edit @unlapsed, @lines, @freed, @awards)
+  note_older_unlapsed(edit @undo.unlapsed, @lines, @undo.freed, @awards)
   @awards.push(award)
-  note_older_write_offs(edit @write_offs, @lines)
-  raise_months(edit @lines, edit @freed, edit @write_offs, @unlapsed, award, now)
-  note_raise(edit @raises, @lines, earlier, @unlapsed)
-  note_lapsed_again(edit @unlapsed, @lines, @freed)
+  raise_months(edit @lines, edit @undo, award, now)
+  note_raise(edit @undo.raises, @lines, earlier, @undo.unlapsed)
+  note_lapsed_again(edit @undo.unlapsed, @lines, @undo.freed)
   spec raised = @lines
-  prove every at, line in raised { line.revives_nothing_of(earlier[at], old @unlapsed) }
+  prove every at, line in raised { line.revives_nothing_of(earlier[at], old @undo.unlapsed) }
   prove raised.sum(line => line.collected) == earlier.sum(line => line.collected)
   prove total_at(raised, :recovered) == total_at(earlier, :recovered)
   prove total_at(raised, :to_recover) <= total_at(earlier, :to_recover)
   prove total_at(raised, :written_off) <= total_at(earlier, :written_off)
-  prove total_at(raised, :written_off) >= total_at(earlier, :written_off) - forgiven(old @freed)
+  prove total_at(raised, :written_off)
+    >= total_at(earlier, :written_off) - forgiven(old @undo.freed)
   if first_owed_more(@lines, earlier) is some(at) { reopen_from(edit @lines, at, now) }
   spec reopened = @lines
   prove every at, line in reopened {
@@ -145,7 +147,7 @@ fn Account.apply(edit self, award: Award) {
       and (line.owed() <= earlier[at].owed() or line.collect_by == now + 3)
   }
 
-  lower_in_steps(edit @lines, edit @freed, edit @unlapsed, raises, award, now)
+  lower_in_steps(edit @lines, edit @undo, raises, award, now)
   prove every at, line in @lines {
     line.month == earlier[at].month
       and line.collect_by == reopened[at].collect_by

@@ -8,8 +8,7 @@ data Floor { entitled: Amount, lapsed: Cents = 0 }
 // and then what was there before them.
 fn lower_in_steps(
   edit lines: List<Line>,
-  edit freed: List<Freed>,
-  edit unlapsed: List<Unlapsed>,
+  edit undo: UndoLog,
   raises: [Raise],
   award: Award,
   now: Month,
@@ -26,22 +25,16 @@ fn lower_in_steps(
 
     floors = lines.map(line => raise.floor(line, award))
     if floors.sum(floor => floor.entitled) == lines.sum(line => line.entitled) { continue }
-    lower_months(edit lines, edit freed, edit unlapsed, floors, now)
+    lower_months(edit lines, edit undo, floors, now)
   }
 
   floors = lines.map(line => Floor { entitled: award.amount_for(line) })
-  lower_months(edit lines, edit freed, edit unlapsed, floors, now)
+  lower_months(edit lines, edit undo, floors, now)
 }
 
 // What a lowered month can't keep of its payments is overpaid, unless it pays a month that's past
 // its date. What it can't spare of its instalment is left to recover from other months.
-fn lower_months(
-  edit lines: List<Line>,
-  edit freed: List<Freed>,
-  edit unlapsed: List<Unlapsed>,
-  floors: [Floor],
-  now: Month,
-) {
+fn lower_months(edit lines: List<Line>, edit undo: UndoLog, floors: [Floor], now: Month) {
   proved require is_balanced(lines)
   proved require floors.size == lines.size
   proved require every at, line in lines { floors[at].entitled <= line.entitled }
@@ -83,8 +76,8 @@ fn lower_months(
   prove lines.sum(line => line.withheld) + given_back == earlier.sum(line => line.withheld)
   mark_overpaid(edit lines, :undecided)
   spec marked = lines
-  note_lowering(edit lines, edit freed, earlier, lowered)
-  note_unlapsed(edit unlapsed, lines, earlier, lowered)
+  undo.note_lowering(edit lines, earlier, lowered)
+  note_unlapsed(edit undo.unlapsed, lines, earlier, lowered)
   prove every at in 0..=lines.size {
     lines[at..].sum(line => line.spare()) == marked[at..].sum(line => line.spare())
   }

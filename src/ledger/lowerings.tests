@@ -37,8 +37,7 @@ fn Account.without_lowerings(self) -> Account {
   Account {
     ..self,
     lines: @lines.map(line => Line { ..line, unlapsed: 0 }),
-    freed: [],
-    unlapsed: [],
+    undo: UndoLog { ..@undo, freed: [], unlapsed: [] },
   }
 }
 

@@ -1,6 +1,8 @@
-// Reads the accounts that were saved before each overpayment was kept with its lists.
+// Reads the accounts that older builds saved. An upgrade doesn't call the ledger's helpers, since a
+// change to those mustn't change how an old row is read.
 part of ledger
 
+// Version 1 didn't keep each overpayment with its lists.
 type AccountV1 {
   awards: List<Award> = [],
   lines: List<Line>,
@@ -29,9 +31,8 @@ type AccountV1 {
 pub AccountV1 is store.Row
 
 // An old account doesn't say which of its overpayments were decided. The latest are taken to be,
-// so that back pay cancels as little as it can without a supervisor. This doesn't call the ledger's
-// helpers, since a change to those mustn't change how an old row is read.
-fn upgraded(take saved: AccountV1) -> Account {
+// so that back pay cancels as little as it can without a supervisor.
+fn upgraded_from_v1(take saved: AccountV1) -> AccountV2 {
   // Nothing that a statement shows is changed.
   claim differ_only_in_overpaid(result.lines, (old saved).lines)
     and result.awards == (old saved).awards
@@ -80,7 +81,7 @@ fn upgraded(take saved: AccountV1) -> Account {
     left.written_off -= written_off
   }
 
-  Account {
+  AccountV2 {
     awards: saved.awards,
     lines,
     undecided: saved.undecided,
@@ -107,4 +108,112 @@ proof fn sums_fit(lines: [Line]) {
   }
 
   claim lines.sum(line => line.paid) >= 0
+}
+
+// Version 2 kept some of the undo log's amounts twice.
+type AccountV2 {
+  awards: List<Award> = [],
+  lines: List<Line>,
+  undecided: Cents = 0,
+  to_recover: Cents = 0,
+  written_off: Cents = 0,
+  instalment: Cents = 0,
+  freed: List<FreedV2> = [],
+  unlapsed: List<Unlapsed> = [],
+  raises: List<Raise> = [],
+  write_offs: List<WrittenOffV2> = [],
+}
+  claim @lines.size > 0
+  claim every at, line in @lines { Int(line.month) == Int(@lines[0].month) + at }
+
+  // allow(slow-guard): an account has a few hundred months and awards at most
+  claim every line in @lines { line.entitled == awarded(@awards, line.month) }
+
+  // allow(slow-guard): an account has a few hundred months at most
+  claim every at in 0..@lines.size { @lines[at..].sum(line => line.spare()) >= 0 }
+  claim @lines.sum(line => line.collected)
+    == @lines.sum(line => line.paid)
+      + @lines.sum(line => line.withheld)
+      + @undecided
+      + @to_recover
+      + @written_off
+
+  claim @undecided == @lines.sum(line => line.overpaid.undecided)
+  claim @to_recover == @lines.sum(line => line.overpaid.to_recover)
+  claim @written_off == @lines.sum(line => line.overpaid.written_off)
+  claim @lines.sum(line => line.withheld) == @lines.sum(line => line.overpaid.recovered)
+
+pub AccountV2 is store.Row {
+  version = 2
+  fn upgrade(take old: AccountV1) -> AccountV2 { upgraded_from_v1(old) }
+}
+
+// `write_off` was none until there had been one since.
+pub data FreedV2 {
+  month: Month,
+  list: Month,
+  stage: Stage?,
+  amount: Cents,
+  write_off: Size? = 0,
+  out_of_reach: Month? = none,
+}
+
+// `amount` included the freed money that it took.
+pub data WrittenOffV2 { number: Size, list: Month, amount: Cents }
+
+fn upgraded_from_v2(take saved: AccountV2) -> Account {
+  // Nothing that a statement shows is changed.
+  claim result.lines == (old saved).lines and result.awards == (old saved).awards
+  claim result.undecided == (old saved).undecided and result.to_recover == (old saved).to_recover
+  claim result.written_off == (old saved).written_off
+    and result.instalment == (old saved).instalment
+
+  undo = UndoLog {
+    freed: saved.upgraded_freed(),
+    unlapsed: saved.unlapsed,
+    raises: saved.raises,
+    write_offs: saved.upgraded_write_offs(),
+  }
+
+  AccountV2 { awards, lines, undecided, to_recover, written_off, instalment, .. } = take saved
+  Account { awards, lines, undecided, to_recover, written_off, instalment, undo }
+}
+
+fn AccountV2.upgraded_freed(self) -> List<Freed> {
+  next = (@write_offs.last()?.number else 0) + 1
+  @freed.map(money => {
+    FreedV2 { month, list, stage, amount, write_off, out_of_reach } = money
+    Freed { month, list, stage, amount, next_write_off: write_off else next, out_of_reach }
+  })
+}
+
+// All that was written off before write-offs were numbered counts as one, whose number is 0.
+fn AccountV2.upgraded_write_offs(self) -> List<WrittenOff> {
+  unnumbered = @lines.filter(line => line.overpaid.written_off > 0).map(line => {
+    numbered = @write_offs.filter(part => part.list == line.month).map(part => part.amount)
+    WrittenOffV2 {
+      number: 0,
+      list: line.month,
+      amount: rest_of(line.overpaid.written_off, numbered),
+    }
+  })
+
+  var taken = Map<(Size?, Month), List<Cents>>()
+  for money in @freed {
+    if money.stage != :written_off { continue }
+    taken.get_or_insert((money.write_off, money.list), []).push(money.amount)
+  }
+
+  (unnumbered.filter(part => part.amount > 0) + @write_offs).map(part => {
+    WrittenOffV2 { number, list, amount } = part
+    WrittenOff { number, list, other_causes: rest_of(amount, taken.get((number, list)) else []) }
+  })
+}
+
+// What's left of a total without these parts of it. No build saved parts that came to more, but an
+// upgrade has to be proved not to panic.
+fn rest_of(total: Cents, parts: [Cents]) -> Cents {
+  var rest = total
+  for part in parts { rest -= min(part, rest) }
+  rest
 }

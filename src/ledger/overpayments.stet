@@ -55,7 +55,7 @@ pub fn Account.recover_over(edit self, months: Spread) {
   claim @instalment * months >= @to_recover > (@instalment - 1) * months
 
   move_overpaid(edit @lines, @undecided, from: :undecided, to: :to_recover)
-  note_decision(edit @freed, :to_recover)
+  @undo.note_decision(:to_recover)
   @to_recover += @undecided
   @undecided = 0
   @instalment = @to_recover.ceil_div(months)
@@ -72,10 +72,8 @@ pub fn Account.write_off(edit self) {
       == (old @lines)[at].overpaid.written_off + (old @lines)[at].overpaid.undecided
   }
 
-  number = @next_write_off()
-  note_write_off(edit @write_offs, @lines, number)
+  @undo.note_write_off(@lines)
   move_overpaid(edit @lines, @undecided, from: :undecided, to: :written_off)
-  note_decision(edit @freed, :written_off, number)
   @written_off += @undecided
   @undecided = 0
 }

@@ -67,7 +67,7 @@ pub fn Account.pay(
   mark_overpaid(edit @lines, :undecided)
   if awards_since > 0 {
     offered = @lines.map(line => highest_since(@awards, @awards.size - awards_since, line.month))
-    note_late_payment(edit @freed, @lines, unmarked, list_month, offered)
+    @undo.note_late_payment(@lines, unmarked, list_month, offered)
   }
 
   prove total_at(@lines, :recovered) == total_at(before, :recovered)

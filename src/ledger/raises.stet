@@ -3,28 +3,21 @@ part of ledger
 
 // Raises the months that the award adds to. Each first undoes what its lowerings did, and the rest
 // is owed.
-fn raise_months(
-  edit lines: List<Line>,
-  edit freed: List<Freed>,
-  edit write_offs: List<WrittenOff>,
-  unlapsed: [Unlapsed],
-  award: Award,
-  now: Month,
-) {
+fn raise_months(edit lines: List<Line>, edit undo: UndoLog, award: Award, now: Month) {
   proved require is_balanced(lines)
 
   claim is_balanced(lines) and lines.size == (old lines).size
-  claim other_write_offs(lines, freed) >= other_write_offs(old lines, old freed)
+  claim other_write_offs(lines, undo.freed) >= other_write_offs(old lines, old undo.freed)
   claim ever_lapsed(lines) == ever_lapsed(old lines)
   claim every at, line in lines { line.is_raised_from((old lines)[at], award) }
-  claim every at, line in lines { line.revives_nothing_of((old lines)[at], unlapsed) }
+  claim every at, line in lines { line.revives_nothing_of((old lines)[at], undo.unlapsed) }
 
   for at in 0..lines.size {
     invariant is_balanced(lines) and lines.size == (old lines).size
-    invariant other_write_offs(lines, freed) >= other_write_offs(old lines, old freed)
+    invariant other_write_offs(lines, undo.freed) >= other_write_offs(old lines, old undo.freed)
     invariant ever_lapsed(lines) == ever_lapsed(old lines)
     invariant every i in 0..at { lines[i].is_raised_from((old lines)[i], award) }
-    invariant every i in 0..at { lines[i].revives_nothing_of((old lines)[i], unlapsed) }
+    invariant every i in 0..at { lines[i].revives_nothing_of((old lines)[i], undo.unlapsed) }
     invariant every i in at..lines.size {
       lines[i].differs_only_in_overpaid((old lines)[i])
         and lines[i].overpaid.is_left_of((old lines)[i].overpaid)
@@ -32,12 +25,12 @@ fn raise_months(
 
     added = award.amount - lines[at].entitled
     if added <= 0 or not award.covers(lines[at].month) { continue }
-    lapsed = lapsing(unlapsed, lines[at], award.amount)
+    lapsed = lapsing(undo.unlapsed, lines[at], award.amount)
     spec before = lines
     lines[at] = lines[at].with_entitlement(award.amount)
     proof one_line_changes_spare(before, lines, at)
-    make_good(edit lines, edit freed, edit write_offs, at, added - lapsed)
-    lapse_again(edit lines, edit freed, edit write_offs, at, lapsed, now)
+    make_good(edit lines, edit undo, at, added - lapsed)
+    lapse_again(edit lines, edit undo.freed, at, lapsed, now)
   }
 }
 
@@ -75,51 +68,46 @@ spec fn Line.keeps_what_no_raise_changes(self, other: Line) -> Bool {
 
 // Makes good up to `limit` of the money that a month gave up. The month is paid what's still an
 // overpayment, and is owed what was recovered or went elsewhere.
-fn make_good(
-  edit lines: List<Line>,
-  edit freed: List<Freed>,
-  edit write_offs: List<WrittenOff>,
-  at: Int,
-  limit: Cents,
-) {
+fn make_good(edit lines: List<Line>, edit undo: UndoLog, at: Int, limit: Cents) {
   proved require is_balanced(lines) and 0 <= at < lines.size and limit <= lines[at].owed()
 
   claim is_balanced(lines) and has_cancelled(lines, old lines, at)
   claim lines[at].paid - (old lines)[at].paid <= limit
-  claim other_write_offs(lines, freed) >= other_write_offs(old lines, old freed)
+  claim other_write_offs(lines, undo.freed) >= other_write_offs(old lines, old undo.freed)
 
   month = lines[at].month
-  gone = freed.filter(money => money.month == month and money.stage is none)
+  gone = undo.freed.filter(money => money.month == month and money.stage is none)
 
   // Money that's out of a month's reach was freed by an earlier lowering, so it goes last.
-  var own = List.filled_by(freed.size, i => i).filter(i => freed[i].month == month)
-  own.sort_by(i => freed[i].out_of_reach is not none)
+  var own = List.filled_by(undo.freed.size, i => i).filter(i => undo.freed[i].month == month)
+  own.sort_by(i => undo.freed[i].out_of_reach is not none)
   var left: Int = limit
   for stage in [Stage.undecided, Stage.to_recover, Stage.written_off] {
     for i in own {
-      if freed[i].stage != stage { continue }
+      if undo.freed[i].stage != stage { continue }
 
       // What the month has given up since a write-off is made good before that is.
       newer = if stage == :written_off {
-        gone.sum(money => if money.is_newer_than(freed[i]) { money.amount } else { 0 })
+        gone.sum(money => if money.is_newer_than(undo.freed[i]) { money.amount } else { 0 })
       } else {
         0
       }
 
-      left -= cancel(edit lines, edit freed, edit write_offs, i, at, max(left - newer, 0))
+      left -= cancel(edit lines, edit undo.freed, i, at, max(left - newer, 0))
     }
   }
 
-  own.sort_by(i => (freed[i].stage == :written_off, i))
+  own.sort_by(i => (undo.freed[i].stage == :written_off, i))
   for i in own {
     // A trade, like a cancellation, leaves the months balanced.
     invariant is_balanced(lines) and has_cancelled(lines, old lines, at)
     invariant 0 <= left <= limit - (lines[at].paid - (old lines)[at].paid)
 
-    money = Freed { ..freed[i], amount: min(left, freed[i].amount) }
-    freed[i].amount -= money.amount
+    money = Freed { ..undo.freed[i], amount: min(left, undo.freed[i].amount) }
+    undo.freed[i].amount -= money.amount
     left -= money.amount
-    if money.stage is none { trade(edit lines, edit freed, edit write_offs, at, money) }
+    if money.stage == :written_off { undo.note_left_standing(money) }
+    if money.stage is none { trade(edit lines, edit undo.freed, at, money) }
   }
 }
 
@@ -134,13 +122,7 @@ spec fn has_cancelled(lines: [Line], earlier: [Line], at: Int) -> Bool {
 
 // A month's money has gone elsewhere. If another lowering's money could have gone there instead and
 // has been written off since, the two change places, and the month is paid with that.
-fn trade(
-  edit lines: List<Line>,
-  edit freed: List<Freed>,
-  edit write_offs: List<WrittenOff>,
-  at: Int,
-  gone: Freed,
-) {
+fn trade(edit lines: List<Line>, edit freed: List<Freed>, at: Int, gone: Freed) {
   proved require is_balanced(lines) and 0 <= at < lines.size and gone.amount <= lines[at].owed()
 
   claim is_balanced(lines) and has_cancelled(lines, old lines, at)
@@ -155,8 +137,8 @@ fn trade(
     Freed { month, list, stage, .. } = copy freed[i]
     if stage != :written_off or not (month <= gone.list <= list) { continue }
     if gone.is_newer_than(freed[i]) { continue }
-    amount = cancel(edit lines, edit freed, edit write_offs, i, at, left)
-    note(edit freed, Freed { ..gone, month, stage: none, amount })
+    amount = cancel(edit lines, edit freed, i, at, left)
+    add_freed(edit freed, Freed { ..gone, month, stage: none, amount })
     left -= amount
   }
 }
@@ -164,14 +146,7 @@ fn trade(
 // Lapses up to `limit` of what lowering a month took off the lapsed total. Nobody is asked to repay
 // money that could have paid it, so an older month's lowering pays what it can, as it would have if
 // this month hadn't been lowered too.
-fn lapse_again(
-  edit lines: List<Line>,
-  edit freed: List<Freed>,
-  edit write_offs: List<WrittenOff>,
-  at: Int,
-  limit: Cents,
-  now: Month,
-) {
+fn lapse_again(edit lines: List<Line>, edit freed: List<Freed>, at: Int, limit: Cents, now: Month) {
   proved require is_balanced(lines) and 0 <= at < lines.size and limit <= lines[at].owed()
 
   claim is_balanced(lines) and lines.size == (old lines).size
@@ -197,7 +172,7 @@ fn lapse_again(
     from = position(lines, freed[i].month)
     if freed[i].out_of_reach is some(month) and month <= lines[at].month { continue }
     if from >= at or not freed[i].is_to_repay() { continue }
-    amount = cancel(edit lines, edit freed, edit write_offs, i, at, left)
+    amount = cancel(edit lines, edit freed, i, at, left)
     spec before = lines
     lines[from].unlapsed += amount
     proof one_line_changes_spare(before, lines, from)
@@ -222,7 +197,6 @@ spec fn Line.keeps_what_lapsing_again_leaves(self, earlier: Line, i: Int, at: In
 fn cancel(
   edit lines: List<Line>,
   edit freed: List<Freed>,
-  edit write_offs: List<WrittenOff>,
   which: Int,
   at: Int,
   limit: Cents,
@@ -246,7 +220,6 @@ fn cancel(
   lines[at].paid += amount
   proof one_line_changes_spare(between, lines, at)
   freed[which].amount -= amount
-  if stage == :written_off and amount > 0 { note_made_good(edit write_offs, money, amount) }
   amount
 }
 

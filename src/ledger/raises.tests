@@ -97,7 +97,7 @@ test "an award that's lowered too far and partly put back is as if it had been l
   direct.live_through(visits, quiet_months, lists_out(offline_since))
   var in_steps = copy direct
   in_steps.award(10 + from, 10 + from + months, each(0, 200))
-  has_paid_an_owed_month = in_steps.freed.any(money => money.stage is none)
+  has_paid_an_owed_month = in_steps.undo.freed.any(money => money.stage is none)
   right = award(10 + from, 10 + from + months, each(300, 800))
   _ = in_steps.add_award(right)
   _ = direct.add_award(right)

@@ -21,7 +21,8 @@ pub fn Account.reject(edit self, list_month: Month, amount: Amount, first_write_
 
   // Whatever was written off before the payment stands.
   claim @lines.size == (old @lines).size and every at, earlier in old @lines {
-    @lines[at].overpaid.written_off >= (old self).written_off_before(first_write_off, earlier)
+    @lines[at].overpaid.written_off
+      >= (old @undo).written_off_before(first_write_off, earlier.month)
   }
 
   @credit(list_month, amount, first_write_off)
@@ -48,14 +49,16 @@ fn Account.credit(edit self, list_month: Month, amount: Amount, first_write_off:
 
   // Whatever was written off before the payment stands.
   claim every at, earlier in old @lines {
-    @lines[at].overpaid.written_off >= (old self).written_off_before(first_write_off, earlier)
+    @lines[at].overpaid.written_off
+      >= (old @undo).written_off_before(first_write_off, earlier.month)
   }
 
   // No more is owed while the lists that had this month are still forgiven a later overpayment.
   claim every at, earlier in old @lines {
     if earlier.month == list_month and @lines[at].owed() > earlier.owed() {
       every i, later in old @lines {
-        @lines[i].overpaid.written_off == (old self).written_off_before(first_write_off, later)
+        @lines[i].overpaid.written_off
+            == (old @undo).written_off_before(first_write_off, later.month)
           or not (list_month <= later.month <= list_month + 3)
       }
     }
@@ -78,8 +81,7 @@ fn Account.credit(edit self, list_month: Month, amount: Amount, first_write_off:
 
   at = @position_of(list_month)
   owed = @lines[at].owed()
-  standing = @lines.map(line => @written_off_before(first_write_off, line))
-  note_older_write_offs(edit @write_offs, @lines)
+  standing = @lines.map(line => @undo.written_off_before(first_write_off, line.month))
   @lines[at].credited += amount
   reopen_from(edit @lines, at, @current_month())
   @cancel_overpayments()
@@ -101,8 +103,7 @@ fn Account.credit(edit self, list_month: Month, amount: Amount, first_write_off:
       and (amount > 0 or @lines[i].overpaid.written_off == line.overpaid.written_off)
   }
 
-  reached = note_rejection(edit @write_offs, @lines, list_month, first_write_off)
-  follow_up(edit @freed, @lines, reached)
+  @undo.note_rejection(@lines, list_month, first_write_off)
 }
 
 // Pays up to `limit` of one month from what was written off of the lists that had it, and returns
@@ -172,8 +173,7 @@ fn Account.cancel_rejected_debt(edit self, unlowered: [Line]) {
     lines: @lines,
     undecided: @undecided,
     to_recover: @to_recover,
-    freed: @freed,
-    unlapsed: @unlapsed,
+    undo: @undo,
   })
 
   claim @lines.sum(line => line.collected) == (old @lines).sum(line => line.collected)
@@ -186,7 +186,7 @@ fn Account.cancel_rejected_debt(edit self, unlowered: [Line]) {
   pay_other_credits(edit @lines)
   if @lines == earlier { return }
 
-  given_up = note_credits_paid(edit @freed, @lines, earlier, unlowered)
+  given_up = @undo.note_credits_paid(@lines, earlier, unlowered)
   spec paid = @lines
   move_unlapsed(edit @lines, earlier, given_up)
   prove is_balanced(@lines) and has_paid_credits(@lines, earlier)
@@ -197,8 +197,8 @@ fn Account.cancel_rejected_debt(edit self, unlowered: [Line]) {
   prove total_at(@lines, :to_recover) <= total_at(earlier, :to_recover)
   prove total_at(@lines, :recovered) == total_at(earlier, :recovered)
   prove total_at(@lines, :written_off) == total_at(earlier, :written_off)
-  note_out_of_reach(edit @freed, @lines, earlier)
-  note_passed_on(edit @unlapsed, @lines, @freed, unlowered)
+  note_out_of_reach(edit @undo.freed, @lines, earlier)
+  note_passed_on(edit @undo.unlapsed, @lines, @undo.freed, unlowered)
   proof spare_adds_up(@lines)
   @undecided = @lines.sum(line => line.overpaid.undecided)
   @to_recover = @lines.sum(line => line.overpaid.to_recover)

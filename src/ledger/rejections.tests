@@ -51,8 +51,10 @@ test "a rejection and a write-off come to the same in either order" (
   rejected_first.write_off()
   written_off_first.write_off()
   written_off_first.reject(rejected.month(), rejected.amount(), first_write_off: 1)
-  expect Account { ..written_off_first, write_offs: [] }
-    == Account { ..rejected_first, write_offs: [] }
+
+  // Only the record of what was once written off may differ.
+  written_off_first.undo.write_offs = rejected_first.undo.write_offs
+  expect written_off_first == rejected_first
 }
 
 // In the rest, a lowering frees rejected money after its credit has lapsed. That money pays the

@@ -1,4 +1,5 @@
-// What lowering an award did to an account, which is kept so that a raise can undo it.
+// Where the money went that lowered months had been paid, which is kept so that a raise can cancel
+// just the overpayment that its month's lowering caused.
 part of ledger
 
 // Money that a month gave up when its award was lowered, and that no raise has made good. If it
@@ -9,8 +10,9 @@ pub data Freed {
   stage: Stage?,  // It's none if it has paid another month, or a rejection has cancelled it.
   amount: Cents,
 
-  // The number of its write-off, or else of the first since it was freed, if there has been one.
-  write_off: Size? = 0,
+  // Its account's `next_write_off` when it was freed. A write-off takes all that's undecided, so if
+  // this money is written off, it's by that one.
+  next_write_off: Int,
 
   // The first month that it can't pay, since it was left over while that one had lapsed.
   out_of_reach: Month? = none,
@@ -20,7 +22,7 @@ fn Freed.is_to_repay(self) -> Bool { @stage is some(:undecided | :to_recover) }
 
 // Whether it was freed after that money was written off.
 fn Freed.is_newer_than(self, written_off: Freed) -> Bool {
-  (@write_off else return true) > (written_off.write_off else panic("it was written off"))
+  @next_write_off > written_off.next_write_off
 }
 
 // The part of it that was written off.
@@ -28,7 +30,7 @@ spec fn forgiven(freed: [Freed]) -> Int {
   freed.sum(money => if money.stage == :written_off { money.amount } else { 0 })
 }
 
-fn note(edit freed: List<Freed>, money: Freed) {
+fn add_freed(edit freed: List<Freed>, money: Freed) {
   claim money.stage is not none or forgiven(freed) == forgiven(old freed)
 
   if money.amount == 0 { return }
@@ -36,14 +38,14 @@ fn note(edit freed: List<Freed>, money: Freed) {
   if same is some(at) { freed[at].amount += money.amount } else { freed.push(money) }
 }
 
+fn UndoLog.note_freed(edit self, month: Month, list: Month, stage: Stage?, amount: Cents) {
+  money = Freed { month, list, stage, amount, next_write_off: @next_write_off() }
+  add_freed(edit @freed, money)
+}
+
 // Notes where the money went that months have given up since `earlier`. `lowered` has the lines as
 // they were before any of it was passed on.
-fn note_lowering(
-  edit lines: List<Line>,
-  edit freed: List<Freed>,
-  earlier: [Line],
-  lowered: [Line],
-) {
+fn UndoLog.note_lowering(edit self, edit lines: List<Line>, earlier: [Line], lowered: [Line]) {
   claim ever_lapsed(lines) == ever_lapsed(old lines) and lines.size == (old lines).size
   claim every at, line in lines { line == Line { ..(old lines)[at], unlapsed: line.unlapsed } }
 
@@ -61,21 +63,14 @@ fn note_lowering(
       unlapsed -= moved
 
       amount = min(held, given_up[from] - moved)
-      note(edit freed, Freed {
-        month: lines[from].month,
-        list: lines[at].month,
-        stage: none,
-        amount,
-        write_off: none,
-      })
-
+      @note_freed(lines[from].month, list: lines[at].month, stage: none, amount)
       held -= amount
       given_up[from] -= moved + amount
     }
   }
 
-  note_out_of_reach(edit freed, lines, earlier)
-  _ = note_overpaid(edit freed, lines, earlier, given_up, first: 0)
+  note_out_of_reach(edit @freed, lines, earlier)
+  _ = @note_overpaid(lines, earlier, given_up, first: 0)
 }
 
 // If money that was freed before could have paid what this lowering takes off the lapsed total, it
@@ -91,25 +86,26 @@ fn note_out_of_reach(edit freed: List<Freed>, lines: [Line], earlier: [Line]) {
 // `offered` has the most that each month has been entitled to since the list was issued. What the
 // list overpays of a month that has been lowered from that is the lowering's doing, as it would be
 // if the upload had come first.
-fn note_late_payment(
-  edit freed: List<Freed>,
+fn UndoLog.note_late_payment(
+  edit self,
   lines: [Line],
   earlier: [Line],
   list_month: Month,
   offered: [Amount],
 ) {
+  // Each month could have freed what it was lowered by, less what's noted for it already.
   var limits =
     List.filled_by(lines.size, at => offered[at] - lines[at].entitled - lines[at].unlapsed)
-  for money in freed {
+  for money in @freed {
     if money.stage is not none { limits[position(lines, money.month)] -= money.amount }
   }
 
   // A month that's too old for the list comes last. Its money may have paid one that's on it.
   first = lines.count(line => line.collect_by < list_month)
-  var noted = note_overpaid(edit freed, lines, earlier, limits, first)
+  var noted = @note_overpaid(lines, earlier, limits, first)
 
   // This payment has taken the place of what those months' money had paid elsewhere.
-  for edit money in freed {
+  for edit money in @freed {
     if money.stage is not none { continue }
     at = position(lines, money.month)
     amount = min(money.amount, noted[at])
@@ -117,55 +113,64 @@ fn note_late_payment(
     noted[at] -= amount
   }
 
-  if freed.any(money => money.list < money.month) { pair_in_order(edit freed) }
+  if @freed.any(money => money.list < money.month) { pair_in_order(edit @freed) }
 }
 
-// Gives the oldest months the oldest lists' overpayments, as if they had been uploaded in order.
+// If a later list is uploaded first, its overpayment is put down to the oldest months, and an older
+// list is left with a later month. A raise might then be unable to cancel it, since a list's money
+// pays its own month and earlier ones. So this gives the oldest months the oldest lists'
+// overpayments, as if the uploads had come in order. Each month and each overpayment keeps its
+// total.
 fn pair_in_order(edit freed: List<Freed>) {
   overpaid = freed.filter(money => money.stage is not none and money.amount > 0)
   freed.retain(money => money.stage is none)
-  var months = overpaid.sorted_by(money => Int(money.month)), at = 0
-  for money in overpaid.sorted_by(each => (Int(each.list), Int(each.month))) {
+  by_list = overpaid.sorted_by(money => (Int(money.list), Int(money.month)))
+  var by_month = overpaid.sorted_by(money => Int(money.month)), oldest = 0
+  for money in by_list {
     var left: Int = money.amount
     while left > 0 {
-      amount = min(left, months[at].amount)
-      note(edit freed, Freed { ..money, month: months[at].month, amount })
+      amount = min(left, by_month[oldest].amount)
+      add_freed(edit freed, Freed { ..money, month: by_month[oldest].month, amount })
       left -= amount
-      months[at].amount -= amount
-      if months[at].amount == 0 { at += 1 }
+      by_month[oldest].amount -= amount
+      if by_month[oldest].amount == 0 { oldest += 1 }
     }
   }
 }
 
-// Puts what has been overpaid since `earlier` down to the months from `first` on, and then to those
-// before it, each up to its limit. Returns how much that was for each.
-fn note_overpaid(
-  edit freed: List<Freed>,
+// The lines only say which lists have overpaid since `earlier`, but a raise needs to know which
+// month's lowering that came from. So this puts it down to the months that it would have paid:
+// those from `first` on, and then those before it, each up to its limit. Returns how much that was
+// for each month. Whatever is left over has another cause.
+fn UndoLog.note_overpaid(
+  edit self,
   lines: [Line],
   earlier: [Line],
   limits: [Int],
   first: Int,
 ) -> List<Int> {
   var noted = List.filled(lines.size, 0)
-  for at, line in lines {
-    var left = line.overpaid.undecided - earlier[at].overpaid.undecided, reach = left
+  for list, line in lines {
+    var left = line.overpaid.undecided - earlier[list].overpaid.undecided
+
+    // It only reaches a later month by taking the place of later lists' money, at each month on the
+    // way there.
+    var for_later_months = left
     for step in 0..lines.size {
       if left == 0 { break }
-      from = (first + step) % lines.size
-      if from > at and reach > 0 { reach = min(reach, paying_older_months(lines, freed, from)) }
-      amount = min(if from > at { min(left, reach) } else { left }, limits[from] - noted[from])
-      if amount <= 0 { continue }
-      note(edit freed, Freed {
-        month: lines[from].month,
-        list: line.month,
-        stage: :undecided,
-        amount,
-        write_off: none,
-      })
+      at = (first + step) % lines.size
+      var amount = min(left, limits[at] - noted[at])
+      if at > list {
+        if for_later_months <= 0 { continue }
+        for_later_months = min(for_later_months, paying_older_months(lines, @freed, at))
+        amount = min(amount, for_later_months)
+      }
 
-      noted[from] += amount
+      if amount <= 0 { continue }
+      @note_freed(lines[at].month, list: line.month, stage: :undecided, amount)
+      noted[at] += amount
       left -= amount
-      if from > at { reach -= amount }
+      if at > list { for_later_months -= amount }
     }
   }
 
@@ -173,7 +178,6 @@ fn note_overpaid(
 }
 
 // What the lists from that month on would be paying to older months, if no award had been lowered.
-// An older list's money can only reach that month by freeing this.
 fn paying_older_months(lines: [Line], freed: [Freed], from: Int) -> Int {
   month = lines[from].month
   var amount = lines[from..].sum(line => line.spare())
@@ -186,62 +190,67 @@ fn paying_older_months(lines: [Line], freed: [Freed], from: Int) -> Int {
   amount
 }
 
-fn note_decision(edit freed: List<Freed>, stage: Stage, write_off: Size? = none) {
-  for edit money in freed {
-    if money.stage == :undecided { money = Freed { ..money, stage, write_off } }
-    money.write_off = money.write_off else write_off
+// Moves all that's undecided to that stage. It came after every write-off so far, which is set here
+// because an older build didn't note it.
+fn UndoLog.note_decision(edit self, stage: Stage) {
+  next_write_off = @next_write_off()
+  for edit money in @freed {
+    if money.stage == :undecided { money = Freed { ..money, stage, next_write_off } }
   }
 }
 
-// Brings `freed` up to date with the overpayments that are left. Those with another cause count as
-// cancelled first, since they would have been if no award were lowered. If a payment has just
-// been rejected, `reached` has what's left of the write-offs that it could cancel.
-fn follow_up(edit freed: List<Freed>, lines: [Line], take reached: List<WrittenOff>) {
-  var unclaimed = lines.map(line => line.overpaid), missing = List<Freed>()
-  for edit money in freed {
+// Instalments, back pay and rejections change overpayments without asking what caused them, so this
+// brings the freed money up to date afterward. Overpayments with other causes count as cancelled
+// first, since they would have been if no award were lowered. So each sum first keeps all that it
+// can of its own overpayment, and only then does what's missing look among the others.
+fn UndoLog.follow_up(edit self, lines: [Line], rejection: Rejection? = none) {
+  var other_causes = lines.map(line => line.overpaid), missing = List<Freed>()
+  for at, edit money in @freed {
     stage = money.stage else continue
-    found = if stage == :written_off {
-      at = reached.find_where(part => part.number == money.write_off and part.list == money.list)
-        else continue
-      reached[at].draw(money.amount)
-    } else {
-      unclaimed[position(lines, money.list)].draw(stage, money.amount)
+    amount = match (stage, rejection) {
+      (:written_off, some(rejected)) => rejected.cancelled[at]
+      (:written_off, none) => 0
+      else => money.amount - other_causes[position(lines, money.list)].draw(stage, money.amount)
     }
 
-    if found < money.amount {
-      missing.push(Freed { ..money, amount: money.amount - found })
-    }
-
-    money.amount = found
+    if amount > 0 { missing.push(Freed { ..money, amount }) }
+    money.amount -= amount
   }
 
-  freed.retain(money => money.amount > 0)
-  for money in missing {
-    var left = money.amount
-    for stage in Stage.all {
-      for at, line in lines {
-        if not money.may_be(line.month, stage) { continue }
-        amount = unclaimed[at].draw(stage, left)
-        note(edit freed, Freed { ..money, list: line.month, stage, amount })
-        left -= amount
-      }
+  @freed.retain(money => money.amount > 0)
+  for edit money in missing {
+    @find_in_overpayments(edit money, edit other_causes, lines)
+    if rejection is some(rejected) { @find_in_write_offs(edit money, rejected.reached) }
+    add_freed(edit @freed, Freed { ..money, stage: none })  // The rest really was cancelled.
+  }
+}
+
+// Notes as much of this money as it can as one of the overpayments with other causes, and takes
+// that off both.
+fn UndoLog.find_in_overpayments(
+  edit self,
+  edit money: Freed,
+  edit other_causes: List<Overpaid>,
+  lines: [Line],
+) {
+  for stage in Stage.all {
+    for at, line in lines {
+      if not money.may_be(line.month, stage) { continue }
+      amount = other_causes[at].draw(stage, money.amount)
+      add_freed(edit @freed, Freed { ..money, list: line.month, stage, amount })
+      money.amount -= amount
     }
+  }
+}
 
-    // The rejection would have cancelled these if this money hadn't been there.
-    for edit part in reached {
-      amount = part.draw(left)
-      note(edit freed, Freed {
-        ..money,
-        list: part.list,
-        stage: :written_off,
-        amount,
-        write_off: part.number,
-      })
-
-      left -= amount
-    }
-
-    note(edit freed, Freed { ..money, stage: none, amount: left })
+// The same, for the write-offs that a rejection would have cancelled if this money hadn't been
+// there. What's found in one counts as freed just before it.
+fn UndoLog.find_in_write_offs(edit self, edit money: Freed, reached: [Int]) {
+  for at in reached {
+    amount = @write_offs[at].draw(money.amount)
+    WrittenOff { number: next_write_off, list, .. } = @write_offs[at]
+    add_freed(edit @freed, Freed { ..money, list, stage: :written_off, amount, next_write_off })
+    money.amount -= amount
   }
 }
 
@@ -257,8 +266,8 @@ fn Freed.may_be(self, list: Month, stage: Stage) -> Bool {
 
 // Brings `freed` up to date with the credits that have been paid since `earlier`, and returns which
 // months' money may have paid them, likeliest first.
-fn note_credits_paid(
-  edit freed: List<Freed>,
+fn UndoLog.note_credits_paid(
+  edit self,
   lines: [Line],
   earlier: [Line],
   unlowered: [Line],
@@ -268,16 +277,16 @@ fn note_credits_paid(
     amount: unlowered[at].withheld - lines[at].withheld,
   })
 
-  uncancelled = copy freed
-  follow_up(edit freed, lines, reached: [])
+  uncancelled = copy @freed
+  @follow_up(lines)
   for Line { month, .. } in lines {
-    amount = left_to_repay(uncancelled, month) - left_to_repay(freed, month)
+    amount = left_to_repay(uncancelled, month) - left_to_repay(@freed, month)
     given_up.push(Share { month, amount })
   }
 
   // If another overpayment paid what had lapsed, this lowering's takes its place.
   var left = earlier.sum(line => line.lapsed) - lines.sum(line => line.lapsed) - total(given_up)
-  for edit money in freed {
+  for edit money in @freed {
     is_lowered = lines[position(lines, money.month)].is_lower_than_in(unlowered)
     if left <= 0 or not is_lowered or not money.is_to_repay() { continue }
     amount = min(left, money.amount)
