@@ -71,9 +71,6 @@ pub type Line {
   pub readonly lapsed: Cents = 0,
   pub readonly collected: Cents = 0,  // Money handed over from this month's lists, for any month.
   pub readonly overpaid: Overpaid = Overpaid {},  // The part of `collected` that paid no month.
-
-  // What lowering this month took off the account's lapsed total. A raise lapses it again.
-  unlapsed: Cents = 0,
 }
   // Recovery never cuts a grant below the protected minimum, or at all if it's under that already.
   claim @entitled - @withheld >= min(@entitled, @minimum)
@@ -111,7 +108,7 @@ fn Line.with_entitlement(self, entitled: Amount, stays_lapsed: Cents = 0) -> Lin
   payable = entitled - withheld + @credited
   paid = min(@paid, max(payable - min(@lapsed, stays_lapsed), 0))
   lapsed = min(@lapsed, payable - paid)
-  Line { ..self, entitled, withheld, paid, lapsed, unlapsed: @unlapsed + @lapsed - lapsed }
+  Line { ..self, entitled, withheld, paid, lapsed }
 }
 
 fn Line.is_on_list(self, list_month: Month) -> Bool { @month <= list_month <= @collect_by }

@@ -44,7 +44,7 @@ pub fn Account.add_award(edit self, award: Award) -> Int {
   }
 
   // What an award takes off the lapsed total is kept to lapse again, and only that lapses again.
-  claim ever_lapsed(@lines) == ever_lapsed(old @lines)
+  claim ever_lapsed(@lines, @undo) == ever_lapsed(old @lines, old @undo)
   claim if every line in @lines { line.entitled >= awarded(old @awards, line.month) } {
     every at, earlier in old @lines {
       @lines_from(old self)[at].lapsed >= earlier.lapsed - max(earlier.credited - earlier.paid, 0)
@@ -59,7 +59,8 @@ pub fn Account.add_award(edit self, award: Award) -> Int {
   // No award takes more from a month, or adds to what a supervisor has decided on.
   claim every at, earlier in old @lines {
     @lines_from(old self)[at].withheld <= earlier.withheld
-      and @lines_from(old self)[at].lapsed <= earlier.lapsed + earlier.unlapsed
+      and @lines_from(old self)[at].lapsed
+        <= earlier.lapsed + unlapsed_in(old @undo.unlapsed, earlier.month)
   }
 
   claim @approved() <= (old self).approved()
@@ -89,7 +90,7 @@ fn Account.apply(edit self, award: Award) {
   claim @approved() <= (old self).approved()
   claim 0 <= old @written_off - @written_off <= forgiven(old @undo.freed)
   claim @lines.sum(line => line.collected) == (old @lines).sum(line => line.collected)
-  claim ever_lapsed(@lines) == ever_lapsed(old @lines)
+  claim ever_lapsed(@lines, @undo) == ever_lapsed(old @lines, old @undo)
   claim @lines.size == (old @lines).size
   claim every at, line in @lines {
     earlier = (old @lines)[at]
@@ -102,7 +103,12 @@ fn Account.apply(edit self, award: Award) {
     line = @lines[at]
     line.withheld <= earlier.withheld
       and line.lapsed
-        <= earlier.lapsed + (if line.entitled > earlier.entitled { earlier.unlapsed } else { 0 })
+        <= earlier.lapsed
+          + (if line.entitled > earlier.entitled {
+            unlapsed_in(old @undo.unlapsed, earlier.month)
+          } else {
+            0
+          })
       and line.credited == earlier.credited
       and line.minimum == earlier.minimum
       and (line.entitled < earlier.entitled
@@ -120,18 +126,16 @@ fn Account.apply(edit self, award: Award) {
 
   (earlier, now) = (copy @lines, @current_month())
   proof spare_adds_up(@lines)
-  note_paid_since(edit @undo.raises, @lines)
+  @undo.note_paid_since(@lines)
   raises = if recent_raise(@lines, @awards, now) is some(raise) {
     [raise] + @undo.raises
   } else {
     @undo.raises
   }
 
-  note_older_unlapsed(edit @undo.unlapsed, @lines, @undo.freed, @awards)
+  @undo.place_older_unlapsed(@lines, @awards)
   @awards.push(award)
   raise_months(edit @lines, edit @undo, award, now)
-  note_raise(edit @undo.raises, @lines, earlier, @undo.unlapsed)
-  note_lapsed_again(edit @undo.unlapsed, @lines, @undo.freed)
   spec raised = @lines
   prove every at, line in raised { line.revives_nothing_of(earlier[at], old @undo.unlapsed) }
   prove raised.sum(line => line.collected) == earlier.sum(line => line.collected)

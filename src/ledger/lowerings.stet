@@ -17,10 +17,12 @@ fn lower_in_steps(
   proved require every line in lines { line.entitled >= award.amount_for(line) }
 
   claim is_balanced(lines) and is_lowered_from(lines, old lines)
+  claim ever_lapsed(lines, undo) == ever_lapsed(old lines, old undo)
   claim every at, line in old lines { lines[at].entitled == award.amount_for(line) }
 
   for raise in reverse raises {
     invariant is_balanced(lines) and is_lowered_from(lines, old lines)
+    invariant ever_lapsed(lines, undo) == ever_lapsed(old lines, old undo)
     invariant every at, line in old lines { lines[at].entitled >= award.amount_for(line) }
 
     floors = lines.map(line => raise.floor(line, award))
@@ -40,6 +42,7 @@ fn lower_months(edit lines: List<Line>, edit undo: UndoLog, floors: [Floor], now
   proved require every at, line in lines { floors[at].entitled <= line.entitled }
 
   claim is_balanced(lines) and is_lowered_from(lines, old lines)
+  claim ever_lapsed(lines, undo) == ever_lapsed(old lines, old undo)
   claim every at, line in old lines {
     lines[at].has_caught_up_from(line.with_entitlement(floors[at].entitled, floors[at].lapsed))
   }
@@ -70,21 +73,11 @@ fn lower_months(edit lines: List<Line>, edit undo: UndoLog, floors: [Floor], now
   pay_past_months(edit lines, earlier, floors, now)
   prove lines.sum(line => line.collected) == earlier.sum(line => line.collected)
   prove every stage: Stage { total_at(lines, stage) == total_at(earlier, stage) }
-  prove ever_lapsed(lines) == ever_lapsed(earlier)
   spec passed_on = lines
   prove every at, line in passed_on { line.has_caught_up_from(lowered[at]) }
   prove lines.sum(line => line.withheld) + given_back == earlier.sum(line => line.withheld)
   mark_overpaid(edit lines, :undecided)
-  spec marked = lines
-  undo.note_lowering(edit lines, earlier, lowered)
-  note_unlapsed(edit undo.unlapsed, lines, earlier, lowered)
-  prove every at in 0..=lines.size {
-    lines[at..].sum(line => line.spare()) == marked[at..].sum(line => line.spare())
-  }
-
-  prove lines.sum(line => line.spare()) == 0
-  prove has_same_totals(lines, marked)
-  prove every stage: Stage { total_at(lines, stage) == total_at(marked, stage) }
+  undo.note_lowering(lines, earlier, lowered)
   prove total_at(lines, :recovered) == total_at(earlier, :recovered)
   prove total_at(lines, :to_recover) == total_at(earlier, :to_recover)
   move_overpaid(edit lines, given_back, from: :recovered, to: :to_recover)
@@ -95,7 +88,6 @@ fn lower_months(edit lines: List<Line>, edit undo: UndoLog, floors: [Floor], now
 spec fn is_lowered_from(lines: [Line], earlier: [Line]) -> Bool {
   lines.size == earlier.size
     and lines.sum(line => line.collected) == earlier.sum(line => line.collected)
-    and ever_lapsed(lines) == ever_lapsed(earlier)
     and total_at(lines, :written_off) == total_at(earlier, :written_off)
     and total_at(lines, :to_recover) + total_at(lines, :recovered)
       == total_at(earlier, :to_recover) + total_at(earlier, :recovered)
@@ -133,7 +125,6 @@ fn pay_past_months(edit lines: List<Line>, earlier: [Line], floors: [Floor], now
   }
 
   claim every at in 0..lines.size { lines[at..].sum(line => line.spare()) >= 0 }
-  claim ever_lapsed(lines) == ever_lapsed(old lines)
   claim if every at, line in old lines { line.spare() == earlier[at].spare() } {
     lines == old lines
   }
@@ -164,8 +155,7 @@ fn pay_past_months(edit lines: List<Line>, earlier: [Line], floors: [Floor], now
       min(freed, if line.collect_by < now { may_unlapse + line.owed() } else { lapsed_credit })
     spec before = lines
     lapsed = line.lapsed - min(amount, may_unlapse)
-    unlapsed = line.unlapsed + line.lapsed - lapsed
-    lines[at] = Line { ..line, paid: line.paid + amount, lapsed, unlapsed }
+    lines[at] = Line { ..line, paid: line.paid + amount, lapsed }
     freed -= amount
     proof one_line_changes_spare(before, lines, at)
   }

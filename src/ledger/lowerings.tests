@@ -34,11 +34,7 @@ test "lowering a month's award gives back what it can no longer spare" {
 
 // Leaves out what's only kept for putting an award back.
 fn Account.without_lowerings(self) -> Account {
-  Account {
-    ..self,
-    lines: @lines.map(line => Line { ..line, unlapsed: 0 }),
-    undo: UndoLog { ..@undo, freed: [], unlapsed: [] },
-  }
+  Account { ..self, undo: UndoLog { ..@undo, freed: [], unlapsed: [] } }
 }
 
 test "an award that's lowered late leaves the account as if it had been right from the start" (

@@ -42,7 +42,7 @@ pub fn Account.advance_to(edit self, now: Month, minimums: Minimums) {
 fn Account.reach_back_to(edit self, earliest: Month) {
   claim @lines.sum(line => line.collected) == (old @lines).sum(line => line.collected)
   claim @approved() == (old self).approved()
-  claim ever_lapsed(@lines) == ever_lapsed(old @lines)
+  claim total_lapsed(@lines) == total_lapsed(old @lines)
   claim @lines[0].month <= earliest and @current_month() == (old self).current_month()
   claim @lines.size >= (old @lines).size and @lines_from(old self) == old @lines
   claim every line in @lines_before(old self) { line.is_blank() }
@@ -64,12 +64,7 @@ spec fn Account.lines_from(self, earlier: Account) -> [Line] {
 
 // Whether nothing has happened in this month yet, apart from its award.
 spec fn Line.is_blank(self) -> Bool {
-  @withheld == 0
-    and @credited == 0
-    and @paid == 0
-    and @lapsed == 0
-    and @collected == 0
-    and @unlapsed == 0
+  @withheld == 0 and @credited == 0 and @paid == 0 and @lapsed == 0 and @collected == 0
 }
 
 // Lapses what's too old to collect. `holding` has the month of each list that has this
@@ -103,8 +98,9 @@ pub fn Account.has_lapsed_since(self, earlier: Account, month: Month) -> Bool {
   @lines.any(line => {
     if line.lapsed == 0 { return false }
     saved = earlier.line_for(line.month) else Line(line.month, 0)
-    line.lapsed > saved.lapsed + max(saved.unlapsed - line.unlapsed, 0)
-      and month <= saved.collect_by
+    if line.lapsed <= saved.lapsed or month > saved.collect_by { return false }
+    lapsed_again = earlier.undo.unlapsed_from(line.month) - @undo.unlapsed_from(line.month)
+    line.lapsed > saved.lapsed + lapsed_again
   })
 }
 
@@ -113,7 +109,7 @@ pub fn Account.has_lapsed_since(self, earlier: Account, month: Month) -> Bool {
 fn reopen_from(edit lines: List<Line>, first: Int, now: Month) {
   require 0 <= first < lines.size
   claim has_same_totals(lines, old lines) and lines.size == (old lines).size
-  claim ever_lapsed(lines) == ever_lapsed(old lines)
+  claim total_lapsed(lines) == total_lapsed(old lines)
   claim every stage: Stage { total_at(lines, stage) == total_at(old lines, stage) }
   claim if is_balanced(old lines) { is_balanced(lines) }
   claim every at, line in old lines {

@@ -5,7 +5,7 @@ part of ledger
 // Version 1 didn't keep each overpayment with its lists.
 type AccountV1 {
   awards: List<Award> = [],
-  lines: List<Line>,
+  lines: List<LineV2>,
   undecided: Cents = 0,
   to_recover: Cents = 0,
   written_off: Cents = 0,
@@ -34,14 +34,14 @@ pub AccountV1 is store.Row
 // so that back pay cancels as little as it can without a supervisor.
 fn upgraded_from_v1(take saved: AccountV1) -> AccountV2 {
   // Nothing that a statement shows is changed.
-  claim differ_only_in_overpaid(result.lines, (old saved).lines)
+  claim differ_only_in_overpaid_v2(result.lines, (old saved).lines)
     and result.awards == (old saved).awards
   claim result.undecided == (old saved).undecided and result.to_recover == (old saved).to_recover
   claim result.written_off == (old saved).written_off
     and result.instalment == (old saved).instalment
 
   proof sums_fit(saved.lines)
-  var lines = List<Line>(), later = saved.lines.sum(line => line.collected - line.paid)
+  var lines = List<LineV2>(), later = saved.lines.sum(line => line.collected - line.paid)
   var left = Overpaid {
     undecided: saved.undecided,
     to_recover: saved.to_recover,
@@ -50,7 +50,7 @@ fn upgraded_from_v1(take saved: AccountV1) -> AccountV2 {
   }
 
   for at, line in saved.lines {
-    invariant differ_only_in_overpaid(lines, saved.lines[..at])
+    invariant differ_only_in_overpaid_v2(lines, saved.lines[..at])
     invariant later == saved.lines[at..].sum(each => each.collected - each.paid)
     invariant lines.sum(each => each.overpaid.undecided) + left.undecided == saved.undecided
     invariant lines.sum(each => each.overpaid.to_recover) + left.to_recover == saved.to_recover
@@ -70,7 +70,7 @@ fn upgraded_from_v1(take saved: AccountV1) -> AccountV2 {
     to_recover = min(excess - undecided, left.to_recover)
     recovered = min(excess - undecided - to_recover, left.recovered)
     written_off = excess - undecided - to_recover - recovered
-    lines.push(Line {
+    lines.push(LineV2 {
       ..line,
       overpaid: Overpaid { undecided, to_recover, recovered, written_off },
     })
@@ -91,8 +91,13 @@ fn upgraded_from_v1(take saved: AccountV1) -> AccountV2 {
   }
 }
 
+spec fn differ_only_in_overpaid_v2(lines: [LineV2], earlier: [LineV2]) -> Bool {
+  lines.size == earlier.size
+    and every at, line in lines { line == LineV2 { ..earlier[at], overpaid: line.overpaid } }
+}
+
 // Why the upgrade can't overflow.
-proof fn sums_fit(lines: [Line]) {
+proof fn sums_fit(lines: [LineV2]) {
   claim every at in 0..=lines.size {
     0 <= lines[..at].sum(line => line.withheld) <= lines.sum(line => line.withheld)
   }
@@ -113,7 +118,7 @@ proof fn sums_fit(lines: [Line]) {
 // Version 2 kept some of the undo log's amounts twice.
 type AccountV2 {
   awards: List<Award> = [],
-  lines: List<Line>,
+  lines: List<LineV2>,
   undecided: Cents = 0,
   to_recover: Cents = 0,
   written_off: Cents = 0,
@@ -148,6 +153,68 @@ pub AccountV2 is store.Row {
   fn upgrade(take old: AccountV1) -> AccountV2 { upgraded_from_v1(old) }
 }
 
+// `unlapsed` was the total of the month's parts, along with any amount that hadn't been placed.
+type LineV2 {
+  month: Month,
+  collect_by: Month,
+  entitled: Amount,
+  minimum: Amount = 0,
+  withheld: Cents = 0,
+  credited: Cents = 0,
+  paid: Cents = 0,
+  lapsed: Cents = 0,
+  collected: Cents = 0,
+  overpaid: Overpaid = Overpaid {},
+  unlapsed: Cents = 0,
+}
+  claim @entitled - @withheld >= min(@entitled, @minimum)
+  claim @paid + @lapsed <= @entitled - @withheld + @credited
+  claim @overpaid.undecided + @overpaid.to_recover + @overpaid.recovered + @overpaid.written_off
+    <= @collected
+
+pub LineV2 is store.Row
+
+fn LineV2.spare(self) -> Int {
+  Overpaid { undecided, to_recover, recovered, written_off } = @overpaid
+  @collected - undecided - to_recover - recovered - written_off - @paid
+}
+
+fn LineV2.upgraded(self) -> Line {
+  LineV2 {
+    month,
+    collect_by,
+    entitled,
+    minimum,
+    withheld,
+    credited,
+    paid,
+    lapsed,
+    collected,
+    overpaid,
+    unlapsed: _,
+  } = self
+
+  Line {
+    month,
+    collect_by,
+    entitled,
+    minimum,
+    withheld,
+    credited,
+    paid,
+    lapsed,
+    collected,
+    overpaid,
+  }
+}
+
+spec fn Line.has_amounts_of(self, saved: LineV2) -> Bool {
+  (@month, @collect_by, @entitled, @minimum, @withheld)
+      == (saved.month, saved.collect_by, saved.entitled, saved.minimum, saved.withheld)
+    and (@credited, @paid, @lapsed, @collected, @overpaid)
+      == (saved.credited, saved.paid, saved.lapsed, saved.collected, saved.overpaid)
+}
+
 // `write_off` was none until there had been one since.
 pub data FreedV2 {
   month: Month,
@@ -163,19 +230,21 @@ pub data WrittenOffV2 { number: Size, list: Month, amount: Cents }
 
 fn upgraded_from_v2(take saved: AccountV2) -> Account {
   // Nothing that a statement shows is changed.
-  claim result.lines == (old saved).lines and result.awards == (old saved).awards
+  claim result.lines.size == (old saved).lines.size and result.awards == (old saved).awards
+  claim every at, line in result.lines { line.has_amounts_of((old saved).lines[at]) }
   claim result.undecided == (old saved).undecided and result.to_recover == (old saved).to_recover
   claim result.written_off == (old saved).written_off
     and result.instalment == (old saved).instalment
 
   undo = UndoLog {
     freed: saved.upgraded_freed(),
-    unlapsed: saved.unlapsed,
+    unlapsed: saved.upgraded_unlapsed(),
     raises: saved.raises,
     write_offs: saved.upgraded_write_offs(),
   }
 
-  AccountV2 { awards, lines, undecided, to_recover, written_off, instalment, .. } = take saved
+  lines = saved.lines.map(line => line.upgraded())
+  AccountV2 { awards, undecided, to_recover, written_off, instalment, .. } = take saved
   Account { awards, lines, undecided, to_recover, written_off, instalment, undo }
 }
 
@@ -185,6 +254,15 @@ fn AccountV2.upgraded_freed(self) -> List<Freed> {
     FreedV2 { month, list, stage, amount, write_off, out_of_reach } = money
     Freed { month, list, stage, amount, next_write_off: write_off else next, out_of_reach }
   })
+}
+
+fn AccountV2.upgraded_unlapsed(self) -> List<Unlapsed> {
+  unplaced = @lines.filter(line => line.unlapsed > 0).map(line => {
+    placed = @unlapsed.filter(part => part.month == line.month).map(part => part.amount)
+    Unlapsed { month: line.month, above: none, amount: rest_of(line.unlapsed, placed) }
+  })
+
+  @unlapsed + unplaced.filter(part => part.amount > 0)
 }
 
 // All that was written off before write-offs were numbered counts as one, whose number is 0.

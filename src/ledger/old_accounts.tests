@@ -4,7 +4,12 @@ import time
 // The account as it's read, if the first build had saved it.
 fn Account.saved_as_v1(self) -> Account {
   Account { awards, undecided, to_recover, written_off, instalment, .. } = copy self
-  lines = @lines.map(line => Line { ..line, overpaid: Overpaid {} })
+  lines = @lines.map(line => {
+    Line { month, collect_by, entitled, withheld, credited, paid, lapsed, collected, .. } = line
+    blank = LineV2 { month, collect_by, entitled, minimum: line.minimum }
+    LineV2 { ..blank, withheld, credited, paid, lapsed, collected }
+  })
+
   saved = AccountV1 { awards, lines, undecided, to_recover, written_off, instalment }
   upgraded_from_v2(upgraded_from_v1(saved))
 }
@@ -40,17 +45,15 @@ test "what an older build wrote off is cancelled when a payment that came before
   expect account.standing() == Standing {}
 }
 
-test "version 2's write-offs are read without their freed money, and each gets a number" {
-  // Of 1,000 that's written off, 300 was before write-offs were numbered. Another 50 is undecided.
+test "version 2's undo log is read with each amount once" {
+  // Of 1,000 that's written off, 300 was before write-offs were numbered. Of 90 that had lapsed,
+  // only 60 has been placed.
+  overpaid = Overpaid { undecided: 50, written_off: 1000 }
+  line = LineV2 { month: 10, collect_by: 13, entitled: 0, collected: 1050, overpaid, unlapsed: 90 }
   older = FreedV2 { month: 10, list: 10, stage: :written_off, amount: 100 }
+  placed = Unlapsed { month: 10, above: 400, amount: 60 }
   undo = upgraded_from_v2(AccountV2 {
-    lines: [
-      Line {
-        ..Line(10, 0),
-        collected: 1050,
-        overpaid: Overpaid { undecided: 50, written_off: 1000 },
-      },
-    ],
+    lines: [line],
     undecided: 50,
     written_off: 1000,
     freed: [
@@ -58,10 +61,12 @@ test "version 2's write-offs are read without their freed money, and each gets a
       FreedV2 { ..older, amount: 250, write_off: 1 },
       FreedV2 { ..older, stage: :undecided, amount: 50, write_off: none },
     ],
+    unlapsed: [placed],
     write_offs: [WrittenOffV2 { number: 1, list: 10, amount: 700 }],
   }).undo
 
   expect undo.freed.map(money => money.next_write_off) == [0, 1, 2]
+  expect undo.unlapsed == [placed, Unlapsed { month: 10, above: none, amount: 30 }]
   expect undo.write_offs.map(part => (part.number, part.other_causes)) == [(0, 200), (1, 450)]
 }
 
@@ -81,7 +86,7 @@ test "an older build's stop lapses again first, if its other lowering came befor
   account.reject(10, 1000, first_write_off: 1)
   account.lapse_until(18)
   _ = account.add_award(award(10, 10, 0).entered(18))
-  account.undo.unlapsed = []
+  for edit part in account.undo.unlapsed { part.above = none }
   _ = account.add_award(award(10, 10, 500).entered(18))
   expect account.standing()
     == if lowered_in == 13 { Standing { lapsed: 500 } } else { Standing { net_owed: 500 } }

@@ -86,7 +86,7 @@ fn Account.cancel_overpayments(edit self) {
     and @instalment == old @instalment
   claim @undecided <= old @undecided and @to_recover <= old @to_recover
   claim @approved() <= (old self).approved()
-  claim ever_lapsed(@lines) == ever_lapsed(old @lines)
+  claim total_lapsed(@lines) == total_lapsed(old @lines)
   claim @net_owed() == (old self).net_owed() and @has_nothing_to_cancel()
   claim @lines.sum(line => line.credited) == (old @lines).sum(line => line.credited)
   claim @lines.size == (old @lines).size

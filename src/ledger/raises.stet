@@ -1,37 +1,95 @@
 // What an award does to the months that it raises.
 part of ledger
 
-// Raises the months that the award adds to. Each first undoes what its lowerings did, and the rest
-// is owed.
+// Raises the months that the award adds to, and notes that it did.
 fn raise_months(edit lines: List<Line>, edit undo: UndoLog, award: Award, now: Month) {
   proved require is_balanced(lines)
+  proved require every at, line in lines { Int(line.month) == Int(lines[0].month) + at }
 
   claim is_balanced(lines) and lines.size == (old lines).size
   claim other_write_offs(lines, undo.freed) >= other_write_offs(old lines, old undo.freed)
-  claim ever_lapsed(lines) == ever_lapsed(old lines)
+  claim ever_lapsed(lines, undo) == ever_lapsed(old lines, old undo)
   claim every at, line in lines { line.is_raised_from((old lines)[at], award) }
-  claim every at, line in lines { line.revives_nothing_of((old lines)[at], undo.unlapsed) }
+  claim every at, line in lines { line.revives_nothing_of((old lines)[at], old undo.unlapsed) }
+  claim every at, line in old lines {
+    lines[at].lapsed <= line.lapsed + unlapsed_in(old undo.unlapsed, line.month)
+  }
+
+  (earlier, unlapsed) = (copy lines, copy undo.unlapsed)
+  var to_lapse = take_reached(edit undo.unlapsed, lines, award)
+  raise_each(edit lines, edit undo, edit to_lapse, award, now)
+  undo.note_unlapsed(lines, to_lapse, unlowered: lines)
+  note_raise(edit undo.raises, lines, earlier, unlapsed)
+}
+
+// Each month first undoes what its lowerings did, and the rest of its raise is owed. `to_lapse` has
+// what each is to lapse again, and is left with what has to wait for another raise.
+fn raise_each(
+  edit lines: List<Line>,
+  edit undo: UndoLog,
+  edit to_lapse: List<Cents>,
+  award: Award,
+  now: Month,
+) {
+  proved require is_balanced(lines) and to_lapse.size == lines.size
+
+  claim is_balanced(lines) and lines.size == (old lines).size
+  claim other_write_offs(lines, undo.freed) >= other_write_offs(old lines, old undo.freed)
+  claim total_lapsed(lines) + to_lapse.sum() == total_lapsed(old lines) + (old to_lapse).sum()
+  claim every at, line in lines { line.is_raised_from((old lines)[at], award) }
+  claim every at, line in lines { line.has_lapsed_again((old to_lapse)[at], (old lines)[at]) }
 
   for at in 0..lines.size {
-    invariant is_balanced(lines) and lines.size == (old lines).size
+    invariant is_balanced(lines) and lines.size == (old lines).size == to_lapse.size
     invariant other_write_offs(lines, undo.freed) >= other_write_offs(old lines, old undo.freed)
-    invariant ever_lapsed(lines) == ever_lapsed(old lines)
+    invariant total_lapsed(lines) + to_lapse.sum() == total_lapsed(old lines) + (old to_lapse).sum()
     invariant every i in 0..at { lines[i].is_raised_from((old lines)[i], award) }
-    invariant every i in 0..at { lines[i].revives_nothing_of((old lines)[i], undo.unlapsed) }
+    invariant every i in 0..at { lines[i].has_lapsed_again((old to_lapse)[i], (old lines)[i]) }
+    invariant every i in at..lines.size { to_lapse[i] == (old to_lapse)[i] }
     invariant every i in at..lines.size {
       lines[i].differs_only_in_overpaid((old lines)[i])
         and lines[i].overpaid.is_left_of((old lines)[i].overpaid)
     }
 
-    added = award.amount - lines[at].entitled
-    if added <= 0 or not award.covers(lines[at].month) { continue }
-    lapsed = lapsing(undo.unlapsed, lines[at], award.amount)
-    spec before = lines
-    lines[at] = lines[at].with_entitlement(award.amount)
-    proof one_line_changes_spare(before, lines, at)
-    make_good(edit lines, edit undo, at, added - lapsed)
-    lapse_again(edit lines, edit undo.freed, at, lapsed, now)
+    if award.amount_for(lines[at]) <= lines[at].entitled { continue }
+    raise_month(edit lines, edit undo, edit to_lapse, at, award, now)
   }
+}
+
+fn raise_month(
+  edit lines: List<Line>,
+  edit undo: UndoLog,
+  edit to_lapse: List<Cents>,
+  at: Int,
+  award: Award,
+  now: Month,
+) {
+  proved require is_balanced(lines) and 0 <= at < lines.size and to_lapse.size == lines.size
+  proved require award.amount_for(lines[at]) > lines[at].entitled
+
+  claim is_balanced(lines) and has_changed_only_month(lines, old lines, at)
+  claim other_write_offs(lines, undo.freed) >= other_write_offs(old lines, old undo.freed)
+  claim total_lapsed(lines) + to_lapse.sum() == total_lapsed(old lines) + (old to_lapse).sum()
+  claim to_lapse.size == lines.size
+    and every i in at + 1..lines.size { to_lapse[i] == (old to_lapse)[i] }
+  claim lines[at].is_raised_from((old lines)[at], award)
+  claim lines[at].has_lapsed_again((old to_lapse)[at], (old lines)[at])
+
+  added = award.amount - lines[at].entitled
+  lapsed = min(to_lapse[at], added)
+  spec before = lines
+  lines[at] = lines[at].with_entitlement(award.amount)
+  proof one_line_changes_spare(before, lines, at)
+  make_good(edit lines, edit undo, at, added - lapsed)
+  prove total_lapsed(lines) == total_lapsed(before)
+  lapse_again(edit lines, edit undo.freed, edit to_lapse, at, lapsed, now)
+}
+
+// Whether no more than `amount` has lapsed since `earlier`, and none of that amount has become
+// owed.
+spec fn Line.has_lapsed_again(self, amount: Int, earlier: Line) -> Bool {
+  @lapsed <= earlier.lapsed + amount
+    and @owed() <= earlier.owed() + max(@entitled - earlier.entitled - amount, 0)
 }
 
 // What was written off for another cause than a lowering.
@@ -41,7 +99,7 @@ spec fn other_write_offs(lines: [Line], freed: [Freed]) -> Int {
 
 // Whether it's only owed more by what a raise adds beyond the parts of its award that had lapsed.
 spec fn Line.revives_nothing_of(self, earlier: Line, unlapsed: [Unlapsed]) -> Bool {
-  had_lapsed = min(unlapsed_below(unlapsed, @month, @entitled), earlier.unlapsed)
+  had_lapsed = unlapsed_below(unlapsed, @month, @entitled)
   @owed() <= earlier.owed() + max(@entitled - earlier.entitled - had_lapsed, 0)
 }
 
@@ -49,9 +107,7 @@ spec fn Line.is_raised_from(self, earlier: Line, award: Award) -> Bool {
   @keeps_what_no_raise_changes(earlier)
     and @overpaid.is_left_of(earlier.overpaid)
     and if award.covers(@month) and award.amount > earlier.entitled {
-      @entitled == award.amount
-        and @paid >= earlier.paid
-        and earlier.lapsed <= @lapsed <= earlier.lapsed + earlier.unlapsed
+      @entitled == award.amount and @paid >= earlier.paid and @lapsed >= earlier.lapsed
     } else {
       @entitled == earlier.entitled and @paid == earlier.paid and @lapsed == earlier.lapsed
     }
@@ -143,54 +199,63 @@ fn trade(edit lines: List<Line>, edit freed: List<Freed>, at: Int, gone: Freed) 
   }
 }
 
-// Lapses up to `limit` of what lowering a month took off the lapsed total. Nobody is asked to repay
-// money that could have paid it, so an older month's lowering pays what it can, as it would have if
-// this month hadn't been lowered too.
-fn lapse_again(edit lines: List<Line>, edit freed: List<Freed>, at: Int, limit: Cents, now: Month) {
-  proved require is_balanced(lines) and 0 <= at < lines.size and limit <= lines[at].owed()
+// Lapses that much of a month's `to_lapse`. Nobody is asked to repay money that could have paid it,
+// so an older month's lowering pays what it can, as it would have if this month hadn't been lowered
+// too. That part is then the older month's to lapse.
+fn lapse_again(
+  edit lines: List<Line>,
+  edit freed: List<Freed>,
+  edit to_lapse: List<Cents>,
+  at: Int,
+  amount: Cents,
+  now: Month,
+) {
+  proved require is_balanced(lines) and 0 <= at < lines.size and amount <= lines[at].owed()
+  proved require to_lapse.size == lines.size
 
-  claim is_balanced(lines) and lines.size == (old lines).size
+  claim is_balanced(lines) and has_changed_only_month(lines, old lines, at)
   claim other_write_offs(lines, freed) >= other_write_offs(old lines, old freed)
-  claim ever_lapsed(lines) == ever_lapsed(old lines)
-  claim every i, line in lines { line.keeps_what_lapsing_again_leaves((old lines)[i], i, at) }
+  claim total_lapsed(lines) + to_lapse.sum() == total_lapsed(old lines) + (old to_lapse).sum()
+  claim to_lapse.size == lines.size
+    and every i in at + 1..lines.size { to_lapse[i] == (old to_lapse)[i] }
 
   // None of it is left owed.
-  claim lines[at].owed() == (old lines)[at].owed() - min(limit, (old lines)[at].unlapsed)
+  claim lines[at].owed() == (old lines)[at].owed() - amount
+  claim lines[at].entitled == (old lines)[at].entitled
   claim lines[at].paid >= (old lines)[at].paid and lines[at].lapsed >= (old lines)[at].lapsed
 
-  var left = min(limit, lines[at].unlapsed)
-  lines[at].unlapsed -= left
+  var left: Int = amount
+  to_lapse[at] -= amount
   for i in 0..freed.size {
-    invariant is_balanced(lines) and lines.size == (old lines).size
+    invariant is_balanced(lines) and has_cancelled(lines, old lines, at)
     invariant other_write_offs(lines, freed) >= other_write_offs(old lines, old freed)
-    invariant left >= 0 and ever_lapsed(lines) + left == ever_lapsed(old lines)
-    invariant every j, line in lines { line.keeps_what_lapsing_again_leaves((old lines)[j], j, at) }
-    invariant lines[at].paid + left == (old lines)[at].paid + min(limit, (old lines)[at].unlapsed)
-    invariant lines[at].paid >= (old lines)[at].paid and lines[at].lapsed == (old lines)[at].lapsed
+    invariant 0 <= left == amount - (lines[at].paid - (old lines)[at].paid)
+    invariant to_lapse.sum() + left == (old to_lapse).sum()
+    invariant to_lapse.size == lines.size
+      and every j in at + 1..lines.size { to_lapse[j] == (old to_lapse)[j] }
 
     if left == 0 or now <= lines[at].collect_by { break }
     from = position(lines, freed[i].month)
     if freed[i].out_of_reach is some(month) and month <= lines[at].month { continue }
     if from >= at or not freed[i].is_to_repay() { continue }
-    amount = cancel(edit lines, edit freed, i, at, left)
-    spec before = lines
-    lines[from].unlapsed += amount
-    proof one_line_changes_spare(before, lines, from)
-    left -= amount
+    paid = cancel(edit lines, edit freed, i, at, left)
+    to_lapse[from] += paid
+    left -= paid
   }
 
-  spec unlapsed = lines
+  prove total_lapsed(lines) == total_lapsed(old lines)
+  spec before = lines
   lines[at].lapsed += left
-  proof one_line_changes_spare(unlapsed, lines, at)
+  proof one_line_changes_spare(before, lines, at)
 }
 
-// What lapsing the line at `at` again leaves alone of this one, which is at `i`.
-spec fn Line.keeps_what_lapsing_again_leaves(self, earlier: Line, i: Int, at: Int) -> Bool {
-  @keeps_what_no_raise_changes(earlier)
-    and @entitled == earlier.entitled
-    and @overpaid.is_left_of(earlier.overpaid)
-    and (i == at or (@paid == earlier.paid and @lapsed == earlier.lapsed))
-    and (i <= at or @unlapsed == earlier.unlapsed)
+// Whether no line but the one at `at` has been raised, paid or lapsed. Any may have less overpaid.
+spec fn has_changed_only_month(lines: [Line], earlier: [Line], at: Int) -> Bool {
+  lines.size == earlier.size and every i, line in lines {
+    line.keeps_what_no_raise_changes(earlier[i])
+      and line.overpaid.is_left_of(earlier[i].overpaid)
+      and (i == at or line.differs_only_in_overpaid(earlier[i]))
+  }
 }
 
 // Pays the month at `at` up to `limit` of the overpayment `freed[which]`, and returns how much.
@@ -206,7 +271,6 @@ fn cancel(
   claim is_balanced(lines) and has_cancelled(lines, old lines, at)
   claim lines[at].paid - (old lines)[at].paid == result <= limit
   claim other_write_offs(lines, freed) >= other_write_offs(old lines, old freed)
-  claim ever_lapsed(lines) == ever_lapsed(old lines)
 
   money = copy freed[which]
   stage = money.stage else panic("it's an overpayment")

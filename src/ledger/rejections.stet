@@ -179,6 +179,7 @@ fn Account.cancel_rejected_debt(edit self, unlowered: [Line]) {
   claim @lines.sum(line => line.collected) == (old @lines).sum(line => line.collected)
   claim @lines.sum(line => line.credited) == (old @lines).sum(line => line.credited)
   claim has_paid_credits(@lines, old @lines)
+  claim ever_lapsed(@lines, @undo) == ever_lapsed(old @lines, old @undo)
 
   proof spare_adds_up(@lines)
   earlier = copy @lines
@@ -186,19 +187,13 @@ fn Account.cancel_rejected_debt(edit self, unlowered: [Line]) {
   pay_other_credits(edit @lines)
   if @lines == earlier { return }
 
-  given_up = @undo.note_credits_paid(@lines, earlier, unlowered)
-  spec paid = @lines
-  move_unlapsed(edit @lines, earlier, given_up)
+  @undo.note_credits_paid(@lines, earlier, unlowered)
   prove is_balanced(@lines) and has_paid_credits(@lines, earlier)
-  prove @lines.sum(line => line.to_repay_less_handed())
-    == paid.sum(line => line.to_repay_less_handed())
   prove @lines.sum(line => line.collected) == earlier.sum(line => line.collected)
   prove total_at(@lines, :undecided) <= total_at(earlier, :undecided)
   prove total_at(@lines, :to_recover) <= total_at(earlier, :to_recover)
   prove total_at(@lines, :recovered) == total_at(earlier, :recovered)
   prove total_at(@lines, :written_off) == total_at(earlier, :written_off)
-  note_out_of_reach(edit @undo.freed, @lines, earlier)
-  note_passed_on(edit @undo.unlapsed, @lines, @undo.freed, unlowered)
   proof spare_adds_up(@lines)
   @undecided = @lines.sum(line => line.overpaid.undecided)
   @to_recover = @lines.sum(line => line.overpaid.to_recover)
@@ -206,16 +201,14 @@ fn Account.cancel_rejected_debt(edit self, unlowered: [Line]) {
 
 // Whether the lines differ only in that what was to repay has paid credits, perhaps lapsed ones.
 spec fn has_paid_credits(lines: [Line], earlier: [Line]) -> Bool {
-  ever_lapsed(lines) == ever_lapsed(earlier)
-    and lines.size == earlier.size
-    and every at, line in lines {
-      other = earlier[at]
-      line.has_caught_up_from(other)
-        and other.paid <= line.paid <= max(other.paid, other.credited)
-        and line.overpaid.is_left_of(other.overpaid)
-        and line.overpaid.undecided <= other.overpaid.undecided
-        and line.overpaid.written_off == other.overpaid.written_off
-    }
+  lines.size == earlier.size and every at, line in lines {
+    other = earlier[at]
+    line.has_caught_up_from(other)
+      and other.paid <= line.paid <= max(other.paid, other.credited)
+      and line.overpaid.is_left_of(other.overpaid)
+      and line.overpaid.undecided <= other.overpaid.undecided
+      and line.overpaid.written_off == other.overpaid.written_off
+  }
 }
 
 // What a lowering leaves to repay of one month's lists, beyond what they handed over, is their own
@@ -294,14 +287,8 @@ fn pay_credit(edit lines: List<Line>, list: Int, at: Int, limit: Cents) -> Cents
   proof one_line_changes_spare(before, lines, list)
   spec between = lines
   line = lines[at]
-  unlapsed = max(amount - line.owed(), 0)
-  lines[at] = Line {
-    ..line,
-    paid: line.paid + amount,
-    lapsed: line.lapsed - unlapsed,
-    unlapsed: line.unlapsed + unlapsed,
-  }
-
+  lapsed = line.lapsed - max(amount - line.owed(), 0)
+  lines[at] = Line { ..line, paid: line.paid + amount, lapsed }
   proof one_line_changes_spare(between, lines, at)
   amount
 }

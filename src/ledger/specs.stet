@@ -12,6 +12,8 @@ spec fn total_at(lines: [Line], stage: Stage) -> Int {
   }
 }
 
+spec fn total_lapsed(lines: [Line]) -> Int { lines.sum(line => line.lapsed) }
+
 // Whether all the money is accounted for, and no month is paid by an older list's.
 spec fn is_balanced(lines: [Line]) -> Bool {
   lines.sum(line => line.spare()) == 0
@@ -73,7 +75,6 @@ spec fn Line.differs_only_in_paid_or_overpaid(self, other: Line) -> Bool {
     and @withheld == other.withheld
     and @credited == other.credited
     and @lapsed == other.lapsed
-    and @unlapsed == other.unlapsed
     and @collected == other.collected
 }
 

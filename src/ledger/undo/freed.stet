@@ -3,7 +3,7 @@
 part of ledger
 
 // Money that a month gave up when its award was lowered, and that no raise has made good. If it
-// paid what had lapsed, it's in the month's `unlapsed` instead.
+// paid what had lapsed, it's an `Unlapsed` instead.
 pub data Freed {
   month: Month,
   list: Month,    // The month of the lists whose overpayment it is, or was.
@@ -19,6 +19,10 @@ pub data Freed {
 }
 
 fn Freed.is_to_repay(self) -> Bool { @stage is some(:undecided | :to_recover) }
+
+fn left_to_repay(freed: [Freed], month: Month) -> Int {
+  freed.sum(money => if money.month == month and money.is_to_repay() { money.amount } else { 0 })
+}
 
 // Whether it was freed after that money was written off.
 fn Freed.is_newer_than(self, written_off: Freed) -> Bool {
@@ -43,42 +47,12 @@ fn UndoLog.note_freed(edit self, month: Month, list: Month, stage: Stage?, amoun
   add_freed(edit @freed, money)
 }
 
-// Notes where the money went that months have given up since `earlier`. `lowered` has the lines as
-// they were before any of it was passed on.
-fn UndoLog.note_lowering(edit self, edit lines: List<Line>, earlier: [Line], lowered: [Line]) {
-  claim ever_lapsed(lines) == ever_lapsed(old lines) and lines.size == (old lines).size
-  claim every at, line in lines { line == Line { ..(old lines)[at], unlapsed: line.unlapsed } }
-
-  var given_up = List.filled_by(lines.size, at => earlier[at].paid - lowered[at].paid)
-  for at in 0..lines.size {
-    var unlapsed = lowered[at].lapsed - lines[at].lapsed
-    var held = lines[at].paid - lowered[at].paid - unlapsed
-
-    // The latest months' money is from the latest lists, so that's what paid this one.
-    for from in reverse 0..at {
-      if unlapsed + held == 0 { break }
-      moved = min(unlapsed, given_up[from])
-      lines[at].unlapsed -= moved
-      lines[from].unlapsed += moved
-      unlapsed -= moved
-
-      amount = min(held, given_up[from] - moved)
-      @note_freed(lines[from].month, list: lines[at].month, stage: none, amount)
-      held -= amount
-      given_up[from] -= moved + amount
-    }
-  }
-
-  note_out_of_reach(edit @freed, lines, earlier)
-  _ = @note_overpaid(lines, earlier, given_up, first: 0)
-}
-
-// If money that was freed before could have paid what this lowering takes off the lapsed total, it
-// would have.
-fn note_out_of_reach(edit freed: List<Freed>, lines: [Line], earlier: [Line]) {
-  unlapsed = lines.filter(line => line.unlapsed > earlier[position(earlier, line.month)].unlapsed)
+// `unlapsed` has what each month has just taken off the lapsed total. If money that was freed
+// before could have paid that, it would have.
+fn note_out_of_reach(edit freed: List<Freed>, lines: [Line], unlapsed: [Cents]) {
+  months = lines.map(line => line.month).filter(month => unlapsed[position(lines, month)] > 0)
   for edit money in freed {
-    month = unlapsed.first_where(line => line.month > money.month)?.month else continue
+    month = months.first_where(each => each > money.month) else continue
     money.out_of_reach = min(month, money.out_of_reach else month)
   }
 }
@@ -94,8 +68,8 @@ fn UndoLog.note_late_payment(
   offered: [Amount],
 ) {
   // Each month could have freed what it was lowered by, less what's noted for it already.
-  var limits =
-    List.filled_by(lines.size, at => offered[at] - lines[at].entitled - lines[at].unlapsed)
+  var limits = List.filled_by(lines.size, at => offered[at] - lines[at].entitled)
+  for part in @unlapsed { limits[position(lines, part.month)] -= part.amount }
   for money in @freed {
     if money.stage is not none { limits[position(lines, money.month)] -= money.amount }
   }
@@ -262,38 +236,4 @@ fn Freed.may_be(self, list: Month, stage: Stage) -> Bool {
     :recovered => list >= @list and (@stage == :to_recover or @stage == :recovered)
     :written_off => false
   }
-}
-
-// Brings `freed` up to date with the credits that have been paid since `earlier`, and returns which
-// months' money may have paid them, likeliest first.
-fn UndoLog.note_credits_paid(
-  edit self,
-  lines: [Line],
-  earlier: [Line],
-  unlowered: [Line],
-) -> List<Share> {
-  var given_up = List.filled_by(lines.size, at => Share {
-    month: lines[at].month,
-    amount: unlowered[at].withheld - lines[at].withheld,
-  })
-
-  uncancelled = copy @freed
-  @follow_up(lines)
-  for Line { month, .. } in lines {
-    amount = left_to_repay(uncancelled, month) - left_to_repay(@freed, month)
-    given_up.push(Share { month, amount })
-  }
-
-  // If another overpayment paid what had lapsed, this lowering's takes its place.
-  var left = earlier.sum(line => line.lapsed) - lines.sum(line => line.lapsed) - total(given_up)
-  for edit money in @freed {
-    is_lowered = lines[position(lines, money.month)].is_lower_than_in(unlowered)
-    if left <= 0 or not is_lowered or not money.is_to_repay() { continue }
-    amount = min(left, money.amount)
-    given_up.push(Share { month: money.month, amount })
-    money.amount -= amount
-    left -= amount
-  }
-
-  given_up
 }

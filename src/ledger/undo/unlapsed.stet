@@ -1,145 +1,151 @@
-// Which part of a month's award had lapsed when it was lowered, which is kept so that it lapses
-// again when just that part is put back.
+// What lowerings have taken off the lapsed total, which is kept so that it lapses again when just
+// that part of the award is put back.
 part of ledger
 
-// Some of a month's `unlapsed`. It lapses again as the award rises past `above`.
-pub data Unlapsed { month: Month, above: Cents, amount: Cents }
+// An amount that lapses again as this month's award rises past `above`. Either it had lapsed in
+// this month, or it had lapsed in another and this month's money paid it.
+pub data Unlapsed {
+  month: Month,
 
-fn Unlapsed.reached_by(self, entitled: Amount) -> Cents { min(max(entitled - @above, 0), @amount) }
+  // It's none until the step that took the amount has placed it. An older build saved only the
+  // amount, and where that lies depends on the account at its next correction, so it waits for
+  // that.
+  above: Cents?,
+  amount: Cents,
+}
+
+fn Unlapsed.reached_by(self, entitled: Amount) -> Cents {
+  above = @above else return 0
+  min(max(entitled - above, 0), @amount)
+}
+
+// Places it above the money that a raise makes good first. But if the award that it was taken from
+// has room for it, it all lapses by then.
+fn Unlapsed.place(edit self, entitled: Amount, made_good: Int, taken_from: Amount) {
+  room = taken_from - entitled - @amount
+  @above = entitled + if room < 0 { made_good } else { min(made_good, room) }
+}
+
+fn UndoLog.unlapsed_from(self, month: Month) -> Int {
+  @unlapsed.sum(part => if part.month == month { part.amount } else { 0 })
+}
+
+// Notes a part that's placed already, and joins it to one that lies just above it.
+fn add_placed(edit unlapsed: List<Unlapsed>, month: Month, above: Cents, amount: Cents) {
+  claim total_unlapsed(unlapsed) == total_unlapsed(old unlapsed) + amount
+
+  match unlapsed.find_where(part => part.month == month and part.above == above + amount) {
+    some(at) => unlapsed[at] = Unlapsed { month, above, amount: amount + unlapsed[at].amount }
+    none => unlapsed.push(Unlapsed { month, above, amount })
+  }
+}
+
+// `amounts` has what each month's overpayment has paid, of what would otherwise be lapsed. That
+// lapses again once a raise has made good what's still to repay, or has put the month back as it is
+// in `unlowered`.
+fn UndoLog.note_unlapsed(edit self, lines: [Line], amounts: [Cents], unlowered: [Line]) {
+  claim total_unlapsed(@unlapsed) == total_unlapsed(old @unlapsed) + amounts.sum()
+
+  for at, amount in amounts {
+    invariant total_unlapsed(@unlapsed) == total_unlapsed(old @unlapsed) + amounts[..at].sum()
+
+    if amount == 0 { continue }
+    month = lines[at].month
+    match @unlapsed.find_where(part => part.month == month and part.above is none) {
+      some(older) => @unlapsed[older].amount += amount
+      none => @unlapsed.push(Unlapsed { month, above: none, amount })
+    }
+  }
+
+  for edit part in @unlapsed {
+    if part.above is not none { continue }
+    at = position(lines, part.month)
+    made_good = left_to_repay(@freed, part.month)
+    part.place(lines[at].entitled, made_good, taken_from: unlowered[at].entitled)
+  }
+}
+
+// Takes out all that the award rises past, and returns how much that is for each line.
+fn take_reached(edit unlapsed: List<Unlapsed>, lines: [Line], award: Award) -> List<Cents> {
+  proved require every at, line in lines { Int(line.month) == Int(lines[0].month) + at }
+
+  claim total_unlapsed(unlapsed) + result.sum() == total_unlapsed(old unlapsed)
+  claim result.size == lines.size and every at, line in lines {
+    result[at] == unlapsed_below(old unlapsed, line.month, award.amount_for(line))
+  }
+
+  var reached = List.filled(lines.size, Cents(0))
+  for done, edit part in unlapsed {
+    invariant total_unlapsed(unlapsed) + reached.sum() == total_unlapsed(old unlapsed)
+    invariant reached.size == lines.size and every at, line in lines {
+      reached[at] == unlapsed_below((old unlapsed)[..done], line.month, award.amount_for(line))
+    }
+
+    above = part.above else continue
+    at = position(lines, part.month)
+    amount = part.reached_by(award.amount_for(lines[at]))
+    part = Unlapsed { ..part, above: above + amount, amount: part.amount - amount }
+    reached[at] += amount
+  }
+
+  unlapsed.retain(part => part.amount > 0)
+  reached
+}
+
+// The award at which all of that month's parts have lapsed again, if it has any. They may overlap.
+fn top_of(unlapsed: [Unlapsed], month: Month) -> Int? {
+  parts = unlapsed
+    .filter(part => part.month == month)
+    .map(part => (part.above else panic("a raise has reached it"), part.amount))
+  var top: Int? = none
+  for (above, amount) in parts.sorted() { top = max(top else 0, above) + amount }
+  top
+}
+
+spec fn total_unlapsed(unlapsed: [Unlapsed]) -> Int { unlapsed.sum(part => part.amount) }
 
 // What has lapsed, and what will lapse again if every lowered award is put back.
-spec fn ever_lapsed(lines: [Line]) -> Int { lines.sum(line => line.lapsed + line.unlapsed) }
+spec fn ever_lapsed(lines: [Line], undo: UndoLog) -> Int {
+  total_lapsed(lines) + total_unlapsed(undo.unlapsed)
+}
 
-// How much of what was taken off a month's award, up to that amount, had lapsed.
-spec fn unlapsed_below(unlapsed: [Unlapsed], month: Month, entitled: Int) -> Int {
+// How much of what was taken off a month's award had lapsed.
+spec fn unlapsed_in(unlapsed: [Unlapsed], month: Month) -> Int {
   claim result >= 0
 
-  unlapsed.sum(part => if part.month == month {
-    min(max(entitled - part.above, 0), part.amount)
+  unlapsed.sum(part => if part.month == month { part.amount } else { 0 })
+}
+
+// The same, of just the part of the award up to that amount.
+spec fn unlapsed_below(unlapsed: [Unlapsed], month: Month, entitled: Int) -> Int {
+  claim 0 <= result <= unlapsed_in(unlapsed, month)
+
+  unlapsed.sum(part => if part.month == month and part.above is some(above) {
+    min(max(entitled - above, 0), part.amount)
   } else {
     0
   })
 }
 
-// How much lapses again if that month is raised to `entitled`.
-fn lapsing(unlapsed: [Unlapsed], line: Line, entitled: Amount) -> Cents {
-  claim result == min(
-    min(unlapsed_below(unlapsed, line.month, entitled), line.unlapsed),
-    max(entitled - line.entitled, 0),
-  )
-
-  reached =
-    unlapsed.sum(part => if part.month == line.month { part.reached_by(entitled) } else { 0 })
-  min(min(reached, line.unlapsed), max(entitled - line.entitled, 0))
-}
-
-// The award at which all of that month's parts have lapsed again, if it has any. They may overlap.
-fn top_of(unlapsed: [Unlapsed], month: Month) -> Int? {
-  var top: Int? = none
-  for part in unlapsed.filter(each => each.month == month).sorted_by(each => each.above) {
-    top = max(top else 0, part.above) + part.amount
-  }
-
-  top
-}
-
-// Notes what months have added to their `unlapsed` since `earlier`. It lies above the rest of the
-// money that they gave up. `lowered` has the lines as they were before any of that was passed on.
-fn note_unlapsed(edit unlapsed: List<Unlapsed>, lines: [Line], earlier: [Line], lowered: [Line]) {
-  for at, line in lines {
-    amount = line.unlapsed - earlier[at].unlapsed
-    if amount == 0 { continue }
-    paid_what_lapsed = line.unlapsed - lowered[at].unlapsed
-    above = line.entitled + (earlier[at].paid - lowered[at].paid) - paid_what_lapsed
-    part = Unlapsed { month: line.month, above, amount }
-    match unlapsed.find_where(next => next.month == line.month and next.above == above + amount) {
-      some(next) => unlapsed[next] = Unlapsed { ..part, amount: amount + unlapsed[next].amount }
-      none => unlapsed.push(part)
-    }
-  }
-}
-
-// Drops what a raise has lapsed again.
-fn note_lapsed_again(edit unlapsed: List<Unlapsed>, lines: [Line], freed: [Freed]) {
-  for edit part in unlapsed {
-    amount = part.reached_by(lines[position(lines, part.month)].entitled)
-    part.above += amount
-    part.amount -= amount
-  }
-
-  unlapsed.retain(part => part.amount > 0)
-  note_passed_on(edit unlapsed, lines, freed, unlowered: lines)
-}
-
-// Where a month's overpayment has paid what would be lapsed, that lapses with this month, once a
-// raise has made good what's still to repay, or has put it back as it is in `unlowered`.
-fn note_passed_on(edit unlapsed: List<Unlapsed>, lines: [Line], freed: [Freed], unlowered: [Line]) {
-  note_the_rest(edit unlapsed, lines, line => {
-    (left_to_repay(freed, line.month), unlowered[position(unlowered, line.month)].entitled)
-  })
-}
-
-fn left_to_repay(freed: [Freed], month: Month) -> Int {
-  freed.sum(money => if money.month == month and money.is_to_repay() { money.amount } else { 0 })
-}
-
 // An older build didn't note which lowering took what had lapsed, and lapsed it again once all the
 // month's money was made good. But it can't have been one from before the month could lapse.
-fn note_older_unlapsed(
-  edit unlapsed: List<Unlapsed>,
-  lines: [Line],
-  freed: [Freed],
-  awards: [Award],
-) {
-  claim every month: Month, entitled: Int {
-    unlapsed_below(unlapsed, month, entitled) >= unlapsed_below(old unlapsed, month, entitled)
-  }
+fn UndoLog.place_older_unlapsed(edit self, lines: [Line], awards: [Award]) {
+  claim has_only_placed(@unlapsed, old @unlapsed)
 
-  note_the_rest(edit unlapsed, lines, line => {
-    given_up = freed.sum(money => if money.month == line.month { money.amount } else { 0 })
-    in_time = awards.count(award => award.entered_in() <= line.month + months_to_collect)
-    (given_up, highest_since(awards, in_time, line.month))
-  })
-}
-
-// Notes whatever it doesn't have yet of each line's `unlapsed`. `bounds` gives how much a raise
-// makes good before it, and the award that it was taken from. If that has room, it all lapses by
-// then.
-fn note_the_rest(edit unlapsed: List<Unlapsed>, lines: [Line], bounds: fn(Line) -> (Int, Amount)) {
-  claim every month: Month, entitled: Int {
-    unlapsed_below(unlapsed, month, entitled) >= unlapsed_below(old unlapsed, month, entitled)
-  }
-
-  var missing = lines.map(line => line.unlapsed)
-  for part in unlapsed { missing[position(lines, part.month)] -= part.amount }
-  for at, line in lines {
-    if missing[at] == 0 { continue }
-    (made_good, taken_from) = bounds(line)
-    room = taken_from - line.entitled - missing[at]
-    above = line.entitled + if room < 0 { made_good } else { min(made_good, room) }
-    unlapsed.push(Unlapsed { month: line.month, above, amount: missing[at] })
+  for edit part in @unlapsed {
+    if part.above is not none { continue }
+    Line { month, entitled, .. } = lines[position(lines, part.month)]
+    made_good = @freed.sum(money => if money.month == month { money.amount } else { 0 })
+    in_time = awards.count(award => award.entered_in() <= month + months_to_collect)
+    part.place(entitled, made_good, taken_from: highest_since(awards, in_time, month))
   }
 }
 
-// What has come off the lapsed total since `earlier` was paid with what months had `given_up`. So
-// it lapses again when those are put back.
-fn move_unlapsed(edit lines: List<Line>, earlier: [Line], take given_up: List<Share>) {
-  claim ever_lapsed(lines) == ever_lapsed(old lines) and lines.size == (old lines).size
-  claim every at in 0..=lines.size {
-    lines[at..].sum(line => line.spare()) == (old lines)[at..].sum(line => line.spare())
-  }
-
-  claim every at, line in lines { line == Line { ..(old lines)[at], unlapsed: line.unlapsed } }
-
-  for at in 0..lines.size {
-    var left = earlier[at].lapsed - lines[at].lapsed
-    for edit share in given_up {
-      if left == 0 { break }
-      (from, amount) = (position(lines, share.month), min(left, share.amount))
-      lines[at].unlapsed -= amount
-      lines[from].unlapsed += amount
-      share.amount -= amount
-      left -= amount
+// Whether the amounts are the same, and no raise would reach less of them.
+spec fn has_only_placed(unlapsed: [Unlapsed], earlier: [Unlapsed]) -> Bool {
+  total_unlapsed(unlapsed) == total_unlapsed(earlier)
+    and every month: Month { unlapsed_in(unlapsed, month) == unlapsed_in(earlier, month) }
+    and every month: Month, entitled: Int {
+      unlapsed_below(unlapsed, month, entitled) >= unlapsed_below(earlier, month, entitled)
     }
-  }
 }

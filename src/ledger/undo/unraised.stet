@@ -16,7 +16,8 @@ fn note_raise(edit raises: List<Raise>, lines: [Line], earlier: [Line], unlapsed
   add_raise(edit raises, Raise.of(earlier, at => raised_from(earlier[at].entitled, lines[at])))
 
   // If it lapsed anything again, what it added beyond that is another raise, which came after.
-  lapsed_again = unlapsed.filter(part => part.above < lines[position(lines, part.month)].entitled)
+  lapsed_again =
+    unlapsed.filter(part => part.reached_by(lines[position(lines, part.month)].entitled) > 0)
   if lapsed_again.is_empty() { return }
   add_raise(edit raises, Raise.of(lines, at => {
     line = lines[at]
@@ -36,12 +37,14 @@ fn add_raise(edit raises: List<Raise>, take new: Raise?) {
 
 // Where freed money has paid what had lapsed before a raise, there's that much less to leave
 // lapsed.
-fn note_paid_since(edit raises: List<Raise>, lines: [Line]) {
-  for edit raise in raises {
+fn UndoLog.note_paid_since(edit self, lines: [Line]) {
+  var unlapsed = List.filled(lines.size, 0)
+  for part in @unlapsed { unlapsed[position(lines, part.month)] += part.amount }
+  for edit raise in @raises {
     for edit month in raise.months {
-      line = lines[position(lines, month.month)]
-      lowered_by = max((month.entitled else max_amount) - line.entitled, 0)
-      month.lapsed = min(month.lapsed, line.lapsed + min(line.unlapsed, lowered_by))
+      at = position(lines, month.month)
+      lowered_by = max((month.entitled else max_amount) - lines[at].entitled, 0)
+      month.lapsed = min(month.lapsed, lines[at].lapsed + min(unlapsed[at], lowered_by))
     }
   }
 }
