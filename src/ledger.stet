@@ -5,7 +5,7 @@
 part ledger/months, ledger/paying, ledger/overpayments, ledger/rejections
 part ledger/awarding, ledger/raises, ledger/lowerings, ledger/undo
 part ledger/undo/freed, ledger/undo/unlapsed, ledger/undo/unraised, ledger/undo/write_offs
-part ledger/old_accounts, ledger/specs
+part ledger/old_accounts, ledger/old_accounts/v1, ledger/old_accounts/v2, ledger/specs
 
 import server/store
 import ./calendar { Month }

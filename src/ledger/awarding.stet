@@ -73,7 +73,8 @@ pub fn Account.add_award(edit self, award: Award) -> Int {
 
   @reach_back_to(award.from)
   (before, now) = (copy @lines, @current_month())
-  @apply(award)
+  older_raise = @undo.fill_in_for_older_builds(@lines, @awards)
+  @apply(award, older_raise)
   @cancel_overpayments()
   @undo.follow_up(@lines)
   @cancel_rejected_debt(before)
@@ -85,7 +86,9 @@ pub fn Account.add_award(edit self, award: Award) -> Int {
   })
 }
 
-fn Account.apply(edit self, award: Award) {
+// Raises the months that the award adds to, and then lowers those that it takes from. `older_raise`
+// counts as the first of the raises that it may take back.
+fn Account.apply(edit self, award: Award, older_raise: Raise?) {
   claim @awards == old @awards + [award]
   claim @approved() <= (old self).approved()
   claim 0 <= old @written_off - @written_off <= forgiven(old @undo.freed)
@@ -127,13 +130,7 @@ fn Account.apply(edit self, award: Award) {
   (earlier, now) = (copy @lines, @current_month())
   proof spare_adds_up(@lines)
   @undo.note_paid_since(@lines)
-  raises = if recent_raise(@lines, @awards, now) is some(raise) {
-    [raise] + @undo.raises
-  } else {
-    @undo.raises
-  }
-
-  @undo.place_older_unlapsed(@lines, @awards)
+  raises = if older_raise is some(raise) { [raise] + @undo.raises } else { @undo.raises }
   @awards.push(award)
   raise_months(edit @lines, edit @undo, award, now)
   spec raised = @lines

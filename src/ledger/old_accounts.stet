@@ -1,297 +1,48 @@
-// Reads the accounts that older builds saved. An upgrade doesn't call the ledger's helpers, since a
-// change to those mustn't change how an old row is read.
+// What older builds didn't note about an account's past, and how that's made up for.
+//
+// Most of it is done as the account is read, by the upgrades in old_accounts/. They don't call the
+// ledger's helpers, since a change to those mustn't change how an old row is read. The two repairs
+// here can't be done then, because they depend on the account as it is when an award is entered.
 part of ledger
 
-// Version 1 didn't keep each overpayment with its lists.
-type AccountV1 {
-  awards: List<Award> = [],
-  lines: List<LineV2>,
-  undecided: Cents = 0,
-  to_recover: Cents = 0,
-  written_off: Cents = 0,
-  instalment: Cents = 0,
+// Gets the log ready for an award. Returns a raise that may be missing from it.
+fn UndoLog.fill_in_for_older_builds(edit self, lines: [Line], awards: [Award]) -> Raise? {
+  claim has_only_placed(@unlapsed, old @unlapsed)
+
+  @place_older_unlapsed(lines, awards)
+  recent_raise(lines, awards, now: lines[lines.size - 1].month)
 }
-  // A rule on the stored data added this up whenever an account was saved.
-  where lines.sum(line => line.collected) <= Int.max_value()
-  claim @lines.size > 0
-  claim every at, line in @lines { Int(line.month) == Int(@lines[0].month) + at }
 
-  // allow(slow-guard): an account has a few hundred months and awards at most
-  claim every line in @lines { line.entitled == awarded(@awards, line.month) }
+// An older build didn't note which lowering took what had lapsed, and lapsed it again once all the
+// month's money was made good. But it can't have been one from before the month could lapse.
+fn UndoLog.place_older_unlapsed(edit self, lines: [Line], awards: [Award]) {
+  claim has_only_placed(@unlapsed, old @unlapsed)
 
-  // allow(slow-guard): an account has a few hundred months at most
-  claim every at in 0..@lines.size { @lines[at..].sum(line => line.collected - line.paid) >= 0 }
-  claim @lines.sum(line => line.collected)
-    == @lines.sum(line => line.paid)
-      + @lines.sum(line => line.withheld)
-      + @undecided
-      + @to_recover
-      + @written_off
-
-pub AccountV1 is store.Row
-
-// An old account doesn't say which of its overpayments were decided. The latest are taken to be,
-// so that back pay cancels as little as it can without a supervisor.
-fn upgraded_from_v1(take saved: AccountV1) -> AccountV2 {
-  // Nothing that a statement shows is changed.
-  claim differ_only_in_overpaid_v2(result.lines, (old saved).lines)
-    and result.awards == (old saved).awards
-  claim result.undecided == (old saved).undecided and result.to_recover == (old saved).to_recover
-  claim result.written_off == (old saved).written_off
-    and result.instalment == (old saved).instalment
-
-  proof sums_fit(saved.lines)
-  var lines = List<LineV2>(), later = saved.lines.sum(line => line.collected - line.paid)
-  var left = Overpaid {
-    undecided: saved.undecided,
-    to_recover: saved.to_recover,
-    recovered: saved.lines.sum(line => line.withheld),
-    written_off: saved.written_off,
+  for edit part in @unlapsed {
+    if part.above is not none { continue }
+    Line { month, entitled, .. } = lines[position(lines, part.month)]
+    made_good = @freed.sum(money => if money.month == month { money.amount } else { 0 })
+    in_time = awards.count(award => award.entered_in() <= month + months_to_collect)
+    part.place(entitled, made_good, taken_from: highest_since(awards, in_time, month))
   }
+}
 
-  for at, line in saved.lines {
-    invariant differ_only_in_overpaid_v2(lines, saved.lines[..at])
-    invariant later == saved.lines[at..].sum(each => each.collected - each.paid)
-    invariant lines.sum(each => each.overpaid.undecided) + left.undecided == saved.undecided
-    invariant lines.sum(each => each.overpaid.to_recover) + left.to_recover == saved.to_recover
-    invariant lines.sum(each => each.overpaid.written_off) + left.written_off == saved.written_off
-    invariant lines.sum(each => each.overpaid.recovered) + left.recovered
-      == saved.lines.sum(each => each.withheld)
-    invariant every i in 0..=at {
-      lines[i..].sum(each => each.spare()) + later
-        >= left.undecided + left.to_recover + left.recovered + left.written_off
+// Whether the amounts are the same, and no raise would reach less of them.
+spec fn has_only_placed(unlapsed: [Unlapsed], earlier: [Unlapsed]) -> Bool {
+  total_unlapsed(unlapsed) == total_unlapsed(earlier)
+    and every month: Month { unlapsed_in(unlapsed, month) == unlapsed_in(earlier, month) }
+    and every month: Month, entitled: Int {
+      unlapsed_below(unlapsed, month, entitled) >= unlapsed_below(earlier, month, entitled)
     }
+}
 
-    prove later - (line.collected - line.paid)
-      == saved.lines[at + 1..].sum(each => each.collected - each.paid)
-    later -= line.collected - line.paid
-    excess = max(left.undecided + left.to_recover + left.recovered + left.written_off - later, 0)
-    undecided = min(excess, left.undecided)
-    to_recover = min(excess - undecided, left.to_recover)
-    recovered = min(excess - undecided - to_recover, left.recovered)
-    written_off = excess - undecided - to_recover - recovered
-    lines.push(LineV2 {
-      ..line,
-      overpaid: Overpaid { undecided, to_recover, recovered, written_off },
-    })
-
-    left.undecided -= undecided
-    left.to_recover -= to_recover
-    left.recovered -= recovered
-    left.written_off -= written_off
-  }
-
-  AccountV2 {
-    awards: saved.awards,
+// An older build didn't note its raises. But if one took months higher than they had ever been, and
+// they can still be collected, then all that has lapsed of them had lapsed before it.
+fn recent_raise(lines: [Line], awards: [Award], now: Month) -> Raise? {
+  last_older =
+    try awards.find_last_where(award => not (now - months_to_collect <= award.entered_in() <= now))
+  Raise.of(
     lines,
-    undecided: saved.undecided,
-    to_recover: saved.to_recover,
-    written_off: saved.written_off,
-    instalment: saved.instalment,
-  }
-}
-
-spec fn differ_only_in_overpaid_v2(lines: [LineV2], earlier: [LineV2]) -> Bool {
-  lines.size == earlier.size
-    and every at, line in lines { line == LineV2 { ..earlier[at], overpaid: line.overpaid } }
-}
-
-// Why the upgrade can't overflow.
-proof fn sums_fit(lines: [LineV2]) {
-  claim every at in 0..=lines.size {
-    0 <= lines[..at].sum(line => line.withheld) <= lines.sum(line => line.withheld)
-  }
-
-  claim every at in 0..=lines.size {
-    -lines.sum(line => line.paid)
-      <= lines[..at].sum(line => line.collected - line.paid)
-      <= lines.sum(line => line.collected)
-  }
-
-  claim every at in 0..=lines.size {
-    lines[at..].sum(line => line.collected - line.paid) <= lines.sum(line => line.collected)
-  }
-
-  claim lines.sum(line => line.paid) >= 0
-}
-
-// Version 2 kept some of the undo log's amounts twice.
-type AccountV2 {
-  awards: List<Award> = [],
-  lines: List<LineV2>,
-  undecided: Cents = 0,
-  to_recover: Cents = 0,
-  written_off: Cents = 0,
-  instalment: Cents = 0,
-  freed: List<FreedV2> = [],
-  unlapsed: List<Unlapsed> = [],
-  raises: List<Raise> = [],
-  write_offs: List<WrittenOffV2> = [],
-}
-  claim @lines.size > 0
-  claim every at, line in @lines { Int(line.month) == Int(@lines[0].month) + at }
-
-  // allow(slow-guard): an account has a few hundred months and awards at most
-  claim every line in @lines { line.entitled == awarded(@awards, line.month) }
-
-  // allow(slow-guard): an account has a few hundred months at most
-  claim every at in 0..@lines.size { @lines[at..].sum(line => line.spare()) >= 0 }
-  claim @lines.sum(line => line.collected)
-    == @lines.sum(line => line.paid)
-      + @lines.sum(line => line.withheld)
-      + @undecided
-      + @to_recover
-      + @written_off
-
-  claim @undecided == @lines.sum(line => line.overpaid.undecided)
-  claim @to_recover == @lines.sum(line => line.overpaid.to_recover)
-  claim @written_off == @lines.sum(line => line.overpaid.written_off)
-  claim @lines.sum(line => line.withheld) == @lines.sum(line => line.overpaid.recovered)
-
-pub AccountV2 is store.Row {
-  version = 2
-  fn upgrade(take old: AccountV1) -> AccountV2 { upgraded_from_v1(old) }
-}
-
-// `unlapsed` was the total of the month's parts, along with any amount that hadn't been placed.
-type LineV2 {
-  month: Month,
-  collect_by: Month,
-  entitled: Amount,
-  minimum: Amount = 0,
-  withheld: Cents = 0,
-  credited: Cents = 0,
-  paid: Cents = 0,
-  lapsed: Cents = 0,
-  collected: Cents = 0,
-  overpaid: Overpaid = Overpaid {},
-  unlapsed: Cents = 0,
-}
-  claim @entitled - @withheld >= min(@entitled, @minimum)
-  claim @paid + @lapsed <= @entitled - @withheld + @credited
-  claim @overpaid.undecided + @overpaid.to_recover + @overpaid.recovered + @overpaid.written_off
-    <= @collected
-
-pub LineV2 is store.Row
-
-fn LineV2.spare(self) -> Int {
-  Overpaid { undecided, to_recover, recovered, written_off } = @overpaid
-  @collected - undecided - to_recover - recovered - written_off - @paid
-}
-
-fn LineV2.upgraded(self) -> Line {
-  LineV2 {
-    month,
-    collect_by,
-    entitled,
-    minimum,
-    withheld,
-    credited,
-    paid,
-    lapsed,
-    collected,
-    overpaid,
-    unlapsed: _,
-  } = self
-
-  Line {
-    month,
-    collect_by,
-    entitled,
-    minimum,
-    withheld,
-    credited,
-    paid,
-    lapsed,
-    collected,
-    overpaid,
-  }
-}
-
-spec fn Line.has_amounts_of(self, saved: LineV2) -> Bool {
-  (@month, @collect_by, @entitled, @minimum, @withheld)
-      == (saved.month, saved.collect_by, saved.entitled, saved.minimum, saved.withheld)
-    and (@credited, @paid, @lapsed, @collected, @overpaid)
-      == (saved.credited, saved.paid, saved.lapsed, saved.collected, saved.overpaid)
-}
-
-// `write_off` was none until there had been one since.
-pub data FreedV2 {
-  month: Month,
-  list: Month,
-  stage: Stage?,
-  amount: Cents,
-  write_off: Size? = 0,
-  out_of_reach: Month? = none,
-}
-
-// `amount` included the freed money that it took.
-pub data WrittenOffV2 { number: Size, list: Month, amount: Cents }
-
-fn upgraded_from_v2(take saved: AccountV2) -> Account {
-  // Nothing that a statement shows is changed.
-  claim result.lines.size == (old saved).lines.size and result.awards == (old saved).awards
-  claim every at, line in result.lines { line.has_amounts_of((old saved).lines[at]) }
-  claim result.undecided == (old saved).undecided and result.to_recover == (old saved).to_recover
-  claim result.written_off == (old saved).written_off
-    and result.instalment == (old saved).instalment
-
-  undo = UndoLog {
-    freed: saved.upgraded_freed(),
-    unlapsed: saved.upgraded_unlapsed(),
-    raises: saved.raises,
-    write_offs: saved.upgraded_write_offs(),
-  }
-
-  lines = saved.lines.map(line => line.upgraded())
-  AccountV2 { awards, undecided, to_recover, written_off, instalment, .. } = take saved
-  Account { awards, lines, undecided, to_recover, written_off, instalment, undo }
-}
-
-fn AccountV2.upgraded_freed(self) -> List<Freed> {
-  next = (@write_offs.last()?.number else 0) + 1
-  @freed.map(money => {
-    FreedV2 { month, list, stage, amount, write_off, out_of_reach } = money
-    Freed { month, list, stage, amount, next_write_off: write_off else next, out_of_reach }
-  })
-}
-
-fn AccountV2.upgraded_unlapsed(self) -> List<Unlapsed> {
-  unplaced = @lines.filter(line => line.unlapsed > 0).map(line => {
-    placed = @unlapsed.filter(part => part.month == line.month).map(part => part.amount)
-    Unlapsed { month: line.month, above: none, amount: rest_of(line.unlapsed, placed) }
-  })
-
-  @unlapsed + unplaced.filter(part => part.amount > 0)
-}
-
-// All that was written off before write-offs were numbered counts as one, whose number is 0.
-fn AccountV2.upgraded_write_offs(self) -> List<WrittenOff> {
-  unnumbered = @lines.filter(line => line.overpaid.written_off > 0).map(line => {
-    numbered = @write_offs.filter(part => part.list == line.month).map(part => part.amount)
-    WrittenOffV2 {
-      number: 0,
-      list: line.month,
-      amount: rest_of(line.overpaid.written_off, numbered),
-    }
-  })
-
-  var taken = Map<(Size?, Month), List<Cents>>()
-  for money in @freed {
-    if money.stage != :written_off { continue }
-    taken.get_or_insert((money.write_off, money.list), []).push(money.amount)
-  }
-
-  (unnumbered.filter(part => part.amount > 0) + @write_offs).map(part => {
-    WrittenOffV2 { number, list, amount } = part
-    WrittenOff { number, list, other_causes: rest_of(amount, taken.get((number, list)) else []) }
-  })
-}
-
-// What's left of a total without these parts of it. No build saved parts that came to more, but an
-// upgrade has to be proved not to panic.
-fn rest_of(total: Cents, parts: [Cents]) -> Cents {
-  var rest = total
-  for part in parts { rest -= min(part, rest) }
-  rest
+    at => raised_from(highest_since(awards[..last_older + 1], 0, lines[at].month), lines[at]),
+  )
 }

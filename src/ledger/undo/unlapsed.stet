@@ -126,26 +126,3 @@ spec fn unlapsed_below(unlapsed: [Unlapsed], month: Month, entitled: Int) -> Int
     0
   })
 }
-
-// An older build didn't note which lowering took what had lapsed, and lapsed it again once all the
-// month's money was made good. But it can't have been one from before the month could lapse.
-fn UndoLog.place_older_unlapsed(edit self, lines: [Line], awards: [Award]) {
-  claim has_only_placed(@unlapsed, old @unlapsed)
-
-  for edit part in @unlapsed {
-    if part.above is not none { continue }
-    Line { month, entitled, .. } = lines[position(lines, part.month)]
-    made_good = @freed.sum(money => if money.month == month { money.amount } else { 0 })
-    in_time = awards.count(award => award.entered_in() <= month + months_to_collect)
-    part.place(entitled, made_good, taken_from: highest_since(awards, in_time, month))
-  }
-}
-
-// Whether the amounts are the same, and no raise would reach less of them.
-spec fn has_only_placed(unlapsed: [Unlapsed], earlier: [Unlapsed]) -> Bool {
-  total_unlapsed(unlapsed) == total_unlapsed(earlier)
-    and every month: Month { unlapsed_in(unlapsed, month) == unlapsed_in(earlier, month) }
-    and every month: Month, entitled: Int {
-      unlapsed_below(unlapsed, month, entitled) >= unlapsed_below(earlier, month, entitled)
-    }
-}

@@ -74,17 +74,6 @@ fn Raise.stands_for(self, later: Raise) -> Bool {
   })
 }
 
-// An older build didn't note its raises. But if one took months higher than they had ever been, and
-// they can still be collected, then all that has lapsed of them had lapsed before it.
-fn recent_raise(lines: [Line], awards: [Award], now: Month) -> Raise? {
-  last_older =
-    try awards.find_last_where(award => not (now - months_to_collect <= award.entered_in() <= now))
-  Raise.of(
-    lines,
-    at => raised_from(highest_since(awards[..last_older + 1], 0, lines[at].month), lines[at]),
-  )
-}
-
 // What the award leaves of a line, as it takes back just this raise.
 fn Raise.floor(self, line: Line, award: Award) -> Floor {
   claim award.amount_for(line) <= result.entitled <= line.entitled
