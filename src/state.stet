@@ -363,8 +363,18 @@ pub State is saved_state.Stored {
       listings: _,
       payments: _,
       conflicts: _,
-      minimums: _,
+      minimums,
     } = after
+
+    // Keep this one here. Stet only asks the routes to prove the groups' rules if this function has
+    // a `proved require` of its own.
+    kept_minimums = tx.keeps_rule(
+      "no caller changes the protected minimum, and it never changes for a month that has begun",
+      minimums == before.minimums
+        or (tx.user_id == ""
+          and minimums.keeps_past_of(before.minimums, calendar.this_month(tx.now))),
+    )
+    proved require kept_minimums
 
     guard_people(before, after, edit tx)
     guard_lists(before, after, edit tx)
@@ -373,7 +383,6 @@ pub State is saved_state.Stored {
     guard_assignments(before, after, edit tx)
     guard_late_payments(before, after, edit tx)
     guard_accounts(before, after, edit tx)
-    guard_minimums(before, after, edit tx)
     guard_overpayments(before, after, edit tx)
     guard_conflicts(before, after, edit tx)
     guard_cash(before, after, edit tx)

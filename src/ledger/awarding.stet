@@ -4,6 +4,7 @@ part of ledger
 // Returns the back pay, which is what the award adds to the months before the current one, less
 // what lapses again.
 pub fn Account.add_award(edit self, award: Award) -> Int {
+  require every part in @undo.unlapsed { part.month >= @lines[0].month }
   claim @awards == old @awards + [award] and @current_month() == (old self).current_month()
   claim @lines[0].month <= award.from
   claim @lines.sum(line => line.collected) == (old @lines).sum(line => line.collected)
@@ -73,6 +74,7 @@ pub fn Account.add_award(edit self, award: Award) -> Int {
 
   @reach_back_to(award.from)
   (before, now) = (copy @lines, @current_month())
+  prove every line in @lines_before(old self) { unlapsed_in(@undo.unlapsed, line.month) == 0 }
   older_raise = @undo.fill_in_for_older_builds(@lines, @awards)
   @apply(award, older_raise)
   @cancel_overpayments()

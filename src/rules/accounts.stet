@@ -1,4 +1,4 @@
-// The rules on accounts: their awards and months, the protected minimum, and their overpayments.
+// The rules on accounts: their awards, their months and their overpayments.
 part of state
 
 fn guard_accounts(before: State, after: State, edit tx: Tx) {
@@ -24,16 +24,6 @@ fn guard_accounts(before: State, after: State, edit tx: Tx) {
       not account.has_lapsed_since(earlier, held_from else return true)
     }),
   )
-}
-
-fn guard_minimums(before: State, after: State, edit tx: Tx) {
-  kept_minimums = tx.keeps_rule(
-    "no caller changes the protected minimum, and it never changes for a month that has begun",
-    after.minimums == before.minimums
-      or (tx.user_id == ""
-        and after.minimums.keeps_past_of(before.minimums, calendar.this_month(tx.now))),
-  )
-  proved require kept_minimums
 
   tx.guard_rule(
     "recovery leaves the protected minimum that applied when the month began",

@@ -129,8 +129,25 @@ fn upgraded_from_v2(take saved: AccountV2) -> Account {
   }
 
   lines = saved.lines.map(line => line.upgraded())
+  proof keeps_totals(lines, saved.lines)
+  prove every at in 0..lines.size {
+    lines[at..].sum(line => line.spare()) == saved.lines[at..].sum(line => line.spare())
+  } by {
+    keeps_totals(lines[at..], saved.lines[at..])
+  }
+
   AccountV2 { awards, undecided, to_recover, written_off, instalment, .. } = take saved
   Account { awards, lines, undecided, to_recover, written_off, instalment, undo }
+}
+
+// Why the upgraded account still adds up.
+proof fn keeps_totals(lines: [Line], saved: [LineV2]) {
+  require lines.size == saved.size and every at, line in lines { line.has_amounts_of(saved[at]) }
+  claim lines.sum(line => line.spare()) == saved.sum(line => line.spare())
+  claim lines.sum(line => line.collected) == saved.sum(line => line.collected)
+  claim lines.sum(line => line.paid) == saved.sum(line => line.paid)
+  claim lines.sum(line => line.withheld) == saved.sum(line => line.withheld)
+  claim lines.sum(line => line.overpaid.recovered) == saved.sum(line => line.overpaid.recovered)
 }
 
 fn AccountV2.upgraded_freed(self) -> List<Freed> {
