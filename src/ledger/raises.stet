@@ -4,7 +4,7 @@ part of ledger
 // Raises the months that the award adds to, and notes that it did.
 fn raise_months(edit lines: List<Line>, edit undo: UndoLog, award: Award, now: Month) {
   proved require is_balanced(lines)
-  proved require every at, line in lines { Int(line.month) == Int(lines[0].month) + at }
+  proved require has_each_month_in_order(lines)
 
   claim is_balanced(lines) and lines.size == (old lines).size
   claim other_write_offs(lines, undo.freed) >= other_write_offs(old lines, old undo.freed)

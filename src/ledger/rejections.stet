@@ -81,7 +81,7 @@ fn Account.credit(edit self, list_month: Month, amount: Amount, first_write_off:
 
   at = @position_of(list_month)
   owed = @lines[at].owed()
-  standing = @lines.map(line => @undo.written_off_before(first_write_off, line.month))
+  standing = @undo.write_offs_before(first_write_off, @lines)
   @lines[at].credited += amount
   reopen_from(edit @lines, at, @current_month())
   @cancel_overpayments()

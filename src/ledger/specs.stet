@@ -14,6 +14,10 @@ spec fn total_at(lines: [Line], stage: Stage) -> Int {
 
 spec fn total_lapsed(lines: [Line]) -> Int { lines.sum(line => line.lapsed) }
 
+spec fn has_each_month_in_order(lines: [Line]) -> Bool {
+  every at, line in lines { Int(line.month) == Int(lines[0].month) + at }
+}
+
 // Whether all the money is accounted for, and no month is paid by an older list's.
 spec fn is_balanced(lines: [Line]) -> Bool {
   lines.sum(line => line.spare()) == 0

@@ -209,6 +209,7 @@ fn UndoLog.find_in_overpayments(
 ) {
   for stage in Stage.all {
     for at, line in lines {
+      if money.amount == 0 { return }
       if not money.may_be(line.month, stage) { continue }
       amount = other_causes[at].draw(stage, money.amount)
       add_freed(edit @freed, Freed { ..money, list: line.month, stage, amount })
@@ -222,6 +223,7 @@ fn UndoLog.find_in_overpayments(
 fn UndoLog.find_in_write_offs(edit self, edit money: Freed, reached: [Int]) {
   for at in reached {
     amount = @write_offs[at].draw(money.amount)
+    if amount == 0 { continue }
     WrittenOff { number: next_write_off, list, .. } = @write_offs[at]
     add_freed(edit @freed, Freed { ..money, list, stage: :written_off, amount, next_write_off })
     money.amount -= amount

@@ -67,7 +67,7 @@ fn UndoLog.note_unlapsed(edit self, lines: [Line], amounts: [Cents], unlowered: 
 
 // Takes out all that the award rises past, and returns how much that is for each line.
 fn take_reached(edit unlapsed: List<Unlapsed>, lines: [Line], award: Award) -> List<Cents> {
-  proved require every at, line in lines { Int(line.month) == Int(lines[0].month) + at }
+  proved require has_each_month_in_order(lines)
 
   claim total_unlapsed(unlapsed) + result.sum() == total_unlapsed(old unlapsed)
   claim result.size == lines.size and every at, line in lines {

@@ -24,17 +24,51 @@ pub fn Account.next_write_off(self) -> Size { @undo.next_write_off() }
 fn UndoLog.next_write_off(self) -> Size { (@write_offs.last()?.number else 0) + 1 }
 
 // What's left of the write-offs of that month's lists whose numbers are lower than `number`.
-fn UndoLog.written_off_before(self, number: Size, list: Month) -> Int {
-  freed = @freed.sum(money => {
-    is_taken = money.list == list and money.stage == :written_off and money.next_write_off < number
-    if is_taken { money.amount } else { 0 }
+spec fn written_off_before(
+  freed: [Freed],
+  write_offs: [WrittenOff],
+  number: Int,
+  list: Month,
+) -> Int {
+  freed.sum(money => {
+    is_taken = money.stage == :written_off and money.next_write_off < number
+    if is_taken and money.list == list { money.amount } else { 0 }
   })
+    + write_offs.sum(part => {
+      is_earlier = part.list == list and part.number < number
+      if is_earlier { part.other_causes } else { 0 }
+    })
+}
 
-  freed + @write_offs.sum(part => if part.list == list and part.number < number {
-    part.other_causes
-  } else {
-    0
-  })
+spec fn UndoLog.written_off_before(self, number: Int, list: Month) -> Int {
+  written_off_before(@freed, @write_offs, number, list)
+}
+
+// That amount for each line.
+fn UndoLog.write_offs_before(self, number: Size, lines: [Line]) -> List<Int> {
+  proved require has_each_month_in_order(lines)
+  claim result.size == lines.size
+    and every at, line in lines { result[at] == @written_off_before(number, line.month) }
+
+  var amounts = List.filled(lines.size, 0)
+  for done, money in @freed {
+    invariant every at, line in lines {
+      amounts[at] == written_off_before(@freed[..done], [], number, line.month)
+    }
+
+    if money.stage != :written_off or money.next_write_off >= number { continue }
+    amounts[position(lines, money.list)] += money.amount
+  }
+
+  for done, part in @write_offs {
+    invariant every at, line in lines {
+      amounts[at] == written_off_before(@freed, @write_offs[..done], number, line.month)
+    }
+
+    if part.number < number { amounts[position(lines, part.list)] += part.other_causes }
+  }
+
+  amounts
 }
 
 // Notes that all that's undecided is about to be written off.
@@ -72,9 +106,12 @@ data Rejection {
 // `first` on. The oldest go first, since a later payment's rejection couldn't cancel them. Of each
 // one, what has other causes goes first, and then the money that was freed last.
 fn UndoLog.note_rejection(edit self, lines: [Line], month: Month, first: Size) {
+  proved require has_each_month_in_order(lines)
+
+  noted = @write_offs_before(@next_write_off(), lines)
   var cancelled = List.filled(@freed.size, Cents(0)), reached = List<Int>()
   for line in lines[position(lines, month)..].first_items(months_to_collect + 1) {
-    var left = @written_off_before(@next_write_off(), line.month) - line.overpaid.written_off
+    var left = noted[position(lines, line.month)] - line.overpaid.written_off
     for at, edit part in @write_offs {
       if part.list != line.month or part.number < first { continue }
       reached.push(at)
