@@ -75,8 +75,9 @@ README.md explains the words that are used here, and says how each numbered rule
   long the pay point is offline. Fetched again, it shows the amounts and stand-ins as they are now.
 - Two uploads are one payment if the pay point, receipt, beneficiary, collector, day and amount all
   match. So a pay point has to give each payment its own receipt, even on a new list.
-- An assigned payment is matched by both its ids even once it's rejected. If an upload matches several
-  payments, it gets the id of the one that was typed that way, or else of the oldest.
+- An assigned payment is matched by the `beneficiary` that was typed and by her id, even once it's
+  rejected. If an upload matches several, it gets the id of the one that was typed that way, or else of
+  the oldest.
 - A payment counts toward the report of just the list that it first came with.
 - An upload with a field that can't be read gets 400, and none of its payments are saved.
 - A payment shows the months that it settled when it arrived or was assigned. If a later list had
@@ -99,11 +100,11 @@ README.md explains the words that are used here, and says how each numbered rule
   conflict the other way.
 
 **Lapsing**
-- A month can be collected in that month and the three after it. What has lapsed is never owed again.
+- What has lapsed is never owed again.
 - Back pay or a rejected payment gives its month, and the unpaid months after it, three more months from
   then. A raise that only cancels its own lowering's overpayment, or lapses again, gives none.
-- A month that's past its date is off new lists. It's held by each list that was issued by that date
-  with the beneficiary on it. A statement's `awaiting` names each pay point once.
+- A month that's past its date is held by each list that was issued by that date with the beneficiary
+  on it. A statement's `awaiting` names each pay point once.
 - A list that has been settled never holds again. Sent bags that come to R0 at the report start no
   hold, and a recount after the report neither starts nor ends one.
 - If a pay point never reports, the months that it might have paid are held for good. Nobody can
