@@ -44,6 +44,7 @@ fn create(by: Officer, request: Request, id: Str, new: NewAward) -> Response {
       fail error.conflict("this beneficiary has too many awards", code: "too_many_awards")
     }
 
+    // allow(slow-guard): an award goes through the account's undo log anyway
     back_pay = account.add_award(award)
     saving.save_account(edit state, edit tx, id, account, :award_lowered)
     Created(AwardReply { back_pay, owed: account.owed() }).respond()

@@ -1,10 +1,9 @@
 // What an account remembers of its past, so that a correction can undo it. No statement shows this.
 part of ledger
 
-// Each list has a part in undo/. They agree with the account's lines in two ways, which undo.tests
-// checks:
-// - All that's written off of a month's lists is in either `freed` or `write_offs`, and not in
-//   both.
+// Each field has its file in undo/. They agree with the account's lines in two ways, which
+// undo.tests checks:
+// - Each cent that's written off of a month's lists is in just one of `freed` and `write_offs`.
 // - At any other stage, `freed` is part of those lists' overpayment, and the rest has other causes.
 //   An instalment doesn't update it, so until the next `follow_up`, money that has been recovered
 //   may still be down as to recover.

@@ -1,6 +1,7 @@
 // Reads the accounts that were saved before each overpayment was kept with its lists.
 part of ledger
 
+// Its lines are read as version 2's, which only added fields that have defaults.
 type AccountV1 {
   awards: List<Award> = [],
   lines: List<LineV2>,

@@ -44,7 +44,7 @@ spec fn UndoLog.written_off_before(self, number: Int, list: Month) -> Int {
   written_off_before(@freed, @write_offs, number, list)
 }
 
-// That amount for each line.
+// What's left of the write-offs before that one, for each line.
 fn UndoLog.write_offs_before(self, number: Size, lines: [Line]) -> List<Int> {
   proved require has_each_month_in_order(lines)
   claim result.size == lines.size
