@@ -47,8 +47,6 @@ fn UndoLog.note_unlapsed(edit self, lines: [Line], amounts: [Cents], unlowered: 
   claim total_unlapsed(@unlapsed) == total_unlapsed(old @unlapsed) + amounts.sum()
 
   for at, amount in amounts {
-    invariant total_unlapsed(@unlapsed) == total_unlapsed(old @unlapsed) + amounts[..at].sum()
-
     if amount == 0 { continue }
     month = lines[at].month
     match @unlapsed.find_where(part => part.month == month and part.above is none) {
@@ -75,11 +73,8 @@ fn take_reached(edit unlapsed: List<Unlapsed>, lines: [Line], award: Award) -> L
   }
 
   var reached = List.filled(lines.size, Cents(0))
-  for done, edit part in unlapsed {
+  for edit part in unlapsed {
     invariant total_unlapsed(unlapsed) + reached.sum() == total_unlapsed(old unlapsed)
-    invariant reached.size == lines.size and every at, line in lines {
-      reached[at] == unlapsed_below((old unlapsed)[..done], line.month, award.amount_for(line))
-    }
 
     above = part.above else continue
     at = position(lines, part.month)

@@ -51,11 +51,7 @@ fn UndoLog.write_offs_before(self, number: Size, lines: [Line]) -> List<Int> {
     and every at, line in lines { result[at] == @written_off_before(number, line.month) }
 
   var amounts = List.filled(lines.size, 0)
-  for done, money in @freed {
-    invariant every at, line in lines {
-      amounts[at] == written_off_before(@freed[..done], [], number, line.month)
-    }
-
+  for money in @freed {
     if money.stage != :written_off or money.next_write_off >= number { continue }
     amounts[position(lines, money.list)] += money.amount
   }
